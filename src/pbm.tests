@@ -1,0 +1,44 @@
+import ./drawing { Speckle, drawn }
+
+test "both forms, worked by hand" {
+  page = drawn("#........# .#......#.")
+  raw = concat(["P4\n10 2\n", [0x80, 0x40, 0x40, 0x80]])
+  expect format(page) == raw
+  expect parse(raw) == page
+  expect parse("P1\n10 2\n1 0 0 0 0 0 0 0 0 1\n0100000010\n") == page
+}
+
+test "what's written reads back the same" (speckle: Speckle) {
+  expect parse(format(speckle.bitmap())) == speckle.bitmap()
+}
+
+test "comments and the bits that pad a row aren't dots" {
+  expect parse(concat(["P4 # scanner 2\r3#wide\n1#high\n", [0xbf]])) == drawn("#.#")
+  expect parse("P1 2 1 1 # the left one\n0") == drawn("#.")
+}
+
+test "dots that look like spaces or a comment are still dots" {
+  expect parse("P4 8 3\n\n #") == drawn("....#.#. ..#..... ..#...##")
+}
+
+test "what isn't exactly one picture is refused" {
+  expect parse("") fails :not_pbm
+  expect parse("P5 1 1 255 x") fails :not_pbm
+  for size in ["", "0 1", "1 -1", "2147483648 1", "99999999999999999999 1", "1 1x"] {
+    expect parse("P4 {size} x") fails :bad_size
+  }
+
+  expect parse("P1 2 1 12") fails :bad_dot
+  for file in [
+    "P4 1 1",
+    "P4 9 1 x",
+    "P1 2 1 1 ",
+    "P4 2147483647 2147483647 x",
+    "P1 99999 99999 1",
+  ] {
+    expect parse(file) fails :truncated
+  }
+
+  expect parse("P4 8 1 xP4 8 1 x") fails :trailing_data
+  expect parse("P1 1 1 10") fails :trailing_data
+}
