@@ -26,7 +26,7 @@ pub const field_size = 64 + 1024
 pub const matched_dots = 0  // a dot of a mark that has a shape, by 14 neighbors
 pub const lone_dots = matched_dots + (1 << 14)  // any other dot, by 12 neighbors
 pub const repeated_rows = lone_dots + (1 << 12)  // whether a row of the backdrop repeats the last
-const fields = repeated_rows + 2
+const fields = repeated_rows + 3
 pub const count = fields + field_count * field_size
 
 pub type Context = Int where 0 <= it < count
