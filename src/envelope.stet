@@ -1,0 +1,32 @@
+// The wrapping that both kinds of file share:
+//
+//   4 bytes   which kind of file it is
+//   1 byte    the format's version
+//   …         the contents
+//   4 bytes   the CRC-32 of all that comes before, lowest byte first
+import crc
+import ./damage { Damage }
+
+const version = 1
+const header_size = 5
+
+pub table Kind | signature: Str | mismatch: Damage {
+  library      | "GLYL"         | :not_library
+  page         | "GLYP"         | :not_page
+}
+
+pub fn seal(kind: Kind, contents: [u8]) -> List<u8> {
+  var file = concat([kind.signature, [version], contents])
+  file.put_le32(crc.crc32(0, file))
+  file
+}
+
+// Returns the contents.
+pub fn open(kind: Kind, file: [u8]) -> [u8] {
+  if not file.starts_with(kind.signature) { fail kind.mismatch }
+  end = file.size - 4
+  if end < header_size { fail Damage.corrupt }
+  if file[header_size - 1] != version { fail Damage.other_version }
+  if crc.crc32(0, file[..end]) != file.load_le32(end) { fail Damage.corrupt }
+  file[header_size..end]
+}
