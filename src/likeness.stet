@@ -76,4 +76,4 @@ pub simd fn distance(a: Bitmap, a_sketch: Sketch, b: Bitmap, b_sketch: Sketch) -
 
 // The largest distance at which a shape is a close match for this mark. Two strikes of one key
 // differ along their edges, so it grows with the outline and not with the area.
-pub fn Sketch.tolerance(self) -> Int { @outline * 30 / 100 }
+pub fn Sketch.tolerance(self) -> Int { @outline * 35 / 100 }
