@@ -1,0 +1,110 @@
+// An archive is a folder with a library, and a file for each page that's named after its scan. This
+// is the only module that touches files.
+import cores
+import io
+import ./damage
+import ./library { Library }
+import ./packing { Survey }
+import ./page
+import ./pbm
+import ./priors { Tally }
+
+const library_name = "library"
+const page_suffix = ".page"
+
+// Why a command couldn't do its work, in words for the user.
+pub data Failure { message: Text }
+
+fn failure_in(path: Path, reason: Str) -> Failure { Failure { message: "{path}: {reason}" } }
+
+pub data Summary {
+  page_count: Int,
+  mark_count: Int,
+  lone_count: Int,
+  shape_count: Int,
+  library_bytes: Int,
+  page_bytes: Int,
+}
+
+// Packs the scans that have these names. The same scans always give the same files, so running it
+// again finishes a run that was cut short.
+pub fn pack(scans: Path, names: [Text], archive: Path) -> Summary {
+  survey = cores.fold(
+    names,
+    :in_order,
+    Survey(),
+    name => with_file("{scans}/{name}", scan => packing.examine(scan)),
+    (edit so_far, take found) => so_far.add(found),
+  )
+
+  plan = survey.finish()
+  tally = cores.fold(
+    plan.sample(),
+    :in_order,
+    Tally(),
+    number => with_file("{scans}/{names[number]}", scan => plan.tally(number, scan)),
+    (edit total, take counted) => total.add(counted),
+  )
+
+  // The library goes first, so that a folder with another archive is refused before it gets any
+  // page.
+  library_file = plan.library_file(tally)
+  shelf = library.decode(library_file) catch _ { panic("a new library is readable") }
+  io.make_folders(archive)
+  save_unless_there("{archive}/{library_name}", library_file)
+  sizes = cores.map(List.filled_by(names.size, number => number), number => {
+    file = with_file("{scans}/{names[number]}", scan => plan.page_file(shelf, number, scan))
+    save_unless_there("{archive}/{names[number]}{page_suffix}", file)
+    file.size
+  })
+
+  Summary {
+    page_count: names.size,
+    mark_count: plan.choices.size,
+    lone_count: plan.choices.count(choice => choice is none),
+    shape_count: plan.shapes.size,
+    library_bytes: library_file.size,
+    page_bytes: sizes.sum(),
+  }
+}
+
+// Returns the names of a folder's scans, and the names of everything else in it.
+pub fn list_scans(folder: Path) -> (List<Text>, List<Text>) {
+  names = io.list_names(folder)
+  (names.filter(name => is_scan(name)), names.filter(name => not is_scan(name)))
+}
+
+fn is_scan(name: Str) -> Bool { name.ends_with_no_case_ascii(".pbm") }
+
+// Returns one page as a PBM file.
+pub fn extract(library_path: Path, page_path: Path) -> List<u8> {
+  restore(read_library(library_path), page_path)
+}
+
+fn restore(shelf: Library, page_path: Path) -> List<u8> {
+  with_file(page_path, file => pbm.format(page.decode(shelf, file)))
+}
+
+fn read_library(path: Path) -> Library { with_file(path, file => library.decode(file)) }
+
+// Passes a file's bytes to `use`, and names the file if there's something wrong with them.
+fn with_file<T: Owned>(
+  path: Path,
+  use: fn([u8]) -> T fails pbm.Problem | damage.Damage | packing.Trouble,
+) -> T {
+  bytes = io.read(path)
+  use(bytes) catch e { fail failure_in(path, "{e}") }
+}
+
+// Saves a new file. One that already has just these bytes will do, but no other is replaced.
+fn save_unless_there(path: Path, bytes: [u8]) {
+  io.save_new(path, bytes) catch io.Error { reason: :exists, .. } {
+    if io.read(path) != bytes {
+      fail failure_in(path, "it already exists, with other contents")
+    }
+
+    // The run that wrote it may have been killed before it was durable.
+    io.sync(path)
+    io.sync_parent(path)
+  }
+}
