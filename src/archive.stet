@@ -76,13 +76,39 @@ pub fn list_scans(folder: Path) -> (List<Text>, List<Text>) {
 
 fn is_scan(name: Str) -> Bool { name.ends_with_no_case_ascii(".pbm") }
 
-// Returns one page as a PBM file.
-pub fn extract(library_path: Path, page_path: Path) -> List<u8> {
-  restore(read_library(library_path), page_path)
+// Restores every page that it can, under its scan's name. Returns what went wrong with the others.
+pub fn unpack(archive: Path, folder: Path) -> List<Failure> {
+  shelf = read_library("{archive}/{library_name}")
+  names = io.list_names(archive).filter_map(name => copy name.strip_suffix(page_suffix))
+  io.make_folders(folder)
+  outcomes = cores.map(names, name => {
+    path: Path = "{archive}/{name}{page_suffix}"
+    save_unless_there("{folder}/{name}", restore(shelf, path, io.read(path))) catch e {
+      return match e {
+        Failure(failure) => some(failure)
+        io.Error(error) => some(Failure { message: error.unquoted() })
+      }
+    }
+
+    none
+  })
+
+  var failures = outcomes.filter_map(outcome => outcome)
+  if names.size < shelf.page_count {
+    failures.push(failure_in(archive, "it has only {names.size} of its {shelf.page_count} pages"))
+  }
+
+  failures
 }
 
-fn restore(shelf: Library, page_path: Path) -> List<u8> {
-  with_file(page_path, file => pbm.format(page.decode(shelf, file)))
+// Returns one page as a PBM file.
+pub fn extract(library_path: Path, page_path: Path) -> List<u8> {
+  file = io.read(page_path)
+  restore(read_library(library_path), page_path, file)
+}
+
+fn restore(shelf: Library, path: Path, file: [u8]) -> List<u8> {
+  pbm.format(page.decode(shelf, file)) catch e { fail failure_in(path, "{e}") }
 }
 
 fn read_library(path: Path) -> Library { with_file(path, file => library.decode(file)) }

@@ -6,8 +6,9 @@ import ./archive { Failure }
 
 // Codes scans of typed pages without loss, as a library of letter shapes and a file for each page.
 type Command =
-  | pack(scans: cli.File, archive: cli.File)    // code the .pbm files in the folder SCANS
-  | extract(library: cli.File, page: cli.File)  // write one page to standard output, as PBM
+  | pack(scans: cli.File, archive: cli.File)     // code the .pbm files in the folder SCANS
+  | unpack(archive: cli.File, folder: cli.File)  // restore all of an archive's pages
+  | extract(library: cli.File, page: cli.File)   // write one page to standard output, as PBM
 
 Command is cli.Cli
 
@@ -26,9 +27,16 @@ fn pack(scans: Path, folder: Path) {
   )
 }
 
+fn unpack(folder: Path, to: Path) {
+  failures = archive.unpack(folder, to)
+  for failure in failures { warn(failure.message) }
+  if not failures.is_empty() { fail Failure { message: "not every page was restored" } }
+}
+
 fn run(command: Command) {
   match command {
     :pack(scans, folder) => pack(scans.path(), folder.path())
+    :unpack(folder, to) => unpack(folder.path(), to.path())
     :extract(library, page) => io.write_stdout(archive.extract(library.path(), page.path()))
   }
 }

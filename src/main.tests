@@ -1,7 +1,7 @@
 // These tests run the real main on a simulated machine.
 import server/scenarios {
-  CommandResult, check_all_or_nothing, check_concurrent, read_file_bytes, remove_file, run_command,
-  write_file,
+  CommandResult, check_all_or_nothing, check_concurrent, read_file, read_file_bytes, remove_file,
+  run_command, write_file,
 }
 
 // The scans read OL and TO, and the L is close enough to share the O's shape. No dot is in the
@@ -93,4 +93,55 @@ test "packing over another archive leaves it as it was" with scenarios {
     expect read_file_bytes("box/library") == before and read_file_bytes("box/c.pbm.page") is none
     expect run_command("pack scans box").exit_code == 0
   })
+}
+
+test "unpack restores each scan under its own name, and can be run again" with scenarios {
+  with_archive(() => {
+    for _ in 0..2 { expect run_command("unpack box out") == CommandResult {} }
+    expect read_file("out/a.pbm") == first_raw and read_file("out/b.PBM") == second_raw
+  })
+}
+
+test "one bad page doesn't cost the others" with scenarios {
+  with_archive(() => {
+    match each(0..3) {
+      0 => {
+        flip_a_bit("box/a.pbm.page")
+        expect_only_second_page("box/a.pbm.page: it's damaged")
+        expect read_file("out/a.pbm") is none
+      }
+      1 => {
+        remove_file("box/a.pbm.page")
+        expect_only_second_page("box: it has only 1 of its 2 pages")
+      }
+      else => {
+        write_file("out/a.pbm", "mine")
+        expect_only_second_page("out/a.pbm: it already exists, with other contents")
+        expect read_file("out/a.pbm") == "mine"
+      }
+    }
+  })
+}
+
+fn expect_only_second_page(problem: Str) {
+  expect run_command("unpack box out") == refusal("{problem}\nglyphs: not every page was restored")
+  expect read_file("out/b.PBM") == second_raw
+}
+
+test "whatever fails, a page is there whole or not at all, and a second pack finishes"
+    with scenarios {
+  with_scans(() => {
+    check_all_or_nothing("pack scans box", reads: ["extract box/library box/b.PBM.page"])
+  })
+}
+
+test "whatever fails, a restored page is there whole or not at all" with scenarios {
+  with_scans(() => {
+    expect run_command("pack other box").exit_code == 0
+    check_all_or_nothing("unpack box out")
+  })
+}
+
+test "two packs into one folder don't mix their archives" with scenarios {
+  with_scans(() => check_concurrent("pack scans box", each("pack scans box", "pack other box")))
 }

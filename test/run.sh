@@ -9,6 +9,8 @@ printf 'P4\n3 1\n\240' > 'scans/two words.pbm'
 "$PROGRAM" pack scans box | grep -q '^pages: 2,'
 "$PROGRAM" extract box/library box/one.pbm.page | cmp - scans/one.pbm
 "$PROGRAM" extract box/library 'box/two words.pbm.page' | cmp - 'scans/two words.pbm'
+"$PROGRAM" unpack box restored
+diff -r scans restored
 
 code=0
 "$PROGRAM" extract box/library scans/one.pbm > out 2> err || code=$?
