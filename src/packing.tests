@@ -1,3 +1,4 @@
+import codec
 import ./drawing { Speckle, drawn }
 import /test/typist { Typewriter }
 
@@ -50,3 +51,33 @@ test "a scan that changes between the passes is refused" {
   expect result.plan.tally(0, changed) fails Trouble.changed
   expect result.plan.page_file(library.decode(result.library), 0, changed) fails Trouble.changed
 }
+
+// This has a backdrop, two lines, marks with and without a shape, and a mark of two strips.
+fn sample_page() -> Bitmap {
+  var dots = Bitmap.blank(260, 24)
+  dots.paint_run(1, 259, 0)
+  dots.paint_run(100, 170, 22)
+  for i in 0..12 {
+    letter = ["#### ...# .### ...# ####", "#### #..# #### #..# ####", ".#. ##. .#. .#. ###"][i % 3]
+    dots.stamp(drawn(letter), 3 + i % 6 * 8, 3 + i / 6 * 9 + i % 2)
+  }
+
+  dots
+}
+
+// If this fails, the format has changed, and archives that people already have can't be read.
+test "an archive from the first version still decodes" {
+  library_file = from_hex(
+    "474c594c0101021b005fc080001b274f215fe34f1cae21b781675ccdf833e92edf0faa398741615a8bad07f7"
+      + "0afcd5e2bad3"
+  )
+
+  page_file = from_hex(
+    "474c595001e0ce90dedc77f79f840218fb3105b489f40b5bf2bb12069ebc5ff550d1afd0e87231e5037ad71a"
+      + "f77e60bc61db76d7a217dd3a591e7274909cef5cc8490223eadcf2ff12016aedd7d1b733716e82e358802b"
+  )
+
+  expect page.decode(library.decode(library_file), page_file) == sample_page()
+}
+
+fn from_hex(digits: Str) -> List<u8> { codec.from_hex(digits) else panic("that isn't hex") }
