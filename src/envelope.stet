@@ -15,6 +15,25 @@ pub table Kind | signature: Str | mismatch: Damage {
   page         | "GLYP"         | :not_page
 }
 
+pub spec fn is_intact(file: [u8]) -> Bool {
+  file.size >= 4 and file.le32(file.size - 4) == crc.crc32_of(0, file[..file.size - 4])
+}
+
+// No file that differs from an intact one in a single byte is intact.
+pub proof fn a_changed_byte_shows(file: [u8], at: Int, byte: u8) {
+  require is_intact(file), 0 <= at < file.size, byte != file[at]
+
+  claim not is_intact(file.with_item_at(at, byte))
+
+  end = file.size - 4
+  if at < end {
+    crc.crc32_shows_change(0, file[..end], at, byte)
+    prove file.with_item_at(at, byte)[..end] == file[..end].with_item_at(at, byte)
+  } else {
+    prove file.with_item_at(at, byte)[..end] == file[..end]
+  }
+}
+
 pub fn seal(kind: Kind, contents: [u8]) -> List<u8> {
   var file = concat([kind.signature, [version], contents])
   file.put_le32(crc.crc32(0, file))
@@ -23,6 +42,11 @@ pub fn seal(kind: Kind, contents: [u8]) -> List<u8> {
 
 // Returns the contents.
 pub fn open(kind: Kind, file: [u8]) -> [u8] {
+  claim never panics
+  claim if succeeds {
+    is_intact(file) and result == file[header_size..file.size - 4]
+  }
+
   if not file.starts_with(kind.signature) { fail kind.mismatch }
   end = file.size - 4
   if end < header_size { fail Damage.corrupt }

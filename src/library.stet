@@ -39,6 +39,8 @@ pub fn encode(page_count: Size, shapes: [Bitmap], start: Priors) -> List<u8> {
 }
 
 pub fn decode(file: [u8]) -> Library {
+  claim if succeeds { envelope.is_intact(file) }
+
   var header = cursor.new(envelope.open(:library, file))
   page_count = header.varint_size() catch _ { fail Damage.corrupt }
   shape_count = header.varint_size() catch _ { fail Damage.corrupt }

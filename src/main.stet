@@ -12,6 +12,16 @@ type Command =
 
 Command is cli.Cli
 
+// None of these calls can replace or remove a file.
+claim never uses files except [
+  io.read,
+  io.list_names,
+  io.make_folders,
+  io.save_new,
+  io.sync,
+  io.sync_parent,
+]
+
 fn pack(scans: Path, folder: Path) {
   (names, others) = archive.list_scans(scans)
   for name in others { warn("skipped {name}, which isn't named .pbm") }

@@ -65,6 +65,10 @@ pub type Plan {
   pub readonly choices: List<u32?>,  // each mark's shape, through all the pages
   pages: List<PageEntry>,
 }
+  // A shape is in the library only if at least two marks use it.
+  claim every shape in 0..@shapes.size {
+    @choices.count(choice => choice is some(n) and n == shape) >= 2
+  }
 
 pub fn Survey.finish(take self) -> Plan {
   elected = @grouper.finish()
@@ -98,6 +102,8 @@ pub fn Plan.library_file(self, take tally: Tally) -> List<u8> {
 
 // Returns a page's file, but only after it has decoded that and compared every dot.
 pub fn Plan.page_file(self, shelf: Library, number: Int, scan: [u8]) -> List<u8> {
+  claim if succeeds { page.decode(shelf, result) == pbm.parse(scan) }
+
   original = pbm.parse(scan)
   ink = layout.of(original)
   file = page.encode(shelf, ink, @matches(number, scan, ink))

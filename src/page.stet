@@ -36,6 +36,11 @@ pub fn encode(library: Library, layout: Layout, matches: [Match?]) -> List<u8> {
 }
 
 pub fn decode(library: Library, file: [u8]) -> Bitmap {
+  // A page is only ever decoded with the library that it names, and with its checksum intact.
+  claim if succeeds {
+    file.le64(5) == library.fingerprint and envelope.is_intact(file)
+  }
+
   var header = cursor.new(envelope.open(:page, file))
   fingerprint = header.le64() catch _ { fail Damage.corrupt }
   if fingerprint != library.fingerprint { fail Damage.wrong_library }
