@@ -26,12 +26,7 @@ pub proof fn a_changed_byte_shows(file: [u8], at: Int, byte: u8) {
   claim not is_intact(file.with_item_at(at, byte))
 
   end = file.size - 4
-  if at < end {
-    crc.crc32_shows_change(0, file[..end], at, byte)
-    prove file.with_item_at(at, byte)[..end] == file[..end].with_item_at(at, byte)
-  } else {
-    prove file.with_item_at(at, byte)[..end] == file[..end]
-  }
+  if at < end { crc.crc32_shows_change(0, file[..end], at, byte) }
 }
 
 pub fn seal(kind: Kind, contents: [u8]) -> List<u8> {

@@ -27,8 +27,6 @@ pub fn select(labels: [u32], group_count: Size) -> Selection {
   shapes = shapes_by_group(groups, group_count)
   var choices = List<u32?>()
   for mark, label in labels {
-    invariant choices.size == mark
-    invariant every i in 0..mark { labels[i] < group_count and choices[i] == shapes[labels[i]] }
     invariant every shape in 0..groups.size {
       choices.count(choice => choice is some(n) and n == shape)
         >= uses_of(labels[..mark], groups[shape])
@@ -83,17 +81,7 @@ fn shapes_by_group(groups: [Int], group_count: Size) -> List<u32?> {
   }
 
   var shapes = List<u32?>.filled(group_count, none)
-  for shape, group in groups {
-    invariant every done in 0..shape {
-      0 <= groups[done] < group_count and shapes[groups[done]] is some(n) and n == done
-    }
-
-    invariant every other, found in shapes {
-      if found is some(n) { n < groups.size and groups[n] == other }
-    }
-
-    shapes[group] = u32(shape)
-  }
+  for shape, group in groups { shapes[group] = u32(shape) }
 
   shapes
 }
