@@ -3,7 +3,6 @@
 // The coder narrows an interval, which starts at `low` and has the size `range`. A one takes the
 // lower part of it, in proportion to the context's odds. Whenever the range gets small, the
 // interval's top four bytes are shifted out to the file.
-import hint
 import ./contexts { Bit, Context }
 import ./damage { Damage }
 
@@ -63,7 +62,6 @@ pub fn Encoder.finish(take self) -> List<u8> {
 
 // Writes the top `count` bytes of `low`, after adding its carry to the bytes before.
 fn shift_out(low: Int, count: Int, edit bytes: List<u8>) {
-  hint.no_inline()
   if low >= full_range {
     last = bytes.find_last_where(byte => byte != 255) else panic("the interval stays below one")
     bytes[last] += 1

@@ -2,8 +2,8 @@
 // nearest, if that's a close match, and otherwise starts a group of its own.
 //
 // Groups are shelved by the size of their first mark, and a mark is only compared with those of
-// about its own size. A full shelf closes the group that has waited longest for a member, so
-// neither the time for a mark nor the memory for marks that never recur grows with the archive.
+// about its own size. A full shelf closes the group that has waited longest for a member. That
+// bounds the time for each mark, and frees the dots of marks that never recur.
 import ./ballot { Ballot }
 import ./bitmap { Bitmap }
 import ./likeness { Sketch }

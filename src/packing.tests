@@ -35,6 +35,13 @@ test "a shape's two marks can be on different pages, and a mark with no match ha
   expect result.plan.choices == [0, none, none, 0]
 }
 
+test "a page is coded with the shapes that were chosen for its own marks, center on center" {
+  pages = [drawn("#####"), drawn("###.... #.#.... ###.... ....... .#####.")]
+  plan = packed(pages).plan
+  expect plan.matches(1, pbm.format(pages[1]), layout.of(pages[1]))
+    == [none, Match { shape: 0, x: 0, y: 0 }]
+}
+
 test "typed pages mostly use shapes, and shrink to a fraction" {
   typewriter = Typewriter(1)
   pages = List.filled_by(4, seed => typewriter.page(900, 700, seed))
