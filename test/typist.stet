@@ -108,12 +108,64 @@ pub fn Typewriter.page(self, width: Side, height: Side, seed: Int) -> Bitmap {
   }
 
   draw_frame(edit page, edit rng, margin / 2)
-  for _ in 0..width * height / 100_000 {
-    x = rng.below(width - 3)
-    page.paint_run(x, x + 1 + rng.below(3), rng.below(height))
+  add_dust(edit page, edit rng)
+  page
+}
+
+// Types an A4 certificate with 1,500 to 3,500 marks. A form has a frame, a seal, and a rule under
+// most lines, which much of the typing touches.
+pub fn Typewriter.certificate(self, is_form: Bool, seed: Int) -> Bitmap {
+  var rng = random.new(seed), page = Bitmap.blank(2480, 3508)
+  (slope, margin) = ((rng.float() - 0.5) / 100.0, 175)
+  line_count = rng.between(30, 62)
+  for line in 0..line_count {
+    top = F64(margin + line * 3100 / line_count)
+    for column, letter in made_up_line(edit rng, (page.width - 2 * margin) / pitch).bytes {
+      x = F64(margin + column * pitch) + rng.float()
+      @strike(edit page, edit rng, letter, x, top + slope * x + rng.float())
+    }
+
+    if is_form and line % 4 != 3 {
+      draw_rule(edit page, edit rng, margin, top + 37.0 + 3.0 * rng.float(), slope)
+    }
   }
 
+  if is_form {
+    draw_frame(edit page, edit rng, margin / 2)
+    draw_seal(edit page, edit rng, 1900, 3000)
+  }
+
+  add_dust(edit page, edit rng)
   page
+}
+
+fn add_dust(edit page: Bitmap, edit rng: Rng) {
+  for _ in 0..page.width * page.height / 100_000 {
+    x = rng.below(page.width - 3)
+    page.paint_run(x, x + 1 + rng.below(3), rng.below(page.height))
+  }
+}
+
+fn draw_rule(edit page: Bitmap, edit rng: Rng, margin: Int, y: F64, slope: F64) {
+  for x in margin..page.width - margin {
+    edge = y + slope * F64(x)
+    top = (edge + 0.4 * rng.float()).to_int() else panic("it's on the page")
+    bottom = (edge + 3.0 + 0.4 * rng.float()).to_int() else panic("it's on the page")
+    for row in top..bottom { page.paint_run(x, x + 1, row) }
+  }
+}
+
+// Two rings with spokes between them.
+fn draw_seal(edit page: Bitmap, edit rng: Rng, center_x: Int, center_y: Int) {
+  for down in -210..=210 {
+    for across in -210..=210 {
+      radius = F64(across * across + down * down).sqrt() + 0.8 * rng.float()
+      is_spoke = 150.0 < radius < 200.0 and (40.0 * F64(down).atan2(F64(across))).sin() > 0.7
+      if is_spoke or (radius - 200.0).abs() < 4.0 or (radius - 150.0).abs() < 2.0 {
+        page.paint_run(center_x + across, center_x + across + 1, center_y + down)
+      }
+    }
+  }
 }
 
 fn made_up_line(edit rng: Rng, columns: Int) -> Text {
