@@ -1,0 +1,123 @@
+// Codes a list of whole numbers, so that its common values are cheap. From the top of the stack:
+//
+//   how many numbers there are, and nothing more if that's none
+//   each symbol's share of the states, until they add up
+//   the first state, and then each number's bits
+//
+// A small number is a symbol by itself. A larger one's symbol says how many binary digits it has,
+// and all but the first of those are stored as they are.
+import leb128
+import ./ans { Rule, StateBits }
+import ./bit_stack { Reader, Writer, low_bits }
+import ./damage { Damage }
+
+const small_count = 192
+const fewest_digits = 7  // after the first, in a number that isn't small
+const symbol_count = small_count + bit_stack.max_count - fewest_digits
+
+pub fn put(edit writer: Writer, numbers: [Int]) {
+  if not numbers.is_empty() {
+    var counts = [0; symbol_count]
+    for number in numbers { counts[symbol_of(number)] += 1 }
+
+    // A symbol that had every state would take no room, and `get` couldn't bound the list's size.
+    if counts.has(numbers.size) { counts[Int(counts[0] > 0)] = 1 }
+
+    shares = ans.share_out(counts, state_bits_for(numbers.size))
+    put_numbers(edit writer, numbers, shares)
+    last = shares.find_last_where(share => share > 0) else panic("there's a number")
+    for share in reverse shares[..last + 1] { writer.push_number(share) }
+  }
+
+  writer.push_number(numbers.size)
+}
+
+pub fn get(edit reader: Reader) -> List<Int> {
+  count = reader.pop_number()
+  if count == 0 { return [] }
+
+  // A decoder can't pass through all of its states without popping a bit.
+  if count >> ans.max_state_bits > reader.bits_left() { fail Damage.corrupt }
+
+  state_bits = state_bits_for(count)
+  var steps = [PackedStep {}; 1 << ans.max_state_bits]
+  ans.each_step(get_shares(edit reader, state_bits), state_bits, (state, step) => {
+    steps[state] = PackedStep {
+      symbol: u8(step.symbol),
+      bit_count: u8(step.bit_count),
+      base: u16(step.base),
+    }
+  })
+
+  var numbers = List.filled(count, 0), state = Int(reader.pop(state_bits))
+  for edit number in numbers {
+    step = steps[state]
+    state = Int(step.base) + Int(reader.pop(step.bit_count))
+    number = step.symbol
+    if number >= small_count {
+      digits = number - small_count + fewest_digits
+      number = (1 << digits) + Int(reader.pop(digits))
+    }
+  }
+
+  if state != 0 { fail Damage.corrupt }
+  numbers
+}
+
+// The numbers 0, -1, 1, -2, 2… are coded as 0, 1, 2, 3, 4…
+pub inline fn from_signed(number: Int) -> Int { Int(leb128.zigzag(number)) }
+
+pub inline fn to_signed(number: Int) -> Int { leb128.from_zigzag(u64(number)) }
+
+data PackedStep { symbol: u8 = 0, bit_count: u8 = 0, base: u16 = 0 }
+
+// There are always enough states for every symbol that occurs.
+fn state_bits_for(count: Size) -> StateBits {
+  count.bit_width().clamp(ans.min_state_bits, ans.max_state_bits)
+}
+
+inline fn symbol_of(number: Int) -> Int {
+  require 0 <= number < 1 << bit_stack.max_count
+
+  if number < small_count { number } else { small_count + number.bit_width() - 1 - fewest_digits }
+}
+
+fn put_numbers(edit writer: Writer, numbers: [Int], shares: [Int]) {
+  state_bits = state_bits_for(numbers.size)
+  var states = [u16(0); 1 << ans.max_state_bits]
+  ans.each_step(shares, state_bits, (state, step) => {
+    states[step.rank] = u16((1 << state_bits) + state)
+  })
+
+  var rules = [Rule { bit_count_bias: 0, rank_bias: 0 }; symbol_count], first_rank = 0
+  for symbol, share in shares {
+    if share > 0 { rules[symbol] = Rule(share, first_rank, state_bits) }
+    first_rank += share
+  }
+
+  var state = u16(1 << state_bits)
+  for number in reverse numbers {
+    if number >= small_count {
+      digits = number.bit_width() - 1
+      writer.push(low_bits(u64(number), digits), digits)
+    }
+
+    rule = rules[symbol_of(number)]
+    writer.push(low_bits(state, rule.bit_count(state)), rule.bit_count(state))
+    state = states[rule.rank(state)]
+  }
+
+  writer.push(low_bits(state, state_bits), state_bits)
+}
+
+fn get_shares(edit reader: Reader, state_bits: StateBits) -> List<Int> {
+  var shares = List<Int>(), left: Int = 1 << state_bits
+  while left > 0 {
+    share = reader.pop_number()
+    if share > left or shares.size == symbol_count { fail Damage.corrupt }
+    shares.push(share)
+    left -= share
+  }
+
+  shares
+}
