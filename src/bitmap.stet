@@ -8,7 +8,11 @@ pub type Side = Int where 1 <= it <= max_side
 
 // Each row starts a new word, and a word's highest bit is its leftmost dot. A one is black. The
 // bits beyond the right edge are always zero, so two bitmaps are equal just if their dots are.
-pub type Bitmap { pub readonly width: Side, pub readonly height: Side, words: List<u64> }
+pub type Bitmap {
+  pub readonly width: Side,
+  pub readonly height: Side,
+  pub readonly words: List<u64>,
+}
 
 // A word whose first `count` dots are black.
 pub inline fn first_dots(count: Int) -> u64 {

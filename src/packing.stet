@@ -32,7 +32,7 @@ Trouble is Shown {
 pub type Findings { checksum: u32, marks: List<Mark>, sketches: List<Sketch> }
 
 pub fn examine(scan: [u8]) -> Findings {
-  marks = take layout.of(pbm.parse(scan)).marks
+  marks = take layout.of(pbm.parse(copy scan).bitmap()).marks
   Findings {
     checksum: crc.crc32(0, scan),
     sketches: marks.map(mark => likeness.sketch(mark.dots)),
@@ -89,7 +89,7 @@ pub fn Plan.sample(self) -> List<Int> {
 }
 
 pub fn Plan.tally(self, number: Int, scan: [u8]) -> Tally {
-  ink = layout.of(pbm.parse(scan))
+  ink = layout.of(pbm.parse(copy scan).bitmap())
   var tally = Tally()
   page.put_ink(edit tally, @shapes, ink, @matches(number, scan, ink))
   tally
@@ -102,9 +102,9 @@ pub fn Plan.library_file(self, take tally: Tally) -> List<u8> {
 
 // Returns a page's file, but only after it has decoded that and compared every dot.
 pub fn Plan.page_file(self, shelf: Library, number: Int, scan: [u8]) -> List<u8> {
-  claim if succeeds { page.decode(shelf, result) == pbm.parse(scan) }
+  tested claim if succeeds { page.decode(shelf, result) == pbm.parse(copy scan).bitmap() }
 
-  original = pbm.parse(scan)
+  original = pbm.parse(copy scan).bitmap()
   ink = layout.of(original)
   file = page.encode(shelf, ink, @matches(number, scan, ink))
   restored = page.decode(shelf, file) catch _ { fail Trouble.not_restored }

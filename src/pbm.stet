@@ -1,5 +1,6 @@
 // Reads and writes PBM, Netpbm's format for black-and-white pictures.
-import ./bitmap { Bitmap, Side, first_dots }
+import ./bitmap { Bitmap, Side }
+import ./picture { Picture }
 
 pub table Problem | message: LogLine {
   not_pbm         | "it isn't a PBM picture (P1 or P4)"
@@ -18,7 +19,7 @@ const spaces = ascii_set(" \t\r\n\u{b}\u{c}")
 const line_ends = ascii_set("\r\n")
 
 // Reads a picture in the raw form (P4) or the plain one (P1).
-pub fn parse(file: [u8]) -> Bitmap {
+pub fn parse(take file: List<u8>) -> Picture {
   is_raw = file.starts_with("P4")
   if not is_raw and not file.starts_with("P1") { fail Problem.not_pbm }
   (width, after_width) = parse_side(file[2..])
@@ -28,25 +29,16 @@ pub fn parse(file: [u8]) -> Bitmap {
   rest = skip_comment(after_height)
   separator = rest.first() else fail Problem.truncated
   if not spaces.has(separator) { fail Problem.bad_size }
-  if is_raw { parse_raw(rest[1..], width, height) } else { parse_plain(rest[1..], width, height) }
+  if not is_raw { return Picture.of(parse_plain(rest[1..], width, height)) }
+
+  (start, size) = (file.size - rest.size + 1, (width + 7) / 8 * height)
+  if file.size - start < size { fail Problem.truncated }
+  if not skip_filler(file[start + size..]).is_empty() { fail Problem.trailing_data }
+  Picture.from_raw(width, height, take file, start)
 }
 
-// Writes a picture in the raw form.
-pub fn format(page: Bitmap) -> List<u8> {
-  var file = copy "P4\n{page.width} {page.height}\n".bytes
-  row_size = (page.width + 7) / 8
-  var at = file.size
-
-  // A row's last word may run into the next row, or into eight spare bytes at the end.
-  file.grow_by(row_size * page.height + 8, 0)
-  for y in 0..page.height {
-    for column, word in page.row(y) { file.store_be64(at + 8 * column, word) }
-    at += row_size
-  }
-
-  file.truncate(at)
-  file
-}
+// Writes a bitmap in the raw form.
+pub fn format(page: Bitmap) -> List<u8> { Picture.of(page).into_file() }
 
 fn skip_comment(text: [u8]) -> [u8] {
   if text.starts_with("#") { text[text.find_in_or_end(line_ends)..] } else { text }
@@ -65,23 +57,6 @@ fn parse_side(text: [u8]) -> (Side, [u8]) {
   number = rest[..end].parse_digits(10) else fail Problem.bad_size
   side = Side.of(number) else fail Problem.bad_size
   (side, rest[end..])
-}
-
-fn parse_raw(raster: [u8], width: Side, height: Side) -> Bitmap {
-  row_size = (width + 7) / 8
-  if raster.size < row_size * height { fail Problem.truncated }
-  if not skip_filler(raster[row_size * height..]).is_empty() { fail Problem.trailing_data }
-
-  var page = Bitmap.blank(width, height)
-  for y in 0..height {
-    for x in 0..width by 64 {
-      at = y * row_size + x / 8
-      word = raster.be64(at) else raster[at..].load_le64_padded().swap_bytes()
-      page.paint(x, y, word & first_dots(min(width - x, 64)))
-    }
-  }
-
-  page
 }
 
 fn parse_plain(raster: [u8], width: Side, height: Side) -> Bitmap {

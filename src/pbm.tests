@@ -1,34 +1,40 @@
 import ./drawing { Speckle, drawn }
 
+fn dots_in(file: [u8]) -> Bitmap { parse(copy file).bitmap() }
+
 test "both forms, worked by hand" {
   page = drawn("#........# .#......#.")
   raw = concat(["P4\n10 2\n", [0x80, 0x40, 0x40, 0x80]])
   expect format(page) == raw
-  expect parse(raw) == page
-  expect parse("P1\n10 2\n1 0 0 0 0 0 0 0 0 1\n0100000010\n") == page
+  expect dots_in(raw) == page
+  expect dots_in("P1\n10 2\n1 0 0 0 0 0 0 0 0 1\n0100000010\n") == page
 }
 
 test "what's written reads back the same" (speckle: Speckle) {
-  expect parse(format(speckle.bitmap())) == speckle.bitmap()
+  expect dots_in(format(speckle.bitmap())) == speckle.bitmap()
 }
 
 test "comments and the bits that pad a row aren't dots" {
-  expect parse(concat(["P4 # scanner 2\r3#wide\n1#high\n", [0xbf]])) == drawn("#.#")
-  expect parse("P1 2 1 1 # the left one\n0") == drawn("#.")
+  expect dots_in(concat(["P4 # scanner 2\r3#wide\n1#high\n", [0xbf]])) == drawn("#.#")
+  expect dots_in("P1 2 1 1 # the left one\n0") == drawn("#.")
+}
+
+test "pictures with the same dots are equal, however their files are written" {
+  expect parse(concat(["P4 3 1 ", [0xbf], "\n"])) == parse(concat(["P4\n3 1\n", [0xa0]]))
 }
 
 test "dots that look like spaces or a comment are still dots" {
-  expect parse("P4 8 3\n\n #") == drawn("....#.#. ..#..... ..#...##")
+  expect dots_in("P4 8 3\n\n #") == drawn("....#.#. ..#..... ..#...##")
 }
 
 test "what isn't exactly one picture is refused" {
-  expect parse("") fails :not_pbm
-  expect parse("P5 1 1 255 x") fails :not_pbm
+  expect dots_in("") fails :not_pbm
+  expect dots_in("P5 1 1 255 x") fails :not_pbm
   for size in ["", "0 1", "1 -1", "2147483648 1", "99999999999999999999 1", "1 1x"] {
-    expect parse("P4 {size} x") fails :bad_size
+    expect dots_in("P4 {size} x") fails :bad_size
   }
 
-  expect parse("P1 2 1 12") fails :bad_dot
+  expect dots_in("P1 2 1 12") fails :bad_dot
   for file in [
     "P4 1 1",
     "P4 9 1 x",
@@ -36,9 +42,9 @@ test "what isn't exactly one picture is refused" {
     "P4 2147483647 2147483647 x",
     "P1 99999 99999 1",
   ] {
-    expect parse(file) fails :truncated
+    expect dots_in(file) fails :truncated
   }
 
-  expect parse("P4 8 1 xP4 8 1 x") fails :trailing_data
-  expect parse("P1 1 1 10") fails :trailing_data
+  expect dots_in("P4 8 1 xP4 8 1 x") fails :trailing_data
+  expect dots_in("P1 1 1 10") fails :trailing_data
 }
