@@ -1,0 +1,220 @@
+// Walks down a page a row at a time, and finds which of the row's dots are worth coding, and what's
+// known about them. Dots are taken four at a time, as a nibble.
+//
+// The guide is a picture of the page's shapes, each in its mark's place. A nibble's context has
+// the guide's dots if any that are near it are black, and otherwise more of the page's own:
+//
+//   near a shape: the page     and the guide       elsewhere: the page
+//                                                    # # # # # #
+//          # # # # # #                             # # # # # # # #
+//            ? ? ? ?           + # # # # #             ? ? ? ?
+//                                # # # #
+//
+// `+` only counts toward being near a shape. A nibble is quiet if it isn't near one, and the six
+// dots above it are white. Most are, and they cost nothing unless they turn out to have ink, which
+// is called a surprise.
+//
+// A context comes only from earlier rows, so a whole row's are worked out together, with vectors. A
+// wide page is taken in strips, and everything outside the strip counts as white.
+import masks
+import ./picture { Picture }
+
+pub const strip_size = 512  // in bytes
+pub const quiet_context = 0
+pub const surprise_context = 1
+
+const block_size = 64  // in nibbles
+const max_blocks = 2 * strip_size / block_size
+const max_nibbles = max_blocks * block_size
+
+// A nibble's position in its strip. The last is a spare, which is always quiet.
+pub type Slot = u16 where it <= max_nibbles
+
+// A row's nibbles start after a block of zeros, and another follows them.
+type Row = [u8; max_nibbles + 2 * block_size]
+type StripSize = Int where 1 <= it <= strip_size
+type BlockCount = Int where 1 <= it <= max_blocks
+
+// A row's busy nibbles are shared among this many coders, which a processor can run side by side.
+pub const lane_count = 4
+
+pub type LaneSize = Int where 0 <= it <= max_nibbles / lane_count
+
+pub type Sweep {
+  first: Size,  // the strip's first byte in each of the page's rows
+  size: StripSize,
+  blocks: BlockCount,
+  bytes: [u8; strip_size] = [0; strip_size],
+  nibbles: Row = [0; max_nibbles + 2 * block_size],          // only the low four bits of each count
+  above: [u8; max_nibbles] = [0; max_nibbles],               // the eight dots above each nibble
+  guide: [Row; 2] = [[0; max_nibbles + 2 * block_size]; 2],  // an even row and an odd one
+  contexts: [u16; max_nibbles + 1] = [quiet_context; max_nibbles + 1],
+  busy: [u64; max_blocks] = [0; max_blocks],  // a bit for each nibble that isn't quiet
+  slots: [u16; max_nibbles + 8] = [0; max_nibbles + 8],
+}
+
+// For each byte, the positions of its ones.
+const ones_of: List<[u16; 8]> = List.filled_by(256, byte => {
+  var positions = [u16(0); 8], count = 0
+  for bit in 0..8 {
+    positions[count] = u16(bit)
+    count += (byte >> bit) & 1
+  }
+
+  positions
+})
+
+// Starts at the top of the strip whose first byte is `first`.
+pub fn Sweep.new(guide: Picture, first: Size) -> Sweep {
+  size = StripSize(min(guide.row_size() - first, strip_size))
+  var sweep = Sweep { first, size, blocks: (2 * size).ceil_div(block_size) }
+  sweep.load_guide(guide, 0)
+  sweep
+}
+
+// How many nibbles each of the strip's rows has.
+pub inline fn Sweep.width(self) -> Int { 2 * @size }
+
+// Moves down to row y, and works out its contexts. It reads only row y + 1 of the guide, so a
+// decoder can write each row of the page over the guide's.
+pub inline fn Sweep.start_row(edit self, guide: Picture, y: Size) {
+  @load_guide(guide, y + 1)
+  for block in 0..@blocks {
+    var high = [u8(0); block_size], low = [u8(0); block_size], above = [u8(0); block_size]
+    for k in 0..block_size {
+      (slot, at) = (block * block_size + k, (block + 1) * block_size + k)
+      (shape, under) = (@guide[y & 1][at], @guide[~y & 1][at])
+      (before, after) = (@guide[y & 1][at - 1] & 1, @guide[y & 1][at + 1] >> 3)
+      above[k] =
+        (@nibbles[at - 1] <<% 6) | ((@nibbles[at] & 15) <<% 2) | ((@nibbles[at + 1] >> 2) & 3)
+      is_near = shape | under | before | after != 0
+      is_inked = above[k] & 0x7e != 0
+      high[k] = if is_near { (shape <<% 4) | under } else if is_inked { above[k] } else { 0 }
+      low[k] = if is_near {
+        0x80 | (above[k] & 0x7e) | after
+      } else if is_inked {
+        @above[slot] & 0x7e
+      } else {
+        0
+      }
+    }
+
+    for k in 0..block_size { @above[block * block_size + k] = above[k] }
+    for k in 0..block_size {
+      @contexts[block * block_size + k] = (u16(high[k]) << 8) | u16(low[k])
+    }
+
+    @busy[block] = masks.bitmask_x64(k => high[k] | low[k] != 0)
+  }
+}
+
+// Takes the row's nibbles from the page, and passes each surprise's slot to `visit`.
+pub inline fn Sweep.read_row(edit self, page: Picture, y: Size, visit: fn(Int)) {
+  @bytes[..@size].copy_from(page.row(y)[@first..@first + @size])
+  split(@bytes, @blocks, edit @nibbles)
+  for block in 0..@blocks {
+    inked = masks.bitmask_x64(k => @nibbles[(block + 1) * block_size + k] != 0)
+    var surprises = inked & ~@busy[block]
+    @busy[block] |= surprises
+    while surprises != 0 {
+      slot = block * block_size + surprises.trailing_zeros()
+      @contexts[slot] = surprise_context
+      visit(slot)
+      surprises &= surprises - 1
+    }
+  }
+}
+
+pub inline fn Sweep.add_surprise(edit self, slot: Int) {
+  require 0 <= slot < max_nibbles
+
+  @contexts[slot] = surprise_context
+  @busy[slot >> 6] |= u64(1) << (slot & 63)
+}
+
+// Lists the busy nibbles from the left, and cuts the list into lanes of the size that it returns.
+// The spare slot fills out the last ones.
+pub inline fn Sweep.make_lanes(edit self) -> LaneSize {
+  var count = 0
+  for block in 0..@blocks {
+    busy = @busy[block]
+    if busy == 0 { continue }
+    for part in 0..8 {
+      byte = u8.wrap(busy >> (8 * part))
+      var slots = [u16(0); 8]
+      for k in 0..8 {
+        slots[k] = ones_of[byte][k] +% u16(block * block_size + 8 * part)
+      }
+
+      edit out = @slots[count..count + 8]
+      for k in 0..8 { out[k] = slots[k] }
+      count += byte.count_ones()
+    }
+  }
+
+  for k in 0..lane_count { @slots[count + k] = max_nibbles }
+  (count + lane_count - 1) / lane_count
+}
+
+// The slot of one of the nibbles in that list.
+pub inline fn Sweep.slot(self, number: Int) -> Slot { @slots[number] }
+
+pub inline fn Sweep.context(self, slot: Slot) -> u16 { @contexts[slot] }
+
+// A lane starts without knowing the dot on its left, so it takes the one above that.
+pub inline fn Sweep.dot_above_left(self, slot: Slot) -> u8 {
+  if slot == max_nibbles { 0 } else { (@above[slot] >> 6) & 1 }
+}
+
+pub inline fn Sweep.nibble(self, slot: Slot) -> u8 { @nibbles[block_size + Int(slot)] }
+
+pub inline fn Sweep.set_nibble(edit self, slot: Slot, nibble: u8) {
+  @nibbles[block_size + Int(slot)] = nibble
+}
+
+pub inline fn Sweep.clear_nibbles(edit self) {
+  for block in 0..@blocks {
+    for k in 0..block_size { @nibbles[(block + 1) * block_size + k] = 0 }
+  }
+}
+
+// Puts the row's nibbles on the page.
+pub inline fn Sweep.write_row(edit self, edit page: Picture, y: Size) {
+  var bytes = [u8(0); strip_size]
+  for block in 0..@blocks {
+    var pairs = [u16(0); block_size / 2]
+    for k in 0..block_size / 2 {
+      pairs[k] = @nibbles.load_le16((block + 1) * block_size + 2 * k)
+    }
+
+    for k in 0..block_size / 2 {
+      bytes[block * block_size / 2 + k] = u8.wrap((pairs[k] <<% 4) | ((pairs[k] >> 8) & 15))
+    }
+  }
+
+  page.set_bytes(y, @first, bytes[..@size])
+}
+
+inline fn Sweep.load_guide(edit self, guide: Picture, y: Size) {
+  if y < guide.height {
+    @bytes[..@size].copy_from(guide.row(y)[@first..@first + @size])
+  } else {
+    @bytes.fill(0)
+  }
+
+  split(@bytes, @blocks, edit @guide[y & 1])
+}
+
+inline fn split(bytes: [u8; strip_size], blocks: BlockCount, edit nibbles: Row) {
+  for block in 0..blocks {
+    var pairs = [u16(0); block_size / 2]
+    for k in 0..block_size / 2 {
+      byte = u16(bytes[block * block_size / 2 + k])
+      pairs[k] = (byte >> 4) | ((byte & 15) << 8)
+    }
+
+    for k in 0..block_size / 2 {
+      nibbles.store_le16((block + 1) * block_size + 2 * k, pairs[k])
+    }
+  }
+}
