@@ -64,6 +64,24 @@ pub fn get(edit reader: Reader) -> List<Int> {
   numbers
 }
 
+// Codes numbers that each are more than the last, by the gaps between them.
+pub fn put_rising(edit writer: Writer, numbers: [Int]) {
+  gaps = List.filled_by(numbers.size, i => numbers[i] - (numbers.get(i - 1) else -1) - 1)
+  put(edit writer, gaps)
+}
+
+// Fails unless they're all below `limit`.
+pub fn get_rising(edit reader: Reader, limit: Size) -> List<Int> {
+  var numbers = get(edit reader), next = 0
+  for edit number in numbers {
+    number += next
+    if number >= limit { fail Damage.corrupt }
+    next = number + 1
+  }
+
+  numbers
+}
+
 // The numbers 0, -1, 1, -2, 2… are coded as 0, 1, 2, 3, 4…
 pub inline fn from_signed(number: Int) -> Int { Int(leb128.zigzag(number)) }
 

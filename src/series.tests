@@ -46,3 +46,16 @@ test "a count that the bytes couldn't hold is refused before any memory is taken
 test "any bytes are read or refused" (bytes: List<u8>) {
   _ = decoded(bytes) catch e { expect e == :corrupt }
 }
+
+test "rising numbers come back, unless one reaches the limit" (drawn: List<u16>, limit: u16) {
+  numbers = Set.of(drawn.map(number => Int(number))).keys().sorted()
+  var writer = Writer()
+  put_rising(edit writer, numbers)
+  bytes = writer.finish()
+  var reader = Reader(bytes)
+  if numbers.all(number => number < limit) {
+    expect get_rising(edit reader, limit) == numbers
+  } else {
+    expect get_rising(edit reader, limit) fails :corrupt
+  }
+}
