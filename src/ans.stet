@@ -4,6 +4,7 @@
 // A coder is in one of 2^n states, and each symbol has a share of them in proportion to its odds.
 // A decoder's state tells it the next symbol, and it then pops a few bits to find its next state.
 // An encoder does the reverse, so it starts from the last symbol.
+import ./bit_stack
 
 // A state's symbol. The state after it is `base` plus the number in the next `bit_count` bits.
 // `rank` orders all the states by their symbols, which is how an encoder finds one.
@@ -61,9 +62,9 @@ pub inline fn each_step(shares: [Int], state_bits: StateBits, visit: fn(Int, Ste
   }
 }
 
-// What an encoder needs for one symbol. Its states are numbered from 2^n, so that it can find both
-// of these with an addition and a shift.
-pub data Rule { bit_count_bias: u16, rank_bias: u16 }
+// What an encoder needs for one symbol. `bias` plus a state has the number of bits to push from bit
+// 12 up, and those bits at its low end.
+pub data Rule { bias: u16 = 0, rank_bias: u16 = 0 }
 
 // `first_rank` is the sum of the shares before this one.
 pub fn Rule.new(share: Int, first_rank: Int, state_bits: StateBits) -> Rule {
@@ -71,15 +72,22 @@ pub fn Rule.new(share: Int, first_rank: Int, state_bits: StateBits) -> Rule {
 
   most_bits = state_bits + 1 - share.bit_width()
   Rule {
-    bit_count_bias: u16.wrap((most_bits << 12) - (share << most_bits)),
+    bias: u16((most_bits << 12) + (1 << state_bits) - (share << most_bits)),
     rank_bias: u16.wrap(first_rank - share),
   }
 }
 
-// How many of the low bits of `state` to push.
-pub inline fn Rule.bit_count(self, state: u16) -> Int { Int((state +% @bit_count_bias) >> 12) }
+// The bits that lead from an earlier state to a later one, and the earlier one's rank.
+pub data Undoing { bits: u64, bit_count: Int, rank: u16 }
 
-// The rank of the state that comes before `state`.
-pub inline fn Rule.rank(self, state: u16) -> u16 {
-  u16.wrap(Int(state) >> @bit_count(state)) +% @rank_bias
+pub inline fn Rule.undo(self, state: Int, state_bits: StateBits) -> Undoing {
+  require 0 <= state < 1 << state_bits
+
+  sum = state + @bias
+  bit_count = sum >> 12
+  Undoing {
+    bits: bit_stack.low_bits(u64(sum), bit_count),
+    bit_count,
+    rank: u16.wrap(((state + (1 << state_bits)) >> bit_count) + @rank_bias),
+  }
 }

@@ -12,9 +12,8 @@ test "an encoder's rule undoes each of a decoder's steps" (drawn: List<u8>, bits
     ranks.add(step.rank)
     rule = Rule(shares[step.symbol], shares[..step.symbol].sum(), bits)
     for popped in [0, (1 << step.bit_count) - 1] {
-      next = u16((1 << bits) + step.base + popped)
-      expect next < 2 << bits and step.base % (1 << step.bit_count) == 0
-      expect rule.bit_count(next) == step.bit_count and rule.rank(next) == step.rank
+      expect rule.undo(step.base + popped, bits)
+        == Undoing { bits: u64(popped), bit_count: step.bit_count, rank: u16(step.rank) }
     }
   })
 

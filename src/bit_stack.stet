@@ -27,9 +27,27 @@ pub inline fn Writer.push(edit self, bits: u64, count: Count) {
   if @size + 8 > @bytes.size { @bytes.grow_by(@size / 2 + 64, 0) }
   total = @pending_count + count
   @pending = (@pending <<% count) | bits
-  @bytes.store_be64(@size, @pending <<% (63 - total) <<% 1)
+  @bytes.store_be64(@size, @pending.rotate_right(total))
   @size += total >> 3
   @pending_count = total & 7
+}
+
+// Pushes some pieces, from the last. Each has its count in its lowest byte, and its bits above
+// that.
+pub simd fn Writer.push_all(edit self, pieces: [u64]) {
+  @bytes.grow_to(@size + 8 * pieces.size + 8, 0)
+  edit out = @bytes[..]
+  var size = @size, pending = @pending, count = @pending_count
+  for piece in reverse pieces {
+    added = Count(Int(piece & 255))
+    pending = (pending <<% added) | (piece >> 8)
+    count += added
+    out.store_be64(size, pending.rotate_right(count))
+    size += count >> 3
+    count &= 7
+  }
+
+  (@size, @pending, @pending_count) = (size, pending, count)
 }
 
 // Pushes a number in Elias's gamma code, which is shortest for small ones.

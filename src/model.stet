@@ -7,7 +7,7 @@ import arrays
 import ./ans
 import ./bit_stack { Reader, Writer }
 import ./damage { Damage }
-import ./nibbles { Item, outcome_count }
+import ./nibbles { Nibbles, outcome_count }
 import ./series
 
 pub const context_count = 1 << 16
@@ -36,11 +36,11 @@ pub type Tally { rows: Box<[u32; context_count]>, counts: List<Counts> = [] }
 
 pub fn Tally.new() -> Tally { Tally { rows: Box.of([0; context_count]) } }
 
-pub fn Tally.of(items: [Item]) -> Tally {
+pub fn Tally.of(dots: Nibbles) -> Tally {
   var tally = Tally()
-  for item in items {
-    row = tally.row_for(nibbles.context_of(item))
-    tally.counts[row][nibbles.outcome_of(item)] += 1
+  for i, context in dots.contexts {
+    row = tally.row_for(context)
+    tally.counts[row][dots.outcomes[i]] += 1
   }
 
   tally

@@ -1,5 +1,12 @@
-fn items_of(context: Int, outcome: Int, count: Int) -> List<Item> {
-  List.filled(count, Item(u32(32 * context + outcome)))
+// Each of `seen` is a context, an outcome, and how often they came together.
+fn tally_of(seen: [(Int, Int, Int)]) -> Tally {
+  Tally.of(Nibbles {
+    contexts: seen.flat_map(((context, _, count)) => List.filled(count, u16(context))),
+    outcomes: seen.flat_map(
+      ((_, outcome, count)) => List.filled(count, nibbles.Outcome(u8(outcome)))
+    ),
+    surprise_gaps: [],
+  })
 }
 
 fn Model.class_of(self, context: Int) -> Int {
@@ -19,8 +26,8 @@ fn decoded(take writer: Writer) -> Model {
 }
 
 test "a context gets the odds that it had, and shares a class with those like it" {
-  var tally = Tally.of(items_of(5, 0, 900) + items_of(6, 31, 1000) + items_of(7, 3, 2))
-  tally.add(Tally.of(items_of(5, 9, 100) + items_of(900, 31, 500)))
+  var tally = tally_of([(5, 0, 900), (6, 31, 1000), (7, 3, 2)])
+  tally.add(tally_of([(5, 9, 100), (900, 31, 500)]))
   model = tally.model()
   expect model.share(5, 0) == 229 and model.share(5, 9) == 26 and model.share(6, 31) == 255
   expect model.class_of(900) == model.class_of(6) and model.class_count() == 3
@@ -28,16 +35,16 @@ test "a context gets the odds that it had, and shares a class with those like it
 }
 
 test "any model comes back" (drawn: List<(u16, u8, u8)>) {
-  items = drawn.flat_map(((context, outcome, count)) => items_of(context, outcome % 32, count))
-  model = Tally.of(items).model()
+  seen = drawn.map(((context, outcome, count)) => (Int(context), Int(outcome) % 32, Int(count)))
+  model = tally_of(seen).model()
   var writer = Writer()
   put(edit writer, model)
   expect decoded(writer) == model
 }
 
 test "there are never too many classes" {
-  items = List.filled_by(240, i => items_of(i, i / 16, 300) + items_of(i, 16 + i % 16, 300))
-  expect Tally.of(items.flatten()).model().class_count() == max_classes
+  seen = List.filled_by(480, i => (i / 2, if i % 2 == 0 { i / 32 } else { 16 + i / 2 % 16 }, 300))
+  expect tally_of(seen).model().class_count() == max_classes
 }
 
 test "a class that doesn't exist, or shares that don't add up, are refused" {

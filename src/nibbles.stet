@@ -1,26 +1,25 @@
 // Lists all that has to be coded of a page's dots. sweep.stet says which those are.
 import ./picture { Picture }
-import ./sweep { Sweep, lane_count, strip_size }
-
-// A nibble to code. From the low end, it has its four dots, the last dot before it in its lane, and
-// its context. The first five of those bits are its outcome.
-pub type Item = u32 where it < 1 << 21
+import ./sweep { Sweep, lane_count, max_nibbles, strip_size }
 
 pub const outcome_count = 32
 
-pub inline fn context_of(item: Item) -> u16 { u16(item >> 5) }
+// A nibble's four dots, after the last dot before it in its lane.
+pub type Outcome = u8 where it < outcome_count
 
-pub inline fn outcome_of(item: Item) -> Int { Int(item & 31) }
-
-// `items` has one for each lane in turn. `surprise_gaps` has the number of nibbles, quiet or not,
-// between each surprise and the one before.
-pub data Nibbles { items: List<Item>, surprise_gaps: List<Int> }
+// The first two lists have a nibble from each lane in turn. `surprise_gaps` has the number of
+// nibbles, quiet or not, between each surprise and the one before.
+pub data Nibbles { contexts: List<u16>, outcomes: List<Outcome>, surprise_gaps: List<Int> }
+  where contexts.size == outcomes.size
 
 pub simd fn list(page: Picture, guide: Picture) -> Nibbles {
   require page.width == guide.width, page.height == guide.height
 
-  var items = List<Item>(), surprise_gaps = List<Int>(), gap_start = 0
-  var row_items = [Item(0); 2 * strip_size]
+  var contexts = List<u16>(), outcomes = List<Outcome>(), surprise_gaps = List<Int>(), gap_start = 0
+
+  // A row's nibbles come after the dots that its lanes start from.
+  var row_nibbles = [u8(0); lane_count + max_nibbles]
+  var row_contexts = [u16(0); max_nibbles], row_outcomes = [Outcome(0); max_nibbles]
   for first in 0..page.row_size() by strip_size {
     var rows = Sweep(guide, first)
     for y in 0..page.height {
@@ -34,24 +33,30 @@ pub simd fn list(page: Picture, guide: Picture) -> Nibbles {
       lane_size = rows.make_lanes()
       if lane_size == 0 { continue }
 
-      var last = [u8(0); lane_count]
       for lane in 0..lane_count {
-        last[lane] = rows.dot_above_left(rows.slot(lane * lane_size))
+        row_nibbles[lane] = rows.dot_above_left(rows.slot(lane * lane_size))
       }
 
       for i in 0..lane_size {
         for lane in 0..lane_count {
           slot = rows.slot(lane * lane_size + i)
-          nibble = rows.nibble(slot)
-          outcome = ((last[lane] <<% 4) | nibble) & 31
-          row_items[lane_count * i + lane] = (u32(rows.context(slot)) << 5) + u32(outcome)
-          last[lane] = nibble
+          row_contexts[lane_count * i + lane] = rows.context(slot)
+          row_nibbles[lane_count * (i + 1) + lane] = rows.nibble(slot)
         }
       }
 
-      items.extend(row_items[..lane_count * lane_size])
+      count = lane_count * lane_size
+      for first_nibble in 0..count by 64 {
+        for k in 0..64 {
+          at = first_nibble + k
+          row_outcomes[at] = ((row_nibbles[at] <<% 4) | row_nibbles[lane_count + at]) & 31
+        }
+      }
+
+      contexts.extend(row_contexts[..count])
+      outcomes.extend(row_outcomes[..count])
     }
   }
 
-  Nibbles { items, surprise_gaps }
+  Nibbles { contexts, outcomes, surprise_gaps }
 }

@@ -27,7 +27,7 @@ fn plain_context(page: Bitmap, guide: Bitmap, left: Int, x: Int, y: Int) -> Int 
 // The plain version looks up each neighbor by itself. A round trip would still pass if the encoder
 // and the decoder both used the wrong neighbors.
 fn plain_list(page: Bitmap, guide: Bitmap) -> Nibbles {
-  var items = List<Item>(), surprise_gaps = List<Int>(), gap = 0
+  var contexts = List<u16>(), outcomes = List<Outcome>(), surprise_gaps = List<Int>(), gap = 0
   for left in 0..page.width by 4096 {
     width = min(page.width.round_up(8) - left, 4096)
     for y in 0..page.height {
@@ -50,13 +50,14 @@ fn plain_list(page: Bitmap, guide: Bitmap) -> Nibbles {
         for at in i..busy.size by busy.size / 4 {
           (context, nibble, above_left) = busy[at]
           last = if i == 0 { above_left } else { busy[at - 1].1 % 2 }
-          items.push(u32(32 * context + 16 * last + nibble))
+          contexts.push(u16(context))
+          outcomes.push(u8(16 * last + nibble))
         }
       }
     }
   }
 
-  Nibbles { items, surprise_gaps }
+  Nibbles { contexts, outcomes, surprise_gaps }
 }
 
 fn expect_plain_answer(page: Bitmap, over: Bitmap) {

@@ -48,14 +48,15 @@ pub inline fn Picture.row_size(self) -> Size { (@width + 7) >> 3 }
 
 pub inline fn Picture.row(self, y: Int) -> [u8] { @file[@row_start(y)..@row_start(y + 1)] }
 
-// Replaces some of a row's bytes. Any dots beyond the right edge are left out.
-pub inline fn Picture.set_bytes(edit self, y: Int, first: Size, bytes: [u8]) {
-  require 0 <= y < @height, first + bytes.size <= @row_size()
+// The bytes from one in row y to the end of the picture. An edit has to leave the padding alone.
+pub inline fn Picture.bytes_from(self, y: Int, first: Size) -> edit [u8] {
+  require 0 <= y < @height
 
-  at = @row_start(y) + first
-  @file[at..at + bytes.size].copy_from(bytes)
-  @clear_padding_of(y)
+  @file[@row_start(y) + first..]
 }
+
+// The bits of a row's last byte that aren't padding.
+pub fn Picture.last_byte_dots(self) -> u8 { u8(255) <<% (-@width & 7) }
 
 // Adds the black dots of `stamp`, with its top left corner at (x, y). Those that fall outside the
 // picture are left out.
@@ -93,9 +94,5 @@ inline fn Picture.row_start(self, y: Int) -> Int { @file.size - (@height - y) * 
 
 fn Picture.clear_padding(edit self) {
   if @width % 8 == 0 { return }
-  for y in 0..@height { @clear_padding_of(y) }
-}
-
-inline fn Picture.clear_padding_of(edit self, y: Int) {
-  @file[@row_start(y + 1) - 1] &= u8(255) <<% (-@width & 7)
+  for y in 0..@height { @file[@row_start(y + 1) - 1] &= @last_byte_dots() }
 }

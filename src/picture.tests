@@ -27,9 +27,3 @@ test "a letter is stamped whole, wherever it starts in a byte" {
   picture.stamp(letter, x, 1)
   expect picture.bitmap() == bitmap_by(101, 3, (across, y) => letter.is_black(across - x, y - 1))
 }
-
-test "bytes can't set a row's padding" {
-  var picture = Picture.blank(10, 2)
-  picture.set_bytes(1, 1, [255])
-  expect picture == Picture.of(drawn(".......... ........##"))
-}

@@ -103,29 +103,27 @@ inline fn symbol_of(number: Int) -> Int {
 fn put_numbers(edit writer: Writer, numbers: [Int], shares: [Int]) {
   state_bits = state_bits_for(numbers.size)
   var states = [u16(0); 1 << ans.max_state_bits]
-  ans.each_step(shares, state_bits, (state, step) => {
-    states[step.rank] = u16((1 << state_bits) + state)
-  })
+  ans.each_step(shares, state_bits, (state, step) => { states[step.rank] = u16(state) })
 
-  var rules = [Rule { bit_count_bias: 0, rank_bias: 0 }; symbol_count], first_rank = 0
+  var rules = [Rule {}; symbol_count], first_rank = 0
   for symbol, share in shares {
     if share > 0 { rules[symbol] = Rule(share, first_rank, state_bits) }
     first_rank += share
   }
 
-  var state = u16(1 << state_bits)
+  var state = 0
   for number in reverse numbers {
     if number >= small_count {
       digits = number.bit_width() - 1
       writer.push(low_bits(u64(number), digits), digits)
     }
 
-    rule = rules[symbol_of(number)]
-    writer.push(low_bits(state, rule.bit_count(state)), rule.bit_count(state))
-    state = states[rule.rank(state)]
+    undoing = rules[symbol_of(number)].undo(state, state_bits)
+    writer.push(undoing.bits, undoing.bit_count)
+    state = states[undoing.rank]
   }
 
-  writer.push(low_bits(state, state_bits), state_bits)
+  writer.push(u64(state), state_bits)
 }
 
 fn get_shares(edit reader: Reader, state_bits: StateBits) -> List<Int> {

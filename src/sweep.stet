@@ -24,8 +24,9 @@ pub const quiet_context = 0
 pub const surprise_context = 1
 
 const block_size = 64  // in nibbles
+const block_bytes = block_size / 2
 const max_blocks = 2 * strip_size / block_size
-const max_nibbles = max_blocks * block_size
+pub const max_nibbles = max_blocks * block_size
 
 // A nibble's position in its strip. The last is a spare, which is always quiet.
 pub type Slot = u16 where it <= max_nibbles
@@ -40,22 +41,27 @@ pub const lane_count = 4
 
 pub type LaneSize = Int where 0 <= it <= max_nibbles / lane_count
 
+// Each array is a whole number of cache lines.
 pub type Sweep {
+  nibbles: Row = blank_row,          // only the low four bits of each count
+  guide: [Row; 2] = [blank_row; 2],  // an even row and an odd one
+  above: Row = blank_row,            // by slot, the eight dots above each nibble
+  contexts: [u16; max_nibbles + block_size] = [quiet_context; max_nibbles + block_size],
+  slots: [Slot; max_nibbles + 2 * block_size] = [0; max_nibbles + 2 * block_size],
+  inside: [u8; strip_size],  // the bits of the blocks' bytes that are dots of this strip
+  busy: [u64; max_blocks] = [0; max_blocks],  // a bit for each nibble that isn't quiet
   first: Size,  // the strip's first byte in each of the page's rows
   size: StripSize,
   blocks: BlockCount,
-  bytes: [u8; strip_size] = [0; strip_size],
-  nibbles: Row = [0; max_nibbles + 2 * block_size],          // only the low four bits of each count
-  above: [u8; max_nibbles] = [0; max_nibbles],               // the eight dots above each nibble
-  guide: [Row; 2] = [[0; max_nibbles + 2 * block_size]; 2],  // an even row and an odd one
-  contexts: [u16; max_nibbles + 1] = [quiet_context; max_nibbles + 1],
-  busy: [u64; max_blocks] = [0; max_blocks],  // a bit for each nibble that isn't quiet
-  slots: [u16; max_nibbles + 8] = [0; max_nibbles + 8],
 }
 
+const blank_row = [u8(0); max_nibbles + 2 * block_size]
+
 // For each byte, the positions of its ones.
-const ones_of: List<[u16; 8]> = List.filled_by(256, byte => {
-  var positions = [u16(0); 8], count = 0
+type Position = u16 where it < 8
+
+const ones_of: List<[Position; 8]> = List.filled_by(256, byte => {
+  var positions = [Position(0); 8], count = 0
   for bit in 0..8 {
     positions[count] = u16(bit)
     count += (byte >> bit) & 1
@@ -67,7 +73,10 @@ const ones_of: List<[u16; 8]> = List.filled_by(256, byte => {
 // Starts at the top of the strip whose first byte is `first`.
 pub fn Sweep.new(guide: Picture, first: Size) -> Sweep {
   size = StripSize(min(guide.row_size() - first, strip_size))
-  var sweep = Sweep { first, size, blocks: (2 * size).ceil_div(block_size) }
+  var inside = [u8(0); strip_size]
+  inside[..size].fill(255)
+  if first + size == guide.row_size() { inside[size - 1] = guide.last_byte_dots() }
+  var sweep = Sweep { inside, first, size, blocks: (2 * size).ceil_div(block_size) }
   sweep.load_guide(guide, 0)
   sweep
 }
@@ -110,8 +119,7 @@ pub inline fn Sweep.start_row(edit self, guide: Picture, y: Size) {
 
 // Takes the row's nibbles from the page, and passes each surprise's slot to `visit`.
 pub inline fn Sweep.read_row(edit self, page: Picture, y: Size, visit: fn(Int)) {
-  @bytes[..@size].copy_from(page.row(y)[@first..@first + @size])
-  split(@bytes, @blocks, edit @nibbles)
+  split(page.bytes_from(y, @first), @inside, @blocks, edit @nibbles)
   for block in 0..@blocks {
     inked = masks.bitmask_x64(k => @nibbles[(block + 1) * block_size + k] != 0)
     var surprises = inked & ~@busy[block]
@@ -139,17 +147,20 @@ pub inline fn Sweep.make_lanes(edit self) -> LaneSize {
   for block in 0..@blocks {
     busy = @busy[block]
     if busy == 0 { continue }
+    edit out = @slots[count..count + block_size + 8]
+    var found = 0
     for part in 0..8 {
       byte = u8.wrap(busy >> (8 * part))
-      var slots = [u16(0); 8]
+      var slots = [Slot(0); 8]
       for k in 0..8 {
-        slots[k] = ones_of[byte][k] +% u16(block * block_size + 8 * part)
+        slots[k] = ones_of[byte][k] + u16(8 * part) + u16(block * block_size)
       }
 
-      edit out = @slots[count..count + 8]
-      for k in 0..8 { out[k] = slots[k] }
-      count += byte.count_ones()
+      for k in 0..8 { out[found + k] = slots[k] }
+      found += byte.count_ones()
     }
+
+    count += found
   }
 
   for k in 0..lane_count { @slots[count + k] = max_nibbles }
@@ -162,9 +173,7 @@ pub inline fn Sweep.slot(self, number: Int) -> Slot { @slots[number] }
 pub inline fn Sweep.context(self, slot: Slot) -> u16 { @contexts[slot] }
 
 // A lane starts without knowing the dot on its left, so it takes the one above that.
-pub inline fn Sweep.dot_above_left(self, slot: Slot) -> u8 {
-  if slot == max_nibbles { 0 } else { (@above[slot] >> 6) & 1 }
-}
+pub inline fn Sweep.dot_above_left(self, slot: Slot) -> u8 { (@above[slot] >> 6) & 1 }
 
 pub inline fn Sweep.nibble(self, slot: Slot) -> u8 { @nibbles[block_size + Int(slot)] }
 
@@ -179,42 +188,62 @@ pub inline fn Sweep.clear_nibbles(edit self) {
 }
 
 // Puts the row's nibbles on the page.
-pub inline fn Sweep.write_row(edit self, edit page: Picture, y: Size) {
-  var bytes = [u8(0); strip_size]
+pub inline fn Sweep.write_row(self, edit page: Picture, y: Size) {
+  edit bytes = page.bytes_from(y, @first)
+  if bytes.size < @blocks * block_bytes {
+    for i in 0..@size {
+      (high, low) = (@nibbles[block_size + 2 * i], @nibbles[block_size + 2 * i + 1])
+      bytes[i] = ((high <<% 4) | (low & 15)) & @inside[i]
+    }
+
+    return
+  }
+
   for block in 0..@blocks {
-    var pairs = [u16(0); block_size / 2]
-    for k in 0..block_size / 2 {
+    var pairs = [u16(0); block_bytes], joined = [u8(0); block_bytes]
+    for k in 0..block_bytes {
       pairs[k] = @nibbles.load_le16((block + 1) * block_size + 2 * k)
     }
 
-    for k in 0..block_size / 2 {
-      bytes[block * block_size / 2 + k] = u8.wrap((pairs[k] <<% 4) | ((pairs[k] >> 8) & 15))
+    edit out = bytes.chunk(block, block_bytes)
+    for k in 0..block_bytes {
+      (dots, inside) =
+        (u8.wrap((pairs[k] <<% 4) | ((pairs[k] >> 8) & 15)), @inside[block * block_bytes + k])
+      joined[k] = (dots & inside) | (out[k] & ~inside)
     }
-  }
 
-  page.set_bytes(y, @first, bytes[..@size])
+    for k in 0..block_bytes { out[k] = joined[k] }
+  }
 }
 
 inline fn Sweep.load_guide(edit self, guide: Picture, y: Size) {
   if y < guide.height {
-    @bytes[..@size].copy_from(guide.row(y)[@first..@first + @size])
+    split(guide.bytes_from(y, @first), @inside, @blocks, edit @guide[y & 1])
   } else {
-    @bytes.fill(0)
+    @guide[y & 1] = blank_row
   }
-
-  split(@bytes, @blocks, edit @guide[y & 1])
 }
 
-inline fn split(bytes: [u8; strip_size], blocks: BlockCount, edit nibbles: Row) {
-  for block in 0..blocks {
-    var pairs = [u16(0); block_size / 2]
-    for k in 0..block_size / 2 {
-      byte = u16(bytes[block * block_size / 2 + k])
-      pairs[k] = (byte >> 4) | ((byte & 15) << 8)
+// Gives each nibble a byte of its own. Whole blocks are read, except at the end of the picture.
+inline fn split(bytes: [u8], inside: [u8; strip_size], blocks: BlockCount, edit nibbles: Row) {
+  if bytes.size < blocks * block_bytes {
+    for i in 0..blocks * block_bytes {
+      nibbles.store_le16(block_size + 2 * i, pair_of((bytes.get(i) else 0) & inside[i]))
     }
 
-    for k in 0..block_size / 2 {
+    return
+  }
+
+  for block in 0..blocks {
+    var pairs = [u16(0); block_bytes]
+    for k in 0..block_bytes {
+      pairs[k] = pair_of(bytes[block * block_bytes + k] & inside[block * block_bytes + k])
+    }
+
+    for k in 0..block_bytes {
       nibbles.store_le16((block + 1) * block_size + 2 * k, pairs[k])
     }
   }
 }
+
+inline fn pair_of(byte: u8) -> u16 { (u16(byte) >> 4) | ((u16(byte) & 15) << 8) }
