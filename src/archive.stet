@@ -3,11 +3,11 @@
 import cores
 import io
 import ./damage
-import ./library { Library }
+import ./v1/library { Library }
 import ./packing { Survey }
-import ./page
+import ./v1/page
 import ./pbm
-import ./priors { Tally }
+import ./v1/priors { Tally }
 
 const library_name = "library"
 const page_suffix = ".page"

@@ -8,12 +8,12 @@ import crc
 import ./bitmap { Bitmap }
 import ./grouping { Grouper }
 import ./layout { Layout }
-import ./library { Library }
+import ./v1/library { Library }
 import ./likeness { Sketch }
 import ./marks { Mark }
-import ./page { Match }
+import ./v1/page { Match }
 import ./pbm
-import ./priors { Tally }
+import ./v1/priors { Tally }
 import ./selection
 
 // More pages than this hardly improve the priors.

@@ -7,13 +7,13 @@
 import cursor
 import leb128
 import sha256
-import ./bitmap { Bitmap }
+import /src/bitmap { Bitmap }
 import ./coder { Decoder, Encoder, Model, Sink }
 import ./contexts { Field }
-import ./damage { Damage }
+import /src/damage { Damage }
 import ./dots
-import ./envelope
-import ./marks { max_mark_side }
+import /src/envelope
+import /src/marks { max_mark_side }
 import ./numbers
 import ./priors { Priors }
 

@@ -1,4 +1,4 @@
-import ./drawing { Speckle, drawn }
+import /src/drawing { Speckle, drawn }
 import ./priors { Tally }
 
 test "a library comes back" (speckles: List<Speckle>, page_count: Size) {

@@ -1,5 +1,5 @@
 import ./coder { Encoder, even_model }
-import ./drawing { Speckle, bitmap_by }
+import /src/drawing { Speckle, bitmap_by }
 
 type Recorder { bits: List<(Context, Bit)> = [] }
 

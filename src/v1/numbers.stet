@@ -6,7 +6,7 @@
 import leb128
 import ./coder { Decoder, Sink }
 import ./contexts { Context, Field }
-import ./damage { Damage }
+import /src/damage { Damage }
 
 const max_digits = 40  // This is ample for the difference between any two positions.
 const max_learned_digits = 9

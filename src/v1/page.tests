@@ -1,5 +1,5 @@
 import random
-import ./drawing { Speckle, bitmap_by, drawn }
+import /src/drawing { Speckle, bitmap_by, drawn }
 import ./priors { Tally }
 
 const three = "#### ...# .### ...# ####"

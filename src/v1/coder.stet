@@ -4,7 +4,7 @@
 // lower part of it, in proportion to the context's odds. Whenever the range gets small, the
 // interval's top four bytes are shifted out to the file.
 import ./contexts { Bit, Context }
-import ./damage { Damage }
+import /src/damage { Damage }
 
 // The chance of a one, in 65,536ths. It's never certain, so either bit can always be coded.
 pub type Odds = u16 where 63 <= it <= 65472

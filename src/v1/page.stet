@@ -9,14 +9,14 @@
 // its dots and its place.
 import cursor
 import leb128
-import ./bitmap { Bitmap, Side }
+import /src/bitmap { Bitmap, Side }
 import ./coder { Decoder, Encoder, Sink }
-import ./damage { Damage }
+import /src/damage { Damage }
 import ./dots { Overlay }
-import ./envelope
-import ./layout { Layout }
+import /src/envelope
+import /src/layout { Layout }
 import ./library { Library, get_shape, put_shape }
-import ./marks { Mark, max_mark_side }
+import /src/marks { Mark, max_mark_side }
 import ./numbers
 
 // A shape's number, and where on that shape a mark's top left corner falls.

@@ -2,7 +2,7 @@
 // pages before it. These are learned once for all of them, and kept in the library.
 import ./coder { Decoder, Model, Odds, Sink }
 import ./contexts { Bit, Context }
-import ./damage { Damage }
+import /src/damage { Damage }
 import ./numbers
 
 // Each level makes a one 5/4 times as likely, against a zero, as the level below does.

@@ -9,7 +9,7 @@
 //
 // A bitmap is coded in strips, from left to right, and each strip from the top down. That way, a
 // row and its neighbors each fit in one word. Dots to the right of the strip count as white.
-import ./bitmap { Bitmap, first_dots }
+import /src/bitmap { Bitmap, first_dots }
 import ./coder { Decoder, Sink }
 import ./contexts { Bit, Context }
 
