@@ -3,11 +3,11 @@
 import cores
 import io
 import ./damage
-import ./v1/library { Library }
+import ./library { Library }
 import ./packing { Survey }
-import ./v1/page
+import ./page
 import ./pbm
-import ./v1/priors { Tally }
+import ./model { Tally }
 
 const library_name = "library"
 const page_suffix = ".page"
@@ -33,7 +33,7 @@ pub fn pack(scans: Path, names: [Text], archive: Path) -> Summary {
     names,
     :in_order,
     Survey(),
-    name => with_file("{scans}/{name}", scan => packing.examine(scan)),
+    name => with_file("{scans}/{name}", (take scan) => packing.examine(scan)),
     (edit so_far, take found) => so_far.add(found),
   )
 
@@ -42,28 +42,27 @@ pub fn pack(scans: Path, names: [Text], archive: Path) -> Summary {
     plan.sample(),
     :in_order,
     Tally(),
-    number => with_file("{scans}/{names[number]}", scan => plan.tally(number, scan)),
+    number => with_file("{scans}/{names[number]}", (take scan) => plan.tally(number, scan)),
     (edit total, take counted) => total.add(counted),
   )
 
   // The library goes first, so that a folder with another archive is refused before it gets any
   // page.
-  library_file = plan.library_file(tally)
-  shelf = library.decode(library_file) catch _ { panic("a new library is readable") }
+  kit = plan.kit(tally)
   io.make_folders(archive)
-  save_unless_there("{archive}/{library_name}", library_file)
+  save_unless_there("{archive}/{library_name}", kit.file)
   sizes = cores.map(List.filled_by(names.size, number => number), number => {
-    file = with_file("{scans}/{names[number]}", scan => plan.page_file(shelf, number, scan))
+    file = with_file("{scans}/{names[number]}", (take scan) => plan.page_file(kit, number, scan))
     save_unless_there("{archive}/{names[number]}{page_suffix}", file)
     file.size
   })
 
   Summary {
     page_count: names.size,
-    mark_count: plan.choices.size,
-    lone_count: plan.choices.count(choice => choice is none),
+    mark_count: plan.sizes.sum(),
+    lone_count: plan.sizes.count(size => size == 1),
     shape_count: plan.shapes.size,
-    library_bytes: library_file.size,
+    library_bytes: kit.file.size,
     page_bytes: sizes.sum(),
   }
 }
@@ -78,7 +77,7 @@ fn is_scan(name: Str) -> Bool { name.ends_with_no_case_ascii(".pbm") }
 
 // Restores every page that it can, under its scan's name. Returns what went wrong with the others.
 pub fn unpack(archive: Path, folder: Path) -> List<Failure> {
-  shelf = read_library("{archive}/{library_name}")
+  shelf = with_file("{archive}/{library_name}", (take file) => library.decode_whole(file))
   names = io.list_names(archive).filter_map(name => copy name.strip_suffix(page_suffix))
   io.make_folders(folder)
   outcomes = cores.map(names, name => {
@@ -104,19 +103,18 @@ pub fn unpack(archive: Path, folder: Path) -> List<Failure> {
 // Returns one page as a PBM file.
 pub fn extract(library_path: Path, page_path: Path) -> List<u8> {
   file = io.read(page_path)
-  restore(read_library(library_path), page_path, file)
+  shelf = with_file(library_path, (take bytes) => library.decode(bytes))
+  restore(shelf, page_path, file)
 }
 
 fn restore(shelf: Library, path: Path, file: [u8]) -> List<u8> {
-  pbm.format(page.decode(shelf, file)) catch e { fail failure_in(path, "{e}") }
+  page.decode(shelf, file).into_file() catch e { fail failure_in(path, "{e}") }
 }
-
-fn read_library(path: Path) -> Library { with_file(path, file => library.decode(file)) }
 
 // Passes a file's bytes to `use`, and names the file if there's something wrong with them.
 fn with_file<T: Owned>(
   path: Path,
-  use: fn([u8]) -> T fails pbm.Problem | damage.Damage | packing.Trouble,
+  use: fn(take List<u8>) -> T fails pbm.Problem | damage.Damage | packing.Trouble,
 ) -> T {
   bytes = io.read(path)
   use(bytes) catch e { fail failure_in(path, "{e}") }

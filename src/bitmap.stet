@@ -25,15 +25,6 @@ pub fn Bitmap.blank(width: Side, height: Side) -> Bitmap {
   Bitmap { width, height, words: List.filled((width + 63) / 64 * height, u64(0)) }
 }
 
-// Any bits beyond the right edge are cleared.
-pub inline fn Bitmap.from_words(width: Side, height: Side, take words: List<u64>) -> Bitmap {
-  require words.size == (width + 63) / 64 * height
-
-  stride = (width + 63) / 64
-  for y in 1..=height { words[y * stride - 1] &= first_dots((width - 1) % 64 + 1) }
-  Bitmap { width, height, words }
-}
-
 // The number of words in a row.
 pub inline fn Bitmap.stride(self) -> Size { (@width + 63) >> 6 }
 

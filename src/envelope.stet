@@ -7,7 +7,8 @@
 import crc
 import ./damage { Damage }
 
-const version = 1
+pub const first_version = 1
+const latest_version = 2
 const header_size = 5
 
 pub table Kind | signature: Str | mismatch: Damage {
@@ -29,7 +30,7 @@ pub proof fn a_changed_byte_shows(file: [u8], at: Int, byte: u8) {
   if at < end { crc.crc32_shows_change(0, file[..end], at, byte) }
 }
 
-pub fn seal(kind: Kind, contents: [u8]) -> List<u8> {
+pub fn seal(kind: Kind, contents: [u8], version: u8 = latest_version) -> List<u8> {
   var file = concat([kind.signature, [version], contents])
   file.put_le32(crc.crc32(0, file))
   file
@@ -45,7 +46,9 @@ pub fn open(kind: Kind, file: [u8]) -> [u8] {
   if not file.starts_with(kind.signature) { fail kind.mismatch }
   end = file.size - 4
   if end < header_size { fail Damage.corrupt }
-  if file[header_size - 1] != version { fail Damage.other_version }
+  if not (first_version <= file[header_size - 1] <= latest_version) { fail Damage.other_version }
   if crc.crc32(0, file[..end]) != file.load_le32(end) { fail Damage.corrupt }
   file[header_size..end]
 }
+
+pub fn is_first_version(file: [u8]) -> Bool { file.get(header_size - 1) == first_version }

@@ -38,12 +38,15 @@ pub fn Tally.new() -> Tally { Tally { rows: Box.of([0; context_count]) } }
 
 pub fn Tally.of(dots: Nibbles) -> Tally {
   var tally = Tally()
-  for i, context in dots.contexts {
-    row = tally.row_for(context)
-    tally.counts[row][dots.outcomes[i]] += 1
-  }
-
+  tally.count(dots)
   tally
+}
+
+pub fn Tally.count(edit self, dots: Nibbles) {
+  for i, context in dots.contexts {
+    row = @row_for(context)
+    @counts[row][dots.outcomes[i]] += 1
+  }
 }
 
 pub fn Tally.add(edit self, other: Tally) {

@@ -1,22 +1,28 @@
-// The three passes that pack some scans. Each takes a scan at a time, so that only a number for
-// each mark has to stay in memory.
+// The three passes that pack some scans. Each takes a scan at a time, so that only a couple of
+// bytes for each mark have to stay in memory.
 //
-// 1. A Survey groups every page's marks, and ends as a Plan.
-// 2. The plan tallies a sample of the pages, and the priors from that complete the library.
+// 1. A Survey finds and groups every page's marks, and ends as a Plan.
+// 2. The plan tallies a sample of the pages, and the model from that completes the library.
 // 3. The plan codes each page with that library.
 import crc
+import ./bit_stack { Reader, Writer }
 import ./bitmap { Bitmap }
 import ./grouping { Grouper }
-import ./layout { Layout }
-import ./v1/library { Library }
+import ./layout
+import ./library { Library }
 import ./likeness { Sketch }
 import ./marks { Mark }
-import ./v1/page { Match }
+import ./model { Tally }
+import ./nibbles
+import ./page { Typing }
 import ./pbm
-import ./v1/priors { Tally }
-import ./selection
+import ./picture { Picture }
+import ./placements { Lines, Placement }
+import ./raster { Encoder }
+import ./selection { Selection }
+import ./shape_code
 
-// More pages than this hardly improve the priors.
+// More pages than this hardly improve the model.
 const max_sample_size = 32
 
 pub table Trouble | message: LogLine {
@@ -29,57 +35,63 @@ Trouble is Shown {
 }
 
 // What the survey needs from a scan. Any number of these can be made at once.
-pub type Findings { checksum: u32, marks: List<Mark>, sketches: List<Sketch> }
-
-pub fn examine(scan: [u8]) -> Findings {
-  marks = take layout.of(pbm.parse(copy scan).bitmap()).marks
-  Findings {
-    checksum: crc.crc32(0, scan),
-    sketches: marks.map(mark => likeness.sketch(mark.dots)),
-    marks,
-  }
+pub type Findings {
+  checksum: u32,
+  marks: List<Mark>,
+  sketches: List<Sketch>,
+  line_sizes: List<Int>,
 }
 
-// Which of all the marks are one page's, and what its scan was when they were found.
-data PageEntry { checksum: u32, first_mark: Size, mark_count: Size }
+pub fn examine(take scan: List<u8>) -> Findings {
+  checksum = crc.crc32(0, scan)
+  layout.Layout { marks, line_sizes, .. } = layout.of(pbm.parse(scan).bitmap())
+  Findings { checksum, sketches: marks.map(mark => likeness.sketch(mark.dots)), marks, line_sizes }
+}
 
-pub type Survey { grouper: Grouper, labels: List<u32> = [], pages: List<PageEntry> = [] }
+// What a scan was when its marks were found. `lines` is coded, and has each mark's center of ink
+// and its group's position in `groups`.
+data PageEntry { checksum: u32, groups: List<u32>, lines: List<u8> }
+
+pub type Survey { grouper: Grouper, sizes: List<Int> = [], pages: List<PageEntry> = [] }
 
 pub fn Survey.new() -> Survey { Survey { grouper: Grouper() } }
 
 pub fn Survey.add(edit self, found: Findings) {
-  @pages.push(PageEntry {
-    checksum: found.checksum,
-    first_mark: @labels.size,
-    mark_count: found.marks.size,
-  })
-
+  var groups = Map<u32, Int>(), lines = Lines { sizes: found.line_sizes }, writer = Writer()
   for i, mark in found.marks {
-    @labels.push(u32(@grouper.add(mark.dots, found.sketches[i])))
+    sketch = found.sketches[i]
+    group = @grouper.add(mark.dots, sketch)
+    @sizes.grow_to(group + 1, 0)
+    @sizes[group] += 1
+    shape = groups.get_or_insert(u32(group), groups.size)
+    lines.marks.push(Placement { shape, x: mark.x + sketch.center_x, y: mark.y + sketch.center_y })
   }
+
+  placements.put(edit writer, lines)
+  @pages.push(PageEntry { checksum: found.checksum, groups: groups.keys(), lines: writer.finish() })
 }
 
 pub type Plan {
   pub readonly shapes: List<Bitmap>,
-  sketches: List<Sketch>,
-  pub readonly choices: List<u32?>,  // each mark's shape, through all the pages
+  pub readonly sizes: List<Int>,  // how many marks each group has
+  selected: Selection,
+  feet: List<(Int, Int)>,  // each shape's foot, from its center of ink
   pages: List<PageEntry>,
 }
   // A shape is in the library only if at least two marks use it.
-  claim every shape in 0..@shapes.size {
-    @choices.count(choice => choice is some(n) and n == shape) >= 2
-  }
+  tested claim @shapes.size == @selected.groups.size
+  tested claim every group in @selected.groups { 0 <= group < @sizes.size and @sizes[group] >= 2 }
 
 pub fn Survey.finish(take self) -> Plan {
   elected = @grouper.finish()
-  selected = selection.select(@labels, elected.size)
+  selected = selection.select(@sizes)
   shapes = selected.groups.map(group => elected[group] else panic("a group of two has a shape"))
-  Plan {
-    sketches: shapes.map(shape => likeness.sketch(shape)),
-    shapes,
-    choices: take selected.choices,
-    pages: take @pages,
-  }
+  feet = shapes.map(shape => {
+    (foot, sketch) = (page.foot_of(shape), likeness.sketch(shape))
+    (foot.0 - sketch.center_x, foot.1 - sketch.center_y)
+  })
+
+  Plan { shapes, sizes: take @sizes, selected, feet, pages: take @pages }
 }
 
 // Returns the numbers of the pages to tally, which are spread evenly.
@@ -88,44 +100,72 @@ pub fn Plan.sample(self) -> List<Int> {
   List.filled_by(size, i => i * @pages.size / size)
 }
 
-pub fn Plan.tally(self, number: Int, scan: [u8]) -> Tally {
-  ink = layout.of(pbm.parse(copy scan).bitmap())
-  var tally = Tally()
-  page.put_ink(edit tally, @shapes, ink, @matches(number, scan, ink))
-  tally
+pub fn Plan.tally(self, number: Int, take scan: List<u8>) -> Tally {
+  original = @parse_again(number, scan)
+  typing = @typing(number, original)
+  shapes = typing.shapes.map(shape => @shapes[shape])
+  guide = page.guide(original.width, original.height, shapes, typing.lines)
+  Tally.of(nibbles.list(original, guide))
 }
 
-pub fn Plan.library_file(self, take tally: Tally) -> List<u8> {
-  for shape in @shapes { library.put_shape(edit tally, shape) }
-  library.encode(@pages.size, @shapes, tally.priors())
+// The library's file, and what's needed to code pages with it.
+pub type Kit { pub readonly file: List<u8>, pub readonly shelf: Library, encoder: Encoder }
+
+pub fn Plan.kit(self, take tally: Tally) -> Kit {
+  for shape in @shapes { tally.count(shape_code.list(shape)) }
+  odds = tally.model()
+  file = library.encode(@pages.size, @shapes, odds)
+  shelf = library.decode_whole(file) catch _ { panic("a new library is readable") }
+  Kit { file, shelf, encoder: Encoder(odds) }
 }
 
 // Returns a page's file, but only after it has decoded that and compared every dot.
-pub fn Plan.page_file(self, shelf: Library, number: Int, scan: [u8]) -> List<u8> {
-  tested claim if succeeds { page.decode(shelf, result) == pbm.parse(copy scan).bitmap() }
+pub fn Plan.page_file(self, kit: Kit, number: Int, take scan: List<u8>) -> List<u8> {
+  tested claim if succeeds { page.decode(kit.shelf, result) == pbm.parse(old scan) }
 
-  original = pbm.parse(copy scan).bitmap()
-  ink = layout.of(original)
-  file = page.encode(shelf, ink, @matches(number, scan, ink))
-  restored = page.decode(shelf, file) catch _ { fail Trouble.not_restored }
+  original = @parse_again(number, scan)
+  file = page.encode(kit.shelf, kit.encoder, original, @typing(number, original))
+  restored = page.decode(kit.shelf, file) catch _ { fail Trouble.not_restored }
   if restored != original { fail Trouble.not_restored }
   file
 }
 
-// Lays each mark on the shape that was chosen for it, center on center.
-fn Plan.matches(self, number: Int, scan: [u8], ink: Layout) -> List<Match?> {
+inline fn Plan.parse_again(self, number: Int, take scan: List<u8>) -> Picture {
+  checksum = crc.crc32(0, scan)
+  original = pbm.parse(scan)
+  if checksum != @pages[number].checksum { fail Trouble.changed }
+  original
+}
+
+// Lays the shape that was chosen for each mark on it, center on center.
+fn Plan.typing(self, number: Int, original: Picture) -> Typing {
   entry = @pages[number]
-  if crc.crc32(0, scan) != entry.checksum or ink.marks.size != entry.mark_count {
-    fail Trouble.changed
+  var reader = Reader(entry.lines)
+  found = placements.get(edit reader, original.width, original.height)
+  chosen = entry.groups.map(group => @selected.shapes[group])
+  var shapes = chosen.filter_map(shape => shape)
+  shapes.sort_by_int(shape => shape)
+  shapes.dedup()
+
+  // For each of the page's groups, this has the step from a mark's placement to its shape's.
+  steps = chosen.map(choice => {
+    shape = try choice
+    (x, y) = @feet[shape]
+    some(Placement { shape: shapes.partition_point(other => other < shape), x, y })
+  })
+
+  var lines = Lines {}, first = 0
+  lines.marks.reserve(found.marks.size)
+  for size in found.sizes {
+    before = lines.marks.size
+    for mark in found.marks[first..first + size] {
+      step = steps[mark.shape] else continue
+      lines.marks.push(Placement { shape: step.shape, x: mark.x + step.x, y: mark.y + step.y })
+    }
+
+    if lines.marks.size > before { lines.sizes.push(lines.marks.size - before) }
+    first += size
   }
 
-  List.filled_by(entry.mark_count, i => {
-    shape = try @choices[entry.first_mark + i]
-    (under, over) = (@sketches[shape], likeness.sketch(ink.marks[i].dots))
-    some(Match {
-      shape,
-      x: i16(under.center_x - over.center_x),
-      y: i16(under.center_y - over.center_y),
-    })
-  })
+  Typing { shapes, lines }
 }

@@ -2,7 +2,7 @@ import codec
 import ./drawing { Speckle, drawn }
 import /test/typist { Typewriter }
 
-data Packed { plan: Plan, library: List<u8>, pages: List<List<u8>> }
+data Packed { plan: Plan, kit: Kit, pages: List<List<u8>> }
 
 fn packed(pages: [Bitmap]) -> Packed {
   scans = pages.map(dots => pbm.format(dots))
@@ -10,53 +10,60 @@ fn packed(pages: [Bitmap]) -> Packed {
   for scan in scans { survey.add(examine(scan)) }
   plan = survey.finish()
   for number in plan.sample() { tally.add(plan.tally(number, scans[number])) }
-  file = plan.library_file(tally)
-  shelf = library.decode(file)
-  Packed {
-    pages: List.filled_by(scans.size, i => plan.page_file(shelf, i, scans[i])),
-    library: file,
-    plan,
-  }
+  kit = plan.kit(tally)
+  Packed { pages: List.filled_by(scans.size, i => plan.page_file(kit, i, scans[i])), kit, plan }
+}
+
+// The library's number for the shape of each mark that has one.
+fn Plan.shapes_used(self, number: Int, dots: Bitmap) -> List<Int> {
+  typing = @typing(number, Picture.of(dots))
+  typing.lines.marks.map(mark => typing.shapes[mark.shape])
 }
 
 test "any pages come back, and each shape has two marks" (first: Speckle, second: Speckle) {
   pages = [first.bitmap(), second.bitmap()]
   result = packed(pages)
-  shelf = library.decode(result.library)
-  for i in reverse 0..2 { expect page.decode(shelf, result.pages[i]) == pages[i] }
-  for shape in 0..shelf.shapes.size {
-    expect result.plan.choices.count(choice => choice == u32(shape)) >= 2
+  shelf = library.decode(result.kit.file)
+  for i in reverse 0..2 {
+    expect page.decode(shelf, result.pages[i]).bitmap() == pages[i]
   }
+
+  used = result.plan.shapes_used(0, pages[0]) + result.plan.shapes_used(1, pages[1])
+  :current(stock) = shelf.contents else panic("it's new")
+  for shape in 0..stock.shape_count() { expect used.count(other => other == shape) >= 2 }
 }
 
 test "a shape's two marks can be on different pages, and a mark with no match has no shape" {
-  result = packed([drawn("###.#.... #.#.#.... ###.#####"), drawn("###.### .#..#.# .#..###")])
-  expect library.decode(result.library).shapes == [drawn("### #.# ###")]
-  expect result.plan.choices == [0, none, none, 0]
+  pages = [drawn("###.#.... #.#.#.... ###.#####"), drawn("###.### .#..#.# .#..###")]
+  plan = packed(pages).plan
+  expect plan.shapes == [drawn("### #.# ###")] and plan.sizes == [2, 1, 1]
+  expect plan.typing(0, Picture.of(pages[0])).lines.marks == [Placement { shape: 0, x: 1, y: 3 }]
+  expect plan.typing(1, Picture.of(pages[1])).lines.marks == [Placement { shape: 0, x: 5, y: 3 }]
 }
 
 test "a page is coded with the shapes that were chosen for its own marks, center on center" {
   pages = [drawn("#####"), drawn("###.... #.#.... ###.... ....... .#####.")]
   plan = packed(pages).plan
-  expect plan.matches(1, pbm.format(pages[1]), layout.of(pages[1]))
-    == [none, Match { shape: 0, x: 0, y: 0 }]
+  typing = plan.typing(1, Picture.of(pages[1]))
+  expect page.guide(7, 5, typing.shapes.map(shape => plan.shapes[shape]), typing.lines).bitmap()
+    == drawn("....... ....... ....... ....... .#####.")
 }
 
 test "typed pages mostly use shapes, and shrink to a fraction" {
   typewriter = Typewriter(1)
   pages = List.filled_by(4, seed => typewriter.page(900, 700, seed))
   result = packed(pages)
-  choices = result.plan.choices
-  expect choices.count(choice => choice is none) < choices.size / 10
-  expect result.plan.shapes.size < choices.size / 6
-  expect result.pages.sum(file => file.size) < 25 * choices.size
+  mark_count = result.plan.sizes.sum()
+  expect result.plan.sizes.count(size => size == 1) < mark_count / 10
+  expect result.plan.shapes.size < mark_count / 6
+  expect result.pages.sum(file => file.size) < 25 * mark_count
 }
 
 test "a scan that changes between the passes is refused" {
   result = packed([drawn("#.#")])
   changed = pbm.format(each(drawn("#.."), drawn("#.##")))
   expect result.plan.tally(0, changed) fails Trouble.changed
-  expect result.plan.page_file(library.decode(result.library), 0, changed) fails Trouble.changed
+  expect result.plan.page_file(result.kit, 0, changed) fails Trouble.changed
 }
 
 // This has a backdrop, two lines, marks with and without a shape, and a mark of two strips.
@@ -84,7 +91,7 @@ test "an archive from the first version still decodes" {
       + "f77e60bc61db76d7a217dd3a591e7274909cef5cc8490223eadcf2ff12016aedd7d1b733716e82e358802b"
   )
 
-  expect page.decode(library.decode(library_file), page_file) == sample_page()
+  expect page.decode(library.decode(library_file), page_file).bitmap() == sample_page()
 }
 
 fn from_hex(digits: Str) -> List<u8> { codec.from_hex(digits) else panic("that isn't hex") }

@@ -93,6 +93,18 @@ pub fn Encoder.put(self, edit writer: Writer, dots: Nibbles) {
   series.put(edit writer, dots.surprise_gaps)
 }
 
+// Codes nibbles that are all in one lane, which `Decoder.get_next` then reads.
+pub fn Encoder.put_lane(self, edit writer: Writer, dots: Nibbles) {
+  var state = u8(0)
+  for i, context in reverse dots.contexts {
+    var piece = Piece {}
+    @undo(context, dots.outcomes[i], edit state, edit piece)
+    writer.push(piece.bits, piece.count)
+  }
+
+  writer.push(state, state_bits)
+}
+
 // Makes a piece for `Writer.push_all` from each round of the lanes. Here and in the decoder, each
 // lane has a variable of its own, since an array would be kept in a vector.
 simd fn Encoder.undo_all(
@@ -125,6 +137,29 @@ inline fn Encoder.undo(self, context: u16, outcome: Outcome, edit state: u8, edi
   piece.bits = (piece.bits <<% undoing.bit_count) | undoing.bits
   piece.count += undoing.bit_count
   state = @states[undoing.rank]
+}
+
+// A decoder's state, with the last nibble in the bits above it.
+pub type Lane { bits: u64 }
+
+pub inline fn Lane.new(edit reader: Reader) -> Lane { Lane { bits: reader.pop(state_bits) } }
+
+// The dot before a row is white.
+pub inline fn Lane.start_row(edit self) { @bits %= state_count }
+
+pub fn Lane.is_at_end(self) -> Bool { @bits % state_count == 0 }
+
+pub inline fn Decoder.get_next(self, edit reader: Reader, edit lane: Lane, context: u16) -> u8 {
+  reader.skip(@step(edit lane, context, reader.peek()))
+  u8(lane.bits >> state_bits) & 15
+}
+
+// Returns how many bits it took from `word`.
+inline fn Decoder.step(self, edit lane: Lane, context: u16, word: u64) -> Int {
+  step = u64(@steps[Int(@classes[context]) * class_size + Int(lane.bits % class_size)])
+  count = Int(step >> 12)
+  lane.bits = step | low_bits(word, count)
+  count
 }
 
 // Turns the guide into the page.
@@ -176,29 +211,26 @@ simd fn Decoder.get_row(
     bits.skip(count)
   }
 
-  states = [u8.wrap(a), u8.wrap(b), u8.wrap(c), u8.wrap(d)]
+  states = [u8.wrap(a.bits), u8.wrap(b.bits), u8.wrap(c.bits), u8.wrap(d.bits)]
   reader = bits
 }
 
-// A lane is a state, with the dot before the next nibble in the bit above it.
-inline fn start_lane(rows: Sweep, first: Int, state: u8) -> u64 {
-  (u64(rows.dot_above_left(rows.slot(first))) << state_bits) | u64(state)
+inline fn start_lane(rows: Sweep, first: Int, state: u8) -> Lane {
+  Lane { bits: (u64(rows.dot_above_left(rows.slot(first))) << state_bits) | u64(state) }
 }
 
 // Returns how many bits it took from `word`.
 inline fn Decoder.get_nibble(
   self,
   number: Int,
-  edit lane: u64,
+  edit lane: Lane,
   edit word: u64,
   edit rows: Sweep,
 ) -> Int {
   slot = rows.slot(number)
-  step = u64(@steps[Int(@classes[rows.context(slot)]) * class_size + Int(lane % class_size)])
-  count = Int(step >> 12)
-  lane = step | low_bits(word, count)
+  count = @step(edit lane, rows.context(slot), word)
   word >>= count
-  rows.set_nibble(slot, u8(lane >> state_bits))
+  rows.set_nibble(slot, u8.wrap(lane.bits >> state_bits))
   count
 }
 

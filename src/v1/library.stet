@@ -1,4 +1,4 @@
-// The file that all of an archive's pages share. Inside its envelope, it has:
+// The first version of the file that all of an archive's pages share. Inside its envelope, it has:
 //
 //   varint          how many pages were coded with it
 //   varint          how many shapes it has
@@ -35,7 +35,7 @@ pub fn encode(page_count: Size, shapes: [Bitmap], start: Priors) -> List<u8> {
   leb128.put(edit contents, u64(shapes.size))
   cursor.put_length_prefixed(edit contents, prior_encoder.finish())
   contents.append(shape_encoder.finish())
-  envelope.seal(:library, contents)
+  envelope.seal(:library, contents, envelope.first_version)
 }
 
 pub fn decode(file: [u8]) -> Library {

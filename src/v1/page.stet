@@ -1,4 +1,5 @@
-// The file for one page. Inside its envelope, it has:
+// The first version of the file for one page. The program only reads these now, and what writes
+// them here and in the rest of this folder is kept for the tests. Inside its envelope, it has:
 //
 //   8 bytes    its library's fingerprint
 //   varints    its width and height
@@ -32,7 +33,7 @@ pub fn encode(library: Library, layout: Layout, matches: [Match?]) -> List<u8> {
   leb128.put(edit contents, u64(layout.backdrop.width))
   leb128.put(edit contents, u64(layout.backdrop.height))
   contents.append(encoder.finish())
-  envelope.seal(:page, contents)
+  envelope.seal(:page, contents, envelope.first_version)
 }
 
 pub fn decode(library: Library, file: [u8]) -> Bitmap {

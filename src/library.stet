@@ -1,0 +1,92 @@
+// The file that all of an archive's pages share. Inside its envelope, it has:
+//
+//   varint          how many pages were coded with it
+//   varint, bytes   a stack with the model, and then a series of where each shape's bytes start
+//   the rest        each shape's bytes
+import cursor
+import leb128
+import parallel
+import sha256
+import ./bit_stack { Reader, Writer }
+import ./bitmap { Bitmap }
+import ./damage { Damage }
+import ./envelope
+import ./model { Model }
+import ./raster { Decoder, Encoder }
+import ./series
+import ./shape_code
+import ./v1/library as v1
+
+// Only `decode` makes one, so pages are coded with just what a later reader will find in the file.
+pub type Library {
+  pub readonly page_count: Size,
+  pub readonly fingerprint: u64,  // the start of the file's SHA-256, which each page repeats
+  pub readonly contents: Contents,
+}
+
+pub type Contents = first_version(v1.Library) | current(Stock)
+
+// A shape stays coded until a page asks for it, unless they've all been loaded.
+pub type Stock {
+  pub readonly decoder: Decoder,
+  shape_starts: List<Int>,
+  shape_bytes: List<u8>,
+  loaded: List<Bitmap> = [],
+}
+
+pub fn encode(page_count: Size, shapes: [Bitmap], odds: Model) -> List<u8> {
+  var shape_starts = List<Int>(), shape_bytes = List<u8>()
+  encoder = Encoder(odds)
+  for bytes in parallel.map(shapes, shape => shape_code.encode(encoder, shape)) {
+    shape_starts.push(shape_bytes.size)
+    shape_bytes.extend(bytes)
+  }
+
+  var writer = Writer(), contents = List<u8>()
+  series.put_rising(edit writer, shape_starts)
+  model.put(edit writer, odds)
+  leb128.put(edit contents, u64(page_count))
+  cursor.put_length_prefixed(edit contents, writer.finish())
+  contents.append(shape_bytes)
+  envelope.seal(:library, contents)
+}
+
+pub fn decode(file: [u8]) -> Library {
+  tested claim if succeeds { envelope.is_intact(file) }
+
+  var header = cursor.new(envelope.open(:library, file))
+  page_count = header.varint_size() catch _ { fail Damage.corrupt }
+  fingerprint = sha256.sha256(file).load_le64(0)
+  if envelope.is_first_version(file) {
+    return Library { page_count, fingerprint, contents: :first_version(v1.decode(file)) }
+  }
+
+  stack = header.length_prefixed() catch _ { fail Damage.corrupt }
+  var reader = Reader(stack)
+  decoder = Decoder(model.get(edit reader))
+  shape_starts = series.get_rising(edit reader, header.remaining())
+  reader.finish()
+  stock = Stock { decoder, shape_starts, shape_bytes: copy header.rest }
+  Library { page_count, fingerprint, contents: :current(stock) }
+}
+
+// Also decodes every shape, which pays if there are many pages to read.
+pub fn decode_whole(file: [u8]) -> Library {
+  var library = decode(file)
+  if edit library.contents is :current(stock) {
+    loaded = parallel.filled_by(stock.shape_count(), number => stock.shape(number))
+    stock.loaded = loaded
+  }
+
+  library
+}
+
+pub fn Stock.shape_count(self) -> Size { @shape_starts.size }
+
+pub fn Stock.shapes(self, numbers: [Int]) -> List<Bitmap> {
+  numbers.map(number => if @loaded.is_empty() { @shape(number) } else { @loaded[number] })
+}
+
+fn Stock.shape(self, number: Int) -> Bitmap {
+  shape_code.decode(@decoder, @shape_bytes[@shape_starts[number]..])
+}

@@ -1,0 +1,29 @@
+import ./drawing { Speckle, drawn }
+import ./model { Tally }
+
+test "a library comes back" (speckles: List<Speckle>, page_count: Size, is_whole: Bool) {
+  shapes = speckles.first_items(4).map(speckle => speckle.bitmap())
+  file = encode(page_count, shapes, Tally().model())
+  library = if is_whole { decode_whole(file) } else { decode(file) }
+  :current(stock) = library.contents else panic("it's new")
+  expect library.page_count == page_count
+  expect stock.shapes(List.filled_by(stock.shape_count(), number => number)) == shapes
+}
+
+test "libraries that differ by a dot have different fingerprints" {
+  files = ["## #.", "## ##"].map(picture => encode(1, [drawn(picture)], Tally().model()))
+  expect decode(files[0]).fingerprint != decode(files[1]).fingerprint
+}
+
+// The checksum is made again, so the damage reaches the code behind it.
+test "a forged library is read or refused" (position: u16, byte: u8) {
+  file = encode(3, [drawn("###. #..# ###."), drawn("#")], Tally().model())
+  var contents = copy envelope.open(:library, file)
+  contents[Int(position) % contents.size] = byte
+  _ = all_shapes(envelope.seal(:library, contents)) catch e { expect e == :corrupt }
+}
+
+fn all_shapes(file: [u8]) -> List<Bitmap> {
+  :current(stock) = decode(file).contents else panic("it's new")
+  stock.shapes(List.filled_by(stock.shape_count(), number => number))
+}

@@ -1,0 +1,84 @@
+import random
+import ./drawing { Speckle, bitmap_by, drawn }
+import ./layout
+import ./placements { Placement }
+import ./v1/library as old_library
+import ./v1/priors
+
+const three = "#### ...# .### ...# ####"
+const eight = "#### #..# #### #..# ####"
+
+fn library_of(shapes: [Bitmap]) -> Library {
+  library.decode(library.encode(1, shapes, Tally().model()))
+}
+
+fn encoded(shelf: Library, dots: Bitmap, take marks: List<Placement>) -> List<u8> {
+  shapes = List.filled_by(marks.map(mark => mark.shape + 1).max() else 0, number => number)
+  lines = Lines { sizes: marks.chunks(3).map(line => line.size), marks }
+  encode(shelf, Encoder(Tally().model()), Picture.of(dots), Typing { shapes, lines })
+}
+
+test "a page comes back, however badly its marks are matched" (speckle: Speckle, seed: u16) {
+  page = speckle.bitmap()
+  shelf = library_of([drawn(three), drawn("#"), bitmap_by(70, 9, (x, y) => x % 9 == y)])
+  var rng = random.new(seed)
+  marks = List.filled_by(rng.below(30), _ => {
+    Placement { shape: rng.below(3), x: rng.between(-80, 220), y: rng.between(-9, 33) }
+  })
+
+  expect decode(shelf, encoded(shelf, page, marks)).bitmap() == page
+}
+
+test "an 8 that's matched with a 3 is still an 8" {
+  shelf = library_of([drawn(three)])
+  marks: List<Placement> = [Placement { shape: 0, x: 2, y: 5 }]
+  expect guide(4, 5, [drawn(three)], Lines { marks, sizes: [1] }).bitmap() == drawn(three)
+  expect decode(shelf, encoded(shelf, drawn(eight), marks)).bitmap() == drawn(eight)
+}
+
+test "a page that's unlike the library's sample brings a model of its own" {
+  (shelf, page) = (library_of([]), bitmap_by(400, 200, (x, y) => (x + y) % 3 == 0))
+  file = encoded(shelf, page, [])
+  expect decode(shelf, file).bitmap() == page and file.size < 400
+}
+
+test "a large blank page comes back" {
+  (shelf, page) = (library_of([]), Bitmap.blank(60, 50_000))
+  expect decode(shelf, encoded(shelf, page, [])) == Picture.of(page)
+}
+
+test "the first version's pages are still read" (speckle: Speckle) {
+  file = old_library.encode(1, [drawn(three)], priors.Tally().priors())
+  ink = layout.of(speckle.bitmap())
+  matches = List.filled_by(ink.marks.size, i => {
+    if i % 2 == 0 { some(v1.Match { shape: 0, x: 0, y: 1 }) } else { none }
+  })
+
+  page_file = v1.encode(old_library.decode(file), ink, matches)
+  expect decode(library.decode(file), page_file).bitmap() == speckle.bitmap()
+  expect decode(library_of([drawn(three)]), page_file) fails :wrong_library
+}
+
+test "another library is refused" {
+  file = encoded(library_of([drawn(three)]), drawn(eight), [Placement { shape: 0, x: 2, y: 5 }])
+  expect decode(library_of([drawn(eight)]), file) fails :wrong_library
+}
+
+test "a size that the file couldn't hold is refused before any memory is taken" {
+  shelf = library_of([])
+  var contents = List<u8>()
+  contents.put_le64(shelf.fingerprint)
+  for _ in 0..2 { leb128.put(edit contents, bitmap.max_side) }
+  contents.grow_by(100, 255)
+  expect decode(shelf, envelope.seal(:page, contents)) fails :corrupt
+}
+
+// The checksum is made again, so the damage reaches the code behind it.
+test "a forged page is read or refused" (position: u16, byte: u8) {
+  shelf = library_of([drawn(three)])
+  marks = List.filled_by(4, i => Placement { shape: 0, x: 3 * i, y: 4 + i % 2 })
+  file = encoded(shelf, drawn("###..##.. ..#..##.# ###...... ......... #.#.#...."), marks)
+  var contents = copy envelope.open(:page, file)
+  contents[8 + Int(position) % (contents.size - 8)] = byte
+  _ = decode(shelf, envelope.seal(:page, contents)) catch e { expect e == :corrupt }
+}
