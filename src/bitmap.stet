@@ -25,6 +25,22 @@ pub fn Bitmap.blank(width: Side, height: Side) -> Bitmap {
   Bitmap { width, height, words: List.filled((width + 63) / 64 * height, u64(0)) }
 }
 
+// Makes a bitmap that's at most a word wide.
+pub inline fn Bitmap.from_rows(width: Side, take rows: List<u64>) -> Bitmap {
+  require width <= 64, rows.all(row => row & ~first_dots(width) == 0)
+
+  Bitmap { width, height: rows.size, words: rows }
+}
+
+pub fn Bitmap.only_rows(take self, first: Size, end: Size) -> Bitmap {
+  require first < end <= @height
+
+  stride = @stride()
+  @words.truncate(end * stride)
+  @words.remove_range(0, first * stride)
+  Bitmap { width: @width, height: end - first, words: take @words }
+}
+
 // The number of words in a row.
 pub inline fn Bitmap.stride(self) -> Size { (@width + 63) >> 6 }
 

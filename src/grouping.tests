@@ -1,6 +1,7 @@
 import ./drawing { Speckle, bitmap_by }
 import ./likeness { sketch }
 import ./marks
+import ./picture { Picture }
 
 fn ring(size: Int) -> Bitmap {
   bitmap_by(size, size, (x, y) => min(x, y) < 3 or max(x, y) >= size - 3)
@@ -36,7 +37,7 @@ test "a full shelf closes the group that has waited longest, and keeps its shape
 
 test "a mark joins the nearest close shape that a plain search finds" (speckle: Speckle) {
   var grouper = Grouper()
-  for mark in marks.find(speckle.bitmap()).marks.first_items(40) {
+  for mark in marks.find(Picture.of(speckle.bitmap())).first_items(40) {
     own = sketch(mark.dots)
     var close = List<(Int, Int)>()
     for height in max(mark.dots.height - 2, 1)..=mark.dots.height + 2 {

@@ -1,18 +1,17 @@
 // Puts a page's marks in reading order, so that each is a short and regular step from the last. Any
 // order would be restored correctly, and a poor one only takes more room.
-import ./bitmap { Bitmap }
 import ./marks { Mark, max_mark_side }
+import ./picture { Picture }
 
 // `marks` has the first line's marks from left to right, then the second line's, and so on.
-pub data Layout { marks: List<Mark>, line_sizes: List<Int>, backdrop: Bitmap }
+pub data Layout { marks: List<Mark>, line_sizes: List<Int> }
 
 data Line { top: Int, marks: List<Mark> }
 
 // Sweeps across the page from the left. A mark joins the line that last covered its middle row, and
 // then covers its own rows for that line, which lets a line slope as it does on a crooked scan.
-pub fn of(page: Bitmap) -> Layout {
-  marks.Ink { marks: found, backdrop } = marks.find(page)
-  var unplaced = found
+pub fn of(page: Picture) -> Layout {
+  var unplaced = marks.find(page)
   unplaced.sort_by_int(mark => mark.x)
 
   // A stamp or a bracket that's much taller than the letters would merge the lines that it covers.
@@ -29,7 +28,7 @@ pub fn of(page: Bitmap) -> Layout {
   }
 
   lines.sort_by_int(line => line.top)
-  var layout = Layout { marks: [], line_sizes: [], backdrop }
+  var layout = Layout { marks: [], line_sizes: [] }
   for line in take lines {
     layout.line_sizes.push(line.marks.size)
     layout.marks.append(take line.marks)

@@ -1,13 +1,14 @@
+import ./bitmap { Bitmap }
 import ./drawing { Speckle }
 
 // Makes a page of black boxes, each given as x, y, width and height.
-fn page_of(boxes: [(Int, Int, Int, Int)]) -> Bitmap {
+fn page_of(boxes: [(Int, Int, Int, Int)]) -> Picture {
   var page = Bitmap.blank(200, 60)
   for (x, y, width, height) in boxes {
     for row in y..y + height { page.paint_run(x, x + width, row) }
   }
 
-  page
+  Picture.of(page)
 }
 
 fn corners(layout: Layout) -> List<(Int, Int)> { layout.marks.map(mark => (mark.x, mark.y)) }
@@ -31,8 +32,8 @@ test "a bracket doesn't merge the lines beside it" {
 }
 
 test "every mark is in exactly one line" (speckle: Speckle) {
-  layout = of(speckle.bitmap())
-  found = marks.find(speckle.bitmap()).marks
+  layout = of(Picture.of(speckle.bitmap()))
+  found = marks.find(Picture.of(speckle.bitmap()))
   expect layout.marks.size == found.size and found.all(mark => layout.marks.has(mark))
   expect layout.line_sizes.sum() == found.size and not layout.line_sizes.has(0)
 }

@@ -1,4 +1,5 @@
 import ./drawing { Speckle, bitmap_by, drawn }
+import /test/typist { Typewriter }
 
 // The plain version floods outward from each black dot that no earlier blob has taken.
 fn flooded_marks(page: Bitmap) -> List<Mark> {
@@ -31,14 +32,24 @@ fn flood(page: Bitmap, first_x: Int, first_y: Int) -> Set<(Int, Int)> {
   blob
 }
 
+fn in_order(marks: [Mark]) -> List<Mark> {
+  marks.sorted_by(mark => (mark.y, mark.x, mark.dots.words[..]))
+}
+
+fn marks_of(page: Bitmap) -> List<Mark> { in_order(find(Picture.of(page))) }
+
 test "the marks are those that a flood fill finds" (speckle: Speckle) {
   page = speckle.bitmap()
-  expect find(page)
-    == Ink { marks: flooded_marks(page), backdrop: Bitmap.blank(page.width, page.height) }
+  expect marks_of(page) == in_order(flooded_marks(page))
+}
+
+test "so they are for typing" {
+  page = Typewriter(2).page(400, 200, 1)
+  expect marks_of(page) == in_order(flooded_marks(page).filter(mark => mark.dots.width <= 256))
 }
 
 test "corners connect, and a mark has none of the ink that it surrounds" {
-  expect find(drawn(".###. #...# #.#.# #...# .###.")).marks == [
+  expect marks_of(drawn(".###. #...# #.#.# #...# .###.")) == [
     Mark { x: 0, y: 0, dots: drawn(".###. #...# #...# #...# .###.") },
     Mark { x: 2, y: 2, dots: drawn("#") },
   ]
@@ -47,20 +58,15 @@ test "corners connect, and a mark has none of the ink that it surrounds" {
 test "a run can end at the right edge of a whole word" {
   width = each(64, 128)
   page = bitmap_by(width, 1, (_, _) => true)
-  expect find(page).marks == [Mark { x: 0, y: 0, dots: page }]
+  expect marks_of(page) == [Mark { x: 0, y: 0, dots: page }]
 }
 
-test "a blob that's too wide or too tall for a letter stays in the backdrop" {
-  is_upright = each(false, true)
-  ink = find(bitmap_by(300, 300, (x, y) => {
-    (along, across) = if is_upright { (y, x) } else { (x, y) }
-    (across == 0 and along < 256) or (across == 2 and along < 257)
+test "a blob that's too wide or too tall for a letter isn't a mark" {
+  (is_upright, start) = (each(false, true), each(0, 1))
+  found = marks_of(bitmap_by(300, 300, (x, y) => {
+    (along, across) = if is_upright { (y - start, x) } else { (x - start, y) }
+    (across == 0 and 0 <= along < 256) or (across == 2 and 0 <= along < 257)
   }))
 
-  expect ink.marks.map(mark => mark.dots.width * mark.dots.height) == [256]
-  expect ink.backdrop == bitmap_by(300, 300, (x, y) => if is_upright {
-    x == 2 and y < 257
-  } else {
-    y == 2 and x < 257
-  })
+  expect found.map(mark => mark.dots.width * mark.dots.height) == [256]
 }

@@ -44,7 +44,7 @@ pub type Findings {
 
 pub fn examine(take scan: List<u8>) -> Findings {
   checksum = crc.crc32(0, scan)
-  layout.Layout { marks, line_sizes, .. } = layout.of(pbm.parse(scan).bitmap())
+  layout.Layout { marks, line_sizes } = layout.of(pbm.parse(scan))
   Findings { checksum, sketches: marks.map(mark => likeness.sketch(mark.dots)), marks, line_sizes }
 }
 

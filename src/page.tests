@@ -1,7 +1,7 @@
 import random
 import ./drawing { Speckle, bitmap_by, drawn }
-import ./layout
 import ./placements { Placement }
+import ./v1/inking { layout_of }
 import ./v1/library as old_library
 import ./v1/priors
 
@@ -49,7 +49,7 @@ test "a large blank page comes back" {
 
 test "the first version's pages are still read" (speckle: Speckle) {
   file = old_library.encode(1, [drawn(three)], priors.Tally().priors())
-  ink = layout.of(speckle.bitmap())
+  ink = layout_of(speckle.bitmap())
   matches = List.filled_by(ink.marks.size, i => {
     if i % 2 == 0 { some(v1.Match { shape: 0, x: 0, y: 1 }) } else { none }
   })

@@ -34,9 +34,7 @@ pub fn Picture.of(dots: Bitmap) -> Picture {
 pub fn Picture.bitmap(self) -> Bitmap {
   var dots = Bitmap.blank(@width, @height)
   for y in 0..@height {
-    for x in 0..@width by 64 {
-      dots.paint(x, y, @row(y)[x / 8..].load_le64_padded().swap_bytes())
-    }
+    for x in 0..@width by 64 { dots.paint(x, y, @window(x, y)) }
   }
 
   dots
@@ -47,6 +45,11 @@ pub fn Picture.into_file(take self) -> List<u8> { take @file }
 pub inline fn Picture.row_size(self) -> Size { (@width + 7) >> 3 }
 
 pub inline fn Picture.row(self, y: Int) -> [u8] { @file[@row_start(y)..@row_start(y + 1)] }
+
+// Returns at least 57 dots from (x, y) rightward, as far as the row goes.
+pub inline fn Picture.window(self, x: Size, y: Int) -> u64 {
+  @row(y)[x >> 3..].load_le64_padded().swap_bytes() <<% (x & 7)
+}
 
 // The bytes from one in row y to the end of the picture. An edit has to leave the padding alone.
 pub inline fn Picture.bytes_from(self, y: Int, first: Size) -> edit [u8] {

@@ -15,13 +15,15 @@ import ./coder { Decoder, Encoder, Sink }
 import /src/damage { Damage }
 import ./dots { Overlay }
 import /src/envelope
-import /src/layout { Layout }
 import ./library { Library, get_shape, put_shape }
 import /src/marks { Mark, max_mark_side }
 import ./numbers
 
 // A shape's number, and where on that shape a mark's top left corner falls.
 pub data Match { shape: u32, x: i16, y: i16 }
+
+// `marks` has each line's marks in turn, and `backdrop` has the rest of the page's ink.
+pub data Layout { marks: List<Mark>, line_sizes: List<Int>, backdrop: Bitmap }
 
 // `matches` has an item for each of the layout's marks.
 pub fn encode(library: Library, layout: Layout, matches: [Match?]) -> List<u8> {

@@ -1,5 +1,6 @@
 import random
 import /src/drawing { Speckle, bitmap_by, drawn }
+import ./inking { layout_of }
 import ./priors { Tally }
 
 const three = "#### ...# .### ...# ####"
@@ -12,7 +13,7 @@ fn library_of(shapes: [Bitmap]) -> Library {
 test "a page comes back, however badly its marks are matched" (speckle: Speckle, seed: u16) {
   page = speckle.bitmap()
   shelf = library_of([drawn(three), drawn("#"), bitmap_by(70, 9, (x, y) => x % 9 == y)])
-  ink = layout.of(page)
+  ink = layout_of(page)
   var rng = random.new(seed)
   matches = ink.marks.map(_ => {
     (shape, x, y) = (rng.below(4), rng.between(-80, 80), rng.between(-9, 9))
@@ -24,7 +25,7 @@ test "a page comes back, however badly its marks are matched" (speckle: Speckle,
 
 test "an 8 that's matched with a 3 is still an 8" {
   shelf = library_of([drawn(three)])
-  file = encode(shelf, layout.of(drawn(eight)), [Match { shape: 0, x: 0, y: 0 }])
+  file = encode(shelf, layout_of(drawn(eight)), [Match { shape: 0, x: 0, y: 0 }])
   expect decode(shelf, file) == drawn(eight)
 }
 
@@ -35,12 +36,12 @@ test "marks of the largest size, and a frame around them, come back" {
 
   shelf = library_of([drawn(three)])
   found: Match? = each(none, Match { shape: 0, x: -100, y: -100 })
-  expect decode(shelf, encode(shelf, layout.of(page), [found])) == page
+  expect decode(shelf, encode(shelf, layout_of(page), [found])) == page
 }
 
 test "another library is refused" {
   file =
-    encode(library_of([drawn(three)]), layout.of(drawn(eight)), [Match { shape: 0, x: 0, y: 0 }])
+    encode(library_of([drawn(three)]), layout_of(drawn(eight)), [Match { shape: 0, x: 0, y: 0 }])
   expect decode(library_of([drawn(eight)]), file) fails :wrong_library
 }
 
@@ -56,7 +57,7 @@ test "a size that the file couldn't hold is refused before any memory is taken" 
 // The checksum is made again, so the damage reaches the code behind it.
 test "a forged page is read or refused" (position: u16, byte: u8) {
   shelf = library_of([drawn(three)])
-  ink = layout.of(drawn("###..##.. ..#..##.# ###...... ......... #.#.#...."))
+  ink = layout_of(drawn("###..##.. ..#..##.# ###...... ......... #.#.#...."))
   matches = List.filled_by(ink.marks.size, i => {
     if i % 2 == 0 { some(Match { shape: 0, x: 0, y: 1 }) } else { none }
   })
