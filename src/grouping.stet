@@ -106,11 +106,11 @@ fn Grouper.start_group(edit self, dots: Bitmap, sketch: Sketch) -> Int {
 // Returns true if the group has a new shape. The votes are counted after 3, 7, 15… marks, which are
 // odd numbers so that there are no ties.
 fn OpenGroup.vote(edit self, dots: Bitmap, sketch: Sketch) -> Bool {
-  if @ballot is none { @ballot = Ballot(@shape, @sketch) }
+  if @ballot is none { @ballot = Ballot(@shape, @sketch.center) }
   edit votes = @ballot else panic("it was just made")
   if votes.voters == ballot.max_voters { return false }
-  votes.add(dots, sketch)
-  if not u64(votes.voters + 1).is_power_of_two() { return false }
+  votes.add(dots, sketch.center)
+  if not votes.can_count() { return false }
 
   @shape = votes.winner() else return false
   @sketch = likeness.sketch(@shape)

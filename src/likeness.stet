@@ -8,12 +8,14 @@ import ./bitmap { Bitmap }
 // land together canceling out. Each word holds two rows. Wrapping can hide a difference but can't
 // make one, so comparing two of these never overstates a distance, and for most letters it's exact.
 pub data Sketch {
-  center_x: Int,
-  center_y: Int,
+  folded: [u64; 16],
+  center: Center,
   ink: Int,      // the number of black dots
   outline: Int,  // the number of sides that a black dot shares with a white one
-  folded: [u64; 16],
 }
+
+// A mark's center of ink.
+pub data Center { x: Int, y: Int }
 
 // The dots of a word whose distance from its left end has each binary digit set.
 const position_digits: [u64; 6] = [
@@ -26,7 +28,15 @@ const position_digits: [u64; 6] = [
 ]
 
 // The bitmap has to have some ink.
-pub simd fn sketch(dots: Bitmap) -> Sketch {
+pub fn sketch(dots: Bitmap) -> Sketch {
+  if dots.width <= 64 and dots.height <= 64 {
+    letter_sketch(dots.words)
+  } else {
+    plain_sketch(dots)
+  }
+}
+
+simd fn plain_sketch(dots: Bitmap) -> Sketch {
   var ink = 0, sum_x = 0, sum_y = 0, run_starts = 0
   for y in 0..dots.height {
     for column, word in dots.row(y) {
@@ -49,10 +59,56 @@ pub simd fn sketch(dots: Bitmap) -> Sketch {
     var row = u32(0)
     for word in dots.row(y) { row ^= u32.wrap(word ^ (word >> 32)) }
     place = (y - center_y) & 31
-    folded[place % 16] ^= u64(row.rotate_left(center_x % 32)) << (place / 16 * 32)
+    folded[place / 2] ^= u64(row.rotate_left(center_x % 32)) << (place % 2 * 32)
   }
 
-  Sketch { center_x, center_y, ink, outline: 2 * run_starts, folded }
+  Sketch { center: Center { x: center_x, y: center_y }, ink, outline: 2 * run_starts, folded }
+}
+
+// Takes eight rows at a time, and keeps its four sums in parts of one word.
+simd fn letter_sketch(words: [u64]) -> Sketch {
+  require 1 <= words.size <= 64
+
+  var rows = [u64(0); 8 + 64], sums = [u64(0); 8]
+  rows[8..8 + words.size].copy_from(words)
+  for block in 0..(words.size + 7) / 8 {
+    for k in 0..8 {
+      y = 8 * block + k
+      word = rows[8 + y]
+      count = u64(word.count_ones())
+      var sum_x = u64(0)
+      for digit in 0..6 {
+        sum_x += u64((word & position_digits[digit]).count_ones()) << digit
+      }
+
+      run_starts = (word & ~(word >> 1)).count_ones() + (word & ~rows[7 + y]).count_ones()
+      sum_y = u64(u32(count)) * u64(u32(y))
+      sums[k] = sums[k] +% (count | (u64(run_starts) << 14) | (sum_x << 28) | (sum_y << 46))
+    }
+  }
+
+  var total = u64(0)
+  for k in 0..8 { total = total +% sums[k] }
+  (ink, run_starts) = (u32(total % (1 << 14)), Int((total >> 14) % (1 << 14)))
+  center_x = Int((u32((total >> 28) % (1 << 18)) + ink / 2) / ink)
+  center_y = Int((u32(total >> 46) + ink / 2) / ink)
+
+  // The 32 folded rows are written twice, so that they can be read from the center's on.
+  var twice = [u8(0); 256], folded = [u64(0); 16]
+  for half in 0..2 {
+    var narrow = [u32(0); 16]
+    for k in 0..16 {
+      word = rows[8 + 16 * half + k] ^ rows[40 + 16 * half + k]
+      narrow[k] = u32.wrap(word ^ (word >> 32))
+    }
+
+    for k in 0..16 { narrow[k] = narrow[k].rotate_left(center_x & 31) }
+    for k in 0..16 { twice.store_le32(64 * half + 4 * k, narrow[k]) }
+    for k in 0..16 { twice.store_le32(128 + 64 * half + 4 * k, narrow[k]) }
+  }
+
+  for k in 0..16 { folded[k] = twice.load_le64(4 * (center_y & 31) + 8 * k) }
+  Sketch { center: Center { x: center_x, y: center_y }, ink, outline: 2 * run_starts, folded }
 }
 
 // Returns at most the distance between the marks that these were folded from.
@@ -62,16 +118,32 @@ pub inline fn least_distance(a: [u64; 16], b: [u64; 16]) -> Int {
   count
 }
 
-pub simd fn distance(a: Bitmap, a_sketch: Sketch, b: Bitmap, b_sketch: Sketch) -> Int {
-  (right, down) = (b_sketch.center_x - a_sketch.center_x, b_sketch.center_y - a_sketch.center_y)
+pub inline fn distance(a: Bitmap, a_sketch: Sketch, b: Bitmap, b_sketch: Sketch) -> Int {
+  (right, down) = (b_sketch.center.x - a_sketch.center.x, b_sketch.center.y - a_sketch.center.y)
+  a_sketch.ink + b_sketch.ink - 2 * shared_dots(a, b, right, down)
+}
+
+// Counts the black dots of `a` that are black in `b` too, `right` and `down` from there.
+simd fn shared_dots(a: Bitmap, b: Bitmap, right: Int, down: Int) -> Int {
   var shared = 0
+  if a.width <= 64 and b.width <= 64 and -64 < right < 64 {
+    (top, bottom) = (max(-down, 0), min(a.height, b.height - down))
+    if top >= bottom { return 0 }
+    (over, under) = (a.words[top..bottom], b.words[top + down..bottom + down])
+    for i, word in over {
+      shared += (word & (under[i] <<% max(right, 0) >> max(-right, 0))).count_ones()
+    }
+
+    return shared
+  }
+
   for y in 0..a.height {
     for column, word in a.row(y) {
       shared += (word & b.window(64 * column + right, y + down)).count_ones()
     }
   }
 
-  a_sketch.ink + b_sketch.ink - 2 * shared
+  shared
 }
 
 // The largest distance at which a shape is a close match for this mark. Two strikes of one key

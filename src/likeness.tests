@@ -47,3 +47,18 @@ test "an outline counts every side between black and white" (speckle: Speckle) {
 
   expect sketch(dots).outline == sides
 }
+
+test "a letter's sketch is the plain one, up to the largest letter" (speckle: Speckle, height: u8) {
+  dots = speckle.bitmap()
+  letter = bitmap_by(min(dots.width, 64), Int(height) % 64 + 1, (x, y) => {
+    x + y == 0 or dots.is_black(x, y % dots.height)
+  })
+
+  for mark in [
+    letter,
+    bitmap_by(64, 64, (_, _) => true),
+    bitmap_by(64, 64, (x, y) => (x + y) % 2 == 0),
+  ] {
+    expect sketch(mark) == plain_sketch(mark)
+  }
+}

@@ -64,7 +64,7 @@ pub fn Survey.add(edit self, found: Findings) {
     @sizes.grow_to(group + 1, 0)
     @sizes[group] += 1
     shape = groups.get_or_insert(u32(group), groups.size)
-    lines.marks.push(Placement { shape, x: mark.x + sketch.center_x, y: mark.y + sketch.center_y })
+    lines.marks.push(Placement { shape, x: mark.x + sketch.center.x, y: mark.y + sketch.center.y })
   }
 
   placements.put(edit writer, lines)
@@ -88,7 +88,7 @@ pub fn Survey.finish(take self) -> Plan {
   shapes = selected.groups.map(group => elected[group] else panic("a group of two has a shape"))
   feet = shapes.map(shape => {
     (foot, sketch) = (page.foot_of(shape), likeness.sketch(shape))
-    (foot.0 - sketch.center_x, foot.1 - sketch.center_y)
+    (foot.0 - sketch.center.x, foot.1 - sketch.center.y)
   })
 
   Plan { shapes, sizes: take @sizes, selected, feet, pages: take @pages }
