@@ -24,7 +24,7 @@ test "similar marks share a group and a cleaned shape, and an odd one has neithe
   var grouper = Grouper()
   flawed = [4, 9, 14].map(x => with_dot(ring(21), x, 3))
   expect grouper.add_all([flawed[0], cross(21), flawed[1], flawed[2]]) == [0, 1, 0, 0]
-  expect grouper.finish() == [ring(21), none]
+  expect grouper.finish().shapes == [ring(21), none]
 }
 
 test "a full shelf closes the group that has waited longest, and keeps its shape" {
@@ -32,7 +32,7 @@ test "a full shelf closes the group that has waited longest, and keeps its shape
   solid = bitmap_by(21, 21, (_, _) => true)
   expect grouper.add_all([ring(21), cross(21), cross(21), ring(21), solid, ring(21), cross(21)])
     == [0, 1, 1, 0, 2, 0, 3]
-  expect grouper.finish() == [ring(21), cross(21), none, none]
+  expect grouper.finish().shapes == [ring(21), cross(21), none, none]
 }
 
 test "a mark joins the nearest close shape that a plain search finds" (speckle: Speckle) {
@@ -42,14 +42,14 @@ test "a mark joins the nearest close shape that a plain search finds" (speckle: 
     var close = List<(Int, Int)>()
     for height in max(mark.dots.height - 2, 1)..=mark.dots.height + 2 {
       for width in max(mark.dots.width - 2, 1)..=mark.dots.width + 2 {
-        for group in grouper.shelves[(height - 1) * 256 + width - 1].groups {
-          distance = likeness.distance(mark.dots, own, group.shape, sketch(group.shape))
-          if distance <= own.tolerance() { close.push((distance, group.number)) }
+        for entry in grouper.catalog.shelf(width, height) {
+          distance = likeness.distance(mark.dots, own, entry.shape, sketch(entry.shape))
+          if distance <= own.tolerance() { close.push((distance, entry.group)) }
         }
       }
     }
 
-    next_number = grouper.shapes.size
+    next_number = grouper.groups.size
     number = grouper.add(mark.dots, own)
     if close.min() is some((least, _)) {
       expect close.has((least, number))

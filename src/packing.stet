@@ -52,7 +52,7 @@ pub fn examine(take scan: List<u8>) -> Findings {
 // and its group's position in `groups`.
 data PageEntry { checksum: u32, groups: List<u32>, lines: List<u8> }
 
-pub type Survey { grouper: Grouper, sizes: List<Int> = [], pages: List<PageEntry> = [] }
+pub type Survey { grouper: Grouper, pages: List<PageEntry> = [] }
 
 pub fn Survey.new() -> Survey { Survey { grouper: Grouper() } }
 
@@ -61,8 +61,6 @@ pub fn Survey.add(edit self, found: Findings) {
   for i, mark in found.marks {
     sketch = found.sketches[i]
     group = @grouper.add(mark.dots, sketch)
-    @sizes.grow_to(group + 1, 0)
-    @sizes[group] += 1
     shape = groups.get_or_insert(u32(group), groups.size)
     lines.marks.push(Placement { shape, x: mark.x + sketch.center.x, y: mark.y + sketch.center.y })
   }
@@ -83,15 +81,15 @@ pub type Plan {
   tested claim every group in @selected.groups { 0 <= group < @sizes.size and @sizes[group] >= 2 }
 
 pub fn Survey.finish(take self) -> Plan {
-  elected = @grouper.finish()
-  selected = selection.select(@sizes)
+  grouping.Groups { sizes, shapes: elected } = @grouper.finish()
+  selected = selection.select(sizes)
   shapes = selected.groups.map(group => elected[group] else panic("a group of two has a shape"))
   feet = shapes.map(shape => {
     (foot, sketch) = (page.foot_of(shape), likeness.sketch(shape))
     (foot.0 - sketch.center.x, foot.1 - sketch.center.y)
   })
 
-  Plan { shapes, sizes: take @sizes, selected, feet, pages: take @pages }
+  Plan { shapes, sizes, selected, feet, pages: take @pages }
 }
 
 // Returns the numbers of the pages to tally, which are spread evenly.

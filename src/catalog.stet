@@ -1,0 +1,96 @@
+// The shapes of the groups that are open to new marks. They're shelved by the size of their first
+// mark, and a mark is only compared with those of about its own size.
+import ./bitmap { Bitmap }
+import ./keys { Key, Keys, key_of }
+import ./likeness { Sketch }
+import ./marks { max_mark_side }
+
+// How many dots a mark's width or height may differ from its group's. The nearest come first, since
+// an early match rules out more of the rest.
+const size_differences = [0, -1, 1, -2, 2]
+
+pub data Entry { sketch: Sketch, shape: Bitmap, group: Int, wants_votes: Bool }
+
+type Shelf { keys: Keys = Keys(), entries: List<Entry> = [] }
+
+// A shelf's size, and a position on it.
+pub data Place { width: Int, height: Int, slot: Int }
+
+pub data Match { place: Place, distance: Int }
+
+// `shelves` is by height and then width. Each list is only as long as it has to be.
+pub type Catalog { shelves: List<List<Shelf>> = [] }
+
+pub fn Catalog.new() -> Catalog { Catalog {} }
+
+pub inline fn Catalog.entry(self, place: Place) -> read Entry {
+  @shelves[place.height][place.width].entries[place.slot]
+}
+
+pub fn Catalog.shelf(self, width: Int, height: Int) -> [Entry] {
+  if @shelves.get(height) is some(row) and row.get(width) is some(shelf) {
+    shelf.entries
+  } else {
+    []
+  }
+}
+
+pub fn Catalog.each_entry(self, visit: fn(Entry)) {
+  for row in @shelves {
+    for shelf in row {
+      for entry in shelf.entries { visit(entry) }
+    }
+  }
+}
+
+// Replaces an entry, or adds one at the end of a shelf.
+pub fn Catalog.set(edit self, place: Place, take entry: Entry) {
+  require place.width <= max_mark_side, place.height <= max_mark_side
+
+  @shelves.grow_to(place.height + 1, [])
+  @shelves[place.height].grow_to(place.width + 1, Shelf {})
+  edit shelf = @shelves[place.height][place.width]
+  shelf.keys.set(place.slot, key_of(entry.sketch))
+  if place.slot == shelf.entries.size {
+    shelf.entries.push(entry)
+  } else {
+    shelf.entries[place.slot] = entry
+  }
+}
+
+// Returns the distance to one entry's shape, if that's a close match.
+pub inline fn Catalog.try_place(self, place: Place, dots: Bitmap, sketch: Sketch) -> Match? {
+  if (place.width - dots.width).abs() > 2 or (place.height - dots.height).abs() > 2 { return none }
+  entry = @entry(place)
+  distance = likeness.distance(dots, sketch, entry.shape, entry.sketch)
+  if distance <= sketch.tolerance() { Match { place, distance } } else { none }
+}
+
+// Returns the nearest close match. `known` is one to beat.
+pub simd fn Catalog.nearest(self, dots: Bitmap, sketch: Sketch, known: Match? = none) -> Match? {
+  key: Key = key_of(sketch)
+  var best = known, to_beat = known?.distance else (sketch.tolerance() + 1)
+  for taller in size_differences {
+    height = dots.height + taller
+    row = @shelves.get(height) else continue
+    for wider in size_differences {
+      width = dots.width + wider
+      shelf = row.get(width) else continue
+      for first in 0..shelf.keys.size by 64 {
+        var hopeful = shelf.keys.nearer_than(key, to_beat, first)
+        while hopeful != 0 {
+          slot = first + hopeful.trailing_zeros()
+          hopeful &= hopeful - 1
+          entry = shelf.entries[slot]
+          if likeness.least_distance(sketch.folded, entry.sketch.folded) >= to_beat { continue }
+          distance = likeness.distance(dots, sketch, entry.shape, entry.sketch)
+          if distance >= to_beat { continue }
+          (best, to_beat) = (Match { place: Place { width, height, slot }, distance }, distance)
+          if distance == 0 { return best }
+        }
+      }
+    }
+  }
+
+  best
+}
