@@ -29,13 +29,16 @@ pub data Summary {
 // Packs the scans that have these names. The same scans always give the same files, so running it
 // again finishes a run that was cut short.
 pub fn pack(scans: Path, names: [Text], archive: Path) -> Summary {
-  survey = cores.fold(
-    names,
-    :in_order,
-    Survey(),
-    name => with_file("{scans}/{name}", (take scan) => packing.examine(scan)),
-    (edit so_far, take found) => so_far.add(found),
-  )
+  var survey = Survey()
+  while survey.next_batch(names.size) is some(batch) {
+    survey = cores.fold(
+      names[batch.first..batch.end],
+      :in_order,
+      take survey,
+      name => with_file("{scans}/{name}", (take scan) => packing.examine(batch.open_groups, scan)),
+      (edit so_far, take found) => so_far.add(found),
+    )
+  }
 
   plan = survey.finish()
   tally = cores.fold(

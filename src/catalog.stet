@@ -1,7 +1,7 @@
 // The shapes of the groups that are open to new marks. They're shelved by the size of their first
 // mark, and a mark is only compared with those of about its own size.
 import ./bitmap { Bitmap }
-import ./keys { Key, Keys, key_of }
+import ./keys { Keys, key_of }
 import ./likeness { Sketch }
 import ./marks { max_mark_side }
 
@@ -15,8 +15,6 @@ type Shelf { keys: Keys = Keys(), entries: List<Entry> = [] }
 
 // A shelf's size, and a position on it.
 pub data Place { width: Int, height: Int, slot: Int }
-
-pub data Match { place: Place, distance: Int }
 
 // `shelves` is by height and then width. Each list is only as long as it has to be.
 pub type Catalog { shelves: List<List<Shelf>> = [] }
@@ -58,18 +56,16 @@ pub fn Catalog.set(edit self, place: Place, take entry: Entry) {
   }
 }
 
-// Returns the distance to one entry's shape, if that's a close match.
-pub inline fn Catalog.try_place(self, place: Place, dots: Bitmap, sketch: Sketch) -> Match? {
-  if (place.width - dots.width).abs() > 2 or (place.height - dots.height).abs() > 2 { return none }
+pub inline fn Catalog.is_close(self, place: Place, dots: Bitmap, sketch: Sketch) -> Bool {
+  if (place.width - dots.width).abs() > 2 or (place.height - dots.height).abs() > 2 { return false }
   entry = @entry(place)
-  distance = likeness.distance(dots, sketch, entry.shape, entry.sketch)
-  if distance <= sketch.tolerance() { Match { place, distance } } else { none }
+  likeness.distance(dots, sketch, entry.shape, entry.sketch) <= sketch.tolerance()
 }
 
-// Returns the nearest close match. `known` is one to beat.
-pub simd fn Catalog.nearest(self, dots: Bitmap, sketch: Sketch, known: Match? = none) -> Match? {
-  key: Key = key_of(sketch)
-  var best = known, to_beat = known?.distance else (sketch.tolerance() + 1)
+// Returns the nearest close match.
+pub simd fn Catalog.nearest(self, dots: Bitmap, sketch: Sketch) -> Place? {
+  key = key_of(sketch)
+  var best: Place? = none, to_beat = sketch.tolerance() + 1
   for taller in size_differences {
     height = dots.height + taller
     row = @shelves.get(height) else continue
@@ -85,7 +81,7 @@ pub simd fn Catalog.nearest(self, dots: Bitmap, sketch: Sketch, known: Match? = 
           if likeness.least_distance(sketch.folded, entry.sketch.folded) >= to_beat { continue }
           distance = likeness.distance(dots, sketch, entry.shape, entry.sketch)
           if distance >= to_beat { continue }
-          (best, to_beat) = (Match { place: Place { width, height, slot }, distance }, distance)
+          (best, to_beat) = (Place { width, height, slot }, distance)
           if distance == 0 { return best }
         }
       }

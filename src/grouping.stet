@@ -7,6 +7,7 @@ import ./ballot { Ballot }
 import ./bitmap { Bitmap }
 import ./catalog { Catalog, Entry, Place }
 import ./likeness { Center, Sketch }
+import ./matching { Outcome }
 
 const shelf_capacity = 96
 
@@ -23,6 +24,7 @@ pub type Grouper {
   capacity: Int,
   catalog: Catalog = Catalog(),
   groups: List<Group> = [],
+  closed_since_copy: List<Int> = [],
   clock: Int = 0,
 }
 
@@ -35,23 +37,61 @@ pub fn Grouper.new(capacity: Int = shelf_capacity) -> Grouper {
 // Adds a mark to the nearest close group. Returns that group's number, and groups are numbered
 // from 0 as they start.
 pub fn Grouper.add(edit self, dots: Bitmap, sketch: Sketch) -> Int {
-  found = @catalog.nearest(dots, sketch) else return @start_group(dots, sketch)
-  group = @catalog.entry(found.place).group
+  place = @catalog.nearest(dots, sketch) else return @start_group(dots, sketch)
+  group = @catalog.entry(place).group
   @count(group, 1)
-  @vote(group, found.place, dots, sketch.center)
+  @vote(group, place, dots, sketch.center)
   group
+}
+
+// Returns a copy of the catalog for pages to be matched against. Every outcome from the last copy
+// has to have been added.
+pub fn Grouper.copy_catalog(edit self) -> Catalog {
+  @drop_lone_shapes()
+  @catalog
+}
+
+// Returns the group of each of the outcome's joinings.
+pub fn Grouper.add_outcome(edit self, outcome: Outcome) -> List<u32> {
+  var groups = List.filled(outcome.joinings.size, u32(0))
+  for i, joining in outcome.joinings {
+    group = joining.found?.group else continue
+    @count(group, joining.mark_count)
+    groups[i] = u32(group)
+  }
+
+  for referral in outcome.referrals {
+    joining = outcome.joinings[referral.joining]
+    if joining.found is some(found) {
+      @vote(found.group, found.place, referral.dots, referral.center)
+    } else {
+      groups[referral.joining] = u32(@add(referral.dots, likeness.sketch(referral.dots)))
+    }
+  }
+
+  groups
 }
 
 // Each group's number of marks, and its shape if that's two or more.
 pub data Groups { sizes: List<Int>, shapes: List<Bitmap?> }
 
 pub fn Grouper.finish(take self) -> Groups {
+  @drop_lone_shapes()
   var shapes = @groups.map(group => group.shape.map(shape => copy shape.value))
   @catalog.each_entry(entry => {
     if @groups[entry.group].size > 1 { shapes[entry.group] = entry.shape }
   })
 
   Groups { sizes: @groups.map(group => group.size), shapes }
+}
+
+// A closed group can still gain marks from a copy of the catalog, so it keeps its shape until then.
+fn Grouper.drop_lone_shapes(edit self) {
+  for group in @closed_since_copy {
+    if @groups[group].size < 2 { @groups[group].shape = none }
+  }
+
+  @closed_since_copy.clear()
 }
 
 fn Grouper.count(edit self, group: Int, mark_count: Int) {
@@ -62,7 +102,7 @@ fn Grouper.count(edit self, group: Int, mark_count: Int) {
 
 fn Grouper.vote(edit self, group: Int, place: Place, dots: Bitmap, center: Center) {
   entry = @catalog.entry(place)
-  if not entry.wants_votes { return }
+  if entry.group != group or not entry.wants_votes { return }
   edit record = @groups[group]
   if record.ballot is none {
     record.ballot = Box.of(Ballot(entry.shape, entry.sketch.center))
@@ -85,7 +125,8 @@ fn Grouper.start_group(edit self, dots: Bitmap, sketch: Sketch) -> Int {
     slot = shelf.find_min_by(entry => @groups[entry.group].last_joined) else panic("it's full")
     edit closed = @groups[shelf[slot].group]
     closed.ballot = none
-    if closed.size > 1 { closed.shape = Box.of(shelf[slot].shape) }
+    closed.shape = Box.of(shelf[slot].shape)
+    @closed_since_copy.push(shelf[slot].group)
   }
 
   group = @groups.size

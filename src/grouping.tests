@@ -1,6 +1,7 @@
 import ./drawing { Speckle, bitmap_by }
 import ./likeness { sketch }
 import ./marks
+import ./matching { Matcher }
 import ./picture { Picture }
 
 fn ring(size: Int) -> Bitmap {
@@ -57,4 +58,29 @@ test "a mark joins the nearest close shape that a plain search finds" (speckle: 
       expect number == next_number
     }
   }
+}
+
+fn outcome_of(open_groups: Catalog, all: [Bitmap]) -> Outcome {
+  var matcher = Matcher(open_groups)
+  for dots in all { _ = matcher.add(dots, sketch(dots)) }
+  matcher.finish()
+}
+
+test "pages that were matched at the same time share their new groups, and vote on the old" {
+  var grouper = Grouper()
+  flawed = [4, 9, 14].map(x => with_dot(ring(21), x, 3))
+  _ = grouper.add_all([flawed[0]])
+  open_groups = grouper.copy_catalog()
+  expect grouper.add_outcome(outcome_of(open_groups, [flawed[1], cross(21)])) == [0, 1]
+  expect grouper.add_outcome(outcome_of(open_groups, [cross(21), flawed[2]])) == [1, 0]
+  expect grouper.finish() == Groups { sizes: [3, 2], shapes: [ring(21), cross(21)] }
+}
+
+test "a group that closes while a page is being matched with it keeps its shape" {
+  var grouper = Grouper(capacity: 1)
+  _ = grouper.add_all([ring(21)])
+  open_groups = grouper.copy_catalog()
+  expect grouper.add_outcome(outcome_of(open_groups, [cross(21)])) == [1]
+  expect grouper.add_outcome(outcome_of(open_groups, [ring(21), ring(21)])) == [0]
+  expect grouper.finish() == Groups { sizes: [3, 1], shapes: [ring(21), none] }
 }

@@ -7,11 +7,12 @@
 import crc
 import ./bit_stack { Reader, Writer }
 import ./bitmap { Bitmap }
+import ./catalog { Catalog }
 import ./grouping { Grouper }
 import ./layout
 import ./library { Library }
-import ./likeness { Sketch }
-import ./marks { Mark }
+import ./likeness
+import ./matching { Matcher, Outcome }
 import ./model { Tally }
 import ./nibbles
 import ./page { Typing }
@@ -21,6 +22,9 @@ import ./placements { Lines, Placement }
 import ./raster { Encoder }
 import ./selection { Selection }
 import ./shape_code
+
+const min_batch_size = 2
+const max_batch_size = 64
 
 // More pages than this hardly improve the model.
 const max_sample_size = 32
@@ -34,39 +38,49 @@ Trouble is Shown {
   fn text(self) -> LogLine { @message }
 }
 
-// What the survey needs from a scan. Any number of these can be made at once.
-pub type Findings {
-  checksum: u32,
-  marks: List<Mark>,
-  sketches: List<Sketch>,
-  line_sizes: List<Int>,
-}
+// What the survey needs from a scan. `lines` is coded, and has each mark's center of ink and the
+// position of its joining.
+pub type Findings { checksum: u32, lines: List<u8>, outcome: Outcome }
 
-pub fn examine(take scan: List<u8>) -> Findings {
+// Any number of scans can be examined at once.
+pub fn examine(open_groups: Catalog, take scan: List<u8>) -> Findings {
   checksum = crc.crc32(0, scan)
   layout.Layout { marks, line_sizes } = layout.of(pbm.parse(scan))
-  Findings { checksum, sketches: marks.map(mark => likeness.sketch(mark.dots)), marks, line_sizes }
+  var matcher = Matcher(open_groups), lines = Lines { sizes: line_sizes }, writer = Writer()
+  lines.marks.reserve(marks.size)
+  for mark in marks {
+    sketch = likeness.sketch(mark.dots)
+    shape = matcher.add(mark.dots, sketch)
+    lines.marks.push(Placement { shape, x: mark.x + sketch.center.x, y: mark.y + sketch.center.y })
+  }
+
+  placements.put(edit writer, lines)
+  Findings { checksum, lines: writer.finish(), outcome: matcher.finish() }
 }
 
-// What a scan was when its marks were found. `lines` is coded, and has each mark's center of ink
-// and its group's position in `groups`.
+// What a scan was when its marks were found. `groups` has the group behind each of the shapes that
+// `lines` names.
 data PageEntry { checksum: u32, groups: List<u32>, lines: List<u8> }
 
 pub type Survey { grouper: Grouper, pages: List<PageEntry> = [] }
 
 pub fn Survey.new() -> Survey { Survey { grouper: Grouper() } }
 
-pub fn Survey.add(edit self, found: Findings) {
-  var groups = Map<u32, Int>(), lines = Lines { sizes: found.line_sizes }, writer = Writer()
-  for i, mark in found.marks {
-    sketch = found.sketches[i]
-    group = @grouper.add(mark.dots, sketch)
-    shape = groups.get_or_insert(u32(group), groups.size)
-    lines.marks.push(Placement { shape, x: mark.x + sketch.center.x, y: mark.y + sketch.center.y })
-  }
+// The numbers of some pages, and the groups that they're examined against.
+pub data Batch { first: Size, end: Size, open_groups: Catalog }
 
-  placements.put(edit writer, lines)
-  @pages.push(PageEntry { checksum: found.checksum, groups: groups.keys(), lines: writer.finish() })
+// Returns none once all the pages have been added. Batches start small, while most marks are new.
+// Their sizes don't depend on the machine, so neither does the archive.
+pub fn Survey.next_batch(edit self, page_count: Size) -> Batch? {
+  first = @pages.size
+  if first >= page_count { return none }
+  end = min(first + first.clamp(min_batch_size, max_batch_size), page_count)
+  Batch { first, end, open_groups: @grouper.copy_catalog() }
+}
+
+pub fn Survey.add(edit self, found: Findings) {
+  groups = @grouper.add_outcome(found.outcome)
+  @pages.push(PageEntry { checksum: found.checksum, groups, lines: found.lines })
 }
 
 pub type Plan {

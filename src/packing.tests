@@ -7,7 +7,10 @@ data Packed { plan: Plan, kit: Kit, pages: List<List<u8>> }
 fn packed(pages: [Bitmap]) -> Packed {
   scans = pages.map(dots => pbm.format(dots))
   var survey = Survey(), tally = Tally()
-  for scan in scans { survey.add(examine(scan)) }
+  while survey.next_batch(scans.size) is some(batch) {
+    for scan in scans[batch.first..batch.end] { survey.add(examine(batch.open_groups, scan)) }
+  }
+
   plan = survey.finish()
   for number in plan.sample() { tally.add(plan.tally(number, scans[number])) }
   kit = plan.kit(tally)
