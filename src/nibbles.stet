@@ -8,7 +8,7 @@ pub const outcome_count = 32
 pub type Outcome = u8 where it < outcome_count
 
 // The first two lists have a nibble from each lane in turn. `surprise_gaps` has the number of
-// nibbles, quiet or not, between each surprise and the one before.
+// spans between each surprise and the one before.
 pub data Nibbles { contexts: List<u16>, outcomes: List<Outcome>, surprise_gaps: List<Int> }
   where contexts.size == outcomes.size
 
@@ -24,12 +24,12 @@ pub simd fn list(page: Picture, guide: Picture) -> Nibbles {
     var rows = Sweep(guide, first)
     for y in 0..page.height {
       rows.start_row(guide, y)
-      rows.read_row(page, y, slot => {
-        surprise_gaps.push(slot - gap_start)
-        gap_start = slot + 1
+      rows.read_row(page, y, span => {
+        surprise_gaps.push(span - gap_start)
+        gap_start = span + 1
       })
 
-      gap_start -= rows.width()
+      gap_start -= rows.span_count()
       lane_size = rows.make_lanes()
       if lane_size == 0 { continue }
 

@@ -32,20 +32,27 @@ fn plain_list(page: Bitmap, guide: Bitmap) -> Nibbles {
     width = min(page.width.round_up(8) - left, 4096)
     for y in 0..page.height {
       var busy = List<(Int, Int, Int)>()
-      for x in left..left + width.round_up(256) by 4 {
-        (context, nibble) = (plain_context(page, guide, left, x, y), dots_at(page, left, x, y, 4))
-        if context == 0 and nibble > 0 {
+      for span in left..left + width.round_up(256) by 64 {
+        xs = List.filled_by(16, i => span + 4 * i)
+        is_surprise = xs.any(x => {
+          plain_context(page, guide, left, x, y) == 0 and dots_at(page, left, x, y, 4) > 0
+        })
+
+        if is_surprise {
           surprise_gaps.push(gap)
           gap = 0
-        } else if x < left + width {
+        } else if span < left + width {
           gap += 1
         }
 
-        above_left = dots_at(page, left, x - 1, y - 1, 1)
-        if context + nibble > 0 { busy.push((max(context, 1), nibble, above_left)) }
+        for x in xs {
+          (context, nibble) = (plain_context(page, guide, left, x, y), dots_at(page, left, x, y, 4))
+          above_left = dots_at(page, left, x - 1, y - 1, 1)
+          if context > 0 or is_surprise { busy.push((context, nibble, above_left)) }
+        }
       }
 
-      busy.grow_to(busy.size.round_up(4), (0, 0, 0))
+      busy.grow_to(busy.size.round_up(4), (1, 0, 0))
       for i in 0..busy.size / 4 {
         for at in i..busy.size by busy.size / 4 {
           (context, nibble, above_left) = busy[at]

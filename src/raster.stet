@@ -168,19 +168,19 @@ pub simd fn Decoder.get(self, edit reader: Reader, edit page: Picture) {
   var states = [u8(0); lane_count]
   for edit state in states { state = u8(reader.pop(state_bits)) }
 
-  // The next surprise is this many nibbles from the start of the row.
+  // The next surprise is this many spans from the start of the row.
   var surprise_count = 0, surprise = gaps.first() else 0
   for first in 0..page.row_size() by strip_size {
     var rows = Sweep(page, first)
     for y in 0..page.height {
       rows.start_row(page, y)
-      while surprise < rows.width() and surprise_count < gaps.size {
+      while surprise < rows.span_count() and surprise_count < gaps.size {
         rows.add_surprise(surprise)
         surprise_count += 1
         surprise += 1 + (gaps.get(surprise_count) else 0)
       }
 
-      surprise -= rows.width()
+      surprise -= rows.span_count()
       @get_row(edit reader, edit states, edit rows)
       rows.write_row(edit page, y)
     }

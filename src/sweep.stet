@@ -11,8 +11,8 @@
 //                                # # # #
 //
 // `+` only counts toward being near a shape. A nibble is quiet if it isn't near one, and the six
-// dots above it are white. Most are, and they cost nothing unless they turn out to have ink, which
-// is called a surprise.
+// dots above it are white. Most are, and they cost nothing unless one turns out to have ink. Then
+// the whole span of nibbles that it's in is a surprise, and all of those are coded.
 //
 // A context comes only from earlier rows, so a whole row's are worked out together, with vectors. A
 // wide page is taken in strips, and everything outside the strip counts as white.
@@ -20,8 +20,11 @@ import masks
 import ./picture { Picture }
 
 pub const strip_size = 512  // in bytes
-pub const quiet_context = 0
-pub const surprise_context = 1
+pub const span_size = 16    // in nibbles
+
+const spare_context = 1
+const span_ones = (1 << span_size) - 1
+const span_starts: u64 = u64.max_value() / span_ones
 
 const block_size = 64  // in nibbles
 const block_bytes = block_size / 2
@@ -46,7 +49,7 @@ pub type Sweep {
   nibbles: Row = blank_row,          // only the low four bits of each count
   guide: [Row; 2] = [blank_row; 2],  // an even row and an odd one
   above: Row = blank_row,            // by slot, the eight dots above each nibble
-  contexts: [u16; max_nibbles + block_size] = [quiet_context; max_nibbles + block_size],
+  contexts: [u16; max_nibbles + block_size] = [spare_context; max_nibbles + block_size],
   slots: [Slot; max_nibbles + 2 * block_size] = [0; max_nibbles + 2 * block_size],
   inside: [u8; strip_size],  // the bits of the blocks' bytes that are dots of this strip
   busy: [u64; max_blocks] = [0; max_blocks],  // a bit for each nibble that isn't quiet
@@ -81,8 +84,8 @@ pub fn Sweep.new(guide: Picture, first: Size) -> Sweep {
   sweep
 }
 
-// How many nibbles each of the strip's rows has.
-pub inline fn Sweep.width(self) -> Int { 2 * @size }
+// How many spans each of the strip's rows has.
+pub inline fn Sweep.span_count(self) -> Int { (2 * @size).ceil_div(span_size) }
 
 // Moves down to row y, and works out its contexts. It reads only row y + 1 of the guide, so a
 // decoder can write each row of the page over the guide's.
@@ -117,27 +120,29 @@ pub inline fn Sweep.start_row(edit self, guide: Picture, y: Size) {
   }
 }
 
-// Takes the row's nibbles from the page, and passes each surprise's slot to `visit`.
+// Takes the row's nibbles from the page, and passes each surprise's span to `visit`.
 pub inline fn Sweep.read_row(edit self, page: Picture, y: Size, visit: fn(Int)) {
   split(page.bytes_from(y, @first), @inside, @blocks, edit @nibbles)
   for block in 0..@blocks {
     inked = masks.bitmask_x64(k => @nibbles[(block + 1) * block_size + k] != 0)
-    var surprises = inked & ~@busy[block]
-    @busy[block] |= surprises
+    unforeseen = inked & ~@busy[block]
+    if unforeseen == 0 { continue }
+
+    // Adding to the low bits of a span carries into its highest, unless they're all zero.
+    lows = ~(span_starts << (span_size - 1))
+    var surprises = ((((unforeseen & lows) + lows) | unforeseen) >> (span_size - 1)) & span_starts
+    @busy[block] |= surprises *% span_ones
     while surprises != 0 {
-      slot = block * block_size + surprises.trailing_zeros()
-      @contexts[slot] = surprise_context
-      visit(slot)
+      visit((block * block_size + surprises.trailing_zeros()) / span_size)
       surprises &= surprises - 1
     }
   }
 }
 
-pub inline fn Sweep.add_surprise(edit self, slot: Int) {
-  require 0 <= slot < max_nibbles
+pub inline fn Sweep.add_surprise(edit self, span: Int) {
+  require 0 <= span < max_nibbles / span_size
 
-  @contexts[slot] = surprise_context
-  @busy[slot >> 6] |= u64(1) << (slot & 63)
+  @busy[span * span_size / block_size] |= u64(span_ones) <<% (span * span_size % block_size)
 }
 
 // Lists the busy nibbles from the left, and cuts the list into lanes of the size that it returns.
@@ -148,14 +153,12 @@ pub inline fn Sweep.make_lanes(edit self) -> LaneSize {
     busy = @busy[block]
     if busy == 0 { continue }
     edit out = @slots[count..count + block_size + 8]
-    var found = 0
+    var found = 0, first = [u16(block * block_size); 8]
     for part in 0..8 {
       byte = u8.wrap(busy >> (8 * part))
-      var slots = [Slot(0); 8]
-      for k in 0..8 {
-        slots[k] = ones_of[byte][k] + u16(8 * part) + u16(block * block_size)
-      }
-
+      var slots = [u16(0); 8]
+      for k in 0..8 { slots[k] = (ones_of[byte][k] +% first[k]) % max_nibbles }
+      for k in 0..8 { first[k] = first[k] +% 8 }
       for k in 0..8 { out[found + k] = slots[k] }
       found += byte.count_ones()
     }
@@ -187,7 +190,7 @@ pub inline fn Sweep.clear_nibbles(edit self) {
   }
 }
 
-// Puts the row's nibbles on the page.
+// Puts the row's nibbles on the page, over the guide.
 pub inline fn Sweep.write_row(self, edit page: Picture, y: Size) {
   edit bytes = page.bytes_from(y, @first)
   if bytes.size < @blocks * block_bytes {
@@ -200,6 +203,7 @@ pub inline fn Sweep.write_row(self, edit page: Picture, y: Size) {
   }
 
   for block in 0..@blocks {
+    if @busy[block] == 0 { continue }  // The guide is white here, and so is the page.
     var pairs = [u16(0); block_bytes], joined = [u8(0); block_bytes]
     for k in 0..block_bytes {
       pairs[k] = @nibbles.load_le16((block + 1) * block_size + 2 * k)
