@@ -84,7 +84,8 @@ pub fn decode_whole(file: [u8]) -> Library {
 pub fn Stock.shape_count(self) -> Size { @shape_starts.size }
 
 pub fn Stock.shapes(self, numbers: [Int]) -> List<Bitmap> {
-  numbers.map(number => if @loaded.is_empty() { @shape(number) } else { @loaded[number] })
+  if @loaded.is_empty() { return parallel.map(numbers, number => @shape(number)) }
+  numbers.map(number => @loaded[number])
 }
 
 fn Stock.shape(self, number: Int) -> Bitmap {

@@ -208,7 +208,8 @@ simd fn copy_box(page: Picture, bounds: Bounds) -> Mark? {
   (x, width) = (Int(bounds.left), Int(bounds.right - bounds.left))
   (top, bottom) = (2 * Int(bounds.first_band), 2 * Int(bounds.last_band) + 2)
   if width > 56 or bottom > page.height { return none }
-  (bytes, row_size, inside) = (page.bytes_from(top, x >> 3), page.row_size(), first_dots(width))
+  (row_size, inside) = (page.area().row_size(), first_dots(width))
+  bytes = page.rows()[top * row_size + (x >> 3)..]
   if (bottom - top - 1) * row_size + 8 > bytes.size { return none }
 
   // Half of the first band, or of the last, may be blank.

@@ -1,5 +1,5 @@
-// Lists all that has to be coded of a page's dots. sweep.stet says which those are.
-import ./picture { Picture }
+// Lists all that has to be coded of some rows of a page. sweep.stet says which those are.
+import ./area { Area }
 import ./sweep { Sweep, lane_count, max_nibbles, strip_size }
 
 pub const outcome_count = 32
@@ -12,17 +12,21 @@ pub type Outcome = u8 where it < outcome_count
 pub data Nibbles { contexts: List<u16>, outcomes: List<Outcome>, surprise_gaps: List<Int> }
   where contexts.size == outcomes.size
 
-pub simd fn list(page: Picture, guide: Picture) -> Nibbles {
-  require page.width == guide.width, page.height == guide.height
+pub simd fn list(area: Area, page: [u8], guide: [u8]) -> Nibbles {
+  require page.size == area.size(), guide.size == area.size()
 
   var contexts = List<u16>(), outcomes = List<Outcome>(), surprise_gaps = List<Int>(), gap_start = 0
+
+  // Few pages have more than a third of their nibbles busy.
+  contexts.reserve(area.size() * 2 / 3)
+  outcomes.reserve(area.size() * 2 / 3)
 
   // A row's nibbles come after the dots that its lanes start from.
   var row_nibbles = [u8(0); lane_count + max_nibbles]
   var row_contexts = [u16(0); max_nibbles], row_outcomes = [Outcome(0); max_nibbles]
-  for first in 0..page.row_size() by strip_size {
-    var rows = Sweep(guide, first)
-    for y in 0..page.height {
+  for first in 0..area.row_size() by strip_size {
+    var rows = Sweep(area, guide, first)
+    for y in 0..area.height {
       rows.start_row(guide, y)
       rows.read_row(page, y, span => {
         surprise_gaps.push(span - gap_start)

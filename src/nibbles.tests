@@ -1,5 +1,6 @@
 import ./bitmap { Bitmap }
 import ./drawing { Speckle, bitmap_by }
+import ./picture { Picture }
 import /test/typist { Typewriter }
 
 // Reads some dots of a row as a number. Those outside the strip that starts at `left` are white.
@@ -69,7 +70,8 @@ fn plain_list(page: Bitmap, guide: Bitmap) -> Nibbles {
 
 fn expect_plain_answer(page: Bitmap, over: Bitmap) {
   guide = bitmap_by(page.width, page.height, (x, y) => over.is_black(x, y))
-  expect list(Picture.of(page), Picture.of(guide)) == plain_list(page, guide)
+  (dots, shapes) = (Picture.of(page), Picture.of(guide))
+  expect list(dots.area(), dots.rows(), shapes.rows()) == plain_list(page, guide)
 }
 
 test "each nibble's context is the neighbors in the diagram" (page: Speckle, guide: Speckle) {

@@ -14,7 +14,6 @@ import ./library { Library }
 import ./likeness
 import ./matching { Matcher, Outcome }
 import ./model { Tally }
-import ./nibbles
 import ./page { Typing }
 import ./pbm
 import ./picture { Picture }
@@ -116,8 +115,9 @@ pub fn Plan.tally(self, number: Int, take scan: List<u8>) -> Tally {
   original = @parse_again(number, scan)
   typing = @typing(number, original)
   shapes = typing.shapes.map(shape => @shapes[shape])
-  guide = page.guide(original.width, original.height, shapes, typing.lines)
-  Tally.of(nibbles.list(original, guide))
+  var tally = Tally()
+  page.each_band(original, shapes, typing.lines, band => tally.count(band))
+  tally
 }
 
 // The library's file, and what's needed to code pages with it.

@@ -48,8 +48,8 @@ test "a page is coded with the shapes that were chosen for its own marks, center
   pages = [drawn("#####"), drawn("###.... #.#.... ###.... ....... .#####.")]
   plan = packed(pages).plan
   typing = plan.typing(1, Picture.of(pages[1]))
-  expect page.guide(7, 5, typing.shapes.map(shape => plan.shapes[shape]), typing.lines).bitmap()
-    == drawn("....... ....... ....... ....... .#####.")
+  expect typing.shapes.map(shape => plan.shapes[shape]) == [drawn("#####")]
+  expect typing.lines.marks == [Placement { shape: 0, x: 3, y: 5 }]
 }
 
 test "typed pages mostly use shapes, and shrink to a fraction" {

@@ -1,21 +1,26 @@
 // The file for one page. Inside its envelope, it has:
 //
-//   8 bytes    its library's fingerprint
-//   varints    its width and height
-//   the rest   a stack, and then any zeros that it takes to reach `least_size`
+//   8 bytes         its library's fingerprint
+//   varints         its width and height
+//   varint, bytes   a stack about the whole page
+//   the rest        a stack for each band's dots, and any zeros that it takes to reach `least_size`
 //
-// From its top, the stack has a series of the library's shapes that the page uses, the placements
-// of its marks, a bit that says whether a model of the page's own comes next, and its dots.
+// From its top, the first stack has a series of the library's shapes that the page uses, the
+// placements of its marks, a bit that says whether a model of the page's own comes next, and a
+// series of where each band's stack starts. A band is some of the page's rows. Bands fit in a
+// processor's cache, and can be decoded at the same time.
 //
 // The shapes are laid in their places to make a guide, which predicts the dots of their marks. A
 // mark that has no shape has nothing under it, so it's predicted from its own dots.
 import cursor
 import leb128
+import ./area { Area }
 import ./bit_stack { Reader, Writer }
 import ./bitmap { Bitmap, Side }
 import ./damage { Damage }
 import ./envelope
 import ./library { Library }
+import ./marks { max_mark_side }
 import ./model { Tally }
 import ./nibbles { Nibbles }
 import ./picture { Picture }
@@ -32,33 +37,32 @@ pub data Typing { shapes: List<Int> = [], lines: Lines = Lines {} }
 // most of them on one baseline.
 pub fn foot_of(shape: Bitmap) -> (Int, Int) { (shape.width / 2, shape.height) }
 
-// `shapes` are the page's own, as a placement numbers them.
-pub fn guide(width: Side, height: Side, shapes: [Bitmap], lines: Lines) -> Picture {
-  var picture = Picture.blank(width, height)
-  for mark in lines.marks {
-    shape = shapes.get(mark.shape) else fail Damage.corrupt
-    (across, down) = foot_of(shape)
-    picture.stamp(shape, mark.x - across, mark.y - down)
+// Passes on each band's nibbles. `shapes` are the page's own, as a placement numbers them.
+pub fn each_band(page: Picture, shapes: [Bitmap], lines: Lines, visit: fn(Nibbles)) {
+  var guide = List<u8>()
+  for number, rows in page.rows().chunks(band_size(page.area())).list() {
+    band = band_of(page.area(), number)
+    guide.clear()
+    guide.grow_to(rows.size, 0)
+    band.lay_shapes(edit guide, shapes, lines)
+    visit(nibbles.list(band.area, rows, guide))
   }
-
-  picture
 }
 
 // `encoder` has to be made from the library's model.
 pub fn encode(shelf: Library, encoder: Encoder, page: Picture, typing: Typing) -> List<u8> {
   :current(stock) = shelf.contents else panic("pages are only coded with a new library")
-  dots =
-    nibbles.list(page, guide(page.width, page.height, stock.shapes(typing.shapes), typing.lines))
-  var writer = with_best_model(encoder, dots)
-  placements.put(edit writer, typing.lines)
-  series.put_rising(edit writer, typing.shapes)
-  var stack = writer.finish(), contents = List<u8>()
-  stack.grow_to(least_size(page.width, page.height), 0)
+  var dots = with_best_model(encoder, page, stock.shapes(typing.shapes), typing.lines)
+  placements.put(edit dots.writer, typing.lines)
+  series.put_rising(edit dots.writer, typing.shapes)
+  dots.bands.grow_to(least_size(page.area()), 0)
 
+  var contents = List<u8>()
   contents.put_le64(shelf.fingerprint)
   leb128.put(edit contents, u64(page.width))
   leb128.put(edit contents, u64(page.height))
-  contents.append(stack)
+  cursor.put_length_prefixed(edit contents, (take dots.writer).finish())
+  contents.extend(dots.bands)
   envelope.seal(:page, contents)
 }
 
@@ -79,21 +83,38 @@ pub fn decode(shelf: Library, file: [u8]) -> Picture {
 }
 
 fn get_page(stock: library.Stock, take header: cursor.Cursor) -> Picture {
-  width = get_side(edit header)
-  height = get_side(edit header)
-  if header.remaining() < least_size(width, height) { fail Damage.corrupt }
+  area = Area { width: get_side(edit header), height: get_side(edit header) }
+  stack = header.length_prefixed() catch _ { fail Damage.corrupt }
+  bands = header.rest
+  if bands.size < least_size(area) { fail Damage.corrupt }
 
-  var reader = Reader(header.rest)
+  var reader = Reader(stack)
   shapes = stock.shapes(series.get_rising(edit reader, stock.shape_count()))
-  var page = guide(width, height, shapes, placements.get(edit reader, width, height))
-  if reader.pop(1) == 1 {
-    own = Decoder(model.get(edit reader))
-    own.get(edit reader, edit page)
-  } else {
-    stock.decoder.get(edit reader, edit page)
-  }
-
+  lines = placements.get(edit reader, area.width, area.height)
+  if lines.marks.any(mark => mark.shape >= shapes.size) { fail Damage.corrupt }
+  own = if reader.pop(1) == 1 { some(Decoder(model.get(edit reader))) } else { none }
+  starts = series.get_rising(edit reader, bands.size)
   reader.finish()
+  size = band_size(area)
+  if starts.size != area.size().ceil_div(size) { fail Damage.corrupt }
+
+  var page = Picture.blank(area.width, area.height)
+  page.rows().parallel_chunks(size, (first, edit rows) => {
+    (number, band) = (first / size, band_of(area, first / size))
+    var dots = Reader(bands[starts[number]..starts.get(number + 1) else bands.size])
+
+    // New memory that's read before it's written costs two page faults instead of one.
+    for at in 0..rows.size by 4096 { rows[at] = 0 }
+    band.lay_shapes(edit rows, shapes, lines)
+    if own is some(decoder) {
+      decoder.get(edit dots, band.area, edit rows)
+    } else {
+      stock.decoder.get(edit dots, band.area, edit rows)
+    }
+
+    dots.finish()
+  })
+
   page
 }
 
@@ -103,20 +124,62 @@ fn get_side(edit header: cursor.Cursor) -> Side {
 }
 
 // A blank page takes no bits, so without this a tiny file could claim any amount of memory.
-fn least_size(width: Side, height: Side) -> Size { width.ceil_div(56) * height / 8192 }
+fn least_size(page: Area) -> Size { page.width.ceil_div(56) * page.height / 8192 }
+
+data Band { top: Int, area: Area }
+
+// A page has a band for each 128 KB, up to eight, but they have at least 64 rows.
+fn band_height(page: Area) -> Side {
+  max(page.height.ceil_div((page.size() >> 17).clamp(1, 8)), 64)
+}
+
+fn band_size(page: Area) -> Size { band_height(page) * page.row_size() }
+
+fn band_of(page: Area, number: Int) -> Band {
+  top = number * band_height(page)
+  Band { top, area: Area { width: page.width, height: min(band_height(page), page.height - top) } }
+}
+
+simd fn Band.lay_shapes(self, edit rows: [u8], shapes: [Bitmap], lines: Lines) {
+  for mark in lines.marks {
+    if not (@top < mark.y < @top + @area.height + max_mark_side) { continue }
+    shape = shapes[mark.shape]
+    (across, down) = foot_of(shape)
+    @area.stamp(edit rows, shape, mark.x - across, mark.y - down - @top)
+  }
+}
+
+// The bottom of the page's stack, and the bands' stacks.
+data CodedDots { writer: Writer = Writer(), bands: List<u8> = [], nibble_count: Int = 0 }
+
+fn CodedDots.size(self) -> Int { @writer.bit_count() / 8 + @bands.size }
+
+fn coded_dots(encoder: Encoder, page: Picture, shapes: [Bitmap], lines: Lines) -> CodedDots {
+  var dots = CodedDots {}, starts = List<Int>()
+  each_band(page, shapes, lines, band => {
+    var writer = Writer()
+    encoder.put(edit writer, band)
+    starts.push(dots.bands.size)
+    dots.bands.extend(writer.finish())
+    dots.nibble_count += band.contexts.size
+  })
+
+  series.put_rising(edit dots.writer, starts)
+  dots
+}
 
 // Typing takes little more than a bit for each busy nibble. A page that takes over two is unlike
 // the library's sample, and may do better with a model of its own.
-fn with_best_model(encoder: Encoder, dots: Nibbles) -> Writer {
-  var shared = Writer()
-  encoder.put(edit shared, dots)
-  shared.push(0, 1)
-  if shared.bit_count() <= 2 * dots.contexts.size + 8192 { return shared }
+fn with_best_model(encoder: Encoder, page: Picture, shapes: [Bitmap], lines: Lines) -> CodedDots {
+  var shared = coded_dots(encoder, page, shapes, lines)
+  shared.writer.push(0, 1)
+  if shared.size() <= shared.nibble_count / 4 + 1024 { return shared }
 
-  odds = Tally.of(dots).model()
-  var own = Writer()
-  Encoder(odds).put(edit own, dots)
-  model.put(edit own, odds)
-  own.push(1, 1)
-  if own.bit_count() < shared.bit_count() { own } else { shared }
+  var tally = Tally()
+  each_band(page, shapes, lines, band => tally.count(band))
+  odds = tally.model()
+  var own = coded_dots(Encoder(odds), page, shapes, lines)
+  model.put(edit own.writer, odds)
+  own.writer.push(1, 1)
+  if own.size() < shared.size() { own } else { shared }
 }

@@ -32,7 +32,6 @@ test "a page comes back, however badly its marks are matched" (speckle: Speckle,
 test "an 8 that's matched with a 3 is still an 8" {
   shelf = library_of([drawn(three)])
   marks: List<Placement> = [Placement { shape: 0, x: 2, y: 5 }]
-  expect guide(4, 5, [drawn(three)], Lines { marks, sizes: [1] }).bitmap() == drawn(three)
   expect decode(shelf, encoded(shelf, drawn(eight), marks)).bitmap() == drawn(eight)
 }
 
@@ -40,6 +39,27 @@ test "a page that's unlike the library's sample brings a model of its own" {
   (shelf, page) = (library_of([]), bitmap_by(400, 200, (x, y) => (x + y) % 3 == 0))
   file = encoded(shelf, page, [])
   expect decode(shelf, file).bitmap() == page and file.size < 400
+}
+
+test "a shape is laid by its foot, in each band that it reaches" {
+  area = Area { width: 4096, height: 600 }
+  shapes = [bitmap_by(9, 256, (x, y) => (x + y) % 4 == 0)]
+  lines = Lines {
+    marks: [300, 301, 555, 556].map(y => Placement { shape: 0, x: 7 * y, y }),
+    sizes: [4],
+  }
+
+  var expected = Picture.blank(4096, 600), rows = List.filled(area.size(), u8(0))
+  for mark in lines.marks { expected.stamp(shapes[0], mark.x - 4, mark.y - 256) }
+  for i in 0..2 {
+    band_of(area, i).lay_shapes(edit rows.chunk(i, band_size(area)), shapes, lines)
+  }
+
+  expect rows == expected.rows()
+
+  shelf = library_of(shapes)
+  file = encode(shelf, Encoder(Tally().model()), expected, Typing { shapes: [0], lines })
+  expect decode(shelf, file) == expected
 }
 
 test "a large blank page comes back" {

@@ -1,4 +1,5 @@
-// Codes a page's dots, with a guide that predicts them. From the top of the stack:
+// Codes the dots of some rows of a page, with a guide that predicts them. From the top of the
+// stack:
 //
 //   a series   the gaps between the surprises
 //   8 bits     for each lane, its first state
@@ -6,11 +7,11 @@
 //
 // The guide only supplies contexts, so a poor one costs room but can never change a dot.
 import ./ans { Rule }
+import ./area { Area }
 import ./bit_stack { Reader, Writer, low_bits }
 import ./damage { Damage }
 import ./model { Model, context_count, max_classes, state_bits, table_size }
 import ./nibbles { Nibbles, Outcome, outcome_count }
-import ./picture { Picture }
 import ./series
 import ./sweep { Sweep, lane_count, strip_size }
 
@@ -68,15 +69,21 @@ pub fn Encoder.new(odds: Model) -> Encoder {
 
 pub fn Decoder.new(odds: Model) -> Decoder {
   var decoder = Decoder { classes: classes_of(odds), steps: Box.of([0; all_states]) }
-  for table in 0..2 * odds.class_count() {
-    ans.each_step(shares_of(odds, table), state_bits, (state, step) => {
-      decoder.steps[table * state_count + state] = if step.symbol == table_size {
-        escape_bits << 12
-      } else {
-        u16((step.bit_count << 12) + (step.symbol << state_bits) + step.base)
+  decoder.steps[..odds.class_count() * class_size].parallel_chunks(
+    16 * class_size,
+    (first, edit steps) => {
+      for at in 0..steps.size by state_count {
+        edit table = steps[at..at + state_count]
+        ans.each_step(shares_of(odds, (first + at) / state_count), state_bits, (state, step) => {
+          table[state] = if step.symbol == table_size {
+            escape_bits << 12
+          } else {
+            u16((step.bit_count << 12) + (step.symbol << state_bits) + step.base)
+          }
+        })
       }
-    })
-  }
+    },
+  )
 
   decoder
 }
@@ -163,16 +170,16 @@ inline fn Decoder.step(self, edit lane: Lane, context: u16, word: u64) -> Int {
 }
 
 // Turns the guide into the page.
-pub simd fn Decoder.get(self, edit reader: Reader, edit page: Picture) {
+pub simd fn Decoder.get(self, edit reader: Reader, area: Area, edit page: [u8]) {
   gaps = series.get(edit reader)
   var states = [u8(0); lane_count]
   for edit state in states { state = u8(reader.pop(state_bits)) }
 
   // The next surprise is this many spans from the start of the row.
   var surprise_count = 0, surprise = gaps.first() else 0
-  for first in 0..page.row_size() by strip_size {
-    var rows = Sweep(page, first)
-    for y in 0..page.height {
+  for first in 0..area.row_size() by strip_size {
+    var rows = Sweep(area, page, first)
+    for y in 0..area.height {
       rows.start_row(page, y)
       while surprise < rows.span_count() and surprise_count < gaps.size {
         rows.add_surprise(surprise)

@@ -1,6 +1,7 @@
 import ./bitmap { Bitmap }
 import ./drawing { Speckle, bitmap_by }
 import ./model { Tally }
+import ./picture { Picture }
 import /test/typist { Typewriter }
 
 fn guide_for(page: Picture, shape: Bitmap) -> Picture {
@@ -9,7 +10,11 @@ fn guide_for(page: Picture, shape: Bitmap) -> Picture {
   guide
 }
 
-fn learned(page: Picture, guide: Picture) -> Model { Tally.of(nibbles.list(page, guide)).model() }
+fn listed(page: Picture, guide: Picture) -> Nibbles {
+  nibbles.list(page.area(), page.rows(), guide.rows())
+}
+
+fn learned(page: Picture, guide: Picture) -> Model { Tally.of(listed(page, guide)).model() }
 
 fn encoded(odds: Model, dots: Nibbles) -> List<u8> {
   var writer = Writer()
@@ -19,7 +24,8 @@ fn encoded(odds: Model, dots: Nibbles) -> List<u8> {
 
 fn decoded(odds: Model, bytes: [u8], take guide: Picture) -> Picture {
   var reader = Reader(bytes)
-  Decoder(odds).get(edit reader, edit guide)
+  area = guide.area()
+  Decoder(odds).get(edit reader, area, edit guide.rows())
   reader.finish()
   guide
 }
@@ -32,7 +38,7 @@ test "dots come back, whatever their guide and their odds" (
   (page, other) = (Picture.of(dots.bitmap()), Picture.of(sample.bitmap()))
   guide = guide_for(page, shape.bitmap())
   for odds in [learned(page, guide), learned(other, guide_for(other, shape.bitmap()))] {
-    expect decoded(odds, encoded(odds, nibbles.list(page, guide)), guide) == page
+    expect decoded(odds, encoded(odds, listed(page, guide)), guide) == page
   }
 }
 
@@ -41,13 +47,13 @@ test "dots come back from the ends of blocks and strips" {
   page = Picture.of(bitmap_by(width, 5, (x, y) => (x * x + 3 * y) % 7 < 2 or (x + y) % 256 < 2))
   guide = Picture.of(bitmap_by(width, 5, (x, y) => (x + y) % 23 == 4))
   odds = learned(page, guide)
-  expect decoded(odds, encoded(odds, nibbles.list(page, guide)), guide) == page
+  expect decoded(odds, encoded(odds, listed(page, guide)), guide) == page
 }
 
 test "a good guide saves most of the room" {
   page = Picture.of(Typewriter(1).page(600, 300, 1))
   sizes = [Picture.blank(600, 300), page].map(guide => {
-    encoded(learned(page, guide), nibbles.list(page, guide)).size
+    encoded(learned(page, guide), listed(page, guide)).size
   })
 
   expect sizes[0] < 600 * 300 / 8 / 6 and sizes[1] < sizes[0] / 4

@@ -1,5 +1,5 @@
-// Walks down a page a row at a time, and finds which of the row's dots are worth coding, and what's
-// known about them. Dots are taken four at a time, as a nibble.
+// Walks down part of a page a row at a time, and finds which of the row's dots are worth coding,
+// and what's known about them. Dots are taken four at a time, as a nibble.
 //
 // The guide is a picture of the page's shapes, each in its mark's place. A nibble's context has
 // the guide's dots if any that are near it are black, and otherwise more of the page's own:
@@ -17,7 +17,7 @@
 // A context comes only from earlier rows, so a whole row's are worked out together, with vectors. A
 // wide page is taken in strips, and everything outside the strip counts as white.
 import masks
-import ./picture { Picture }
+import ./area { Area }
 
 pub const strip_size = 512  // in bytes
 pub const span_size = 16    // in nibbles
@@ -53,6 +53,7 @@ pub type Sweep {
   slots: [Slot; max_nibbles + 2 * block_size] = [0; max_nibbles + 2 * block_size],
   inside: [u8; strip_size],  // the bits of the blocks' bytes that are dots of this strip
   busy: [u64; max_blocks] = [0; max_blocks],  // a bit for each nibble that isn't quiet
+  area: Area,
   first: Size,  // the strip's first byte in each of the page's rows
   size: StripSize,
   blocks: BlockCount,
@@ -74,12 +75,12 @@ const ones_of: List<[Position; 8]> = List.filled_by(256, byte => {
 })
 
 // Starts at the top of the strip whose first byte is `first`.
-pub fn Sweep.new(guide: Picture, first: Size) -> Sweep {
-  size = StripSize(min(guide.row_size() - first, strip_size))
+pub fn Sweep.new(area: Area, guide: [u8], first: Size) -> Sweep {
+  size = StripSize(min(area.row_size() - first, strip_size))
   var inside = [u8(0); strip_size]
   inside[..size].fill(255)
-  if first + size == guide.row_size() { inside[size - 1] = guide.last_byte_dots() }
-  var sweep = Sweep { inside, first, size, blocks: (2 * size).ceil_div(block_size) }
+  if first + size == area.row_size() { inside[size - 1] = area.last_byte_dots() }
+  var sweep = Sweep { inside, area, first, size, blocks: (2 * size).ceil_div(block_size) }
   sweep.load_guide(guide, 0)
   sweep
 }
@@ -89,7 +90,7 @@ pub inline fn Sweep.span_count(self) -> Int { (2 * @size).ceil_div(span_size) }
 
 // Moves down to row y, and works out its contexts. It reads only row y + 1 of the guide, so a
 // decoder can write each row of the page over the guide's.
-pub inline fn Sweep.start_row(edit self, guide: Picture, y: Size) {
+pub inline fn Sweep.start_row(edit self, guide: [u8], y: Size) {
   @load_guide(guide, y + 1)
   for block in 0..@blocks {
     var high = [u8(0); block_size], low = [u8(0); block_size], above = [u8(0); block_size]
@@ -121,8 +122,8 @@ pub inline fn Sweep.start_row(edit self, guide: Picture, y: Size) {
 }
 
 // Takes the row's nibbles from the page, and passes each surprise's span to `visit`.
-pub inline fn Sweep.read_row(edit self, page: Picture, y: Size, visit: fn(Int)) {
-  split(page.bytes_from(y, @first), @inside, @blocks, edit @nibbles)
+pub inline fn Sweep.read_row(edit self, page: [u8], y: Size, visit: fn(Int)) {
+  split(page[@start_of(y)..], @inside, @blocks, edit @nibbles)
   for block in 0..@blocks {
     inked = masks.bitmask_x64(k => @nibbles[(block + 1) * block_size + k] != 0)
     unforeseen = inked & ~@busy[block]
@@ -191,8 +192,8 @@ pub inline fn Sweep.clear_nibbles(edit self) {
 }
 
 // Puts the row's nibbles on the page, over the guide.
-pub inline fn Sweep.write_row(self, edit page: Picture, y: Size) {
-  edit bytes = page.bytes_from(y, @first)
+pub inline fn Sweep.write_row(self, edit page: [u8], y: Size) {
+  edit bytes = page[@start_of(y)..]
   if bytes.size < @blocks * block_bytes {
     for i in 0..@size {
       (high, low) = (@nibbles[block_size + 2 * i], @nibbles[block_size + 2 * i + 1])
@@ -220,15 +221,17 @@ pub inline fn Sweep.write_row(self, edit page: Picture, y: Size) {
   }
 }
 
-inline fn Sweep.load_guide(edit self, guide: Picture, y: Size) {
-  if y < guide.height {
-    split(guide.bytes_from(y, @first), @inside, @blocks, edit @guide[y & 1])
+inline fn Sweep.start_of(self, y: Size) -> Int { y * @area.row_size() + @first }
+
+inline fn Sweep.load_guide(edit self, guide: [u8], y: Size) {
+  if y < @area.height {
+    split(guide[@start_of(y)..], @inside, @blocks, edit @guide[y & 1])
   } else {
     @guide[y & 1] = blank_row
   }
 }
 
-// Gives each nibble a byte of its own. Whole blocks are read, except at the end of the picture.
+// Gives each nibble a byte of its own. Whole blocks are read, except at the end of the rows.
 inline fn split(bytes: [u8], inside: [u8; strip_size], blocks: BlockCount, edit nibbles: Row) {
   if bytes.size < blocks * block_bytes {
     for i in 0..blocks * block_bytes {
