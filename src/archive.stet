@@ -2,6 +2,7 @@
 // is the only module that touches files.
 import cores
 import io
+import tasks
 import ./damage
 import ./library { Library }
 import ./packing { Survey }
@@ -54,7 +55,7 @@ pub fn pack(scans: Path, names: [Text], archive: Path) -> Summary {
   kit = plan.kit(tally)
   io.make_folders(archive)
   save_unless_there("{archive}/{library_name}", kit.file)
-  sizes = cores.map(List.filled_by(names.size, number => number), number => {
+  sizes = map_saving(names.size, 2, number => {
     file = with_file("{scans}/{names[number]}", (take scan) => plan.page_file(kit, number, scan))
     save_unless_there("{archive}/{names[number]}{page_suffix}", file)
     file.size
@@ -83,7 +84,8 @@ pub fn unpack(archive: Path, folder: Path) -> List<Failure> {
   shelf = with_file("{archive}/{library_name}", (take file) => library.decode_whole(file))
   names = io.list_names(archive).filter_map(name => copy name.strip_suffix(page_suffix))
   io.make_folders(folder)
-  outcomes = cores.map(names, name => {
+  outcomes = map_saving(names.size, 6, number => {
+    name = names[number]
     path: Path = "{archive}/{name}{page_suffix}"
     save_unless_there("{folder}/{name}", restore(shelf, path, io.read(path))) catch e {
       return match e {
@@ -112,6 +114,22 @@ pub fn extract(library_path: Path, page_path: Path) -> List<u8> {
 
 fn restore(shelf: Library, path: Path, file: [u8]) -> List<u8> {
   page.decode(shelf, file).into_file() catch e { fail failure_in(path, "{e}") }
+}
+
+// Maps the numbers below `count` on all cores. Each core has up to `per_core` of them under way, so
+// that it works on one page while the disk syncs others.
+fn map_saving<R: Copy + Owned, E: Copy>(
+  count: Size,
+  per_core: Int,
+  f: concurrent fn(Int) -> R fails E,
+) -> List<R> fails E {
+  size = (count / (16 * cores.count())).clamp(1, 16)
+  firsts = List.filled_by(count.ceil_div(size), i => i * size)
+  cores
+    .map(firsts, first => {
+      tasks.map_index(min(size, count - first), max_tasks: per_core, i => f(first + i))
+    })
+    .flatten()
 }
 
 // Passes a file's bytes to `use`, and names the file if there's something wrong with them.
