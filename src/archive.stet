@@ -5,7 +5,7 @@ import io
 import tasks
 import ./damage
 import ./library { Library }
-import ./packing { Survey }
+import ./packing { Plan, Survey }
 import ./page
 import ./pbm
 import ./model { Tally }
@@ -42,11 +42,12 @@ pub fn pack(scans: Path, names: [Text], archive: Path) -> Summary {
   }
 
   plan = survey.finish()
+  sample = plan.sample()
   tally = cores.fold(
-    plan.sample(),
+    sample.chunks(sample.size.ceil_div(cores.count())).map(numbers => copy numbers),
     :in_order,
     Tally(),
-    number => with_file("{scans}/{names[number]}", (take scan) => plan.tally(number, scan)),
+    numbers => tally_scans(plan, scans, names, numbers),
     (edit total, take counted) => total.add(counted),
   )
 
@@ -69,6 +70,15 @@ pub fn pack(scans: Path, names: [Text], archive: Path) -> Summary {
     library_bytes: kit.file.size,
     page_bytes: sizes.sum(),
   }
+}
+
+fn tally_scans(plan: Plan, scans: Path, names: [Text], numbers: [Int]) -> Tally {
+  var tally = Tally()
+  for number in numbers {
+    with_file("{scans}/{names[number]}", (take scan) => plan.tally(number, scan, edit tally))
+  }
+
+  tally
 }
 
 // Returns the names of a folder's scans, and the names of everything else in it.

@@ -111,13 +111,11 @@ pub fn Plan.sample(self) -> List<Int> {
   List.filled_by(size, i => i * @pages.size / size)
 }
 
-pub fn Plan.tally(self, number: Int, take scan: List<u8>) -> Tally {
+pub fn Plan.tally(self, number: Int, take scan: List<u8>, edit tally: Tally) {
   original = @parse_again(number, scan)
   typing = @typing(number, original)
   shapes = typing.shapes.map(shape => @shapes[shape])
-  var tally = Tally()
   page.each_band(original, shapes, typing.lines, band => tally.count(band))
-  tally
 }
 
 // The library's file, and what's needed to code pages with it.

@@ -12,7 +12,7 @@ fn packed(pages: [Bitmap]) -> Packed {
   }
 
   plan = survey.finish()
-  for number in plan.sample() { tally.add(plan.tally(number, scans[number])) }
+  for number in plan.sample() { plan.tally(number, scans[number], edit tally) }
   kit = plan.kit(tally)
   Packed { pages: List.filled_by(scans.size, i => plan.page_file(kit, i, scans[i])), kit, plan }
 }
@@ -65,7 +65,8 @@ test "typed pages mostly use shapes, and shrink to a fraction" {
 test "a scan that changes between the passes is refused" {
   result = packed([drawn("#.#")])
   changed = pbm.format(each(drawn("#.."), drawn("#.##")))
-  expect result.plan.tally(0, changed) fails Trouble.changed
+  var tally = Tally()
+  expect result.plan.tally(0, changed, edit tally) fails Trouble.changed
   expect result.plan.page_file(result.kit, 0, changed) fails Trouble.changed
 }
 
