@@ -4,7 +4,7 @@ import ./bitmap { Bitmap, Side, first_dots }
 import ./likeness { Center }
 import ./marks { max_mark_side }
 
-pub const max_voters = 127
+pub const max_voters = 31
 
 // How far beyond the first mark's box a dot can get votes.
 const border = 3

@@ -36,7 +36,10 @@ pub fn find(page: Picture) -> List<Mark> {
   marks
 }
 
-// In these lists of words, the leftmost dot is the lowest bit. Each has a blank word at both ends.
+const block_size = 8  // in words
+
+// In these lists of words, the leftmost dot is the lowest bit. Each has a blank word, and then
+// whole blocks of words, of which at least the last word is blank.
 type Band {
   top: List<u64>,
   bottom: List<u64>,
@@ -50,9 +53,13 @@ fn Band.new(size: Size) -> Band {
 }
 
 simd fn find_runs(page: Picture) -> Runs {
-  size = (page.width + 63) / 64 + 2
+  size = 1 + (page.width.ceil_div(64) + 1).round_up(block_size)
   var runs = Runs {}, upper = Band(size), lower = Band(size), scratch = List.filled(size, u64(0))
   var run_count = 0
+
+  // This is plenty for typing, and room that isn't used costs nothing.
+  runs.edges.reserve(page.area().size() / 4)
+  runs.links.reserve(page.area().size() / 8)
   for y in 0..page.height by 2 {
     load_row(page, y, edit lower.top)
     load_row(page, y + 1, edit lower.bottom)
@@ -74,11 +81,26 @@ simd fn find_runs(page: Picture) -> Runs {
 
 inline fn load_row(page: Picture, y: Int, edit words: [u64]) {
   if y == page.height { return words.fill(0) }
-  row = page.row(y)
-  whole = row.size / 8
-  edit out = words[1..whole + 2]
-  for i in 0..whole { out[i] = row.load_be64(8 * i).reverse_bits() }
-  out[whole] = row[8 * whole..].load_le64_padded().swap_bytes().reverse_bits()
+  row_size = page.area().row_size()
+  bytes = page.rows()[y * row_size..]
+  whole = row_size / 8
+
+  // It's quicker to read on into the next row, and then clear what came from there.
+  if bytes.size >= 8 * words.size {
+    for first in 0..words.size - block_size by block_size {
+      var block = [u64(0); block_size]
+      for k in 0..block_size { block[k] = bytes.load_be64(8 * (first + k)).reverse_bits() }
+      for k in 0..block_size {
+        words[1 + first + k] = if first + k <= whole { block[k] } else { 0 }
+      }
+    }
+  } else {
+    for i in 0..=whole {
+      words[1 + i] = bytes[8 * i..].load_le64_padded().swap_bytes().reverse_bits()
+    }
+  }
+
+  words[1 + whole] &= (u64(1) << (row_size % 8 * 8)) - 1
 }
 
 // Each dot, moved one to the right.
@@ -95,10 +117,16 @@ inline fn list_runs(
   (top, bottom) = (band.top[..size], band.bottom[..size])
   edit starts = band.starts[..size]
   edit last_run = band.last_run[..size]
-  for i in 1..size {
-    ink = top[i] | bottom[i]
-    changes[i] = ink ^ shifted(ink, top[i - 1] | bottom[i - 1])
-    starts[i] = changes[i] & ink
+  for first in 1..=size - block_size by block_size {
+    var ink = [u64(0); block_size], changed = [u64(0); block_size]
+    for k in 0..block_size {
+      i = first + k
+      ink[k] = top[i] | bottom[i]
+      changed[k] = ink[k] ^ shifted(ink[k], top[i - 1] | bottom[i - 1])
+    }
+
+    for k in 0..block_size { changes[first + k] = changed[k] }
+    for k in 0..block_size { starts[first + k] = changed[k] & ink[k] }
   }
 
   var count: Size = 2 * run_count
@@ -135,10 +163,16 @@ inline fn join_bands(upper: Band, lower: Band, edit contacts: [u64], edit parent
 
   // Two rows touch in each column where both have a dot in it or just left of it. Of several such
   // columns side by side, only the first is kept, unless a run starts there.
-  for i in 1..size {
-    touching =
-      (above[i] | shifted(above[i], above[i - 1])) & (below[i] | shifted(below[i], below[i - 1]))
-    contacts[i] = touching & (~(touching <<% 1) | upper_starts[i] | lower_starts[i])
+  for first in 1..=size - block_size by block_size {
+    var found = [u64(0); block_size]
+    for k in 0..block_size {
+      i = first + k
+      touching =
+        (above[i] | shifted(above[i], above[i - 1])) & (below[i] | shifted(below[i], below[i - 1]))
+      found[k] = touching & (~(touching <<% 1) | upper_starts[i] | lower_starts[i])
+    }
+
+    for k in 0..block_size { contacts[first + k] = found[k] }
   }
 
   for i in 1..size {

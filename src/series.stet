@@ -23,10 +23,10 @@ pub fn put(edit writer: Writer, numbers: [Int]) {
     // A symbol that had every state would take no room, and `get` couldn't bound the list's size.
     if counts.has(numbers.size) { counts[Int(counts[0] > 0)] = 1 }
 
-    shares = ans.share_out(counts, state_bits_for(numbers.size))
+    last = counts.find_last_where(count => count > 0) else panic("there's a number")
+    shares = ans.share_out(counts[..last + 1], state_bits_for(numbers.size))
     put_numbers(edit writer, numbers, shares)
-    last = shares.find_last_where(share => share > 0) else panic("there's a number")
-    for share in reverse shares[..last + 1] { writer.push_number(share) }
+    for share in reverse shares { writer.push_number(share) }
   }
 
   writer.push_number(numbers.size)
@@ -89,9 +89,13 @@ pub inline fn to_signed(number: Int) -> Int { leb128.from_zigzag(u64(number)) }
 
 data PackedStep { symbol: u8 = 0, bit_count: u8 = 0, base: u16 = 0 }
 
-// There are always enough states for every symbol that occurs.
+// There are always enough states for every symbol that occurs. More would fit the odds better, but
+// take longer to set up.
 fn state_bits_for(count: Size) -> StateBits {
-  count.bit_width().clamp(ans.min_state_bits, ans.max_state_bits)
+  digits = count.bit_width()
+  (if digits <= 8 { digits } else { max(digits - 3, 8) }).clamp(
+    ans.min_state_bits, ans.max_state_bits,
+  )
 }
 
 inline fn symbol_of(number: Int) -> Int {
