@@ -11,7 +11,8 @@ const size_differences = [0, -1, 1, -2, 2]
 
 pub data Entry { sketch: Sketch, shape: Bitmap, group: Int, wants_votes: Bool }
 
-type Shelf { keys: Keys = Keys(), entries: List<Entry> = [] }
+// A copy of the catalog shares its entries.
+type Shelf { keys: Keys = Keys(), entries: List<Frozen<Entry>> = [] }
 
 // A shelf's size, and a position on it.
 pub data Place { width: Int, height: Int, slot: Int }
@@ -25,7 +26,7 @@ pub inline fn Catalog.entry(self, place: Place) -> read Entry {
   @shelves[place.height][place.width].entries[place.slot]
 }
 
-pub fn Catalog.shelf(self, width: Int, height: Int) -> [Entry] {
+pub fn Catalog.shelf(self, width: Int, height: Int) -> [Frozen<Entry>] {
   if @shelves.get(height) is some(row) and row.get(width) is some(shelf) {
     shelf.entries
   } else {
@@ -50,9 +51,9 @@ pub fn Catalog.set(edit self, place: Place, take entry: Entry) {
   edit shelf = @shelves[place.height][place.width]
   shelf.keys.set(place.slot, key_of(entry.sketch))
   if place.slot == shelf.entries.size {
-    shelf.entries.push(entry)
+    shelf.entries.push(Frozen.of(entry))
   } else {
-    shelf.entries[place.slot] = entry
+    shelf.entries[place.slot] = Frozen.of(entry)
   }
 }
 

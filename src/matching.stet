@@ -34,7 +34,7 @@ pub type Matcher {
 pub fn Matcher.new(catalog: Catalog) -> Matcher { Matcher { catalog } }
 
 // Returns the position of the mark's joining.
-pub simd fn Matcher.add(edit self, dots: Bitmap, sketch: Sketch) -> Int {
+pub simd fn Matcher.add(edit self, take dots: Bitmap, sketch: Sketch) -> Int {
   joining = @favorite(dots, sketch) else @search(dots, sketch)
   edit chosen = @outcome.joinings[joining]
   chosen.mark_count += 1

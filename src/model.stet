@@ -31,8 +31,8 @@ pub data Member { context: u16, class: u8 }
 type Counts = [Int; outcome_count]
 
 // How often each context has had each outcome. `rows` has each context's position in `counts`, plus
-// one, or zero if it hasn't been seen.
-pub type Tally { rows: Box<[u32; context_count]>, counts: List<Counts> = [] }
+// one, or zero if it hasn't been seen. A count stops at four billion, which is enough to judge by.
+pub type Tally { rows: Box<[u32; context_count]>, counts: List<[u32; outcome_count]> = [] }
 
 pub fn Tally.new() -> Tally { Tally { rows: Box.of([0; context_count]) } }
 
@@ -45,7 +45,8 @@ pub fn Tally.of(dots: Nibbles) -> Tally {
 pub fn Tally.count(edit self, dots: Nibbles) {
   for i, context in dots.contexts {
     row = @row_for(context)
-    @counts[row][dots.outcomes[i]] += 1
+    edit count = @counts[row][dots.outcomes[i]]
+    count = count.saturating_add(1)
   }
 }
 
@@ -53,7 +54,9 @@ pub fn Tally.add(edit self, other: Tally) {
   for context, other_row in other.rows {
     if other_row == 0 { continue }
     row = @row_for(u16(context))
-    add_counts(edit @counts[row], other.counts[other_row - 1])
+    for outcome, edit count in @counts[row] {
+      count = count.saturating_add(other.counts[other_row - 1][outcome])
+    }
   }
 }
 
@@ -61,11 +64,12 @@ pub fn Tally.model(self) -> Model {
   var contexts = List<u16>(), common = List<Counts>(), rare = [0; outcome_count]
   for context, row in @rows {
     if row == 0 { continue }
-    if @counts[row - 1].sum() < rare_count {
-      add_counts(edit rare, @counts[row - 1])
+    counts = arrays.map(@counts[row - 1], count => Int(count))
+    if counts.sum() < rare_count {
+      add_counts(edit rare, counts)
     } else {
       contexts.push(u16(context))
-      common.push(@counts[row - 1])
+      common.push(counts)
     }
   }
 

@@ -47,9 +47,9 @@ pub fn examine(open_groups: Catalog, take scan: List<u8>) -> Findings {
   layout.Layout { marks, line_sizes } = layout.of(pbm.parse(scan))
   var matcher = Matcher(open_groups), lines = Lines { sizes: line_sizes }, writer = Writer()
   lines.marks.reserve(marks.size)
-  for mark in marks {
+  for mark in take marks {
     sketch = likeness.sketch(mark.dots)
-    shape = matcher.add(mark.dots, sketch)
+    shape = matcher.add(take mark.dots, sketch)
     lines.marks.push(Placement { shape, x: mark.x + sketch.center.x, y: mark.y + sketch.center.y })
   }
 
