@@ -4,6 +4,7 @@
 // Contexts that have much the same odds form a class and share a table, which keeps the tables
 // small enough for a processor's cache. Class 0 is for every context that was too rare to judge.
 import arrays
+import parallel
 import ./ans
 import ./bit_stack { Reader, Writer }
 import ./damage { Damage }
@@ -156,21 +157,20 @@ simd fn seed_classes(common: [Counts], rare: Counts) -> List<u8> {
   classes
 }
 
-simd fn nearest_classes(common: [Counts], totals: [Counts]) -> List<u8> {
+fn nearest_classes(common: [Counts], totals: [Counts]) -> List<u8> {
   all_prices = totals.map(counts => prices_for(counts))
-  var classes = List<u8>()
-  for counts in common {
-    weights = arrays.map(counts, count => F32(count))
-    var nearest = 0, least_cost = F32.infinity()
-    for class, prices in all_prices {
-      cost = cost_of(weights, prices)
-      if cost < least_cost { (nearest, least_cost) = (class, cost) }
-    }
+  parallel.map(common, counts => nearest_class(counts, all_prices))
+}
 
-    classes.push(u8(nearest))
+simd fn nearest_class(counts: Counts, all_prices: [[F32; outcome_count]]) -> u8 {
+  weights = arrays.map(counts, count => F32(count))
+  var nearest = 0, least_cost = F32.infinity()
+  for class, prices in all_prices {
+    cost = cost_of(weights, prices)
+    if cost < least_cost { (nearest, least_cost) = (class, cost) }
   }
 
-  classes
+  u8(nearest)
 }
 
 // About how many bits each outcome takes, with tables that are made for these counts. None takes
