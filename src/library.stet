@@ -52,7 +52,7 @@ pub fn encode(page_count: Size, shapes: [Bitmap], odds: Model) -> List<u8> {
 }
 
 pub fn decode(file: [u8]) -> Library {
-  tested claim if succeeds { envelope.is_intact(file) }
+  claim if succeeds { envelope.is_intact(file) }
 
   var header = cursor.new(envelope.open(:library, file))
   page_count = header.varint_size() catch _ { fail Damage.corrupt }

@@ -90,8 +90,8 @@ pub type Plan {
   pages: List<PageEntry>,
 }
   // A shape is in the library only if at least two marks use it.
-  tested claim @shapes.size == @selected.groups.size
-  tested claim every group in @selected.groups { 0 <= group < @sizes.size and @sizes[group] >= 2 }
+  claim @shapes.size == @selected.groups.size
+  claim every group in @selected.groups { 0 <= group < @sizes.size and @sizes[group] >= 2 }
 
 pub fn Survey.finish(take self) -> Plan {
   grouping.Groups { sizes, shapes: elected } = @grouper.finish()
@@ -131,7 +131,7 @@ pub fn Plan.kit(self, take tally: Tally) -> Kit {
 
 // Returns a page's file, but only after it has decoded that and compared every dot.
 pub fn Plan.page_file(self, kit: Kit, number: Int, take scan: List<u8>) -> List<u8> {
-  tested claim if succeeds { page.decode(kit.shelf, result) == pbm.parse(old scan) }
+  claim if succeeds { page.decode(kit.shelf, result) == pbm.parse(old scan) }
 
   original = @parse_again(number, scan)
   file = page.encode(kit.shelf, kit.encoder, original, @typing(number, original))

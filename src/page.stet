@@ -68,7 +68,7 @@ pub fn encode(shelf: Library, encoder: Encoder, page: Picture, typing: Typing) -
 
 pub fn decode(shelf: Library, file: [u8]) -> Picture {
   // A page is only ever decoded with the library that it names, and with its checksum intact.
-  tested claim if succeeds {
+  claim if succeeds {
     file.le64(5) == shelf.fingerprint and envelope.is_intact(file)
   }
 

@@ -7,13 +7,13 @@ pub data Selection { groups: List<Int>, shapes: List<Int?> }
 // `sizes` has the number of marks in each group.
 pub fn select(sizes: [Int]) -> Selection {
   // Each shape is that of a group with at least two marks.
-  tested claim every shape, group in result.groups {
+  claim every shape, group in result.groups {
     0 <= group < sizes.size and sizes[group] >= 2 and result.shapes[group] == shape
   }
 
   // A mark is coded on its own if it's alone in its group, and otherwise uses its group's shape.
-  tested claim result.shapes.size == sizes.size
-  tested claim every group, choice in result.shapes {
+  claim result.shapes.size == sizes.size
+  claim every group, choice in result.shapes {
     if choice is some(shape) {
       0 <= shape < result.groups.size and result.groups[shape] == group
     } else {
