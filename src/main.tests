@@ -102,6 +102,20 @@ test "unpack restores each scan under its own name, and can be run again" with s
   })
 }
 
+// That's enough for a core to have several pages under way at once.
+test "a page that's refused doesn't disturb those that are being saved beside it" with scenarios {
+  with_scans(() => {
+    for number in 0..150 { write_file("many/{number}.pbm", first_scan) }
+    expect run_command("pack many box").exit_code == 0
+    write_file("out/0.pbm", "mine")
+    expect run_command("unpack box out") == refusal(
+      "out/0.pbm: it already exists, with other contents\nglyphs: not every page was restored"
+    )
+
+    for number in 1..150 { expect read_file("out/{number}.pbm") == first_raw }
+  })
+}
+
 test "one bad page doesn't cost the others" with scenarios {
   with_archive(() => {
     match each(0..3) {

@@ -45,6 +45,11 @@ for name, (width, height, row) in PAGES.items():
     Path(f"scans/{name}.pbm").write_bytes(b"P4\n%d %d\n" % (width, height) + b"".join(rows))
 
 subprocess.run([os.environ["PROGRAM"], "pack", "scans", "box"], check=True, timeout=300)
+
+# A second pack only succeeds if it makes the same files, which mustn't depend on the number of cores.
+one_core = {**os.environ, "STET_CORES": "1"}
+subprocess.run([os.environ["PROGRAM"], "pack", "scans", "box"], check=True, timeout=300, env=one_core)
+
 subprocess.run([os.environ["PROGRAM"], "unpack", "box", "restored"], check=True, timeout=300)
 for name in PAGES:
     assert Path(f"restored/{name}.pbm").read_bytes() == Path(f"scans/{name}.pbm").read_bytes(), name
