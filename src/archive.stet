@@ -5,13 +5,18 @@ import io
 import tasks
 import ./damage
 import ./library { Library }
+import ./model { Tally }
 import ./packing { Plan, Survey }
 import ./page
 import ./pbm
-import ./model { Tally }
 
 const library_name = "library"
 const page_suffix = ".page"
+
+// How many pages a core may have on their way to the disk. Restored ones are far larger, so they
+// take longer to sync.
+const coded_pages_per_core = 2
+const restored_pages_per_core = 6
 
 // Why a command couldn't do its work, in words for the user.
 pub data Failure { message: Text }
@@ -56,7 +61,7 @@ pub fn pack(scans: Path, names: [Text], archive: Path) -> Summary {
   kit = plan.kit(tally)
   io.make_folders(archive)
   save_unless_there("{archive}/{library_name}", kit.file)
-  sizes = map_saving(names.size, 2, number => {
+  sizes = map_saving(names.size, coded_pages_per_core, number => {
     file = with_file("{scans}/{names[number]}", (take scan) => plan.page_file(kit, number, scan))
     save_unless_there("{archive}/{names[number]}{page_suffix}", file)
     file.size
@@ -94,7 +99,7 @@ pub fn unpack(archive: Path, folder: Path) -> List<Failure> {
   shelf = with_file("{archive}/{library_name}", (take file) => library.decode_whole(file))
   names = io.list_names(archive).filter_map(name => copy name.strip_suffix(page_suffix))
   io.make_folders(folder)
-  outcomes = map_saving(names.size, 6, number => {
+  outcomes = map_saving(names.size, restored_pages_per_core, number => {
     name = names[number]
     path: Path = "{archive}/{name}{page_suffix}"
     save_unless_there("{folder}/{name}", restore(shelf, path, io.read(path))) catch e {

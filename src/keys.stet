@@ -71,13 +71,13 @@ pub inline fn Keys.nearest(self, key: Key) -> Size {
     distances = distances_to(key, block)
     for k in 0..block_size {
       ranked = if positions[k] < @size {
-        (distances[k] <<% 32) | positions[k]
+        (distances[k] << 32) | positions[k]
       } else {
         Int.max_value()
       }
 
       least[k] = min(least[k], ranked)
-      positions[k] = positions[k] +% block_size
+      positions[k] += block_size
     }
   }
 

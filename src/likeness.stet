@@ -83,12 +83,12 @@ simd fn letter_sketch(words: [u64]) -> Sketch {
 
       run_starts = (word & ~(word >> 1)).count_ones() + (word & ~rows[7 + y]).count_ones()
       sum_y = u64(u32(count)) * u64(u32(y))
-      sums[k] = sums[k] +% (count | (u64(run_starts) << 14) | (sum_x << 28) | (sum_y << 46))
+      sums[k] += (count | (u64(run_starts) << 14) | (sum_x << 28) | (sum_y << 46))
     }
   }
 
   var total = u64(0)
-  for k in 0..8 { total = total +% sums[k] }
+  for k in 0..8 { total += sums[k] }
   (ink, run_starts) = (u32(total % (1 << 14)), Int((total >> 14) % (1 << 14)))
   center_x = Int((u32((total >> 28) % (1 << 18)) + ink / 2) / ink)
   center_y = Int((u32(total >> 46) + ink / 2) / ink)

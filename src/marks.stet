@@ -136,15 +136,15 @@ inline fn list_runs(
     if rest == 0 { continue }
 
     // Writing a fixed number of edges is quicker than a branch that can't be predicted.
-    (x, found) = (u32.wrap(64 * (i - 1)), rest.count_ones())
+    (x, found) = (u32(64 * (i - 1)), rest.count_ones())
     edit out = edges[count..count + 64]
     for k in 0..8 {
-      out[k] = x +% u32(rest.trailing_zeros())
+      out[k] = x | u32(rest.trailing_zeros())
       rest &= rest -% 1
     }
 
     for k in 8..found {
-      out[k] = x +% u32(rest.trailing_zeros())
+      out[k] = x | u32(rest.trailing_zeros())
       rest &= rest -% 1
     }
 
@@ -180,8 +180,8 @@ inline fn join_bands(upper: Band, lower: Band, edit contacts: [u64], edit parent
     while rest != 0 {
       so_far = rest ^ (rest - 1)
       rest &= rest - 1
-      parent = parents[upper_last[i] +% (upper_starts[i] & so_far).count_ones()]
-      run = lower_last[i] +% (lower_starts[i] & so_far).count_ones()
+      parent = parents[upper_last[i] + (upper_starts[i] & so_far).count_ones()]
+      run = lower_last[i] + (lower_starts[i] & so_far).count_ones()
       earlier = parents[run]
       parents[run] = parent
       if (earlier != run) & (earlier != parent) {
@@ -228,7 +228,7 @@ simd fn Runs.number_blobs(edit self) -> List<Bounds> {
         bounds.left = min(bounds.left, left)
         bounds.right = max(bounds.right, right)
         bounds.last_band = u32(band)
-        bounds.length = bounds.length +% (right -% left)
+        bounds.length = bounds.length +% (right - left)
       }
     }
   }
@@ -251,11 +251,11 @@ simd fn copy_box(page: Picture, bounds: Bounds) -> Mark? {
   var words = List.filled(bottom - top, u64(0)), length = 0, at = 0
   for band in 0..words.size / 2 {
     upper = (bytes.load_be64(at) <<% (x & 7)) & inside
-    lower = (bytes.load_be64(at +% row_size) <<% (x & 7)) & inside
+    lower = (bytes.load_be64(at + row_size) <<% (x & 7)) & inside
     words[max(2 * band - skipped, 0)] = upper
     words[2 * band + 1 - skipped] = lower
     length += (upper | lower).count_ones()
-    at = at +% 2 * row_size
+    at += 2 * row_size
   }
 
   if length != bounds.length { return none }

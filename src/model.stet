@@ -3,7 +3,6 @@
 //
 // Contexts that have much the same odds form a class and share a table, which keeps the tables
 // small enough for a processor's cache. Class 0 is for every context that was too rare to judge.
-import arrays
 import parallel
 import ./ans
 import ./bit_stack { Reader, Writer }
@@ -65,7 +64,8 @@ pub fn Tally.model(self) -> Model {
   var contexts = List<u16>(), common = List<Counts>(), rare = [0; outcome_count]
   for context, row in @rows {
     if row == 0 { continue }
-    counts = arrays.map(@counts[row - 1], count => Int(count))
+    var counts = [0; outcome_count]
+    for outcome, count in @counts[row - 1] { counts[outcome] = count }
     if counts.sum() < rare_count {
       add_counts(edit rare, counts)
     } else {
@@ -138,7 +138,7 @@ fn totals_of(common: [Counts], classes: [u8], rare: Counts) -> List<Counts> {
 
 // Starts each new class from the context that loses most by not having one of its own.
 simd fn seed_classes(common: [Counts], rare: Counts) -> List<u8> {
-  weights = common.map(counts => arrays.map(counts, count => F32(count)))
+  weights = common.map(counts => weights_of(counts))
   least_costs = List.filled_by(common.size, i => cost_of(weights[i], prices_for(common[i])))
   var classes = List.filled(common.size, u8(0)), losses = List.filled(common.size, F32.infinity())
   var prices = prices_for(rare)
@@ -163,7 +163,7 @@ fn nearest_classes(common: [Counts], totals: [Counts]) -> List<u8> {
 }
 
 simd fn nearest_class(counts: Counts, all_prices: [[F32; outcome_count]]) -> u8 {
-  weights = arrays.map(counts, count => F32(count))
+  weights = weights_of(counts)
   var nearest = 0, least_cost = F32.infinity()
   for class, prices in all_prices {
     cost = cost_of(weights, prices)
@@ -189,6 +189,12 @@ fn prices_for(counts: Counts) -> [F32; outcome_count] {
   }
 
   prices
+}
+
+inline fn weights_of(counts: Counts) -> [F32; outcome_count] {
+  var weights = [F32(0); outcome_count]
+  for outcome, count in counts { weights[outcome] = F32(count) }
+  weights
 }
 
 inline fn cost_of(weights: [F32; outcome_count], prices: [F32; outcome_count]) -> F32 {

@@ -31,7 +31,7 @@ const block_bytes = block_size / 2
 const max_blocks = 2 * strip_size / block_size
 pub const max_nibbles = max_blocks * block_size
 
-// A nibble's position in its strip. The last is a spare, which is always quiet.
+// A nibble's position in its strip. The last is a spare, which is always white.
 pub type Slot = u16 where it <= max_nibbles
 
 // A row's nibbles start after a block of zeros, and another follows them.
@@ -46,7 +46,7 @@ pub type LaneSize = Int where 0 <= it <= max_nibbles / lane_count
 
 // Each array is a whole number of cache lines.
 pub type Sweep {
-  nibbles: Row = blank_row,          // only the low four bits of each count
+  nibbles: Row = blank_row,          // the high four bits of each may be anything
   guide: [Row; 2] = [blank_row; 2],  // an even row and an odd one
   above: Row = blank_row,            // by slot, the eight dots above each nibble
   contexts: [u16; max_nibbles + block_size] = [spare_context; max_nibbles + block_size],
@@ -61,9 +61,9 @@ pub type Sweep {
 
 const blank_row = [u8(0); max_nibbles + 2 * block_size]
 
-// For each byte, the positions of its ones.
 type Position = u16 where it < 8
 
+// For each byte, the positions of its ones.
 const ones_of: List<[Position; 8]> = List.filled_by(256, byte => {
   var positions = [Position(0); 8], count = 0
   for bit in 0..8 {
@@ -132,7 +132,7 @@ pub inline fn Sweep.read_row(edit self, page: [u8], y: Size, visit: fn(Int)) {
     // Adding to the low bits of a span carries into its highest, unless they're all zero.
     lows = ~(span_starts << (span_size - 1))
     var surprises = ((((unforeseen & lows) + lows) | unforeseen) >> (span_size - 1)) & span_starts
-    @busy[block] |= surprises *% span_ones
+    @busy[block] |= surprises * span_ones
     while surprises != 0 {
       visit((block * block_size + surprises.trailing_zeros()) / span_size)
       surprises &= surprises - 1
@@ -154,12 +154,14 @@ pub inline fn Sweep.make_lanes(edit self) -> LaneSize {
     busy = @busy[block]
     if busy == 0 { continue }
     edit out = @slots[count..count + block_size + 8]
-    var found = 0, first = [u16(block * block_size); 8]
+    var found = 0
     for part in 0..8 {
       byte = u8.wrap(busy >> (8 * part))
-      var slots = [u16(0); 8]
-      for k in 0..8 { slots[k] = (ones_of[byte][k] +% first[k]) % max_nibbles }
-      for k in 0..8 { first[k] = first[k] +% 8 }
+      var slots = [Slot(0); 8]
+      for k in 0..8 {
+        slots[k] = ones_of[byte][k] + u16(8 * part) + u16(block * block_size)
+      }
+
       for k in 0..8 { out[found + k] = slots[k] }
       found += byte.count_ones()
     }
