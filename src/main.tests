@@ -142,10 +142,25 @@ fn expect_only_second_page(problem: Str) {
   expect read_file("out/b.PBM") == second_raw
 }
 
+// A full disk is left to the next test. If a sync fails too, the simulation may start the second
+// pack while the disk is still full, and then no program could finish.
 test "whatever fails, a page is there whole or not at all, and a second pack finishes"
     with scenarios {
   with_scans(() => {
-    check_all_or_nothing("pack scans box", reads: ["extract box/library box/b.PBM.page"])
+    check_all_or_nothing("pack scans box", reads: ["extract box/library box/b.PBM.page"], except: [
+      :disk_full,
+    ])
+  })
+}
+
+test "so it is if the disk fills at any of pack's three writes" with scenarios {
+  fault = "disk_full(write, {each(1..=3)})"
+  with_scans(() => {
+    check_all_or_nothing(
+      "pack scans box",
+      reads: ["extract box/library box/b.PBM.page"],
+      replay: fault,
+    )
   })
 }
 
