@@ -1,7 +1,7 @@
 // These tests run the real main on a simulated machine.
 import server/scenarios {
-  CommandResult, check_all_or_nothing, check_concurrent, read_file, read_file_bytes, remove_file,
-  run_command, write_file,
+  CommandResult, check_all_or_nothing, check_concurrent, read_file, main_host, power_loss,
+  read_file_bytes, remove_file, run_command, set_disk_fault, write_file,
 }
 
 // The scans read OL and TO, and the L is close enough to share the O's shape. No dot is in the
@@ -142,7 +142,7 @@ fn expect_only_second_page(problem: Str) {
   expect read_file("out/b.PBM") == second_raw
 }
 
-// A full disk is left to the next test. If a sync fails too, the simulation may start the second
+// A full disk is left to the next three tests. If a sync fails too, this check may start the second
 // pack while the disk is still full, and then no program could finish.
 test "whatever fails, a page is there whole or not at all, and a second pack finishes"
     with scenarios {
@@ -161,6 +161,53 @@ test "so it is if the disk fills at any of pack's three writes" with scenarios {
       reads: ["extract box/library box/b.PBM.page"],
       replay: fault,
     )
+  })
+}
+
+const archive_names = ["library", "a.pbm.page", "b.PBM.page"]
+
+fn files_in(folder: Str) -> List<List<u8>?> {
+  archive_names.map(name => read_file_bytes("{folder}/{name}"))
+}
+
+fn set_room(bytes: Int) {
+  main_host().edit_disk((edit disk) => disk.free_bytes = bytes)
+}
+
+// Checks what a pack into `crate` left, against the archive that an undisturbed one made in `box`.
+fn expect_safe_ending(first_run: CommandResult) {
+  whole = files_in("box")
+  expect whole.all(file => file is not none)
+  for _ in 0..2 {
+    left = files_in("crate")
+    for i, file in left { expect file is none or file == whole[i] }
+    if left.any(file => file is not none) { expect left[0] == whole[0] }
+    if first_run.exit_code == 0 { expect left == whole }
+    expect read_file("scans/a.pbm") == first_scan and read_file("scans/b.PBM") == second_scan
+    power_loss()
+  }
+
+  set_disk_fault(:ok)
+  set_room(1_000_000)
+  expect run_command("pack scans crate").exit_code == 0
+  power_loss()
+  expect files_in("crate") == whole
+}
+
+test "with a full disk among the faults, no file is partial, and a pack with room finishes"
+    with scenarios {
+  with_archive(() => expect_safe_ending(simulate(() => run_command("pack scans crate"))))
+}
+
+// A search seldom tries two faults together. Here the disk is short of room from the start, so
+// every other fault is tried with that.
+test "so it is if the disk fills partway through a file, whatever else fails" with scenarios {
+  whole_count = each(0..3)
+  with_archive(() => {
+    set_room(archive_names[..whole_count].sum(name => size_of("box/{name}")) + 9)
+    first_run = simulate(() => run_command("pack scans crate"))
+    expect first_run.exit_code != 0
+    expect_safe_ending(first_run)
   })
 }
 
