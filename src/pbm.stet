@@ -1,5 +1,8 @@
 // Reads and writes PBM, Netpbm's format for black-and-white pictures.
 import ./bitmap { Bitmap, Side }
+import ./pbm_format {
+  after_filler, after_plain_dots, is_plain_dot_black, is_raw_dot_black, row_size,
+}
 import ./picture { Picture }
 
 pub table Problem | message: LogLine {
@@ -20,6 +23,9 @@ const line_ends = ascii_set("\r\n")
 
 // Reads a picture in the raw form (P4) or the plain one (P1).
 pub fn parse(take file: List<u8>) -> Picture {
+  claim succeeds == pbm_format.is_one_picture(old file)
+  claim if succeeds { pbm_format.is_exact_copy(result.file, old file) }
+
   is_raw = file.starts_with("P4")
   if not is_raw and not file.starts_with("P1") { fail Problem.not_pbm }
   (width, after_width) = parse_side(file[2..])
@@ -29,7 +35,9 @@ pub fn parse(take file: List<u8>) -> Picture {
   rest = skip_comment(after_height)
   separator = rest.first() else fail Problem.truncated
   if not spaces.has(separator) { fail Problem.bad_size }
-  if not is_raw { return Picture.of(parse_plain(rest[1..], width, height)) }
+  if not is_raw {
+    return Picture.from_raw(width, height, parse_plain(rest[1..], width, height), 0)
+  }
 
   (start, size) = (file.size - rest.size + 1, (width + 7) / 8 * height)
   if file.size - start < size { fail Problem.truncated }
@@ -41,37 +49,106 @@ pub fn parse(take file: List<u8>) -> Picture {
 pub fn format(page: Bitmap) -> List<u8> { Picture.of(page).into_file() }
 
 fn skip_comment(text: [u8]) -> [u8] {
+  claim result == if text.starts_with("#") { pbm_format.from_line_end(text[1..]) } else { text }
+  claim result == text[text.size - result.size..]
+
   if text.starts_with("#") { text[text.find_in_or_end(line_ends)..] } else { text }
 }
 
+fn skip_spaces(text: [u8]) -> [u8] {
+  claim after_filler(result) == after_filler(text)
+  claim result == text[text.size - result.size..]
+  claim result.size == 0 or not pbm_format.is_space(result[0])
+
+  end = text.skip(0, spaces)
+  prove every i in 0..end + 1 { after_filler(text[i..]) == after_filler(text) }
+  text[end..]
+}
+
 fn skip_filler(text: [u8]) -> [u8] {
-  var rest = text.trim_start_chars(spaces)
-  while rest.starts_with("#") { rest = skip_comment(rest).trim_start_chars(spaces) }
+  claim result == after_filler(text)
+  claim result == text[text.size - result.size..]
+
+  var rest = skip_spaces(text)
+  while rest.starts_with("#") {
+    invariant after_filler(rest) == after_filler(text)
+    invariant rest.size <= text.size and rest == text[text.size - rest.size..]
+    invariant rest.size == 0 or not pbm_format.is_space(rest[0])
+
+    rest = skip_spaces(skip_comment(rest))
+  }
+
   rest
 }
 
 // Returns the next number of the header, and what follows it.
 fn parse_side(text: [u8]) -> (Side, [u8]) {
+  claim succeeds == pbm_format.is_side(pbm_format.next_number(text))
+  claim if succeeds {
+    result.0 == pbm_format.next_number(text)
+      and result.1 == pbm_format.after_number(text)
+      and result.1 == text[text.size - result.1.size..]
+  }
+
   rest = skip_filler(text)
   end = rest.skip(0, digits)
+  prove every i in 0..end + 1 {
+    i + pbm_format.digit_count(rest[i..]) == pbm_format.digit_count(rest)
+  }
+
   number = rest[..end].parse_digits(10) else fail Problem.bad_size
   side = Side.of(number) else fail Problem.bad_size
   (side, rest[end..])
 }
 
-fn parse_plain(raster: [u8], width: Side, height: Side) -> Bitmap {
-  if raster.size < width * height { fail Problem.truncated }
-
-  var page = Bitmap.blank(width, height), rest = skip_filler(raster)
-  for y in 0..height {
-    for x in 0..width {
-      dot = rest.first() else fail Problem.truncated
-      if dot is not '0' | '1' { fail Problem.bad_dot }
-      if dot == '1' { page.paint_run(x, x + 1, y) }
-      rest = skip_filler(rest[1..])
+// Returns the rows as a raw file has them.
+fn parse_plain(raster: [u8], width: Side, height: Side) -> List<u8> {
+  claim succeeds == pbm_format.has_plain_dots(raster, width * height)
+  claim if succeeds {
+    result.size == row_size(width) * height and every y in 0..height {
+      every x in 0..width {
+        is_raw_dot_black(result, width, x, y) == is_plain_dot_black(raster, width, x, y)
+      }
     }
   }
 
+  prove after_plain_dots(raster, width * height - 1).size
+    <= max(raster.size - width * height + 1, 0)
+  if raster.size < width * height { fail Problem.truncated }
+
+  var rows = List<u8>(), rest = skip_filler(raster)
+  for row in 0..height {
+    invariant rest == after_plain_dots(raster, row * width)
+    invariant every i in 0..row * width { after_plain_dots(raster, i).first() is some('0' | '1') }
+    invariant rows.size == row_size(width) * row
+    invariant every y in 0..row {
+      every x in 0..width {
+        is_raw_dot_black(rows, width, x, y) == is_plain_dot_black(raster, width, x, y)
+      }
+    }
+
+    var bytes = List.filled((width + 7) / 8, u8(0))
+    for column in 0..width {
+      invariant rest == after_plain_dots(raster, row * width + column)
+      invariant every i in 0..row * width + column {
+        after_plain_dots(raster, i).first() is some('0' | '1')
+      }
+
+      invariant bytes.size == row_size(width)
+      invariant every x in 0..width {
+        pbm_format.has_dot(bytes[x / 8], x % 8)
+          == (x < column and is_plain_dot_black(raster, width, x, row))
+      }
+
+      dot = rest.first() else fail Problem.truncated
+      if dot is not '0' | '1' { fail Problem.bad_dot }
+      if dot == '1' { bytes[column / 8] |= u8(128) >> (column % 8) }
+      rest = skip_filler(rest[1..])
+    }
+
+    rows.extend(bytes)
+  }
+
   if not rest.is_empty() { fail Problem.trailing_data }
-  page
+  rows
 }

@@ -14,6 +14,17 @@ test "what's written reads back the same" (speckle: Speckle) {
   expect dots_in(format(speckle.bitmap())) == speckle.bitmap()
 }
 
+test "a plain file reads as the same picture as a raw one" (speckle: Speckle) {
+  dots = speckle.bitmap()
+  var plain = "P1 {dots.width} {dots.height}"
+  for y in 0..dots.height {
+    plain.add(" # row {y}\n")
+    for x in 0..dots.width { plain.add_int(Int(dots.is_black(x, y))) }
+  }
+
+  expect parse(plain.into_bytes()).into_file() == format(dots)
+}
+
 test "comments and the bits that pad a row aren't dots" {
   expect dots_in(concat(["P4 # scanner 2\r3#wide\n1#high\n", [0xbf]])) == drawn("#.#")
   expect dots_in("P1 2 1 1 # the left one\n0") == drawn("#.")

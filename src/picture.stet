@@ -2,10 +2,15 @@
 // nothing.
 import ./area { Area }
 import ./bitmap { Bitmap, Side }
+import ./pbm_format { is_raw_dot_black, raw_header, row_size }
 
 // The header is always spelled the same way, and the bits that pad each row are zero, so two
 // pictures are equal just if their dots are.
-pub type Picture { pub readonly width: Side, pub readonly height: Side, file: List<u8> }
+pub type Picture {
+  pub readonly width: Side,
+  pub readonly height: Side,
+  pub readonly file: List<u8>,
+}
 
 pub fn Picture.blank(width: Side, height: Side) -> Picture {
   start = header(width, height)
@@ -16,19 +21,49 @@ pub fn Picture.blank(width: Side, height: Side) -> Picture {
 
 // Takes over a file whose rows begin at `start`.
 pub fn Picture.from_raw(width: Side, height: Side, take file: List<u8>, start: Size) -> Picture {
-  area = Area { width, height }
-  file.truncate(start + area.size())
-  if width % 8 != 0 {
-    for y in 1..=height {
-      file[start + y * area.row_size() - 1] &= area.last_byte_dots()
+  proved require start + row_size(width) * height <= file.size
+  claim result.width == width and result.height == height
+  claim result.file == raw_header(width, height) + result.raw_rows()
+  claim result.raw_rows().size == row_size(width) * height
+  claim every y in 0..height {
+    every x in 0..width {
+      is_raw_dot_black(result.raw_rows(), width, x, y)
+        == is_raw_dot_black((old file)[start..], width, x, y)
     }
   }
 
+  area = Area { width, height }
+  file.truncate(start + area.size())
+  clear_padding(area, edit file[start..])
   if file[..start] != header(width, height).bytes {
     file = concat([header(width, height), file[start..]])
   }
 
   Picture { width, height, file }
+}
+
+fn clear_padding(area: Area, edit rows: [u8]) {
+  proved require rows.size == row_size(area.width) * area.height
+  claim every y in 0..area.height {
+    every x in 0..area.width {
+      is_raw_dot_black(rows, area.width, x, y) == is_raw_dot_black(old rows, area.width, x, y)
+    }
+  }
+
+  if area.width % 8 == 0 { return }
+  for row in 0..area.height {
+    invariant every y in 0..area.height {
+      every x in 0..area.width {
+        is_raw_dot_black(rows, area.width, x, y) == is_raw_dot_black(old rows, area.width, x, y)
+      }
+    }
+
+    rows[(row + 1) * area.row_size() - 1] &= area.last_byte_dots()
+  }
+}
+
+pub spec fn Picture.raw_rows(self) -> [u8] {
+  @file[min(raw_header(@width, @height).size, @file.size)..]
 }
 
 pub fn Picture.of(dots: Bitmap) -> Picture {
@@ -65,4 +100,8 @@ pub fn Picture.stamp(edit self, stamp: Bitmap, x: Int, y: Int) {
   area.stamp(edit @rows(), stamp, x, y)
 }
 
-fn header(width: Side, height: Side) -> Text { "P4\n{width} {height}\n" }
+fn header(width: Side, height: Side) -> Text {
+  claim result.bytes == raw_header(width, height)
+
+  "P4\n{width} {height}\n"
+}
