@@ -27,12 +27,12 @@ pub type Library {
 pub type Contents = first_version(v1.Library) | current(Stock)
 
 // A shape stays coded until a page asks for it, unless they've all been loaded.
-pub type Stock {
-  pub readonly decoder: Decoder,
-  shape_starts: List<Int>,
-  shape_bytes: List<u8>,
-  loaded: List<Bitmap> = [],
-}
+pub type Stock { pub readonly coded: CodedShapes, loaded: List<Bitmap> = [] }
+  // Loading a shape early doesn't change it.
+  claim @loaded.size == 0 or @loaded.size == @coded.starts.size
+  claim every number, shape in @loaded { @coded.shape(number) == shape }
+
+pub type CodedShapes { pub readonly decoder: Decoder, starts: List<Int>, bytes: List<u8> }
 
 pub fn encode(page_count: Size, shapes: [Bitmap], odds: Model) -> List<u8> {
   var shape_starts = List<Int>(), shape_bytes = List<u8>()
@@ -66,28 +66,57 @@ pub fn decode(file: [u8]) -> Library {
   decoder = Decoder(model.get(edit reader))
   shape_starts = series.get_rising(edit reader, header.remaining())
   reader.finish()
-  stock = Stock { decoder, shape_starts, shape_bytes: copy header.rest }
+  stock = Stock { coded: CodedShapes { decoder, starts: shape_starts, bytes: copy header.rest } }
   Library { page_count, fingerprint, contents: :current(stock) }
 }
 
 // Also decodes every shape, which pays if there are many pages to read.
 pub fn decode_whole(file: [u8]) -> Library {
+  claim if succeeds { decode(file) returns lazy and result.is_loaded_copy_of(lazy) }
+
   var library = decode(file)
   if edit library.contents is :current(stock) {
-    loaded = parallel.filled_by(stock.shape_count(), number => stock.shape(number))
+    loaded = stock.coded.shapes(List.filled_by(stock.shape_count(), number => number))
     stock.loaded = loaded
   }
 
   library
 }
 
-pub fn Stock.shape_count(self) -> Size { @shape_starts.size }
+// Whether the two differ only in which shapes have been loaded.
+pub spec fn Library.is_loaded_copy_of(self, other: Library) -> Bool {
+  if @contents is :current(stock) and other.contents is :current(lazy) {
+    @fingerprint == other.fingerprint and identical(stock.coded, lazy.coded)
+  } else {
+    identical(self, other)
+  }
+}
+
+pub fn Stock.shape_count(self) -> Size { @coded.starts.size }
 
 pub fn Stock.shapes(self, numbers: [Int]) -> List<Bitmap> {
-  if @loaded.is_empty() { return parallel.map(numbers, number => @shape(number)) }
+  claim succeeds == every number in numbers { @coded.shape(number) is not none }
+  claim if succeeds {
+    result.size == numbers.size and every i, number in numbers { @coded.shape(number) == result[i] }
+  }
+
+  if @loaded.is_empty() { return @coded.shapes(numbers) }
   numbers.map(number => @loaded[number])
 }
 
-fn Stock.shape(self, number: Int) -> Bitmap {
-  shape_code.decode(@decoder, @shape_bytes[@shape_starts[number]..])
+fn CodedShapes.shapes(self, numbers: [Int]) -> List<Bitmap> {
+  claim succeeds == every number in numbers { @shape(number) is not none }
+  claim if succeeds {
+    result.size == numbers.size and every i, number in numbers { @shape(number) == result[i] }
+  }
+
+  found = parallel.map(numbers, number => @shape(number))
+  var shapes = List<Bitmap>()
+  for shape in take found { shapes.push(shape else fail Damage.corrupt) }
+  shapes
+}
+
+// Returns none if it's damaged.
+pub fn CodedShapes.shape(self, number: Int) -> Bitmap? {
+  shape_code.decode(@decoder, @bytes[@starts[number]..]) catch _ { none }
 }

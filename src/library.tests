@@ -23,6 +23,15 @@ test "a forged library is read or refused" (position: u16, byte: u8) {
   _ = all_shapes(envelope.seal(:library, contents)) catch e { expect e == :corrupt }
 }
 
+test "a shape that's damaged is refused, whether it's loaded early or late" {
+  file = encode(1, [drawn("###. #..# ###."), drawn("##")], Tally().model())
+  contents = envelope.open(:library, file)
+  cut = envelope.seal(:library, contents[..contents.size - 1])
+  expect decode(cut) succeeds
+  expect all_shapes(cut) fails :corrupt
+  expect decode_whole(cut) fails :corrupt
+}
+
 fn all_shapes(file: [u8]) -> List<Bitmap> {
   :current(stock) = decode(file).contents else panic("it's new")
   stock.shapes(List.filled_by(stock.shape_count(), number => number))

@@ -16,6 +16,7 @@ import ./matching { Matcher, Outcome }
 import ./model { Tally }
 import ./page { Typing }
 import ./pbm
+import ./pbm_format { is_exact_copy }
 import ./picture { Picture }
 import ./placements { Lines, Placement }
 import ./raster { Encoder }
@@ -120,6 +121,10 @@ pub fn Plan.tally(self, number: Int, take scan: List<u8>, edit tally: Tally) {
 
 // The library's file, and what's needed to code pages with it.
 pub type Kit { pub readonly file: List<u8>, pub readonly shelf: Library, encoder: Encoder }
+  // `shelf` is what `unpack` will read from the file, and differs from what `extract` will only in
+  // having its shapes loaded.
+  claim library.decode_whole(@file) returns whole and identical(whole, @shelf)
+  claim library.decode(@file) returns lazy and @shelf.is_loaded_copy_of(lazy)
 
 pub fn Plan.kit(self, take tally: Tally) -> Kit {
   for shape in @shapes { tally.count(shape_code.list(shape)) }
@@ -129,14 +134,31 @@ pub fn Plan.kit(self, take tally: Tally) -> Kit {
   Kit { file, shelf, encoder: Encoder(odds) }
 }
 
+// Whether these two files give back just the dots of `scan` as `unpack` reads them, and no others
+// as `extract` does.
+pub spec fn restores(library_file: [u8], page_file: [u8], scan: [u8]) -> Bool {
+  library.decode_whole(library_file) returns whole
+    and page.decode(whole, page_file) returns picture
+    and is_exact_copy(picture.file, scan)
+    and library.decode(library_file) returns lazy
+    and if page.decode(lazy, page_file) returns same { same == picture }
+}
+
 // Returns a page's file, but only after it has decoded that and compared every dot.
 pub fn Plan.page_file(self, kit: Kit, number: Int, take scan: List<u8>) -> List<u8> {
   claim if succeeds { page.decode(kit.shelf, result) == pbm.parse(old scan) }
+  claim if succeeds { restores(kit.file, result, old scan) }
+
+  // Nor does `extract` refuse it.
+  claim if succeeds and library.decode(kit.file) returns lazy {
+    (page.decode(lazy, result) never fails _)
+  }
 
   original = @parse_again(number, scan)
   file = page.encode(kit.shelf, kit.encoder, original, @typing(number, original))
   restored = page.decode(kit.shelf, file) catch _ { fail Trouble.not_restored }
   if restored != original { fail Trouble.not_restored }
+  proof if library.decode(kit.file) returns lazy { page.loading_keeps_pages(kit.shelf, lazy, file) }
   file
 }
 

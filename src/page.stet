@@ -72,24 +72,91 @@ pub fn decode(shelf: Library, file: [u8]) -> Picture {
     file.le64(5) == shelf.fingerprint and envelope.is_intact(file)
   }
 
-  var header = cursor.new(envelope.open(:page, file))
-  fingerprint = header.le64() catch _ { fail Damage.corrupt }
+  contents = envelope.open(:page, file)
+  fingerprint = contents.le64(0) else fail Damage.corrupt
   if fingerprint != shelf.fingerprint { fail Damage.wrong_library }
   match shelf.contents {
     :first_version(old) if envelope.is_first_version(file) => Picture.of(v1.decode(old, file))
-    :current(stock) if not envelope.is_first_version(file) => get_page(stock, header)
+    :current(stock) if not envelope.is_first_version(file) => get_page(stock, contents[8..])
     else => fail Damage.corrupt
   }
 }
 
-fn get_page(stock: library.Stock, take header: cursor.Cursor) -> Picture {
+// `extract` decodes just the shapes that its page uses, where `unpack` and pack's check load them
+// all. It can't refuse a page that they accept, or give another.
+pub proof fn loading_keeps_pages(whole: Library, lazy: Library, file: [u8]) {
+  require whole.is_loaded_copy_of(lazy)
+
+  claim if decode(whole, file) returns _ { not (decode(lazy, file) fails _) }
+  claim if decode(whole, file) returns page and decode(lazy, file) returns same { same == page }
+
+  unfold decode
+  if whole.contents is :current(a)
+      and lazy.contents is :current(b)
+      and envelope.open(:page, file) returns contents
+      and contents.size >= 8 {
+    loading_keeps_dots(a, b, contents[8..])
+  }
+}
+
+proof fn loading_keeps_dots(whole: library.Stock, lazy: library.Stock, contents: [u8]) {
+  require identical(whole.coded, lazy.coded)
+
+  claim if get_page(whole, contents) returns _ { not (get_page(lazy, contents) fails _) }
+  claim if get_page(whole, contents) returns page and get_page(lazy, contents) returns same {
+    same == page
+  }
+
+  if get_head(whole.shape_count(), contents) returns head
+      and whole.shapes(head.numbers) returns shapes {
+    prove every number in head.numbers { lazy.coded.shape(number) is not none }
+    if lazy.shapes(head.numbers) returns same {
+      prove every i in 0..shapes.size { identical(same[i], shapes[i]) }
+      prove identical(same, shapes)
+    }
+  }
+}
+
+// The start of a page's file, as far as the library's numbers for its shapes.
+data Head { area: Area, numbers: List<Int>, reader: Reader, bands: [u8] }
+
+fn get_head(shape_count: Size, contents: [u8]) -> Head {
+  claim if succeeds { result.bands.size >= least_size(result.area) }
+
+  var header = cursor.new(contents)
   area = Area { width: get_side(edit header), height: get_side(edit header) }
   stack = header.length_prefixed() catch _ { fail Damage.corrupt }
   bands = header.rest
   if bands.size < least_size(area) { fail Damage.corrupt }
 
   var reader = Reader(stack)
-  shapes = stock.shapes(series.get_rising(edit reader, stock.shape_count()))
+  numbers = series.get_rising(edit reader, shape_count)
+  Head { area, numbers, reader, bands }
+}
+
+fn get_page(stock: library.Stock, contents: [u8]) -> Picture {
+  claim if succeeds {
+    get_head(stock.shape_count(), contents) returns head
+      and stock.shapes(head.numbers) returns shapes
+      and get_dots(stock.coded.decoder, shapes, head) returns page
+      and identical(page, result)
+  }
+
+  claim if get_head(stock.shape_count(), contents) returns head
+      and stock.shapes(head.numbers) returns shapes
+      and get_dots(stock.coded.decoder, shapes, head) returns _ {
+    succeeds
+  }
+
+  head = get_head(stock.shape_count(), contents)
+  get_dots(stock.coded.decoder, stock.shapes(head.numbers), head)
+}
+
+fn get_dots(shared: Decoder, shapes: [Bitmap], head: Head) -> Picture {
+  claim if succeeds { result.area() == head.area }
+
+  (area, bands) = (head.area, head.bands)
+  var reader = copy head.reader
   lines = placements.get(edit reader, area.width, area.height)
   if lines.marks.any(mark => mark.shape >= shapes.size) { fail Damage.corrupt }
   own = if reader.pop(1) == 1 { some(Decoder(model.get(edit reader))) } else { none }
@@ -109,7 +176,7 @@ fn get_page(stock: library.Stock, take header: cursor.Cursor) -> Picture {
     if own is some(decoder) {
       decoder.get(edit dots, band.area, edit rows)
     } else {
-      stock.decoder.get(edit dots, band.area, edit rows)
+      shared.get(edit dots, band.area, edit rows)
     }
 
     dots.finish()
