@@ -6,9 +6,10 @@ import tasks
 import ./damage
 import ./library { Library }
 import ./model { Tally }
-import ./packing { Plan, Survey }
+import ./packing { Kit, Plan, Survey }
 import ./page
 import ./pbm
+import ./pbm_format { is_exact_copy }
 
 const library_name = "library"
 const page_suffix = ".page"
@@ -35,6 +36,12 @@ pub data Summary {
 // Packs the scans that have these names. The same scans always give the same files, so running it
 // again finishes a run that was cut short.
 pub fn pack(scans: Path, names: [Text], archive: Path) -> Summary {
+  // A page is only saved by `pack_page`, and after the library that it's checked with.
+  claim never uses io.save_new except [save_library, pack_page]
+  claim before pack_page(_, kit, _, _, _) {
+    any save_library(to, saved) returned _ { to == archive and saved == kit.file }
+  }
+
   var survey = Survey()
   while survey.next_batch(names.size) is some(batch) {
     survey = cores.fold(
@@ -60,11 +67,15 @@ pub fn pack(scans: Path, names: [Text], archive: Path) -> Summary {
   // page.
   kit = plan.kit(tally)
   io.make_folders(archive)
-  save_unless_there("{archive}/{library_name}", kit.file)
+  save_library(archive, kit.file)
   sizes = map_saving(names.size, coded_pages_per_core, number => {
-    file = with_file("{scans}/{names[number]}", (take scan) => plan.page_file(kit, number, scan))
-    save_unless_there("{archive}/{names[number]}{page_suffix}", file)
-    file.size
+    pack_page(
+      plan,
+      kit,
+      number,
+      "{scans}/{names[number]}",
+      "{archive}/{names[number]}{page_suffix}",
+    )
   })
 
   Summary {
@@ -75,6 +86,30 @@ pub fn pack(scans: Path, names: [Text], archive: Path) -> Summary {
     library_bytes: kit.file.size,
     page_bytes: sizes.sum(),
   }
+}
+
+fn save_library(archive: Path, file: [u8]) {
+  claim before save_unless_there(_, bytes) { bytes == file }
+  claim if succeeds { save_unless_there returned _ }
+
+  save_unless_there("{archive}/{library_name}", file)
+}
+
+// Returns the size of the page's file.
+fn pack_page(plan: Plan, kit: Kit, number: Int, scan_path: Path, page_path: Path) -> Size {
+  // What's saved gives back the dots of the file that was read.
+  claim never uses io.save_new except [save_unless_there]
+  claim before save_unless_there(to, file) {
+    to == page_path and any io.read(from, _) returned scan {
+      from == scan_path and packing.restores(kit.file, file, scan)
+    }
+  }
+
+  claim if succeeds { save_unless_there returned _ }
+
+  file = with_file(scan_path, (take scan) => plan.page_file(kit, number, scan))
+  save_unless_there(page_path, file)
+  file.size
 }
 
 fn tally_scans(plan: Plan, scans: Path, names: [Text], numbers: [Int]) -> Tally {
@@ -96,13 +131,20 @@ fn is_scan(name: Str) -> Bool { name.ends_with_no_case_ascii(".pbm") }
 
 // Restores every page that it can, under its scan's name. Returns what went wrong with the others.
 pub fn unpack(archive: Path, folder: Path) -> List<Failure> {
+  // A page is only saved by `unpack_page`, with a library that was read from a file.
+  claim never uses io.save_new except [unpack_page]
+  claim before unpack_page(shelf, _, _) {
+    any io.read(_, _) returned file {
+      library.decode_whole(file) returns whole and identical(whole, shelf)
+    }
+  }
+
   shelf = with_file("{archive}/{library_name}", (take file) => library.decode_whole(file))
   names = io.list_names(archive).filter_map(name => copy name.strip_suffix(page_suffix))
   io.make_folders(folder)
   outcomes = map_saving(names.size, restored_pages_per_core, number => {
     name = names[number]
-    path: Path = "{archive}/{name}{page_suffix}"
-    save_unless_there("{folder}/{name}", restore(shelf, path, io.read(path))) catch e {
+    unpack_page(shelf, "{archive}/{name}{page_suffix}", "{folder}/{name}") catch e {
       return match e {
         Failure(failure) => some(failure)
         io.Error(error) => some(Failure { message: error.unquoted() })
@@ -120,8 +162,35 @@ pub fn unpack(archive: Path, folder: Path) -> List<Failure> {
   failures
 }
 
+fn unpack_page(shelf: Library, page_path: Path, scan_path: Path) {
+  // What's saved is just what the page's file decodes to.
+  claim never uses io.save_new except [save_unless_there]
+  claim before save_unless_there(to, restored) {
+    to == scan_path and any io.read(from, _) returned file {
+      from == page_path and page.decode(shelf, file) returns picture and picture.file == restored
+    }
+  }
+
+  claim if succeeds { save_unless_there returned _ }
+
+  save_unless_there(scan_path, restore(shelf, page_path, io.read(page_path)))
+}
+
 // Returns one page as a PBM file.
 pub fn extract(library_path: Path, page_path: Path) -> List<u8> {
+  // It reads just two files, and if pack made those of some scan, it returns that scan's dots.
+  claim never uses files except [io.read]
+  claim before io.read(from, _) { from == library_path or from == page_path }
+  claim if succeeds {
+    any io.read(first, _) returned library_file {
+      any io.read(second, _) returned page_file {
+        first == library_path and second == page_path and every scan: List<u8> {
+          if packing.restores(library_file, page_file, scan) { is_exact_copy(result, scan) }
+        }
+      }
+    }
+  }
+
   file = io.read(page_path)
   shelf = with_file(library_path, (take bytes) => library.decode(bytes))
   restore(shelf, page_path, file)
@@ -158,6 +227,12 @@ fn with_file<T: Owned>(
 
 // Saves a new file. One that already has just these bytes will do, but no other is replaced.
 fn save_unless_there(path: Path, bytes: [u8]) {
+  claim before io.save_new(to, saved) { to == path and saved == bytes }
+  claim if succeeds {
+    io.save_new returned _
+      or any io.read(from, _) returned found { from == path and found == bytes }
+  }
+
   io.save_new(path, bytes) catch io.Error { reason: :exists, .. } {
     if io.read(path) != bytes {
       fail failure_in(path, "it already exists, with other contents")
