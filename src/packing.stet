@@ -5,6 +5,7 @@
 // 2. The plan tallies a sample of the pages, and the model from that completes the library.
 // 3. The plan codes each page with that library.
 import crc
+import ./area { Area }
 import ./bit_stack { Reader, Writer }
 import ./bitmap { Bitmap }
 import ./catalog { Catalog }
@@ -40,12 +41,14 @@ Trouble is Shown {
 
 // What the survey needs from a scan. `lines` is coded, and has each mark's center of ink and the
 // position of its joining.
-pub type Findings { checksum: u32, lines: List<u8>, outcome: Outcome }
+pub type Findings { checksum: u32, area: Area, lines: List<u8>, outcome: Outcome }
 
 // Any number of scans can be examined at once.
 pub fn examine(open_groups: Catalog, take scan: List<u8>) -> Findings {
   checksum = crc.crc32(0, scan)
-  layout.Layout { marks, line_sizes } = layout.of(pbm.parse(scan))
+  picture = pbm.parse(scan)
+  area = picture.area()
+  layout.Layout { marks, line_sizes } = layout.of(picture)
   var matcher = Matcher(open_groups), lines = Lines { sizes: line_sizes }, writer = Writer()
   lines.marks.reserve(marks.size)
   for mark in take marks {
@@ -55,12 +58,59 @@ pub fn examine(open_groups: Catalog, take scan: List<u8>) -> Findings {
   }
 
   placements.put(edit writer, lines)
-  Findings { checksum, lines: writer.finish(), outcome: matcher.finish() }
+  Findings { checksum, area, lines: writer.finish(), outcome: matcher.finish() }
 }
 
 // What a scan was when its marks were found. `groups` has the group behind each of the shapes that
 // `lines` names.
-data PageEntry { checksum: u32, groups: List<u32>, lines: List<u8> }
+data PageEntry { checksum: u32, area: Area, groups: List<u32>, lines: List<u8> }
+
+// Returns the page's marks, with each one's `shape` as a position in `groups`.
+fn PageEntry.found(self) -> Lines? {
+  claim if result is some(found) { found.is_well_formed() }
+
+  var reader = Reader(@lines) catch _ { return none }
+  placements.get(edit reader, @area.width, @area.height) catch _ { none }
+}
+
+// The group of each of the page's marks.
+spec fn PageEntry.labels(self) -> [Int] {
+  found = @found() else return []
+  found.marks.map(mark => @label_of(mark))
+}
+
+spec fn PageEntry.label_of(self, mark: Placement) -> Int {
+  if 0 <= mark.shape < @groups.size { Int(@groups[mark.shape]) } else { -1 }
+}
+
+spec fn marks_in(pages: [PageEntry], group: Int) -> Int {
+  pages.sum(entry => entry.labels().count(label => label == group))
+}
+
+// Counts from the very placements that the pages will be coded with.
+fn count_marks(pages: [PageEntry], group_count: Size) -> List<Int> {
+  claim result.size == group_count
+  claim every group, size in result { size == marks_in(pages, group) }
+
+  var sizes = List.filled(group_count, 0)
+  for number, entry in pages {
+    invariant sizes.size == group_count
+    invariant every group in 0..group_count { sizes[group] == marks_in(pages[..number], group) }
+
+    found = entry.found() else panic("a survey can read its own placements")
+    for i, mark in found.marks {
+      invariant sizes.size == group_count
+      invariant every group in 0..group_count {
+        sizes[group]
+          == marks_in(pages[..number], group) + entry.labels()[..i].count(label => label == group)
+      }
+
+      sizes[entry.groups[mark.shape]] += 1
+    }
+  }
+
+  sizes
+}
 
 pub type Survey { grouper: Grouper, pages: List<PageEntry> = [] }
 
@@ -80,7 +130,7 @@ pub fn Survey.next_batch(edit self, page_count: Size) -> Batch? {
 
 pub fn Survey.add(edit self, found: Findings) {
   groups = @grouper.add_outcome(found.outcome)
-  @pages.push(PageEntry { checksum: found.checksum, groups, lines: found.lines })
+  @pages.push(PageEntry { checksum: found.checksum, area: found.area, groups, lines: found.lines })
 }
 
 pub type Plan {
@@ -90,12 +140,29 @@ pub type Plan {
   feet: List<(Int, Int)>,  // each shape's foot, from its center of ink
   pages: List<PageEntry>,
 }
-  // A shape is in the library only if at least two marks use it.
-  claim @shapes.size == @selected.groups.size
-  claim every group in @selected.groups { 0 <= group < @sizes.size and @sizes[group] >= 2 }
+  claim every group, size in @sizes { size == marks_in(@pages, group) }
+
+  // A shape is in the library only if at least two marks are in its group.
+  claim @shapes.size == @selected.groups.size and @selected.shapes.size == @sizes.size
+  claim every shape, group in @selected.groups {
+    0 <= group < @sizes.size and @sizes[group] >= 2 and @selected.shapes[group] == shape
+  }
+
+  // A mark has its group's shape, and has none only if no other mark is in its group.
+  claim every group, choice in @selected.shapes {
+    if choice is some(shape) {
+      0 <= shape < @shapes.size and @selected.groups[shape] == group
+    } else {
+      @sizes[group] < 2
+    }
+  }
 
 pub fn Survey.finish(take self) -> Plan {
-  grouping.Groups { sizes, shapes: elected } = @grouper.finish()
+  claim result.pages == @pages
+
+  grouping.Groups { sizes: counted, shapes: elected } = @grouper.finish()
+  sizes = count_marks(@pages, elected.size)
+  if sizes != counted { panic("the grouper counted each mark once") }
   selected = selection.select(sizes)
   shapes = selected.groups.map(group => elected[group] else panic("a group of two has a shape"))
   feet = shapes.map(shape => {
@@ -114,7 +181,7 @@ pub fn Plan.sample(self) -> List<Int> {
 
 pub fn Plan.tally(self, number: Int, take scan: List<u8>, edit tally: Tally) {
   original = @parse_again(number, scan)
-  typing = @typing(number, original)
+  typing = @typing(number)
   shapes = typing.shapes.map(shape => @shapes[shape])
   page.each_band(original, shapes, typing.lines, band => tally.count(band))
 }
@@ -155,7 +222,7 @@ pub fn Plan.page_file(self, kit: Kit, number: Int, take scan: List<u8>) -> List<
   }
 
   original = @parse_again(number, scan)
-  file = page.encode(kit.shelf, kit.encoder, original, @typing(number, original))
+  file = page.encode(kit.shelf, kit.encoder, original, @typing(number))
   restored = page.decode(kit.shelf, file) catch _ { fail Trouble.not_restored }
   if restored != original { fail Trouble.not_restored }
   proof if library.decode(kit.file) returns lazy { page.loading_keeps_pages(kit.shelf, lazy, file) }
@@ -170,10 +237,13 @@ inline fn Plan.parse_again(self, number: Int, take scan: List<u8>) -> Picture {
 }
 
 // Lays the shape that was chosen for each mark on it, center on center.
-fn Plan.typing(self, number: Int, original: Picture) -> Typing {
+fn Plan.typing(self, number: Int) -> Typing {
+  // Each mark has the shape that was chosen for its group, if there is one.
+  claim 0 <= number < @pages.size
+    and page.shapes_used(result.shapes, result.lines.marks) == @shapes_for(@pages[number].labels())
+
   entry = @pages[number]
-  var reader = Reader(entry.lines)
-  found = placements.get(edit reader, original.width, original.height)
+  found = entry.found() else panic("a survey can read its own placements")
   chosen = entry.groups.map(group => @selected.shapes[group])
   var shapes = chosen.filter_map(shape => shape)
   shapes.sort_by_int(shape => shape)
@@ -183,14 +253,29 @@ fn Plan.typing(self, number: Int, original: Picture) -> Typing {
   steps = chosen.map(choice => {
     shape = try choice
     (x, y) = @feet[shape]
-    some(Placement { shape: shapes.partition_point(other => other < shape), x, y })
+    some(Placement { shape: position_in(shapes, shape), x, y })
   })
+
+  prove every i in 0..entry.groups.size {
+    if steps[i] is some(step) {
+      0 <= step.shape < shapes.size and @shape_for(Int(entry.groups[i])) == shapes[step.shape]
+    } else {
+      @shape_for(Int(entry.groups[i])) is none
+    }
+  }
 
   var lines = Lines {}, first = 0
   lines.marks.reserve(found.marks.size)
-  for size in found.sizes {
+  for line, size in found.sizes {
+    invariant first == found.sizes[..line].sum() and 0 <= first <= found.marks.size
+    invariant page.shapes_used(shapes, lines.marks) == @shapes_for(entry.labels()[..first])
+
     before = lines.marks.size
-    for mark in found.marks[first..first + size] {
+    for i in first..first + size {
+      invariant i <= found.marks.size
+      invariant page.shapes_used(shapes, lines.marks) == @shapes_for(entry.labels()[..i])
+
+      mark = found.marks[i]
       step = steps[mark.shape] else continue
       lines.marks.push(Placement { shape: step.shape, x: mark.x + step.x, y: mark.y + step.y })
     }
@@ -200,4 +285,20 @@ fn Plan.typing(self, number: Int, original: Picture) -> Typing {
   }
 
   Typing { shapes, lines }
+}
+
+fn position_in(sorted: [Int], shape: Int) -> Int {
+  claim 0 <= result < sorted.size and sorted[result] == shape
+
+  position = sorted.partition_point(other => other < shape)
+  if sorted[position] != shape { panic("a page lists all of its shapes") }
+  position
+}
+
+spec fn Plan.shape_for(self, group: Int) -> Int? {
+  if 0 <= group < @selected.shapes.size { @selected.shapes[group] } else { none }
+}
+
+spec fn Plan.shapes_for(self, labels: [Int]) -> [Int] {
+  labels.filter_map(group => @shape_for(group))
 }

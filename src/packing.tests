@@ -18,8 +18,8 @@ fn packed(pages: [Bitmap]) -> Packed {
 }
 
 // The library's number for the shape of each mark that has one.
-fn Plan.shapes_used(self, number: Int, dots: Bitmap) -> List<Int> {
-  typing = @typing(number, Picture.of(dots))
+fn Plan.shapes_used(self, number: Int) -> List<Int> {
+  typing = @typing(number)
   typing.lines.marks.map(mark => typing.shapes[mark.shape])
 }
 
@@ -31,23 +31,31 @@ test "any pages come back, and each shape has two marks" (first: Speckle, second
     expect page.decode(shelf, result.pages[i]).bitmap() == pages[i]
   }
 
-  used = result.plan.shapes_used(0, pages[0]) + result.plan.shapes_used(1, pages[1])
+  used = result.plan.shapes_used(0) + result.plan.shapes_used(1)
   :current(stock) = shelf.contents else panic("it's new")
   for shape in 0..stock.shape_count() { expect used.count(other => other == shape) >= 2 }
+}
+
+// A batch has two pages at first, so these take three batches.
+test "a mark is counted when it joins a group from an earlier batch" {
+  (ring, bar, post) = (drawn("### #.# ###"), drawn("#######"), drawn("# # # # # # #"))
+  plan = packed([ring, bar, post, ring, bar, bar]).plan
+  expect plan.sizes == [2, 3, 1] and plan.shapes == [ring, bar]
+  expect List.filled_by(6, number => plan.shapes_used(number)) == [[0], [1], [], [0], [1], [1]]
 }
 
 test "a shape's two marks can be on different pages, and a mark with no match has no shape" {
   pages = [drawn("###.#.... #.#.#.... ###.#####"), drawn("###.### .#..#.# .#..###")]
   plan = packed(pages).plan
   expect plan.shapes == [drawn("### #.# ###")] and plan.sizes == [2, 1, 1]
-  expect plan.typing(0, Picture.of(pages[0])).lines.marks == [Placement { shape: 0, x: 1, y: 3 }]
-  expect plan.typing(1, Picture.of(pages[1])).lines.marks == [Placement { shape: 0, x: 5, y: 3 }]
+  expect plan.typing(0).lines.marks == [Placement { shape: 0, x: 1, y: 3 }]
+  expect plan.typing(1).lines.marks == [Placement { shape: 0, x: 5, y: 3 }]
 }
 
 test "a page is coded with the shapes that were chosen for its own marks, center on center" {
   pages = [drawn("#####"), drawn("###.... #.#.... ###.... ....... .#####.")]
   plan = packed(pages).plan
-  typing = plan.typing(1, Picture.of(pages[1]))
+  typing = plan.typing(1)
   expect typing.shapes.map(shape => plan.shapes[shape]) == [drawn("#####")]
   expect typing.lines.marks == [Placement { shape: 0, x: 3, y: 5 }]
 }

@@ -24,7 +24,7 @@ import ./marks { max_mark_side }
 import ./model { Tally }
 import ./nibbles { Nibbles }
 import ./picture { Picture }
-import ./placements { Lines }
+import ./placements { Lines, Placement }
 import ./raster { Decoder, Encoder }
 import ./series
 import ./v1/page as v1
@@ -32,6 +32,11 @@ import ./v1/page as v1
 // `shapes` has the library's numbers for the page's shapes, in order. Each mark is placed by its
 // shape's foot.
 pub data Typing { shapes: List<Int> = [], lines: Lines = Lines {} }
+
+// The library's number for each mark's shape.
+pub spec fn shapes_used(shapes: [Int], marks: [Placement]) -> [Int] {
+  marks.map(mark => shapes.get(mark.shape) else -1)
+}
 
 // The middle of a shape's bottom edge. A typewriter spaces its letters' centers evenly, and stands
 // most of them on one baseline.

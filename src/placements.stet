@@ -17,6 +17,10 @@ pub data Placement { shape: Int, x: Int, y: Int }
 // `marks` has the first line's marks, then the second line's, and so on. No line is empty.
 pub data Lines { marks: List<Placement> = [], sizes: List<Int> = [] }
 
+pub spec fn Lines.is_well_formed(self) -> Bool {
+  @sizes.sum() == @marks.size and every size in @sizes { size >= 1 }
+}
+
 // The last three heights in a line, with the latest first.
 type Baseline { recent: (Int, Int, Int) }
 
@@ -59,6 +63,8 @@ pub fn put(edit writer: Writer, lines: Lines) {
 
 // Fails if a mark is nowhere near a page of this size.
 pub fn get(edit reader: Reader, width: Side, height: Side) -> Lines {
+  claim if succeeds { result.is_well_formed() }
+
   heads = series.get(edit reader)
   shapes = series.get(edit reader)
   advances = series.get(edit reader)
@@ -69,15 +75,20 @@ pub fn get(edit reader: Reader, width: Side, height: Side) -> Lines {
   var lines = Lines {}, start = (0, 0), step = 0
   lines.marks.reserve(shapes.size)
   for head in heads.chunks(3) {
-    if head[0] > advances.size - step { fail Damage.corrupt }
+    invariant lines.is_well_formed()
+
+    if not (0 <= head[0] <= advances.size - step) { fail Damage.corrupt }
     lines.sizes.push(head[0] + 1)
     start = (start.0 + to_signed(head[1]), start.1 + to_signed(head[2]))
     var x = start.0, y = start.1, baseline = Baseline(start.1)
-    for left in reverse 0..=head[0] {
+    if not (is_near(x, width) and is_near(y, height)) { fail Damage.corrupt }
+    lines.marks.push(Placement { shape: shapes[lines.marks.size], x, y })
+    for done in 0..head[0] {
+      invariant lines.sizes.sum() == lines.marks.size + head[0] - done
+
+      (x, y) = (x + to_signed(advances[step]), baseline.y() + to_signed(drops[step]))
       if not (is_near(x, width) and is_near(y, height)) { fail Damage.corrupt }
       lines.marks.push(Placement { shape: shapes[lines.marks.size], x, y })
-      if left == 0 { break }
-      (x, y) = (x + to_signed(advances[step]), baseline.y() + to_signed(drops[step]))
       baseline.add(y)
       step += 1
     }

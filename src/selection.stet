@@ -11,7 +11,7 @@ pub fn select(sizes: [Int]) -> Selection {
     0 <= group < sizes.size and sizes[group] >= 2 and result.shapes[group] == shape
   }
 
-  // A mark is coded on its own if it's alone in its group, and otherwise uses its group's shape.
+  // A group with two marks or more has a shape of its own.
   claim result.shapes.size == sizes.size
   claim every group, choice in result.shapes {
     if choice is some(shape) {
