@@ -97,12 +97,14 @@ fn save_library(archive: Path, file: [u8]) {
 
 // Returns the size of the page's file.
 fn pack_page(plan: Plan, kit: Kit, number: Int, scan_path: Path, page_path: Path) -> Size {
-  // What's saved gives back the dots of the file that was read.
+  // What's saved has the page's placements, and gives back the dots of the file that was read.
   claim never uses io.save_new except [save_unless_there]
   claim before save_unless_there(to, file) {
-    to == page_path and any io.read(from, _) returned scan {
-      from == scan_path and packing.restores(kit.file, file, scan)
-    }
+    to == page_path
+      and plan.is_stored_in(kit, number, file)
+      and any io.read(from, _) returned scan {
+        from == scan_path and packing.restores(kit.file, file, scan)
+      }
   }
 
   claim if succeeds { save_unless_there returned _ }

@@ -27,7 +27,7 @@ pub type Library {
 pub type Contents = first_version(v1.Library) | current(Stock)
 
 // A shape stays coded until a page asks for it, unless they've all been loaded.
-pub type Stock { pub readonly coded: CodedShapes, loaded: List<Bitmap> = [] }
+pub type Stock { pub readonly coded: CodedShapes, pub readonly loaded: List<Bitmap> = [] }
   // Loading a shape early doesn't change it.
   claim @loaded.size == 0 or @loaded.size == @coded.starts.size
   claim every number, shape in @loaded { @coded.shape(number) == shape }

@@ -32,7 +32,7 @@ const max_sample_size = 32
 
 pub table Trouble | message: LogLine {
   changed         | "it changed while it was being packed"
-  not_restored    | "its coded page didn't decode to the same dots, which is a bug in this program"
+  not_restored    | "its coded page didn't decode to the same dots and marks, which is a bug in this program"
 }
 
 Trouble is Shown {
@@ -193,11 +193,19 @@ pub type Kit { pub readonly file: List<u8>, pub readonly shelf: Library, encoder
   claim library.decode_whole(@file) returns whole and identical(whole, @shelf)
   claim library.decode(@file) returns lazy and @shelf.is_loaded_copy_of(lazy)
 
+pub fn Kit.shape_count(self) -> Size {
+  if @shelf.contents is :current(stock) { stock.shape_count() } else { 0 }
+}
+
 pub fn Plan.kit(self, take tally: Tally) -> Kit {
   for shape in @shapes { tally.count(shape_code.list(shape)) }
   odds = tally.model()
   file = library.encode(@pages.size, @shapes, odds)
   shelf = library.decode_whole(file) catch _ { panic("a new library is readable") }
+  if not (shelf.contents is :current(stock) and stock.loaded == @shapes) {
+    panic("a new library has the shapes that it was given")
+  }
+
   Kit { file, shelf, encoder: Encoder(odds) }
 }
 
@@ -211,10 +219,13 @@ pub spec fn restores(library_file: [u8], page_file: [u8], scan: [u8]) -> Bool {
     and if page.decode(lazy, page_file) returns same { same == picture }
 }
 
-// Returns a page's file, but only after it has decoded that and compared every dot.
+// Returns a page's file, but only after it has decoded that and compared every dot and placement.
 pub fn Plan.page_file(self, kit: Kit, number: Int, take scan: List<u8>) -> List<u8> {
+  require kit.shape_count() == @shapes.size
+
   claim if succeeds { page.decode(kit.shelf, result) == pbm.parse(old scan) }
   claim if succeeds { restores(kit.file, result, old scan) }
+  claim if succeeds { @is_stored_in(kit, number, result) }
 
   // Nor does `extract` refuse it.
   claim if succeeds and library.decode(kit.file) returns lazy {
@@ -222,11 +233,61 @@ pub fn Plan.page_file(self, kit: Kit, number: Int, take scan: List<u8>) -> List<
   }
 
   original = @parse_again(number, scan)
-  file = page.encode(kit.shelf, kit.encoder, original, @typing(number))
+  typing = @typing(number)
+  file = page.encode(kit.shelf, kit.encoder, original, typing)
   restored = page.decode(kit.shelf, file) catch _ { fail Trouble.not_restored }
-  if restored != original { fail Trouble.not_restored }
+  if restored != original or page.typing_in(kit.shelf, file) != typing { fail Trouble.not_restored }
   proof if library.decode(kit.file) returns lazy { page.loading_keeps_pages(kit.shelf, lazy, file) }
   file
+}
+
+// The library's number for the shape of each placement in a page's file.
+pub spec fn stored_shapes(kit: Kit, file: [u8]) -> [Int] {
+  typing = page.typing_in(kit.shelf, file) else return []
+  page.shapes_used(typing.shapes, typing.lines.marks)
+}
+
+// Whether a file has a placement for just those of a page's marks whose groups have shapes.
+pub spec fn Plan.is_stored_in(self, kit: Kit, number: Int, file: [u8]) -> Bool {
+  0 <= number < @pages.size
+    and kit.shape_count() == @shapes.size
+    and stored_shapes(kit, file) == @shapes_for(@pages[number].labels())
+}
+
+// Each shape in the library's file has at least two placements in the pages' files.
+// `Plan.page_file` claims what this requires of each.
+pub proof fn two_marks_use_each_shape(plan: Plan, kit: Kit, files: [List<u8>]) {
+  require 0 < files.size == plan.pages.size
+  require every number, file in files { plan.is_stored_in(kit, number, file) }
+
+  claim every shape in 0..kit.shape_count() {
+    files.sum(file => stored_shapes(kit, file).count(used => used == shape)) >= 2
+  }
+
+  prove plan.is_stored_in(kit, 0, files[0])
+  prove every shape in 0..plan.shapes.size {
+    files.sum(file => stored_shapes(kit, file).count(used => used == shape)) >= 2
+  } by {
+    group = plan.selected.groups[shape]
+    prove every number in 0..files.size {
+      stored_shapes(kit, files[number]).count(used => used == shape)
+        == plan.pages[number].labels().count(label => label == group)
+    } by {
+      shapes_follow_labels(plan, plan.pages[number].labels(), shape)
+    }
+
+    prove every n in 0..files.size + 1 {
+      files[..n].sum(file => stored_shapes(kit, file).count(used => used == shape))
+        == marks_in(plan.pages[..n], group)
+    }
+  }
+}
+
+proof fn shapes_follow_labels(plan: Plan, labels: [Int], shape: Int) {
+  require 0 <= shape < plan.shapes.size
+
+  claim plan.shapes_for(labels).count(used => used == shape)
+    == labels.count(label => label == plan.selected.groups[shape])
 }
 
 inline fn Plan.parse_again(self, number: Int, take scan: List<u8>) -> Picture {

@@ -44,6 +44,45 @@ test "a mark is counted when it joins a group from an earlier batch" {
   expect List.filled_by(6, number => plan.shapes_used(number)) == [[0], [1], [], [0], [1], [1]]
 }
 
+// No two of these are close to each other.
+table Letter | picture: Str {
+  ring       | "### #.# ###"
+  bar        | "#######"
+  post       | "# # # # # # #"
+  speck      | "#"
+  slash      | "......# .....#. ....#.. ...#... ..#.... .#..... #......"
+  block      | "####### ####### ####### ####### ####### ####### #######"
+}
+
+type Line = List<Letter> where it.size <= 3
+type Shelf = List<Line> where 1 <= it.size <= 10  // That's up to four batches.
+
+fn typed(line: [Letter]) -> Bitmap {
+  var dots = Bitmap.blank(30, 7)
+  for i, letter in line {
+    mark = drawn(letter.picture)
+    dots.stamp(mark, 10 * i, 3 - mark.height / 2)
+  }
+
+  dots
+}
+
+// The model counts the letters that were typed, and the answer is read from the files alone.
+test "the files have a shape and placements for just the letters that recur" (lines: Shelf) {
+  result = packed(lines.map(line => typed(line)))
+  letters = lines.flatten()
+  recurring = Letter.all.filter(letter => letters.count(other => other == letter) >= 2)
+  shelf = library.decode(result.kit.file)
+  :current(stock) = shelf.contents else panic("it's new")
+  expect stock.shape_count() == recurring.size
+  for number, line in lines {
+    typing = page.typing_in(shelf, result.pages[number]) else panic("it's readable")
+    shapes = stock.shapes(typing.shapes)
+    expect typing.lines.marks.map(mark => shapes[mark.shape])
+      == line.filter(letter => recurring.has(letter)).map(letter => drawn(letter.picture))
+  }
+}
+
 test "a shape's two marks can be on different pages, and a mark with no match has no shape" {
   pages = [drawn("###.#.... #.#.#.... ###.#####"), drawn("###.### .#..#.# .#..###")]
   plan = packed(pages).plan

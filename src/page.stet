@@ -113,17 +113,17 @@ proof fn loading_keeps_dots(whole: library.Stock, lazy: library.Stock, contents:
   }
 
   if get_head(whole.shape_count(), contents) returns head
-      and whole.shapes(head.numbers) returns shapes {
-    prove every number in head.numbers { lazy.coded.shape(number) is not none }
-    if lazy.shapes(head.numbers) returns same {
+      and whole.shapes(head.typing.shapes) returns shapes {
+    prove every number in head.typing.shapes { lazy.coded.shape(number) is not none }
+    if lazy.shapes(head.typing.shapes) returns same {
       prove every i in 0..shapes.size { identical(same[i], shapes[i]) }
       prove identical(same, shapes)
     }
   }
 }
 
-// The start of a page's file, as far as the library's numbers for its shapes.
-data Head { area: Area, numbers: List<Int>, reader: Reader, bands: [u8] }
+// The start of a page's file, as far as its placements.
+data Head { area: Area, typing: Typing, reader: Reader, bands: [u8] }
 
 fn get_head(shape_count: Size, contents: [u8]) -> Head {
   claim if succeeds { result.bands.size >= least_size(result.area) }
@@ -135,35 +135,45 @@ fn get_head(shape_count: Size, contents: [u8]) -> Head {
   if bands.size < least_size(area) { fail Damage.corrupt }
 
   var reader = Reader(stack)
-  numbers = series.get_rising(edit reader, shape_count)
-  Head { area, numbers, reader, bands }
+  shapes = series.get_rising(edit reader, shape_count)
+  lines = placements.get(edit reader, area.width, area.height)
+  if lines.marks.any(mark => mark.shape >= shapes.size) { fail Damage.corrupt }
+  Head { area, typing: Typing { shapes, lines }, reader, bands }
+}
+
+// Returns the placements that `decode` reads from a file, or none if it's damaged or in the first
+// version.
+pub fn typing_in(shelf: Library, file: [u8]) -> Typing? {
+  :current(stock) = shelf.contents else return none
+  contents = envelope.open(:page, file) catch _ { return none }
+  head = get_head(stock.shape_count(), try contents.slice(8, contents.size)) catch _ { return none }
+  take head.typing
 }
 
 fn get_page(stock: library.Stock, contents: [u8]) -> Picture {
   claim if succeeds {
     get_head(stock.shape_count(), contents) returns head
-      and stock.shapes(head.numbers) returns shapes
+      and stock.shapes(head.typing.shapes) returns shapes
       and get_dots(stock.coded.decoder, shapes, head) returns page
       and identical(page, result)
   }
 
   claim if get_head(stock.shape_count(), contents) returns head
-      and stock.shapes(head.numbers) returns shapes
+      and stock.shapes(head.typing.shapes) returns shapes
       and get_dots(stock.coded.decoder, shapes, head) returns _ {
     succeeds
   }
 
   head = get_head(stock.shape_count(), contents)
-  get_dots(stock.coded.decoder, stock.shapes(head.numbers), head)
+  get_dots(stock.coded.decoder, stock.shapes(head.typing.shapes), head)
 }
 
 fn get_dots(shared: Decoder, shapes: [Bitmap], head: Head) -> Picture {
   claim if succeeds { result.area() == head.area }
 
-  (area, bands) = (head.area, head.bands)
+  Head { area, bands, .. } = head
+  lines = head.typing.lines
   var reader = copy head.reader
-  lines = placements.get(edit reader, area.width, area.height)
-  if lines.marks.any(mark => mark.shape >= shapes.size) { fail Damage.corrupt }
   own = if reader.pop(1) == 1 { some(Decoder(model.get(edit reader))) } else { none }
   starts = series.get_rising(edit reader, bands.size)
   reader.finish()
