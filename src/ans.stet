@@ -4,6 +4,7 @@
 // A coder is in one of 2^n states, and each symbol has a share of them in proportion to its odds.
 // A decoder's state tells it the next symbol, and it then pops a few bits to find its next state.
 // An encoder does the reverse, so it starts from the last symbol.
+import ./ans_format { are_shares, first_rank, move_for, owner, seen_before, strides_to, symbols_of }
 import ./bit_stack
 
 // A state's symbol. The state after it is `base` plus the number in the next `bit_count` bits.
@@ -19,6 +20,11 @@ pub type StateBits = Int where min_state_bits <= it <= max_state_bits
 pub fn share_out(counts: [Int], state_bits: StateBits) -> List<Int> {
   require 1 <= counts.count(count => count > 0) <= 1 << state_bits
 
+  require counts.size <= 256, counts.all(count => count >= 0)
+
+  claim are_shares(result, state_bits) and result.size == counts.size
+  claim every symbol, share in result { (share > 0) == (counts[symbol] > 0) }
+
   (total, state_count) = (counts.sum(), 1 << state_bits)
   var shares = counts.map(count => {
     if count == 0 { 0 } else { max((count * state_count + total / 2) / total, 1) }
@@ -27,7 +33,11 @@ pub fn share_out(counts: [Int], state_bits: StateBits) -> List<Int> {
   // Rounding leaves a few too many or too few. The largest shares feel the difference least.
   var excess = shares.sum() - state_count
   while excess != 0 {
+    invariant excess == shares.sum() - state_count and shares.size == counts.size
+    invariant every symbol, share in shares { share >= 0 and (share > 0) == (counts[symbol] > 0) }
+
     largest = shares.find_max_by(share => share) else panic("there's a symbol")
+    proof sum_of_shares(shares, counts, shares[largest])
     cut = min(excess, shares[largest].ceil_div(8))
     shares[largest] -= cut
     excess -= cut
@@ -36,20 +46,126 @@ pub fn share_out(counts: [Int], state_bits: StateBits) -> List<Int> {
   shares
 }
 
+proof fn sum_of_shares(shares: [Int], counts: [Int], largest: Int) {
+  require shares.size == counts.size
+  require every symbol, share in shares {
+    0 <= share <= largest and (share > 0) == (counts[symbol] > 0)
+  }
+
+  claim if largest <= 1 { shares.sum() == counts.count(count => count > 0) }
+  claim if largest <= 0 { shares.sum() == 0 }
+}
+
+// Returns each state's symbol. An odd stride reaches every state, and spreads each symbol's states
+// over the whole range.
+fn spread(shares: [Int], state_bits: StateBits) -> [u8; 1 << max_state_bits] {
+  require shares.size <= 256, shares.sum() == 1 << state_bits
+  require shares.all(share => 0 <= share <= 1 << state_bits)
+
+  claim every state in 0..1 << state_bits { result[state] == symbols_of(shares, state_bits)[state] }
+  claim every symbol, share in shares {
+    seen_before(symbols_of(shares, state_bits), 1 << state_bits, symbol) == share
+  }
+
+  var symbols = [u8(0); 1 << max_state_bits], at = 0
+  spec state_count = 1 << state_bits
+  spec var rank = 0
+  spec var dealt = range_list(0, state_count).map(_ => -1)
+  proof first_stride(state_bits)
+  for symbol, share in shares {
+    invariant rank == first_rank(shares, symbol)
+      and 0 <= at < state_count
+      and dealt.size == state_count
+    invariant rank >= state_count or strides_to(at, state_bits) == rank
+    invariant every state in 0..state_count {
+      if strides_to(state, state_bits) < rank {
+        dealt[state] == symbols[state]
+          and dealt[state] == owner(shares, strides_to(state, state_bits))
+      } else {
+        dealt[state] == -1
+      }
+    }
+
+    invariant every other in 0..shares.size {
+      dealt.count(found => found == other) == if other < symbol { shares[other] } else { 0 }
+    }
+
+    prove shares[..symbol + 1].sum() <= shares.sum()
+    for done in 0..share {
+      invariant rank == first_rank(shares, symbol) + done
+        and 0 <= at < state_count
+        and dealt.size == state_count
+      invariant rank >= state_count or strides_to(at, state_bits) == rank
+      invariant every state in 0..state_count {
+        if strides_to(state, state_bits) < rank {
+          dealt[state] == symbols[state]
+            and dealt[state] == owner(shares, strides_to(state, state_bits))
+        } else {
+          dealt[state] == -1
+        }
+      }
+
+      invariant every other in 0..shares.size {
+        dealt.count(found => found == other)
+          == if other < symbol { shares[other] } else if other == symbol { done } else { 0 }
+      }
+
+      proof ans_format.owner_of_rank(shares, symbol, rank)
+      proof one_stride(at, state_bits)
+      symbols[at] = u8(symbol)
+      spec dealt = dealt.with_item_at(at, symbol)
+      spec rank += 1
+      at = next_state(at, state_bits)
+    }
+  }
+
+  proof unfold symbols_of(shares, state_bits)
+  prove every state in 0..state_count { dealt[state] == symbols_of(shares, state_bits)[state] }
+  prove dealt == symbols_of(shares, state_bits)
+  symbols
+}
+
+inline fn next_state(state: Int, state_bits: StateBits) -> Int {
+  state_count = 1 << state_bits
+  (state + state_count * 5 / 8 + 3) & (state_count - 1)
+}
+
+proof fn first_stride(state_bits: StateBits) {
+  claim strides_to(0, state_bits) == 0
+  claim every state in 0..1 << state_bits {
+    0 <= strides_to(state, state_bits) < 1 << state_bits
+  } by {
+    cases state_bits
+  }
+}
+
+proof fn one_stride(state: Int, state_bits: StateBits) {
+  require 0 <= state < 1 << state_bits
+
+  claim 0 <= next_state(state, state_bits) < 1 << state_bits
+  claim if strides_to(state, state_bits) + 1 < 1 << state_bits {
+    strides_to(next_state(state, state_bits), state_bits) == strides_to(state, state_bits) + 1
+  } by {
+    cases state_bits
+  }
+
+  claim every other in 0..1 << state_bits {
+    if other != state {
+      strides_to(other, state_bits) != strides_to(state, state_bits)
+    }
+  } by {
+    cases state_bits
+  }
+}
+
 // Passes each state to `visit` with its step. The shares have to add up to the number of states.
 pub inline fn each_step(shares: [Int], state_bits: StateBits, visit: fn(Int, Step)) {
   state_count = 1 << state_bits
-
-  // An odd stride reaches every state, and spreads each symbol's states over the whole range.
-  var symbols = [u8(0); 1 << max_state_bits], seen = [u16(0); 256], firsts = [u16(0); 256]
-  var at = 0, first = 0
+  symbols = spread(shares, state_bits)
+  var seen = [u16(0); 256], firsts = [u16(0); 256], first = 0
   for symbol, share in shares {
     firsts[symbol] = u16(first)
     first += share
-    for _ in 0..share {
-      symbols[at] = u8(symbol)
-      at = (at + state_count * 5 / 8 + 3) & (state_count - 1)
-    }
   }
 
   for state in 0..state_count {
@@ -66,14 +182,16 @@ pub inline fn each_step(shares: [Int], state_bits: StateBits, visit: fn(Int, Ste
 // 12 up, and those bits at its low end.
 pub data Rule { bias: u16 = 0, rank_bias: u16 = 0 }
 
-// `first_rank` is the sum of the shares before this one.
-pub fn Rule.new(share: Int, first_rank: Int, state_bits: StateBits) -> Rule {
+// `first` is the sum of the shares before this one.
+pub fn Rule.new(share: Int, first: Int, state_bits: StateBits) -> Rule {
   require 1 <= share <= 1 << state_bits
+
+  claim if 0 <= first <= (1 << state_bits) - share { result.is_for(share, first, state_bits) }
 
   most_bits = state_bits + 1 - share.bit_width()
   Rule {
     bias: u16((most_bits << 12) + (1 << state_bits) - (share << most_bits)),
-    rank_bias: u16.wrap(first_rank - share),
+    rank_bias: u16.wrap(first - share),
   }
 }
 
@@ -90,4 +208,50 @@ pub inline fn Rule.undo(self, state: Int, state_bits: StateBits) -> Undoing {
     bit_count,
     rank: u16.wrap(((state + (1 << state_bits)) >> bit_count) + @rank_bias),
   }
+}
+
+spec fn bias_for(share: Int, state_bits: StateBits) -> Int {
+  require 1 <= share <= 1 << state_bits
+
+  most_bits = state_bits + 1 - share.bit_width()
+  (most_bits << 12) + (1 << state_bits) - (share << most_bits)
+}
+
+// Whether this is the rule for a symbol that has these ranks.
+pub spec fn Rule.is_for(self, share: Int, first: Int, state_bits: StateBits) -> Bool {
+  1 <= share <= 1 << state_bits
+    and 0 <= first <= (1 << state_bits) - share
+    and @bias == bias_for(share, state_bits)
+    and @rank_bias == u16.wrap(first - share)
+}
+
+// A symbol's rule leads back from any state to one of that symbol's ranks, whose move returns
+// there.
+pub proof fn a_move_follows_its_undoing(
+  rule: Rule,
+  share: Int,
+  first: Int,
+  state_bits: StateBits,
+  state: Int,
+) {
+  require rule.is_for(share, first, state_bits), 0 <= state < 1 << state_bits
+
+  spec undoing = rule.undo(state, state_bits)
+  spec move = move_for(0, share + undoing.rank - first, state_bits)
+  claim first <= undoing.rank < first + share
+  claim move.bit_count == undoing.bit_count and move.base + undoing.bits == state
+
+  spec whole = state + (1 << state_bits)
+  spec count = undoing.bit_count
+  prove 0 <= count <= state_bits by { cases state_bits }
+  prove share <= whole >> count < 2 * share by { cases state_bits }
+  prove undoing.rank == first + (whole >> count) - share by { cases state_bits }
+  prove (whole >> count).bit_width() == state_bits + 1 - count by { cases state_bits }
+  spec most = state_bits + 1 - share.bit_width()
+  prove count <= most <= state_bits
+  prove (share << most) % (1 << count) == 0 by { cases count, most }
+  prove (state + rule.bias) % (1 << count) == whole % (1 << count) by { cases count, state_bits }
+  prove undoing.bits == (state + rule.bias) % (1 << count) by { cases count }
+  prove undoing.bits == whole % (1 << count)
+  prove ((whole >> count) << count) + undoing.bits == whole by { cases count }
 }

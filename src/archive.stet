@@ -135,10 +135,12 @@ fn is_scan(name: Str) -> Bool { name.ends_with_no_case_ascii(".pbm") }
 pub fn unpack(archive: Path, folder: Path) -> List<Failure> {
   // A page is only saved by `unpack_page`, with a library that was read from a file.
   claim never uses io.save_new except [unpack_page]
+  claim before library.decode_whole(bytes) {
+    any io.read(_, _) returned file { file == bytes }
+  }
+
   claim before unpack_page(shelf, _, _) {
-    any io.read(_, _) returned file {
-      library.decode_whole(file) returns whole and identical(whole, shelf)
-    }
+    any library.decode_whole(_) returned whole { identical(whole, shelf) }
   }
 
   shelf = with_file("{archive}/{library_name}", (take file) => library.decode_whole(file))
