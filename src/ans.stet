@@ -158,22 +158,94 @@ proof fn one_stride(state: Int, state_bits: StateBits) {
   }
 }
 
+// Whether each symbol has just its share of the states.
+pub spec fn is_dealt_out(shares: [Int], state_bits: StateBits) -> Bool {
+  are_shares(shares, state_bits) and every symbol, share in shares {
+    seen_before(symbols_of(shares, state_bits), 1 << state_bits, symbol) == share
+  }
+}
+
+proof fn seen_less_than_share(shares: [Int], state_bits: StateBits, state: Int) {
+  require is_dealt_out(shares, state_bits), 0 <= state < 1 << state_bits
+
+  spec symbols = symbols_of(shares, state_bits)
+  claim shares.size > 0 and seen_before(symbols, state, symbols[state]) < shares[symbols[state]]
+
+  prove seen_before(symbols, state + 1, symbols[state])
+    <= seen_before(symbols, 1 << state_bits, symbols[state])
+}
+
+pub spec fn Step.is_from(self, state: Int, shares: [Int], state_bits: StateBits) -> Bool {
+  symbols = symbols_of(shares, state_bits)
+  seen = seen_before(symbols, state, @symbol)
+  symbols.get(state) == @symbol
+    and 0 <= @symbol < shares.size
+    and seen < shares[@symbol]
+    and @rank == first_rank(shares, @symbol) + seen
+    and ans_format.move_from(state, shares, state_bits)
+      == ans_format.Move { symbol: @symbol, bit_count: @bit_count, base: @base }
+}
+
+// Returns the states in the order of their ranks, which is how an encoder finds one.
+pub fn states_by_rank(shares: [Int], state_bits: StateBits) -> [u16; 1 << max_state_bits] {
+  claim are_shares(shares, state_bits)
+  claim every rank in 0..1 << state_bits { has_rank(result[rank], rank, shares, state_bits) }
+
+  var states = [u16(0); 1 << max_state_bits]
+  each_step(shares, state_bits, (state, step) => {
+    invariant every rank in 0..1 << state_bits {
+      if rank - first_rank(shares, owner(shares, rank))
+          < seen_before(symbols_of(shares, state_bits), state, owner(shares, rank)) {
+        has_rank(states[rank], rank, shares, state_bits)
+      }
+    } by {
+      ans_format.rank_is_owned(shares, rank)
+    }
+
+    proof ans_format.owner_of_rank(shares, step.symbol, step.rank)
+    states[step.rank] = u16(state)
+  })
+
+  prove every rank in 0..1 << state_bits { has_rank(states[rank], rank, shares, state_bits) } by {
+    ans_format.rank_is_owned(shares, rank)
+  }
+
+  states
+}
+
+pub spec fn has_rank(state: Int, rank: Int, shares: [Int], state_bits: StateBits) -> Bool {
+  (symbols, symbol) = (symbols_of(shares, state_bits), owner(shares, rank))
+  symbols.get(state) == symbol
+    and first_rank(shares, symbol) + seen_before(symbols, state, symbol) == rank
+}
+
 // Passes each state to `visit` with its step. The shares have to add up to the number of states.
 pub inline fn each_step(shares: [Int], state_bits: StateBits, visit: fn(Int, Step)) {
   state_count = 1 << state_bits
   symbols = spread(shares, state_bits)
   var seen = [u16(0); 256], firsts = [u16(0); 256], first = 0
   for symbol, share in shares {
+    invariant first == first_rank(shares, symbol)
+    invariant every other in 0..symbol { firsts[other] == first_rank(shares, other) }
+
     firsts[symbol] = u16(first)
     first += share
   }
 
   for state in 0..state_count {
+    invariant every other in 0..256 {
+      seen[other] == seen_before(symbols_of(shares, state_bits), state, other)
+    }
+
     symbol = symbols[state]
     number = shares[symbol] + seen[symbol]
     bit_count = state_bits + 1 - number.bit_width()
     base = (number << bit_count) - state_count
-    visit(state, Step { symbol, bit_count, base, rank: firsts[symbol] + seen[symbol] })
+    step = Step { symbol, bit_count, base, rank: firsts[symbol] + seen[symbol] }
+    proof seen_less_than_share(shares, state_bits, state)
+    proof unfold ans_format.move_from(state, shares, state_bits)
+    prove step.is_from(state, shares, state_bits)
+    visit(state, step)
     seen[symbol] += 1
   }
 }
