@@ -70,9 +70,17 @@ pub fn get_rising(edit reader: Reader, limit: Size) -> List<Int> {
 }
 
 // The numbers 0, -1, 1, -2, 2… are coded as 0, 1, 2, 3, 4…
-pub inline fn from_signed(number: Int) -> Int { Int(leb128.zigzag(number)) }
+pub inline fn from_signed(number: Int) -> Int {
+  claim result == if number >= 0 { 2 * number } else { -2 * number - 1 }
 
-pub inline fn to_signed(number: Int) -> Int { leb128.from_zigzag(u64(number)) }
+  Int(leb128.zigzag(number))
+}
+
+pub inline fn to_signed(number: Int) -> Int {
+  claim number == if result >= 0 { 2 * result } else { -2 * result - 1 }
+
+  leb128.from_zigzag(u64(number))
+}
 
 data PackedStep { symbol: u8 = 0, bit_count: u8 = 0, base: u16 = 0 }
 
