@@ -9,7 +9,19 @@ import ./marks { max_mark_side }
 // an early match rules out more of the rest.
 const size_differences = [0, -1, 1, -2, 2]
 
-pub data Entry { sketch: Sketch, shape: Bitmap, group: Int, wants_votes: Bool }
+pub type Entry {
+  pub readonly sketch: Sketch,
+  pub readonly shape: Bitmap,
+  pub readonly group: Int,
+  pub readonly wants_votes: Bool,
+}
+  claim @sketch.is_of(@shape)
+
+pub fn Entry.new(take shape: Bitmap, sketch: Sketch, group: Int, wants_votes: Bool) -> Entry {
+  proved require sketch.is_of(shape)
+
+  Entry { sketch, shape, group, wants_votes }
+}
 
 // A copy of the catalog shares its entries.
 type Shelf { keys: Keys = Keys(), entries: List<Frozen<Entry>> = [] }
@@ -24,6 +36,26 @@ pub fn Catalog.new() -> Catalog { Catalog {} }
 
 pub inline fn Catalog.entry(self, place: Place) -> read Entry {
   @shelves[place.height][place.width].entries[place.slot]
+}
+
+pub spec fn Catalog.find(self, place: Place) -> Entry? {
+  row = try @shelves.get(place.height)
+  shelf = try row.get(place.width)
+  entry = try shelf.entries.get(place.slot)
+  entry.value
+}
+
+// Whether the shape in this place is that group's, and is a close match for the mark.
+pub spec fn Catalog.matches(self, place: Place, group: Int, dots: Bitmap) -> Bool {
+  @find(place) is some(entry)
+    and entry.group == group
+    and likeness.is_close(dots, entry.shape)
+    and -2 <= place.width - dots.width <= 2
+    and -2 <= place.height - dots.height <= 2
+}
+
+pub spec fn Catalog.has_match(self, group: Int, dots: Bitmap) -> Bool {
+  any place: Place { @matches(place, group, dots) }
 }
 
 pub fn Catalog.shelf(self, width: Int, height: Int) -> [Frozen<Entry>] {
@@ -46,6 +78,8 @@ pub fn Catalog.each_entry(self, visit: fn(Entry)) {
 pub fn Catalog.set(edit self, place: Place, take entry: Entry) {
   require place.width <= max_mark_side, place.height <= max_mark_side
 
+  claim @find(place) == entry
+
   @shelves.grow_to(place.height + 1, [])
   @shelves[place.height].grow_to(place.width + 1, Shelf {})
   edit shelf = @shelves[place.height][place.width]
@@ -58,30 +92,48 @@ pub fn Catalog.set(edit self, place: Place, take entry: Entry) {
 }
 
 pub inline fn Catalog.is_close(self, place: Place, dots: Bitmap, sketch: Sketch) -> Bool {
+  proved require sketch.is_of(dots)
+  claim if result {
+    @find(place) is some(entry) and @matches(place, entry.group, dots)
+  }
+
   if (place.width - dots.width).abs() > 2 or (place.height - dots.height).abs() > 2 { return false }
   entry = @entry(place)
+  proof unfold likeness.is_close(dots, entry.shape)
   likeness.distance(dots, sketch, entry.shape, entry.sketch) <= sketch.tolerance()
 }
 
 // Returns the nearest close match.
 pub simd fn Catalog.nearest(self, dots: Bitmap, sketch: Sketch) -> Place? {
+  proved require sketch.is_of(dots)
+  claim @is_match_or_none(result, dots)
+
   key = key_of(sketch)
   var best: Place? = none, to_beat = sketch.tolerance() + 1
   for taller in size_differences {
+    invariant @is_match_or_none(best, dots) and to_beat <= sketch.tolerance() + 1
+
     height = dots.height + taller
     row = @shelves.get(height) else continue
     for wider in size_differences {
+      invariant @is_match_or_none(best, dots) and to_beat <= sketch.tolerance() + 1
+
       width = dots.width + wider
       shelf = row.get(width) else continue
       for first in 0..shelf.keys.size by 64 {
+        invariant @is_match_or_none(best, dots) and to_beat <= sketch.tolerance() + 1
+
         var hopeful = shelf.keys.nearer_than(key, to_beat, first)
         while hopeful != 0 {
+          invariant @is_match_or_none(best, dots) and to_beat <= sketch.tolerance() + 1
+
           slot = first + hopeful.trailing_zeros()
           hopeful &= hopeful - 1
           entry = shelf.entries[slot]
           if likeness.least_distance(sketch.folded, entry.sketch.folded) >= to_beat { continue }
           distance = likeness.distance(dots, sketch, entry.shape, entry.sketch)
           if distance >= to_beat { continue }
+          proof unfold likeness.is_close(dots, entry.shape)
           (best, to_beat) = (Place { width, height, slot }, distance)
           if distance == 0 { return best }
         }
@@ -90,4 +142,10 @@ pub simd fn Catalog.nearest(self, dots: Bitmap, sketch: Sketch) -> Place? {
   }
 
   best
+}
+
+pub spec fn Catalog.is_match_or_none(self, choice: Place?, dots: Bitmap) -> Bool {
+  if choice is some(place) {
+    @find(place) is some(entry) and @matches(place, entry.group, dots)
+  }
 }

@@ -37,6 +37,17 @@ pub fn Grouper.new(capacity: Int = shelf_capacity) -> Grouper {
 // Adds a mark to the nearest close group. Returns that group's number, and groups are numbered
 // from 0 as they start.
 pub fn Grouper.add(edit self, dots: Bitmap, sketch: Sketch) -> Int {
+  proved require sketch.is_of(dots)
+
+  // A mark that doesn't start a group of its own was close to the shape of the one that it joins.
+  claim if result == old @groups.size {
+    @groups.size == result + 1
+  } else {
+    (old @catalog).has_match(result, dots)
+  }
+
+  claim @groups.size >= old @groups.size and 0 <= result < @groups.size
+
   place = @catalog.nearest(dots, sketch) else return @start_group(dots, sketch)
   group = @catalog.entry(place).group
   @count(group, 1)
@@ -53,14 +64,47 @@ pub fn Grouper.copy_catalog(edit self) -> Catalog {
 
 // Returns the group of each of the outcome's joinings.
 pub fn Grouper.add_outcome(edit self, outcome: Outcome) -> List<u32> {
+  // A mark that was matched is in the group that it was matched with. Any other is in the group
+  // that `add` gave it.
+  claim result.size == outcome.joinings.size
+  claim every i, joining in outcome.joinings {
+    if joining.found is some(found) { result[i] == found.group }
+  }
+
+  claim every referral in outcome.referrals {
+    if outcome.joinings[referral.joining].found is none {
+      any Grouper.add(_, dots, _) returned group {
+        dots == referral.dots and result[referral.joining] == group
+      }
+    }
+  }
+
   var groups = List.filled(outcome.joinings.size, u32(0))
   for i, joining in outcome.joinings {
+    invariant groups.size == outcome.joinings.size
+    invariant every done in 0..i {
+      if outcome.joinings[done].found is some(found) { groups[done] == found.group }
+    }
+
     group = joining.found?.group else continue
     @count(group, joining.mark_count)
     groups[i] = u32(group)
   }
 
-  for referral in outcome.referrals {
+  for number, referral in outcome.referrals {
+    invariant groups.size == outcome.joinings.size
+    invariant every i, joining in outcome.joinings {
+      if joining.found is some(found) { groups[i] == found.group }
+    }
+
+    invariant every earlier in outcome.referrals[..number] {
+      if outcome.joinings[earlier.joining].found is none {
+        any Grouper.add(_, dots, _) returned group {
+          dots == earlier.dots and groups[earlier.joining] == group
+        }
+      }
+    }
+
     joining = outcome.joinings[referral.joining]
     if joining.found is some(found) {
       @vote(found.group, found.place, referral.dots, referral.center)
@@ -115,10 +159,16 @@ fn Grouper.vote(edit self, group: Int, place: Place, dots: Bitmap, center: Cente
   shape = votes.winner() else entry.shape
   wants_votes = votes.voters < ballot.max_voters
   if not wants_votes { record.ballot = none }
-  @catalog.set(place, Entry { sketch: likeness.sketch(shape), shape, group, wants_votes })
+  @catalog.set(place, Entry(shape, likeness.sketch(shape), group, wants_votes))
 }
 
 fn Grouper.start_group(edit self, dots: Bitmap, sketch: Sketch) -> Int {
+  proved require sketch.is_of(dots)
+  claim result == old @groups.size and @groups.size == result + 1
+  claim any place: Place {
+    @catalog.find(place) is some(entry) and entry.group == result and entry.shape == dots
+  }
+
   shelf = @catalog.shelf(dots.width, dots.height)
   var slot = shelf.size
   if slot == @capacity {
@@ -133,6 +183,6 @@ fn Grouper.start_group(edit self, dots: Bitmap, sketch: Sketch) -> Int {
   @groups.push(Group {})
   @count(group, 1)
   place = Place { width: dots.width, height: dots.height, slot }
-  @catalog.set(place, Entry { sketch, shape: dots, group, wants_votes: true })
+  @catalog.set(place, Entry(dots, sketch, group, wants_votes: true))
   group
 }

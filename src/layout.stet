@@ -11,6 +11,9 @@ data Line { top: Int, marks: List<Mark> }
 // Sweeps across the page from the left. A mark joins the line that last covered its middle row, and
 // then covers its own rows for that line, which lets a line slope as it does on a crooked scan.
 pub fn of(page: Picture) -> Layout {
+  claim result.line_sizes.sum() == result.marks.size
+    and every size in result.line_sizes { size >= 1 }
+
   var unplaced = marks.find(page)
   unplaced.sort_by_int(mark => mark.x)
 
@@ -18,6 +21,8 @@ pub fn of(page: Picture) -> Layout {
   tallest_letter = 2 * typical_height(unplaced)
   var lines = List<Line>(), line_at_row = List<Int?>.filled(page.height, none)
   for mark in take unplaced {
+    invariant every line in lines { line.marks.size >= 1 }
+
     line = line_at_row[mark.y + mark.dots.height / 2] else lines.size
     if line == lines.size { lines.push(Line { top: mark.y, marks: [] }) }
     if mark.dots.height <= tallest_letter {
@@ -30,6 +35,9 @@ pub fn of(page: Picture) -> Layout {
   lines.sort_by_int(line => line.top)
   var layout = Layout { marks: [], line_sizes: [] }
   for line in take lines {
+    invariant layout.line_sizes.sum() == layout.marks.size
+      and every size in layout.line_sizes { size >= 1 }
+
     layout.line_sizes.push(line.marks.size)
     layout.marks.append(take line.marks)
   }

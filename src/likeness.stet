@@ -29,6 +29,8 @@ const position_digits: [u64; 6] = [
 
 // The bitmap has to have some ink.
 pub fn sketch(dots: Bitmap) -> Sketch {
+  claim result.outline >= 0
+
   if dots.width <= 64 and dots.height <= 64 {
     letter_sketch(dots.words)
   } else {
@@ -149,3 +151,17 @@ simd fn shared_dots(a: Bitmap, b: Bitmap, right: Int, down: Int) -> Int {
 // The largest distance at which a shape is a close match for this mark. Two strikes of one key
 // differ along their edges, so it grows with the outline and not with the area.
 pub fn Sketch.tolerance(self) -> Int { @outline * 35 / 100 }
+
+// The rule for a close match, with the two sketches worked out afresh.
+pub spec fn is_close(dots: Bitmap, shape: Bitmap) -> Bool {
+  opaque
+
+  sketch(dots) returns _
+    and sketch(shape) returns _
+    and distance(dots, sketch(dots), shape, sketch(shape)) returns _
+    and 100 * distance(dots, sketch(dots), shape, sketch(shape)) <= 35 * sketch(dots).outline
+}
+
+pub spec fn Sketch.is_of(self, dots: Bitmap) -> Bool {
+  sketch(dots) returns _ and sketch(dots) == self
+}

@@ -23,6 +23,7 @@ import ./placements { Lines, Placement }
 import ./raster { Encoder }
 import ./selection { Selection }
 import ./shape_code
+import ./bit_list
 
 const min_batch_size = 2
 const max_batch_size = 64
@@ -45,20 +46,56 @@ pub type Findings { checksum: u32, area: Area, lines: List<u8>, outcome: Outcome
 
 // Any number of scans can be examined at once.
 pub fn examine(open_groups: Catalog, take scan: List<u8>) -> Findings {
+  // Each mark's placement names a group whose shape was close to it, or else a joining that no
+  // other mark has.
+  claim if succeeds and pbm.parse(old scan) returns picture and layout.of(picture) returns laid {
+    if read_lines(result.lines, result.area) is some(found) {
+      result.outcome.settles(open_groups, laid.marks, found.marks)
+    }
+  }
+
   checksum = crc.crc32(0, scan)
   picture = pbm.parse(scan)
   area = picture.area()
   layout.Layout { marks, line_sizes } = layout.of(picture)
-  var matcher = Matcher(open_groups), lines = Lines { sizes: line_sizes }, writer = Writer()
+  spec sizes = line_sizes
+  var matcher = Matcher(open_groups), lines = Lines { sizes: line_sizes }
   lines.marks.reserve(marks.size)
-  for mark in take marks {
+  spec all = marks
+  for i, mark in take marks {
+    invariant lines.sizes == sizes and identical(matcher.catalog, open_groups)
+    invariant matcher.outcome.settles(open_groups, all[..i], lines.marks)
+
     sketch = likeness.sketch(mark.dots)
     shape = matcher.add(take mark.dots, sketch)
     lines.marks.push(Placement { shape, x: mark.x + sketch.center.x, y: mark.y + sketch.center.y })
   }
 
+  Findings { checksum, area, lines: write_lines(lines), outcome: matcher.finish() }
+}
+
+fn write_lines(lines: Lines) -> List<u8> {
+  claim if lines.is_well_formed() { spells_lines(result, lines) }
+
+  var writer = Writer()
   placements.put(edit writer, lines)
-  Findings { checksum, area, lines: writer.finish(), outcome: matcher.finish() }
+  writer.finish()
+}
+
+fn read_lines(bytes: [u8], area: Area) -> Lines? {
+  claim if result is some(found) { found.is_well_formed() }
+  claim every written: Lines {
+    if spells_lines(bytes, written) {
+      result == if written.is_near(area.width, area.height) { some(written) } else { none }
+    }
+  }
+
+  var reader = Reader(bytes) catch _ { return none }
+  placements.get(edit reader, area.width, area.height) catch _ { none }
+}
+
+spec fn spells_lines(bytes: [u8], lines: Lines) -> Bool {
+  bit_list.stack_in(bytes) is some(stack) and placements.is_on_top(stack, lines, [])
 }
 
 // What a scan was when its marks were found. `groups` has the group behind each of the shapes that
@@ -66,12 +103,7 @@ pub fn examine(open_groups: Catalog, take scan: List<u8>) -> Findings {
 data PageEntry { checksum: u32, area: Area, groups: List<u32>, lines: List<u8> }
 
 // Returns the page's marks, with each one's `shape` as a position in `groups`.
-fn PageEntry.found(self) -> Lines? {
-  claim if result is some(found) { found.is_well_formed() }
-
-  var reader = Reader(@lines) catch _ { return none }
-  placements.get(edit reader, @area.width, @area.height) catch _ { none }
-}
+fn PageEntry.found(self) -> Lines? { read_lines(@lines, @area) }
 
 // The group of each of the page's marks.
 spec fn PageEntry.labels(self) -> [Int] {
@@ -129,6 +161,14 @@ pub fn Survey.next_batch(edit self, page_count: Size) -> Batch? {
 }
 
 pub fn Survey.add(edit self, found: Findings) {
+  // The page keeps its placements, with the groups that the grouper gave them.
+  claim @pages.size == (old @pages).size + 1 and (old @pages).is_prefix_of(@pages)
+  claim any Grouper.add_outcome(_, outcome) returned groups {
+    outcome == found.outcome
+      and @pages[@pages.size - 1]
+        == PageEntry { checksum: found.checksum, area: found.area, groups, lines: found.lines }
+  }
+
   groups = @grouper.add_outcome(found.outcome)
   @pages.push(PageEntry { checksum: found.checksum, area: found.area, groups, lines: found.lines })
 }
