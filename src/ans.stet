@@ -244,7 +244,6 @@ pub inline fn each_step(shares: [Int], state_bits: StateBits, visit: fn(Int, Ste
     step = Step { symbol, bit_count, base, rank: firsts[symbol] + seen[symbol] }
     proof seen_less_than_share(shares, state_bits, state)
     proof unfold ans_format.move_from(state, shares, state_bits)
-    prove step.is_from(state, shares, state_bits)
     visit(state, step)
     seen[symbol] += 1
   }

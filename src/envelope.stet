@@ -30,6 +30,10 @@ pub proof fn a_changed_byte_shows(file: [u8], at: Int, byte: u8) {
   if at < end { crc.crc32_shows_change(0, file[..end], at, byte) }
 }
 
+pub proof fn contents_come_back(kind: Kind, contents: [u8]) {
+  claim open(kind, seal(kind, contents)) == contents
+}
+
 pub fn seal(kind: Kind, contents: [u8], version: u8 = latest_version) -> List<u8> {
   var file = concat([kind.signature, [version], contents])
   file.put_le32(crc.crc32(0, file))

@@ -23,17 +23,34 @@ fn Plan.shapes_used(self, number: Int) -> List<Int> {
   typing.lines.marks.map(mark => typing.shapes[mark.shape])
 }
 
-test "any pages come back, and each shape has two marks" (first: Speckle, second: Speckle) {
-  pages = [first.bitmap(), second.bitmap()]
+// Five pages take three batches.
+test "any pages come back, and each shape has two marks" (speckles: [Speckle; 5]) {
+  pages = speckles.map(speckle => speckle.bitmap())
   result = packed(pages)
   shelf = library.decode(result.kit.file)
-  for i in reverse 0..2 {
+  for i in reverse 0..pages.size {
     expect page.decode(shelf, result.pages[i]).bitmap() == pages[i]
   }
 
-  used = result.plan.shapes_used(0) + result.plan.shapes_used(1)
-  :current(stock) = shelf.contents else panic("it's new")
-  for shape in 0..stock.shape_count() { expect used.count(other => other == shape) >= 2 }
+  used = result.pages.flat_map(file => {
+    typing = page.typing_in(shelf, file) else panic("it's readable")
+    typing.lines.marks.map(mark => typing.shapes[mark.shape])
+  })
+
+  for shape in 0..result.kit.shape_count() { expect used.count(other => other == shape) >= 2 }
+}
+
+// The center of ink is far from the foot, and the mark touches every edge of its page.
+test "the largest marks are accepted, however lopsided" {
+  (is_top, is_left) = (each(false, true), each(false, true))
+  dots = bitmap_by(256, 256, (x, y) => {
+    (across, down) = (if is_left { x } else { 255 - x }, if is_top { y } else { 255 - y })
+    across == down or max(across, down) < 100
+  })
+
+  result = packed([dots, dots, dots])
+  expect result.plan.shapes == [dots]
+  expect page.decode(library.decode(result.kit.file), result.pages[2]).bitmap() == dots
 }
 
 // A batch has two pages at first, so these take three batches.

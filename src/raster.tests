@@ -50,6 +50,28 @@ test "dots come back from the ends of blocks and strips" {
   expect decoded(odds, encoded(odds, listed(page, guide)), guide) == page
 }
 
+// A page seldom reaches a rare nibble in every state, so this tries them all.
+test "a decoder's step follows each undoing, for every class, outcome and state" (sample: Speckle) {
+  page = Picture.of(sample.bitmap())
+  odds = learned(page, Picture.blank(page.width, page.height))
+  (encoder, decoder) = (Encoder(odds), Decoder(odds))
+  for class in 0..odds.class_count() {
+    context = u16(encoder.classes.find_where(other => other == class) else continue)
+    for outcome in 0..outcome_count {
+      for later in 0..state_count {
+        var state = u8(later), piece = Piece {}
+        encoder.undo(context, u8(outcome), edit state, edit piece)
+
+        // The bits under the piece are all ones, and mustn't be taken.
+        var lane = Lane { bits: u64(outcome / table_size * state_count + state) }
+        count = decoder.step(edit lane, context, piece.bits | (u64.max_value() <<% piece.count))
+        expect count == piece.count
+        expect lane.bits % (1 << escape_bits) == outcome % table_size * state_count + later
+      }
+    }
+  }
+}
+
 test "a good guide saves most of the room" {
   page = Picture.of(Typewriter(1).page(600, 300, 1))
   sizes = [Picture.blank(600, 300), page].map(guide => {
