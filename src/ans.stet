@@ -37,23 +37,12 @@ pub fn share_out(counts: [Int], state_bits: StateBits) -> List<Int> {
     invariant every symbol, share in shares { share >= 0 and (share > 0) == (counts[symbol] > 0) }
 
     largest = shares.find_max_by(share => share) else panic("there's a symbol")
-    proof sum_of_shares(shares, counts, shares[largest])
     cut = min(excess, shares[largest].ceil_div(8))
     shares[largest] -= cut
     excess -= cut
   }
 
   shares
-}
-
-proof fn sum_of_shares(shares: [Int], counts: [Int], largest: Int) {
-  require shares.size == counts.size
-  require every symbol, share in shares {
-    0 <= share <= largest and (share > 0) == (counts[symbol] > 0)
-  }
-
-  claim if largest <= 1 { shares.sum() == counts.count(count => count > 0) }
-  claim if largest <= 0 { shares.sum() == 0 }
 }
 
 // Returns each state's symbol. An odd stride reaches every state, and spreads each symbol's states
@@ -76,7 +65,6 @@ fn spread(shares: [Int], state_bits: StateBits) -> [u8; 1 << max_state_bits] {
     invariant rank == first_rank(shares, symbol)
       and 0 <= at < state_count
       and dealt.size == state_count
-    invariant rank >= state_count or strides_to(at, state_bits) == rank
     invariant every state in 0..state_count {
       if strides_to(state, state_bits) < rank {
         dealt[state] == symbols[state]
@@ -90,7 +78,6 @@ fn spread(shares: [Int], state_bits: StateBits) -> [u8; 1 << max_state_bits] {
       dealt.count(found => found == other) == if other < symbol { shares[other] } else { 0 }
     }
 
-    prove shares[..symbol + 1].sum() <= shares.sum()
     for done in 0..share {
       invariant rank == first_rank(shares, symbol) + done
         and 0 <= at < state_count
@@ -119,8 +106,6 @@ fn spread(shares: [Int], state_bits: StateBits) -> [u8; 1 << max_state_bits] {
     }
   }
 
-  proof unfold symbols_of(shares, state_bits)
-  prove every state in 0..state_count { dealt[state] == symbols_of(shares, state_bits)[state] }
   prove dealt == symbols_of(shares, state_bits)
   symbols
 }
@@ -132,11 +117,7 @@ inline fn next_state(state: Int, state_bits: StateBits) -> Int {
 
 proof fn first_stride(state_bits: StateBits) {
   claim strides_to(0, state_bits) == 0
-  claim every state in 0..1 << state_bits {
-    0 <= strides_to(state, state_bits) < 1 << state_bits
-  } by {
-    cases state_bits
-  }
+  claim every state in 0..1 << state_bits { 0 <= strides_to(state, state_bits) < 1 << state_bits }
 }
 
 proof fn one_stride(state: Int, state_bits: StateBits) {
@@ -145,16 +126,12 @@ proof fn one_stride(state: Int, state_bits: StateBits) {
   claim 0 <= next_state(state, state_bits) < 1 << state_bits
   claim if strides_to(state, state_bits) + 1 < 1 << state_bits {
     strides_to(next_state(state, state_bits), state_bits) == strides_to(state, state_bits) + 1
-  } by {
-    cases state_bits
   }
 
   claim every other in 0..1 << state_bits {
     if other != state {
       strides_to(other, state_bits) != strides_to(state, state_bits)
     }
-  } by {
-    cases state_bits
   }
 }
 
@@ -170,9 +147,6 @@ proof fn seen_less_than_share(shares: [Int], state_bits: StateBits, state: Int) 
 
   spec symbols = symbols_of(shares, state_bits)
   claim shares.size > 0 and seen_before(symbols, state, symbols[state]) < shares[symbols[state]]
-
-  prove seen_before(symbols, state + 1, symbols[state])
-    <= seen_before(symbols, 1 << state_bits, symbols[state])
 }
 
 pub spec fn Step.is_from(self, state: Int, shares: [Int], state_bits: StateBits) -> Bool {
@@ -243,7 +217,6 @@ pub inline fn each_step(shares: [Int], state_bits: StateBits, visit: fn(Int, Ste
     base = (number << bit_count) - state_count
     step = Step { symbol, bit_count, base, rank: firsts[symbol] + seen[symbol] }
     proof seen_less_than_share(shares, state_bits, state)
-    proof unfold ans_format.move_from(state, shares, state_bits)
     visit(state, step)
     seen[symbol] += 1
   }
@@ -314,15 +287,13 @@ pub proof fn a_move_follows_its_undoing(
 
   spec whole = state + (1 << state_bits)
   spec count = undoing.bit_count
-  prove 0 <= count <= state_bits by { cases state_bits }
-  prove share <= whole >> count < 2 * share by { cases state_bits }
-  prove undoing.rank == first + (whole >> count) - share by { cases state_bits }
-  prove (whole >> count).bit_width() == state_bits + 1 - count by { cases state_bits }
+  prove 0 <= count <= state_bits
+  prove share <= whole >> count < 2 * share
+  prove undoing.rank == first + (whole >> count) - share
+  prove (whole >> count).bit_width() == state_bits + 1 - count
   spec most = state_bits + 1 - share.bit_width()
   prove count <= most <= state_bits
-  prove (share << most) % (1 << count) == 0 by { cases count, most }
-  prove (state + rule.bias) % (1 << count) == whole % (1 << count) by { cases count, state_bits }
-  prove undoing.bits == (state + rule.bias) % (1 << count) by { cases count }
-  prove undoing.bits == whole % (1 << count)
-  prove ((whole >> count) << count) + undoing.bits == whole by { cases count }
+  prove (share << most) % (1 << count) == 0
+  prove (state + rule.bias) % (1 << count) == whole % (1 << count)
+  prove undoing.bits == (state + rule.bias) % (1 << count)
 }

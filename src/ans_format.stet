@@ -86,10 +86,7 @@ pub proof fn owner_of_rank(shares: [Int], symbol: Int, rank: Int) {
   claim owner(shares, rank) == symbol
 
   last = shares.size - 1
-  if symbol < last {
-    prove shares[..symbol + 1].sum() <= shares[..last].sum()
-    owner_of_rank(shares[..last], symbol, rank)
-  }
+  if symbol < last { owner_of_rank(shares[..last], symbol, rank) }
 }
 
 pub proof fn rank_is_owned(shares: [Int], rank: Int) {

@@ -61,8 +61,5 @@ pub proof fn value_of_word(bits: [Bool], word: u64) {
 
   claim value_of(bits) == word
 
-  if bits.size > 0 {
-    prove every i in 0..bits.size - 1 { is_set(word >> 1, i) == is_set(word, i + 1) }
-    value_of_word(bits[1..], word >> 1)
-  }
+  if bits.size > 0 { value_of_word(bits[1..], word >> 1) }
 }

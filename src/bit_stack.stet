@@ -54,15 +54,7 @@ pub inline fn Writer.push(edit self, bits: u64, count: Count) {
   claim every i in 0..count { @stack()[i] == is_set(bits, i) }
 
   @append(bits, count)
-  proof {
-    unfold @stack()
-    unfold (old self).stack()
-    prove every i in 0..count { @stack()[i] == is_set(bits, i) }
-    prove every i in 0..(old self).height() { @stack()[count + i] == (old self).stack()[i] }
-    prove @stack()[count..] == (old self).stack()
-    bit_list.value_of_word(@stack()[..count], bits)
-    unfold bit_list.pop(@stack(), count)
-  }
+  proof { bit_list.value_of_word(@stack()[..count], bits) }
 }
 
 inline fn Writer.append(edit self, bits: u64, count: Count) {
@@ -122,7 +114,6 @@ pub fn Writer.push_number(edit self, number: Int) {
     prove (1 << digits) + Int(low_bits(u64(number + 1), digits)) == number + 1
     prove every i in 0..digits + 1 { @stack()[i] == (i == digits) }
     prove @stack().find_where(bit => bit) == digits
-    unfold bit_list.pop_number(@stack())
   }
 }
 
@@ -140,12 +131,8 @@ pub fn Writer.finish(take self) -> List<u8> {
   bytes.reverse()
   proof {
     prove full.pending_count == 0 and bytes.size == full.size
-    unfold full.stack()
-    prove every i in 0..8 * bytes.size { bit_in(bytes, i) == full.stack()[i] }
-    prove every i in 0..count { is_set(bytes[0], i) == (i == count - 1) }
     lowest_one(bytes[0], count - 1)
     prove bits_from(bytes, count) == full.stack()[count..]
-    unfold stack_in(bytes)
   }
 
   bytes
@@ -182,13 +169,6 @@ pub inline fn Reader.peek(self) -> u64 {
   at = @position >> 3
   word = @bytes.le64(at) else @bytes[min(at, @bytes.size)..].load_le64_padded()
   prove every k in 0..8 { u8.wrap(word >> (8 * k)) == (@bytes.get(at + k) else 0) }
-  prove every i in 0..64 { is_set(word, i) == bit_in(@bytes, 8 * at + i) } by {
-    bit_of_byte(word, i)
-  }
-
-  prove every i in 0..max_count {
-    is_set(word >> (@position & 7), i) == is_set(word, (@position & 7) + i)
-  }
 
   word >> (@position & 7)
 }
@@ -206,13 +186,8 @@ pub inline fn Reader.pop(edit self, count: Count) -> u64 {
   }
 
   bits = low_bits(@peek(), count)
-  proof if count <= @stack().size {
-    unfold @stack()
-    prove every i in 0..count { is_set(bits, i) == is_set(@peek(), i) }
-    bit_list.value_of_word(@stack()[..count], bits)
-  }
+  proof if count <= @stack().size { bit_list.value_of_word(@stack()[..count], bits) }
 
-  proof unfold bit_list.pop(@stack(), count)
   @skip(count)
   bits
 }
@@ -223,14 +198,9 @@ pub inline fn Reader.pop_number(edit self) -> Size {
   }
 
   digits = @peek().trailing_zeros()
-  proof unfold bit_list.pop_number(@stack())
   proof if @stack().find_where(bit => bit) is some(first) and first < max_count {
     unfold @stack()
-    prove every i in 0..first + 1 { is_set(@peek(), i) == (i == first) } by {
-      prove @stack()[i] == (i == first)
-    }
-
-    lowest_one(@peek(), first)
+    prove every i in 0..first + 1 { is_set(@peek(), i) == (i == first) }
   }
 
   if digits >= max_count { fail Damage.corrupt }
@@ -269,7 +239,7 @@ proof fn stored_bit(bytes: [u8], at: Int, pending: u64, total: Int, k: Int) {
 
   word = bytes.load_be64(at)
   prove is_set(word, 63 - k) == is_set(pending, total - 1 - k)
-  prove bytes[at + k / 8] == u8.wrap(word >> (8 * (7 - k / 8))) by { cases k / 8 }
+  prove bytes[at + k / 8] == u8.wrap(word >> (8 * (7 - k / 8)))
   bit_of_byte(word, 63 - k)
 }
 
@@ -284,8 +254,4 @@ proof fn lowest_one(word: u64, position: Int) {
   require every i in 0..position + 1 { is_set(word, i) == (i == position) }
 
   claim word.trailing_zeros() == position
-
-  prove is_set(word, position)
-  prove is_set(word, word.trailing_zeros())
-  prove word.trailing_zeros() <= position
 }

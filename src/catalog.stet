@@ -99,7 +99,6 @@ pub inline fn Catalog.is_close(self, place: Place, dots: Bitmap, sketch: Sketch)
 
   if (place.width - dots.width).abs() > 2 or (place.height - dots.height).abs() > 2 { return false }
   entry = @entry(place)
-  proof unfold likeness.is_close(dots, entry.shape)
   likeness.distance(dots, sketch, entry.shape, entry.sketch) <= sketch.tolerance()
 }
 
@@ -111,20 +110,15 @@ pub simd fn Catalog.nearest(self, dots: Bitmap, sketch: Sketch) -> Place? {
   key = key_of(sketch)
   var best: Place? = none, to_beat = sketch.tolerance() + 1
   for taller in size_differences {
-    invariant @is_match_or_none(best, dots) and to_beat <= sketch.tolerance() + 1
-
     height = dots.height + taller
     row = @shelves.get(height) else continue
     for wider in size_differences {
-      invariant @is_match_or_none(best, dots) and to_beat <= sketch.tolerance() + 1
-
       width = dots.width + wider
       shelf = row.get(width) else continue
       for first in 0..shelf.keys.size by 64 {
-        invariant @is_match_or_none(best, dots) and to_beat <= sketch.tolerance() + 1
-
         var hopeful = shelf.keys.nearer_than(key, to_beat, first)
         while hopeful != 0 {
+          // Only a close match can beat the best so far.
           invariant @is_match_or_none(best, dots) and to_beat <= sketch.tolerance() + 1
 
           slot = first + hopeful.trailing_zeros()
@@ -133,7 +127,6 @@ pub simd fn Catalog.nearest(self, dots: Bitmap, sketch: Sketch) -> Place? {
           if likeness.least_distance(sketch.folded, entry.sketch.folded) >= to_beat { continue }
           distance = likeness.distance(dots, sketch, entry.shape, entry.sketch)
           if distance >= to_beat { continue }
-          proof unfold likeness.is_close(dots, entry.shape)
           (best, to_beat) = (Place { width, height, slot }, distance)
           if distance == 0 { return best }
         }

@@ -81,22 +81,12 @@ pub fn Grouper.add_outcome(edit self, outcome: Outcome) -> List<u32> {
 
   var groups = List.filled(outcome.joinings.size, u32(0))
   for i, joining in outcome.joinings {
-    invariant groups.size == outcome.joinings.size
-    invariant every done in 0..i {
-      if outcome.joinings[done].found is some(found) { groups[done] == found.group }
-    }
-
     group = joining.found?.group else continue
     @count(group, joining.mark_count)
     groups[i] = u32(group)
   }
 
   for number, referral in outcome.referrals {
-    invariant groups.size == outcome.joinings.size
-    invariant every i, joining in outcome.joinings {
-      if joining.found is some(found) { groups[i] == found.group }
-    }
-
     invariant every earlier in outcome.referrals[..number] {
       if outcome.joinings[earlier.joining].found is none {
         any Grouper.add(_, dots, _) returned group {

@@ -35,9 +35,6 @@ pub fn of(page: Picture) -> Layout {
   lines.sort_by_int(line => line.top)
   var layout = Layout { marks: [], line_sizes: [] }
   for line in take lines {
-    invariant layout.line_sizes.sum() == layout.marks.size
-      and every size in layout.line_sizes { size >= 1 }
-
     layout.line_sizes.push(line.marks.size)
     layout.marks.append(take line.marks)
   }

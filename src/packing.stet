@@ -126,12 +126,11 @@ fn count_marks(pages: [PageEntry], group_count: Size) -> List<Int> {
 
   var sizes = List.filled(group_count, 0)
   for number, entry in pages {
-    invariant sizes.size == group_count
+    // So far, the sizes count the marks of the pages before this one.
     invariant every group in 0..group_count { sizes[group] == marks_in(pages[..number], group) }
 
     found = entry.found() else panic("a survey can read its own placements")
     for i, mark in found.marks {
-      invariant sizes.size == group_count
       invariant every group in 0..group_count {
         sizes[group]
           == marks_in(pages[..number], group) + entry.labels()[..i].count(label => label == group)

@@ -115,10 +115,7 @@ proof fn loading_keeps_dots(whole: library.Stock, lazy: library.Stock, contents:
   if get_head(whole.shape_count(), contents) returns head
       and whole.shapes(head.typing.shapes) returns shapes {
     prove every number in head.typing.shapes { lazy.coded.shape(number) is not none }
-    if lazy.shapes(head.typing.shapes) returns same {
-      prove every i in 0..shapes.size { identical(same[i], shapes[i]) }
-      prove identical(same, shapes)
-    }
+    if lazy.shapes(head.typing.shapes) returns same { prove identical(same, shapes) }
   }
 }
 

@@ -72,7 +72,6 @@ fn skip_filler(text: [u8]) -> [u8] {
   var rest = skip_spaces(text)
   while rest.starts_with("#") {
     invariant after_filler(rest) == after_filler(text)
-    invariant rest.size <= text.size and rest == text[text.size - rest.size..]
     invariant rest.size == 0 or not pbm_format.is_space(rest[0])
 
     rest = skip_spaces(skip_comment(rest))
@@ -112,14 +111,11 @@ fn parse_plain(raster: [u8], width: Side, height: Side) -> List<u8> {
     }
   }
 
-  prove after_plain_dots(raster, width * height - 1).size
-    <= max(raster.size - width * height + 1, 0)
   if raster.size < width * height { fail Problem.truncated }
 
   var rows = List<u8>(), rest = skip_filler(raster)
   for row in 0..height {
     invariant rest == after_plain_dots(raster, row * width)
-    invariant every i in 0..row * width { after_plain_dots(raster, i).first() is some('0' | '1') }
     invariant rows.size == row_size(width) * row
     invariant every y in 0..row {
       every x in 0..width {
@@ -134,7 +130,6 @@ fn parse_plain(raster: [u8], width: Side, height: Side) -> List<u8> {
         after_plain_dots(raster, i).first() is some('0' | '1')
       }
 
-      invariant bytes.size == row_size(width)
       invariant every x in 0..width {
         pbm_format.has_dot(bytes[x / 8], x % 8)
           == (x < column and is_plain_dot_black(raster, width, x, row))

@@ -68,6 +68,4 @@ proof fn room_after(sizes: [Int], line: Int) {
   require 0 <= line < sizes.size, every size in sizes { size >= 1 }
 
   claim sizes[..line].sum() + sizes[line] + sizes.size - line - 1 <= sizes.sum()
-
-  prove sizes[line + 1..].sum() >= sizes.size - line - 1
 }

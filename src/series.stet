@@ -23,7 +23,6 @@ pub fn put(edit writer: Writer, numbers: [Int]) {
 
   if numbers.is_empty() {
     writer.push_number(0)
-    proof unfold pop_series(writer.stack())
     return
   }
 
@@ -31,7 +30,6 @@ pub fn put(edit writer: Writer, numbers: [Int]) {
   put_numbers(edit writer, numbers, shares)
   put_shares(edit writer, shares)
   writer.push_number(numbers.size)
-  proof unfold pop_series(writer.stack())
 }
 
 pub fn get(edit reader: Reader) -> List<Int> {
@@ -39,7 +37,6 @@ pub fn get(edit reader: Reader) -> List<Int> {
     succeeds and result == top.numbers and reader.has(top.rest)
   }
 
-  proof unfold pop_series(reader.stack())
   count = reader.pop_number()
   if count == 0 { return [] }
 
@@ -132,30 +129,13 @@ fn shares_for(numbers: [Int]) -> List<Int> {
   if counts.has(numbers.size) { counts[Int(counts[0] > 0)] = 1 }
 
   last = counts.find_last_where(count => count > 0) else panic("there's a number")
-  prove if every i in 0..last { counts[i] == 0 } { counts.sum() == counts[last] } by {
-    only_item(counts, last)
-  }
 
-  spec first = counts.find_where(count => count > 0) else 0
-  prove first < last and counts[first] > 0
+  // A symbol that occurs alone has the whole count, so by now there are two.
+  prove if every i in 0..last { counts[i] == 0 } { counts.sum() == counts[last] }
+
   shares = ans.share_out(counts[..last + 1], state_bits_for(numbers.size))
-  prove every i in 0..shares.size { shares[i] < shares.sum() } by {
-    two_items(shares, i, if i == last { first } else { last })
-  }
 
   shares
-}
-
-proof fn only_item(items: [Int], at: Int) {
-  require 0 <= at < items.size, every i in 0..items.size { i == at or items[i] == 0 }
-
-  claim items.sum() == items[at]
-}
-
-proof fn two_items(items: [Int], a: Int, b: Int) {
-  require 0 <= a < items.size, 0 <= b < items.size, a != b, every item in items { item >= 0 }
-
-  claim items[a] + items[b] <= items.sum()
 }
 
 fn put_shares(edit writer: Writer, shares: [Int]) {
@@ -169,8 +149,6 @@ fn put_shares(edit writer: Writer, shares: [Int]) {
   for i in reverse 0..shares.size {
     invariant pop_shares(writer.stack(), shares[i..].sum(), symbol_count - i)
       == Series { numbers: shares[i..], rest: (old writer).stack() }
-    invariant writer.stack().size >= (old writer).stack().size
-    invariant shares[i..].sum() >= Int(i < shares.size)
 
     writer.push_number(shares[i])
   }
@@ -228,7 +206,6 @@ proof fn move_of_rank(state: Int, rank: Int, symbol: Int, shares: [Int], state_b
   claim if move.bit_count == 0 { move.base < state }
 
   ans_format.owner_of_rank(shares, symbol, rank)
-  unfold move_from(state, shares, state_bits)
 }
 
 fn rules_for(shares: [Int], state_bits: StateBits) -> [Rule; symbol_count] {
@@ -249,7 +226,6 @@ fn rules_for(shares: [Int], state_bits: StateBits) -> [Rule; symbol_count] {
       }
     }
 
-    prove 0 <= first and shares[..symbol + 1].sum() <= shares.sum()
     if share > 0 { rules[symbol] = Rule(share, first, state_bits) }
     first += share
   }
@@ -270,7 +246,6 @@ inline fn put_value(edit writer: Writer, number: Int) -> Int {
     writer.push(low_bits(u64(number), digits), digits)
   }
 
-  proof unfold pop_value(writer.stack(), symbol)
   symbol
 }
 
@@ -279,7 +254,6 @@ inline fn get_value(edit reader: Reader, symbol: Int) -> Int {
     result == top.value and reader.has(top.rest)
   }
 
-  proof unfold pop_value(reader.stack(), symbol)
   if symbol < small_count { return symbol }
   digits = symbol - small_count + fewest_digits
   (1 << digits) + Int(reader.pop(digits))
@@ -352,7 +326,6 @@ fn get_numbers(
   steps = steps_for(shares, state_bits)
   var numbers = List.filled(count, 0), state = Int(reader.pop(state_bits))
   for i in 0..count {
-    invariant numbers.size == count
     invariant if whole is some(top) {
       reader.is_inside()
         and pop_numbers(reader.stack(), shares, state_bits, state, count - i) is some(later)
