@@ -4,6 +4,8 @@
 // A coder is in one of 2^n states, and each symbol has a share of them in proportion to its odds.
 // A decoder's state tells it the next symbol, and it then pops a few bits to find its next state.
 // An encoder does the reverse, so it starts from the last symbol.
+part ans_lemmas
+
 import ./ans_format { are_shares, first_rank, move_for, owner, seen_before, strides_to, symbols_of }
 import ./bit_stack
 
@@ -19,7 +21,6 @@ pub type StateBits = Int where min_state_bits <= it <= max_state_bits
 // Divides the states among the symbols. Each that has been counted gets at least one.
 pub fn share_out(counts: [Int], state_bits: StateBits) -> List<Int> {
   require 1 <= counts.count(count => count > 0) <= 1 << state_bits
-
   require counts.size <= 256, counts.all(count => count >= 0)
 
   claim are_shares(result, state_bits) and result.size == counts.size
@@ -59,6 +60,8 @@ fn spread(shares: [Int], state_bits: StateBits) -> [u8; 1 << max_state_bits] {
   var symbols = [u8(0); 1 << max_state_bits], at = 0
   spec state_count = 1 << state_bits
   spec var rank = 0
+
+  // Each state's symbol, or -1 while it has none.
   spec var dealt = range_list(0, state_count).map(_ => -1)
   proof first_stride(state_bits)
   for symbol, share in shares {
@@ -113,51 +116,6 @@ fn spread(shares: [Int], state_bits: StateBits) -> [u8; 1 << max_state_bits] {
 inline fn next_state(state: Int, state_bits: StateBits) -> Int {
   state_count = 1 << state_bits
   (state + state_count * 5 / 8 + 3) & (state_count - 1)
-}
-
-proof fn first_stride(state_bits: StateBits) {
-  claim strides_to(0, state_bits) == 0
-  claim every state in 0..1 << state_bits { 0 <= strides_to(state, state_bits) < 1 << state_bits }
-}
-
-proof fn one_stride(state: Int, state_bits: StateBits) {
-  require 0 <= state < 1 << state_bits
-
-  claim 0 <= next_state(state, state_bits) < 1 << state_bits
-  claim if strides_to(state, state_bits) + 1 < 1 << state_bits {
-    strides_to(next_state(state, state_bits), state_bits) == strides_to(state, state_bits) + 1
-  }
-
-  claim every other in 0..1 << state_bits {
-    if other != state {
-      strides_to(other, state_bits) != strides_to(state, state_bits)
-    }
-  }
-}
-
-// Whether each symbol has just its share of the states.
-pub spec fn is_dealt_out(shares: [Int], state_bits: StateBits) -> Bool {
-  are_shares(shares, state_bits) and every symbol, share in shares {
-    seen_before(symbols_of(shares, state_bits), 1 << state_bits, symbol) == share
-  }
-}
-
-proof fn seen_less_than_share(shares: [Int], state_bits: StateBits, state: Int) {
-  require is_dealt_out(shares, state_bits), 0 <= state < 1 << state_bits
-
-  spec symbols = symbols_of(shares, state_bits)
-  claim shares.size > 0 and seen_before(symbols, state, symbols[state]) < shares[symbols[state]]
-}
-
-pub spec fn Step.is_from(self, state: Int, shares: [Int], state_bits: StateBits) -> Bool {
-  symbols = symbols_of(shares, state_bits)
-  seen = seen_before(symbols, state, @symbol)
-  symbols.get(state) == @symbol
-    and 0 <= @symbol < shares.size
-    and seen < shares[@symbol]
-    and @rank == first_rank(shares, @symbol) + seen
-    and ans_format.move_from(state, shares, state_bits)
-      == ans_format.Move { symbol: @symbol, bit_count: @bit_count, base: @base }
 }
 
 // Returns the states in the order of their ranks, which is how an encoder finds one.
@@ -267,33 +225,4 @@ pub spec fn Rule.is_for(self, share: Int, first: Int, state_bits: StateBits) -> 
     and 0 <= first <= (1 << state_bits) - share
     and @bias == bias_for(share, state_bits)
     and @rank_bias == u16.wrap(first - share)
-}
-
-// A symbol's rule leads back from any state to one of that symbol's ranks, whose move returns
-// there.
-pub proof fn a_move_follows_its_undoing(
-  rule: Rule,
-  share: Int,
-  first: Int,
-  state_bits: StateBits,
-  state: Int,
-) {
-  require rule.is_for(share, first, state_bits), 0 <= state < 1 << state_bits
-
-  spec undoing = rule.undo(state, state_bits)
-  spec move = move_for(0, share + undoing.rank - first, state_bits)
-  claim first <= undoing.rank < first + share
-  claim move.bit_count == undoing.bit_count and move.base + undoing.bits == state
-
-  spec whole = state + (1 << state_bits)
-  spec count = undoing.bit_count
-  prove 0 <= count <= state_bits
-  prove share <= whole >> count < 2 * share
-  prove undoing.rank == first + (whole >> count) - share
-  prove (whole >> count).bit_width() == state_bits + 1 - count
-  spec most = state_bits + 1 - share.bit_width()
-  prove count <= most <= state_bits
-  prove (share << most) % (1 << count) == 0
-  prove (state + rule.bias) % (1 << count) == whole % (1 << count)
-  prove undoing.bits == (state + rule.bias) % (1 << count)
 }

@@ -6,6 +6,7 @@
 // 3. The plan codes each page with that library.
 import crc
 import ./area { Area }
+import ./bit_list
 import ./bit_stack { Reader, Writer }
 import ./bitmap { Bitmap }
 import ./catalog { Catalog }
@@ -23,7 +24,6 @@ import ./placements { Lines, Placement }
 import ./raster { Encoder }
 import ./selection { Selection }
 import ./shape_code
-import ./bit_list
 
 const min_batch_size = 2
 const max_batch_size = 64
@@ -201,6 +201,8 @@ pub fn Survey.finish(take self) -> Plan {
 
   grouping.Groups { sizes: counted, shapes: elected } = @grouper.finish()
   sizes = count_marks(@pages, elected.size)
+
+  // The grouper kept or dropped each shape by its own count.
   if sizes != counted { panic("the grouper counted each mark once") }
   selected = selection.select(sizes)
   shapes = selected.groups.map(group => elected[group] else panic("a group of two has a shape"))
@@ -268,7 +270,7 @@ pub fn Plan.page_file(self, kit: Kit, number: Int, take scan: List<u8>) -> List<
 
   // Nor does `extract` refuse it.
   claim if succeeds and library.decode(kit.file) returns lazy {
-    (page.decode(lazy, result) never fails _)
+    page.decode(lazy, result) never fails _
   }
 
   original = @parse_again(number, scan)
