@@ -47,21 +47,30 @@ These are for 1,000 made-up A4 certificates at 300 dots to the inch, from 36 typ
 | Write the files, whose formats are at the top of these modules | library, page, envelope |
 | Read the first version's files | v1/ |
 | Run those steps over a folder | packing, archive, main |
+| Say what the formats mean, for claims alone | pbm_format, bit_list, ans_format, series_format, placements_format |
 
 ## How sure it is
 
-**Checked on every run.** `pack` decodes each page and compares every dot with the scan before it saves that page. It's proved that the function that makes a page's file can't skip this check.
+A proof covers the calls that return. None of those below rules out a panic, which stops the command.
 
-**Proved.**
-- A group's shape is chosen for the library just if the group's count of marks is two or more. Forming the groups, counting their marks, and writing those choices into the files are only tested.
-- A page or a library is only decoded if its checksum matches, and changing any one byte of a file breaks its checksum.
-- A page is only decoded with a library that has the fingerprint that the page names.
-- The program uses files only through calls that read, list, sync, make folders or save under a free name, so it never replaces or removes one of yours.
+**Checked on every run.** Before `pack` saves a page, it decodes the file and compares every dot and every placement. It also reads the library back and compares its shapes. It's proved that no page is saved without its check, or before the library that it was checked with.
 
-**Only tested.**
-- That good pages are accepted, and come back from just their own file and the library. The tests use generated pages, bad matches, a million typed marks, and pages of noise.
+**Proved, and where each proof stops.**
+
+| Rule | What's proved | What's only tested |
+|-|-|-|
+| Every dot comes back | A scan is accepted just if it's one whole PBM picture. A page that passes the check decodes to a raw PBM file with that scan's size and dots. `unpack` saves just what a page decodes to. | That a good page passes the check, and that each page is saved under its scan's name. |
+| A page needs only the library | The check uses the library that `unpack` will read from the saved bytes. `extract` reads just its two files, and decodes fewer shapes, but it can't refuse those bytes or give other dots. | That a later build still reads them. Samples of both versions of the format are kept. |
+| Two marks use each shape | A group's marks are counted from the placements that the pages keep, in every batch. Given all of the pages' files, each shape in the library has at least two placements in them. This rests on the check. | That `pack` saves every page, and with the plan that the library was made from. |
+| A mark with no close match is on its own | A mark only joins a group whose shape was close to it when they were compared. Any other starts a group of its own. A mark has no shape just if no other mark is in its group. | Finding the marks, measuring a distance and an outline, and finding a close group whenever there is one. Also that a group keeps its number from one batch to the next, and that its shape is the one that its marks elected. |
+| Damage gives an error | A page or a library is only decoded if its checksum matches, and changing any one byte breaks that. A page is only decoded with a library that has the fingerprint that it names. | Wider damage, and that a forged file with a correct checksum doesn't cause a panic. |
+| No file is replaced | The program uses files only through calls that read, list, sync, make folders or save under a free name. | That a kill, a power cut, a failing disk or a second `pack` leaves no partial page. A full disk is tried together with each of `pack`'s other faults. |
+
+Later marks refine a group's shape, so the shape in the library needn't still be close to an earlier mark. That costs room, and never a dot.
+
+Some of the way to a good page being accepted is proved too. A stack of bits, a series of numbers, a page's placements and a file's envelope each read back as they were written. The round trips of the dots themselves, the shapes, the model and the rest of each file are only tested, on generated pages, bad matches, a million typed marks and pages of noise. A slip there would stop `pack`.
+
+**Also tested.**
 - That finding marks, measuring their distance, choosing a close shape, electing shapes and predicting dots agree with slow, plain versions.
+- That the files have shapes and placements for just the letters that recur, over several batches.
 - That the archive is the same on one core as on several.
-- Reading and writing PBM, and that archives in both versions of the format still decode.
-- That a forged file with a correct checksum doesn't cause a panic.
-- That a kill, a power cut, a failing disk or a second `pack` leaves no partial page.
