@@ -5,6 +5,7 @@
 // 2. The plan tallies a sample of the pages, and the model from that completes the library.
 // 3. The plan codes each page with that library.
 import crc
+import parallel
 import ./area { Area }
 import ./bit_list
 import ./bit_stack { Reader, Writer }
@@ -119,8 +120,21 @@ spec fn marks_in(pages: [PageEntry], group: Int) -> Int {
   pages.sum(entry => entry.labels().count(label => label == group))
 }
 
-// Counts from the very placements that the pages will be coded with.
+// Counts from the very placements that the pages will be coded with. Each quarter of the pages can
+// have a core.
 fn count_marks(pages: [PageEntry], group_count: Size) -> List<Int> {
+  claim result.size == group_count
+  claim every group, size in result { size == marks_in(pages, group) }
+
+  cuts = [0, pages.size / 4, pages.size / 2, 3 * pages.size / 4, pages.size]
+  parts = parallel.filled_by(4, i => count_part(pages[cuts[i]..cuts[i + 1]], group_count))
+  List.filled_by(
+    group_count,
+    group => parts[0][group] + parts[1][group] + parts[2][group] + parts[3][group],
+  )
+}
+
+fn count_part(pages: [PageEntry], group_count: Size) -> List<Int> {
   claim result.size == group_count
   claim every group, size in result { size == marks_in(pages, group) }
 
