@@ -59,3 +59,11 @@ test "what isn't exactly one picture is refused" {
   expect dots_in("P4 8 1 xP4 8 1 x") fails :trailing_data
   expect dots_in("P1 1 1 10") fails :trailing_data
 }
+
+// The header of the first leaves out three rows. The second has the rows 0x81 and 0x20.
+test "dots aren't dropped for looking like a comment or a space at the end of a raw file" {
+  file =
+    each(concat(["P4\n8 1\n", [0x81, 0x23, 0xff, 0x81]]), concat(["P4\r\n8 2\r\n", [0x81, 0x20]]))
+
+  expect dots_in(file) fails :trailing_data
+}
