@@ -92,16 +92,22 @@ pub spec fn has_plain_dots(text: [u8], count: Int) -> Bool {
     and every i in 0..count { after_plain_dots(text, i).first() is some('0' | '1') }
 }
 
-// Whether a file has one whole picture, and nothing after it but filler.
+// Whether a raw file has just `size` bytes of dots. Any byte could be dots, so only spaces may follow
+// them. None may if the header could have ended at a line feed that's the first of those bytes.
+pub spec fn has_raw_dots(file: [u8], size: Int) -> Bool {
+  (separator, bytes) = (from_separator(file).first(), raster(file))
+  size <= bytes.size
+    and (size == bytes.size or separator == '\n' or bytes.first() != '\n')
+    and every byte in after_first(bytes, size) { is_space(byte) }
+}
+
+// Whether a file has one whole picture, and nothing after it that could be more dots.
 pub spec fn is_one_picture(file: [u8]) -> Bool {
   (across, down) = (width(file), height(file))
   if not (is_side(across) and is_side(down)) { return false }
   if not (from_separator(file).first() is some(byte) and is_space(byte)) { return false }
   if file.starts_with("P1") { return has_plain_dots(raster(file), across * down) }
-  size = row_size(across) * down
-  file.starts_with("P4")
-    and size <= raster(file).size
-    and after_filler(after_first(raster(file), size)).size == 0
+  file.starts_with("P4") and has_raw_dots(file, row_size(across) * down)
 }
 
 pub spec fn raw_header(width: Int, height: Int) -> [u8] {
