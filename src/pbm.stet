@@ -41,7 +41,14 @@ pub fn parse(take file: List<u8>) -> Picture {
 
   (start, size) = (file.size - rest.size + 1, (width + 7) / 8 * height)
   if file.size - start < size { fail Problem.truncated }
-  if not skip_filler(file[start + size..]).is_empty() { fail Problem.trailing_data }
+  extra = file[start + size..]
+  if not extra.all(byte => spaces.has(byte)) { fail Problem.trailing_data }
+
+  // If a header ends in CR LF, its LF is read as dots, and the last byte of dots is left over.
+  if not extra.is_empty() and separator != '\n' and file[start] == '\n' {
+    fail Problem.trailing_data
+  }
+
   Picture.from_raw(width, height, take file, start)
 }
 

@@ -92,8 +92,9 @@ pub spec fn has_plain_dots(text: [u8], count: Int) -> Bool {
     and every i in 0..count { after_plain_dots(text, i).first() is some('0' | '1') }
 }
 
-// Whether a raw file has just `size` bytes of dots. Any byte could be dots, so only spaces may follow
-// them. None may if the header could have ended at a line feed that's the first of those bytes.
+// Whether a raw file has just `size` bytes of dots. Any byte could be dots, so only spaces may
+// follow them. None may if the header could have ended at a line feed that's the first of those
+// bytes.
 pub spec fn has_raw_dots(file: [u8], size: Int) -> Bool {
   (separator, bytes) = (from_separator(file).first(), raster(file))
   size <= bytes.size
