@@ -48,6 +48,15 @@ test "pack says what it made, and what it skipped" with scenarios {
   })
 }
 
+test "a folder that's named like a scan is skipped" with scenarios {
+  with_scans(() => {
+    write_file("scans/old.pbm/c.pbm", first_scan)
+    result = run_command("pack scans box")
+    expect result.stderr == "glyphs: skipped old.pbm, which isn't a .pbm file\n"
+    expect result.exit_code == 0 and result.stdout.starts_with("pages: 2,")
+  })
+}
+
 test "a page needs only its own file and the library" with scenarios {
   with_archive(() => {
     expect run_command("extract box/library box/a.pbm.page") == CommandResult { stdout: first_raw }
