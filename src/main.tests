@@ -57,6 +57,22 @@ test "a folder that's named like a scan is skipped" with scenarios {
   })
 }
 
+test "only files are scans or pages, whatever else is beside them" with scenarios {
+  name = "c" + each("", ".pbm", ".PBM", ".page", ".pbm.page", ".pbm.txt")
+  is_folder = each(false, true)
+  is_scan = not is_folder and name.lower_ascii() == "c.pbm"
+  with_scans(() => {
+    write_file(if is_folder { "scans/{name}/d.pbm" } else { "scans/{name}" }, first_scan)
+    write_file("box/folder-{name}/d.pbm.page", "mine")
+    packed = run_command("pack scans box")
+    expect packed.exit_code == 0 and packed.stdout.starts_with("pages: {2 + Int(is_scan)},")
+    expect packed.stderr.contains("skipped {name},") == not is_scan
+    expect run_command("unpack box out") == CommandResult {}
+    expect read_file("out/a.pbm") == first_raw and read_file("out/b.PBM") == second_raw
+    expect read_file("out/{name}") == if is_scan { some(first_raw) } else { none }
+  })
+}
+
 test "a page needs only its own file and the library" with scenarios {
   with_archive(() => {
     expect run_command("extract box/library box/a.pbm.page") == CommandResult { stdout: first_raw }
