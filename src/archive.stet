@@ -125,11 +125,27 @@ fn tally_scans(plan: Plan, scans: Path, names: [Text], numbers: [Int]) -> Tally 
 
 // Returns the names of a folder's scans, and the names of everything else in it.
 pub fn list_scans(folder: Path) -> (List<Text>, List<Text>) {
-  names = io.list_names(folder)
-  (names.filter(name => is_scan(name)), names.filter(name => not is_scan(name)))
+  var scans = List<Text>(), others = List<Text>()
+  for name in io.list_names(folder) {
+    is_scan = name.ends_with_no_case_ascii(".pbm") and may_be_file("{folder}/{name}")
+    if is_scan { scans.push(name) } else { others.push(name) }
+  }
+
+  (scans, others)
 }
 
-fn is_scan(name: Str) -> Bool { name.ends_with_no_case_ascii(".pbm") }
+// Returns the names of the scans that an archive has pages for.
+fn list_pages(archive: Path) -> List<Text> {
+  io.list_names(archive)
+    .filter(name => name.ends_with(page_suffix) and may_be_file("{archive}/{name}"))
+    .map(name => copy name.trim_suffix(page_suffix))
+}
+
+// What can't be looked up isn't passed over, so that reading it will say what's wrong.
+fn may_be_file(path: Path) -> Bool {
+  found = io.stat(path) catch _ { none }
+  if found is some(stat) { stat.kind == :file } else { true }
+}
 
 // Restores every page that it can, under its scan's name. Returns what went wrong with the others.
 pub fn unpack(archive: Path, folder: Path) -> List<Failure> {
@@ -144,7 +160,7 @@ pub fn unpack(archive: Path, folder: Path) -> List<Failure> {
   }
 
   shelf = with_file("{archive}/{library_name}", (take file) => library.decode_whole(file))
-  names = io.list_names(archive).filter_map(name => copy name.strip_suffix(page_suffix))
+  names = list_pages(archive)
   io.make_folders(folder)
   outcomes = map_saving(names.size, restored_pages_per_core, number => {
     name = names[number]

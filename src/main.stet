@@ -18,13 +18,14 @@ claim never uses files except [
   io.list_names,
   io.make_folders,
   io.save_new,
+  io.stat,
   io.sync,
   io.sync_parent,
 ]
 
 fn pack(scans: Path, folder: Path) {
   (names, others) = archive.list_scans(scans)
-  for name in others { warn("skipped {name}, which isn't named .pbm") }
+  for name in others { warn("skipped {name}, which isn't a .pbm file") }
   if names.is_empty() { fail Failure { message: "{scans}: it has no .pbm files" } }
 
   done = archive.pack(scans, names, folder)

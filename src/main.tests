@@ -43,7 +43,7 @@ test "pack says what it made, and what it skipped" with scenarios {
       stdout: "pages: 2, in {size_of("box/a.pbm.page") + size_of("box/b.PBM.page")} bytes\n"
         + "shapes: 1, in a library of {size_of("box/library")} bytes\n"
         + "marks: 4, with 1 coded on their own\n",
-      stderr: "glyphs: skipped c.tif, which isn't named .pbm\n",
+      stderr: "glyphs: skipped c.tif, which isn't a .pbm file\n",
     }
   })
 }
@@ -70,6 +70,13 @@ test "only files are scans or pages, whatever else is beside them" with scenario
     expect run_command("unpack box out") == CommandResult {}
     expect read_file("out/a.pbm") == first_raw and read_file("out/b.PBM") == second_raw
     expect read_file("out/{name}") == if is_scan { some(first_raw) } else { none }
+  })
+}
+
+test "a scan that can't be looked up isn't skipped" with scenarios {
+  with_scans(() => {
+    main_host().edit_disk((edit disk) => disk.denied = ["scans/a.pbm"])
+    expect run_command("pack scans box") == refusal("scans/a.pbm: access is denied")
   })
 }
 
