@@ -127,6 +127,16 @@ test "packing over another archive leaves it as it was" with scenarios {
   })
 }
 
+test "so it does if the scans are the same, under other names" with scenarios {
+  with_archive(() => {
+    write_file("renamed/c.pbm", first_scan)
+    write_file("renamed/d.pbm", second_scan)
+    expect run_command("pack renamed box")
+      == refusal("box/a.pbm.page: it already exists, and isn't a page of these scans")
+    expect read_file_bytes("box/c.pbm.page") is none
+  })
+}
+
 test "unpack restores each scan under its own name, and can be run again" with scenarios {
   with_archive(() => {
     for _ in 0..2 { expect run_command("unpack box out") == CommandResult {} }
