@@ -137,6 +137,28 @@ test "so it does if the scans are the same, under other names" with scenarios {
   })
 }
 
+// What a folder may have under a name. Scans with no marks all give the same library.
+const sheets: List<Text?> = [none, first_scan, "P1 1 1 0", "P1 2 1 00"]
+
+fn write_scans(folder: Str, choices: [Text?]) {
+  for number, choice in choices {
+    if choice is some(scan) { write_file("{folder}/{number}.pbm", scan) }
+  }
+}
+
+test "an archive accepts just the scans that it was made from, and never changes" with scenarios {
+  (first, second) = ([each(sheets[1..]), each(sheets)], [each(sheets), each(sheets)])
+  paths = ["box/library", "box/0.pbm.page", "box/1.pbm.page"]
+  with_scans(() => {
+    write_scans("first", first)
+    write_scans("second", second)
+    expect run_command("pack first box").exit_code == 0
+    before = paths.map(path => read_file_bytes(path))
+    expect run_command("pack second box").exit_code == Int(first != second)
+    expect paths.map(path => read_file_bytes(path)) == before
+  })
+}
+
 test "unpack restores each scan under its own name, and can be run again" with scenarios {
   with_archive(() => {
     for _ in 0..2 { expect run_command("unpack box out") == CommandResult {} }
@@ -261,5 +283,10 @@ test "whatever fails, a restored page is there whole or not at all" with scenari
 }
 
 test "two packs into one folder don't mix their archives" with scenarios {
-  with_scans(() => check_concurrent("pack scans box", each("pack scans box", "pack other box")))
+  second = each("scans", "other", "renamed")
+  with_scans(() => {
+    write_file("renamed/c.pbm", first_scan)
+    write_file("renamed/d.pbm", second_scan)
+    check_concurrent("pack scans box", "pack {second} box")
+  })
 }
