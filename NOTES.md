@@ -27,4 +27,5 @@
 - A scan that changes while it's being packed stops the run with an error.
 - `pack` writes only the second version of the format, so it refuses a folder that has a first-version archive, even of the same scans.
 - The same scans always give the same archive. An output file that's already there is accepted if it has the same bytes, and is an error otherwise.
+- `pack` refuses a folder that has a page under any name but its own scans'. A second `pack` into one folder waits for the first, where the disk has locks.
 - `unpack` restores every page that it can, names the others, and then exits with 1. It does the same if the archive has fewer pages than were packed.

@@ -63,10 +63,12 @@ pub fn pack(scans: Path, names: [Text], archive: Path) -> Summary {
     (edit total, take counted) => total.add(counted),
   )
 
-  // The library goes first, so that a folder with another archive is refused before it gets any
-  // page.
+  // A folder with another archive is refused before it gets any page. Other scans can have the same
+  // library, so the names have to agree too.
   kit = plan.kit(tally)
   io.make_folders(archive)
+  _lock = wait_for_turn(archive)
+  refuse_other_pages(archive, names)
   save_library(archive, kit.file)
   sizes = map_saving(names.size, coded_pages_per_core, number => {
     pack_page(
@@ -85,6 +87,23 @@ pub fn pack(scans: Path, names: [Text], archive: Path) -> Summary {
     shape_count: plan.shapes.size,
     library_bytes: kit.file.size,
     page_bytes: sizes.sum(),
+  }
+}
+
+// Keeps any other pack out of the folder until the result is dropped, if the disk has locks.
+fn wait_for_turn(archive: Path) -> io.Lock? {
+  some(io.lock("{archive}/")) catch io.Error { reason: :unsupported, .. } { none }
+}
+
+fn refuse_other_pages(archive: Path, names: [Text]) {
+  own = Set.of(names)
+  for name in list_pages(archive) {
+    if not own.has(name) {
+      fail failure_in(
+        "{archive}/{name}{page_suffix}",
+        "it already exists, and isn't a page of these scans",
+      )
+    }
   }
 }
 

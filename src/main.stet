@@ -16,6 +16,7 @@ Command is cli.Cli
 claim never uses files except [
   io.read,
   io.list_names,
+  io.lock,
   io.make_folders,
   io.save_new,
   io.stat,

@@ -121,6 +121,9 @@ test "packing over another archive leaves it as it was" with scenarios {
   with_archive(() => {
     before = read_file_bytes("box/library")
     expect run_command("pack other box")
+      == refusal("box/a.pbm.page: it already exists, and isn't a page of these scans")
+    for name in ["a.pbm", "b.PBM"] { write_file("other/{name}", first_scan) }
+    expect run_command("pack other box")
       == refusal("box/library: it already exists, with other contents")
     expect read_file_bytes("box/library") == before and read_file_bytes("box/c.pbm.page") is none
     expect run_command("pack scans box").exit_code == 0
@@ -283,10 +286,18 @@ test "whatever fails, a restored page is there whole or not at all" with scenari
 }
 
 test "two packs into one folder don't mix their archives" with scenarios {
+  set_time_limit(120s)
   second = each("scans", "other", "renamed")
   with_scans(() => {
     write_file("renamed/c.pbm", first_scan)
     write_file("renamed/d.pbm", second_scan)
     check_concurrent("pack scans box", "pack {second} box")
+  })
+}
+
+test "a disk that has no locks can still be packed to" with scenarios {
+  with_scans(() => {
+    main_host().edit_disk((edit disk) => disk.has_flock = false)
+    expect run_command("pack scans box").exit_code == 0
   })
 }
