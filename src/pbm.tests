@@ -68,9 +68,9 @@ test "dots aren't dropped for looking like a comment or a space at the end of a 
   expect dots_in(file) fails :trailing_data
 }
 
-test "a raw file has just the dots that were written, or is refused" (rows: [u8; 2]) {
-  (ending, last) = (each("\n", " ", "\r\n", " \n"), u8(each(0..256)))
-  dots = concat([rows, [last]])
+test "a raw file has just the dots that were written, or is refused" {
+  ending = each("\n", " ", "\r\n", " \n")
+  dots: [u8; 3] = [each(0, '\n', '\r', ' ', '#'), 0x81, u8(each(0..256))]
   picture = parse(concat(["P4 8 3{ending}", dots])) catch _ {
     expect ending.size == 2
     return
@@ -79,8 +79,8 @@ test "a raw file has just the dots that were written, or is refused" (rows: [u8;
   expect picture.rows() == dots
 }
 
-test "only spaces may follow a raw picture" (more: List<u8>) {
-  extra = concat([[u8(each(0..256))], more])
+test "only spaces may follow a raw picture" {
+  extra = concat([each("", "\n"), [u8(each(0..256))], each("", "\n", "x")])
   file = concat(["P4 8 1\nx", extra])
   if extra.all(byte => " \t\r\n\u{b}\u{c}".bytes.has(byte)) {
     expect dots_in(file) == drawn(".####...")
