@@ -17,3 +17,11 @@ code=0
 test "$code" = 1
 test ! -s out
 grep -q "isn't a coded page" err
+
+# Output that can't be written is a failure like any other.
+for command in 'pack scans box' 'extract box/library box/one.pbm.page'; do
+  code=0
+  "$PROGRAM" $command >&- 2> err || code=$?
+  test "$code" = 1
+  grep -q '^glyphs: standard output: ' err
+done
