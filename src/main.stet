@@ -30,12 +30,10 @@ fn pack(scans: Path, folder: Path) {
   if names.is_empty() { fail Failure { message: "{scans}: it has no .pbm files" } }
 
   done = archive.pack(scans, names, folder)
-  Console.print("pages: {done.page_count.with_commas()}, in {done.page_bytes.with_commas()} bytes")
-  Console.print(
-    "shapes: {done.shape_count.with_commas()}, in a library of {done.library_bytes.with_commas()} bytes"
-  )
-  Console.print(
-    "marks: {done.mark_count.with_commas()}, with {done.lone_count.with_commas()} coded on their own"
+  io.write_stdout(
+    "pages: {done.page_count.with_commas()}, in {done.page_bytes.with_commas()} bytes\n"
+      + "shapes: {done.shape_count.with_commas()}, in a library of {done.library_bytes.with_commas()} bytes\n"
+      + "marks: {done.mark_count.with_commas()}, with {done.lone_count.with_commas()} coded on their own\n"
   )
 }
 
