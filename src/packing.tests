@@ -116,6 +116,20 @@ test "a page is coded with the shapes that were chosen for its own marks, center
   expect typing.lines.marks == [Placement { shape: 0, x: 3, y: 5 }]
 }
 
+// These are close to each other, and elect a full block. Its center of ink is a row lower than
+// theirs, so center on center it differs from each in five dots.
+test "a shape is laid where it's close to the marks that elected it" {
+  result = packed([drawn("###.###.### ##..#.#..##")])
+  expect result.plan.shapes == [drawn("### ###")]
+  expect result.plan.typing(0).lines.marks == [1, 5, 9].map(x => Placement { shape: 0, x, y: 2 })
+}
+
+test "a mark that the votes have left behind is coded on its own" {
+  plan = packed([drawn("#..###.#.# ##.###.###")]).plan
+  expect plan.shapes == [drawn("### ###")]
+  expect plan.typing(0).lines.marks == [4, 8].map(x => Placement { shape: 0, x, y: 2 })
+}
+
 test "typed pages mostly use shapes, and shrink to a fraction" {
   typewriter = Typewriter(1)
   pages = List.filled_by(4, seed => typewriter.page(900, 700, seed))
