@@ -1,5 +1,7 @@
 import codec
+import random
 import ./drawing { Speckle, bitmap_by, drawn }
+import ./marks
 import /test/typist { Typewriter }
 
 data Packed { plan: Plan, kit: Kit, pages: List<List<u8>> }
@@ -128,6 +130,69 @@ test "a mark that the votes have left behind is coded on its own" {
   plan = packed([drawn("#..###.#.# ##.###.###")]).plan
   expect plan.shapes == [drawn("### ###")]
   expect plan.typing(0).lines.marks == [4, 8].map(x => Placement { shape: 0, x, y: 2 })
+}
+
+// Lays each shape where its page's file puts it, and compares it dot by dot with the mark that has
+// its center of ink within a dot of the shape's.
+fn expect_close_shapes(pages: [Bitmap]) {
+  result = packed(pages)
+  shelf = library.decode(result.kit.file)
+  :current(stock) = shelf.contents else panic("it's new")
+  var uses = List.filled(stock.shape_count(), 0)
+  for number, file in result.pages {
+    typing = page.typing_in(shelf, file) else panic("it's readable")
+    (shapes, found) = (stock.shapes(typing.shapes), marks.find(Picture.of(pages[number])))
+    for placed in typing.lines.marks {
+      shape = shapes[placed.shape]
+      (left, top) = (placed.x - shape.width / 2, placed.y - shape.height)
+      middle = likeness.sketch(shape).center
+      expect found.any(mark => {
+        center = likeness.sketch(mark.dots).center
+        (mark.x + center.x - left - middle.x).abs() <= 1
+          and (mark.y + center.y - top - middle.y).abs() <= 1
+          and is_close_at(mark.dots, shape, left - mark.x, top - mark.y)
+      })
+
+      uses[typing.shapes[placed.shape]] += 1
+    }
+  }
+
+  expect uses.all(count => count >= 2)
+}
+
+// The shape's top left corner is at (left, top) on the mark.
+fn is_close_at(dots: Bitmap, shape: Bitmap, left: Int, top: Int) -> Bool {
+  var differences = 0, outline = 0
+  for y in min(top, 0)..=max(dots.height, top + shape.height) {
+    for x in min(left, 0)..=max(dots.width, left + shape.width) {
+      dot = dots.is_black(x, y)
+      differences += Int(dot != shape.is_black(x - left, y - top))
+      outline += Int(dot != dots.is_black(x - 1, y)) + Int(dot != dots.is_black(x, y - 1))
+    }
+  }
+
+  100 * differences <= 35 * outline
+}
+
+type BlotSide = Int where 2 <= it <= 7
+type PageCount = Int where 1 <= it <= 6  // That's up to three batches.
+
+// Small blots with dots missing are alike enough to share groups, and their votes move the shapes.
+test "a mark is only coded with a shape that's close to it, and each shape has two such marks" (
+  width: BlotSide,
+  height: BlotSide,
+  page_count: PageCount,
+  seed: u16,
+) {
+  var rng = random.new(seed)
+  expect_close_shapes(List.filled_by(page_count, _ => {
+    bitmap_by(96, 16, (x, y) => x % 8 < width and y % 8 < height and rng.below(10) < 8)
+  }))
+}
+
+test "so it is for typing" {
+  typewriter = Typewriter(2)
+  expect_close_shapes(List.filled_by(4, seed => typewriter.page(900, 400, seed)))
 }
 
 test "typed pages mostly use shapes, and shrink to a fraction" {
