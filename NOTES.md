@@ -3,7 +3,6 @@
 ## Open questions
 - SPEC.md names no picture format. Pages come in and go out as PBM, which any scanning tool can convert to. Should TIFF be read directly?
 - SPEC.md doesn't say how close a match has to be. The limit below was tuned on made-up pages. Is it right for the office's real scans? It can change without a change of format.
-- Should a mark have to be close to its shape as that ends up in the library? Today it's judged when the mark is met, and later votes move the shape. In two runs of 24 small made-up pages, 5% and 9% of the marks with a shape were no longer close to it, and the worst differed in 98% of its outline. Their dots still come back exactly. Judging them again would take another pass over the scans.
 - SPEC.md codes each blob by its position along the line. That's so for every mark that has a shape. A mark with none is coded where it lies in the page's rows, from its own dots, with no position of its own. So is a blob more than 256 dots wide or tall, such as a frame, or a rule with the typing that touches it, and that never gets a shape. Should a large seal that recurs get one, or letters be cut from their rules?
 - The second version of the format is several times faster than the first, and 3 to 6% larger on made-up pages. Is that the right trade?
 - Should pages be added to an existing archive? Today each `pack` makes a new one, with its own library.
@@ -18,7 +17,7 @@
 
 ## Other rules
 - Dots that touch at a side or a corner are one mark.
-- A mark is close to a group if its width and height are within 2 dots of the group's first mark's, and it differs from the group's shape in no more dots than 35% of its own outline. That's judged when the mark is met, and later marks can still refine the shape.
+- A mark is close to a group if its width and height are within 2 dots of the group's first mark's, and it differs from the group's shape in no more dots than 35% of its own outline. Later marks refine the shape, so each mark is judged again against the final one, which may then be laid a dot off center in any direction. A mark that isn't close to it is coded on its own, and doesn't count toward the shape's two.
 - A mark joins a close group that its page has already used, if the likeliest of those is close, and otherwise the nearest close group.
 - At most 96 groups of each size are open to new marks. A letter that returns after its group has closed starts a new one. Pages are matched in batches of up to 64, against the groups and shapes as they were when the batch began. A mark that's close to none of those is tried again against the latest.
 - `pack` takes the files directly in its folder whose names end in .pbm, in either case. It names anything else on standard error, skips it, and still exits with 0. A folder with no scans is an error.

@@ -40,7 +40,7 @@ These are for 1,000 made-up A4 certificates at 300 dots to the inch, from 36 typ
 | Find the marks, and put them in lines | marks, layout |
 | Match them with groups by XOR and counting bits | likeness, keys, catalog, matching |
 | Start new groups, and elect each group's shape | grouping, ballot |
-| Keep the shapes that two or more marks use | selection |
+| Compare each mark with its final shape, and keep the shapes that two or more use | packing, selection |
 | Find the dots that are near a shape or ink, four at a time, and their contexts | sweep, nibbles |
 | Code those, from odds that the library supplies | model, raster, ans, bit_stack |
 | Code the marks' places, and the shapes | placements, series, shape_code |
@@ -65,8 +65,6 @@ A proof covers the calls that return. None of those below rules out a panic, whi
 | A mark with no close match is on its own | A mark only joins a group whose shape was close to it when they were compared. Any other starts a group of its own. A mark has no shape just if no other mark is in its group. | Finding the marks, measuring a distance and an outline, and finding a close group whenever there is one. Also that a group keeps its number from one batch to the next, and that its shape is the one that its marks elected. |
 | Damage gives an error | A page or a library is only decoded if its checksum matches, and changing any one byte breaks that. A page is only decoded with a library that has the fingerprint that it names. | Wider damage, and that a forged file with a correct checksum doesn't cause a panic. |
 | No file is replaced | The program uses files only through calls that read, list, sync, make folders or save under a free name. | That a kill, a power cut, a failing disk or a second `pack` leaves no partial page. A full disk is tried together with each of `pack`'s other faults. |
-
-Later marks refine a group's shape, so the shape in the library needn't still be close to an earlier mark. That costs room, and never a dot.
 
 Some of the way to a good page being accepted is proved too. A stack of bits, a series of numbers, a page's placements and a file's envelope each read back as they were written. The round trips of the dots themselves, the shapes, the model and the rest of each file are only tested, on generated pages, bad matches, a million typed marks and pages of noise. A slip there would stop `pack`.
 

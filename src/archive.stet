@@ -53,7 +53,12 @@ pub fn pack(scans: Path, names: [Text], archive: Path) -> Summary {
     )
   }
 
-  plan = survey.finish()
+  draft = survey.finish()
+  misfits = cores.map(List.filled_by(names.size, number => number), number => {
+    with_file("{scans}/{names[number]}", (take scan) => draft.find_misfits(number, scan))
+  })
+
+  plan = draft.finish(misfits)
   sample = plan.sample()
   tally = cores.fold(
     sample.chunks(sample.size.ceil_div(cores.count())).map(numbers => copy numbers),
@@ -82,8 +87,8 @@ pub fn pack(scans: Path, names: [Text], archive: Path) -> Summary {
 
   Summary {
     page_count: names.size,
-    mark_count: plan.sizes.sum(),
-    lone_count: plan.sizes.count(size => size == 1),
+    mark_count: plan.mark_count,
+    lone_count: plan.lone_count(),
     shape_count: plan.shapes.size,
     library_bytes: kit.file.size,
     page_bytes: sizes.sum(),

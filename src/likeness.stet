@@ -120,9 +120,35 @@ pub inline fn least_distance(a: [u64; 16], b: [u64; 16]) -> Int {
   count
 }
 
-pub inline fn distance(a: Bitmap, a_sketch: Sketch, b: Bitmap, b_sketch: Sketch) -> Int {
-  (right, down) = (b_sketch.center.x - a_sketch.center.x, b_sketch.center.y - a_sketch.center.y)
+// How far a shape's center is laid from a mark's.
+pub data Nudge { x: Int = 0, y: Int = 0 }
+
+pub inline fn distance(
+  a: Bitmap,
+  a_sketch: Sketch,
+  b: Bitmap,
+  b_sketch: Sketch,
+  nudge: Nudge = Nudge {},
+) -> Int {
+  right = b_sketch.center.x - a_sketch.center.x - nudge.x
+  down = b_sketch.center.y - a_sketch.center.y - nudge.y
   a_sketch.ink + b_sketch.ink - 2 * shared_dots(a, b, right, down)
+}
+
+// Returns where the shape is a close match for the mark, if it is within a dot of their centers. A
+// center is rounded, so a shape's can be a dot away from those of the very marks that elected it.
+pub inline fn fit(dots: Bitmap, own: Sketch, shape: Bitmap, shape_sketch: Sketch) -> Nudge? {
+  if distance(dots, own, shape, shape_sketch) <= own.tolerance() { return Nudge {} }
+
+  var best: Nudge? = none, to_beat = own.tolerance() + 1
+  for y in -1..=1 {
+    for x in -1..=1 {
+      found = distance(dots, own, shape, shape_sketch, Nudge { x, y })
+      if found < to_beat { (best, to_beat) = (Nudge { x, y }, found) }
+    }
+  }
+
+  best
 }
 
 // Counts the black dots of `a` that are black in `b` too, `right` and `down` from there.

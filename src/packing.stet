@@ -1,9 +1,10 @@
-// The three passes that pack some scans. Each takes a scan at a time, so that only a couple of
+// The four passes that pack some scans. Each takes a scan at a time, so that only a couple of
 // bytes for each mark have to stay in memory.
 //
-// 1. A Survey finds and groups every page's marks, and ends as a Plan.
-// 2. The plan tallies a sample of the pages, and the model from that completes the library.
-// 3. The plan codes each page with that library.
+// 1. A Survey finds and groups every page's marks, and ends as a Draft.
+// 2. The draft compares each mark with its group's final shape, and ends as a Plan.
+// 3. The plan tallies a sample of the pages, and the model from that completes the library.
+// 4. The plan codes each page with that library.
 import crc
 import parallel
 import ./area { Area }
@@ -14,7 +15,8 @@ import ./catalog { Catalog }
 import ./grouping { Grouper }
 import ./layout
 import ./library { Library }
-import ./likeness
+import ./likeness { Nudge, Sketch }
+import ./marks { Mark }
 import ./matching { Matcher, Outcome }
 import ./model { Tally }
 import ./page { Typing }
@@ -31,6 +33,8 @@ const max_batch_size = 64
 
 // More pages than this hardly improve the model.
 const max_sample_size = 32
+
+const no_group = -1
 
 pub table Trouble | message: LogLine {
   changed         | "it changed while it was being packed"
@@ -101,10 +105,41 @@ spec fn spells_lines(bytes: [u8], lines: Lines) -> Bool {
 
 // What a scan was when its marks were found. `groups` has the group behind each of the shapes that
 // `lines` names.
-data PageEntry { checksum: u32, area: Area, groups: List<u32>, lines: List<u8> }
+data PageEntry {
+  checksum: u32,
+  area: Area,
+  groups: List<u32>,
+  lines: List<u8>,
+  misfits: List<Misfit> = [],
+}
 
-// Returns the page's marks, with each one's `shape` as a position in `groups`.
-fn PageEntry.found(self) -> Lines? { read_lines(@lines, @area) }
+// A mark that isn't close to its group's final shape, center on center. If no nudge helps, it
+// leaves the group.
+pub data Misfit { mark: Int, nudge: Nudge? }
+
+// Returns the page's marks, with each one's `shape` as a position in `groups`, or `no_group`.
+fn PageEntry.found(self) -> Lines? {
+  claim if result is some(found) { found.is_well_formed() }
+
+  var found = try read_lines(@lines, @area)
+  for misfit in @misfits {
+    edit mark = found.marks[misfit.mark]
+    if misfit.nudge is some(nudge) {
+      (mark.x, mark.y) = (mark.x + nudge.x, mark.y + nudge.y)
+    } else {
+      mark.shape = no_group
+    }
+  }
+
+  found
+}
+
+inline fn PageEntry.parse_again(self, take scan: List<u8>) -> Picture {
+  checksum = crc.crc32(0, scan)
+  original = pbm.parse(scan)
+  if checksum != @checksum { fail Trouble.changed }
+  original
+}
 
 // The group of each of the page's marks.
 spec fn PageEntry.labels(self) -> [Int] {
@@ -113,7 +148,7 @@ spec fn PageEntry.labels(self) -> [Int] {
 }
 
 spec fn PageEntry.label_of(self, mark: Placement) -> Int {
-  if 0 <= mark.shape < @groups.size { Int(@groups[mark.shape]) } else { -1 }
+  if 0 <= mark.shape < @groups.size { Int(@groups[mark.shape]) } else { no_group }
 }
 
 spec fn marks_in(pages: [PageEntry], group: Int) -> Int {
@@ -150,7 +185,7 @@ fn count_part(pages: [PageEntry], group_count: Size) -> List<Int> {
           == marks_in(pages[..number], group) + entry.labels()[..i].count(label => label == group)
       }
 
-      sizes[entry.groups[mark.shape]] += 1
+      if mark.shape != no_group { sizes[entry.groups[mark.shape]] += 1 }
     }
   }
 
@@ -186,9 +221,50 @@ pub fn Survey.add(edit self, found: Findings) {
   @pages.push(PageEntry { checksum: found.checksum, area: found.area, groups, lines: found.lines })
 }
 
+// A group's shape, after all of the votes.
+type Elected { shape: Bitmap, sketch: Sketch }
+  claim @sketch.is_of(@shape)
+
+// `elected` has an item for each group, which is none if that has only one mark.
+pub type Draft { elected: List<Box<Elected>?>, mark_count: Int, pages: List<PageEntry> }
+
+pub fn Survey.finish(take self) -> Draft {
+  claim result.pages == @pages
+
+  grouping.Groups { sizes, shapes } = @grouper.finish()
+
+  // The grouper kept or dropped each shape by its own count.
+  if sizes != count_marks(@pages, shapes.size) { panic("the grouper counted each mark once") }
+  elected = shapes.map(choice => {
+    shape = try choice
+    some(Box.of(Elected { shape, sketch: likeness.sketch(shape) }))
+  })
+
+  Draft { elected, mark_count: sizes.sum(), pages: take @pages }
+}
+
+// Each mark was close to its group's shape when it joined, but later votes can move a shape. Any
+// number of scans can be searched at once.
+pub simd fn Draft.find_misfits(self, number: Int, take scan: List<u8>) -> List<Misfit> {
+  entry = @pages[number]
+  found = entry.found() else panic("a survey can read its own placements")
+  laid = layout.of(entry.parse_again(scan))
+  if laid.marks.size != found.marks.size { fail Trouble.changed }
+
+  var misfits = List<Misfit>()
+  for i, mark in laid.marks {
+    chosen = @elected[entry.groups[found.marks[i].shape]] else continue
+    nudge = likeness.fit(mark.dots, likeness.sketch(mark.dots), chosen.shape, chosen.sketch)
+    if nudge != Nudge {} { misfits.push(Misfit { mark: i, nudge }) }
+  }
+
+  misfits
+}
+
 pub type Plan {
   pub readonly shapes: List<Bitmap>,
   pub readonly sizes: List<Int>,  // how many marks each group has
+  pub readonly mark_count: Int,   // including those that have left their groups
   selected: Selection,
   feet: List<(Int, Int)>,  // each shape's foot, from its center of ink
   pages: List<PageEntry>,
@@ -210,23 +286,28 @@ pub type Plan {
     }
   }
 
-pub fn Survey.finish(take self) -> Plan {
-  claim result.pages == @pages
+// `misfits` has each page's. The marks are counted again, without those that leave their groups.
+pub fn Draft.finish(take self, misfits: [List<Misfit>]) -> Plan {
+  require misfits.size == @pages.size
 
-  grouping.Groups { sizes: counted, shapes: elected } = @grouper.finish()
-  sizes = count_marks(@pages, elected.size)
-
-  // The grouper kept or dropped each shape by its own count.
-  if sizes != counted { panic("the grouper counted each mark once") }
+  for number, edit entry in @pages { entry.misfits = misfits[number] }
+  sizes = count_marks(@pages, @elected.size)
   selected = selection.select(sizes)
-  shapes = selected.groups.map(group => elected[group] else panic("a group of two has a shape"))
+  shapes = selected.groups.map(group => {
+    chosen = @elected[group] else panic("a group of two has a shape")
+    copy chosen.shape
+  })
+
   feet = shapes.map(shape => {
     (foot, sketch) = (page.foot_of(shape), likeness.sketch(shape))
     (foot.0 - sketch.center.x, foot.1 - sketch.center.y)
   })
 
-  Plan { shapes, sizes, selected, feet, pages: take @pages }
+  Plan { shapes, sizes, mark_count: @mark_count, selected, feet, pages: take @pages }
 }
+
+// How many marks are coded on their own.
+pub fn Plan.lone_count(self) -> Int { @mark_count - @selected.groups.sum(group => @sizes[group]) }
 
 // Returns the numbers of the pages to tally, which are spread evenly.
 pub fn Plan.sample(self) -> List<Int> {
@@ -235,7 +316,7 @@ pub fn Plan.sample(self) -> List<Int> {
 }
 
 pub fn Plan.tally(self, number: Int, take scan: List<u8>, edit tally: Tally) {
-  original = @parse_again(number, scan)
+  original = @pages[number].parse_again(scan)
   typing = @typing(number)
   shapes = typing.shapes.map(shape => @shapes[shape])
   page.each_band(original, shapes, typing.lines, band => tally.count(band))
@@ -287,7 +368,7 @@ pub fn Plan.page_file(self, kit: Kit, number: Int, take scan: List<u8>) -> List<
     page.decode(lazy, result) never fails _
   }
 
-  original = @parse_again(number, scan)
+  original = @pages[number].parse_again(scan)
   typing = @typing(number)
   file = page.encode(kit.shelf, kit.encoder, original, typing)
   restored = page.decode(kit.shelf, file) catch _ { fail Trouble.not_restored }
@@ -345,14 +426,7 @@ proof fn shapes_follow_labels(plan: Plan, labels: [Int], shape: Int) {
     == labels.count(label => label == plan.selected.groups[shape])
 }
 
-inline fn Plan.parse_again(self, number: Int, take scan: List<u8>) -> Picture {
-  checksum = crc.crc32(0, scan)
-  original = pbm.parse(scan)
-  if checksum != @pages[number].checksum { fail Trouble.changed }
-  original
-}
-
-// Lays the shape that was chosen for each mark on it, center on center.
+// Lays the shape that was chosen for each mark on it, center on center unless it was nudged.
 fn Plan.typing(self, number: Int) -> Typing {
   // Each mark has the shape that was chosen for its group, if there is one.
   claim 0 <= number < @pages.size
@@ -392,6 +466,7 @@ fn Plan.typing(self, number: Int) -> Typing {
       invariant page.shapes_used(shapes, lines.marks) == @shapes_for(entry.labels()[..i])
 
       mark = found.marks[i]
+      if mark.shape == no_group { continue }
       step = steps[mark.shape] else continue
       lines.marks.push(Placement { shape: step.shape, x: mark.x + step.x, y: mark.y + step.y })
     }

@@ -6,14 +6,21 @@ import /test/typist { Typewriter }
 
 data Packed { plan: Plan, kit: Kit, pages: List<List<u8>> }
 
-fn packed(pages: [Bitmap]) -> Packed {
-  scans = pages.map(dots => pbm.format(dots))
-  var survey = Survey(), tally = Tally()
+fn draft_of(scans: [List<u8>]) -> Draft {
+  var survey = Survey()
   while survey.next_batch(scans.size) is some(batch) {
     for scan in scans[batch.first..batch.end] { survey.add(examine(batch.open_groups, scan)) }
   }
 
-  plan = survey.finish()
+  survey.finish()
+}
+
+fn packed(pages: [Bitmap]) -> Packed {
+  scans = pages.map(dots => pbm.format(dots))
+  draft = draft_of(scans)
+  misfits = List.filled_by(scans.size, number => draft.find_misfits(number, scans[number]))
+  plan = draft.finish(misfits)
+  var tally = Tally()
   for number in plan.sample() { plan.tally(number, scans[number], edit tally) }
   kit = plan.kit(tally)
   Packed { pages: List.filled_by(scans.size, i => plan.page_file(kit, i, scans[i])), kit, plan }
@@ -158,6 +165,8 @@ fn expect_close_shapes(pages: [Bitmap]) {
   }
 
   expect uses.all(count => count >= 2)
+  expect result.plan.mark_count == pages.sum(dots => marks.find(Picture.of(dots)).size)
+  expect result.plan.lone_count() == result.plan.mark_count - uses.sum()
 }
 
 // The shape's top left corner is at (left, top) on the mark.
@@ -199,8 +208,8 @@ test "typed pages mostly use shapes, and shrink to a fraction" {
   typewriter = Typewriter(1)
   pages = List.filled_by(4, seed => typewriter.page(900, 700, seed))
   result = packed(pages)
-  mark_count = result.plan.sizes.sum()
-  expect result.plan.sizes.count(size => size == 1) < mark_count / 10
+  mark_count = result.plan.mark_count
+  expect result.plan.lone_count() < mark_count / 10
   expect result.plan.shapes.size < mark_count / 6
   expect result.pages.sum(file => file.size) < 25 * mark_count
 }
@@ -209,6 +218,7 @@ test "a scan that changes between the passes is refused" {
   result = packed([drawn("#.#")])
   changed = pbm.format(each(drawn("#.."), drawn("#.##")))
   var tally = Tally()
+  expect draft_of([pbm.format(drawn("#.#"))]).find_misfits(0, changed) fails Trouble.changed
   expect result.plan.tally(0, changed, edit tally) fails Trouble.changed
   expect result.plan.page_file(result.kit, 0, changed) fails Trouble.changed
 }
