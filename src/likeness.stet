@@ -138,6 +138,9 @@ pub inline fn distance(
 // Returns where the shape is a close match for the mark, if it is within a dot of their centers. A
 // center is rounded, so a shape's can be a dot away from those of the very marks that elected it.
 pub inline fn fit(dots: Bitmap, own: Sketch, shape: Bitmap, shape_sketch: Sketch) -> Nudge? {
+  proved require own.is_of(dots) and shape_sketch.is_of(shape)
+  claim if result is some(nudge) { fits_at(dots, shape, nudge) } else { not fits(dots, shape) }
+
   if distance(dots, own, shape, shape_sketch) <= own.tolerance() { return Nudge {} }
 
   var best: Nudge? = none, to_beat = own.tolerance() + 1
@@ -186,6 +189,22 @@ pub spec fn is_close(dots: Bitmap, shape: Bitmap) -> Bool {
     and sketch(shape) returns _
     and distance(dots, sketch(dots), shape, sketch(shape)) returns _
     and 100 * distance(dots, sketch(dots), shape, sketch(shape)) <= 35 * sketch(dots).outline
+}
+
+// The same rule, for a shape that may be laid a dot off center.
+pub spec fn fits_at(dots: Bitmap, shape: Bitmap, nudge: Nudge) -> Bool {
+  opaque
+
+  -1 <= nudge.x <= 1
+    and -1 <= nudge.y <= 1
+    and sketch(dots) returns _
+    and sketch(shape) returns _
+    and distance(dots, sketch(dots), shape, sketch(shape), nudge) returns _
+    and 100 * distance(dots, sketch(dots), shape, sketch(shape), nudge) <= 35 * sketch(dots).outline
+}
+
+pub spec fn fits(dots: Bitmap, shape: Bitmap) -> Bool {
+  any nudge: Nudge { fits_at(dots, shape, nudge) }
 }
 
 pub spec fn Sketch.is_of(self, dots: Bitmap) -> Bool {

@@ -48,6 +48,15 @@ test "pack says what it made, and what it skipped" with scenarios {
   })
 }
 
+// The first mark starts a group, and the other two then elect a shape that isn't close to it.
+test "a mark that leaves its group is counted as on its own" with scenarios {
+  with_scans(() => {
+    write_file("drift/a.pbm", "P1 1 1 0")
+    write_file("drift/b.pbm", "P1 10 2 1001110101 1101110111")
+    expect run_command("pack drift box").stdout.ends_with("marks: 3, with 1 coded on their own\n")
+  })
+}
+
 test "a folder that's named like a scan is skipped" with scenarios {
   with_scans(() => {
     write_file("scans/old.pbm/c.pbm", first_scan)

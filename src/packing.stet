@@ -120,9 +120,16 @@ pub data Misfit { mark: Int, nudge: Nudge? }
 // Returns the page's marks, with each one's `shape` as a position in `groups`, or `no_group`.
 fn PageEntry.found(self) -> Lines? {
   claim if result is some(found) { found.is_well_formed() }
+  claim if result is some(found) {
+    read_lines(@lines, @area) is some(joined) and keeps_all_but(found.marks, joined.marks, @misfits)
+  }
 
   var found = try read_lines(@lines, @area)
-  for misfit in @misfits {
+  spec joined = found
+  for done, misfit in @misfits {
+    invariant found.sizes == joined.sizes
+      and keeps_all_but(found.marks, joined.marks, @misfits[..done])
+
     edit mark = found.marks[misfit.mark]
     if misfit.nudge is some(nudge) {
       (mark.x, mark.y) = (mark.x + nudge.x, mark.y + nudge.y)
@@ -132,6 +139,17 @@ fn PageEntry.found(self) -> Lines? {
   }
 
   found
+}
+
+spec fn has_left(misfits: [Misfit], mark: Int) -> Bool {
+  any misfit in misfits { misfit.mark == mark and misfit.nudge is none }
+}
+
+// Whether each mark is in the group that it joined, unless it has left.
+spec fn keeps_all_but(kept: [Placement], joined: [Placement], misfits: [Misfit]) -> Bool {
+  kept.size == joined.size and every i, mark in kept {
+    mark.shape == if has_left(misfits, i) { no_group } else { joined[i].shape }
+  }
 }
 
 inline fn PageEntry.parse_again(self, take scan: List<u8>) -> Picture {
@@ -246,19 +264,43 @@ pub fn Survey.finish(take self) -> Draft {
 // Each mark was close to its group's shape when it joined, but later votes can move a shape. Any
 // number of scans can be searched at once.
 pub simd fn Draft.find_misfits(self, number: Int, take scan: List<u8>) -> List<Misfit> {
+  claim if succeeds and pbm.parse(old scan) returns picture and layout.of(picture) returns laid {
+    @is_settled_by(result, number, laid.marks)
+  }
+
   entry = @pages[number]
-  found = entry.found() else panic("a survey can read its own placements")
+  found = read_lines(entry.lines, entry.area) else panic("a survey can read its own placements")
   laid = layout.of(entry.parse_again(scan))
   if laid.marks.size != found.marks.size { fail Trouble.changed }
 
   var misfits = List<Misfit>()
   for i, mark in laid.marks {
+    invariant every earlier in 0..i {
+      has_left(misfits, earlier)
+        or @suits(entry.label_of(found.marks[earlier]), laid.marks[earlier].dots)
+    }
+
     chosen = @elected[entry.groups[found.marks[i].shape]] else continue
     nudge = likeness.fit(mark.dots, likeness.sketch(mark.dots), chosen.shape, chosen.sketch)
     if nudge != Nudge {} { misfits.push(Misfit { mark: i, nudge }) }
   }
 
   misfits
+}
+
+// Whether a mark is close to this group's shape, if it has one.
+spec fn Draft.suits(self, group: Int, dots: Bitmap) -> Bool {
+  if @elected.get(group) is some(some(chosen)) { likeness.fits(dots, chosen.shape) }
+}
+
+// Whether each of a page's marks either leaves its group, or is close to that group's shape.
+pub spec fn Draft.is_settled_by(self, misfits: [Misfit], number: Int, page_marks: [Mark]) -> Bool {
+  @pages.get(number) is some(entry)
+    and read_lines(entry.lines, entry.area) is some(joined)
+    and joined.marks.size == page_marks.size
+    and every i, mark in page_marks {
+      has_left(misfits, i) or @suits(entry.label_of(joined.marks[i]), mark.dots)
+    }
 }
 
 pub type Plan {
@@ -290,6 +332,14 @@ pub type Plan {
 pub fn Draft.finish(take self, misfits: [List<Misfit>]) -> Plan {
   require misfits.size == @pages.size
 
+  claim every number in 0..misfits.size {
+    every page_marks: List<Mark> {
+      if (old self).is_settled_by(misfits[number], number, page_marks) {
+        result.has_close_shapes(number, page_marks)
+      }
+    }
+  }
+
   for number, edit entry in @pages { entry.misfits = misfits[number] }
   sizes = count_marks(@pages, @elected.size)
   selected = selection.select(sizes)
@@ -304,6 +354,17 @@ pub fn Draft.finish(take self, misfits: [List<Misfit>]) -> Plan {
   })
 
   Plan { shapes, sizes, mark_count: @mark_count, selected, feet, pages: take @pages }
+}
+
+// Whether each of a page's marks that has a shape is close to it, as it goes into the library.
+pub spec fn Plan.has_close_shapes(self, number: Int, page_marks: [Mark]) -> Bool {
+  @pages.get(number) is some(entry) and every i, label in entry.labels() {
+    if @shape_for(label) is some(shape) {
+      page_marks.get(i) is some(mark)
+        and @shapes.get(shape) is some(dots)
+        and likeness.fits(mark.dots, dots)
+    }
+  }
 }
 
 // How many marks are coded on their own.
