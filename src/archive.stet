@@ -24,6 +24,10 @@ pub data Failure { message: Text }
 
 fn failure_in(path: Path, reason: Str) -> Failure { Failure { message: "{path}: {reason}" } }
 
+fn scan_in(folder: Path, name: Str) -> Path { "{folder}/{name}" }
+
+fn page_in(archive: Path, name: Str) -> Path { "{archive}/{name}{page_suffix}" }
+
 pub data Summary {
   page_count: Int,
   mark_count: Int,
@@ -42,20 +46,34 @@ pub fn pack(scans: Path, names: [Text], archive: Path) -> Summary {
     any save_library(to, saved) returned _ { to == archive and saved == kit.file }
   }
 
+  // Each page is coded with the plan that the library was made from, and named after its scan.
+  claim before pack_page(used, kit, _, _, _) {
+    any Plan.kit(source, _) returned made { identical(source, used) and identical(made, kit) }
+  }
+
+  claim before pack_page(_, _, number, from, to) {
+    names.get(number) is some(name)
+      and from == scan_in(scans, name)
+      and to == page_in(archive, name)
+  }
+
   var survey = Survey()
   while survey.next_batch(names.size) is some(batch) {
     survey = cores.fold(
       names[batch.first..batch.end],
       :in_order,
       take survey,
-      name => with_file("{scans}/{name}", (take scan) => packing.examine(batch.open_groups, scan)),
+      name => with_file(
+        scan_in(scans, name),
+        (take scan) => packing.examine(batch.open_groups, scan),
+      ),
       (edit so_far, take found) => so_far.add(found),
     )
   }
 
   draft = survey.finish()
   misfits = cores.map(List.filled_by(names.size, number => number), number => {
-    with_file("{scans}/{names[number]}", (take scan) => draft.find_misfits(number, scan))
+    with_file(scan_in(scans, names[number]), (take scan) => draft.find_misfits(number, scan))
   })
 
   plan = draft.finish(misfits)
@@ -76,13 +94,7 @@ pub fn pack(scans: Path, names: [Text], archive: Path) -> Summary {
   refuse_other_pages(archive, names)
   save_library(archive, kit.file)
   sizes = map_saving(names.size, coded_pages_per_core, number => {
-    pack_page(
-      plan,
-      kit,
-      number,
-      "{scans}/{names[number]}",
-      "{archive}/{names[number]}{page_suffix}",
-    )
+    pack_page(plan, kit, number, scan_in(scans, names[number]), page_in(archive, names[number]))
   })
 
   Summary {
@@ -104,10 +116,7 @@ fn refuse_other_pages(archive: Path, names: [Text]) {
   own = Set.of(names)
   for name in list_pages(archive) {
     if not own.has(name) {
-      fail failure_in(
-        "{archive}/{name}{page_suffix}",
-        "it already exists, and isn't a page of these scans",
-      )
+      fail failure_in(page_in(archive, name), "it already exists, and isn't a page of these scans")
     }
   }
 }
@@ -141,7 +150,7 @@ fn pack_page(plan: Plan, kit: Kit, number: Int, scan_path: Path, page_path: Path
 fn tally_scans(plan: Plan, scans: Path, names: [Text], numbers: [Int]) -> Tally {
   var tally = Tally()
   for number in numbers {
-    with_file("{scans}/{names[number]}", (take scan) => plan.tally(number, scan, edit tally))
+    with_file(scan_in(scans, names[number]), (take scan) => plan.tally(number, scan, edit tally))
   }
 
   tally
@@ -151,7 +160,7 @@ fn tally_scans(plan: Plan, scans: Path, names: [Text], numbers: [Int]) -> Tally 
 pub fn list_scans(folder: Path) -> (List<Text>, List<Text>) {
   var scans = List<Text>(), others = List<Text>()
   for name in io.list_names(folder) {
-    is_scan = name.ends_with_no_case_ascii(".pbm") and may_be_file("{folder}/{name}")
+    is_scan = name.ends_with_no_case_ascii(".pbm") and may_be_file(scan_in(folder, name))
     if is_scan { scans.push(name) } else { others.push(name) }
   }
 
@@ -188,7 +197,7 @@ pub fn unpack(archive: Path, folder: Path) -> List<Failure> {
   io.make_folders(folder)
   outcomes = map_saving(names.size, restored_pages_per_core, number => {
     name = names[number]
-    unpack_page(shelf, "{archive}/{name}{page_suffix}", "{folder}/{name}") catch e {
+    unpack_page(shelf, page_in(archive, name), scan_in(folder, name)) catch e {
       return match e {
         Failure(failure) => some(failure)
         io.Error(error) => some(Failure { message: error.unquoted() })

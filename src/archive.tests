@@ -1,0 +1,5 @@
+// The numbers are shared out in runs of up to 16, whose length depends on the count and the cores.
+test "every page is worked on once, in its place" {
+  count = each(0, 1, 2, 31, 32, 33, 127, 128, 129, 255, 1023, 1025, 1039)
+  expect map_saving(count, each(1, 6), number => number) == List.filled_by(count, number => number)
+}
