@@ -77,10 +77,6 @@ fn spread(shares: [Int], state_bits: StateBits) -> [u8; 1 << max_state_bits] {
       }
     }
 
-    invariant every other in 0..shares.size {
-      dealt.count(found => found == other) == if other < symbol { shares[other] } else { 0 }
-    }
-
     for done in 0..share {
       invariant rank == first_rank(shares, symbol) + done
         and 0 <= at < state_count
@@ -130,8 +126,6 @@ pub fn states_by_rank(shares: [Int], state_bits: StateBits) -> [u16; 1 << max_st
           < seen_before(symbols_of(shares, state_bits), state, owner(shares, rank)) {
         has_rank(states[rank], rank, shares, state_bits)
       }
-    } by {
-      ans_format.rank_is_owned(shares, rank)
     }
 
     proof ans_format.owner_of_rank(shares, step.symbol, step.rank)

@@ -55,7 +55,6 @@ pub proof fn a_move_follows_its_undoing(
   spec count = undoing.bit_count
   prove 0 <= count <= state_bits
   prove share <= whole >> count < 2 * share
-  prove undoing.rank == first + (whole >> count) - share
   prove (whole >> count).bit_width() == state_bits + 1 - count
   spec most = state_bits + 1 - share.bit_width()
   prove count <= most <= state_bits

@@ -125,11 +125,7 @@ fn PageEntry.found(self) -> Lines? {
   }
 
   var found = try read_lines(@lines, @area)
-  spec joined = found
-  for done, misfit in @misfits {
-    invariant found.sizes == joined.sizes
-      and keeps_all_but(found.marks, joined.marks, @misfits[..done])
-
+  for misfit in @misfits {
     edit mark = found.marks[misfit.mark]
     if misfit.nudge is some(nudge) {
       (mark.x, mark.y) = (mark.x + nudge.x, mark.y + nudge.y)
@@ -461,7 +457,6 @@ pub proof fn two_marks_use_each_shape(plan: Plan, kit: Kit, files: [List<u8>]) {
     files.sum(file => stored_shapes(kit, file).count(used => used == shape)) >= 2
   }
 
-  prove plan.is_stored_in(kit, 0, files[0])
   prove every shape in 0..plan.shapes.size {
     files.sum(file => stored_shapes(kit, file).count(used => used == shape)) >= 2
   } by {

@@ -79,7 +79,6 @@ fn skip_filler(text: [u8]) -> [u8] {
   var rest = skip_spaces(text)
   while rest.starts_with("#") {
     invariant after_filler(rest) == after_filler(text)
-    invariant rest.size == 0 or not pbm_format.is_space(rest[0])
 
     rest = skip_spaces(skip_comment(rest))
   }
