@@ -1,6 +1,8 @@
 # Notes
 
 ## Open questions
+- Should an archive record which pages it has? The library only counts them, and a page doesn't know its name. So if one page is lost and another has been copied under a new name, `unpack` exits with 0, and a page that's copied over another comes back under that name. Catching those takes a third version of the format, and pages could then no longer be renamed freely.
+- Will archives ever come from people who aren't trusted? A checksum catches accidents, but a page that's forged with a correct one can take about 65,000 times its size in memory before it's refused, and running out ends the whole `unpack`. A limit on a page's size would bound that, but SPEC.md gives none.
 - SPEC.md names no picture format. Pages come in and go out as PBM, which any scanning tool can convert to. Should TIFF be read directly?
 - SPEC.md doesn't say how close a match has to be. The limit below was tuned on made-up pages. Is it right for the office's real scans? It can change without a change of format.
 - SPEC.md codes each blob by its position along the line. That's so for every mark that has a shape. A mark with none is coded where it lies in the page's rows, from its own dots, with no position of its own. So is a blob more than 256 dots wide or tall, such as a frame, or a rule with the typing that touches it, and that never gets a shape. Should a large seal that recurs get one, or letters be cut from their rules?
@@ -21,6 +23,7 @@
 - A mark joins a close group that its page has already used, if the likeliest of those is close, and otherwise the nearest close group.
 - At most 96 groups of each size are open to new marks. A letter that returns after its group has closed starts a new one. Pages are matched in batches of up to 64, against the groups and shapes as they were when the batch began. A mark that's close to none of those is tried again against the latest.
 - `pack` takes the files directly in its folder whose names end in .pbm, in either case. It names anything else on standard error, skips it, and still exits with 0. A folder with no scans is an error.
+- A scan that's a link to somewhere outside its folder is an error. So is one whose name is too long to have .page added.
 - A scan may be raw (P4) or plain (P1), and one with a second picture in it is refused. Spaces after the last dot are ignored, and so are comments there in a plain scan. A raw scan whose header ends in CR LF, or in a space and LF, is refused, since PBM would take that LF for dots. If any scan is bad, nothing is written.
 - A page comes back as raw PBM. The header's comments, and the unused bits at the end of a row, aren't kept.
 - A scan that changes while it's being packed stops the run with an error.

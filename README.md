@@ -26,7 +26,7 @@ These are for 1,000 made-up A4 certificates at 300 dots to the inch, from 36 typ
 | The scans | 1,087 MB | |
 | The coded pages | 59 MB, which is about half of what `xz -9` makes of a page | 57 MB |
 | The library | 104 KB, with 3,828 shapes | 83 KB |
-| `pack` | 3.0 s, in 44 MB of memory | 21 s, in 95 MB |
+| `pack` | 4.4 s, in 44 MB of memory | 21 s, in 95 MB |
 | `unpack` | 1.2 s, in 35 MB, which is near the speed of the disk | 6.2 s, in 13 MB |
 | `extract` | 4 ms, in 5 MB | 40 ms, in 6 MB |
 
@@ -59,16 +59,17 @@ A proof covers the calls that return. None of those below rules out a panic, whi
 
 | Rule | What's proved | What's only tested |
 |-|-|-|
-| Every dot comes back | A scan is accepted just if it's one whole PBM picture. A page that passes the check decodes to a raw PBM file with that scan's size and dots. `unpack` saves just what a page decodes to. | That a good page passes the check, and that each page is saved under its scan's name. |
+| Every dot comes back | A scan is accepted just if it's one whole PBM picture, and only spaces may follow a raw one. A page that passes the check decodes to a raw PBM file with that scan's size and dots. `pack` names each page after its scan, and `unpack` saves just what a page decodes to. | That a good page passes the check, how the names are spelled, and that `unpack` gives each page its scan's name again. |
 | A page needs only the library | The check uses the library that `unpack` will read from the saved bytes. `extract` reads just its two files, and decodes fewer shapes, but it can't refuse those bytes or give other dots. | That a later build still reads them. Samples of both versions of the format are kept. |
-| Two marks use each shape | A group's marks are counted from the placements that the pages keep, in every batch. Given all of the pages' files, each shape in the library has at least two placements in them. This rests on the check. | That `pack` saves every page, and with the plan that the library was made from. |
-| A mark with no close match is on its own | A mark only joins a group whose shape was close to it when they were compared. Any other starts a group of its own. A mark has no shape just if no other mark is in its group. | Finding the marks, measuring a distance and an outline, and finding a close group whenever there is one. Also that a group keeps its number from one batch to the next, and that its shape is the one that its marks elected. |
+| Two marks use each shape | A group's marks are counted from the placements that the pages keep, in every batch. Given all of the pages' files, each shape in the library has at least two placements in them. Each page is coded with the plan that the library was made from. This rests on the check. | That `pack` saves every page. |
+| A mark with no close match is on its own | A mark only joins a group whose shape was close to it when they were compared, and any other starts its own. Given the list of each page's marks that don't fit their final shapes, every mark that keeps a shape is close to it, somewhere within a dot of its center. A mark that stays in a group has no shape just if it's alone there. | Finding the marks, measuring a distance and an outline, and finding a close group whenever there is one. Also that `pack` passes those lists on whole, that a shape is laid where it was found to be close, that a mark that's close stays in its group, and that a group's shape is the one that its marks elected. |
 | Damage gives an error | A page or a library is only decoded if its checksum matches, and changing any one byte breaks that. A page is only decoded with a library that has the fingerprint that it names. | Wider damage, and that a forged file with a correct checksum doesn't cause a panic. |
-| No file is replaced | The program uses files only through calls that read, list, sync, make folders or save under a free name. | That a kill, a power cut, a failing disk or a second `pack` leaves no partial page. A full disk is tried together with each of `pack`'s other faults. |
+| No file is replaced | The program uses files only through calls that read, list, look up, lock, sync, make folders or save under a free name. | That a kill, a power cut, a failing disk or a second `pack` leaves no partial page, and that two sets of scans never share a folder. A full disk is tried together with each of `pack`'s other faults. |
 
 Some of the way to a good page being accepted is proved too. A stack of bits, a series of numbers, a page's placements and a file's envelope each read back as they were written. The round trips of the dots themselves, the shapes, the model and the rest of each file are only tested, on generated pages, bad matches, a million typed marks and pages of noise. A slip there would stop `pack`.
 
 **Also tested.**
 - That finding marks, measuring their distance, choosing a close shape, electing shapes and predicting dots agree with slow, plain versions.
 - That the files have shapes and placements for just the letters that recur, over several batches.
+- That each placement in the files lies on a mark that's close to its shape, dot by dot.
 - That the archive is the same on one core as on several.

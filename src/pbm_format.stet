@@ -102,7 +102,7 @@ pub spec fn has_raw_dots(file: [u8], size: Int) -> Bool {
     and every byte in after_first(bytes, size) { is_space(byte) }
 }
 
-// Whether a file has one whole picture, and nothing after it that could be more dots.
+// Whether a file has one whole picture, and nothing after it but what its form allows.
 pub spec fn is_one_picture(file: [u8]) -> Bool {
   (across, down) = (width(file), height(file))
   if not (is_side(across) and is_side(down)) { return false }
