@@ -68,6 +68,11 @@ test "dots aren't dropped for looking like a comment or a space at the end of a 
   expect dots_in(file) fails :trailing_data
 }
 
+// The rows are A and 0x20, and not a line feed and A.
+test "a blank line after a raw header doesn't push the last row out" {
+  expect dots_in(each("P4\n8 2\n\nA ", "P4 8 2  A ")) fails _
+}
+
 test "a raw file has just the dots that were written, or is refused" {
   ending = each("\n", " ", "\r\n", " \n")
   dots: [u8; 3] = [each(0, '\n', '\r', ' ', '#'), 0x81, u8(each(0..256))]
