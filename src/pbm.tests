@@ -84,10 +84,25 @@ test "a raw file has just the dots that were written, or is refused" {
   expect picture.rows() == dots
 }
 
+const white_space = " \t\r\n\u{b}\u{c}"
+
+// Only a file that could be read in two ways is refused.
+test "so it is with any white space before and after the dots" {
+  before = concat([[each(white_space.bytes)], each("", " ", "\t", "\r", "\n", "\r\n")])
+  dots: [u8; 2] = [each(white_space.bytes + [0, '#', 'A']), each(' ', '\n', 'A')]
+  after = each("", "\n", " \t")
+  file = concat(["P4 8 2", before, dots, after])
+  if before.size == 1 and (after.is_empty() or not white_space.bytes.has(dots[0])) {
+    expect parse(file).rows() == dots
+  } else {
+    expect parse(file) fails _
+  }
+}
+
 test "only spaces may follow a raw picture" {
   extra = concat([each("", "\n"), [u8(each(0..256))], each("", "\n", "x")])
   file = concat(["P4 8 1\nx", extra])
-  if extra.all(byte => " \t\r\n\u{b}\u{c}".bytes.has(byte)) {
+  if extra.all(byte => white_space.bytes.has(byte)) {
     expect dots_in(file) == drawn(".####...")
   } else {
     expect dots_in(file) fails :trailing_data

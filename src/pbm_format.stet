@@ -93,12 +93,12 @@ pub spec fn has_plain_dots(text: [u8], count: Int) -> Bool {
 }
 
 // Whether a raw file has just `size` bytes of dots. Any byte could be dots, so only spaces may
-// follow them. None may if the header could have ended at a line feed that's the first of those
-// bytes.
+// follow them. None may if the first of those bytes is a space, since that could belong to the
+// header.
 pub spec fn has_raw_dots(file: [u8], size: Int) -> Bool {
-  (separator, bytes) = (from_separator(file).first(), raster(file))
+  bytes = raster(file)
   size <= bytes.size
-    and (size == bytes.size or separator == '\n' or bytes.first() != '\n')
+    and (size == bytes.size or not (bytes.first() is some(first) and is_space(first)))
     and every byte in after_first(bytes, size) { is_space(byte) }
 }
 
