@@ -24,7 +24,7 @@
 - At most 96 groups of each size are open to new marks. A letter that returns after its group has closed starts a new one. Pages are matched in batches of up to 64, against the groups and shapes as they were when the batch began. A mark that's close to none of those is tried again against the latest.
 - `pack` takes the files directly in its folder whose names end in .pbm, in either case. It names anything else on standard error, skips it, and still exits with 0. A folder with no scans is an error.
 - A scan that's a link to somewhere outside its folder is an error. So is one whose name is too long to have .page added.
-- A scan may be raw (P4) or plain (P1), and one with a second picture in it is refused. Spaces after the last dot are ignored, and so are comments there in a plain scan. A raw scan whose header ends in CR LF, or in a space and LF, is refused, since PBM would take that LF for dots. If any scan is bad, nothing is written.
+- A scan may be raw (P4) or plain (P1), and one with a second picture in it is refused. Spaces and comments after a plain scan's last dot are ignored, and README.md says what may follow a raw one's. If any scan is bad, nothing is written.
 - A page comes back as raw PBM. The header's comments, and the unused bits at the end of a row, aren't kept.
 - A scan that changes while it's being packed stops the run with an error.
 - `pack` writes only the second version of the format, so it refuses a folder that has a first-version archive, even of the same scans.

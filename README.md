@@ -13,6 +13,8 @@ Build it with `stet build -o glyphs`. Scans are PBM files, with one page in each
     ./glyphs unpack box restored                               # restores every page
     ./glyphs extract box/library box/first.pbm.page > one.pbm  # restores one page by itself
 
+White space may follow a raw (P4) scan's dots only if its first byte of dots isn't itself white space. Otherwise the scan is refused, since that byte might belong to the header, as a blank line would. A raw scan with nothing after its dots is read as PBM defines it: a single byte of white space ends the header.
+
 Keep the library safe, since no page can be read without it. If `pack` or `unpack` is cut short, run it again. The exit code is 1 if anything couldn't be done, and 2 for a wrong command line.
 
 Archives in the first version of the format can still be unpacked and extracted, at about their old speed.
@@ -59,7 +61,7 @@ A proof covers the calls that return. None of those below rules out a panic, whi
 
 | Rule | What's proved | What's only tested |
 |-|-|-|
-| Every dot comes back | A scan is accepted just if it's one whole PBM picture, and only spaces may follow a raw one. A page that passes the check decodes to a raw PBM file with that scan's size and dots. `pack` names each page after its scan, and `unpack` saves just what a page decodes to. | That a good page passes the check, how the names are spelled, and that `unpack` gives each page its scan's name again. |
+| Every dot comes back | A scan is accepted just if it's one whole PBM picture, with nothing after a raw one but the white space that's allowed above. A page that passes the check decodes to a raw PBM file with that scan's size and dots. `pack` names each page after its scan, and `unpack` saves just what a page decodes to. | That a good page passes the check, how the names are spelled, and that `unpack` gives each page its scan's name again. |
 | A page needs only the library | The check uses the library that `unpack` will read from the saved bytes. `extract` reads just its two files, and decodes fewer shapes, but it can't refuse those bytes or give other dots. | That a later build still reads them. Samples of both versions of the format are kept. |
 | Two marks use each shape | A group's marks are counted from the placements that the pages keep, in every batch. Given all of the pages' files, each shape in the library has at least two placements in them. Each page is coded with the plan that the library was made from. This rests on the check. | That `pack` saves every page. |
 | A mark with no close match is on its own | A mark only joins a group whose shape was close to it when they were compared, and any other starts its own. Given the list of each page's marks that don't fit their final shapes, every mark that keeps a shape is close to it, somewhere within a dot of its center. A mark that stays in a group has no shape just if it's alone there. | Finding the marks, measuring a distance and an outline, and finding a close group whenever there is one. Also that `pack` passes those lists on whole, that a shape is laid where it was found to be close, that a mark that's close stays in its group, and that a group's shape is the one that its marks elected. |

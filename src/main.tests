@@ -126,6 +126,28 @@ test "nothing is written if a scan is bad, or there are none" with scenarios {
   })
 }
 
+test "a raw scan is refused if it has white space both at the start of its dots and after them"
+    with scenarios {
+  with_scans(() => {
+    write_file("scans/c.pbm", each("P4\n8 2\n\nA ", "P4 8 2  A "))
+    expect run_command("pack scans box")
+      == refusal("scans/c.pbm: it goes on after its last dot, and a file may hold only one page")
+    expect read_file_bytes("box/library") is none
+  })
+}
+
+test "it's accepted if it has just one of those" with scenarios {
+  with_scans(() => {
+    write_file("scans/exact.pbm", "P4\n8 2\n\nA")
+    write_file("scans/newline.pbm", "P4\n8 1\nA\n")
+    expect run_command("pack scans box").exit_code == 0
+    expect run_command("extract box/library box/exact.pbm.page")
+      == CommandResult { stdout: "P4\n8 2\n\nA" }
+    expect run_command("extract box/library box/newline.pbm.page")
+      == CommandResult { stdout: "P4\n8 1\nA" }
+  })
+}
+
 test "packing over another archive leaves it as it was" with scenarios {
   with_archive(() => {
     before = read_file_bytes("box/library")

@@ -44,10 +44,8 @@ pub fn parse(take file: List<u8>) -> Picture {
   extra = file[start + size..]
   if not extra.all(byte => spaces.has(byte)) { fail Problem.trailing_data }
 
-  // If a header ends in CR LF, its LF is read as dots, and the last byte of dots is left over.
-  if not extra.is_empty() and separator != '\n' and file[start] == '\n' {
-    fail Problem.trailing_data
-  }
+  // If a header ends in several spaces, all but one are read as dots, and real dots are left over.
+  if not extra.is_empty() and spaces.has(file[start]) { fail Problem.trailing_data }
 
   Picture.from_raw(width, height, take file, start)
 }

@@ -70,7 +70,7 @@ test "dots aren't dropped for looking like a comment or a space at the end of a 
 
 // The rows are A and 0x20, and not a line feed and A.
 test "a blank line after a raw header doesn't push the last row out" {
-  expect dots_in(each("P4\n8 2\n\nA ", "P4 8 2  A ")) fails _
+  expect dots_in(each("P4\n8 2\n\nA ", "P4 8 2  A ")) fails :trailing_data
 }
 
 test "a raw file has just the dots that were written, or is refused" {
@@ -95,7 +95,7 @@ test "so it is with any white space before and after the dots" {
   if before.size == 1 and (after.is_empty() or not white_space.bytes.has(dots[0])) {
     expect parse(file).rows() == dots
   } else {
-    expect parse(file) fails _
+    expect parse(file) fails :trailing_data
   }
 }
 
