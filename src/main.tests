@@ -27,10 +27,12 @@ fn refusal(message: Str) -> CommandResult {
   CommandResult { exit_code: 1, stderr: "glyphs: {message}\n" }
 }
 
-fn size_of(path: Str) -> Int { (read_file_bytes(path) else panic("there's no {path}")).size }
+fn bytes_of(path: Str) -> List<u8> { read_file_bytes(path) else panic("there's no {path}") }
+
+fn size_of(path: Str) -> Int { bytes_of(path).size }
 
 fn flip_a_bit(path: Str) {
-  var bytes = read_file_bytes(path) else panic("there's no {path}")
+  var bytes = bytes_of(path)
   bytes[bytes.size - 6] ^= 4
   write_file(path, bytes)
 }
@@ -238,6 +240,79 @@ test "one bad page doesn't cost the others" with scenarios {
 fn expect_only_second_page(problem: Str) {
   expect run_command("unpack box out") == refusal("{problem}\nglyphs: not every page was restored")
   expect read_file("out/b.PBM") == second_raw
+}
+
+fn copy_file(from: Str, to: Str) { write_file(to, bytes_of(from)) }
+
+// Each page is one byte of dots, which is its own letter.
+fn with_letters(scene: fn()) {
+  with_scans(() => {
+    write_file("letters/a.pbm", "P1 8 1 01000001")
+    write_file("letters/b.pbm", "P1 8 1 01000010")
+    expect run_command("pack letters box").exit_code == 0
+    scene()
+  })
+}
+
+fn unpack_refusal(problems: [Text]) -> CommandResult {
+  refusal((problems + ["not every page was restored"]).join("\nglyphs: "))
+}
+
+test "a page that's copied over another doesn't come back under that name" with scenarios {
+  problem = "box/b.pbm.page: it holds another page, which was packed as a.pbm.page"
+  with_letters(() => {
+    copy_file("box/a.pbm.page", "box/b.pbm.page")
+    expect run_command("unpack box out") == unpack_refusal([problem])
+    expect read_file("out/a.pbm") == "P4\n8 1\nA" and read_file("out/b.pbm") is none
+    expect run_command("extract box/library box/b.pbm.page") == refusal(problem)
+  })
+}
+
+test "a copy of one page doesn't hide the loss of another" with scenarios {
+  with_letters(() => {
+    remove_file("box/b.pbm.page")
+    copy_file("box/a.pbm.page", "box/a copy.pbm.page")
+    expect run_command("unpack box out") == unpack_refusal([
+      "box/a copy.pbm.page: it holds another page, which was packed as a.pbm.page",
+      "box/b.pbm.page: it's missing",
+    ])
+
+    expect read_file("out/a.pbm") == "P4\n8 1\nA" and read_file("out/a copy.pbm") is none
+  })
+}
+
+test "two pages whose names were swapped are refused until they're put back" with scenarios {
+  with_letters(() => {
+    swap_files("box/a.pbm.page", "box/b.pbm.page")
+    expect run_command("unpack box out") == unpack_refusal([
+      "box/a.pbm.page: it holds another page, which was packed as b.pbm.page",
+      "box/b.pbm.page: it holds another page, which was packed as a.pbm.page",
+    ])
+
+    expect read_file("out/a.pbm") is none and read_file("out/b.pbm") is none
+    swap_files("box/a.pbm.page", "box/b.pbm.page")
+    expect run_command("unpack box out") == CommandResult {}
+    expect read_file("out/a.pbm") == "P4\n8 1\nA" and read_file("out/b.pbm") == "P4\n8 1\nB"
+  })
+}
+
+fn swap_files(first: Str, second: Str) {
+  held = bytes_of(first)
+  copy_file(second, first)
+  write_file(second, held)
+}
+
+test "another archive's page is refused, even if the name and the shapes are the same"
+    with scenarios {
+  with_scans(() => {
+    write_file("x/a.pbm", "P1 8 1 00000000")
+    write_file("y/a.pbm", "P1 16 1 0000000000000000")
+    expect run_command("pack x bx").exit_code == 0 and run_command("pack y by").exit_code == 0
+    expect run_command("extract bx/library by/a.pbm.page")
+      == refusal("by/a.pbm.page: it isn't one of this archive's pages")
+    expect run_command("extract by/library by/a.pbm.page")
+      == CommandResult { stdout: "P4\n16 1\n\u{0}\u{0}" }
+  })
 }
 
 // A full disk is left to the next three tests. If a sync fails too, this check may start the second
