@@ -315,6 +315,88 @@ test "another archive's page is refused, even if the name and the shapes are the
   })
 }
 
+// The first two have no marks, so archives of them have the same shapes.
+table Sheet | raw: Str {
+  narrow    | "P4\n8 1\n\u{0}"
+  wide      | "P4\n16 1\n\u{0}\u{0}"
+  lettered  | "P4\n8 1\nA"
+}
+
+table Slot | scan: Str {
+  a        | "a.pbm"
+  b        | "b.pbm"
+  c        | "c.pbm"
+  stray    | "a.pbm.page"  // No scan has this name.
+}
+
+fn Slot.file_in(self, folder: Str) -> Text { "{folder}/{@scan}.page" }
+
+type Sheets = List<Sheet> where 1 <= it.size <= 3
+type Mishap = lose(Slot) | duplicate(Slot, Slot) | rename(Slot, Slot) | bring_in(Slot, Slot)
+
+fn pack_sheets(chosen: Sheets, folder: Str) {
+  for i, sheet in chosen { write_file("{folder}-scans/{Slot.all[i].scan}", sheet.raw) }
+  expect run_command("pack {folder}-scans {folder}").exit_code == 0
+}
+
+fn befall(mishap: Mishap) {
+  match mishap {
+    :lose(slot) => _ = take_out(slot)
+    :duplicate(from, to) => put_in(to, read_file_bytes(from.file_in("box")))
+    :rename(from, to) => put_in(to, take_out(from))
+    :bring_in(from, to) => put_in(to, read_file_bytes(from.file_in("crate")))
+  }
+}
+
+fn take_out(slot: Slot) -> List<u8>? {
+  bytes = try read_file_bytes(slot.file_in("box"))
+  remove_file(slot.file_in("box"))
+  bytes
+}
+
+fn put_in(slot: Slot, file: List<u8>?) {
+  if file is some(bytes) { write_file(slot.file_in("box"), bytes) }
+}
+
+// This knows nothing of the format. A file is good if it has the bytes that pack gave that name.
+test "whatever befalls an archive's files, each name gives its own dots or is reported" (
+  own: Sheets,
+  other: Sheets,
+  mishaps: [Mishap; 3],
+) with scenarios {
+  with_scans(() => {
+    pack_sheets(own, "box")
+    pack_sheets(other, "crate")
+    packed = Slot.all.map(slot => read_file_bytes(slot.file_in("box")))
+    for mishap in mishaps { befall(mishap) }
+
+    found = Slot.all.map(slot => read_file_bytes(slot.file_in("box")))
+    unpacked = run_command("unpack box out")
+    expect unpacked.exit_code == Int(found != packed)
+    for i, slot in Slot.all {
+      path = slot.file_in("box")
+      dots = if found[i] == packed[i] { own.get(i).map(sheet => sheet.raw) } else { none }
+      expect read_file("out/{slot.scan}") == dots
+      expect unpacked.stderr.contains("{path}: ") == (found[i] != packed[i])
+      extracted = run_command("extract box/library {path}")
+      expect extracted.exit_code == Int(dots is none) and extracted.stdout == (dots else "")
+
+      write_file("mailed", found[i] else continue)
+      mailed = run_command("extract box/library mailed")
+      if packed.find(found[i]) is some(number) {
+        expect mailed == CommandResult { stdout: own[number].raw }
+        home = "{Slot.all[number].scan}.page"
+        if number != i {
+          expect extracted == refusal("{path}: it holds another page, which was packed as {home}")
+          expect unpacked.stderr.contains(extracted.stderr)
+        }
+      } else {
+        expect mailed.exit_code == 1 and mailed.stdout.is_empty()
+      }
+    }
+  })
+}
+
 // A full disk is left to the next three tests. If a sync fails too, this check may start the second
 // pack while the disk is still full, and then no program could finish.
 test "whatever fails, a page is there whole or not at all, and a second pack finishes"
