@@ -27,7 +27,7 @@
 - A scan may be raw (P4) or plain (P1), and one with a second picture in it is refused. Spaces and comments after a plain scan's last dot are ignored, and README.md says what may follow a raw one's. If any scan is bad, nothing is written.
 - A page comes back as raw PBM. The header's comments, and the unused bits at the end of a row, aren't kept.
 - A scan that changes while it's being packed stops the run with an error.
-- `pack` writes only the second version of the format, so it refuses a folder that has a first-version archive, even of the same scans.
+- `pack` writes only the third version of the format, so it refuses a folder that has an archive in an earlier one, even of the same scans.
 - The same scans always give the same archive. An output file that's already there is accepted if it has the same bytes, and is an error otherwise.
 - `pack` refuses a folder that has a page under any name but its own scans'. A second `pack` into one folder waits for the first, where the disk has locks.
 - `unpack` restores every page that it can, names the others, and then exits with 1. It does the same if the archive has fewer pages than were packed.

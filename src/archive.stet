@@ -48,7 +48,7 @@ pub fn pack(scans: Path, names: [Text], archive: Path) -> Summary {
 
   // Each page is coded with the plan that the library was made from, and named after its scan.
   claim before pack_page(used, kit, _, _, _) {
-    any Plan.kit(source, _) returned made { identical(source, used) and identical(made, kit) }
+    any Plan.kit(source, _, _) returned made { identical(source, used) and identical(made, kit) }
   }
 
   claim before pack_page(_, _, number, from, to) {
@@ -86,9 +86,9 @@ pub fn pack(scans: Path, names: [Text], archive: Path) -> Summary {
     (edit total, take counted) => total.add(counted),
   )
 
-  // A folder with another archive is refused before it gets any page. Other scans can have the same
-  // library, so the names have to agree too.
-  kit = plan.kit(tally)
+  // A folder with another archive is refused before it gets any page. That archive's library may
+  // have been lost, so the names have to agree too.
+  kit = plan.kit(names, tally)
   io.make_folders(archive)
   _lock = wait_for_turn(archive)
   refuse_other_pages(archive, names)

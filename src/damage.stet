@@ -5,6 +5,7 @@ pub table Damage | message: LogLine {
   other_version  | "it's damaged, or in a later version of the format"
   corrupt        | "it's damaged"
   wrong_library  | "it was coded with a different library"
+  not_listed     | "it isn't one of this archive's pages"
 }
 
 Damage is Shown {

@@ -8,7 +8,8 @@ import crc
 import ./damage { Damage }
 
 pub const first_version = 1
-const latest_version = 2
+const second_version = 2
+const latest_version = 3
 const header_size = 5
 
 pub table Kind | signature: Str | mismatch: Damage {
@@ -56,3 +57,5 @@ pub fn open(kind: Kind, file: [u8]) -> [u8] {
 }
 
 pub fn is_first_version(file: [u8]) -> Bool { file.get(header_size - 1) == first_version }
+
+pub fn is_second_version(file: [u8]) -> Bool { file.get(header_size - 1) == second_version }

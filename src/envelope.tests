@@ -11,7 +11,7 @@ test "any flipped bit, and any cut, is noticed" {
     damaged[bit / 8] ^= u8(1) << (bit % 8)
     match bit / 8 {
       0..=3 => expect open(:page, damaged) fails :not_page
-      4 => expect open(:page, damaged) fails :other_version
+      4 if damaged[4] is not 1 | 2 => expect open(:page, damaged) fails :other_version
       else => expect open(:page, damaged) fails :corrupt
     }
   }

@@ -1,8 +1,13 @@
 // The file that all of an archive's pages share. Inside its envelope, it has:
 //
 //   varint          how many pages were coded with it
+//   …               the roster of those pages, which the second version lacks
 //   varint, bytes   a stack with the model, and then a series of where each shape's bytes start
 //   the rest        each shape's bytes
+//
+// Each page repeats the library's fingerprint, which is the start of the SHA-256 of all that
+// follows the roster, since that's what the page is coded with. In earlier versions it's the whole
+// file's.
 import cursor
 import leb128
 import parallel
@@ -13,6 +18,7 @@ import ./damage { Damage }
 import ./envelope
 import ./model { Model }
 import ./raster { Decoder, Encoder }
+import ./roster { Entry }
 import ./series
 import ./shape_code
 import ./v1/library as v1
@@ -20,10 +26,12 @@ import ./v1/library as v1
 // Only `decode` makes one, so pages are coded with just what a later reader will find in the file.
 pub type Library {
   pub readonly page_count: Size,
-  pub readonly fingerprint: u64,  // the start of the file's SHA-256, which each page repeats
+  pub readonly fingerprint: u64,
+  pub readonly roster: List<Entry>?,  // none before the third version
   pub readonly contents: Contents,
 }
 
+// The second version has the same stock as the third.
 pub type Contents = first_version(v1.Library) | current(Stock)
 
 // A shape stays coded until a page asks for it, unless they've all been loaded.
@@ -34,7 +42,7 @@ pub type Stock { pub readonly coded: CodedShapes, pub readonly loaded: List<Bitm
 
 pub type CodedShapes { pub readonly decoder: Decoder, starts: List<Int>, bytes: List<u8> }
 
-pub fn encode(page_count: Size, shapes: [Bitmap], odds: Model) -> List<u8> {
+pub fn encode(pages: [Entry], shapes: [Bitmap], odds: Model) -> List<u8> {
   var shape_starts = List<Int>(), shape_bytes = List<u8>()
   encoder = Encoder(odds)
   for bytes in parallel.map(shapes, shape => shape_code.encode(encoder, shape)) {
@@ -45,7 +53,8 @@ pub fn encode(page_count: Size, shapes: [Bitmap], odds: Model) -> List<u8> {
   var writer = Writer(), contents = List<u8>()
   series.put_rising(edit writer, shape_starts)
   model.put(edit writer, odds)
-  leb128.put(edit contents, u64(page_count))
+  leb128.put(edit contents, u64(pages.size))
+  roster.put(edit contents, pages)
   cursor.put_length_prefixed(edit contents, writer.finish())
   contents.append(shape_bytes)
   envelope.seal(:library, contents)
@@ -56,9 +65,16 @@ pub fn decode(file: [u8]) -> Library {
 
   var header = cursor.new(envelope.open(:library, file))
   page_count = header.varint_size() catch _ { fail Damage.corrupt }
-  fingerprint = sha256.sha256(file).load_le64(0)
+  is_old = envelope.is_first_version(file) or envelope.is_second_version(file)
+  pages = if is_old { none } else { some(roster.get(edit header, page_count)) }
+  fingerprint = sha256.sha256(if is_old { file } else { header.rest }).load_le64(0)
   if envelope.is_first_version(file) {
-    return Library { page_count, fingerprint, contents: :first_version(v1.decode(file)) }
+    return Library {
+      page_count,
+      fingerprint,
+      roster: none,
+      contents: :first_version(v1.decode(file)),
+    }
   }
 
   stack = header.length_prefixed() catch _ { fail Damage.corrupt }
@@ -67,7 +83,7 @@ pub fn decode(file: [u8]) -> Library {
   shape_starts = series.get_rising(edit reader, header.remaining())
   reader.finish()
   stock = Stock { coded: CodedShapes { decoder, starts: shape_starts, bytes: copy header.rest } }
-  Library { page_count, fingerprint, contents: :current(stock) }
+  Library { page_count, fingerprint, roster: pages, contents: :current(stock) }
 }
 
 // Also decodes every shape, which pays if there are many pages to read.
@@ -86,7 +102,9 @@ pub fn decode_whole(file: [u8]) -> Library {
 // Whether the two differ only in which shapes have been loaded.
 pub spec fn Library.is_loaded_copy_of(self, other: Library) -> Bool {
   if @contents is :current(stock) and other.contents is :current(lazy) {
-    @fingerprint == other.fingerprint and identical(stock.coded, lazy.coded)
+    @fingerprint == other.fingerprint
+      and @roster == other.roster
+      and identical(stock.coded, lazy.coded)
   } else {
     identical(self, other)
   }

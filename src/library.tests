@@ -1,30 +1,31 @@
 import ./drawing { Speckle, drawn }
 import ./model { Tally }
 
-test "a library comes back" (speckles: List<Speckle>, page_count: Size, is_whole: Bool) {
+test "a library comes back" (speckles: List<Speckle>, pages: List<Entry>, is_whole: Bool) {
   shapes = speckles.first_items(4).map(speckle => speckle.bitmap())
-  file = encode(page_count, shapes, Tally().model())
+  file = encode(pages, shapes, Tally().model())
   library = if is_whole { decode_whole(file) } else { decode(file) }
   :current(stock) = library.contents else panic("it's new")
-  expect library.page_count == page_count
+  expect library.page_count == pages.size and library.roster == pages
   expect stock.shapes(List.filled_by(stock.shape_count(), number => number)) == shapes
 }
 
 test "libraries that differ by a dot have different fingerprints" {
-  files = ["## #.", "## ##"].map(picture => encode(1, [drawn(picture)], Tally().model()))
+  files = ["## #.", "## ##"].map(picture => encode([], [drawn(picture)], Tally().model()))
   expect decode(files[0]).fingerprint != decode(files[1]).fingerprint
 }
 
 // The checksum is made again, so the damage reaches the code behind it.
 test "a forged library is read or refused" (position: u16, byte: u8) {
-  file = encode(3, [drawn("###. #..# ###."), drawn("#")], Tally().model())
+  pages = [Entry { name: "a.pbm", digest: 1 }, Entry { name: "é.pbm", digest: 2 }]
+  file = encode(pages, [drawn("###. #..# ###."), drawn("#")], Tally().model())
   var contents = copy envelope.open(:library, file)
   contents[Int(position) % contents.size] = byte
   _ = all_shapes(envelope.seal(:library, contents)) catch e { expect e == :corrupt }
 }
 
 test "a shape that's damaged is refused, whether it's loaded early or late" {
-  file = encode(1, [drawn("###. #..# ###."), drawn("##")], Tally().model())
+  file = encode([], [drawn("###. #..# ###."), drawn("##")], Tally().model())
   contents = envelope.open(:library, file)
   cut = envelope.seal(:library, contents[..contents.size - 1])
   expect decode(cut) succeeds

@@ -1,4 +1,5 @@
 // These tests run the real main on a simulated machine.
+import codec
 import server/scenarios {
   CommandResult, check_all_or_nothing, check_concurrent, read_file, main_host, power_loss,
   read_file_bytes, remove_file, run_command, set_disk_fault, write_file,
@@ -173,7 +174,7 @@ test "so it does if the scans are the same, under other names" with scenarios {
   })
 }
 
-// What a folder may have under a name. Scans with no marks all give the same library.
+// What a folder may have under a name. Scans with no marks all give the same shapes.
 const sheets: List<Text?> = [none, first_scan, "P1 1 1 0", "P1 2 1 00"]
 
 fn write_scans(folder: Str, choices: [Text?]) {
@@ -312,6 +313,67 @@ test "another archive's page is refused, even if the name and the shapes are the
       == refusal("by/a.pbm.page: it isn't one of this archive's pages")
     expect run_command("extract by/library by/a.pbm.page")
       == CommandResult { stdout: "P4\n16 1\n\u{0}\u{0}" }
+  })
+}
+
+// The library and the two pages that each version of the program made of those letters.
+const letter_archives: List<List<Text>> = [
+  [
+    "474c594c010201070001def5ca13b8c0000000000000620841e9",
+    "474c595001d6fccc0b04e9e0f9080136d2f31ac2f6e42b400000d70dfd5a",
+    "474c595001d6fccc0b04e9e0f9080136d2f31ef387a72f40000061c6ec80",
+  ],
+  [
+    "474c594c02021f8201deff6ff8ffe7ffffffefffffffffffff7fab7d0008000cb9b8593060001000a005d50eed72",
+    "474c59500274b030e178fa204f0801160a060c804442c3181ab2108cffc31804030640306000805348363600"
+      + "772bc0fd",
+    "474c59500274b030e178fa204f0801162818300012090d6368c84230fec3180403064030600080534c363600"
+      + "33b6c61b",
+  ],
+  [
+    "474c594c030205612e70626d5f808388e4a1886f05622e70626d1ae32c265e85b6db1f8201deff6ff8ffe7ff"
+      + "ffffefffffffffffff7fab7d0008000cb9b8593060001000a0053b061c08",
+    "474c5950033a6622a7fdff4ab300000000000000000801160a060c804442c3181ab2108cffc3180403064030"
+      + "6000805348363600342a03ed",
+    "474c5950033a6622a7fdff4ab301000000000000000801162818300012090d6368c84230fec3180403064030"
+      + "600080534c363600d9bc8c45",
+  ],
+]
+
+fn write_letter_archive(version: Int, folder: Str) {
+  for i, name in ["library", "a.pbm.page", "b.pbm.page"] {
+    bytes = codec.from_hex(letter_archives[version - 1][i]) else panic("that isn't hex")
+    write_file("{folder}/{name}", bytes)
+  }
+}
+
+// If this fails, the format has changed, and archives that people already have can't be read.
+test "each version's archive opens, and takes no other version's pages" with scenarios {
+  (version, other) = (each(1..=3), each(1..=3))
+  with_scans(() => {
+    write_letter_archive(version, "box")
+    write_letter_archive(other, "crate")
+    expect run_command("unpack box out") == CommandResult {}
+    expect read_file("out/a.pbm") == "P4\n8 1\nA" and read_file("out/b.pbm") == "P4\n8 1\nB"
+    expect run_command("extract box/library crate/b.pbm.page")
+      == if other == version {
+        CommandResult { stdout: "P4\n8 1\nB" }
+      } else {
+        refusal("crate/b.pbm.page: it was coded with a different library")
+      }
+  })
+}
+
+test "the first two versions take a page under any name, and only count them" with scenarios {
+  with_scans(() => {
+    write_letter_archive(each(1, 2), "box")
+    remove_file("box/b.pbm.page")
+    expect run_command("unpack box out") == unpack_refusal(["box: it has only 1 of its 2 pages"])
+    copy_file("box/a.pbm.page", "box/c.pbm.page")
+    expect run_command("unpack box out") == CommandResult {}
+    expect read_file("out/c.pbm") == "P4\n8 1\nA"
+    expect run_command("extract box/library box/c.pbm.page")
+      == CommandResult { stdout: "P4\n8 1\nA" }
   })
 }
 

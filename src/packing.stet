@@ -25,6 +25,7 @@ import ./pbm_format { is_exact_copy }
 import ./picture { Picture }
 import ./placements { Lines, Placement }
 import ./raster { Encoder }
+import ./roster { Entry }
 import ./selection { Selection }
 import ./shape_code
 
@@ -47,7 +48,7 @@ Trouble is Shown {
 
 // What the survey needs from a scan. `lines` is coded, and has each mark's center of ink and the
 // position of its joining.
-pub type Findings { checksum: u32, area: Area, lines: List<u8>, outcome: Outcome }
+pub type Findings { checksum: u32, digest: u64, area: Area, lines: List<u8>, outcome: Outcome }
 
 // Any number of scans can be examined at once.
 pub fn examine(open_groups: Catalog, take scan: List<u8>) -> Findings {
@@ -61,7 +62,7 @@ pub fn examine(open_groups: Catalog, take scan: List<u8>) -> Findings {
 
   checksum = crc.crc32(0, scan)
   picture = pbm.parse(scan)
-  area = picture.area()
+  (digest, area) = (roster.digest_of(picture), picture.area())
   layout.Layout { marks, line_sizes } = layout.of(picture)
   spec sizes = line_sizes
   var matcher = Matcher(open_groups), lines = Lines { sizes: line_sizes }
@@ -76,7 +77,7 @@ pub fn examine(open_groups: Catalog, take scan: List<u8>) -> Findings {
     lines.marks.push(Placement { shape, x: mark.x + sketch.center.x, y: mark.y + sketch.center.y })
   }
 
-  Findings { checksum, area, lines: write_lines(lines), outcome: matcher.finish() }
+  Findings { checksum, digest, area, lines: write_lines(lines), outcome: matcher.finish() }
 }
 
 fn write_lines(lines: Lines) -> List<u8> {
@@ -107,6 +108,7 @@ spec fn spells_lines(bytes: [u8], lines: Lines) -> Bool {
 // `lines` names.
 data PageEntry {
   checksum: u32,
+  digest: u64,
   area: Area,
   groups: List<u32>,
   lines: List<u8>,
@@ -227,12 +229,23 @@ pub fn Survey.add(edit self, found: Findings) {
   claim @pages.size == (old @pages).size + 1 and (old @pages).is_prefix_of(@pages)
   claim any Grouper.add_outcome(_, outcome) returned groups {
     outcome == found.outcome
-      and @pages[@pages.size - 1]
-        == PageEntry { checksum: found.checksum, area: found.area, groups, lines: found.lines }
+      and @pages[@pages.size - 1] == PageEntry {
+        checksum: found.checksum,
+        digest: found.digest,
+        area: found.area,
+        groups,
+        lines: found.lines,
+      }
   }
 
   groups = @grouper.add_outcome(found.outcome)
-  @pages.push(PageEntry { checksum: found.checksum, area: found.area, groups, lines: found.lines })
+  @pages.push(PageEntry {
+    checksum: found.checksum,
+    digest: found.digest,
+    area: found.area,
+    groups,
+    lines: found.lines,
+  })
 }
 
 // A group's shape, after all of the votes.
@@ -390,15 +403,20 @@ pub fn Kit.shape_count(self) -> Size {
   if @shelf.contents is :current(stock) { stock.shape_count() } else { 0 }
 }
 
-pub fn Plan.kit(self, take tally: Tally) -> Kit {
+// `names` has the name of each page's scan.
+pub fn Plan.kit(self, names: [Text], take tally: Tally) -> Kit {
+  require names.size == @pages.size
+
   for shape in @shapes { tally.count(shape_code.list(shape)) }
   odds = tally.model()
-  file = library.encode(@pages.size, @shapes, odds)
+  entries = List.filled_by(names.size, i => Entry { name: names[i], digest: @pages[i].digest })
+  file = library.encode(entries, @shapes, odds)
   shelf = library.decode_whole(file) catch _ { panic("a new library is readable") }
   if not (shelf.contents is :current(stock) and stock.loaded == @shapes) {
     panic("a new library has the shapes that it was given")
   }
 
+  if shelf.roster != entries { panic("a new library lists the pages that it was given") }
   Kit { file, shelf, encoder: Encoder(odds) }
 }
 
@@ -427,7 +445,7 @@ pub fn Plan.page_file(self, kit: Kit, number: Int, take scan: List<u8>) -> List<
 
   original = @pages[number].parse_again(scan)
   typing = @typing(number)
-  file = page.encode(kit.shelf, kit.encoder, original, typing)
+  file = page.encode(kit.shelf, kit.encoder, number, original, typing)
   restored = page.decode(kit.shelf, file) catch _ { fail Trouble.not_restored }
   if restored != original or page.typing_in(kit.shelf, file) != typing { fail Trouble.not_restored }
   proof if library.decode(kit.file) returns lazy { page.loading_keeps_pages(kit.shelf, lazy, file) }

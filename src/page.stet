@@ -1,6 +1,7 @@
 // The file for one page. Inside its envelope, it has:
 //
 //   8 bytes         its library's fingerprint
+//   8 bytes         its number in the library's roster, which the second version lacks
 //   varints         its width and height
 //   varint, bytes   a stack about the whole page
 //   the rest        a stack for each band's dots, and any zeros that it takes to reach `least_size`
@@ -26,6 +27,7 @@ import ./nibbles { Nibbles }
 import ./picture { Picture }
 import ./placements { Lines, Placement }
 import ./raster { Decoder, Encoder }
+import ./roster { Entry }
 import ./series
 import ./v1/page as v1
 
@@ -55,7 +57,13 @@ pub fn each_band(page: Picture, shapes: [Bitmap], lines: Lines, visit: fn(Nibble
 }
 
 // `encoder` has to be made from the library's model.
-pub fn encode(shelf: Library, encoder: Encoder, page: Picture, typing: Typing) -> List<u8> {
+pub fn encode(
+  shelf: Library,
+  encoder: Encoder,
+  number: Int,
+  page: Picture,
+  typing: Typing,
+) -> List<u8> {
   :current(stock) = shelf.contents else panic("pages are only coded with a new library")
   var dots = with_best_model(encoder, page, stock.shapes(typing.shapes), typing.lines)
   placements.put(edit dots.writer, typing.lines)
@@ -64,6 +72,7 @@ pub fn encode(shelf: Library, encoder: Encoder, page: Picture, typing: Typing) -
 
   var contents = List<u8>()
   contents.put_le64(shelf.fingerprint)
+  contents.put_le64(u64(number))
   leb128.put(edit contents, u64(page.width))
   leb128.put(edit contents, u64(page.height))
   cursor.put_length_prefixed(edit contents, (take dots.writer).finish())
@@ -80,11 +89,32 @@ pub fn decode(shelf: Library, file: [u8]) -> Picture {
   contents = envelope.open(:page, file)
   fingerprint = contents.le64(0) else fail Damage.corrupt
   if fingerprint != shelf.fingerprint { fail Damage.wrong_library }
-  match shelf.contents {
+  page = match shelf.contents {
     :first_version(old) if envelope.is_first_version(file) => Picture.of(v1.decode(old, file))
-    :current(stock) if not envelope.is_first_version(file) => get_page(stock, contents[8..])
+    :current(stock) if not envelope.is_first_version(file) => {
+      get_page(stock, body_of(shelf, contents) else fail Damage.corrupt)
+    }
     else => fail Damage.corrupt
   }
+
+  // Other archives can have the same fingerprint, as all those of blank pages do.
+  if shelf.roster is not none and entry_for(shelf, file)?.digest != roster.digest_of(page) {
+    fail Damage.not_listed
+  }
+
+  page
+}
+
+// Returns what the library lists under the number that's in a page's file. Only `decode` shows that
+// the file does hold that page.
+pub fn entry_for(shelf: Library, file: [u8]) -> read Entry? {
+  some(entries) = shelf.roster else return none
+  entries.get(try Int.of(try file.le64(13)))
+}
+
+// Returns a page's contents from its width on.
+fn body_of(shelf: Library, contents: [u8]) -> [u8]? {
+  contents.slice(if shelf.roster is none { 8 } else { 16 }, contents.size)
 }
 
 // `extract` decodes just the shapes that its page uses, where `unpack` and pack's check load them
@@ -99,8 +129,8 @@ pub proof fn loading_keeps_pages(whole: Library, lazy: Library, file: [u8]) {
   if whole.contents is :current(a)
       and lazy.contents is :current(b)
       and envelope.open(:page, file) returns contents
-      and contents.size >= 8 {
-    loading_keeps_dots(a, b, contents[8..])
+      and body_of(whole, contents) is some(body) {
+    loading_keeps_dots(a, b, body)
   }
 }
 
@@ -143,7 +173,7 @@ fn get_head(shape_count: Size, contents: [u8]) -> Head {
 pub fn typing_in(shelf: Library, file: [u8]) -> Typing? {
   :current(stock) = shelf.contents else return none
   contents = envelope.open(:page, file) catch _ { return none }
-  head = get_head(stock.shape_count(), try contents.slice(8, contents.size)) catch _ { return none }
+  head = get_head(stock.shape_count(), try body_of(shelf, contents)) catch _ { return none }
   take head.typing
 }
 

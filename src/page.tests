@@ -8,19 +8,20 @@ import ./v1/priors
 const three = "#### ...# .### ...# ####"
 const eight = "#### #..# #### #..# ####"
 
-fn library_of(shapes: [Bitmap]) -> Library {
-  library.decode(library.encode(1, shapes, Tally().model()))
+fn library_of(shapes: [Bitmap], pages: [Bitmap] = []) -> Library {
+  entries = pages.map(dots => Entry { name: "a.pbm", digest: roster.digest_of(Picture.of(dots)) })
+  library.decode(library.encode(entries, shapes, Tally().model()))
 }
 
 fn encoded(shelf: Library, dots: Bitmap, take marks: List<Placement>) -> List<u8> {
   shapes = List.filled_by(marks.map(mark => mark.shape + 1).max() else 0, number => number)
   lines = Lines { sizes: marks.chunks(3).map(line => line.size), marks }
-  encode(shelf, Encoder(Tally().model()), Picture.of(dots), Typing { shapes, lines })
+  encode(shelf, Encoder(Tally().model()), 0, Picture.of(dots), Typing { shapes, lines })
 }
 
 test "a page comes back, however badly its marks are matched" (speckle: Speckle, seed: u16) {
   page = speckle.bitmap()
-  shelf = library_of([drawn(three), drawn("#"), bitmap_by(70, 9, (x, y) => x % 9 == y)])
+  shelf = library_of([drawn(three), drawn("#"), bitmap_by(70, 9, (x, y) => x % 9 == y)], [page])
   var rng = random.new(seed)
   marks = List.filled_by(rng.below(30), _ => {
     Placement { shape: rng.below(3), x: rng.between(-80, 220), y: rng.between(-9, 33) }
@@ -30,13 +31,14 @@ test "a page comes back, however badly its marks are matched" (speckle: Speckle,
 }
 
 test "an 8 that's matched with a 3 is still an 8" {
-  shelf = library_of([drawn(three)])
+  shelf = library_of([drawn(three)], [drawn(eight)])
   marks: List<Placement> = [Placement { shape: 0, x: 2, y: 5 }]
   expect decode(shelf, encoded(shelf, drawn(eight), marks)).bitmap() == drawn(eight)
 }
 
 test "a page that's unlike the library's sample brings a model of its own" {
-  (shelf, page) = (library_of([]), bitmap_by(400, 200, (x, y) => (x + y) % 3 == 0))
+  page = bitmap_by(400, 200, (x, y) => (x + y) % 3 == 0)
+  shelf = library_of([], [page])
   file = encoded(shelf, page, [])
   expect decode(shelf, file).bitmap() == page and file.size < 400
 }
@@ -57,13 +59,14 @@ test "a shape is laid by its foot, in each band that it reaches" {
 
   expect rows == expected.rows()
 
-  shelf = library_of(shapes)
-  file = encode(shelf, Encoder(Tally().model()), expected, Typing { shapes: [0], lines })
+  shelf = library_of(shapes, [expected.bitmap()])
+  file = encode(shelf, Encoder(Tally().model()), 0, expected, Typing { shapes: [0], lines })
   expect decode(shelf, file) == expected
 }
 
 test "a large blank page comes back" {
-  (shelf, page) = (library_of([]), Bitmap.blank(60, 50_000))
+  page = Bitmap.blank(60, 50_000)
+  shelf = library_of([], [page])
   expect decode(shelf, encoded(shelf, page, [])) == Picture.of(page)
 }
 
@@ -84,21 +87,36 @@ test "another library is refused" {
   expect decode(library_of([drawn(eight)]), file) fails :wrong_library
 }
 
+test "a library with the same shapes is refused unless it lists those dots under that number" {
+  file = encoded(library_of([], [drawn(eight)]), drawn(eight), [])
+  expect decode(library_of([], [drawn(eight), drawn(three)]), file).bitmap() == drawn(eight)
+  for pages in [List<Bitmap>(), [drawn(three)], [drawn(three), drawn(eight)]] {
+    expect decode(library_of([], pages), file) fails :not_listed
+  }
+}
+
 test "a size that the file couldn't hold is refused before any memory is taken" {
   shelf = library_of([])
   var contents = List<u8>()
   contents.put_le64(shelf.fingerprint)
+  contents.put_le64(0)
   for _ in 0..2 { leb128.put(edit contents, bitmap.max_side) }
   contents.grow_by(100, 255)
   expect decode(shelf, envelope.seal(:page, contents)) fails :corrupt
 }
 
 // The checksum is made again, so the damage reaches the code behind it.
-test "a forged page is read or refused" (position: u16, byte: u8) {
-  shelf = library_of([drawn(three)])
+test "a forged page gives its own dots or is refused" (position: u16, byte: u8) {
+  dots = drawn("###..##.. ..#..##.# ###...... ......... #.#.#....")
+  shelf = library_of([drawn(three)], [dots])
   marks = List.filled_by(4, i => Placement { shape: 0, x: 3 * i, y: 4 + i % 2 })
-  file = encoded(shelf, drawn("###..##.. ..#..##.# ###...... ......... #.#.#...."), marks)
+  file = encoded(shelf, dots, marks)
   var contents = copy envelope.open(:page, file)
   contents[8 + Int(position) % (contents.size - 8)] = byte
-  _ = decode(shelf, envelope.seal(:page, contents)) catch e { expect e == :corrupt }
+  page = decode(shelf, envelope.seal(:page, contents)) catch e {
+    expect e is :corrupt | :not_listed
+    return
+  }
+
+  expect page.bitmap() == dots
 }
