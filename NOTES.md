@@ -30,4 +30,4 @@
 - `pack` writes only the third version of the format, so it refuses a folder that has an archive in an earlier one, even of the same scans.
 - The same scans always give the same archive. An output file that's already there is accepted if it has the same bytes, and is an error otherwise.
 - `pack` refuses a folder that has a page under any name but its own scans'. A second `pack` into one folder waits for the first, where the disk has locks.
-- `unpack` restores every page that it can, names the others, and then exits with 1. It does the same if the archive has fewer pages than were packed.
+- `unpack` restores every page that it can, names the others, and then exits with 1. It does the same if an archive in one of the first two versions has fewer pages than were packed.

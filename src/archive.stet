@@ -188,7 +188,7 @@ pub fn unpack(archive: Path, folder: Path) -> List<Failure> {
     any io.read(_, _) returned file { file == bytes }
   }
 
-  claim before unpack_page(shelf, _, _) {
+  claim before unpack_page(shelf, _, _, _) {
     any library.decode_whole(_) returned whole { identical(whole, shelf) }
   }
 
@@ -196,8 +196,7 @@ pub fn unpack(archive: Path, folder: Path) -> List<Failure> {
   names = list_pages(archive)
   io.make_folders(folder)
   outcomes = map_saving(names.size, restored_pages_per_core, number => {
-    name = names[number]
-    unpack_page(shelf, page_in(archive, name), scan_in(folder, name)) catch e {
+    unpack_page(shelf, archive, names[number], folder) catch e {
       return match e {
         Failure(failure) => some(failure)
         io.Error(error) => some(Failure { message: error.unquoted() })
@@ -207,26 +206,37 @@ pub fn unpack(archive: Path, folder: Path) -> List<Failure> {
     none
   })
 
-  var failures = outcomes.filter_map(outcome => outcome)
-  if names.size < shelf.page_count {
-    failures.push(failure_in(archive, "it has only {names.size} of its {shelf.page_count} pages"))
-  }
-
-  failures
+  outcomes.filter_map(outcome => outcome) + report_missing(shelf, archive, names)
 }
 
-fn unpack_page(shelf: Library, page_path: Path, scan_path: Path) {
+// `names` are those that the archive has files for. A library with no roster can only count them.
+fn report_missing(shelf: Library, archive: Path, names: [Text]) -> List<Failure> {
+  some(entries) = shelf.roster else {
+    if names.size >= shelf.page_count { return [] }
+    return [failure_in(archive, "it has only {names.size} of its {shelf.page_count} pages")]
+  }
+
+  present = Set.of(names)
+  entries
+    .filter(entry => not present.has(entry.name))
+    .map(entry => failure_in(page_in(archive, entry.name), "it's missing"))
+}
+
+fn unpack_page(shelf: Library, archive: Path, name: Str, folder: Path) {
   // What's saved is just what the page's file decodes to.
   claim never uses io.save_new except [save_unless_there]
   claim before save_unless_there(to, restored) {
-    to == scan_path and any io.read(from, _) returned file {
-      from == page_path and page.decode(shelf, file) returns picture and picture.file == restored
+    to == scan_in(folder, name) and any io.read(from, _) returned file {
+      from == page_in(archive, name)
+        and page.decode(shelf, file) returns picture
+        and picture.file == restored
     }
   }
 
   claim if succeeds { save_unless_there returned _ }
 
-  save_unless_there(scan_path, restore(shelf, page_path, io.read(page_path)))
+  path = page_in(archive, name)
+  save_unless_there(scan_in(folder, name), restore(shelf, path, io.read(path), name))
 }
 
 // Returns one page as a PBM file.
@@ -246,11 +256,23 @@ pub fn extract(library_path: Path, page_path: Path) -> List<u8> {
 
   file = io.read(page_path)
   shelf = with_file(library_path, (take bytes) => library.decode(bytes))
-  restore(shelf, page_path, file)
+  restore(shelf, page_path, file, scan_named_by(page_path))
 }
 
-fn restore(shelf: Library, path: Path, file: [u8]) -> List<u8> {
-  page.decode(shelf, file).into_file() catch e { fail failure_in(path, "{e}") }
+// Returns none if the path doesn't end as a page's does.
+fn scan_named_by(page_path: Path) -> Text? {
+  (path, file_name) = "{page_path}".cut_last('/')
+  (file_name else path).strip_suffix(page_suffix)
+}
+
+// With no `name`, any of the archive's pages will do.
+fn restore(shelf: Library, path: Path, file: [u8], name: Str?) -> List<u8> {
+  picture = page.decode(shelf, file) catch e { fail failure_in(path, "{e}") }
+  if name is some(wanted) and page.entry_for(shelf, file) is some(held) and held.name != wanted {
+    fail failure_in(path, "it holds another page, which was packed as {held.name}{page_suffix}")
+  }
+
+  picture.into_file()
 }
 
 // Maps the numbers below `count` on all cores. Each core has up to `per_core` of them under way, so

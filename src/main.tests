@@ -227,7 +227,7 @@ test "one bad page doesn't cost the others" with scenarios {
       }
       1 => {
         remove_file("box/a.pbm.page")
-        expect_only_second_page("box: it has only 1 of its 2 pages")
+        expect_only_second_page("box/a.pbm.page: it's missing")
       }
       else => {
         write_file("out/a.pbm", "mine")
@@ -313,6 +313,23 @@ test "another archive's page is refused, even if the name and the shapes are the
       == refusal("by/a.pbm.page: it isn't one of this archive's pages")
     expect run_command("extract by/library by/a.pbm.page")
       == CommandResult { stdout: "P4\n16 1\n\u{0}\u{0}" }
+  })
+}
+
+test "extract judges a file by its own name, wherever it and the library are" with scenarios {
+  folder = each("", "moved/", "b.pbm.page/")
+  with_letters(() => {
+    copy_file("box/library", "shapes")
+    for name in ["a.pbm.page", "b.pbm", "b.pbm.page.eml", "b.pbm.PAGE", "page"] {
+      copy_file("box/a.pbm.page", folder + name)
+      expect run_command("extract shapes {folder}{name}") == CommandResult { stdout: "P4\n8 1\nA" }
+    }
+
+    for name in ["b.pbm.page", "a.page", "A.pbm.page", "aa.pbm.page", "a.pbm.page.page", ".page"] {
+      copy_file("box/a.pbm.page", folder + name)
+      expect run_command("extract shapes {folder}{name}")
+        == refusal("{folder}{name}: it holds another page, which was packed as a.pbm.page")
+    }
   })
 }
 

@@ -25,3 +25,12 @@ for command in 'pack scans box' 'extract box/library box/one.pbm.page'; do
   test "$code" = 1
   grep -q '^glyphs: standard output: ' err
 done
+
+# A name that isn't UTF-8 is the same in a listing and on the command line, in a moved archive too.
+odd=$(printf 'caf\351\\.pbm')
+cp scans/one.pbm "scans/$odd"
+"$PROGRAM" pack scans crate > /dev/null
+mv crate moved
+"$PROGRAM" extract moved/library "./moved//$odd.page" | cmp - scans/one.pbm
+"$PROGRAM" unpack moved restored
+diff -r scans restored
