@@ -10,6 +10,7 @@ import ./packing { Kit, Plan, Survey }
 import ./page
 import ./pbm
 import ./pbm_format { is_exact_copy }
+import ./picture { Picture }
 
 const library_name = "library"
 const page_suffix = ".page"
@@ -51,8 +52,11 @@ pub fn pack(scans: Path, names: [Text], archive: Path) -> Summary {
     any Plan.kit(source, _, _) returned made { identical(source, used) and identical(made, kit) }
   }
 
-  claim before pack_page(_, _, number, from, to) {
+  claim before pack_page(_, kit, number, from, to) {
     names.get(number) is some(name)
+      and kit.shelf.roster is some(entries)
+      and entries.size == names.size
+      and entries[number].name == name
       and from == scan_in(scans, name)
       and to == page_in(archive, name)
   }
@@ -140,6 +144,10 @@ fn pack_page(plan: Plan, kit: Kit, number: Int, scan_path: Path, page_path: Path
       }
   }
 
+  claim before save_unless_there(_, file) {
+    if kit.shelf.roster is some(entries) { page.entry_for(kit.shelf, file) == entries.get(number) }
+  }
+
   claim if succeeds { save_unless_there returned _ }
 
   file = with_file(scan_path, (take scan) => plan.page_file(kit, number, scan))
@@ -192,10 +200,25 @@ pub fn unpack(archive: Path, folder: Path) -> List<Failure> {
     any library.decode_whole(_) returned whole { identical(whole, shelf) }
   }
 
+  // If nothing is reported, each page in the roster has a file.
+  claim if succeeds and result.is_empty() {
+    any library.decode_whole(_) returned shelf {
+      any list_pages(from) returned names {
+        from == archive
+          and if shelf.roster is some(entries) {
+            every entry in entries { names.has(entry.name) }
+          }
+      }
+    }
+  }
+
   shelf = with_file("{archive}/{library_name}", (take file) => library.decode_whole(file))
   names = list_pages(archive)
   io.make_folders(folder)
   outcomes = map_saving(names.size, restored_pages_per_core, number => {
+    // Each file is either restored or reported.
+    claim result is not none or unpack_page(name: names[number]) returned _
+
     unpack_page(shelf, archive, names[number], folder) catch e {
       return match e {
         Failure(failure) => some(failure)
@@ -211,6 +234,10 @@ pub fn unpack(archive: Path, folder: Path) -> List<Failure> {
 
 // `names` are those that the archive has files for. A library with no roster can only count them.
 fn report_missing(shelf: Library, archive: Path, names: [Text]) -> List<Failure> {
+  claim if shelf.roster is some(entries) {
+    result.is_empty() == every entry in entries { names.has(entry.name) }
+  }
+
   some(entries) = shelf.roster else {
     if names.size >= shelf.page_count { return [] }
     return [failure_in(archive, "it has only {names.size} of its {shelf.page_count} pages")]
@@ -223,13 +250,15 @@ fn report_missing(shelf: Library, archive: Path, names: [Text]) -> List<Failure>
 }
 
 fn unpack_page(shelf: Library, archive: Path, name: Str, folder: Path) {
-  // What's saved is just what the page's file decodes to.
+  // What's saved is just what the page's file decodes to, and what the library lists under its
+  // name.
   claim never uses io.save_new except [save_unless_there]
   claim before save_unless_there(to, restored) {
     to == scan_in(folder, name) and any io.read(from, _) returned file {
       from == page_in(archive, name)
         and page.decode(shelf, file) returns picture
         and picture.file == restored
+        and shelf.allows(name, picture)
     }
   }
 
@@ -251,6 +280,15 @@ pub fn extract(library_path: Path, page_path: Path) -> List<u8> {
           if packing.restores(library_file, page_file, scan) { is_exact_copy(result, scan) }
         }
       }
+    }
+  }
+
+  // From a file that's named as a scan's page, it only returns what's listed under that name.
+  claim if succeeds and scan_named_by(page_path) is some(name) {
+    any io.read(from, _) returned library_file {
+      from == library_path
+        and library.decode(library_file) returns shelf
+        and any dots: Picture { dots.file == result and shelf.allows(name, dots) }
     }
   }
 

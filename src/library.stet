@@ -17,6 +17,7 @@ import ./bitmap { Bitmap }
 import ./damage { Damage }
 import ./envelope
 import ./model { Model }
+import ./picture { Picture }
 import ./raster { Decoder, Encoder }
 import ./roster { Entry }
 import ./series
@@ -107,6 +108,15 @@ pub spec fn Library.is_loaded_copy_of(self, other: Library) -> Bool {
       and identical(stock.coded, lazy.coded)
   } else {
     identical(self, other)
+  }
+}
+
+// Whether these dots may come back under this name. A library with no roster allows any.
+pub spec fn Library.allows(self, name: Str, dots: Picture) -> Bool {
+  if @roster is some(entries) {
+    any entry in entries {
+      entry.name == name and entry.digest == roster.digest_of(dots)
+    }
   }
 }
 

@@ -407,6 +407,10 @@ pub fn Kit.shape_count(self) -> Size {
 pub fn Plan.kit(self, names: [Text], take tally: Tally) -> Kit {
   require names.size == @pages.size
 
+  claim result.shelf.roster is some(entries)
+    and entries.size == names.size
+    and every number, entry in entries { entry.name == names[number] }
+
   for shape in @shapes { tally.count(shape_code.list(shape)) }
   odds = tally.model()
   entries = List.filled_by(names.size, i => Entry { name: names[i], digest: @pages[i].digest })
@@ -437,6 +441,13 @@ pub fn Plan.page_file(self, kit: Kit, number: Int, take scan: List<u8>) -> List<
   claim if succeeds { page.decode(kit.shelf, result) == pbm.parse(old scan) }
   claim if succeeds { restores(kit.file, result, old scan) }
   claim if succeeds { @is_stored_in(kit, number, result) }
+
+  // It has this page's number, under which the library lists the scan's dots.
+  claim if succeeds and kit.shelf.roster is some(entries) {
+    entries.get(number) is some(entry)
+      and page.entry_for(kit.shelf, result) == entry
+      and entry.digest == roster.digest_of(pbm.parse(old scan))
+  }
 
   // Nor does `extract` refuse it.
   claim if succeeds and library.decode(kit.file) returns lazy {

@@ -60,10 +60,12 @@ pub fn each_band(page: Picture, shapes: [Bitmap], lines: Lines, visit: fn(Nibble
 pub fn encode(
   shelf: Library,
   encoder: Encoder,
-  number: Int,
+  number: Size,
   page: Picture,
   typing: Typing,
 ) -> List<u8> {
+  claim if succeeds { result.le64(13) == u64(number) }
+
   :current(stock) = shelf.contents else panic("pages are only coded with a new library")
   var dots = with_best_model(encoder, page, stock.shapes(typing.shapes), typing.lines)
   placements.put(edit dots.writer, typing.lines)
@@ -84,6 +86,11 @@ pub fn decode(shelf: Library, file: [u8]) -> Picture {
   // A page is only ever decoded with the library that it names, and with its checksum intact.
   claim if succeeds {
     file.le64(5) == shelf.fingerprint and envelope.is_intact(file)
+  }
+
+  // Its dots are those that the library lists under its number.
+  claim if succeeds and shelf.roster is not none {
+    entry_for(shelf, file) is some(entry) and entry.digest == roster.digest_of(result)
   }
 
   contents = envelope.open(:page, file)
