@@ -1,13 +1,7 @@
 # Notes
 
 ## Open questions
-- Should an archive record which pages it has? The library only counts them, and a page doesn't know its name. So if one page is lost and another has been copied under a new name, `unpack` exits with 0, and a page that's copied over another comes back under that name. Catching those takes a third version of the format, and pages could then no longer be renamed freely.
-- Will archives ever come from people who aren't trusted? A checksum catches accidents, but a page that's forged with a correct one can take about 65,000 times its size in memory before it's refused, and running out ends the whole `unpack`. A limit on a page's size would bound that, but SPEC.md gives none.
-- SPEC.md names no picture format. Pages come in and go out as PBM, which any scanning tool can convert to. Should TIFF be read directly?
-- SPEC.md doesn't say how close a match has to be. The limit below was tuned on made-up pages. Is it right for the office's real scans? It can change without a change of format.
-- SPEC.md codes each blob by its position along the line. That's so for every mark that has a shape. A mark with none is coded where it lies in the page's rows, from its own dots, with no position of its own. So is a blob more than 256 dots wide or tall, such as a frame, or a rule with the typing that touches it, and that never gets a shape. Should a large seal that recurs get one, or letters be cut from their rules?
-- The second version of the format is several times faster than the first, and 3 to 6% larger on made-up pages. Is that the right trade?
-- Should pages be added to an existing archive? Today each `pack` makes a new one, with its own library.
+None.
 
 ## Rules that must always hold
 1. Every dot of every page comes back exactly, however much one mark looks like another.
@@ -16,9 +10,13 @@
 4. A mark with no close match is coded on its own.
 5. A damaged file, or the wrong library, gives an error and never a wrong page.
 6. No scan, archive or other file of mine is ever overwritten or removed.
+7. From an archive in the third version, a page never comes back under a name with other dots than were packed under it.
+8. `unpack` of such an archive exits with 0 only if every packed page is restored.
+9. Every archive that an earlier build could open still gives the same dots.
 
 ## Other rules
 - Dots that touch at a side or a corner are one mark.
+- A mark with no shape is coded where it lies in the page's rows, from its own dots, with no position of its own. So is a blob more than 256 dots wide or tall, such as a frame, or a rule with the typing that touches it, and that never gets a shape.
 - A mark is close to a group if its width and height are within 2 dots of the group's first mark's, and it differs from the group's shape in no more dots than 35% of its own outline. Later marks refine the shape, so each mark is judged again against the final one, which may then be laid a dot off center in any direction. A mark that isn't close to it is coded on its own, and doesn't count toward the shape's two.
 - A mark joins a close group that its page has already used, if the likeliest of those is close, and otherwise the nearest close group.
 - At most 96 groups of each size are open to new marks. A letter that returns after its group has closed starts a new one. Pages are matched in batches of up to 64, against the groups and shapes as they were when the batch began. A mark that's close to none of those is tried again against the latest.
@@ -28,6 +26,8 @@
 - A page comes back as raw PBM. The header's comments, and the unused bits at the end of a row, aren't kept.
 - A scan that changes while it's being packed stops the run with an error.
 - `pack` writes only the third version of the format, so it refuses a folder that has an archive in an earlier one, even of the same scans.
-- The same scans always give the same archive. An output file that's already there is accepted if it has the same bytes, and is an error otherwise.
+- The same scans, under the same names, always give the same archive. An output file that's already there is accepted if it has the same bytes, and is an error otherwise.
 - `pack` refuses a folder that has a page under any name but its own scans'. A second `pack` into one folder waits for the first, where the disk has locks.
 - `unpack` restores every page that it can, names the others, and then exits with 1. It does the same if an archive in one of the first two versions has fewer pages than were packed.
+- A page's name and its ending .page are compared exactly, so case matters. A link is judged by its own name.
+- Two scans with the same dots are still two pages, and neither's file will do for the other's.
