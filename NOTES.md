@@ -10,9 +10,11 @@ None.
 4. A mark with no close match is coded on its own.
 5. A damaged file, or the wrong library, gives an error and never a wrong page.
 6. No scan, archive or other file of mine is ever overwritten or removed.
-7. From an archive in the third version, a page never comes back under a name with other dots than were packed under it.
+7. From an archive in the third version or later, a page never comes back under a name with other dots than were packed under it.
 8. `unpack` of such an archive exits with 0 only if every packed page is restored.
 9. Every archive that an earlier build could open still gives the same dots.
+10. A TIFF comes back with all of its pages in order, each with the same dots, resolution and orientation, or it doesn't come back at all.
+11. No damaged TIFF crashes or hangs `pack`, and no damaged page is patched up.
 
 ## Other rules
 - Dots that touch at a side or a corner are one mark.
@@ -20,12 +22,16 @@ None.
 - A mark is close to a group if its width and height are within 2 dots of the group's first mark's, and it differs from the group's shape in no more dots than 35% of its own outline. Later marks refine the shape, so each mark is judged again against the final one, which may then be laid a dot off center in any direction. A mark that isn't close to it is coded on its own, and doesn't count toward the shape's two.
 - A mark joins a close group that its page has already used, if the likeliest of those is close, and otherwise the nearest close group.
 - At most 96 groups of each size are open to new marks. A letter that returns after its group has closed starts a new one. Pages are matched in batches of up to 64, against the groups and shapes as they were when the batch began. A mark that's close to none of those is tried again against the latest.
-- `pack` takes the files directly in its folder whose names end in .pbm, in either case. It names anything else on standard error, skips it, and still exits with 0. A folder with no scans is an error.
-- A scan that's a link to somewhere outside its folder is an error. So is one whose name is too long to have .page added.
-- A scan may be raw (P4) or plain (P1), and one with a second picture in it is refused. Spaces and comments after a plain scan's last dot are ignored, and README.md says what may follow a raw one's. If any scan is bad, nothing is written.
-- A page comes back as raw PBM. The header's comments, and the unused bits at the end of a row, aren't kept.
+- `pack` takes the files directly in its folder whose names end in .pbm, .tif or .tiff, in either case. The ending says which format a file has to be in. It names anything else on standard error, skips it, and still exits with 0. A folder with no scans is an error.
+- A scan that's a link to somewhere outside its folder is an error. So is one whose name is too long to have .page, or a page's number and .page, added.
+- A PBM scan may be raw (P4) or plain (P1), and one with a second picture in it is refused. Spaces and comments after a plain scan's last dot are ignored, and README.md says what may follow a raw one's. If any scan is bad, nothing is written.
+- A TIFF scan is black-and-white TIFF 6.0 in strips that are uncompressed, PackBits or Group 4, with sides of up to 65,535 dots. Any other is a bad scan, and the message names the file, the reason and any page that's at fault.
+- A TIFF's pages are its directories, in the order that they link. The only one is stored as a.tif.page, and several as a.tif.1.page and so on. Each keeps its resolution, unit and orientation as it stated them, and no other tag.
+- `unpack` writes a TIFF scan as one Group 4 file with 0 as white. If any of its pages is missing or refused, it names each such page's file, and writes nothing for the scan.
+- `extract` gives any page as PBM, and `extract --tiff` gives any page as TIFF.
+- A PBM scan comes back as raw PBM. The header's comments, and the unused bits at the end of a row, aren't kept.
 - A scan that changes while it's being packed stops the run with an error.
-- `pack` writes only the third version of the format, so it refuses a folder that has an archive in an earlier one, even of the same scans.
+- `pack` writes the fourth version of the format if there's a TIFF among the scans, and otherwise the third. So it refuses a folder that has an archive in one of the first two, even of the same scans.
 - The same scans, under the same names, always give the same archive. An output file that's already there is accepted if it has the same bytes, and is an error otherwise.
 - `pack` refuses a folder that has a page under any name but its own scans'. A second `pack` into one folder waits for the first, where the disk has locks.
 - `unpack` restores every page that it can, names the others, and then exits with 1. It does the same if an archive in one of the first two versions has fewer pages than were packed.
