@@ -1,0 +1,9 @@
+// The reasons why a TIFF file, or one of its pages, can't be read.
+pub table Flaw | message: LogLine {
+  bad_rows     | "its coded rows are invalid"
+  too_few_rows | "it has too few coded rows"
+}
+
+Flaw is Shown {
+  fn text(self) -> LogLine { @message }
+}
