@@ -1,0 +1,116 @@
+// The outer structure of a TIFF file. Its header links to the first page's directory, which lists
+// that page's fields and links to the next. A field is a tag and its values.
+//
+// A file may be too large to hold, so these functions ask `read` for just the bytes that they need.
+// It takes an offset and a size, and returns none if the file ends first.
+import cursor { ByteOrder }
+import ./flaw { Flaw }
+import ./tags { Fraction, Tag }
+
+pub const header_size = 8
+pub const field_size = 12
+
+pub data Header { file_size: Size, order: ByteOrder, first: u32 }
+
+pub fn read_header<E>(file_size: Size, read: fn(Int, Int) -> List<u8>? fails E) -> Header {
+  bytes = read(0, min(file_size, header_size)) else fail Flaw.cut_short
+  order = match bytes {
+    ['I', 'I', 42, 0, ..] => ByteOrder.little
+    ['M', 'M', 0, 42, ..] => ByteOrder.big
+    else => fail Flaw.not_tiff
+  }
+
+  Header { file_size, order, first: long_at(order, bytes, 4) }
+}
+
+fn short_at(order: ByteOrder, bytes: [u8], at: Int) -> u16 {
+  (if order == :big { bytes.be16(at) } else { bytes.le16(at) }) else fail Flaw.cut_short
+}
+
+fn long_at(order: ByteOrder, bytes: [u8], at: Int) -> u32 {
+  (if order == :big { bytes.be32(at) } else { bytes.le32(at) }) else fail Flaw.cut_short
+}
+
+pub fn Header.expect_inside(self, at: Size, size: Size) {
+  claim succeeds == (at + size <= @file_size)
+
+  if at + size > @file_size { fail Flaw.cut_short }
+}
+
+pub fn Header.bytes<E>(
+  self,
+  at: Size,
+  size: Size,
+  read: fn(Int, Int) -> List<u8>? fails E,
+) -> List<u8> {
+  @expect_inside(at, size)
+  if at < header_size and size > 0 { fail Flaw.bad_offset }
+  read(at, size) else fail Flaw.cut_short
+}
+
+// `at` is where its values are in the file.
+pub data Field { tag: Tag, kind: u16, count: u32, at: Size }
+
+fn Field.size(self) -> Size { Int(@count) * tags.size_of(@kind) }
+
+// Those of a directory's fields that have known tags. `next` is 0 in the last directory.
+pub data Fields { header: Header, known: List<Field>, next: u32 }
+
+pub fn Header.fields<E>(self, at: u32, read: fn(Int, Int) -> List<u8>? fails E) -> Fields {
+  size = field_size * Int(short_at(@order, @bytes(at, 2, read), 0))
+  first = Int(at) + 2
+  bytes = @bytes(first, size + 4, read)
+  var known = List<Field>()
+  for start in 0..size by field_size {
+    (kind, count) = (short_at(@order, bytes, start + 2), long_at(@order, bytes, start + 4))
+    values_size = Int(count) * tags.size_of(kind)
+    values_at = if values_size <= 4 {
+      first + start + 8
+    } else {
+      Int(long_at(@order, bytes, start + 8))
+    }
+
+    // A file is cut short even if it has only lost a value that isn't needed.
+    @expect_inside(values_at, values_size)
+    number = short_at(@order, bytes, start)
+    tag = Tag.all.first_where(each => each.number == number) else continue
+    if known.any(field => field.tag == tag) { fail Flaw.invalid(tag) }
+    known.push(Field { tag, kind, count, at: values_at })
+  }
+
+  Fields { header: self, known, next: long_at(@order, bytes, size) }
+}
+
+pub fn Fields.find(self, tag: Tag) -> Field? { @known.first_where(field => field.tag == tag) }
+
+// Returns a field's whole numbers, of which there have to be just `count`.
+pub fn Header.numbers<E>(
+  self,
+  field: Field,
+  count: Size,
+  read: fn(Int, Int) -> List<u8>? fails E,
+) -> List<u32> {
+  claim if succeeds { result.size == count }
+
+  if field.count != count or not [tags.byte, tags.short, tags.long].has(field.kind) {
+    fail Flaw.invalid(field.tag)
+  }
+
+  bytes = @bytes(field.at, field.size(), read)
+  List.filled_by(count, i => {
+    if field.kind == tags.long { return long_at(@order, bytes, 4 * i) }
+    if field.kind == tags.short { return u32(short_at(@order, bytes, 2 * i)) }
+    u32(bytes.get(i) else fail Flaw.cut_short)
+  })
+}
+
+pub fn Fields.number<E>(self, tag: Tag, read: fn(Int, Int) -> List<u8>? fails E) -> Int? {
+  Int(@header.numbers(try @find(tag), 1, read)[0])
+}
+
+pub fn Fields.fraction<E>(self, tag: Tag, read: fn(Int, Int) -> List<u8>? fails E) -> Fraction? {
+  field = try @find(tag)
+  if field.kind != tags.rational or field.count != 1 { fail Flaw.invalid(tag) }
+  (order, bytes) = (@header.order, @header.bytes(field.at, field.size(), read))
+  Fraction { numerator: long_at(order, bytes, 0), denominator: long_at(order, bytes, 4) }
+}

@@ -1,0 +1,51 @@
+import ./scanner { Sheet, file_of, part_of }
+
+fn first_fields(file: [u8]) -> Fields {
+  header = read_header(file.size, (at, size) => part_of(file, at, size))
+  header.fields(header.first, (at, size) => part_of(file, at, size))
+}
+
+fn sizes_in(file: [u8], count: Size) -> List<u32> {
+  found = first_fields(file)
+  field = found.find(:strip_sizes) else panic("it has that tag")
+  found.header.numbers(field, count, (at, size) => part_of(file, at, size))
+}
+
+test "numbers are read in either byte order and any size, in their field or beyond it" {
+  (order, count) = (each(ByteOrder.all), each(1..=5))
+  (kind, largest) = each((1, 0xfe), (3, 0xfedc), (4, 0xfedc_ba98))
+  values = List.filled_by(count, i => largest - i)
+  file = file_of([Sheet {}.having(305, 2, [1, 2, 3, 4, 0]).having(279, kind, values)], order)
+  expect sizes_in(file, count).map(size => Int(size)) == values
+  expect sizes_in(file, count + 1) fails Flaw.invalid(:strip_sizes)
+}
+
+test "a fraction is read as it was written, and only from a fraction" {
+  file = file_of([Sheet {}.having(282, 5, [600, 2]).having(283, 4, [300])], each(ByteOrder.all))
+  found = first_fields(file)
+  expect found.fraction(:across, (at, size) => part_of(file, at, size))
+    == Fraction { numerator: 600, denominator: 2 }
+  expect found.fraction(:down, (at, size) => part_of(file, at, size)) fails Flaw.invalid(:down)
+  expect found.number(:across, (at, size) => part_of(file, at, size)) fails Flaw.invalid(:across)
+  expect found.number(:unit, (at, size) => part_of(file, at, size)) is none
+}
+
+test "a file is cut short if it loses even a value that isn't needed" {
+  file = file_of([Sheet {}.having(305, 2, [1, 2, 3, 4, 0]).having(40_000, 99, [7])])
+  expect first_fields(file).known.is_empty()
+  for size in 4..file.size { expect first_fields(file[..size]) fails Flaw.cut_short }
+}
+
+test "a tag can't be stated twice" {
+  var file = file_of([Sheet {}.having(256, 3, [8]).having(257, 3, [9])])
+  file[22] = 0
+  expect first_fields(file) fails Flaw.invalid(:width)
+}
+
+test "other formats are refused, including BigTIFF" {
+  start =
+    each("", "II*", "P1 1 1 0", "II+\u{0}\u{8}\u{0}\u{0}\u{0}", "MM*\u{0}\u{8}\u{0}\u{0}\u{0}")
+  expect first_fields(start) fails Flaw.not_tiff
+}
+
+expect first_fields("II*\u{0}\u{6}\u{0}\u{0}\u{0}\u{0}\u{0}\u{0}\u{0}") fails Flaw.bad_offset
