@@ -1,6 +1,7 @@
 // Helpers that let tests make TIFF files, with any fields. They share no code with the program's
 // reader or its writer of files.
 import cursor { ByteOrder }
+import ./tags { Geometry }
 
 // `fields` has each tag's type and values. Those of tag 273 count from the start of `strips`.
 pub data Sheet { fields: Map<Int, (Int, List<Int>)> = Map(), strips: List<u8> = [] }
@@ -52,3 +53,28 @@ fn spelled(number: Int, size: Int, order: ByteOrder) -> List<u8> {
 }
 
 pub fn part_of(file: [u8], at: Int, size: Int) -> List<u8>? { copy (try file.slice(at, at + size)) }
+
+pub fn Sheet.lacking(take self, tag: Int) -> Sheet {
+  _ = @fields.swap_remove(tag)
+  self
+}
+
+// An uncompressed page of one row, with only the fields that have no defaults.
+pub fn line_of(dots: [u8]) -> Sheet {
+  Sheet { strips: copy dots }
+    .having(256, 4, [8 * dots.size])
+    .having(257, 3, [1])
+    .having(262, 3, [0])
+    .having(273, 4, [0])
+    .having(279, 4, [dots.size])
+}
+
+pub fn Sheet.stating(take self, geometry: Geometry) -> Sheet {
+  for (tag, stated) in [(282, geometry.across), (283, geometry.down)] {
+    if stated is some(it) { @fields[tag] = (5, [Int(it.numerator), Int(it.denominator)]) }
+  }
+
+  if geometry.unit is some(unit) { @fields[296] = (3, [unit]) }
+  if geometry.orientation is some(orientation) { @fields[274] = (3, [orientation]) }
+  self
+}

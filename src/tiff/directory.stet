@@ -1,0 +1,111 @@
+// What a TIFF file's directories say about its pages.
+import ../area { Area }
+import ../bitmap { Side }
+import ./fields { Field, Fields, Header }
+import ./flaw { Flaw, Problem }
+import ./tags { Geometry, Orientation, Tag, Unit }
+
+pub const max_scan_side = 65_535
+
+pub table Coding | number: Int {
+  uncompressed   | 1
+  group4         | 4
+  packbits       | 32_773
+}
+
+// A page's lists of strips stay in the file, so this is small whatever the file claims.
+pub data Directory {
+  header: Header,
+  at: u32,
+  next: u32,
+  area: Area,
+  coding: Coding,
+  is_zero_black: Bool,
+  is_lowest_bit_first: Bool,
+  rows_per_strip: Side,
+  strip_starts: Field,
+  strip_sizes: Field,
+  geometry: Geometry,
+}
+
+// Returns the directories of all of a file's pages, in order. `read` is as in fields.stet.
+pub fn list<E>(
+  file_size: Size,
+  max_side: Side,
+  read: fn(Int, Int) -> List<u8>? fails E,
+) -> List<Directory> {
+  header = fields.read_header(file_size, read) catch Flaw(flaw) { fail Problem { flaw } }
+  if header.first == 0 { fail Problem { flaw: :no_pages } }
+
+  var pages = List<Directory>(), seen = Set<u32>(), at = header.first
+  while at != 0 {
+    if seen.has(at) { fail Problem { flaw: :looped } }
+    seen.add(at)
+    number = pages.size + 1
+    page = read_at(header, at, read) catch Flaw(flaw) { fail Problem { flaw, page: number } }
+    if max(page.area.width, page.area.height) > max_side {
+      fail Problem { flaw: :too_large, page: number }
+    }
+
+    pages.push(page)
+    at = page.next
+  }
+
+  pages
+}
+
+pub fn read_at<E>(header: Header, at: u32, read: fn(Int, Int) -> List<u8>? fails E) -> Directory {
+  found = header.fields(at, read)
+  if found.find(:tile_width) is not none or found.find(:tile_starts) is not none { fail Flaw.tiled }
+  is_zero_black = read_shades(found, read)
+  compression = found.number(:compression, read) else 1
+  coding = Coding.all.first_where(each => each.number == compression)
+    else fail Flaw.compression(compression)
+
+  area = Area { width: read_side(found, :width, read), height: read_side(found, :height, read) }
+  fill_order = found.number(:fill_order, read) else 1
+  if fill_order is not 1 | 2 { fail Flaw.invalid(:fill_order) }
+  rows_per_strip = found.number(:rows_per_strip, read) else area.height
+  Directory {
+    header,
+    at,
+    next: found.next,
+    area,
+    coding,
+    is_zero_black,
+    is_lowest_bit_first: fill_order == 2,
+    rows_per_strip: Side.of(min(rows_per_strip, area.height))
+      else fail Flaw.invalid(:rows_per_strip),
+    strip_starts: found.find(:strip_starts) else fail Flaw.missing(:strip_starts),
+    strip_sizes: found.find(:strip_sizes) else fail Flaw.missing(:strip_sizes),
+    geometry: read_geometry(found, read),
+  }
+}
+
+// Refuses a page that isn't black and white, and returns whether 0 is black.
+fn read_shades<E>(found: Fields, read: fn(Int, Int) -> List<u8>? fails E) -> Bool {
+  photometric = found.number(:photometric, read) else fail Flaw.missing(:photometric)
+  if photometric is 2 | 3 | 5 | 6 | 8 { fail Flaw.color }
+  if photometric > 1 { fail Flaw.invalid(:photometric) }
+  if (found.number(:samples_per_dot, read) else 1) != 1 { fail Flaw.invalid(:samples_per_dot) }
+  bits = found.number(:bits_per_sample, read) else 1
+  if bits == 0 { fail Flaw.invalid(:bits_per_sample) }
+  if bits > 1 { fail Flaw.gray }
+  photometric == 1
+}
+
+fn read_side<E>(found: Fields, tag: Tag, read: fn(Int, Int) -> List<u8>? fails E) -> Side {
+  side = found.number(tag, read) else fail Flaw.missing(tag)
+  if side == 0 { fail Flaw.invalid(tag) }
+  Side.of(side) else fail Flaw.too_large
+}
+
+fn read_geometry<E>(found: Fields, read: fn(Int, Int) -> List<u8>? fails E) -> Geometry {
+  Geometry {
+    across: found.fraction(:across, read),
+    down: found.fraction(:down, read),
+    unit: found.number(:unit, read).map(n => Unit.of(n) else fail Flaw.invalid(:unit)),
+    orientation: found.number(:orientation, read)
+      .map(n => { Orientation.of(n) else fail Flaw.invalid(:orientation) }),
+  }
+}

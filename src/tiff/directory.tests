@@ -1,0 +1,70 @@
+import cursor { ByteOrder }
+import ./scanner { Sheet, file_of, line_of, part_of }
+
+fn listed(file: [u8]) -> List<Directory> {
+  list(file.size, max_scan_side, (at, size) => part_of(file, at, size))
+}
+
+fn problem_of(file: [u8]) -> Text {
+  _ = listed(file) catch e { return "{e}" }
+  "none"
+}
+
+type Geometries = List<Geometry> where it.size > 0
+
+test "pages are listed in order, with just what each stated" (all: Geometries, order: ByteOrder) {
+  sheets = List.filled_by(all.size, i => line_of("A").having(256, 3, [i + 1]).stating(all[i]))
+  pages = listed(file_of(sheets, order))
+  expect pages.map(page => page.geometry) == all
+  for i, page in pages { expect page.area == Area { width: i + 1, height: 1 } }
+}
+
+test "a page may have sides of 65,535 dots" {
+  sheet = line_of("A").having(256, 3, [65_535]).having(257, 4, [65_535])
+  expect listed(file_of([sheet]))[0].area == Area { width: 65_535, height: 65_535 }
+}
+
+test "any other kind of page is refused, by its number" {
+  (tag, value, reason) = each(
+    (258, 8, "it's gray, and not black and white"),
+    (258, 0, "its BitsPerSample tag is invalid"),
+    (262, 2, "it's in color, and not black and white"),
+    (262, 3, "it's in color, and not black and white"),
+    (262, 4, "its PhotometricInterpretation tag is invalid"),
+    (277, 2, "its SamplesPerPixel tag is invalid"),
+    (322, 16, "it's in tiles, and not in strips"),
+    (324, 8, "it's in tiles, and not in strips"),
+    (259, 3, "it has compression 3, which isn't PackBits or Group 4"),
+    (259, 5, "it has compression 5, which isn't PackBits or Group 4"),
+    (256, 65_536, "it has a side of over 65,535 dots"),
+    (257, 65_536, "it has a side of over 65,535 dots"),
+    (257, 0xffff_ffff, "it has a side of over 65,535 dots"),
+    (256, 0, "its ImageWidth tag is invalid"),
+    (278, 0, "its RowsPerStrip tag is invalid"),
+    (266, 3, "its FillOrder tag is invalid"),
+    (274, 0, "its Orientation tag is invalid"),
+    (274, 9, "its Orientation tag is invalid"),
+    (296, 4, "its ResolutionUnit tag is invalid"),
+    (282, 300, "its XResolution tag is invalid"),
+  )
+
+  sheets = [line_of("A"), line_of("B").having(tag, 4, [value]), line_of("C")]
+  expect problem_of(file_of(sheets)) == "page 2: {reason}"
+}
+
+test "nothing is guessed for a tag that has no default" {
+  tag = each(Tag.width, Tag.height, Tag.photometric, Tag.strip_starts, Tag.strip_sizes)
+  expect problem_of(file_of([line_of("A").lacking(tag.number)]))
+    == "page 1: it has no {tag.title} tag"
+}
+
+test "pages that link in a loop are refused, wherever it closes" {
+  sheets = [line_of("A"), line_of("B"), line_of("C")]
+  back = listed(file_of(sheets))[each(0..3)].at
+  expect problem_of(file_of(sheets, last_link: back)) == "its pages link in a loop"
+}
+
+test "a file with no pages, or with a link beyond its end, is refused" {
+  expect problem_of(file_of(List<Sheet>())) == "it has no pages"
+  expect problem_of(file_of([line_of("A")], last_link: 9999)) == "page 2: the file is cut short"
+}
