@@ -1,6 +1,10 @@
 // Helpers that let tests make TIFF files, with any fields. They share no code with the program's
 // reader or its writer of files.
 import cursor { ByteOrder }
+import ../bitmap { Bitmap }
+import ../drawing { bitmap_by }
+import ../picture { Picture }
+import ./group4
 import ./tags { Geometry }
 
 // `fields` has each tag's type and values. Those of tag 273 count from the start of `strips`.
@@ -77,4 +81,62 @@ pub fn Sheet.stating(take self, geometry: Geometry) -> Sheet {
   if geometry.unit is some(unit) { @fields[296] = (3, [unit]) }
   if geometry.orientation is some(orientation) { @fields[274] = (3, [orientation]) }
   self
+}
+
+pub type Method = plain | packed | fax
+type StripHeight = Int where 1 <= it <= 30
+type Spare = List<u8> where it.size <= 3
+
+// How a scanner stores a page. `spare` follows each strip's rows.
+pub data Style {
+  method: Method = :fax,
+  is_zero_black: Bool = false,
+  is_reversed: Bool = false,
+  strip_height: StripHeight = 30,
+  spare: Spare = [],
+}
+
+pub fn sheet_of(dots: Bitmap, style: Style = Style {}) -> Sheet {
+  var strips = List<u8>(), starts = List<Int>(), sizes = List<Int>()
+  for top in 0..dots.height by style.strip_height {
+    ones = bitmap_by(dots.width, min(style.strip_height, dots.height - top), (x, y) => {
+      dots.is_black(x, top + y) != style.is_zero_black
+    })
+
+    coded = strip_of(Picture.of(ones), style.method) + style.spare
+    starts.push(strips.size)
+    sizes.push(coded.size)
+    strips.extend(coded.map(byte => if style.is_reversed { byte.reverse_bits() } else { byte }))
+  }
+
+  Sheet { strips }
+    .having(256, 3, [dots.width])
+    .having(257, 4, [dots.height])
+    .having(259, 3, [[1, 32_773, 4][Int(style.method)]])
+    .having(262, 3, [Int(style.is_zero_black)])
+    .having(266, 3, [1 + Int(style.is_reversed)])
+    .having(273, 4, starts)
+    .having(278, 3, [style.strip_height])
+    .having(279, 3, sizes)
+}
+
+fn strip_of(ones: Picture, method: Method) -> List<u8> {
+  if method == :fax { return group4.encode(ones.area(), ones.rows()) }
+
+  // The bits that pad a row may be anything.
+  List
+    .filled_by(ones.height, y => {
+      var row = copy ones.row(y)
+      row[row.size - 1] |= 0x55 & ~ones.area().last_byte_dots()
+      if method == :plain { return row }
+      row.chunks(5).list().flat_map(run => {
+        is_repeat = run.size > 1 and run.all(byte => byte == run[0])
+        if is_repeat {
+          concat([[u8(257 - run.size), run[0]]])
+        } else {
+          concat([[u8(run.size - 1)], run])
+        }
+      })
+    })
+    .flatten()
 }
