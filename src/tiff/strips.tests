@@ -64,13 +64,15 @@ test "a file that's cut anywhere is refused" {
   for size in 0..file.size { expect pages_of(file[..size]) fails _ }
 }
 
-test "a file with any byte damaged is read or refused" {
+test "a file with any byte damaged is refused, or has only one page changed" {
   file = sample()
+  intact = pages_of(file)[0]
   for at in 0..file.size {
     for byte in [0, 1, 255, file[at] ^ 1, file[at] ^ 8, file[at] ^ 128] {
       var damaged = copy file
       damaged[at] = byte
-      _ = pages_of(damaged) catch _ { continue }
+      pages = pages_of(damaged) catch _ { continue }
+      expect pages.count(page => page != intact) <= 1
     }
   }
 }
