@@ -9,12 +9,14 @@ import ./damage { Damage }
 
 pub const first_version = 1
 const second_version = 2
-const latest_version = 3
+pub const third_version = 3
+pub const fourth_version = 4
 const header_size = 5
 
-pub table Kind | signature: Str | mismatch: Damage {
-  library      | "GLYL"         | :not_library
-  page         | "GLYP"         | :not_page
+// The fourth version only changed the library, so its pages are in the third.
+pub table Kind | signature: Str | mismatch: Damage | latest_version: u8 {
+  library      | "GLYL"         | :not_library     | fourth_version
+  page         | "GLYP"         | :not_page        | third_version
 }
 
 pub spec fn is_intact(file: [u8]) -> Bool {
@@ -35,7 +37,7 @@ pub proof fn contents_come_back(kind: Kind, contents: [u8]) {
   claim open(kind, seal(kind, contents)) == contents
 }
 
-pub fn seal(kind: Kind, contents: [u8], version: u8 = latest_version) -> List<u8> {
+pub fn seal(kind: Kind, contents: [u8], version: u8 = third_version) -> List<u8> {
   var file = concat([kind.signature, [version], contents])
   file.put_le32(crc.crc32(0, file))
   file
@@ -51,7 +53,10 @@ pub fn open(kind: Kind, file: [u8]) -> [u8] {
   if not file.starts_with(kind.signature) { fail kind.mismatch }
   end = file.size - 4
   if end < header_size { fail Damage.corrupt }
-  if not (first_version <= file[header_size - 1] <= latest_version) { fail Damage.other_version }
+  if not (first_version <= file[header_size - 1] <= kind.latest_version) {
+    fail Damage.other_version
+  }
+
   if crc.crc32(0, file[..end]) != file.load_le32(end) { fail Damage.corrupt }
   file[header_size..end]
 }
@@ -59,3 +64,5 @@ pub fn open(kind: Kind, file: [u8]) -> [u8] {
 pub fn is_first_version(file: [u8]) -> Bool { file.get(header_size - 1) == first_version }
 
 pub fn is_second_version(file: [u8]) -> Bool { file.get(header_size - 1) == second_version }
+
+pub fn is_fourth_version(file: [u8]) -> Bool { file.get(header_size - 1) == fourth_version }

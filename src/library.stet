@@ -32,7 +32,7 @@ pub type Library {
   pub readonly contents: Contents,
 }
 
-// The second version has the same stock as the third.
+// The stock has been the same since the second version.
 pub type Contents = first_version(v1.Library) | current(Stock)
 
 // A shape stays coded until a page asks for it, unless they've all been loaded.
@@ -58,7 +58,13 @@ pub fn encode(pages: [Entry], shapes: [Bitmap], odds: Model) -> List<u8> {
   roster.put(edit contents, pages)
   cursor.put_length_prefixed(edit contents, writer.finish())
   contents.append(shape_bytes)
-  envelope.seal(:library, contents)
+  version: u8 = if roster.needs_sources(pages) {
+    envelope.fourth_version
+  } else {
+    envelope.third_version
+  }
+
+  envelope.seal(:library, contents, version)
 }
 
 pub fn decode(file: [u8]) -> Library {
@@ -67,7 +73,8 @@ pub fn decode(file: [u8]) -> Library {
   var header = cursor.new(envelope.open(:library, file))
   page_count = header.varint_size() catch _ { fail Damage.corrupt }
   is_old = envelope.is_first_version(file) or envelope.is_second_version(file)
-  pages = if is_old { none } else { some(roster.get(edit header, page_count)) }
+  has_sources = envelope.is_fourth_version(file)
+  pages = if is_old { none } else { some(roster.get(edit header, page_count, has_sources)) }
   fingerprint = sha256.sha256(if is_old { file } else { header.rest }).load_le64(0)
   if envelope.is_first_version(file) {
     return Library {
