@@ -11,6 +11,8 @@ import ./page
 import ./pbm
 import ./pbm_format { is_exact_copy }
 import ./picture { Picture }
+import ./tiff/output { Essence }
+import ./tiff/tags { Geometry }
 
 const library_name = "library"
 const page_suffix = ".page"
@@ -265,7 +267,7 @@ fn unpack_page(shelf: Library, archive: Path, name: Str, folder: Path) {
   claim if succeeds { save_unless_there returned _ }
 
   path = page_in(archive, name)
-  save_unless_there(scan_in(folder, name), restore(shelf, path, io.read(path), name))
+  save_unless_there(scan_in(folder, name), restore(shelf, path, io.read(path), name).into_file())
 }
 
 // Returns one page as a PBM file.
@@ -294,7 +296,16 @@ pub fn extract(library_path: Path, page_path: Path) -> List<u8> {
 
   file = io.read(page_path)
   shelf = with_file(library_path, (take bytes) => library.decode(bytes))
-  restore(shelf, page_path, file, scan_named_by(page_path))
+  restore(shelf, page_path, file, scan_named_by(page_path)).into_file()
+}
+
+// Returns one page as a TIFF file.
+pub fn extract_tiff(library_path: Path, page_path: Path) -> List<u8> {
+  file = io.read(page_path)
+  shelf = with_file(library_path, (take bytes) => library.decode(bytes))
+  picture = restore(shelf, page_path, file, scan_named_by(page_path))
+  geometry = page.entry_for(shelf, file)?.geometry() else Geometry {}
+  output.file_of(picture, geometry) catch e { fail failure_in(page_path, "{e}") }
 }
 
 // Returns none if the path doesn't end as a page's does.
@@ -304,13 +315,13 @@ fn scan_named_by(page_path: Path) -> Text? {
 }
 
 // With no `name`, any of the archive's pages will do.
-fn restore(shelf: Library, path: Path, file: [u8], name: Str?) -> List<u8> {
+fn restore(shelf: Library, path: Path, file: [u8], name: Str?) -> Picture {
   picture = page.decode(shelf, file) catch e { fail failure_in(path, "{e}") }
   if name is some(wanted) and page.entry_for(shelf, file) is some(held) and held.name != wanted {
     fail failure_in(path, "it holds another page, which was packed as {held.name}{page_suffix}")
   }
 
-  picture.into_file()
+  picture
 }
 
 // Maps the numbers below `count` on all cores. Each core has up to `per_core` of them under way, so

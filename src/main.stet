@@ -6,11 +6,16 @@ import ./archive { Failure }
 
 // Codes scans of typed pages without loss, as a library of letter shapes and a file for each page.
 type Command =
-  | pack(scans: cli.File, archive: cli.File)     // code the .pbm files in the folder SCANS
-  | unpack(archive: cli.File, folder: cli.File)  // restore all of an archive's pages
-  | extract(library: cli.File, page: cli.File)   // write one page to standard output, as PBM
+  | pack(scans: cli.File, archive: cli.File)             // code the .pbm files in the folder SCANS
+  | unpack(archive: cli.File, folder: cli.File)          // restore all of an archive's pages
+  | extract(library: cli.File, page: cli.File, Extract)  // write one page to standard output
+
+data Extract {
+  tiff: Bool,  // write it as TIFF, and not as PBM
+}
 
 Command is cli.Cli
+Extract is cli.Cli
 
 // None of these calls can replace or remove a file.
 claim never uses files except [
@@ -47,7 +52,10 @@ fn run(command: Command) {
   match command {
     :pack(scans, folder) => pack(scans.path(), folder.path())
     :unpack(folder, to) => unpack(folder.path(), to.path())
-    :extract(library, page) => io.write_stdout(archive.extract(library.path(), page.path()))
+    :extract(library, page, options) if options.tiff => {
+      io.write_stdout(archive.extract_tiff(library.path(), page.path()))
+    }
+    :extract(library, page, _) => io.write_stdout(archive.extract(library.path(), page.path()))
   }
 }
 

@@ -4,6 +4,9 @@ import server/scenarios {
   CommandResult, check_all_or_nothing, check_concurrent, read_file, main_host, power_loss,
   read_file_bytes, remove_file, run_command, set_disk_fault, write_file,
 }
+import ./pbm
+import ./tiff/output
+import ./tiff/tags { Geometry }
 
 // The scans read OL and TO, and the L is close enough to share the O's shape. No dot is in the
 // first column, so as raw PBM they're also text.
@@ -566,5 +569,28 @@ test "a disk that has no locks can still be packed to" with scenarios {
   with_scans(() => {
     main_host().edit_disk((edit disk) => disk.has_flock = false)
     expect run_command("pack scans box").exit_code == 0
+  })
+}
+
+// What a command prints is read as text, which loses some bytes. The scripts in test/ look at
+// those.
+fn printed_tiff(scan: Str, geometry: Geometry = Geometry {}) -> CommandResult {
+  CommandResult { stdout: output.file_of(pbm.parse(copy scan.bytes), geometry).utf8_lossy() }
+}
+
+test "extract gives a page from PBM as a TIFF that states nothing, in each version" with scenarios {
+  with_scans(() => {
+    write_letter_archive(each(1..=3), "box")
+    remove_file("box/a.pbm.page")
+    expect run_command("extract --tiff box/library box/b.pbm.page") == printed_tiff("P4 8 1 B")
+  })
+}
+
+test "it judges the page's file as it does for PBM" with scenarios {
+  with_letters(() => {
+    for name in ["box/b.pbm.page", "mailed"] { copy_file("box/a.pbm.page", name) }
+    expect run_command("extract --tiff box/library mailed") == printed_tiff("P4 8 1 A")
+    expect run_command("extract --tiff box/library box/b.pbm.page")
+      == refusal("box/b.pbm.page: it holds another page, which was packed as a.pbm.page")
   })
 }

@@ -20,6 +20,9 @@ pub data Entry { name: Text, digest: u64, tiff: TiffPart? = none }
 // A page's part in a TIFF scan. That scan's pages are listed in their own order.
 pub data TiffPart { scan: Text, geometry: Geometry }
 
+// A page that came from PBM states nothing.
+pub fn Entry.geometry(self) -> Geometry { @tiff?.geometry else Geometry {} }
+
 // This tells pages apart, though not ones that were made to collide. SHA-256 would take twelve
 // times as long, which is a third of the time that it takes to restore a page.
 pub fn digest_of(page: Picture) -> u64 { xxh.xxh64(page.file) }

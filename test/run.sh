@@ -34,3 +34,8 @@ mv crate moved
 "$PROGRAM" extract moved/library "./moved//$odd.page" | cmp - scans/one.pbm
 "$PROGRAM" unpack moved restored
 diff -r scans restored
+
+# A TIFF file goes to standard output as it is, and this one ends with a link to no other page.
+"$PROGRAM" extract --tiff box/library box/one.pbm.page > one.tif
+test "$(head -c 4 one.tif | od -An -tx1)" = ' 49 49 2a 00'
+test "$(tail -c 4 one.tif | od -An -tx1)" = ' 00 00 00 00'
