@@ -6,11 +6,16 @@ import tasks
 import ./damage
 import ./library { Library }
 import ./model { Tally }
+import ./original { Original, TiffPage }
 import ./packing { Kit, Plan, Survey }
 import ./page
 import ./pbm
 import ./pbm_format { is_exact_copy }
 import ./picture { Picture }
+import ./tiff/directory { Directory }
+import ./tiff/fields
+import ./tiff/flaw { Flaw, Problem }
+import ./tiff/strips
 import ./tiff/output { Essence }
 import ./tiff/tags { Geometry }
 
@@ -45,41 +50,44 @@ pub data Summary {
 pub fn pack(scans: Path, names: [Text], archive: Path) -> Summary {
   // A page is only saved by `pack_page`, and after the library that it's checked with.
   claim never uses io.save_new except [save_library, pack_page]
-  claim before pack_page(_, kit, _, _, _) {
+  claim before pack_page(_, kit, _, _, _, _) {
     any save_library(to, saved) returned _ { to == archive and saved == kit.file }
   }
 
   // Each page is coded with the plan that the library was made from, and named after its scan.
-  claim before pack_page(used, kit, _, _, _) {
+  claim before pack_page(used, kit, _, _, _, _) {
     any Plan.kit(source, _, _) returned made { identical(source, used) and identical(made, kit) }
   }
 
-  claim before pack_page(_, kit, number, from, to) {
-    names.get(number) is some(name)
-      and kit.shelf.roster is some(entries)
-      and entries.size == names.size
-      and entries[number].name == name
-      and from == scan_in(scans, name)
-      and to == page_in(archive, name)
+  claim before pack_page(_, kit, number, from, source, to) {
+    any list_originals(folder, listed) returned all {
+      folder == scans
+        and listed == names
+        and all.get(number) == source
+        and kit.shelf.roster is some(entries)
+        and entries.size == all.size
+        and entries[number].name == source.name
+        and entries[number].tiff == source.part()
+        and from == scans
+        and to == page_in(archive, source.name)
+    }
   }
 
+  originals = list_originals(scans, names)
   var survey = Survey()
-  while survey.next_batch(names.size) is some(batch) {
+  while survey.next_batch(originals.size) is some(batch) {
     survey = cores.fold(
-      names[batch.first..batch.end],
+      originals[batch.first..batch.end],
       :in_order,
       take survey,
-      name => with_file(
-        scan_in(scans, name),
-        (take scan) => packing.examine(batch.open_groups, scan),
-      ),
+      source => with_scan(scans, source, (take scan) => packing.examine(batch.open_groups, scan)),
       (edit so_far, take found) => so_far.add(found),
     )
   }
 
   draft = survey.finish()
-  misfits = cores.map(List.filled_by(names.size, number => number), number => {
-    with_file(scan_in(scans, names[number]), (take scan) => draft.find_misfits(number, scan))
+  misfits = cores.map(List.filled_by(originals.size, number => number), number => {
+    with_scan(scans, originals[number], (take scan) => draft.find_misfits(number, scan))
   })
 
   plan = draft.finish(misfits)
@@ -88,23 +96,24 @@ pub fn pack(scans: Path, names: [Text], archive: Path) -> Summary {
     sample.chunks(sample.size.ceil_div(cores.count())).map(numbers => copy numbers),
     :in_order,
     Tally(),
-    numbers => tally_scans(plan, scans, names, numbers),
+    numbers => tally_scans(plan, scans, originals, numbers),
     (edit total, take counted) => total.add(counted),
   )
 
   // A folder with another archive is refused before it gets any page. That archive's library may
   // have been lost, so the names have to agree too.
-  kit = plan.kit(names, tally)
+  kit = plan.kit(originals, tally)
   io.make_folders(archive)
   _lock = wait_for_turn(archive)
-  refuse_other_pages(archive, names)
+  refuse_other_pages(archive, originals.map(source => source.name))
   save_library(archive, kit.file)
-  sizes = map_saving(names.size, coded_pages_per_core, number => {
-    pack_page(plan, kit, number, scan_in(scans, names[number]), page_in(archive, names[number]))
+  sizes = map_saving(originals.size, coded_pages_per_core, number => {
+    source = originals[number]
+    pack_page(plan, kit, number, scans, source, page_in(archive, source.name))
   })
 
   Summary {
-    page_count: names.size,
+    page_count: originals.size,
     mark_count: plan.mark_count,
     lone_count: plan.lone_count(),
     shape_count: plan.shapes.size,
@@ -135,14 +144,21 @@ fn save_library(archive: Path, file: [u8]) {
 }
 
 // Returns the size of the page's file.
-fn pack_page(plan: Plan, kit: Kit, number: Int, scan_path: Path, page_path: Path) -> Size {
+fn pack_page(
+  plan: Plan,
+  kit: Kit,
+  number: Int,
+  scans: Path,
+  source: Original,
+  page_path: Path,
+) -> Size {
   // What's saved has the page's placements, and gives back the dots of the file that was read.
   claim never uses io.save_new except [save_unless_there]
   claim before save_unless_there(to, file) {
     to == page_path
       and plan.is_stored_in(kit, number, file)
-      and any io.read(from, _) returned scan {
-        from == scan_path and packing.restores(kit.file, file, scan)
+      and any read_scan(from, read) returned scan {
+        from == scans and read == source and packing.restores(kit.file, file, scan)
       }
   }
 
@@ -152,15 +168,15 @@ fn pack_page(plan: Plan, kit: Kit, number: Int, scan_path: Path, page_path: Path
 
   claim if succeeds { save_unless_there returned _ }
 
-  file = with_file(scan_path, (take scan) => plan.page_file(kit, number, scan))
+  file = with_scan(scans, source, (take scan) => plan.page_file(kit, number, scan))
   save_unless_there(page_path, file)
   file.size
 }
 
-fn tally_scans(plan: Plan, scans: Path, names: [Text], numbers: [Int]) -> Tally {
+fn tally_scans(plan: Plan, scans: Path, originals: [Original], numbers: [Int]) -> Tally {
   var tally = Tally()
   for number in numbers {
-    with_file(scan_in(scans, names[number]), (take scan) => plan.tally(number, scan, edit tally))
+    with_scan(scans, originals[number], (take scan) => plan.tally(number, scan, edit tally))
   }
 
   tally
@@ -170,14 +186,75 @@ fn tally_scans(plan: Plan, scans: Path, names: [Text], numbers: [Int]) -> Tally 
 pub fn list_scans(folder: Path) -> (List<Text>, List<Text>) {
   var scans = List<Text>(), others = List<Text>()
   for name in io.list_names(folder) {
-    is_scan = name.ends_with_no_case_ascii(".pbm") and may_be_file(scan_in(folder, name))
+    is_scan = original.format_of(name) is not none and may_be_file(scan_in(folder, name))
     if is_scan { scans.push(name) } else { others.push(name) }
   }
 
   (scans, others)
 }
 
-// Returns the names of the scans that an archive has pages for.
+// Returns all of the pages of the scans that have these names, in order.
+fn list_originals(scans: Path, names: [Text]) -> List<Original> {
+  cores.map(names, name => originals_in(scans, name)).flatten()
+}
+
+fn originals_in(scans: Path, name: Str) -> List<Original> {
+  if original.format_of(name) != :tiff { return [original.of_pbm(name)] }
+  original.of_tiff(name, read_directories(scan_in(scans, name)))
+}
+
+fn read_directories(path: Path) -> List<Directory> {
+  file = io.open(path)
+  directory.list(
+    file.size(),
+    directory.max_scan_side,
+    (at, size) => file.read_exact(at, size),
+  ) catch Problem(problem) {
+    fail failure_in(path, "{problem}")
+  }
+}
+
+// Returns a page as a PBM file.
+fn read_scan(scans: Path, source: Original) -> List<u8> {
+  path = scan_in(scans, source.scan)
+  page = source.tiff else return io.read(path)
+  read_tiff_page(path, page.directory) catch e {
+    match e {
+      io.Error(error) => fail error
+      Flaw(reason) => fail failure_of(scans, source, "{reason}")
+      packing.Trouble(reason) => fail failure_of(scans, source, "{reason}")
+    }
+  }
+}
+
+// Only this page's bytes are read. The passes notice if its dots change, and this if its tags do.
+fn read_tiff_page(path: Path, listed: Directory) -> List<u8> {
+  file = io.open(path)
+  header = fields.read_header(file.size(), (at, size) => file.read_exact(at, size))
+  if header != listed.header
+      or directory.read_at(header, listed.at, (at, size) => file.read_exact(at, size)) != listed {
+    fail packing.Trouble.changed
+  }
+
+  strips.read_page(listed, (at, size) => file.read_exact(at, size)).into_file()
+}
+
+// Passes a page to `use` as a PBM file, and names it if there's something wrong with it.
+fn with_scan<T: Owned>(
+  scans: Path,
+  source: Original,
+  use: fn(take List<u8>) -> T fails pbm.Problem | damage.Damage | packing.Trouble,
+) -> T {
+  scan = read_scan(scans, source)
+  use(scan) catch e { fail failure_of(scans, source, "{e}") }
+}
+
+fn failure_of(scans: Path, source: Original, reason: Str) -> Failure {
+  place = if source.tiff is some(page) { "page {page.number}: " } else { "" }
+  failure_in(scan_in(scans, source.scan), place + reason)
+}
+
+// Returns the names of the pages that an archive has files for.
 fn list_pages(archive: Path) -> List<Text> {
   io.list_names(archive)
     .filter(name => name.ends_with(page_suffix) and may_be_file("{archive}/{name}"))
@@ -341,10 +418,7 @@ fn map_saving<R: Copy + Owned, E: Copy>(
 }
 
 // Passes a file's bytes to `use`, and names the file if there's something wrong with them.
-fn with_file<T: Owned>(
-  path: Path,
-  use: fn(take List<u8>) -> T fails pbm.Problem | damage.Damage | packing.Trouble,
-) -> T {
+fn with_file<T: Owned>(path: Path, use: fn(take List<u8>) -> T fails damage.Damage) -> T {
   bytes = io.read(path)
   use(bytes) catch e { fail failure_in(path, "{e}") }
 }

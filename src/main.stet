@@ -6,8 +6,8 @@ import ./archive { Failure }
 
 // Codes scans of typed pages without loss, as a library of letter shapes and a file for each page.
 type Command =
-  | pack(scans: cli.File, archive: cli.File)             // code the .pbm files in the folder SCANS
-  | unpack(archive: cli.File, folder: cli.File)          // restore all of an archive's pages
+  | pack(scans: cli.File, archive: cli.File)  // code the PBM and TIFF files in the folder SCANS
+  | unpack(archive: cli.File, folder: cli.File)  // restore all of an archive's pages
   | extract(library: cli.File, page: cli.File, Extract)  // write one page to standard output
 
 data Extract {
@@ -20,6 +20,9 @@ Extract is cli.Cli
 // None of these calls can replace or remove a file.
 claim never uses files except [
   io.read,
+  io.open,
+  io.File.size,
+  io.File.read_exact,
   io.list_names,
   io.lock,
   io.make_folders,
@@ -31,8 +34,13 @@ claim never uses files except [
 
 fn pack(scans: Path, folder: Path) {
   (names, others) = archive.list_scans(scans)
-  for name in others { warn("skipped {name}, which isn't a .pbm file") }
-  if names.is_empty() { fail Failure { message: "{scans}: it has no .pbm files" } }
+  for name in others {
+    warn("skipped {name}, which isn't a .pbm, .tif or .tiff file")
+  }
+
+  if names.is_empty() {
+    fail Failure { message: "{scans}: it has no .pbm, .tif or .tiff files" }
+  }
 
   done = archive.pack(scans, names, folder)
   io.write_stdout(

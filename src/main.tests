@@ -6,7 +6,9 @@ import server/scenarios {
 }
 import ./pbm
 import ./tiff/output
-import ./tiff/tags { Geometry }
+import ./tiff/samples
+import ./tiff/scanner { file_of, line_of }
+import ./tiff/tags { Fraction, Geometry }
 
 // The scans read OL and TO, and the L is close enough to share the O's shape. No dot is in the
 // first column, so as raw PBM they're also text.
@@ -43,13 +45,13 @@ fn flip_a_bit(path: Str) {
 
 test "pack says what it made, and what it skipped" with scenarios {
   with_scans(() => {
-    write_file("scans/c.tif", "II*")
+    write_file("scans/c.png", "PNG")
     result = run_command("pack scans box")
     expect result == CommandResult {
       stdout: "pages: 2, in {size_of("box/a.pbm.page") + size_of("box/b.PBM.page")} bytes\n"
         + "shapes: 1, in a library of {size_of("box/library")} bytes\n"
         + "marks: 4, with 1 coded on their own\n",
-      stderr: "glyphs: skipped c.tif, which isn't a .pbm file\n",
+      stderr: "glyphs: skipped c.png, which isn't a .pbm, .tif or .tiff file\n",
     }
   })
 }
@@ -67,7 +69,7 @@ test "a folder that's named like a scan is skipped" with scenarios {
   with_scans(() => {
     write_file("scans/old.pbm/c.pbm", first_scan)
     result = run_command("pack scans box")
-    expect result.stderr == "glyphs: skipped old.pbm, which isn't a .pbm file\n"
+    expect result.stderr == "glyphs: skipped old.pbm, which isn't a .pbm, .tif or .tiff file\n"
     expect result.exit_code == 0 and result.stdout.starts_with("pages: 2,")
   })
 }
@@ -126,7 +128,7 @@ test "nothing is written if a scan is bad, or there are none" with scenarios {
     write_file("scans/c.pbm", "P4 8 3 ab")
     expect run_command("pack scans box") == refusal("scans/c.pbm: it ends before its last dot")
     remove_file("other/c.pbm")
-    expect run_command("pack other box") == refusal("other: it has no .pbm files")
+    expect run_command("pack other box") == refusal("other: it has no .pbm, .tif or .tiff files")
     expect read_file_bytes("box/library") is none
     expect run_command("pack scans").exit_code == 2
   })
@@ -592,5 +594,67 @@ test "it judges the page's file as it does for PBM" with scenarios {
     expect run_command("extract --tiff box/library mailed") == printed_tiff("P4 8 1 A")
     expect run_command("extract --tiff box/library box/b.pbm.page")
       == refusal("box/b.pbm.page: it holds another page, which was packed as a.pbm.page")
+  })
+}
+
+fn with_tiffs(scene: fn()) {
+  with_scans(() => {
+    write_file("tiffs/book.TIFF", samples.book)
+    write_file("tiffs/one.tif", samples.one)
+    write_file("tiffs/old.pbm", "P1 8 1 01000001")
+    scene()
+  })
+}
+
+fn resolution(across: u32, down: u32, unit: Int) -> Geometry {
+  Geometry {
+    across: Fraction { numerator: across, denominator: 1 },
+    down: Fraction { numerator: down, denominator: 1 },
+    unit,
+  }
+}
+
+// The name, the dots and the geometry of each page in those scans.
+const tiff_pages: List<(Text, Text, Geometry)> = [
+  ("book.TIFF.1", "P4\n8 4\n808<", resolution(300, 300, 2)),
+  ("book.TIFF.2", "P4\n8 3\n>0`", Geometry { ..resolution(300, 600, 2), orientation: 3 }),
+  ("book.TIFF.3", "P4\n16 2\nABCD", Geometry {}),
+  ("old.pbm", "P4\n8 1\nA", Geometry {}),
+  ("one.tif", "P4\n16 1\n<f", resolution(118, 118, 3)),
+]
+
+fn expect_tiff_pages(folder: Str) {
+  for (name, dots, geometry) in tiff_pages {
+    files = "{folder}/library {folder}/{name}.page"
+    expect run_command("extract {files}") == CommandResult { stdout: dots }
+    expect run_command("extract --tiff {files}") == printed_tiff(dots, geometry)
+  }
+}
+
+test "each page of a TIFF is packed under its own name, beside PBM scans" with scenarios {
+  with_tiffs(() => {
+    for _ in 0..2 {
+      packed = run_command("pack tiffs box")
+      expect packed.exit_code == 0 and packed.stdout.starts_with("pages: 5,")
+      expect packed.stderr.is_empty()
+    }
+
+    expect_tiff_pages("box")
+  })
+}
+
+test "nothing is written if a TIFF is bad, and the message says where and why" with scenarios {
+  (file, reason) = each(
+    (samples.gray, "page 1: it's gray, and not black and white"),
+    (samples.short, "page 2: it has too few coded rows"),
+    (copy samples.book[..samples.book.size - 1], "page 3: the file is cut short"),
+    (file_of([line_of("A"), line_of("B")], last_link: 9), "its pages link in a loop"),
+    (copy first_scan.bytes, "it isn't a TIFF 6.0 file"),
+  )
+
+  with_tiffs(() => {
+    write_file("tiffs/bad.tif", file)
+    expect run_command("pack tiffs box") == refusal("tiffs/bad.tif: {reason}")
+    expect read_file_bytes("box/library") is none and read_file_bytes("box/old.pbm.page") is none
   })
 }

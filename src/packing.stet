@@ -1,5 +1,6 @@
 // The four passes that pack some scans. Each takes a scan at a time, so that only a couple of
-// bytes for each mark have to stay in memory.
+// bytes for each mark have to stay in memory. Here a scan is a PBM file, and each page of a TIFF
+// file is passed as one.
 //
 // 1. A Survey finds and groups every page's marks, and ends as a Draft.
 // 2. The draft compares each mark with its group's final shape, and ends as a Plan.
@@ -19,6 +20,7 @@ import ./likeness { Nudge, Sketch }
 import ./marks { Mark }
 import ./matching { Matcher, Outcome }
 import ./model { Tally }
+import ./original { Original }
 import ./page { Typing }
 import ./pbm
 import ./pbm_format { is_exact_copy }
@@ -403,17 +405,22 @@ pub fn Kit.shape_count(self) -> Size {
   if @shelf.contents is :current(stock) { stock.shape_count() } else { 0 }
 }
 
-// `names` has the name of each page's scan.
-pub fn Plan.kit(self, names: [Text], take tally: Tally) -> Kit {
-  require names.size == @pages.size
+// `originals` says where each page came from.
+pub fn Plan.kit(self, originals: [Original], take tally: Tally) -> Kit {
+  require originals.size == @pages.size
 
   claim result.shelf.roster is some(entries)
-    and entries.size == names.size
-    and every number, entry in entries { entry.name == names[number] }
+    and entries.size == originals.size
+    and every number, entry in entries {
+      entry.name == originals[number].name and entry.tiff == originals[number].part()
+    }
 
   for shape in @shapes { tally.count(shape_code.list(shape)) }
   odds = tally.model()
-  entries = List.filled_by(names.size, i => Entry { name: names[i], digest: @pages[i].digest })
+  entries = List.filled_by(originals.size, i => {
+    Entry { name: originals[i].name, digest: @pages[i].digest, tiff: originals[i].part() }
+  })
+
   file = library.encode(entries, @shapes, odds)
   shelf = library.decode_whole(file) catch _ { panic("a new library is readable") }
   if not (shelf.contents is :current(stock) and stock.loaded == @shapes) {

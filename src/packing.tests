@@ -22,7 +22,7 @@ fn packed(pages: [Bitmap]) -> Packed {
   plan = draft.finish(misfits)
   var tally = Tally()
   for number in plan.sample() { plan.tally(number, scans[number], edit tally) }
-  kit = plan.kit(List.filled_by(scans.size, number => "{number}.pbm"), tally)
+  kit = plan.kit(List.filled_by(scans.size, number => original.of_pbm("{number}.pbm")), tally)
   Packed { pages: List.filled_by(scans.size, i => plan.page_file(kit, i, scans[i])), kit, plan }
 }
 

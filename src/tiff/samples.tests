@@ -1,0 +1,53 @@
+// TIFF files from the owner, which this program had no part in making.
+import codec
+
+// Three pages. The second has 0 as black, the reverse fill order, 300 by 600 dots to the inch and
+// orientation 3.
+pub const book: List<u8> = from_hex("""
+  4d4d002a000000342f6a002002002f6e00200200000000080000000e00000005000000050000012c000000010000012c
+  00000001000b010000040000000100000008010100040000000100000004010200030000000100010000010300030000
+  000100040000010600030000000100000000011100040000000200000014011600040000000100000002011700040000
+  00020000001c011a00050000000100000024011b0005000000010000002c012800030000000100020000000001180000
+  000000000000000000000000000000000000000000000000000000000000000000000000000000000000000000000000
+  00000000000000000000000000000000645d072d054000040000012c000000010000025800000001000d010000040000
+  000100000008010100040000000100000003010200030000000100010000010300030000000100040000010600030000
+  000100010000010a00030000000100020000011100040000000100000100011200030000000100030000011600040000
+  000100000003011700040000000100000008011a00050000000100000108011b00050000000100000110012800030000
+  000100020000000002040000000000000000000000000000000000000000000000000000000000000000000000000000
+  000000000000000000000000000000000000000000000000000000000000000041424344000801000004000000010000
+  001001010004000000010000000201020003000000010001000001030003000000010001000001060003000000010000
+  000001110004000000010000020001160004000000010000000201170004000000010000000400000000
+  """)
+
+// One uncompressed page, with 118 dots to the centimeter.
+pub const one: List<u8> = from_hex("""
+  49492a001a0000003c66760000000100000076000000010000000b000001040001000000100000000101040001000000
+  010000000201030001000000010000000301030001000000010000000601030001000000000000001101040001000000
+  080000001601040001000000010000001701040001000000020000001a010500010000000a0000001b01050001000000
+  1200000028010300010000000300000000000000
+  """)
+
+// One page with eight bits for each dot.
+pub const gray: List<u8> = from_hex("""
+  49492a000a00000010700800000104000100000002000000010104000100000001000000020103000100000008000000
+  030103000100000001000000060103000100000001000000110104000100000008000000160104000100000001000000
+  17010400010000000200000000000000
+  """)
+
+// The second page claims 40 rows, and codes 3.
+pub const short: List<u8> = from_hex("""
+  49492a001a0000003c66760000000100000076000000010000000b000001040001000000100000000101040001000000
+  010000000201030001000000010000000301030001000000010000000601030001000000000000001101040001000000
+  080000001601040001000000010000001701040001000000020000001a010500010000000a0000001b01050001000000
+  120000002801030001000000030000001801000000000000000000000000000000000000000000000000000000000000
+  000000000000000000000000000000000000000000000000000000000000000000000000000000000000000000000000
+  00000000000000000000000000000000645d072d054000042c0100000100000058020000010000000d00000104000100
+  000008000000010104000100000028000000020103000100000001000000030103000100000004000000060103000100
+  0000010000000a0103000100000002000000110104000100000000010000120103000100000003000000160104000100
+  0000280000001701040001000000080000001a01050001000000080100001b0105000100000010010000280103000100
+  00000200000000000000
+  """)
+
+fn from_hex(lines: Str) -> List<u8> {
+  codec.from_hex(lines.replace("\n", "")) else panic("that isn't hex")
+}
