@@ -12,11 +12,12 @@ import ./page
 import ./pbm
 import ./pbm_format { is_exact_copy }
 import ./picture { Picture }
+import ./roster { Entry, TiffScan }
 import ./tiff/directory { Directory }
 import ./tiff/fields
 import ./tiff/flaw { Flaw, Problem }
 import ./tiff/strips
-import ./tiff/output { Essence }
+import ./tiff/output { CodedPage, Essence, Writer }
 import ./tiff/tags { Geometry }
 
 const library_name = "library"
@@ -27,10 +28,15 @@ const page_suffix = ".page"
 const coded_pages_per_core = 2
 const restored_pages_per_core = 6
 
+// A TIFF with more pages than this is restored by all of the cores, and any other by one.
+const max_pages_for_one_core = 32
+
 // Why a command couldn't do its work, in words for the user.
 pub data Failure { message: Text }
 
 fn failure_in(path: Path, reason: Str) -> Failure { Failure { message: "{path}: {reason}" } }
+
+fn failure_from(error: io.Error) -> Failure { Failure { message: error.unquoted() } }
 
 fn scan_in(folder: Path, name: Str) -> Path { "{folder}/{name}" }
 
@@ -267,10 +273,11 @@ fn may_be_file(path: Path) -> Bool {
   if found is some(stat) { stat.kind == :file } else { true }
 }
 
-// Restores every page that it can, under its scan's name. Returns what went wrong with the others.
+// Restores every scan that it can, under its own name. Returns what went wrong with the others.
 pub fn unpack(archive: Path, folder: Path) -> List<Failure> {
-  // A page is only saved by `unpack_page`, with a library that was read from a file.
-  claim never uses io.save_new except [unpack_page]
+  // A page is only saved by `unpack_page` or `unpack_tiff`, with a library that was read from a
+  // file.
+  claim never uses io.save_new except [unpack_page, unpack_tiff]
   claim before library.decode_whole(bytes) {
     any io.read(_, _) returned file { file == bytes }
   }
@@ -294,21 +301,26 @@ pub fn unpack(archive: Path, folder: Path) -> List<Failure> {
   shelf = with_file("{archive}/{library_name}", (take file) => library.decode_whole(file))
   names = list_pages(archive)
   io.make_folders(folder)
-  outcomes = map_saving(names.size, restored_pages_per_core, number => {
+  tiffs = if shelf.roster is some(entries) { roster.tiff_scans(entries) } else { [] }
+  in_tiffs = Set.of(tiffs.flat_map(scan => scan.pages.map(entry => entry.name)))
+  others = names.filter(name => not in_tiffs.has(name))
+  outcomes = map_saving(others.size, restored_pages_per_core, number => {
     // Each file is either restored or reported.
-    claim result is not none or unpack_page(name: names[number]) returned _
+    claim result is not none or unpack_page(name: others[number]) returned _
 
-    unpack_page(shelf, archive, names[number], folder) catch e {
+    unpack_page(shelf, archive, others[number], folder) catch e {
       return match e {
         Failure(failure) => some(failure)
-        io.Error(error) => some(Failure { message: error.unquoted() })
+        io.Error(error) => some(failure_from(error))
       }
     }
 
     none
   })
 
-  outcomes.filter_map(outcome => outcome) + report_missing(shelf, archive, names)
+  outcomes.filter_map(outcome => outcome)
+    + unpack_tiffs(shelf, archive, names, tiffs, folder)
+    + report_missing(shelf, archive, names)
 }
 
 // `names` are those that the archive has files for. A library with no roster can only count them.
@@ -345,6 +357,94 @@ fn unpack_page(shelf: Library, archive: Path, name: Str, folder: Path) {
 
   path = page_in(archive, name)
   save_unless_there(scan_in(folder, name), restore(shelf, path, io.read(path), name).into_file())
+}
+
+// `names` are those that the archive has files for.
+fn unpack_tiffs(
+  shelf: Library,
+  archive: Path,
+  names: [Text],
+  scans: [TiffScan],
+  folder: Path,
+) -> List<Failure> {
+  present = Set.of(names)
+  short = scans.filter(scan => scan.pages.size <= max_pages_for_one_core)
+  var failures = map_saving(short.size, restored_pages_per_core, number => {
+    unpack_tiff(shelf, archive, present, short[number], folder)
+  }).flatten()
+
+  for scan in scans {
+    if scan.pages.size <= max_pages_for_one_core { continue }
+    failures.append(unpack_tiff(shelf, archive, present, scan, folder))
+  }
+
+  failures
+}
+
+// Saves the scan if all of its pages are good. Returns what's wrong with those that have files, or
+// else with saving it.
+fn unpack_tiff(
+  shelf: Library,
+  archive: Path,
+  present: Set<Text>,
+  scan: TiffScan,
+  folder: Path,
+) -> List<Failure> {
+  path = scan_in(folder, scan.name)
+  found = scan.pages.filter(entry => present.has(entry.name))
+  Assembly { writer, failures } = assemble(shelf, archive, found) catch e {
+    return [failure_in(path, "{e}")]
+  }
+
+  if not failures.is_empty() or found.size < scan.pages.size { return failures }
+  file = writer.finish(scan.pages.map(entry => essence_of(entry))) catch e {
+    return [failure_in(path, "{e}")]
+  }
+
+  save_unless_there(path, file) catch e {
+    return match e {
+      Failure(failure) => [failure]
+      io.Error(error) => [failure_from(error)]
+    }
+  }
+
+  []
+}
+
+fn essence_of(entry: Entry) -> Essence {
+  Essence { digest: entry.digest, geometry: entry.geometry() }
+}
+
+// The good pages so far, and what's wrong with the others.
+data Assembly { writer: Writer = Writer(), failures: List<Failure> = [] }
+
+type Recoded = coded(CodedPage) | refused(Failure)
+
+// A page's dots are only held until they're in Group 4. This uses all of the cores, unless it's
+// called from a map.
+fn assemble(shelf: Library, archive: Path, pages: [Entry]) -> Assembly {
+  cores.fold(
+    pages,
+    :in_order,
+    Assembly {},
+    entry => recode(shelf, archive, entry),
+    (edit so_far, take recoded) => match take recoded {
+      :coded(page) => so_far.writer.add(page)
+      :refused(failure) => so_far.failures.push(failure)
+    },
+  )
+}
+
+fn recode(shelf: Library, archive: Path, entry: Entry) -> Recoded {
+  path = page_in(archive, entry.name)
+  picture = restore(shelf, path, io.read(path), entry.name) catch e {
+    return match e {
+      Failure(failure) => :refused(failure)
+      io.Error(error) => :refused(failure_from(error))
+    }
+  }
+
+  :coded(output.code(picture, entry.geometry()))
 }
 
 // Returns one page as a PBM file.

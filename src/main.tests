@@ -5,7 +5,8 @@ import server/scenarios {
   read_file_bytes, remove_file, run_command, set_disk_fault, write_file,
 }
 import ./pbm
-import ./tiff/output
+import ./roster
+import ./tiff/output { Essence }
 import ./tiff/samples
 import ./tiff/scanner { file_of, line_of }
 import ./tiff/tags { Fraction, Geometry }
@@ -656,5 +657,105 @@ test "nothing is written if a TIFF is bad, and the message says where and why" w
     write_file("tiffs/bad.tif", file)
     expect run_command("pack tiffs box") == refusal("tiffs/bad.tif: {reason}")
     expect read_file_bytes("box/library") is none and read_file_bytes("box/old.pbm.page") is none
+  })
+}
+
+fn with_tiff_archive(scene: fn()) {
+  with_tiffs(() => {
+    expect run_command("pack tiffs box").exit_code == 0
+    scene()
+  })
+}
+
+fn essence(dots: Str, geometry: Geometry) -> Essence {
+  Essence { digest: roster.digest_of(pbm.parse(copy dots.bytes)), geometry }
+}
+
+test "unpack gives each TIFF back as one file, which packs to the same pages" with scenarios {
+  with_tiff_archive(() => {
+    for _ in 0..2 {
+      expect run_command("unpack box restored") == CommandResult {}
+    }
+
+    wanted = tiff_pages.map(((_, dots, geometry)) => essence(dots, geometry))
+    expect output.pages_in(bytes_of("restored/book.TIFF")) == copy wanted[..3]
+    expect output.pages_in(bytes_of("restored/one.tif")) == copy wanted[4..]
+    expect read_file("restored/old.pbm") == "P4\n8 1\nA"
+
+    packed = run_command("pack restored again")
+    expect packed.exit_code == 0 and packed.stderr.is_empty()
+    expect_tiff_pages("again")
+  })
+}
+
+fn expect_all_but_the_book(problems: [Text]) {
+  expect run_command("unpack box out") == unpack_refusal(problems)
+  expect read_file_bytes("out/book.TIFF") is none
+  expect read_file_bytes("out/one.tif") is not none and read_file("out/old.pbm") == "P4\n8 1\nA"
+}
+
+test "a TIFF that has lost a middle page isn't restored, but its others can be extracted"
+    with scenarios {
+  with_tiff_archive(() => {
+    remove_file("box/book.TIFF.2.page")
+    expect_all_but_the_book(["box/book.TIFF.2.page: it's missing"])
+    expect run_command("extract box/library box/book.TIFF.3.page")
+      == CommandResult { stdout: "P4\n16 2\nABCD" }
+
+    flip_a_bit("box/book.TIFF.3.page")
+    expect_all_but_the_book([
+      "box/book.TIFF.3.page: it's damaged",
+      "box/book.TIFF.2.page: it's missing",
+    ])
+  })
+}
+
+test "nor is one with two pages swapped, until they're put back" with scenarios {
+  with_tiff_archive(() => {
+    swap_files("box/book.TIFF.1.page", "box/book.TIFF.3.page")
+    expect_all_but_the_book([
+      "box/book.TIFF.1.page: it holds another page, which was packed as book.TIFF.3.page",
+      "box/book.TIFF.3.page: it holds another page, which was packed as book.TIFF.1.page",
+    ])
+
+    swap_files("box/book.TIFF.1.page", "box/book.TIFF.3.page")
+    expect run_command("unpack box out") == CommandResult {}
+  })
+}
+
+test "a stray page is reported, and isn't added to a TIFF or saved in its place" with scenarios {
+  name = each("book.TIFF", "book.TIFF.4", "book.TIFF.01")
+  with_tiff_archive(() => {
+    copy_file("box/book.TIFF.1.page", "box/{name}.page")
+    expect run_command("unpack box out") == unpack_refusal([
+      "box/{name}.page: it holds another page, which was packed as book.TIFF.1.page",
+    ])
+
+    expect output.pages_in(bytes_of("out/book.TIFF")).map(pages => pages.size) == 3
+  })
+}
+
+test "a TIFF doesn't replace the scan that it came from" with scenarios {
+  with_tiff_archive(() => {
+    write_file("out/book.TIFF", samples.book)
+    expect run_command("unpack box out")
+      == unpack_refusal(["out/book.TIFF: it already exists, with other contents"])
+    expect bytes_of("out/book.TIFF") == samples.book and read_file_bytes("out/one.tif") is not none
+  })
+}
+
+// Page 10's name sorts before page 2's, and the longest takes all of the cores.
+test "a long TIFF's pages come back in order, or not at all" with scenarios {
+  rows = List.filled_by(each(12, 32, 33), number => number.zero_pad(2))
+  with_scans(() => {
+    write_file("scans/long.tif", file_of(rows.map(row => line_of(row))))
+    expect run_command("pack scans box").exit_code == 0
+    expect run_command("unpack box whole") == CommandResult {}
+    expect output.pages_in(bytes_of("whole/long.tif"))
+      == rows.map(row => essence("P4 16 1 {row}", Geometry {}))
+
+    flip_a_bit("box/long.tif.12.page")
+    expect run_command("unpack box out") == unpack_refusal(["box/long.tif.12.page: it's damaged"])
+    expect read_file_bytes("out/long.tif") is none and read_file("out/a.pbm") == first_raw
   })
 }

@@ -23,6 +23,14 @@ pub data TiffPart { scan: Text, geometry: Geometry }
 // A page that came from PBM states nothing.
 pub fn Entry.geometry(self) -> Geometry { @tiff?.geometry else Geometry {} }
 
+pub data TiffScan { name: Text, pages: List<Entry> }
+
+pub fn tiff_scans(entries: [Entry]) -> List<TiffScan> {
+  entries
+    .group_by(entry => copy entry.tiff?.scan)
+    .filter_map((scan, pages) => { some(TiffScan { name: try scan, pages }) })
+}
+
 // This tells pages apart, though not ones that were made to collide. SHA-256 would take twelve
 // times as long, which is a third of the time that it takes to restore a page.
 pub fn digest_of(page: Picture) -> u64 { xxh.xxh64(page.file) }
