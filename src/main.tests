@@ -1,14 +1,17 @@
 // These tests run the real main on a simulated machine.
 import codec
+import cursor { ByteOrder }
 import server/scenarios {
   CommandResult, check_all_or_nothing, check_concurrent, read_file, main_host, power_loss,
   read_file_bytes, remove_file, run_command, set_disk_fault, write_file,
 }
+import ./drawing { Speckle }
 import ./pbm
+import ./picture { Picture }
 import ./roster
 import ./tiff/output { Essence }
 import ./tiff/samples
-import ./tiff/scanner { file_of, line_of }
+import ./tiff/scanner { Style, file_of, line_of, sheet_of }
 import ./tiff/tags { Fraction, Geometry }
 
 // The scans read OL and TO, and the L is close enough to share the O's shape. No dot is in the
@@ -757,5 +760,96 @@ test "a long TIFF's pages come back in order, or not at all" with scenarios {
     flip_a_bit("box/long.tif.12.page")
     expect run_command("unpack box out") == unpack_refusal(["box/long.tif.12.page: it's damaged"])
     expect read_file_bytes("out/long.tif") is none and read_file("out/a.pbm") == first_raw
+  })
+}
+
+data Leaf { speckle: Speckle, style: Style, geometry: Geometry }
+
+type Leaves = List<Leaf> where 1 <= it.size <= 3
+
+test "any TIFF comes back with the same dots and geometry" (leaves: Leaves, order: ByteOrder)
+    with scenarios {
+  stored = leaves.map(leaf => sheet_of(leaf.speckle.bitmap(), leaf.style).stating(leaf.geometry))
+  with_scans(() => {
+    write_file("scans/c.tiff", file_of(stored, order))
+    expect run_command("pack scans box").stdout.starts_with("pages: {2 + leaves.size},")
+    expect run_command("unpack box out") == CommandResult {}
+    expect output.pages_in(bytes_of("out/c.tiff")) == leaves.map(leaf => {
+      Essence {
+        digest: roster.digest_of(Picture.of(leaf.speckle.bitmap())),
+        geometry: leaf.geometry,
+      }
+    })
+  })
+}
+
+// Each page of the TIFF has the same dots, and is told from the others by its orientation.
+test "whichever files a TIFF's pages are given, it comes back only if each has its own"
+    with scenarios {
+  set_time_limit(120s)
+  given = [each(0..4), each(0..4), each(0..4)]
+  paths = [1, 2, 3].map(number => "box/c.tif.{number}.page")
+  with_scans(() => {
+    write_file("scans/c.tif", file_of([1, 2, 3].map(turn => line_of("A").having(274, 3, [turn]))))
+    expect run_command("pack scans box").exit_code == 0
+    packed = paths.map(path => bytes_of(path))
+    for i, path in paths {
+      if packed.get(given[i]) is some(bytes) { write_file(path, bytes) } else { remove_file(path) }
+    }
+
+    unpacked = run_command("unpack box out")
+    for i, path in paths {
+      expect unpacked.stderr.contains("{path}: ") == (given[i] != i)
+    }
+
+    expect unpacked.exit_code == Int(given != [0, 1, 2])
+    expect (read_file_bytes("out/c.tif") is none) == (given != [0, 1, 2])
+    expect read_file("out/a.pbm") == first_raw
+  })
+}
+
+// As for PBM, this check may start the second pack on a disk that is still full, so that is left
+// out.
+test "whatever fails, a TIFF is packed and restored whole or not at all" with scenarios {
+  with_scans(() => {
+    write_file("register/a.tif", file_of([line_of("A"), line_of("B")]))
+    if each(false, true) {
+      reads: List<Text> = ["extract box/library box/a.tif.2.page"]
+      check_all_or_nothing("pack register box", reads: reads, except: [:disk_full])
+    } else {
+      expect run_command("pack register box").exit_code == 0
+      check_all_or_nothing("unpack box out")
+    }
+  })
+}
+
+// The library that the fourth version made of `with_tiffs`, and then each of `tiff_pages`.
+const tiff_archive: List<Text> = [
+  "474c594c04050b626f6f6b2e544946462e311ad1f991c214aa700109626f6f6b2e54494646012c0100000100"
+    + "0000012c0100000100000002000b626f6f6b2e544946462e322c6484a781267e7f0109626f6f6b2e54494646"
+    + "012c0100000100000001580200000100000002030b626f6f6b2e544946462e333f6d6cd454b471500109626f"
+    + "6f6b2e5449464600000000076f6c642e70626d5f808388e4a1886f00076f6e652e74696675a131ee71b4da3d"
+    + "01076f6e652e746966017600000001000000017600000001000000030029100c60ba67f7effffcffffffd9ff"
+    + "fffffdffffffffffffffffffffff5bcdc8a12a2c798c43583060002040009d03545195e3",
+  "474c59500312165effba287ad20000000000000000080405c04f3060008082010390984743c311b900d029f1" + "22",
+  "474c59500312165effba287ad20100000000000000080305c04f306000140c1840d006008021290185c68bd0",
+  "474c59500312165effba287ad20200000000000000100218140c1800198744d6617079411ef7919136084c4c"
+    + "493060008041dd28f47fc10300806ab209",
+  "474c59500312165effba287ad203000000000000000801160a060c804442c3181ab2108cffc3180403064030"
+    + "6000c0cf3f686800c6796538",
+  "474c59500312165effba287ad20400000000000000100119a060c000481cf2ff3f1283a1210bc1f8c3180403"
+    + "0640306000050306d009000000a400ad7ba830",
+]
+
+// If this fails, the format has changed, and archives that people already have can't be read.
+test "an archive from the fourth version opens" with scenarios {
+  with_scans(() => {
+    for i, name in ["library"] + tiff_pages.map(((page, _, _)) => "{page}.page") {
+      write_file("box/{name}", codec.from_hex(tiff_archive[i]) else panic("that isn't hex"))
+    }
+
+    expect_tiff_pages("box")
+    expect run_command("unpack box out") == CommandResult {}
+    expect output.pages_in(bytes_of("out/book.TIFF")).map(pages => pages.size) == 3
   })
 }
