@@ -34,11 +34,30 @@ pub fn list<E>(
   max_side: Side,
   read: fn(Int, Int) -> List<u8>? fails E,
 ) -> List<Directory> {
+  claim never panics
+
+  // No page is left out or out of order, from the one that the header links to until the last.
+  claim if succeeds {
+    result.size > 0
+      and result[0].at == result[0].header.first
+      and result[result.size - 1].next == 0
+      and every i in 1..result.size { result[i].at == result[i - 1].next }
+  }
+
   header = fields.read_header(file_size, read) catch Flaw(flaw) { fail Problem { flaw } }
   if header.first == 0 { fail Problem { flaw: :no_pages } }
 
   var pages = List<Directory>(), seen = Set<u32>(), at = header.first
   while at != 0 {
+    invariant at == if pages.is_empty() { header.first } else { pages[pages.size - 1].next }
+    invariant if pages.size > 0 { pages[0].header == header and pages[0].at == header.first }
+    invariant every i in 1..pages.size { pages[i].at == pages[i - 1].next }
+
+    // Each page has an offset of its own, and there are only so many.
+    invariant pages.all_distinct(page => Int(page.at)) and every page in pages { seen.has(page.at) }
+    invariant pages.size <= 1 << 32
+    decreases (1 << 32) - pages.size
+
     if seen.has(at) { fail Problem { flaw: :looped } }
     seen.add(at)
     number = pages.size + 1
@@ -48,6 +67,7 @@ pub fn list<E>(
     }
 
     pages.push(page)
+    proof pigeonhole_in_range(pages, listed => Int(listed.at), 0, 1 << 32)
     at = page.next
   }
 
@@ -55,6 +75,9 @@ pub fn list<E>(
 }
 
 pub fn read_at<E>(header: Header, at: u32, read: fn(Int, Int) -> List<u8>? fails E) -> Directory {
+  claim never panics
+  claim if succeeds { result.header == header and result.at == at }
+
   found = header.fields(at, read)
   if found.find(:tile_width) is not none or found.find(:tile_starts) is not none { fail Flaw.tiled }
   is_zero_black = read_shades(found, read)

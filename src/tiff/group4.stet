@@ -15,10 +15,15 @@ const before_row = -1
 const vertical_codes = [(2, 7), (2, 6), (2, 3), (1, 1), (3, 3), (3, 6), (3, 7)]
 
 // A row's changes in order, of which the even ones are to black.
-type Row { width: Size, changes: List<Int> = [] }
+type Row { width: Size, changes: List<Size> = [] }
+
+// Whether its changes are in order, and before `end`.
+spec fn Row.rises_until(self, end: Int) -> Bool {
+  every i, change in @changes { change < end and (i == 0 or @changes[i - 1] < change) }
+}
 
 // Those beyond the last are at the end of the row.
-inline fn Row.change(self, number: Int) -> Int { @changes.get(number) else @width }
+inline fn Row.change(self, number: Int) -> Size { @changes.get(number) else @width }
 
 // Returns the number of b1 in this row, from that of the last b1. `count` is how many changes the
 // row below has had.
@@ -45,6 +50,8 @@ fn Row.read(edit self, dots: [u8]) {
 
 // `dots` has to be white.
 fn Row.paint(self, edit dots: [u8]) {
+  proved require @rises_until(@width) and @width <= 8 * dots.size
+
   for number in 0..@changes.size by 2 {
     (left, last) = (@changes[number], @change(number + 1) - 1)
     (from_left, up_to_last) = (u8(255) >> (left & 7), u8(255) <<% (7 - (last & 7)))
@@ -98,6 +105,9 @@ fn put_row(edit writer: Writer, above: Row, row: Row) {
 pub fn decode(coded: [u8], area: Area, edit rows: [u8]) {
   require rows.size == area.size()
 
+  claim never panics
+  claim terminates
+
   var reader = bits.reader(coded)
   var above = Row { width: area.width }, row = Row { width: area.width }
   for y in 0..area.height {
@@ -135,14 +145,21 @@ fn is_at_end(reader: Reader) -> Bool { reader.peek() >> 53 == 0 }
 // Each code has to move a0 to the right, and keep it in the row. Other readers patch up one that
 // doesn't, and not all in the same way.
 fn get_row(edit reader: Reader, above: Row, edit row: Row) {
+  claim row.width == old row.width
+  claim if succeeds { row.rises_until(row.width) }
+
   row.changes.clear()
   var a0 = before_row, b = 0
   while a0 < row.width {
+    invariant row.width == old row.width and before_row <= a0
+    invariant row.rises_until(min(a0 + 1, row.width))
+
     b = above.find_b1(b, a0, row.changes.size)
     match get_mode(edit reader) {
       :pass => {
-        a0 = above.change(b + 1)
-        if a0 == row.width { fail Flaw.bad_rows }
+        b2 = above.change(b + 1)
+        if not (a0 < b2 < row.width) { fail Flaw.bad_rows }
+        a0 = b2
       }
       :vertical(offset) => row.advance(edit a0, above.change(b) + offset)
       :horizontal => {

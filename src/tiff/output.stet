@@ -89,6 +89,9 @@ pub fn Writer.finish(take self, wanted: [Essence]) -> List<u8> {
 
 // Reads a file as `pack` reads a scan, though a page that came from PBM may be larger than those.
 pub fn pages_in(file: [u8]) -> List<Essence>? {
+  // No file can hang the reader. This is claimed here, since `pack`'s reads wait for the disk.
+  claim terminates
+
   pages = directory.list(
     file.size,
     bitmap.max_side,

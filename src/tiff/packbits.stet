@@ -8,6 +8,9 @@ import ./flaw { Flaw }
 pub fn decode(coded: [u8], area: Area, edit rows: [u8]) {
   require rows.size == area.size()
 
+  claim never panics
+  claim terminates
+
   var reader = cursor.new(coded), at = 0, spans_rows = false
   while at < rows.size {
     lead = Int(i8.wrap(reader.u8() catch _ { fail Flaw.too_few_rows }))

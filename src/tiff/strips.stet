@@ -8,6 +8,8 @@ import ./packbits
 
 // `read` is as in fields.stet.
 pub fn read_page<E>(page: Directory, read: fn(Int, Int) -> List<u8>? fails E) -> Picture {
+  claim never panics
+
   (width, height) = (page.area.width, page.area.height)
   count = height.ceil_div(page.rows_per_strip)
   starts = page.header.numbers(page.strip_starts, count, read)
