@@ -205,6 +205,16 @@ fn list_originals(scans: Path, names: [Text]) -> List<Original> {
 }
 
 fn originals_in(scans: Path, name: Str) -> List<Original> {
+  claim if succeeds {
+    if original.format_of(name) == :tiff {
+      any read_directories(from) returned pages {
+        from == scan_in(scans, name) and result == original.of_tiff(name, pages)
+      }
+    } else {
+      result == [original.of_pbm(name)]
+    }
+  }
+
   if original.format_of(name) != :tiff { return [original.of_pbm(name)] }
   original.of_tiff(name, read_directories(scan_in(scans, name)))
 }
@@ -222,6 +232,16 @@ fn read_directories(path: Path) -> List<Directory> {
 
 // Returns a page as a PBM file.
 fn read_scan(scans: Path, source: Original) -> List<u8> {
+  claim if succeeds {
+    if source.tiff is some(page) {
+      any read_tiff_page(from, listed) returned dots {
+        from == scan_in(scans, source.scan) and listed == page.directory and dots == result
+      }
+    } else {
+      any io.read(from, _) returned file { from == scan_in(scans, source.scan) and file == result }
+    }
+  }
+
   path = scan_in(scans, source.scan)
   page = source.tiff else return io.read(path)
   read_tiff_page(path, page.directory) catch e {
@@ -284,6 +304,14 @@ pub fn unpack(archive: Path, folder: Path) -> List<Failure> {
 
   claim before unpack_page(shelf, _, _, _) {
     any library.decode_whole(_) returned whole { identical(whole, shelf) }
+  }
+
+  // A TIFF is only restored with all of the pages that this library lists for it.
+  claim before unpack_tiff(shelf, _, _, scan, to) {
+    any library.decode_whole(_) returned whole { identical(whole, shelf) }
+      and to == folder
+      and shelf.roster is some(entries)
+      and scan.pages == entries.filter(entry => entry.tiff?.scan == scan.name)
   }
 
   // If nothing is reported, each page in the roster has a file.
@@ -390,6 +418,22 @@ fn unpack_tiff(
   scan: TiffScan,
   folder: Path,
 ) -> List<Failure> {
+  // What's saved reads back as just the scan's pages, in order, each as the library lists it.
+  claim never uses io.save_new except [save_unless_there]
+  claim before save_unless_there(to, file) {
+    to == scan_in(folder, scan.name)
+      and output.pages_in(file) is some(held)
+      and held.size == scan.pages.size
+      and every i, entry in scan.pages {
+        held[i].digest == entry.digest and held[i].geometry == entry.geometry()
+      }
+  }
+
+  // If all of its pages have files, it's either restored or reported.
+  claim if result.is_empty() and every entry in scan.pages { present.has(entry.name) } {
+    save_unless_there returned _
+  }
+
   path = scan_in(folder, scan.name)
   found = scan.pages.filter(entry => present.has(entry.name))
   Assembly { writer, failures } = assemble(shelf, archive, found) catch e {
@@ -478,6 +522,23 @@ pub fn extract(library_path: Path, page_path: Path) -> List<u8> {
 
 // Returns one page as a TIFF file.
 pub fn extract_tiff(library_path: Path, page_path: Path) -> List<u8> {
+  claim never uses files except [io.read]
+  claim before io.read(from, _) { from == library_path or from == page_path }
+
+  // It reads back as the page that the library lists under the file's name, if it has a page's.
+  claim if succeeds {
+    any io.read(from, _) returned library_file {
+      from == library_path
+        and library.decode(library_file) returns shelf
+        and if shelf.roster is some(entries) {
+          any entry in entries {
+            output.pages_in(result) == [essence_of(entry)]
+              and if scan_named_by(page_path) is some(name) { entry.name == name }
+          }
+        }
+    }
+  }
+
   file = io.read(page_path)
   shelf = with_file(library_path, (take bytes) => library.decode(bytes))
   picture = restore(shelf, page_path, file, scan_named_by(page_path))

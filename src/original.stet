@@ -21,6 +21,10 @@ pub fn of_pbm(scan: Str) -> Original { Original { scan, name: scan } }
 
 // No scan's name ends in a number, so no two pages get the same name.
 pub fn of_tiff(scan: Str, directories: [Directory]) -> List<Original> {
+  claim result.size == directories.size and every i, page in result {
+    page.scan == scan and page.tiff == TiffPage { number: i + 1, directory: directories[i] }
+  }
+
   List.filled_by(directories.size, i => Original {
     scan,
     name: if directories.size == 1 { "{scan}" } else { "{scan}.{i + 1}" },

@@ -26,6 +26,17 @@ pub fn Entry.geometry(self) -> Geometry { @tiff?.geometry else Geometry {} }
 pub data TiffScan { name: Text, pages: List<Entry> }
 
 pub fn tiff_scans(entries: [Entry]) -> List<TiffScan> {
+  // Each scan has all of its pages, in order, and no others.
+  claim every scan in result {
+    scan.pages == entries.filter(entry => entry.tiff?.scan == scan.name)
+  }
+
+  claim every entry in entries {
+    if entry.tiff is some(part) {
+      any scan in result { scan.name == part.scan }
+    }
+  }
+
   entries
     .group_by(entry => copy entry.tiff?.scan)
     .filter_map((scan, pages) => { some(TiffScan { name: try scan, pages }) })
