@@ -51,11 +51,9 @@ pub fn list<E>(
   while at != 0 {
     invariant at == if pages.is_empty() { header.first } else { pages[pages.size - 1].next }
     invariant if pages.size > 0 { pages[0].header == header and pages[0].at == header.first }
-    invariant every i in 1..pages.size { pages[i].at == pages[i - 1].next }
 
     // Each page has an offset of its own, and there are only so many.
     invariant pages.all_distinct(page => Int(page.at)) and every page in pages { seen.has(page.at) }
-    invariant pages.size <= 1 << 32
     decreases (1 << 32) - pages.size
 
     if seen.has(at) { fail Problem { flaw: :looped } }

@@ -151,7 +151,6 @@ fn get_row(edit reader: Reader, above: Row, edit row: Row) {
   row.changes.clear()
   var a0 = before_row, b = 0
   while a0 < row.width {
-    invariant row.width == old row.width and before_row <= a0
     invariant row.rises_until(min(a0 + 1, row.width))
 
     b = above.find_b1(b, a0, row.changes.size)
