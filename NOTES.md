@@ -1,7 +1,8 @@
 # Notes
 
 ## Open questions
-None.
+1. Does any of the scanners use Group 4's optional extension for uncompressed dots? A page that uses it is refused, with a message that says so, since libtiff doesn't read it either and there was no sample to check against.
+2. Should a page whose orientation isn't 1 to 8, or whose unit isn't 1 to 3, be packed? TIFF 6.0 has no such values, so it's a bad scan, though viewers ignore the tag.
 
 ## Rules that must always hold
 1. Every dot of every page comes back exactly, however much one mark looks like another.
@@ -25,10 +26,12 @@ None.
 - `pack` takes the files directly in its folder whose names end in .pbm, .tif or .tiff, in either case. The ending says which format a file has to be in. It names anything else on standard error, skips it, and still exits with 0. A folder with no scans is an error.
 - A scan that's a link to somewhere outside its folder is an error. So is one whose name is too long to have .page, or a page's number and .page, added.
 - A PBM scan may be raw (P4) or plain (P1), and one with a second picture in it is refused. Spaces and comments after a plain scan's last dot are ignored, and README.md says what may follow a raw one's. If any scan is bad, nothing is written.
-- A TIFF scan is black-and-white TIFF 6.0 in strips that are uncompressed, PackBits or Group 4, with sides of up to 65,535 dots. Any other is a bad scan, and the message names the file, the reason and any page that's at fault.
-- A TIFF's pages are its directories, in the order that they link. The only one is stored as a.tif.page, and several as a.tif.1.page and so on. Each keeps its resolution, unit and orientation as it stated them, and no other tag.
-- `unpack` writes a TIFF scan as one Group 4 file with 0 as white. If any of its pages is missing or refused, it names each such page's file, and writes nothing for the scan.
-- `extract` gives any page as PBM, and `extract --tiff` gives any page as TIFF.
+- A TIFF's pages are its directories, in the order that they link, so a thumbnail counts as one.
+- A TIFF page is bad if it doesn't say whether 0 is white or black, states a tag that's needed twice, or lists more or fewer strips than its rows need. A file is cut short even if it has only lost spare bytes, or the value of a tag that isn't kept.
+- A resolution is kept as the two numbers that were written, even if one is 0.
+- A Group 4 code that doesn't move along its row, or goes beyond its end, is invalid. A strip needn't have the code that ends a block.
+- A PackBits run may not go beyond its strip. It may go on into the next row only if that strip has no spare bytes, since damage looks the same.
+- A stray page file in an archive is reported, but doesn't stop a TIFF whose own pages are good from being restored.
 - A PBM scan comes back as raw PBM. The header's comments, and the unused bits at the end of a row, aren't kept.
 - A scan that changes while it's being packed stops the run with an error.
 - `pack` writes the fourth version of the format if there's a TIFF among the scans, and otherwise the third. So it refuses a folder that has an archive in one of the first two, even of the same scans.

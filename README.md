@@ -4,27 +4,38 @@ A lossless coder for black-and-white scans of typed pages. It finds the blobs of
 
 ## Using it
 
-Build it with `stet build -o glyphs`. Scans are PBM files, with one page in each, so convert TIFF first. Each `pack` makes a new archive, and pages can't be added to one.
+Build it with `stet build -o glyphs`. Scans are TIFF files (.tif or .tiff), with any number of pages, or PBM files (.pbm), with one. A folder may have both, and they share one library. Each `pack` makes a new archive, and pages can't be added to one.
 
     mkdir scans
     printf 'P1 7 3  1110111 1010101 1110111' > scans/first.pbm
 
     ./glyphs pack scans box                                    # writes box/library and box/first.pbm.page
-    ./glyphs unpack box restored                               # restores every page
-    ./glyphs extract box/library box/first.pbm.page > one.pbm  # restores one page by itself
+    ./glyphs unpack box restored                               # restores every scan, in its own format
+    ./glyphs extract box/library box/first.pbm.page > one.pbm  # restores any one page by itself, as PBM
+    ./glyphs extract --tiff box/library box/first.pbm.page > one.tif  # or as TIFF
 
 White space may follow a raw (P4) scan's dots only if its first byte of dots isn't itself white space. Otherwise the scan is refused, since that byte might belong to the header, as a blank line would. A raw scan with nothing after its dots is read as PBM defines it: a single byte of white space ends the header.
 
 Keep the library safe, since no page can be read without it. If `pack` or `unpack` is cut short, run it again. The exit code is 1 if anything couldn't be done, and 2 for a wrong command line.
 
-The library lists the archive's pages, each by its scan's name and a digest of its dots. So the archive's folder may be moved, copied or renamed, but the files in it have to keep their names.
+The library lists the archive's pages, each by its name and a digest of its dots. So the archive's folder may be moved, copied or renamed, but the files in it have to keep their names.
 - `unpack` restores a file that ends in .page only if it holds the page that was packed into this archive under that name. It names any other on standard error, and writes nothing for it. If the file holds another of the archive's pages, the message says which, so that you can put it back.
-- `unpack` also names each page whose file is missing. After either, it still restores all of the good pages, and exits with 1.
+- `unpack` also names each page whose file is missing. After either, it still restores every scan whose pages are all good, and exits with 1.
 - `extract` judges a file that ends in .page in the same way. Under a name with any other ending, such as a mailed copy's, it restores any page of the archive.
 
 Archives in the first two versions of the format can still be unpacked and extracted, at about their old speed, but **they lack this protection.** Their pages come back under whatever names the files have, and are only counted. To protect one, unpack it, check the pages, and pack them into a new folder.
 
 Only open archives that you trust. The checksums and the 64-bit digests catch accidents, and not forgery. There's no limit on a page's size, so **a forged page can use up the memory**: it can take about 65,000 times its own size, and running out ends the whole `unpack`.
+
+### TIFF
+
+`pack` reads black-and-white TIFF 6.0 in strips, with sides of up to 65,535 dots. They may be uncompressed, PackBits or Group 4, in either byte order and either fill order, with 0 as white or as black. Any other TIFF, or a damaged one, stops `pack` before it writes anything, and the message gives the file, the page and the reason. TIFF has no checksums, so damage that leaves a valid file can't be seen.
+
+A scan with one page is stored as a.tif.page, and one with more as a.tif.1.page, a.tif.2.page and so on. Each page keeps its dots, its resolution across and down, its unit and its orientation. What it didn't state stays unstated, and the dots are never turned. **No other tag is kept,** such as a date, a description or the scanner's name.
+
+`unpack` writes each scan as one file in Group 4 with 0 as white, so it has the same pages but not the same bytes. If any of its pages is missing or refused, `unpack` names that page's file and writes nothing for the scan. Its good pages can still be extracted. It also refuses a scan that would take more in Group 4 than the 4 GB that a TIFF file can have.
+
+An archive with a TIFF scan is in the fourth version of the format, which earlier builds can't open. One of only PBM scans is still in the third.
 
 ## Size and speed
 
@@ -39,15 +50,25 @@ These are for 1,000 made-up A4 certificates at 300 dots to the inch, from 36 typ
 | `unpack` | 1.2 s, in 35 MB, which is near the speed of the disk | 6.2 s, in 13 MB |
 | `extract` | 4 ms, in 5 MB | 40 ms, in 6 MB |
 
-The list of pages costs 17 bytes for each, besides its name. `extract` reads all of it, which takes about 1 ms for 30,000 pages.
+These are for the first 500 of them in Group 4, which take 49 MB, and 29 MB when they're packed. To make them, add `--tiff` to that command. In the same run, the 1,000 PBM scans took 3.4 s to pack and 1.0 s to unpack, both before and after TIFF was added.
 
-`unpack` holds up to six pages for each core while the disk syncs them. Photographs and dot screens come back exactly too, but are slower, and may not shrink. An A4 page of two million separate dots takes 460 MB of memory to pack, and several pages are packed at once.
+| | In one file | In 500 files |
+|-|-|-|
+| `pack` | 3.3 s, in 39 MB of memory | 3.3 s, in 40 MB |
+| `unpack` | 1.4 s, in 68 MB | 1.4 s, in 22 MB |
+
+`extract --tiff` takes 13 ms. `pack` reads a TIFF a page at a time, so the same pages in one uncompressed file of 544 MB take 1.8 s, in 39 MB. `unpack` holds a scan in Group 4 until it's saved, and the dots of only a page for each core. A blank page of 65,535 by 65,535 dots takes 2 s and 1 GB to pack.
+
+The list of pages costs 17 bytes for each, besides its name. A page from TIFF adds its scan's name, and up to 22 bytes. `extract` reads all of it, which takes about 1 ms for 30,000 pages.
+
+`unpack` holds up to six pages for each core while the disk syncs them. Photographs and dot screens come back exactly too, but are slower, and may not shrink. An A4 page of two million separate dots takes 460 MB of memory to pack, and several pages are packed at once. So a valid page that's huge and dense can use up the memory, even if its TIFF file is small.
 
 ## How it works
 
 | Step | In src/ |
 |-|-|
 | Read a scan, and keep it as its own bytes | pbm, picture, area |
+| List a TIFF's pages, and read each as if it were a PBM scan | original, tiff/fields, tiff/directory, tiff/strips, tiff/packbits, tiff/group4, tiff/runs |
 | Find the marks, and put them in lines | marks, layout |
 | Match them with groups by XOR and counting bits | likeness, keys, catalog, matching |
 | Start new groups, and elect each group's shape | grouping, ballot |
@@ -56,24 +77,27 @@ The list of pages costs 17 bytes for each, besides its name. `extract` reads all
 | Code those, from odds that the library supplies | model, raster, ans, bit_stack |
 | Code the marks' places, and the shapes | placements, series, shape_code |
 | Write the files, whose formats are at the top of these modules | library, roster, page, envelope |
+| Write a TIFF file, and read it back | tiff/output |
 | Read the first version's files | v1/ |
 | Run those steps over a folder | packing, archive, main |
 | Say what the formats mean, for claims alone | pbm_format, bit_list, ans_format, series_format, placements_format |
 
 ## How sure it is
 
-A proof covers the calls that return. None of those below rules out a panic, which stops the command.
+A proof covers the calls that return. Unless it says so, it doesn't rule out a panic, which stops the command.
 
-**Checked on every run.** Before `pack` saves a page, it decodes the file and compares every dot and every placement. It also reads the library back and compares its shapes and its list of pages. Whenever a page in the third version is decoded, its dots are compared with the digest in that list. It's proved that no page is saved without its check, or before the library that it was checked with.
+**Checked on every run.** Before `pack` saves a page, it decodes the file and compares every dot and every placement. It also reads the library back and compares its shapes and its list of pages. Whenever a page in the third version or later is decoded, its dots are compared with the digest in that list. Before a TIFF file is saved or printed, it's read back, and each page's digest, resolution, unit and orientation are compared with what they should be. It's proved that no page is saved without its check, or before the library that it was checked with.
 
 **Proved, and where each proof stops.**
 
 | Rule | What's proved | What's only tested |
 |-|-|-|
-| Every dot comes back | A scan is accepted just if it's one whole PBM picture, with nothing after a raw one but the white space that's allowed above. A page that passes the check decodes to a raw PBM file with that scan's size and dots. `pack` names each page after its scan, and `unpack` saves just what a page decodes to. | That a good page passes the check, how the names are spelled, and that `unpack` gives each page its scan's name again. |
-| A name gives only its own dots | `pack` saves each page with the number under which the library lists its scan's name and the digest of that scan's dots. With such a library, `unpack` only saves dots whose digest is listed under that name. `extract` only gives such dots, if it takes the file's name for a page's. | That different dots have different digests, which fails by chance about once in 2^64. Also reading a scan's name from a path, the messages, and that a good page is accepted under its own name or a mailed copy's. |
-| `unpack` exits with 0 only if every page is restored | If it reports nothing, each listed page was among the files that it found. Each file that it works on is either restored or gives a failure. | That it works on every one of those files, and that each failure reaches the report and the exit code. |
-| A page needs only the library | The check uses the library that `unpack` will read from the saved bytes. `extract` reads just its two files, and decodes fewer shapes, but those bytes still decode, and to no other dots. | That a later build still reads them. Samples of all three versions of the format are kept. |
+| Every dot comes back | A PBM scan is accepted just if it's one whole PBM picture, with nothing after a raw one but the white space that's allowed above. A page that passes the check decodes to a raw PBM file with that scan's size and dots. For a page from TIFF, that's the dots that were read from it. `pack` saves each page under the name that it was listed with, and for a PBM scan `unpack` saves just what the page decodes to. | That a good page passes the check, how the names are spelled, and that `unpack` gives each page its scan's name again. |
+| A name gives only its own dots | `pack` saves each page with the number under which the library lists its name and the digest of its dots. With such a library, `unpack` only saves dots whose digest is listed under that name. `extract` only gives such dots, if it takes the file's name for a page's. | That different dots have different digests, which fails by chance about once in 2^64. Also reading a scan's name from a path, the messages, and that a good page is accepted under its own name or a mailed copy's. |
+| A TIFF comes back whole or not at all | A file's list of pages follows its links from the first to the last. The library lists each page with the resolution, unit and orientation that were read for it. `unpack` only saves a TIFF that reads back as just the pages that the library lists for that scan, in order, with those digests and tags. `extract --tiff` only gives one that reads back as a listed page, and as the one with the file's name if that's a page's, where the library has a list. Both rest on the check. | That the reader takes the right dots and tags from a file, that `pack` passes every scan's list on whole, and that a good scan passes the check. The reader and the writer are compared with libtiff, where that's installed. |
+| No damaged TIFF crashes or hangs `pack` | Listing a file's pages and reading their dots never panic, whatever its bytes. On a file that's in memory, the same code always ends. | That damage is refused, and the time and memory that it takes. |
+| `unpack` exits with 0 only if every page is restored | If it reports nothing, each listed page was among the files that it found. Each file that it works on, and each TIFF scan whose pages all have files, is either restored or gives a failure. | That it works on every one of those files, and that each failure reaches the report and the exit code. |
+| A page needs only the library | The check uses the library that `unpack` will read from the saved bytes. `extract` reads just its two files, and decodes fewer shapes, but those bytes still decode, and to no other dots. | That a later build still reads them. Samples of all four versions of the format are kept. |
 | Two marks use each shape | A group's marks are counted from the placements that the pages keep, in every batch. Given all of the pages' files, each shape in the library has at least two placements in them. Each page is coded with the plan that the library was made from. This rests on the check. | That `pack` saves every page. |
 | A mark with no close match is on its own | A mark only joins a group whose shape was close to it when they were compared, and any other starts its own. Given the list of each page's marks that don't fit their final shapes, every mark that keeps a shape is close to it, somewhere within a dot of its center. A mark that stays in a group has no shape just if it's alone there. | Finding the marks, measuring a distance and an outline, and finding a close group whenever there is one. Also that `pack` passes those lists on whole, that a shape is laid where it was found to be close, that a mark that's close stays in its group, and that a group's shape is the one that its marks elected. |
 | Damage gives an error | A page or a library is only decoded if its checksum matches, and changing any one byte breaks that. A page is only decoded with a library that has the fingerprint that it names. | Wider damage, and that a forged file with a correct checksum doesn't cause a panic. |
@@ -86,4 +110,6 @@ Some of the way to a good page being accepted is proved too. A stack of bits, a 
 - That the files have shapes and placements for just the letters that recur, over several batches.
 - That each placement in the files lies on a mark that's close to its shape, dot by dot.
 - That after pages are lost, copied, renamed or brought in from another archive at random, each name gives its own dots or is reported.
+- That Group 4 runs of every length up to 5,400 are coded as libtiff codes them, and that every length up to 65,535 comes back.
+- That a TIFF with lost, swapped or copied pages isn't restored, and that each such page is named.
 - That the archive is the same on one core as on several.
