@@ -7,8 +7,8 @@ import random
 import /src/bitmap { Bitmap }
 import /src/pbm
 import /src/picture { Picture }
-import /src/tiff/output { Essence, Writer }
 import /src/roster
+import /src/tiff/output { Essence, Writer }
 import /src/tiff/tags { Fraction, Geometry }
 import /test/typist { Typewriter }
 

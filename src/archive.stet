@@ -6,7 +6,7 @@ import tasks
 import ./damage
 import ./library { Library }
 import ./model { Tally }
-import ./original { Original, TiffPage }
+import ./original { Original }
 import ./packing { Kit, Plan, Survey }
 import ./page
 import ./pbm
@@ -16,8 +16,8 @@ import ./roster { Entry, TiffScan }
 import ./tiff/directory { Directory }
 import ./tiff/fields
 import ./tiff/flaw { Flaw, Problem }
-import ./tiff/strips
 import ./tiff/output { CodedPage, Essence, Writer }
+import ./tiff/strips
 import ./tiff/tags { Geometry }
 
 const library_name = "library"

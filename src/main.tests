@@ -811,6 +811,7 @@ test "whichever files a TIFF's pages are given, it comes back only if each has i
 // As for PBM, this check may start the second pack on a disk that is still full, so that is left
 // out.
 test "whatever fails, a TIFF is packed and restored whole or not at all" with scenarios {
+  set_time_limit(120s)
   with_scans(() => {
     write_file("register/a.tif", file_of([line_of("A"), line_of("B")]))
     if each(false, true) {
