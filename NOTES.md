@@ -1,8 +1,7 @@
 # Notes
 
 ## Open questions
-1. Does any of the scanners use Group 4's optional extension for uncompressed dots? A page that uses it is refused, with a message that says so, since libtiff doesn't read it either and there was no sample to check against.
-2. Should a page whose orientation isn't 1 to 8, or whose unit isn't 1 to 3, be packed? TIFF 6.0 has no such values, so it's a bad scan, though viewers ignore the tag.
+1. Should `pack --skip-bad` leave out a scan that can't be opened because the disk is failing or busy, or too many files are open? For now that stops the run, like a failed read. The scan itself may be good, and once it had been left out, a second run couldn't finish the archive.
 
 ## Rules that must always hold
 1. Every dot of every page comes back exactly, however much one mark looks like another.
@@ -16,6 +15,8 @@
 9. Every archive that an earlier build could open still gives the same dots.
 10. A TIFF comes back with all of its pages in order, each with the same dots, resolution and orientation, or it doesn't come back at all.
 11. No damaged TIFF crashes or hangs `pack`, and no damaged page is patched up.
+12. When `pack --skip-bad` prints its summary, every scan in the folder has been either packed or named as left out.
+13. `pack` never exits with 0 if it left out a scan.
 
 ## Other rules
 - Dots that touch at a side or a corner are one mark.
@@ -24,19 +25,22 @@
 - A mark joins a close group that its page has already used, if the likeliest of those is close, and otherwise the nearest close group.
 - At most 96 groups of each size are open to new marks. A letter that returns after its group has closed starts a new one. Pages are matched in batches of up to 64, against the groups and shapes as they were when the batch began. A mark that's close to none of those is tried again against the latest.
 - `pack` takes the files directly in its folder whose names end in .pbm, .tif or .tiff, in either case. The ending says which format a file has to be in. It names anything else on standard error, skips it, and still exits with 0. A folder with no scans is an error.
-- A scan that's a link to somewhere outside its folder is an error. So is one whose name is too long to have .page, or a page's number and .page, added.
-- A PBM scan may be raw (P4) or plain (P1), and one with a second picture in it is refused. Spaces and comments after a plain scan's last dot are ignored, and README.md says what may follow a raw one's. If any scan is bad, nothing is written.
+- A scan is bad if it's refused for what it holds, can't be opened, or is a link to somewhere outside its folder. It can't be opened if access is denied, or if it has gone or is a link that leads nowhere. Without `--skip-bad`, nothing is written if any scan is bad.
+- `pack --skip-bad` names the bad scans before it writes anything, each in the line that would have stopped `pack`. A TIFF with several bad pages gets one line. After the summary, a last line says how many scans were left out.
+- A scan whose name is too long to have .page, or a page's number and .page, added is an error, even with `--skip-bad`.
+- A PBM scan may be raw (P4) or plain (P1), and one with a second picture in it is refused. Spaces and comments after a plain scan's last dot are ignored, and README.md says what may follow a raw one's.
 - A TIFF's pages are its directories, in the order that they link, so a thumbnail counts as one.
 - A TIFF page is bad if it doesn't say whether 0 is white or black, states a tag that's needed twice, or lists more or fewer strips than its rows need. A file is cut short even if it has only lost spare bytes, or the value of a tag that isn't kept.
+- A TIFF page is also bad if it uses Group 4's extension for uncompressed dots, or has an orientation outside 1 to 8 or a unit outside 1 to 3.
 - A resolution is kept as the two numbers that were written, even if one is 0.
 - A Group 4 code that doesn't move along its row, or goes beyond its end, is invalid. A strip needn't have the code that ends a block.
 - A PackBits run may not go beyond its strip. It may go on into the next row only if that strip has no spare bytes, since damage looks the same.
 - A stray page file in an archive is reported, but doesn't stop a TIFF whose own pages are good from being restored.
 - A PBM scan comes back as raw PBM. The header's comments, and the unused bits at the end of a row, aren't kept.
-- A scan that changes while it's being packed stops the run with an error.
+- A scan that changes while it's being packed stops the run with an error, even with `--skip-bad`.
 - `pack` writes the fourth version of the format if there's a TIFF among the scans, and otherwise the third. So it refuses a folder that has an archive in one of the first two, even of the same scans.
 - The same scans, under the same names, always give the same archive. An output file that's already there is accepted if it has the same bytes, and is an error otherwise.
-- `pack` refuses a folder that has a page under any name but its own scans'. A second `pack` into one folder waits for the first, where the disk has locks.
+- `pack` refuses a folder that has a page under any name but those of the scans that it packs. A second `pack` into one folder waits for the first, where the disk has locks.
 - `unpack` restores every page that it can, names the others, and then exits with 1. It does the same if an archive in one of the first two versions has fewer pages than were packed.
 - A page's name and its ending .page are compared exactly, so case matters. A link is judged by its own name.
 - Two scans with the same dots are still two pages, and neither's file will do for the other's.
