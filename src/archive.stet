@@ -2,6 +2,7 @@
 // is the only module that touches files.
 import cores
 import io
+import system
 import tasks
 import ./damage
 import ./library { Library }
@@ -33,6 +34,9 @@ const max_pages_for_one_core = 32
 
 // Why a command couldn't do its work, in words for the user.
 pub data Failure { message: Text }
+
+// A failure that's the fault of one scan, so that the others could be packed without it.
+pub data BadScan { failure: Failure }
 
 fn failure_in(path: Path, reason: Str) -> Failure { Failure { message: "{path}: {reason}" } }
 
@@ -199,6 +203,34 @@ pub fn list_scans(folder: Path) -> (List<Text>, List<Text>) {
   (scans, others)
 }
 
+// Returns why each of these scans is bad, or none for a good one. Every page is read as `pack` will
+// read it, since a scan's marks can't be taken out of the shapes again if a later page is bad.
+pub fn check_scans(scans: Path, names: [Text]) -> List<Failure?> {
+  cores.map(names, name => {
+    check_pages(scans, originals_in(scans, name)) catch e {
+      return match e {
+        BadScan(bad) => some(bad.failure)
+        io.Error(error) if is_fault_of_file(error.reason) => some(failure_from(error))
+        io.Error(error) => fail error
+        Failure(failure) => fail failure
+      }
+    }
+
+    none
+  })
+}
+
+fn check_pages(scans: Path, pages: [Original]) {
+  for source in pages { _ = with_scan(scans, source, (take scan) => pbm.parse(scan)) }
+}
+
+// Other reasons, such as a failing disk or too many open files, say nothing about the scan. If it
+// were left out for one of those, a second run would make another library, and couldn't finish the
+// first. A link that leaves its folder is denied, and one that leads back to itself is invalid.
+fn is_fault_of_file(reason: system.FsError) -> Bool {
+  reason is :denied | :missing | :not_folder | :invalid
+}
+
 // Returns all of the pages of the scans that have these names, in order.
 fn list_originals(scans: Path, names: [Text]) -> List<Original> {
   cores.map(names, name => originals_in(scans, name)).flatten()
@@ -226,7 +258,7 @@ fn read_directories(path: Path) -> List<Directory> {
     directory.max_scan_side,
     (at, size) => file.read_exact(at, size),
   ) catch Problem(problem) {
-    fail failure_in(path, "{problem}")
+    fail BadScan { failure: failure_in(path, "{problem}") }
   }
 }
 
@@ -247,7 +279,7 @@ fn read_scan(scans: Path, source: Original) -> List<u8> {
   read_tiff_page(path, page.directory) catch e {
     match e {
       io.Error(error) => fail error
-      Flaw(reason) => fail failure_of(scans, source, "{reason}")
+      Flaw(reason) => fail BadScan { failure: failure_of(scans, source, "{reason}") }
       packing.Trouble(reason) => fail failure_of(scans, source, "{reason}")
     }
   }
@@ -272,7 +304,11 @@ fn with_scan<T: Owned>(
   use: fn(take List<u8>) -> T fails pbm.Problem | damage.Damage | packing.Trouble,
 ) -> T {
   scan = read_scan(scans, source)
-  use(scan) catch e { fail failure_of(scans, source, "{e}") }
+  use(scan) catch e {
+    failure = failure_of(scans, source, "{e}")
+    if e is pbm.Problem(_) { fail BadScan { failure } }
+    fail failure
+  }
 }
 
 fn failure_of(scans: Path, source: Original, reason: Str) -> Failure {

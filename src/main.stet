@@ -2,19 +2,25 @@
 import cli
 import io
 import system
-import ./archive { Failure }
+import ./archive { BadScan, Failure }
 
 // Codes scans of typed pages without loss, as a library of letter shapes and a file for each page.
 type Command =
-  | pack(scans: cli.File, archive: cli.File)  // code the PBM and TIFF files in the folder SCANS
-  | unpack(archive: cli.File, folder: cli.File)  // restore all of an archive's pages
+  // code the PBM and TIFF files in the folder SCANS (with --skip-bad, all but the bad ones)
+  | pack(scans: cli.File, archive: cli.File, Pack)
+  | unpack(archive: cli.File, folder: cli.File)          // restore all of an archive's pages
   | extract(library: cli.File, page: cli.File, Extract)  // write one page to standard output
+
+data Pack {
+  skip_bad: Bool,  // name each bad scan, pack the others, and exit with 1 if any was left out
+}
 
 data Extract {
   tiff: Bool,  // write it as TIFF, and not as PBM
 }
 
 Command is cli.Cli
+Pack is cli.Cli
 Extract is cli.Cli
 
 // None of these calls can replace or remove a file.
@@ -32,7 +38,7 @@ claim never uses files except [
   io.sync_parent,
 ]
 
-fn pack(scans: Path, folder: Path) {
+fn pack(scans: Path, folder: Path, options: Pack) {
   (names, others) = archive.list_scans(scans)
   for name in others {
     warn("skipped {name}, which isn't a .pbm, .tif or .tiff file")
@@ -42,12 +48,33 @@ fn pack(scans: Path, folder: Path) {
     fail Failure { message: "{scans}: it has no .pbm, .tif or .tiff files" }
   }
 
-  done = archive.pack(scans, names, folder)
+  kept = if options.skip_bad { leave_out_bad(scans, names) } else { copy names }
+  if kept.is_empty() {
+    fail Failure { message: "{scans}: every scan is bad, so nothing was packed" }
+  }
+
+  done = archive.pack(scans, kept, folder)
   io.write_stdout(
     "pages: {done.page_count.with_commas()}, in {done.page_bytes.with_commas()} bytes\n"
       + "shapes: {done.shape_count.with_commas()}, in a library of {done.library_bytes.with_commas()} bytes\n"
       + "marks: {done.mark_count.with_commas()}, with {done.lone_count.with_commas()} coded on their own\n"
   )
+
+  if kept.size < names.size {
+    fail Failure {
+      message: "left out {(names.size - kept.size).with_noun("bad scan", "bad scans")}",
+    }
+  }
+}
+
+// Names each bad scan, and returns the others.
+fn leave_out_bad(scans: Path, names: [Text]) -> List<Text> {
+  var kept = List<Text>()
+  for i, verdict in archive.check_scans(scans, names) {
+    if verdict is some(failure) { warn(failure.message) } else { kept.push(names[i]) }
+  }
+
+  kept
 }
 
 fn unpack(folder: Path, to: Path) {
@@ -58,7 +85,7 @@ fn unpack(folder: Path, to: Path) {
 
 fn run(command: Command) {
   match command {
-    :pack(scans, folder) => pack(scans.path(), folder.path())
+    :pack(scans, folder, options) => pack(scans.path(), folder.path(), options)
     :unpack(folder, to) => unpack(folder.path(), to.path())
     :extract(library, page, options) if options.tiff => {
       io.write_stdout(archive.extract_tiff(library.path(), page.path()))
@@ -74,6 +101,7 @@ fn main() -> u8 {
   run(command) catch e {
     match e {
       Failure(failure) => warn(failure.message)
+      BadScan(bad) => warn(bad.failure.message)
       io.Error(error) => warn(error.unquoted())
     }
 

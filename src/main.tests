@@ -854,3 +854,113 @@ test "an archive from the fourth version opens" with scenarios {
     expect output.pages_in(bytes_of("out/book.TIFF")).map(pages => pages.size) == 3
   })
 }
+
+const two_page_summary = "pages: 2, in 109 bytes\nshapes: 1, in a library of 79 bytes\n"
+  + "marks: 4, with 1 coded on their own\n"
+
+const cut_scan = "P1 7 3  1110111 101"
+const cut_line = "glyphs: shelf/b.pbm: it ends before its last dot\n"
+
+fn with_shelf(scene: fn()) {
+  with_scans(() => {
+    write_file("shelf/a.pbm", "P1 7 3  1110111 1010101 1110111")
+    write_file("shelf/c.pbm", "P1 8 3\n01110000\n01010001\n01110001\n")
+    scene()
+  })
+}
+
+test "--skip-bad names a bad scan and packs the rest, and unpack doesn't miss it" with scenarios {
+  with_shelf(() => {
+    write_file("shelf/b.pbm", cut_scan)
+    expect run_command("pack shelf box") == CommandResult { exit_code: 1, stderr: cut_line }
+    for _ in 0..2 {
+      expect run_command("pack --skip-bad shelf box") == CommandResult {
+        exit_code: 1,
+        stdout: two_page_summary,
+        stderr: cut_line + "glyphs: left out 1 bad scan\n",
+      }
+    }
+
+    expect run_command("unpack box out") == CommandResult {}
+    expect read_file_bytes("out/a.pbm") is not none and read_file_bytes("out/b.pbm") is none
+    expect run_command("extract box/library box/c.pbm.page")
+      == CommandResult { stdout: "P4\n8 3\npQq" }
+  })
+}
+
+test "it names each bad scan once, in order, whichever step finds it" with scenarios {
+  with_scans(() => {
+    write_file("shelf/a.tif", "")
+    write_file("shelf/few.tif", samples.few)
+    write_file("shelf/good.tif", samples.good)
+    write_file("shelf/lzw.tif", samples.lzw)
+    write_file("shelf/z.pbm", "P1 2 2 1 0 x 1")
+    packed = run_command("pack --skip-bad shelf box")
+    expect packed.exit_code == 1 and packed.stdout.starts_with("pages: 1,")
+    expect packed.stderr.lines() == [
+      "glyphs: shelf/a.tif: it isn't a TIFF 6.0 file",
+      "glyphs: shelf/few.tif: page 1: it has too few coded rows",
+      "glyphs: shelf/lzw.tif: page 1: it has compression 5, which isn't PackBits or Group 4",
+      "glyphs: shelf/z.pbm: it has a dot that's neither 0 nor 1",
+      "glyphs: left out 4 bad scans",
+    ]
+
+    expect run_command("extract box/library box/good.tif.page")
+      == CommandResult { stdout: "P4\n16 3\nppPPpp" }
+  })
+}
+
+test "if every scan is bad, all are named and nothing is written" with scenarios {
+  with_scans(() => {
+    write_file("shelf/a.pbm", "P1 7 3")
+    write_file("shelf/lzw.tif", samples.lzw)
+    expect run_command("pack --skip-bad shelf box") == refusal(
+      "shelf/a.pbm: it ends before its last dot\n"
+        + "glyphs: shelf/lzw.tif: page 1: it has compression 5, which isn't PackBits or Group 4\n"
+        + "glyphs: shelf: every scan is bad, so nothing was packed"
+    )
+
+    expect not main_host().edit_disk((edit disk) => disk.is_folder("box"))
+  })
+}
+
+test "a file that isn't a scan isn't a bad one" with scenarios {
+  with_shelf(() => {
+    write_file("shelf/notes.txt", "shelf 4")
+    expect run_command("pack --skip-bad shelf box") == CommandResult {
+      stdout: two_page_summary,
+      stderr: "glyphs: skipped notes.txt, which isn't a .pbm, .tif or .tiff file\n",
+    }
+  })
+}
+
+test "a scan that can't be opened is left out" with scenarios {
+  (path, file) = each(("shelf/b.pbm", copy first_scan.bytes), ("shelf/b.tif", samples.good))
+  with_shelf(() => {
+    write_file(path, file)
+    main_host().edit_disk((edit disk) => disk.denied = [path])
+    expect run_command("pack --skip-bad shelf box") == CommandResult {
+      exit_code: 1,
+      stdout: two_page_summary,
+      stderr: "glyphs: {path}: access is denied\nglyphs: left out 1 bad scan\n",
+    }
+  })
+}
+
+test "a scan that's mended later can't join the archive" with scenarios {
+  with_shelf(() => {
+    write_file("shelf/b.pbm", cut_scan)
+    expect run_command("pack --skip-bad shelf box").stdout == two_page_summary
+    write_file("shelf/b.pbm", first_scan)
+    expect run_command("pack --skip-bad shelf box")
+      == refusal("box/library: it already exists, with other contents")
+    expect run_command("unpack box out") == CommandResult {}
+  })
+}
+
+test "the help describes --skip-bad" with scenarios {
+  with_scans(() => {
+    expect run_command("--help").stdout.contains("--skip-bad")
+    expect run_command("pack --help").stdout.contains("--skip-bad  name each bad scan")
+  })
+}

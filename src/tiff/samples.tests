@@ -48,6 +48,28 @@ pub const short: List<u8> = from_hex("""
   00000200000000000000
   """)
 
+// One uncompressed page of 16 by 3 dots.
+pub const good: List<u8> = from_hex("""
+  49492a001e0000007070505070702c010000010000002c010000010000000b0000010400010000001000000001010400
+  010000000300000002010300010000000100000003010300010000000100000006010300010000000000000011010400
+  01000000080000001601040001000000030000001701040001000000060000001a010500010000000e0000001b010500
+  010000001600000028010300010000000200000000000000
+  """)
+
+// The same dots, in a page that claims 9 rows.
+pub const few: List<u8> = from_hex("""
+  49492a000e00000070705050707008000001040001000000100000000101040001000000090000000201030001000000
+  010000000301030001000000010000000601030001000000000000001101040001000000080000001601040001000000
+  0900000017010400010000000600000000000000
+  """)
+
+// The same dots, in a page that says that it has LZW compression.
+pub const lzw: List<u8> = from_hex("""
+  49492a000e00000070705050707008000001040001000000100000000101040001000000030000000201030001000000
+  010000000301030001000000050000000601030001000000000000001101040001000000080000001601040001000000
+  0300000017010400010000000600000000000000
+  """)
+
 fn from_hex(lines: Str) -> List<u8> {
   codec.from_hex(lines.replace("\n", "")) else panic("that isn't hex")
 }
