@@ -2,7 +2,6 @@
 // is the only module that touches files.
 import cores
 import io
-import system
 import tasks
 import ./damage
 import ./library { Library }
@@ -29,7 +28,8 @@ const page_suffix = ".page"
 const coded_pages_per_core = 2
 const restored_pages_per_core = 6
 
-// A TIFF with more pages than this is restored by all of the cores, and any other by one.
+// A TIFF with more pages than this is checked or restored by all of the cores, and any other by
+// one.
 const max_pages_for_one_core = 32
 
 // Why a command couldn't do its work, in words for the user.
@@ -206,29 +206,48 @@ pub fn list_scans(folder: Path) -> (List<Text>, List<Text>) {
 // Returns why each of these scans is bad, or none for a good one. Every page is read as `pack` will
 // read it, since a scan's marks can't be taken out of the shapes again if a later page is bad.
 pub fn check_scans(scans: Path, names: [Text]) -> List<Failure?> {
-  cores.map(names, name => {
-    check_pages(scans, originals_in(scans, name)) catch e {
-      return match e {
-        BadScan(bad) => some(bad.failure)
-        io.Error(error) if is_fault_of_file(error.reason) => some(failure_from(error))
-        io.Error(error) => fail error
-        Failure(failure) => fail failure
-      }
-    }
-
-    none
+  cores.map(names, name => begin_check(scans, name)).map(check => match check {
+    :done(verdict) => verdict
+    :long(pages) => check_pages(scans, pages)
   })
 }
 
-fn check_pages(scans: Path, pages: [Original]) {
-  for source in pages { _ = with_scan(scans, source, (take scan) => pbm.parse(scan)) }
+// A long scan's pages are left until all of the cores are free.
+type Check = done(Failure?) | long(List<Original>)
+
+fn begin_check(scans: Path, name: Str) -> Check {
+  pages = originals_in(scans, name) catch e {
+    return match e {
+      BadScan(bad) => :done(bad.failure)
+      io.Error(error) => :done(blame_file(error))
+    }
+  }
+
+  if pages.size > max_pages_for_one_core { :long(pages) } else { :done(check_pages(scans, pages)) }
 }
 
-// Other reasons, such as a failing disk or too many open files, say nothing about the scan. If it
-// were left out for one of those, a second run would make another library, and couldn't finish the
-// first. A link that leaves its folder is denied, and one that leads back to itself is invalid.
-fn is_fault_of_file(reason: system.FsError) -> Bool {
-  reason is :denied | :missing | :not_folder | :invalid
+// Stops at the first bad page. This uses all of the cores, unless it's called from a map.
+fn check_pages(scans: Path, pages: [Original]) -> Failure? {
+  _ = cores.map(
+    pages,
+    source => with_scan(scans, source, (take scan) => pbm.parse(scan).area()),
+  ) catch e {
+    return match e {
+      BadScan(bad) => some(bad.failure)
+      io.Error(error) => some(blame_file(error))
+      Failure(failure) => fail failure
+    }
+  }
+
+  none
+}
+
+// Fails again unless the error is the file's own. A failing disk or too many open files say nothing
+// about a scan, and if it were left out for those, a second run couldn't finish the archive.
+fn blame_file(error: io.Error) -> Failure {
+  // A link that leaves its folder is denied, and one that leads back to itself is invalid.
+  if error.reason is not :denied | :missing | :not_folder | :invalid { fail error }
+  failure_from(error)
 }
 
 // Returns all of the pages of the scans that have these names, in order.

@@ -964,3 +964,21 @@ test "the help describes --skip-bad" with scenarios {
     expect run_command("pack --help").stdout.contains("--skip-bad  name each bad scan")
   })
 }
+
+// The longest takes all of the cores.
+test "a long TIFF is left out whole, and named for its first bad page" with scenarios {
+  page_count = each(32, 33)
+  first_bad = each(1, 20, page_count)
+  (good, bad) = (line_of("A"), line_of("A").having(257, 3, [2]))
+  with_shelf(() => {
+    pages = List.filled_by(page_count, i => if i + 1 < first_bad { good } else { bad })
+    write_file("shelf/b.tif", file_of(pages))
+    write_file("shelf/d.pbm", cut_scan)
+    expect run_command("pack --skip-bad shelf box") == CommandResult {
+      exit_code: 1,
+      stdout: two_page_summary,
+      stderr: "glyphs: shelf/b.tif: page {first_bad}: it has too few coded rows\n"
+        + "glyphs: shelf/d.pbm: it ends before its last dot\nglyphs: left out 2 bad scans\n",
+    }
+  })
+}

@@ -56,3 +56,17 @@ write_scan("hollow", WHITE_ROWS, [(MAX_SIDE, MAX_SIDE, 1, 8, 4)] * 1000)
 refusal = run("pack", "hollow", "hollow-box")
 assert (refusal.returncode, refusal.stderr) == (1, "glyphs: hollow/a.tif: page 1: it has too few coded rows\n")
 assert not Path("hollow-box").exists()
+
+# In the next scan, the first page takes far longer to refuse than the rest, since each of its rows ends
+# in a black dot. It's still the one that --skip-bad has to name.
+write_scan("slow", b"\x5f" + WHITE_ROWS * 2, [(MAX_SIDE, MAX_SIDE, 1, 8, 16000)] + [(8, 100, 1, 8, 4)] * 99)
+os.mkdir("shelf")
+for folder in ["hollow", "largest", "register", "slow"]:
+    os.link(f"{folder}/a.tif", f"shelf/{folder}.tif")
+skipping = run("pack", "--skip-bad", "shelf", "shelf-box")
+assert skipping.returncode == 1 and skipping.stdout.startswith("pages: 501,")
+assert skipping.stderr.splitlines() == [
+    "glyphs: shelf/hollow.tif: page 1: it has too few coded rows",
+    "glyphs: shelf/slow.tif: page 1: it has too few coded rows",
+    "glyphs: left out 2 bad scans",
+]
