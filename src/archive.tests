@@ -21,3 +21,25 @@ test "a TIFF is refused if it changes after its pages were listed" {
     message: "scans/a.tif: page 1: it changed while it was being packed",
   }
 }
+
+test "a change isn't taken for a bad scan" {
+  sheet = line_of("A")
+  io.make_folders("scans")
+  io.save("scans/a.tif", file_of([sheet]))
+  pages = originals_in("scans", "a.tif")
+  expect check_pages("scans", pages) is none
+
+  io.save("scans/a.tif", file_of([sheet, sheet]))
+  expect check_pages("scans", pages) fails Failure {
+    message: "scans/a.tif: page 1: it changed while it was being packed",
+  }
+}
+
+test "nor is the machine's trouble" {
+  io.make_folders("scans")
+  io.save("scans/a.pbm", "P1 1 1 0")
+  failure = each(system.FsError.too_many, :busy, :other, :changed)
+  Fs.read.answer_next(:failed(failure))
+  expect check_scans("scans", ["a.pbm"]) fails io.Error { .. }
+  expect check_scans("scans", ["a.pbm"]) == [none]
+}

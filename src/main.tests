@@ -982,3 +982,150 @@ test "a long TIFF is left out whole, and named for its first bad page" with scen
     }
   })
 }
+
+// A scan, or one with a byte changed or its end cut off, which may or may not be bad.
+data Candidate { kind: Kind, harm: Harm }
+
+type Kind = plain | raw | one_page | three_pages
+type Harm = unharmed | changed(u16, u8) | cut(u16)
+type Candidates = List<Candidate> where 1 <= it.size <= 4
+
+fn Candidate.ending(self) -> Str {
+  if @kind is :plain | :raw { "pbm" } else { "tif" }
+}
+
+fn Candidate.file(self) -> List<u8> {
+  var file = match @kind {
+    :plain => copy first_scan.bytes
+    :raw => copy second_raw.bytes
+    :one_page => copy samples.good
+    :three_pages => copy samples.book
+  }
+
+  match @harm {
+    :unharmed => {}
+    :changed(at, byte) => file[Int(at) % file.size] = byte
+    :cut(at) => file.truncate(Int(at) % file.size)
+  }
+
+  file
+}
+
+fn whole_folder(folder: Str) -> List<(Text, List<u8>)> {
+  main_host()
+    .edit_disk((edit disk) => disk.files.keys())
+    .filter_map(path => {
+      some((copy try path.strip_prefix("{folder}/"), bytes_of(path)))
+    })
+    .sorted()
+}
+
+// The model is what the owner did by hand: move aside each scan that pack refuses, and pack the
+// rest.
+test "--skip-bad does what moving the bad scans aside would" (shelf: Candidates) with scenarios {
+  with_scans(() => {
+    var reasons = "", bad_count = 0
+    for i, candidate in shelf {
+      name = "{i}.{candidate.ending()}"
+      for folder in ["shelf", "alone-{i}", "rest"] {
+        write_file("{folder}/{name}", candidate.file())
+      }
+
+      alone = run_command("pack alone-{i} box-{i}")
+      if alone.exit_code == 0 { continue }
+      reasons.add(alone.stderr.replace("alone-{i}/", "shelf/"))
+      bad_count += 1
+      remove_file("rest/{name}")
+    }
+
+    ending = if bad_count == shelf.size {
+      "glyphs: shelf: every scan is bad, so nothing was packed\n"
+    } else if bad_count > 0 {
+      "glyphs: left out {bad_count.with_noun("bad scan", "bad scans")}\n"
+    } else {
+      ""
+    }
+
+    expect run_command("pack --skip-bad shelf box") == CommandResult {
+      exit_code: Int(bad_count > 0),
+      stdout: run_command("pack rest crate").stdout,
+      stderr: reasons + ending,
+    }
+
+    expect whole_folder("box") == whole_folder("crate")
+    expect whole_folder("box").is_empty() == (bad_count == shelf.size)
+  })
+}
+
+// The scene gets what an undisturbed run gave, which has packed into `box`.
+fn with_mixed_shelf(scene: fn(CommandResult)) {
+  with_scans(() => {
+    write_file("shelf/a.pbm", first_scan)
+    write_file("shelf/b.pbm", cut_scan)
+    write_file("shelf/c.tif", file_of([line_of("A")]))
+    scene(run_command("pack --skip-bad shelf box"))
+  })
+}
+
+// A run into `crate` either did the same, or stopped with no summary. A second one finishes.
+fn expect_same_in_the_end(first_run: CommandResult, undisturbed: CommandResult) {
+  expect undisturbed.stdout.starts_with("pages: 2,") and first_run.exit_code != 0
+  if not first_run.stdout.is_empty() {
+    expect first_run.stdout == undisturbed.stdout and first_run.stderr.starts_with(cut_line)
+    expect files_of_shelf("crate") == files_of_shelf("box")
+  }
+
+  expect run_command("pack --skip-bad shelf crate") == undisturbed
+  power_loss()
+  expect files_of_shelf("crate") == files_of_shelf("box")
+}
+
+fn files_of_shelf(folder: Str) -> List<List<u8>> {
+  ["library", "a.pbm.page", "c.tif.page"].map(name => bytes_of("{folder}/{name}"))
+}
+
+test "whatever cuts --skip-bad short, a second run finishes" with scenarios {
+  set_time_limit(120s)
+  with_mixed_shelf(undisturbed => {
+    first_run = simulate(() => run_command("pack --skip-bad shelf crate"))
+    set_disk_fault(:ok)
+    set_room(1_000_000)
+    expect_same_in_the_end(first_run, undisturbed)
+  })
+}
+
+test "a full disk still stops it" with scenarios {
+  with_mixed_shelf(undisturbed => {
+    set_room(9)
+    first_run = run_command("pack --skip-bad shelf crate")
+    expect first_run == CommandResult {
+      exit_code: 1,
+      stderr: cut_line + "glyphs: crate/library: the disk is full\n",
+    }
+
+    set_room(1_000_000)
+    expect_same_in_the_end(first_run, undisturbed)
+  })
+}
+
+// Unlike a simulation, this also fails the calls that open and read the scans.
+test "a failing disk doesn't make a good scan bad" with scenarios {
+  set_time_limit(120s)
+  call = each(0..=250)
+  with_mixed_shelf(undisturbed => {
+    main_host().edit_disk((edit disk) => disk.failing_calls = [call])
+    first_run = run_command("pack --skip-bad shelf crate")
+    is_unused =
+      main_host().edit_disk((edit disk) => not replace(edit disk.failing_calls, []).is_empty())
+    if call == 250 { expect is_unused }  // So no call was left out.
+    expect_same_in_the_end(first_run, undisturbed)
+  })
+}
+
+test "two runs with --skip-bad into one folder don't mix their archives" with scenarios {
+  set_time_limit(120s)
+  with_scans(() => {
+    write_file("scans/c.pbm", cut_scan)
+    check_concurrent("pack --skip-bad scans box", "pack --skip-bad other box")
+  })
+}
