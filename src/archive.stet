@@ -206,6 +206,8 @@ pub fn list_scans(folder: Path) -> (List<Text>, List<Text>) {
 // Returns why each of these scans is bad, or none for a good one. Every page is read as `pack` will
 // read it, since a scan's marks can't be taken out of the shapes again if a later page is bad.
 pub fn check_scans(scans: Path, names: [Text]) -> List<Failure?> {
+  claim if succeeds { result.size == names.size }
+
   cores.map(names, name => begin_check(scans, name)).map(check => match check {
     :done(verdict) => verdict
     :long(pages) => check_pages(scans, pages)

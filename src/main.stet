@@ -39,6 +39,20 @@ claim never uses files except [
 ]
 
 fn pack(scans: Path, folder: Path, options: Pack) {
+  // By the time of the summary, each of the folder's scans has been packed or reported.
+  claim before io.write_stdout(_) {
+    any archive.list_scans(listed) returned found {
+      listed == scans and any archive.pack(from, packed, to) returned _ {
+        from == scans
+          and to == folder
+          and every i, name in found.0 { packed.has(name) or is_reported(scans, found.0, i) }
+      }
+    }
+  }
+
+  // It only succeeds if it has packed them all.
+  claim if succeeds { is_all_packed(scans, folder) }
+
   (names, others) = archive.list_scans(scans)
   for name in others {
     warn("skipped {name}, which isn't a .pbm, .tif or .tiff file")
@@ -67,10 +81,37 @@ fn pack(scans: Path, folder: Path, options: Pack) {
   }
 }
 
+spec fn is_all_packed(scans: Path, folder: Path) -> Bool {
+  any archive.list_scans(listed) returned found {
+    listed == scans and any archive.pack(from, packed, to) returned _ {
+      from == scans and to == folder and packed == found.0
+    }
+  }
+}
+
+// Whether the scan at this position was found to be bad, and the reason was printed.
+spec fn is_reported(scans: Path, names: [Text], position: Int) -> Bool {
+  any archive.check_scans(from, checked) returned verdicts {
+    from == scans
+      and checked == names
+      and verdicts.get(position) is some(some(failure))
+      and any warn(message) returned _ { message == failure.message }
+  }
+}
+
 // Names each bad scan, and returns the others.
 fn leave_out_bad(scans: Path, names: [Text]) -> List<Text> {
+  claim if succeeds {
+    every i, name in names { result.has(name) or is_reported(scans, names, i) }
+  }
+
+  claim if succeeds { result.size < names.size or result == names }
+
   var kept = List<Text>()
   for i, verdict in archive.check_scans(scans, names) {
+    invariant every j in 0..i { kept.has(names[j]) or is_reported(scans, names, j) }
+    invariant kept.size < i or kept == names[..i]
+
     if verdict is some(failure) { warn(failure.message) } else { kept.push(names[i]) }
   }
 
@@ -97,6 +138,9 @@ fn run(command: Command) {
 fn warn(message: Str) { Log.line("glyphs: {system.unquoted_line(message)}") }
 
 fn main() -> u8 {
+  // The exit code is never 0 if a scan was left out.
+  claim if result == 0 { pack never failed }
+
   command = cli.read<Command>("glyphs") catch e { return cli.report(e) }
   run(command) catch e {
     match e {
