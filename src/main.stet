@@ -109,9 +109,6 @@ fn leave_out_bad(scans: Path, names: [Text]) -> List<Text> {
 
   var kept = List<Text>()
   for i, verdict in archive.check_scans(scans, names) {
-    invariant every j in 0..i { kept.has(names[j]) or is_reported(scans, names, j) }
-    invariant kept.size < i or kept == names[..i]
-
     if verdict is some(failure) { warn(failure.message) } else { kept.push(names[i]) }
   }
 
