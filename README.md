@@ -10,6 +10,7 @@ Build it with `stet build -o glyphs`. Scans are TIFF files (.tif or .tiff), with
     printf 'P1 7 3  1110111 1010101 1110111' > scans/first.pbm
 
     ./glyphs pack scans box                                    # writes box/library and box/first.pbm.page
+    ./glyphs pack --skip-bad scans box                         # the same, but goes on past bad scans
     ./glyphs unpack box restored                               # restores every scan, in its own format
     ./glyphs extract box/library box/first.pbm.page > one.pbm  # restores any one page by itself, as PBM
     ./glyphs extract --tiff box/library box/first.pbm.page > one.tif  # or as TIFF
@@ -27,9 +28,18 @@ Archives in the first two versions of the format can still be unpacked and extra
 
 Only open archives that you trust. The checksums and the 64-bit digests catch accidents, and not forgery. There's no limit on a page's size, so **a forged page can use up the memory**: it can take about 65,000 times its own size, and running out ends the whole `unpack`.
 
+### Bad scans
+
+A scan is bad if it's damaged or of a kind that `pack` doesn't read, if it can't be opened, or if it's a link to somewhere outside its folder. `pack` stops at the first that it finds, before it writes anything. `pack --skip-bad` leaves out each bad scan, and packs the rest.
+- It names each one on standard error, with its reason, in the order of their names. A TIFF with a bad page is left out whole.
+- It prints the summary as usual. The exit code is 1 if any scan was left out, and otherwise 0.
+- The archive is the one that the good scans would make by themselves. It doesn't list what was left out, so `unpack` doesn't miss it, and **the messages are the only record.** A scan that's mended later goes into a new archive.
+- If every scan is bad, all are named, nothing is written, there's no summary, and the exit code is 1.
+- Any other failure, such as a full or failing disk, still stops the run, with no summary. Run it again to finish, before you mend any of the scans.
+
 ### TIFF
 
-`pack` reads black-and-white TIFF 6.0 in strips, with sides of up to 65,535 dots. They may be uncompressed, PackBits or Group 4, in either byte order and either fill order, with 0 as white or as black. Any other TIFF, or a damaged one, stops `pack` before it writes anything, and the message gives the file, the page and the reason. TIFF has no checksums, so damage that leaves a valid file can't be seen.
+`pack` reads black-and-white TIFF 6.0 in strips, with sides of up to 65,535 dots. They may be uncompressed, PackBits or Group 4, in either byte order and either fill order, with 0 as white or as black. Any other TIFF, or a damaged one, is a bad scan, and the message gives the file, the page and the reason. TIFF has no checksums, so damage that leaves a valid file can't be seen.
 
 A scan with one page is stored as a.tif.page, and one with more as a.tif.1.page, a.tif.2.page and so on. Each page keeps its dots, its resolution across and down, its unit and its orientation. What it didn't state stays unstated, and the dots are never turned. **No other tag is kept,** such as a date, a description or the scanner's name.
 
@@ -58,6 +68,8 @@ These are for the first 500 of them in Group 4, which take 49 MB, and 29 MB when
 | `unpack` | 1.4 s, in 68 MB | 1.4 s, in 22 MB |
 
 `extract --tiff` takes 13 ms. `pack` reads a TIFF a page at a time, so the same pages in one uncompressed file of 544 MB take 1.8 s, in 39 MB. `unpack` holds a scan in Group 4 until it's saved, and the dots of only a page for each core. A blank page of 65,535 by 65,535 dots takes 2 s and 1 GB to pack.
+
+`--skip-bad` reads each scan once more before it packs any. For 500 pages in either format, that takes up to a quarter longer, in the same memory. With 20 bad scans among them, it takes no longer than with none.
 
 The list of pages costs 17 bytes for each, besides its name. A page from TIFF adds its scan's name, and up to 22 bytes. `extract` reads all of it, which takes about 1 ms for 30,000 pages.
 
@@ -96,6 +108,7 @@ A proof covers the calls that return. Unless it says so, it doesn't rule out a p
 | A name gives only its own dots | `pack` saves each page with the number under which the library lists its name and the digest of its dots. With such a library, `unpack` only saves dots whose digest is listed under that name. `extract` only gives such dots, if it takes the file's name for a page's. | That different dots have different digests, which fails by chance about once in 2^64. Also reading a scan's name from a path, the messages, and that a good page is accepted under its own name or a mailed copy's. |
 | A TIFF comes back whole or not at all | A file's list of pages follows its links from the first to the last. The library lists each page with the resolution, unit and orientation that were read for it. `unpack` only saves a TIFF that reads back as just the pages that the library lists for that scan, in order, with those digests and tags. `extract --tiff` only gives one that reads back as a listed page, and as the one with the file's name if that's a page's, where the library has a list. Both rest on the check. | That the reader takes the right dots and tags from a file, that `pack` passes every scan's list on whole, and that a good scan passes the check. The reader and the writer are compared with libtiff, where that's installed. |
 | No damaged TIFF crashes or hangs `pack` | Listing a file's pages and reading their dots never panic, whatever its bytes. On a file that's in memory, the same code always ends. | That damage is refused, and the time and memory that it takes. |
+| No scan is left out unnoticed | By the time `pack` prints its summary, each scan that it found in the folder has either been passed to a packing that succeeded, or been judged bad and had a message printed. `pack` only exits with 0 if all of them were passed to it. | Finding the folder's scans, that just the bad ones are judged bad, that each message names its own scan, and that the packing saves every page that it's given. |
 | `unpack` exits with 0 only if every page is restored | If it reports nothing, each listed page was among the files that it found. Each file that it works on, and each TIFF scan whose pages all have files, is either restored or gives a failure. | That it works on every one of those files, and that each failure reaches the report and the exit code. |
 | A page needs only the library | The check uses the library that `unpack` will read from the saved bytes. `extract` reads just its two files, and decodes fewer shapes, but those bytes still decode, and to no other dots. | That a later build still reads them. Samples of all four versions of the format are kept. |
 | Two marks use each shape | A group's marks are counted from the placements that the pages keep, in every batch. Given all of the pages' files, each shape in the library has at least two placements in them. Each page is coded with the plan that the library was made from. This rests on the check. | That `pack` saves every page. |
@@ -112,4 +125,5 @@ Some of the way to a good page being accepted is proved too. A stack of bits, a 
 - That after pages are lost, copied, renamed or brought in from another archive at random, each name gives its own dots or is reported.
 - That Group 4 runs of every length up to 5,400 are coded as libtiff codes them, and that every length up to 65,535 comes back.
 - That a TIFF with lost, swapped or copied pages isn't restored, and that each such page is named.
+- That `--skip-bad` gives the archive, the summary and the reasons that moving the bad scans aside would, and that a second run finishes it after a kill, a power cut or a full or failing disk.
 - That the archive is the same on one core as on several.
