@@ -96,27 +96,32 @@ The list of pages costs 17 bytes for each, besides its name. A page from TIFF ad
 
 ## How sure it is
 
-A proof covers the calls that return. Unless it says so, it doesn't rule out a panic, which stops the command.
+**Checked on every run.** If one of these checks fails, the command reports it, and doesn't give out that file.
+- Before `pack` saves a page, it decodes the file, and compares every dot and every placement, which is a shape and its position on the page. It's proved that no page is saved without this check, or before the library that it was checked with.
+- `pack` also reads the library back, and compares its shapes and its list of pages.
+- Whenever a page in the third version or later is decoded, its dots are compared with the digest in that list.
+- Before a TIFF file is saved or printed, it's read back, and each page's digest, resolution, unit and orientation are compared with what they should be.
 
-**Checked on every run.** Before `pack` saves a page, it decodes the file and compares every dot and every placement. It also reads the library back and compares its shapes and its list of pages. Whenever a page in the third version or later is decoded, its dots are compared with the digest in that list. Before a TIFF file is saved or printed, it's read back, and each page's digest, resolution, unit and orientation are compared with what they should be. It's proved that no page is saved without its check, or before the library that it was checked with.
-
-**Proved, and where each proof stops.**
+**Proved, and where each proof stops.** Several of the proofs rest on those checks, and they share three gaps.
+- They rule out a wrong result, but not a refusal or a crash, unless the table says so. That good scans are packed and restored is only tested.
+- That `pack` and `unpack` get to every page is only tested.
+- So are the command line, the wording of the messages, and how the names of scans and pages are made from each other.
 
 | Rule | What's proved | What's only tested |
 |-|-|-|
-| Every dot comes back | A PBM scan is accepted just if it's one whole PBM picture, with nothing after a raw one but the white space that's allowed above. A page that passes the check decodes to a raw PBM file with that scan's size and dots. For a page from TIFF, that's the dots that were read from it. `pack` saves each page under the name that it was listed with, and for a PBM scan `unpack` saves just what the page decodes to. | That a good page passes the check, how the names are spelled, and that `unpack` gives each page its scan's name again. |
-| A name gives only its own dots | `pack` saves each page with the number under which the library lists its name and the digest of its dots. With such a library, `unpack` only saves dots whose digest is listed under that name. `extract` only gives such dots, if it takes the file's name for a page's. | That different dots have different digests, which fails by chance about once in 2^64. Also reading a scan's name from a path, the messages, and that a good page is accepted under its own name or a mailed copy's. |
-| A TIFF comes back whole or not at all | A file's list of pages follows its links from the first to the last. The library lists each page with the resolution, unit and orientation that were read for it. `unpack` only saves a TIFF that reads back as just the pages that the library lists for that scan, in order, with those digests and tags. `extract --tiff` only gives one that reads back as a listed page, and as the one with the file's name if that's a page's, where the library has a list. Both rest on the check. | That the reader takes the right dots and tags from a file, that `pack` passes every scan's list on whole, and that a good scan passes the check. The reader and the writer are compared with libtiff, where that's installed. |
-| No damaged TIFF crashes or hangs `pack` | Listing a file's pages and reading their dots never panic, whatever its bytes. On a file that's in memory, the same code always ends. | That damage is refused, and the time and memory that it takes. |
-| No scan is left out unnoticed | By the time `pack` prints its summary, each scan that it found in the folder has either been passed to a packing that succeeded, or been judged bad and had a message printed. `pack` only exits with 0 if all of them were passed to it. | Finding the folder's scans, that just the bad ones are judged bad, that each message names its own scan, and that the packing saves every page that it's given. |
-| `unpack` exits with 0 only if every page is restored | If it reports nothing, each listed page was among the files that it found. Each file that it works on, and each TIFF scan whose pages all have files, is either restored or gives a failure. | That it works on every one of those files, and that each failure reaches the report and the exit code. |
-| A page needs only the library | The check uses the library that `unpack` will read from the saved bytes. `extract` reads just its two files, and decodes fewer shapes, but those bytes still decode, and to no other dots. | That a later build still reads them. Samples of all four versions of the format are kept. |
-| Two marks use each shape | A group's marks are counted from the placements that the pages keep, in every batch. Given all of the pages' files, each shape in the library has at least two placements in them. Each page is coded with the plan that the library was made from. This rests on the check. | That `pack` saves every page. |
-| A mark with no close match is on its own | A mark only joins a group whose shape was close to it when they were compared, and any other starts its own. Given the list of each page's marks that don't fit their final shapes, every mark that keeps a shape is close to it, somewhere within a dot of its center. A mark that stays in a group has no shape just if it's alone there. | Finding the marks, measuring a distance and an outline, and finding a close group whenever there is one. Also that `pack` passes those lists on whole, that a shape is laid where it was found to be close, that a mark that's close stays in its group, and that a group's shape is the one that its marks elected. |
-| Damage gives an error | A page or a library is only decoded if its checksum matches, and changing any one byte breaks that. A page is only decoded with a library that has the fingerprint that it names. | Wider damage, and that a forged file with a correct checksum doesn't cause a panic. |
-| No file is replaced | The program uses files only through calls that read, list, look up, lock, sync, make folders or save under a free name. | That a kill, a power cut, a failing disk or a second `pack` leaves no partial page, and that two sets of scans never share a folder. A full disk is tried together with each of `pack`'s other faults. |
+| Every dot comes back | The PBM reader takes a file just if it's one whole picture, with nothing after a raw one but the white space that's allowed above. Each page that `pack` saves decodes to its scan's size and dots. For a PBM scan, `unpack` saves just what the page decodes to. | That the right dots are read from a TIFF. |
+| A name gives only its own dots | The library lists each saved page's name with the digest of its dots. From the third version on, `unpack` only saves dots whose digest is listed under that name. `extract` only gives such dots, if it takes the file's name for a page's. | That different dots have different digests, which fails by chance about once in 2^64. |
+| A TIFF comes back whole or not at all | The TIFF reader follows a file's links from its first page to its last. Each TIFF that `unpack` saves reads back as just the pages that the library lists for that scan, in order, with their digests. The one from `extract --tiff` reads back as a listed page, where the library has a list, and as the one with the file's name if that's a page's. | That each page's resolution, unit and orientation get from the scan to the library, and from there to the new file. Also that every page that's found is listed, and that other programs read a TIFF as this one does. The reader and the writer are compared with libtiff, where that's installed. |
+| No damaged TIFF crashes or hangs `pack` | Listing a file's pages and reading their dots never crash, whatever its bytes, if there's enough memory. Both always end, if the file is in memory. | That damage is refused, that packing the dots that were read doesn't crash or hang, and the time and memory that it all takes. |
+| No scan is left out unnoticed | By the time of the summary, each scan that `pack` found at the start has either been handed to the packer, which reported success, or been judged bad and had a message printed. `pack` only exits with 0 if all of them were handed to the packer. | Finding the folder's scans, that just the bad ones are judged bad, and that each message names its own scan. |
+| `unpack` exits with 0 only if every page is restored | From the third version on, it finds a failure if any listed page has no file. Each scan that it tries, and whose pages all have files, is either restored or gives a failure. | That each failure is printed, and makes the exit code 1. |
+| A page needs only the library | `extract` reads only the library and the page's file. `pack`'s check uses the library as it's saved, so neither `unpack` nor `extract` finds other dots in those two files, or takes them for damaged. | That a later build still reads them. Samples of all four versions of the format are kept. |
+| Two marks use each shape | Each shape in the library has at least two placements among all of the pages' files. | That each placement lies on a real mark. |
+| A mark with no close match is on its own | A mark only joins a group whose shape is close to it at the time, and any other starts a group of its own. Each mark is judged again against its group's final shape, and only keeps that if it's close, within a dot of its center. A mark that stays in a group has no shape just if it's alone there. | Finding the marks, measuring how close they are, choosing a group's shape, and finding a close group whenever there is one. Also that the second judging's results are the ones used, that a close mark stays in its group, and that its shape is laid where it was close. |
+| A damaged archive gives an error | A page or a library is only decoded if its checksum matches, and changing any one byte breaks that. A page is only decoded with a library that has the fingerprint that the page names. | Wider damage, and that a forged file with a correct checksum doesn't cause a crash. |
+| No file is replaced | The program only reads, lists, looks up, locks and syncs files, makes folders, and saves under names that are free. | That a kill, a power cut, a full or failing disk or a second `pack` leaves no partial page. Also that `pack` adds nothing to another archive's folder, if that still has its library. **If the library is lost, it can,** as REVIEWS.md shows. |
 
-Some of the way to a good page being accepted is proved too. A stack of bits, a series of numbers, a page's placements and a file's envelope each read back as they were written. The round trips of the dots themselves, the shapes, the model and the rest of each file are only tested, on generated pages, bad matches, a million typed marks and pages of noise. A slip there would stop `pack`.
+It's also proved that some parts of a file read back as they were written: its bits, its lists of numbers, a page's placements, and the wrapping with the checksum. For the dots themselves, the shapes, the model and the rest, that's only tested, on generated pages, bad matches, a million typed marks and pages of noise. A slip there would stop `pack`.
 
 **Also tested.**
 - That finding marks, measuring their distance, choosing a close shape, electing shapes and predicting dots agree with slow, plain versions.
