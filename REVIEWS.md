@@ -46,3 +46,47 @@ These follow from gaps that README.md or NOTES.md names. Each was tried, and cou
 3. **A scan that arrives during a run is neither packed nor named,** and the exit code is 0. The folder is only listed at the start, though NOTES.md's rule 12 speaks of every scan that's in it at the summary. Should `pack` look again at the end?
 4. **A name of 251 bytes or more stops `pack --skip-bad` after the library is saved.** With that scan moved aside, a second run into the same folder is refused, at "library: it already exists, with other contents". Should such a name be found before anything is written?
 5. **Dense pages take a lot of memory.** Four A4 pages at 600 dots to the inch, each a screen with a dot in every second row and column, took 6 GB and 19 s to pack on four cores. That would end the run on a small machine.
+
+## 2027-01-07, a second review, of 8ec033b
+
+This one looked where the first didn't. It found two more bugs, which are both small. Each exits with 1, and neither gives a wrong page or loses a dot. The code hasn't changed since the first review, so its two bugs are still open.
+
+### What was tried
+All of it was on the built program, and held, apart from what's listed below.
+- Round trips of 124,000 generated pages in 3,000 archives. They had widths around multiples of 4,096 dots, strips of up to three million dots across or a million down, and up to 264 pages to an archive.
+- Certificates that were enlarged to 600 and 1,200 dots to the inch, turned, inverted, dithered, hatched or speckled. A shelf of 30,000, with each one there 30 times, packed in 96 s and 300 MB.
+- A TIFF with one row to a strip, and one with several bad pages, of which the first was always the one named. A restored TIFF of 4.24 GB packed to the same archive again.
+- Each bit of an uncompressed page's directory, and of a PackBits page's, changed in turn.
+- 1,060 odd names in each format, with every byte that a name can have, and folders spelled with `.`, `..`, `//` and links.
+- The same archive from 1 to 256 cores, and without AVX-512.
+- Ctrl-C, SIGTERM and SIGHUP with second runs, a `pack` paused for 70 s while another ran, and 30,000 bad scans reported to a slow reader.
+- Errors injected by `strace`: a scan that's denied, a folder whose listing fails partway, no locks, and a sync that fails or takes 35 s. Real permissions still weren't tried, since this review also ran as root.
+
+### Bugs
+
+**3. `pack --skip-bad` prints its summary though it couldn't name the scans that it left out.** It happens if standard error goes to a log on a full disk.
+
+    mkdir scans
+    echo 'P1 1 1 1' > scans/a.pbm
+    echo junk > scans/b.pbm
+    glyphs pack --skip-bad scans box 2> /dev/full
+
+- **Right:** no summary. By NOTES.md's rule 12, a summary means that every scan was packed or named. README.md says that the messages are the only record, and that a full disk stops the run with no summary.
+- **Seen:** it saves the archive and prints the usual summary, and b.pbm is named nowhere. Only the exit code, which is 1, shows that something was left out. A second run with a working log names it.
+
+**4. `pack` refuses an archive's folder whose path ends in `/.`.** That's a common way to name a folder for `cp` or `rsync`, and a script makes it from `"$PWD/$1"` when it's given `.`.
+
+    mkdir scans box
+    echo 'P1 1 1 1' > scans/a.pbm
+    glyphs pack scans box/.
+
+- **Right:** one page in box, and exit code 0. `box/./`, `box/x/..` and `.` all work there, and so does `/.` at the end of the scans' folder, or of either of `unpack`'s.
+- **Seen:** exit code 1 and no archive, with "(an invalid path, such as one with a name that's empty, . or .., or contains a slash): the path or the operation is invalid". That doesn't say which path, and only comes after the whole shelf has been read and matched.
+
+### For the owner to decide
+These are numbered on from the first review's. Each was tried, and could hurt a user.
+
+6. **`pack` accepts a TIFF that `unpack` can never give back.** README.md names the limit of 4 GB in Group 4, but only `unpack` looks at it. A PackBits file of 30 MB, with 1,400 A4 pages shaded like a checkerboard, packed with exit code 0. `unpack` then refused it, by which time the scan might have been thrown away. Its pages can still be extracted one at a time, and a file of 1,300 such pages came back. Typing alone would take about 40,000 pages. Should `pack` refuse such a scan, or warn?
+7. **An uncompressed TIFF whose width is damaged is packed as a scrambled page, with exit code 0.** With one bit changed in ImageWidth, from 2,480 to 2,464, each row starts 16 dots further out of place. The 7,016 bytes that are left over count as spare, so this belongs with question 1.
+8. **`unpack` refuses a library that's a link to somewhere outside the archive's folder.** README.md says to keep the library safe, and gives a rule about links only for scans. With the library moved to another folder and a link left in its place, `extract` works, but `unpack` restores nothing. It says "box/library: access is denied", after a line of advice on editing package.stet, which a user can't follow. Should it follow such a link, or README.md say that it won't?
+9. **Pages that aren't in a TIFF's main chain of links are dropped, with exit code 0.** A page under the SubIFDs tag was lost in this way, and so were all of the second file's pages in `cat a.tif b.tif`. A PBM scan with a second picture is refused. Should these be bad scans too?
