@@ -5,6 +5,7 @@ import server/scenarios {
   CommandResult, check_all_or_nothing, check_concurrent, read_file, main_host, power_loss,
   read_file_bytes, remove_file, run_command, set_disk_fault, write_file,
 }
+import sim
 import ./drawing { Speckle }
 import ./pbm
 import ./picture { Picture }
@@ -1127,5 +1128,34 @@ test "two runs with --skip-bad into one folder don't mix their archives" with sc
   with_scans(() => {
     write_file("scans/c.pbm", cut_scan)
     check_concurrent("pack --skip-bad scans box", "pack --skip-bad other box")
+  })
+}
+
+// Calls `meanwhile` just before one of a command's file operations. Returns none if it has fewer.
+fn run_disturbed(command: Str, operation: Int, meanwhile: concurrent fn()) -> CommandResult? {
+  (result, disturbance) =
+    sim.pause_at_file_operation(operation, 1m, () => run_command(command), _ => meanwhile())
+  disturbance.map(_ => result)
+}
+
+fn late_line(path: Str) -> Text {
+  "glyphs: {path}: it arrived while the others were being packed, so it was left out\n"
+}
+
+test "scans that arrive during a run are named, beside the summary of the others" with scenarios {
+  with_shelf(() => {
+    packed = run_disturbed("pack --skip-bad shelf box", 20, () => {
+      for name in ["b.pbm", "d.TIF", "e.txt", "f.pbm/g.pbm"] { write_file("shelf/{name}", "") }
+    })
+
+    expect packed == CommandResult {
+      exit_code: 1,
+      stdout: two_page_summary,
+      stderr: late_line("shelf/b.pbm")
+        + late_line("shelf/d.TIF")
+        + "glyphs: left out 2 late scans\n",
+    }
+
+    expect run_command("unpack box out") == CommandResult {}
   })
 }
