@@ -1159,3 +1159,37 @@ test "scans that arrive during a run are named, beside the summary of the others
     expect run_command("unpack box out") == CommandResult {}
   })
 }
+
+// The scan's last page is enough, since every change below alters that.
+fn is_packed_in_box(last_page: Str, dots: Str) -> Bool {
+  run_command("extract box/library box/{last_page}.page").stdout == dots
+}
+
+// It may come under a new name or over an old one, at any time until the last page is saved.
+test "whenever a scan arrives, a summary means that it's packed or named" with scenarios {
+  set_time_limit(120s)
+  (option, operation) = (each("", "--skip-bad "), each(1..=250))
+  (name, file, last_page) = each(
+    ("0.pbm", copy "P4 16 1 XY".bytes, "0.pbm"),
+    ("a.pbm", copy "P4 16 1 XY".bytes, "a.pbm"),
+    ("b.tif", file_of([line_of("B"), line_of("XY")]), "b.tif.2"),
+  )
+
+  with_scans(() => {
+    write_file("shelf/a.pbm", "P4 8 1 A")
+    write_file("shelf/b.tif", file_of([line_of("B")]))
+    packed = run_disturbed("pack {option}shelf box", operation, () => {
+      if ["a.pbm", "b.tif"].any(page => read_file_bytes("box/{page}.page") is none) {
+        write_file("shelf/{name}", file)
+      }
+    }) else return
+
+    expect operation < 250  // So no operation was left out.
+    if read_file_bytes("shelf/{name}") != file or is_packed_in_box(last_page, "P4\n16 1\nXY") {
+      expect packed.exit_code == 0 and packed.stderr.is_empty()
+    } else {
+      expect packed.exit_code == 1 and packed.stderr.starts_with("glyphs: shelf/{name}: ")
+      expect packed.stdout.starts_with("pages: 2,") == (name == "0.pbm")
+    }
+  })
+}
