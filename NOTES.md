@@ -15,7 +15,7 @@
 9. Every archive that an earlier build could open still gives the same dots.
 10. A TIFF comes back with all of its pages in order, each with the same dots, resolution and orientation, or it doesn't come back at all.
 11. No damaged TIFF crashes or hangs `pack`, and no damaged page is patched up.
-12. When `pack --skip-bad` prints its summary, every scan in the folder has been either packed or named as left out.
+12. When `pack` prints its summary, every scan that was in the folder just before is either packed or named as left out.
 13. `pack` never exits with 0 if it left out a scan.
 
 ## Other rules
@@ -26,7 +26,7 @@
 - At most 96 groups of each size are open to new marks. A letter that returns after its group has closed starts a new one. Pages are matched in batches of up to 64, against the groups and shapes as they were when the batch began. A mark that's close to none of those is tried again against the latest.
 - `pack` takes the files directly in its folder whose names end in .pbm, .tif or .tiff, in either case. The ending says which format a file has to be in. It names anything else on standard error, skips it, and still exits with 0. A folder with no scans is an error.
 - A scan is bad if it's refused for what it holds, can't be opened, or is a link to somewhere outside its folder. It can't be opened if access is denied, or if it has gone or is a link that leads nowhere. Without `--skip-bad`, nothing is written if any scan is bad.
-- `pack --skip-bad` names the bad scans before it writes anything, each in the line that would have stopped `pack`. A TIFF with several bad pages gets one line. After the summary, a last line says how many scans were left out.
+- `pack --skip-bad` names the bad scans before it writes anything, each in the line that would have stopped `pack`. A TIFF with several bad pages gets one line. After the summary, a last line says how many bad scans and how many late ones were left out.
 - A scan whose name is too long to have .page, or a page's number and .page, added is an error, even with `--skip-bad`.
 - A PBM scan may be raw (P4) or plain (P1), and one with a second picture in it is refused. Spaces and comments after a plain scan's last dot are ignored, and README.md says what may follow a raw one's.
 - A TIFF's pages are its directories, in the order that they link, so a thumbnail counts as one.
@@ -37,7 +37,8 @@
 - A PackBits run may not go beyond its strip. It may go on into the next row only if that strip has no spare bytes, since damage looks the same.
 - A stray page file in an archive is reported, but doesn't stop a TIFF whose own pages are good from being restored.
 - A PBM scan comes back as raw PBM. The header's comments, and the unused bits at the end of a row, aren't kept.
-- A scan that changes while it's being packed stops the run with an error, even with `--skip-bad`.
+- A scan that changes while it's being packed stops the run with an error, even with `--skip-bad`. So does one that's replaced or added to after its pages were saved, unless all that it then holds was packed. It may be removed by then.
+- A late scan is named without being read, so it may also be bad. A late file that isn't a scan isn't named. If the folder can't be listed again, there's no summary.
 - `pack` writes the fourth version of the format if there's a TIFF among the scans, and otherwise the third. So it refuses a folder that has an archive in one of the first two, even of the same scans.
 - The same scans, under the same names, always give the same archive. An output file that's already there is accepted if it has the same bytes, and is an error otherwise.
 - `pack` refuses a folder that has a page under any name but those of the scans that it packs. A second `pack` into one folder waits for the first, where the disk has locks.

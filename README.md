@@ -37,6 +37,12 @@ A scan is bad if it's damaged or of a kind that `pack` doesn't read, if it can't
 - If every scan is bad, all are named, nothing is written, there's no summary, and the exit code is 1.
 - Any other failure, such as a full or failing disk, still stops the run, with no summary. Run it again to finish, before you mend any of the scans.
 
+### Late scans
+
+Just before its summary, with or without `--skip-bad`, `pack` lists the folder again, and names each scan that has arrived meanwhile as left out. If there's any, it exits with 1, with the summary and the archive of the others. A late scan goes into a new archive.
+
+One that arrives under the name of a scan that's already been read stops the run, with no summary. `pack` notices that by the file's size, time or identity, even after its pages are saved.
+
 ### TIFF
 
 `pack` reads black-and-white TIFF 6.0 in strips, with sides of up to 65,535 dots. They may be uncompressed, PackBits or Group 4, in either byte order and either fill order, with 0 as white or as black. Any other TIFF, or a damaged one, is a bad scan, and the message gives the file, the page and the reason. TIFF has no checksums, so damage that leaves a valid file can't be seen.

@@ -42,7 +42,7 @@ fn failure_in(path: Path, reason: Str) -> Failure { Failure { message: "{path}: 
 
 fn failure_from(error: io.Error) -> Failure { Failure { message: error.unquoted() } }
 
-fn scan_in(folder: Path, name: Str) -> Path { "{folder}/{name}" }
+pub fn scan_in(folder: Path, name: Str) -> Path { "{folder}/{name}" }
 
 fn page_in(archive: Path, name: Str) -> Path { "{archive}/{name}{page_suffix}" }
 
@@ -83,6 +83,7 @@ pub fn pack(scans: Path, names: [Text], archive: Path) -> Summary {
     }
   }
 
+  stats = names.map(name => look_up(scan_in(scans, name)))
   originals = list_originals(scans, names)
   var survey = Survey()
   while survey.next_batch(originals.size) is some(batch) {
@@ -122,6 +123,7 @@ pub fn pack(scans: Path, names: [Text], archive: Path) -> Summary {
     pack_page(plan, kit, number, scans, source, page_in(archive, source.name))
   })
 
+  refuse_replaced_scans(scans, names, stats, kit.shelf)
   Summary {
     page_count: originals.size,
     mark_count: plan.mark_count,
@@ -130,6 +132,34 @@ pub fn pack(scans: Path, names: [Text], archive: Path) -> Summary {
     library_bytes: kit.file.size,
     page_bytes: sizes.sum(),
   }
+}
+
+// A scan can be replaced or added to after its last page was read. `stats` are from before the
+// first, so any that's been written to since then is read again, to see that its pages were packed.
+fn refuse_replaced_scans(scans: Path, names: [Text], stats: [io.Stat?], shelf: Library) {
+  var touched = List<Text>()
+  for i, name in names {
+    now = io.stat(scan_in(scans, name)) else continue
+    if now.kind == :file and now != stats[i] { touched.push(name) }
+  }
+
+  if touched.is_empty() { return }
+  some(entries) = shelf.roster else panic("a new library has a roster")
+  packed = Set.of(entries)
+  for name in touched {
+    is_packed = entries_of(scans, name).all(entry => packed.has(entry)) catch BadScan(_) { false }
+    if not is_packed {
+      fail failure_in(scan_in(scans, name), "{packing.Trouble.changed}")
+    }
+  }
+}
+
+// Returns what a library would list for a scan.
+fn entries_of(scans: Path, name: Str) -> List<Entry> {
+  cores.map(originals_in(scans, name), source => {
+    digest = with_scan(scans, source, (take scan) => roster.digest_of(pbm.parse(scan)))
+    Entry { name: source.name, digest, tiff: source.part() }
+  })
 }
 
 // Keeps any other pack out of the folder until the result is dropped, if the disk has locks.
@@ -196,11 +226,26 @@ fn tally_scans(plan: Plan, scans: Path, originals: [Original], numbers: [Int]) -
 pub fn list_scans(folder: Path) -> (List<Text>, List<Text>) {
   var scans = List<Text>(), others = List<Text>()
   for name in io.list_names(folder) {
-    is_scan = original.format_of(name) is not none and may_be_file(scan_in(folder, name))
-    if is_scan { scans.push(name) } else { others.push(name) }
+    if is_scan(folder, name) { scans.push(name) } else { others.push(name) }
   }
 
   (scans, others)
+}
+
+// Returns the names of the scans that have come since `known` were listed. Only they are looked up,
+// so that the answer is as fresh as it can be.
+pub fn list_late_scans(folder: Path, known: [Text]) -> List<Text> {
+  earlier = Set.of(known)
+  var late = List<Text>()
+  for name in io.list_names(folder) {
+    if not earlier.has(name) and is_scan(folder, name) { late.push(name) }
+  }
+
+  late
+}
+
+fn is_scan(folder: Path, name: Str) -> Bool {
+  original.format_of(name) is not none and may_be_file(scan_in(folder, name))
 }
 
 // Returns why each of these scans is bad, or none for a good one. Every page is read as `pack` will
@@ -346,8 +391,12 @@ fn list_pages(archive: Path) -> List<Text> {
 
 // What can't be looked up isn't passed over, so that reading it will say what's wrong.
 fn may_be_file(path: Path) -> Bool {
-  found = io.stat(path) catch _ { none }
-  if found is some(stat) { stat.kind == :file } else { true }
+  if look_up(path) is some(stat) { stat.kind == :file } else { true }
+}
+
+// Returns none if nothing can be learned, for whatever reason.
+fn look_up(path: Path) -> io.Stat? {
+  io.stat(path) catch _ { none }
 }
 
 // Restores every scan that it can, under its own name. Returns what went wrong with the others.

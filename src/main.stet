@@ -68,17 +68,25 @@ fn pack(scans: Path, folder: Path, options: Pack) {
   }
 
   done = archive.pack(scans, kept, folder)
+  late = archive.list_late_scans(scans, names)
+  for name in late { warn(late_message(scans, name)) }
   io.write_stdout(
     "pages: {done.page_count.with_commas()}, in {done.page_bytes.with_commas()} bytes\n"
       + "shapes: {done.shape_count.with_commas()}, in a library of {done.library_bytes.with_commas()} bytes\n"
       + "marks: {done.mark_count.with_commas()}, with {done.lone_count.with_commas()} coded on their own\n"
   )
 
+  var counts = List<Text>()
   if kept.size < names.size {
-    fail Failure {
-      message: "left out {(names.size - kept.size).with_noun("bad scan", "bad scans")}",
-    }
+    counts.push((names.size - kept.size).with_noun("bad scan", "bad scans"))
   }
+
+  if not late.is_empty() { counts.push(late.size.with_noun("late scan", "late scans")) }
+  if not counts.is_empty() { fail Failure { message: "left out {counts.join(" and ")}" } }
+}
+
+fn late_message(scans: Path, name: Str) -> Text {
+  "{archive.scan_in(scans, name)}: it arrived while the others were being packed, so it was left out"
 }
 
 spec fn is_all_packed(scans: Path, folder: Path) -> Bool {

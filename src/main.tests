@@ -1193,3 +1193,30 @@ test "whenever a scan arrives, a summary means that it's packed or named" with s
     }
   })
 }
+
+test "the last line counts bad scans and late ones apart" with scenarios {
+  with_shelf(() => {
+    write_file("shelf/b.pbm", cut_scan)
+    packed =
+      run_disturbed("pack --skip-bad shelf box", 20, () => write_file("shelf/d.pbm", first_scan))
+    expect packed == CommandResult {
+      exit_code: 1,
+      stdout: two_page_summary,
+      stderr: cut_line + late_line("shelf/d.pbm") + "glyphs: left out 1 bad scan and 1 late scan\n",
+    }
+  })
+}
+
+test "nothing is lost if a packed scan is removed, or written again with the same dots"
+    with scenarios {
+  (is_removed, operation) = (each(false, true), each(1..=150))
+  with_shelf(() => {
+    packed = run_disturbed("pack shelf box", operation, () => {
+      if read_file_bytes("box/a.pbm.page") is none { return }
+      if is_removed { return remove_file("shelf/a.pbm") }
+      write_file("shelf/a.pbm", bytes_of("shelf/a.pbm") + ['\n'])
+    }) else return
+
+    expect operation < 150 and packed == CommandResult { stdout: two_page_summary }
+  })
+}
