@@ -64,3 +64,13 @@ glyphs: shelf/d.pbm: the path or the operation is invalid
 glyphs: shelf/e.pbm: it isn't a folder
 glyphs: left out 5 bad scans
 END
+
+# The messages are the only record of what was left out, so there's no summary without them.
+mkdir unnamed
+echo 'P1 1 1 1' > unnamed/a.pbm
+echo junk > unnamed/b.pbm
+code=0
+"$PROGRAM" pack --skip-bad unnamed bin > out 2> /dev/full || code=$?
+test "$code" = 1
+test ! -s out
+test ! -e bin
