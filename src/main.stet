@@ -103,8 +103,13 @@ spec fn is_reported(scans: Path, names: [Text], position: Int) -> Bool {
     from == scans
       and checked == names
       and verdicts.get(position) is some(some(failure))
-      and any warn(message) returned _ { message == failure.message }
+      and is_printed(failure.message)
   }
+}
+
+// Whether standard error took all of this message.
+spec fn is_printed(message: Str) -> Bool {
+  any Stderr.write(line) returned :done { line == line_for(message).bytes }
 }
 
 // Names each bad scan, and returns the others.
@@ -139,6 +144,8 @@ fn run(command: Command) {
     :extract(library, page, _) => io.write_stdout(archive.extract(library.path(), page.path()))
   }
 }
+
+fn line_for(message: Str) -> Text { "glyphs: {system.unquoted_line(message)}\n" }
 
 fn warn(message: Str) { Log.line("glyphs: {system.unquoted_line(message)}") }
 
