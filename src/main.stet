@@ -69,7 +69,7 @@ fn pack(scans: Path, folder: Path, options: Pack) {
 
   done = archive.pack(scans, kept, folder)
   late = archive.list_late_scans(scans, names)
-  for name in late { warn(late_message(scans, name)) }
+  for name in late { name_left_out(late_message(scans, name)) }
   io.write_stdout(
     "pages: {done.page_count.with_commas()}, in {done.page_bytes.with_commas()} bytes\n"
       + "shapes: {done.shape_count.with_commas()}, in a library of {done.library_bytes.with_commas()} bytes\n"
@@ -122,7 +122,7 @@ fn leave_out_bad(scans: Path, names: [Text]) -> List<Text> {
 
   var kept = List<Text>()
   for i, verdict in archive.check_scans(scans, names) {
-    if verdict is some(failure) { warn(failure.message) } else { kept.push(names[i]) }
+    if verdict is some(failure) { name_left_out(failure.message) } else { kept.push(names[i]) }
   }
 
   kept
@@ -147,7 +147,14 @@ fn run(command: Command) {
 
 fn line_for(message: Str) -> Text { "glyphs: {system.unquoted_line(message)}\n" }
 
-fn warn(message: Str) { Log.line("glyphs: {system.unquoted_line(message)}") }
+fn warn(message: Str) { _ = Stderr.write(line_for(message)) }
+
+// This line is the only record that a scan has to be kept, so the run can't go on without it.
+fn name_left_out(message: Str) {
+  if Stderr.write(line_for(message)) is :failed(_) {
+    fail Failure { message: "a scan was left out, and couldn't be named on standard error" }
+  }
+}
 
 fn main() -> u8 {
   // The exit code is never 0 if a scan was left out.

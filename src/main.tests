@@ -1220,3 +1220,19 @@ test "nothing is lost if a packed scan is removed, or written again with the sam
     expect operation < 150 and packed == CommandResult { stdout: two_page_summary }
   })
 }
+
+test "there's no summary unless every scan that's left out can be named" with scenarios {
+  lost_line = each(0..5)
+  with_shelf(() => {
+    for name in ["notes.txt", "b.pbm", "d.pbm"] { write_file("shelf/{name}", cut_scan) }
+    for _ in 0..lost_line { Stderr.write.answer_next(:done) }
+    Stderr.write.answer_next(:failed(:full))
+    packed = run_disturbed("pack --skip-bad shelf box", 3, () => {
+      for name in ["e.pbm", "f.pbm"] { write_file("shelf/{name}", first_scan) }
+    })
+
+    // The first line is about notes.txt, which isn't a scan.
+    expect packed?.exit_code == 1
+      and packed?.stdout == if lost_line == 0 { two_page_summary } else { "" }
+  })
+}
