@@ -1236,3 +1236,32 @@ test "there's no summary unless every scan that's left out can be named" with sc
       and packed?.stdout == if lost_line == 0 { two_page_summary } else { "" }
   })
 }
+
+// An uncompressed page in one strip.
+fn plain_page(strip: Str, width: Int, height: Int) -> scanner.Sheet {
+  line_of(strip).having(256, 4, [width]).having(257, 4, [height])
+}
+
+// Its strip has three rows in Group 4.
+fn fax_page(height: Int) -> scanner.Sheet {
+  plain_page("d]\u{7}-\u{5}@\u{0}\u{4}", 8, height).having(259, 3, [4]).having(266, 3, [2])
+}
+
+// Checks that both kinds of pack treat a scan as bad, for this reason.
+fn expect_bad_scan(name: Str, file: [u8], reason: Str) {
+  with_shelf(() => {
+    write_file("shelf/{name}", file)
+    expect run_command("pack shelf box") == refusal("shelf/{name}: {reason}")
+    expect not main_host().edit_disk((edit disk) => disk.is_folder("box"))
+    expect run_command("pack --skip-bad shelf box") == CommandResult {
+      exit_code: 1,
+      stdout: two_page_summary,
+      stderr: "glyphs: shelf/{name}: {reason}\nglyphs: left out 1 bad scan\n",
+    }
+  })
+}
+
+test "a page whose height or width has shrunk is a bad scan" with scenarios {
+  file = file_of([each(fax_page(2), plain_page("ppPPpp<f", 8, 4))])
+  expect_bad_scan("b.tif", file, "page 1: it has a strip that goes on past its stated rows")
+}
