@@ -96,11 +96,13 @@ pub data Style {
   spare: Spare = [],
 }
 
-pub fn sheet_of(dots: Bitmap, style: Style = Style {}) -> Sheet {
+// `extra_rows` says how many more rows each strip holds than the fields state.
+pub fn sheet_of(dots: Bitmap, style: Style = Style {}, extra_rows: [Int] = []) -> Sheet {
   var strips = List<u8>(), starts = List<Int>(), sizes = List<Int>()
   for top in 0..dots.height by style.strip_height {
-    ones = bitmap_by(dots.width, min(style.strip_height, dots.height - top), (x, y) => {
-      dots.is_black(x, top + y) != style.is_zero_black
+    height = min(style.strip_height, dots.height - top) + (extra_rows.get(starts.size) else 0)
+    ones = bitmap_by(dots.width, height, (x, y) => {
+      dots.is_black(x, (top + y) % dots.height) != style.is_zero_black
     })
 
     coded = strip_of(Picture.of(ones), style.method) + style.spare

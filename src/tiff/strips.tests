@@ -76,3 +76,51 @@ test "a file with any byte damaged is refused, or has only one page changed" {
     }
   }
 }
+
+// One of the strips holds some rows that the page doesn't state.
+test "a page is read just if that drops nothing but filler or three bytes" (
+  speckle: Speckle,
+  any_style: Style,
+  choice: u8,
+) {
+  (dots, style) = (speckle.bitmap(), Style { ..any_style, spare: [] })
+  count = dots.height.ceil_div(style.strip_height)
+  filler = count * style.strip_height - dots.height
+  for number in [Int(choice) % count, count - 1] {
+    sheets =
+      List.filled_by(filler + 5, extra => sheet_of(dots, style, List.filled(number, 0) + [extra]))
+    allowed: List<Int> = if 0 < number == count - 1 { [0, filler] } else { [0] }
+    for extra, sheet in sheets {
+      is_good = allowed.has(extra)
+        or style.method != :fax
+          and allowed.any(rows => { 0 <= sheet.strips.size - sheets[rows].strips.size <= 3 })
+
+      if is_good {
+        expect pages_of(file_of([sheet])) == [Picture.of(dots)]
+      } else {
+        expect pages_of(file_of([sheet])) fails _
+      }
+    }
+  }
+}
+
+test "only Group 4 may have over three spare bytes, after its rows or its filler" {
+  (method, spare, filler) = (each(Method.all), each(0..=5), each(0, 3))
+  dots = bitmap_by(48, 5, (x, y) => x % 7 == y)
+  var sheet = sheet_of(dots, Style { method, strip_height: 4 }, [0, filler])
+  sheet.strips.grow_by(spare, each(0, 128, 255))
+  edit sizes = sheet.fields.get(279) else panic("it has that tag")
+  sizes.1[1] += spare
+  if method == :fax or spare <= 3 {
+    expect pages_of(file_of([sheet])) == [Picture.of(dots)]
+  } else {
+    expect pages_of(file_of([sheet])) fails _
+  }
+}
+
+// A strip is read in two steps, and these rows end on either side of the first.
+test "a row too many is found, however long its code is" {
+  stripes = each(0..=400)
+  dots = bitmap_by(800, 2, (x, y) => y == 1 and x % 2 == 0 and x < 2 * stripes)
+  expect pages_of(file_of([sheet_of(dots).having(257, 3, [1])])) fails _
+}
