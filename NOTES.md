@@ -35,7 +35,8 @@
 - A TIFF page is also bad if it uses Group 4's extension for uncompressed dots, or has an orientation outside 1 to 8 or a unit outside 1 to 3.
 - A resolution is kept as the two numbers that were written, even if one is 0.
 - A Group 4 code that doesn't move along its row, or goes beyond its end, is invalid. A strip needn't have the code that ends a block.
-- A PackBits run may not go beyond its strip. It may go on into the next row only if that strip has no spare bytes, since damage looks the same.
+- A PackBits run may not go beyond its strip. It may go on into the next row only if that strip has no spare bytes or filler, since damage looks the same.
+- A strip's 3 spare bytes are counted as they're stored, so in PackBits they may hold a short run. They may also follow a last strip's filler. In Group 4, the rows end at the first thing that isn't a whole, valid row, such as the code that ends a block, and anything may follow that.
 - A stray page file in an archive is reported, but doesn't stop a TIFF whose own pages are good from being restored.
 - A PBM scan comes back as raw PBM. The header's comments, and the unused bits at the end of a row, aren't kept.
 - A scan that changes while it's being packed stops the run with an error, even with `--skip-bad`. So does one that's replaced or added to after its pages were saved, unless all that it then holds was packed. It may be removed by then.

@@ -45,7 +45,10 @@ One that arrives under the name of a scan that's already been read stops the run
 
 ### TIFF
 
-`pack` reads black-and-white TIFF 6.0 in strips, with sides of up to 65,535 dots. They may be uncompressed, PackBits or Group 4, in either byte order and either fill order, with 0 as white or as black. Any other TIFF, or a damaged one, is a bad scan, and the message gives the file, the page and the reason. TIFF has no checksums, so damage that leaves a valid file can't be seen.
+`pack` reads black-and-white TIFF 6.0 in strips, with sides of up to 65,535 dots. They may be uncompressed, PackBits or Group 4, in either byte order and either fill order, with 0 as white or as black. Any other TIFF, or a damaged one, is a bad scan, and the message gives the file, the page and the reason.
+
+A scan is also bad if packing it would drop part of it:
+- A strip goes on past its stated rows, in Group 4 with another whole, valid row, or otherwise with more than 3 bytes. The last of a page's several strips may be filled out to exactly the others' number of rows, and that filler is ignored.
 
 A scan with one page is stored as a.tif.page, and one with more as a.tif.1.page, a.tif.2.page and so on. Each page keeps its dots, its resolution across and down, its unit and its orientation. What it didn't state stays unstated, and the dots are never turned. **No other tag is kept,** such as a date, a description or the scanner's name.
 

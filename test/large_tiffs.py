@@ -37,19 +37,28 @@ def expect_round_trip(folder, page_count):
 
 
 # In Group 4, a 1 is a row that's as white as the one above.
-WHITE_ROWS = b"\xff" * 8192
+def white_rows(count):
+    return ((1 << count) - 1 << -count % 8).to_bytes((count + 7) // 8, "big")
+
+
+WHITE_ROWS = white_rows(MAX_SIDE)
 
 write_scan("largest", WHITE_ROWS, [(MAX_SIDE, MAX_SIDE, 1, 8, 8192)])
 expect_round_trip("largest", 1)
 
-write_scan("register", WHITE_ROWS, [(2000 + number, 3508, 1, 8, 8192) for number in range(500)])
+write_scan("register", white_rows(3508).ljust(8192, b"\0"), [(2000 + number, 3508, 1, 8, 8192) for number in range(500)])
 expect_round_trip("register", 500)
 
 # Reading all of each strip would take 1.3 TB.
 size = 20_000_000
 lists = struct.pack("<I", 8) * MAX_SIDE + struct.pack("<I", size) * MAX_SIDE
-write_scan("spare", b"\xff" * size + lists, [(8, MAX_SIDE, MAX_SIDE, 8 + size, 8 + size + 4 * MAX_SIDE)])
+write_scan("spare", white_rows(1).ljust(size, b"\0") + lists, [(8, MAX_SIDE, MAX_SIDE, 8 + size, 8 + size + 4 * MAX_SIDE)])
 expect_round_trip("spare", 1)
+
+# Here those bytes are all rows.
+write_scan("surplus", b"\xff" * size + lists, [(8, MAX_SIDE, MAX_SIDE, 8 + size, 8 + size + 4 * MAX_SIDE)])
+refusal = run("pack", "surplus", "surplus-box")
+assert refusal.returncode == 1 and refusal.stderr.endswith("a strip that goes on past its stated rows\n")
 
 # These pages would take 500 GB.
 write_scan("hollow", WHITE_ROWS, [(MAX_SIDE, MAX_SIDE, 1, 8, 4)] * 1000)
@@ -59,7 +68,7 @@ assert not Path("hollow-box").exists()
 
 # In the next scan, the first page takes far longer to refuse than the rest, since each of its rows ends
 # in a black dot. It's still the one that --skip-bad has to name.
-write_scan("slow", b"\x5f" + WHITE_ROWS * 2, [(MAX_SIDE, MAX_SIDE, 1, 8, 16000)] + [(8, 100, 1, 8, 4)] * 99)
+write_scan("slow", b"\x5f" + white_rows(2 * MAX_SIDE), [(MAX_SIDE, MAX_SIDE, 1, 8, 16000)] + [(8, 100, 1, 8, 4)] * 99)
 os.mkdir("shelf")
 for folder in ["hollow", "largest", "register", "slow"]:
     os.link(f"{folder}/a.tif", f"shelf/{folder}.tif")

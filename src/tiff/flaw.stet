@@ -1,6 +1,9 @@
 // The reasons why a TIFF file, or one of its pages, can't be read.
 import ./tags { Tag }
 
+// How many bytes may follow a strip's rows, unless it's in Group 4.
+pub const max_spare_bytes = 3
+
 pub type Flaw =
   | not_tiff
   | no_pages
@@ -16,6 +19,7 @@ pub type Flaw =
   | too_large
   | bad_rows
   | too_few_rows
+  | too_many_rows
   | extension
 
 Flaw is Shown {
@@ -35,6 +39,7 @@ Flaw is Shown {
       :too_large => "it has a side of over 65,535 dots"
       :bad_rows => "its coded rows are invalid"
       :too_few_rows => "it has too few coded rows"
+      :too_many_rows => "it has a strip that goes on past its stated rows"
       :extension => "its coded rows are invalid, or use Group 4's extension for uncompressed dots"
     }
   }

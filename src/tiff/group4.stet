@@ -101,8 +101,12 @@ fn put_row(edit writer: Writer, above: Row, row: Row) {
   }
 }
 
-// Fills `rows`, which have to be white. Whatever follows the last of them in `coded` is ignored.
-pub fn decode(coded: [u8], area: Area, edit rows: [u8]) {
+// Whether the rows ended at something that isn't a row, or more bytes might have made another.
+pub type Ending = closed | open
+
+// Fills `rows`, which have to be white. They may be followed by exactly `filler` more or by none,
+// and then by anything but a whole, valid row.
+pub fn decode(coded: [u8], area: Area, filler: Size, edit rows: [u8]) -> Ending {
   require rows.size == area.size()
 
   claim never panics
@@ -115,6 +119,17 @@ pub fn decode(coded: [u8], area: Area, edit rows: [u8]) {
     row.paint(edit rows.chunk(y, area.row_size()))
     swap(edit above, edit row)
   }
+
+  for extra in 0..=filler {
+    get_row(edit reader, above, edit row) catch _ {
+      if extra != 0 and extra != filler { break }
+      return if reader.remaining() < runs.max_code_size { :open } else { :closed }
+    }
+
+    swap(edit above, edit row)
+  }
+
+  fail Flaw.too_many_rows
 }
 
 type Mode = pass | horizontal | vertical(Int)

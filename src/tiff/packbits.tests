@@ -1,6 +1,6 @@
 fn decoded(coded: [u8], row_size: Int, height: Int) -> List<u8> {
   var rows = List.filled(row_size * height, u8(0))
-  decode(coded, Area { width: 8 * row_size, height }, edit rows)
+  decode(coded, Area { width: 8 * row_size, height }, 0, edit rows)
   rows
 }
 
@@ -20,7 +20,7 @@ test "the sample in TIFF 6.0 is read" {
 test "runs of every length are read, between bytes that do nothing and before spare ones" {
   size = each(2..=128)
   bytes = List.filled_by(size, i => u8(i))
-  coded = concat([[128, u8(size - 1)], bytes, [128, 128, u8(257 - size), 7], "spare"])
+  coded = concat([[128, u8(size - 1)], bytes, [128, 128, u8(257 - size), 7], "xyz"])
   expect decoded(coded, size, 2) == bytes + List.filled(size, u8(7))
 }
 

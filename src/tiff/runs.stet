@@ -41,7 +41,7 @@ const shared_codes = """
   000000010110 000000010111 000000011100 000000011101 000000011110 000000011111
   """
 
-const max_code_size = 13
+pub const max_code_size = 13
 const max_code_dots = 2560
 
 // `size` counts its bits.

@@ -2,7 +2,7 @@
 import ../area { Area }
 import ../picture { Picture }
 import ./directory { Directory }
-import ./flaw { Flaw }
+import ./flaw { Flaw, max_spare_bytes }
 import ./group4
 import ./packbits
 
@@ -40,25 +40,44 @@ fn read_strip<E>(
 ) {
   page.header.expect_inside(start, size)
 
-  // Every strip could claim the rest of a large file as spare bytes, so they're read only if the
-  // rows don't end where they nearly always do.
-  likely = min(Int(size), 2 * rows.size + 64)
-  decode(page, page.header.bytes(start, likely, read), strip, edit rows) catch Flaw(flaw) {
-    if likely == size { fail flaw }
-    rows.fill(0)
-    decode(page, page.header.bytes(start, size, read), strip, edit rows)
+  // Only the last of several strips can be short of rows, and it may be filled out.
+  filler = page.rows_per_strip - strip.height
+  match page.coding {
+    :uncompressed => {
+      stored = bytes_of(page, start, min(Int(size), rows.size), read)
+      rows.copy_from(stored.slice(0, rows.size) else fail Flaw.too_few_rows)
+      ends = [rows.size, rows.size + filler * strip.row_size()]
+      if not ends.any(end => end <= size <= end + max_spare_bytes) { fail Flaw.too_many_rows }
+    }
+    :packbits => packbits.decode(bytes_of(page, start, size, read), strip, filler, edit rows)
+    :group4 => {
+      // Every strip could claim the rest of a large file as spare bytes, so they're read only if
+      // the rows don't end where they nearly always do.
+      likely = 2 * page.rows_per_strip * strip.row_size() + 64
+      if likely < size {
+        first_part = bytes_of(page, start, likely, read)
+        ending = group4.decode(first_part, strip, filler, edit rows) catch _ { :open }
+        if ending == :closed { return }
+        rows.fill(0)
+      }
+
+      _ = group4.decode(bytes_of(page, start, size, read), strip, filler, edit rows)
+    }
   }
 }
 
-fn decode(page: Directory, take coded: List<u8>, strip: Area, edit rows: [u8]) {
+fn bytes_of<E>(
+  page: Directory,
+  start: u32,
+  size: Size,
+  read: fn(Int, Int) -> List<u8>? fails E,
+) -> List<u8> {
+  var bytes = page.header.bytes(start, size, read)
+
   // The fill order is that of the stored bytes, whatever their coding.
   if page.is_lowest_bit_first {
-    for edit byte in coded { byte = byte.reverse_bits() }
+    for edit byte in bytes { byte = byte.reverse_bits() }
   }
 
-  match page.coding {
-    :uncompressed => rows.copy_from(coded.slice(0, rows.size) else fail Flaw.too_few_rows)
-    :packbits => packbits.decode(coded, strip, edit rows)
-    :group4 => group4.decode(coded, strip, edit rows)
-  }
+  bytes
 }

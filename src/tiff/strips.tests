@@ -28,8 +28,9 @@ test "a strip that's much larger than its dots is read to its end" {
   expect pages_of(file_of([sheet_of(dots)])) == [Picture.of(dots)]
 }
 
-test "spare bytes aren't read, however many there are" {
-  file = file_of([line_of(List.filled(5000, u8(1))).having(256, 3, [8])])
+test "Group 4's spare bytes aren't read, however many there are" {
+  coded = sheet_of(drawn(".......#")).strips + List.filled(5000, each(u8(0), 1, 255))
+  file = file_of([line_of(coded).having(256, 3, [8]).having(259, 3, [4])])
   page = directory.list(file.size, 8, (at, size) => part_of(file, at, size))[0]
   _ = read_page(page, (at, size) => {
     expect size < 100
@@ -98,7 +99,7 @@ test "a page is read just if that drops nothing but filler or three bytes" (
       if is_good {
         expect pages_of(file_of([sheet])) == [Picture.of(dots)]
       } else {
-        expect pages_of(file_of([sheet])) fails _
+        expect pages_of(file_of([sheet])) fails Flaw.too_many_rows
       }
     }
   }
@@ -114,7 +115,7 @@ test "only Group 4 may have over three spare bytes, after its rows or its filler
   if method == :fax or spare <= 3 {
     expect pages_of(file_of([sheet])) == [Picture.of(dots)]
   } else {
-    expect pages_of(file_of([sheet])) fails _
+    expect pages_of(file_of([sheet])) fails Flaw.too_many_rows
   }
 }
 
@@ -122,5 +123,10 @@ test "only Group 4 may have over three spare bytes, after its rows or its filler
 test "a row too many is found, however long its code is" {
   stripes = each(0..=400)
   dots = bitmap_by(800, 2, (x, y) => y == 1 and x % 2 == 0 and x < 2 * stripes)
-  expect pages_of(file_of([sheet_of(dots).having(257, 3, [1])])) fails _
+  expect pages_of(file_of([sheet_of(dots).having(257, 3, [1])])) fails Flaw.too_many_rows
+}
+
+test "a page's only strip can't be filled out" {
+  sheet = sheet_of(drawn("#.#"), Style { method: each(Method.all), strip_height: 8 }, [7])
+  expect pages_of(file_of([sheet])) fails Flaw.too_many_rows
 }
