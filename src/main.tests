@@ -1265,3 +1265,14 @@ test "a page whose height or width has shrunk is a bad scan" with scenarios {
   file = file_of([each(fax_page(2), plain_page("ppPPpp<f", 8, 4))])
   expect_bad_scan("b.tif", file, "page 1: it has a strip that goes on past its stated rows")
 }
+
+test "so are two TIFF files that were joined end to end" with scenarios {
+  second = file_of([plain_page("pP".repeat(300), 16, 300)])
+  reason = "it goes on for over 512 bytes after its pages, as if another file were joined to it"
+  expect_bad_scan("b.tif", samples.good + second, reason)
+}
+
+test "and a TIFF with a page under the SubIFDs tag" with scenarios {
+  file = file_of([plain_page("ppPPpp", 16, 3).having(330, 4, [258])])
+  expect_bad_scan("b.tif", file, "page 1: it has a SubIFDs tag, whose pages wouldn't be kept")
+}
