@@ -68,3 +68,65 @@ test "a file with no pages, or with a link beyond its end, is refused" {
   expect problem_of(file_of(List<Sheet>())) == "it has no pages"
   expect problem_of(file_of([line_of("A")], last_link: 9999)) == "page 2: the file is cut short"
 }
+
+test "no page may have the SubIFDs tag, whatever that holds" {
+  var sheets = [line_of("A"), line_of("B"), line_of("C")]
+  at = each(0..3)
+  sheets[at] = sheets[at].having(330, each(3, 4, 99), List.filled(each(0..=2), each(0, 8)))
+  expect problem_of(file_of(sheets, each(ByteOrder.all)))
+    == "page {at + 1}: it has a SubIFDs tag, whose pages wouldn't be kept"
+}
+
+type Part = directory | first_strip | second_strip | kept_value | other_value
+
+// A file of three pages that ends with this part of one of them, after a gap that nothing uses.
+fn file_ending_in(part: Part, number: Int) -> List<u8> {
+  sheet = line_of("AB".repeat(600))
+    .having(256, 4, [4800])
+    .having(257, 3, [2])
+    .having(273, 4, [0, 600])
+    .having(278, 3, [1])
+    .having(279, 4, [600, 600])
+    .having(282, 5, [300, 1])
+    .having(270, 2, List.filled(600, 120))
+
+  var file = file_of([sheet, sheet, sheet])
+  pages = listed(file)
+  (page, size) = (pages[number], 2 + 12 * sheet.fields.size + 4)
+  (offset_at, part_size) = match part {
+    :directory => (if number == 0 { 4 } else { Int(pages[number - 1].at) + size - 4 }, size)
+    :first_strip => (page.strip_starts.at, 600)
+    :second_strip => (page.strip_starts.at + 4, 600)
+    :kept_value => (Int(page.at) + size - 20, 8)
+    :other_value => (Int(page.at) + size - 8, 600)
+  }
+
+  moved = copy file[Int(file.load_le32(offset_at))..][..part_size]
+  file.grow_by(600, 1)
+  file.store_le32(offset_at, u32(file.size))
+  file + moved
+}
+
+test "whichever part of whichever page is last, only 512 bytes or zeros may follow it" {
+  file = file_ending_in(each(Part.all), each(0..3))
+  for size in [1, 512, 513, 65_536, 65_537, 200_000] {
+    zeros = List.filled(size, u8(0))
+    expect listed(file + zeros).size == 3
+    for at in [0, size / 2, size - 1] {
+      var tail = copy zeros
+      tail[at] = 1
+      if size <= 512 {
+        expect listed(file + tail).size == 3
+      } else {
+        expect problem_of(file + tail).starts_with("it goes on for over 512 bytes")
+      }
+    }
+  }
+}
+
+test "a register whose chain is broken at any link is refused" {
+  var file = file_of(List.filled(4, line_of("A".repeat(500))))
+  link_at = Int(listed(file)[each(0..3)].at) + 2 + 12 * line_of("A").fields.size
+  file.store_le32(link_at, 0)
+  expect problem_of(file).starts_with("it goes on for over 512 bytes")
+}
