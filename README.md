@@ -49,6 +49,8 @@ One that arrives under the name of a scan that's already been read stops the run
 
 A scan is also bad if packing it would drop part of it:
 - A strip goes on past its stated rows, in Group 4 with another whole, valid row, or otherwise with more than 3 bytes. The last of a page's several strips may be filled out to exactly the others' number of rows, and that filler is ignored.
+- A page has the SubIFDs tag.
+- More than 512 bytes, not all zero, follow the last directory, strip or tag value of its linked pages, as when two files are joined end to end. Tags that aren't kept count too.
 
 A scan with one page is stored as a.tif.page, and one with more as a.tif.1.page, a.tif.2.page and so on. Each page keeps its dots, its resolution across and down, its unit and its orientation. What it didn't state stays unstated, and the dots are never turned. **No other tag is kept,** such as a date, a description or the scanner's name.
 

@@ -1276,3 +1276,38 @@ test "and a TIFF with a page under the SubIFDs tag" with scenarios {
   file = file_of([plain_page("ppPPpp", 16, 3).having(330, 4, [258])])
   expect_bad_scan("b.tif", file, "page 1: it has a SubIFDs tag, whose pages wouldn't be kept")
 }
+
+test "the owner's shelf of scans at each limit is sorted into good and bad" with scenarios {
+  page = plain_page("ppPPpp", 16, 3)
+  filled = plain_page("ppPPpp<fxxxx", 16, 4)
+    .having(273, 4, [0, 6])
+    .having(278, 4, [3])
+    .having(279, 4, [6, 6])
+  scans = [
+    ("described", true, file_of([page.having(270, 2, List.filled(600, 120))])),
+    ("filled", true, file_of([filled])),
+    ("narrow", false, file_of([plain_page("ppPPpp<f", 8, 4)])),
+    ("spare-3", true, file_of([plain_page("ppPPppxyz", 16, 3)])),
+    ("spare-4", false, file_of([plain_page("ppPPpp" + "\u{0}".repeat(4), 16, 3)])),
+    ("sub", false, file_of([page.having(330, 4, [258])])),
+    ("tail-512", true, file_of([page]) + List.filled(512, u8(120))),
+    ("tail-513", false, file_of([page]) + List.filled(513, u8(120))),
+    ("tail-zero", true, file_of([page]) + List.filled(600, u8(0))),
+    ("whole", true, file_of([fax_page(3)])),
+  ]
+
+  with_scans(() => {
+    for (name, _, file) in scans { write_file("shelf/{name}.tif", file) }
+    packed = run_command("pack --skip-bad shelf box")
+    expect packed.exit_code == 1
+    expect packed.stdout
+      == "pages: 6, in 339 bytes\nshapes: 1, in a library of 287 bytes\n"
+        + "marks: 13, with 4 coded on their own\n"
+    for (name, is_good, _) in scans {
+      expect packed.stderr.contains("shelf/{name}.tif: ") != is_good
+    }
+
+    expect run_command("extract box/library box/filled.tif.page")
+      == CommandResult { stdout: "P4\n16 4\nppPPpp<f" }
+  })
+}

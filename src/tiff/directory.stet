@@ -2,10 +2,13 @@
 import ../area { Area }
 import ../bitmap { Side }
 import ./fields { Field, Fields, Header }
-import ./flaw { Flaw, Problem }
+import ./flaw { Flaw, Problem, max_tail_bytes }
 import ./tags { Geometry, Orientation, Tag, Unit }
 
 pub const max_scan_side = 65_535
+
+// How much of a file's tail is held at once.
+const tail_chunk_size = 1 << 16
 
 pub table Coding | number: Int {
   uncompressed   | 1
@@ -18,6 +21,7 @@ pub data Directory {
   header: Header,
   at: u32,
   next: u32,
+  fields_end: Size,
   area: Area,
   coding: Coding,
   is_zero_black: Bool,
@@ -69,7 +73,44 @@ pub fn list<E>(
     at = page.next
   }
 
+  refuse_long_tail(header, pages, read)
   pages
+}
+
+// What follows the pages could be more pages, which nothing links to.
+fn refuse_long_tail<E>(
+  header: Header,
+  pages: [Directory],
+  read: fn(Int, Int) -> List<u8>? fails E,
+) {
+  var end: Size = 0
+  for page in pages { end = max(end, page.fields_end) }
+
+  // Nearly every file ends with fields or its last page's strips, so few lists of strips are read.
+  for i, page in reverse pages {
+    if header.file_size - end <= max_tail_bytes { break }
+    strips = page.strips(read) catch Flaw(flaw) { fail Problem { flaw, page: i + 1 } }
+    for strip in strips { end = max(end, Int(strip.start) + strip.size) }
+  }
+
+  if header.file_size - end <= max_tail_bytes { return }
+  for at in end..header.file_size by tail_chunk_size {
+    bytes = read(at, min(tail_chunk_size, header.file_size - at))
+      else fail Problem { flaw: :cut_short }
+    if bytes.any(byte => byte != 0) { fail Problem { flaw: :long_tail } }
+  }
+}
+
+// Where a strip's bytes are in the file.
+pub data Extent { start: u32, size: u32 }
+
+pub fn Directory.strips<E>(self, read: fn(Int, Int) -> List<u8>? fails E) -> List<Extent> {
+  claim if succeeds { result.size == @area.height.ceil_div(@rows_per_strip) }
+
+  count = @area.height.ceil_div(@rows_per_strip)
+  starts = @header.numbers(@strip_starts, count, read)
+  sizes = @header.numbers(@strip_sizes, count, read)
+  List.filled_by(count, i => Extent { start: starts[i], size: sizes[i] })
 }
 
 pub fn read_at<E>(header: Header, at: u32, read: fn(Int, Int) -> List<u8>? fails E) -> Directory {
@@ -78,6 +119,7 @@ pub fn read_at<E>(header: Header, at: u32, read: fn(Int, Int) -> List<u8>? fails
 
   found = header.fields(at, read)
   if found.find(:tile_width) is not none or found.find(:tile_starts) is not none { fail Flaw.tiled }
+  if found.find(:sub_pages) is not none { fail Flaw.sub_pages }
   is_zero_black = read_shades(found, read)
   compression = found.number(:compression, read) else 1
   coding = Coding.all.first_where(each => each.number == compression)
@@ -91,6 +133,7 @@ pub fn read_at<E>(header: Header, at: u32, read: fn(Int, Int) -> List<u8>? fails
     header,
     at,
     next: found.next,
+    fields_end: found.end,
     area,
     coding,
     is_zero_black,

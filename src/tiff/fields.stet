@@ -53,14 +53,15 @@ pub data Field { tag: Tag, kind: u16, count: u32, at: Size }
 
 fn Field.size(self) -> Size { Int(@count) * tags.size_of(@kind) }
 
-// Those of a directory's fields that have known tags. `next` is 0 in the last directory.
-pub data Fields { header: Header, known: List<Field>, next: u32 }
+// Those of a directory's fields that have known tags. `next` is 0 in the last directory. `end` is
+// where the directory and the values of all of its fields, known or not, have ended.
+pub data Fields { header: Header, known: List<Field>, next: u32, end: Size }
 
 pub fn Header.fields<E>(self, at: u32, read: fn(Int, Int) -> List<u8>? fails E) -> Fields {
   size = field_size * Int(short_at(@order, @bytes(at, 2, read), 0))
   first = Int(at) + 2
   bytes = @bytes(first, size + 4, read)
-  var known = List<Field>()
+  var known = List<Field>(), end = first + size + 4
   for start in 0..size by field_size {
     (kind, count) = (short_at(@order, bytes, start + 2), long_at(@order, bytes, start + 4))
     values_size = Int(count) * tags.size_of(kind)
@@ -72,13 +73,14 @@ pub fn Header.fields<E>(self, at: u32, read: fn(Int, Int) -> List<u8>? fails E) 
 
     // A file is cut short even if it has only lost a value that isn't needed.
     @expect_inside(values_at, values_size)
+    end = max(end, values_at + values_size)
     number = short_at(@order, bytes, start)
     tag = Tag.all.first_where(each => each.number == number) else continue
     if known.any(field => field.tag == tag) { fail Flaw.invalid(tag) }
     known.push(Field { tag, kind, count, at: values_at })
   }
 
-  Fields { header: self, known, next: long_at(@order, bytes, size) }
+  Fields { header: self, known, next: long_at(@order, bytes, size), end }
 }
 
 pub fn Fields.find(self, tag: Tag) -> Field? { @known.first_where(field => field.tag == tag) }

@@ -4,11 +4,16 @@ import ./tags { Tag }
 // How many bytes may follow a strip's rows, unless it's in Group 4.
 pub const max_spare_bytes = 3
 
+// How many bytes may follow a file's pages, unless they're all zero.
+pub const max_tail_bytes = 512
+
 pub type Flaw =
   | not_tiff
   | no_pages
   | looped
   | cut_short
+  | long_tail
+  | sub_pages
   | bad_offset
   | missing(Tag)
   | invalid(Tag)
@@ -29,6 +34,9 @@ Flaw is Shown {
       :no_pages => "it has no pages"
       :looped => "its pages link in a loop"
       :cut_short => "the file is cut short"
+      :long_tail =>
+        "it goes on for over 512 bytes after its pages, as if another file were joined to it"
+      :sub_pages => "it has a SubIFDs tag, whose pages wouldn't be kept"
       :bad_offset => "it has an offset that points into the file's header"
       :missing(tag) => "it has no {tag.title} tag"
       :invalid(tag) => "its {tag.title} tag is invalid"

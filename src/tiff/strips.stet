@@ -11,16 +11,14 @@ pub fn read_page<E>(page: Directory, read: fn(Int, Int) -> List<u8>? fails E) ->
   claim never panics
 
   (width, height) = (page.area.width, page.area.height)
-  count = height.ceil_div(page.rows_per_strip)
-  starts = page.header.numbers(page.strip_starts, count, read)
-  sizes = page.header.numbers(page.strip_sizes, count, read)
+  extents = page.strips(read)
   var file = Picture.blank(width, height).into_file()
   first = file.size - page.area.size()
-  for number in 0..count {
+  for number, extent in extents {
     top = number * page.rows_per_strip
     strip = Area { width, height: min(page.rows_per_strip, height - top) }
     at = first + top * strip.row_size()
-    read_strip(page, starts[number], sizes[number], strip, edit file[at..at + strip.size()], read)
+    read_strip(page, extent.start, extent.size, strip, edit file[at..at + strip.size()], read)
   }
 
   if page.is_zero_black {

@@ -16,6 +16,7 @@ pub table Tag     | number: u16 | title: LogLine {
   unit            | 296         | "ResolutionUnit"
   tile_width      | 322         | "TileWidth"
   tile_starts     | 324         | "TileOffsets"
+  sub_pages       | 330         | "SubIFDs"
 }
 
 // The types of a tag's values.
