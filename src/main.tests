@@ -1311,3 +1311,26 @@ test "the owner's shelf of scans at each limit is sorted into good and bad" with
       == CommandResult { stdout: "P4\n16 4\nppPPpp<f" }
   })
 }
+
+test "a lost library can be made again, even after other scans were refused" with scenarios {
+  with_scans(() => {
+    write_file("one/50.pbm", "P1 8 1 01000001")
+    for number in 10..=50 { write_file("two/{number}.pbm", "P1 8 1 01110111") }
+    expect run_command("pack one box").exit_code == 0
+    whole = whole_folder("box")
+    remove_file("box/library")
+    expect run_command("pack two box")
+      == refusal("box/50.pbm.page: it already exists, with other contents")
+    expect run_command("pack one box").exit_code == 0 and whole_folder("box") == whole
+  })
+}
+
+test "no library is written if a page's file isn't a page at all" with scenarios {
+  with_shelf(() => {
+    write_file("box/c.pbm.page", "not a page")
+    expect run_command("pack shelf box")
+      == refusal("box/c.pbm.page: it already exists, with other contents")
+    expect run_command("extract box/library box/c.pbm.page")
+      == refusal("box/library: no such file or folder")
+  })
+}
