@@ -1334,3 +1334,46 @@ test "no library is written if a page's file isn't a page at all" with scenarios
       == refusal("box/library: no such file or folder")
   })
 }
+
+// What a folder may have where pack would put a file.
+type Leftover = nothing | own | foreign | misnamed | damaged | junk | folder
+
+fn leave(leftover: Leftover, name: Str) {
+  match leftover {
+    :nothing => {}
+    :own => if read_file_bytes("own/{name}") is some(file) { write_file("box/{name}", file) }
+    :foreign => if read_file_bytes("crate/{name}") is some(file) { write_file("box/{name}", file) }
+    :misnamed => copy_file("own/a.pbm.page", "box/{name}")
+    :damaged => write_file("box/{name}", (read_file_bytes("own/{name}") else return) + [0])
+    :junk => write_file("box/{name}", "")
+    :folder => if read_file_bytes("own/{name}") is not none { write_file("box/{name}/x", "mine") }
+  }
+}
+
+// This knows nothing of the format. A file is in the way unless a pack into a new folder makes it.
+test "whatever a folder holds, pack finishes the archive, or names what's in the way and writes nothing" (
+  own: Sheets,
+  other: Sheets,
+  leftovers: [Leftover; 4],
+) with scenarios {
+  names = ["library", "a.pbm.page", "b.pbm.page", "c.pbm.page"]
+  with_scans(() => {
+    pack_sheets(own, "own")
+    pack_sheets(other, "crate")
+    for i, name in names { leave(leftovers[i], name) }
+
+    (wanted, before) = (whole_folder("own"), whole_folder("box"))
+    in_the_way =
+      before.filter(file => not wanted.has(file)).map(file => copy file.0.trim_suffix("/x"))
+    packed = run_command("pack own-scans box")
+    for name in names {
+      expect packed.stderr.contains("box/{name}: ") == in_the_way.has(name)
+    }
+
+    if in_the_way.is_empty() {
+      expect packed.exit_code == 0 and whole_folder("box") == wanted
+    } else {
+      expect packed.exit_code == 1 and packed.stdout.is_empty() and whole_folder("box") == before
+    }
+  })
+}
