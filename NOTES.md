@@ -17,6 +17,7 @@
 11. No damaged TIFF crashes or hangs `pack`, and no damaged page is patched up.
 12. When `pack` prints its summary, every scan that was in the folder just before is either packed or named as left out.
 13. `pack` never exits with 0 if it left out a scan.
+14. A `pack` that's refused for a bad scan or another archive's files writes nothing.
 
 ## Other rules
 - Dots that touch at a side or a corner are one mark.
@@ -42,7 +43,7 @@
 - A scan that changes while it's being packed stops the run with an error, even with `--skip-bad`. So does one that's replaced or added to after its pages were saved, unless all that it then holds was packed. It may be removed by then.
 - A late scan is named without being read, so it may also be bad. A late file that isn't a scan isn't named. If the folder can't be listed again, there's no summary.
 - `pack` writes the fourth version of the format if there's a TIFF among the scans, and otherwise the third. So it refuses a folder that has an archive in one of the first two, even of the same scans.
-- The same scans, under the same names, always give the same archive. An output file that's already there is accepted if it has the same bytes, and is an error otherwise.
+- The same scans, under the same names, always give the same archive. An output file that's already there is accepted if it has the same bytes, and is an error otherwise. So a damaged page has to be moved aside before `pack` will make a lost library again.
 - `pack` refuses a folder that has a page under any name but those of the scans that it packs. A second `pack` into one folder waits for the first, where the disk has locks.
 - `unpack` restores every page that it can, names the others, and then exits with 1. It does the same if an archive in one of the first two versions has fewer pages than were packed.
 - A page's name and its ending .page are compared exactly, so case matters. A link is judged by its own name.

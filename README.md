@@ -17,7 +17,9 @@ Build it with `stet build -o glyphs`. Scans are TIFF files (.tif or .tiff), with
 
 White space may follow a raw (P4) scan's dots only if its first byte of dots isn't itself white space. Otherwise the scan is refused, since that byte might belong to the header, as a blank line would. A raw scan with nothing after its dots is read as PBM defines it: a single byte of white space ends the header.
 
-Keep the library safe, since no page can be read without it. If `pack` or `unpack` is cut short, run it again. The exit code is 1 if anything couldn't be done, and 2 for a wrong command line.
+Keep the library safe, since no page can be read without it. Only the original scans can make it again. If `pack` or `unpack` is cut short, run it again. The exit code is 1 if anything couldn't be done, and 2 for a wrong command line.
+
+If the archive's folder has another archive's library or pages, or anything else under the name of one of its own files, `pack` names each of those, exits with 1, and writes nothing.
 
 The library lists the archive's pages, each by its name and a digest of its dots. So the archive's folder may be moved, copied or renamed, but the files in it have to keep their names.
 - `unpack` restores a file that ends in .page only if it holds the page that was packed into this archive under that name. It names any other on standard error, and writes nothing for it. If the file holds another of the archive's pages, the message says which, so that you can put it back.

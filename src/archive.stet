@@ -38,6 +38,9 @@ pub data Failure { message: Text }
 // A failure that's the fault of one scan, so that the others could be packed without it.
 pub data BadScan { failure: Failure }
 
+// A failure for each file that's in the way of a new archive.
+pub data Occupied { failures: List<Failure> }
+
 fn failure_in(path: Path, reason: Str) -> Failure { Failure { message: "{path}: {reason}" } }
 
 fn failure_from(error: io.Error) -> Failure { Failure { message: error.unquoted() } }
@@ -111,16 +114,17 @@ pub fn pack(scans: Path, names: [Text], archive: Path) -> Summary {
     (edit total, take counted) => total.add(counted),
   )
 
-  // A folder with another archive is refused before it gets any page. That archive's library may
-  // have been lost, so the names have to agree too.
   kit = plan.kit(originals, tally)
   io.make_folders(archive)
   _lock = wait_for_turn(archive)
-  refuse_other_pages(archive, originals.map(source => source.name))
+  present = check_folder(plan, kit, scans, originals, archive)
   save_library(archive, kit.file)
   sizes = map_saving(originals.size, coded_pages_per_core, number => {
     source = originals[number]
-    pack_page(plan, kit, number, scans, source, page_in(archive, source.name))
+    path = page_in(archive, source.name)
+    :same(size) = present[number] else return pack_page(plan, kit, number, scans, source, path)
+    make_durable(path)
+    size
   })
 
   refuse_replaced_scans(scans, names, stats, kit.shelf)
@@ -167,13 +171,53 @@ fn wait_for_turn(archive: Path) -> io.Lock? {
   some(io.lock("{archive}/")) catch io.Error { reason: :unsupported, .. } { none }
 }
 
-fn refuse_other_pages(archive: Path, names: [Text]) {
-  own = Set.of(names)
-  for name in list_pages(archive) {
-    if not own.has(name) {
-      fail failure_in(page_in(archive, name), "it already exists, and isn't a page of these scans")
-    }
+// What a folder already has under the name of one of a new archive's files.
+type Presence = absent | same(size: Size) | other(Failure)
+
+// Fails if any file is in the archive's way, and otherwise returns what's there for each page.
+// Other archives can have the same names and fingerprint, so only a page's very bytes will do.
+fn check_folder(
+  plan: Plan,
+  kit: Kit,
+  scans: Path,
+  originals: [Original],
+  archive: Path,
+) -> List<Presence> {
+  own = Set.of(originals.map(source => source.name))
+  var failures = list_pages(archive).filter(name => not own.has(name)).map(name => {
+    failure_in(page_in(archive, name), "it already exists, and isn't a page of these scans")
+  })
+
+  if presence_of("{archive}/{library_name}", () => copy kit.file) is :other(failure) {
+    failures.push(failure)
   }
+
+  pages = cores.map(List.filled_by(originals.size, number => number), number => {
+    source = originals[number]
+    presence_of(page_in(archive, source.name), () => code_page(plan, kit, number, scans, source))
+  })
+
+  for presence in pages {
+    if presence is :other(failure) { failures.push(failure) }
+  }
+
+  if not failures.is_empty() { fail Occupied { failures } }
+  pages
+}
+
+// `make` gives the bytes that belong at the path. It's only called if there's a file to compare.
+fn presence_of<E>(path: Path, make: fn() -> List<u8> fails E) -> Presence {
+  if io.stat_no_follow(path) is none { return :absent }
+  if not may_be_file(path) {
+    return :other(failure_in(path, "it already exists, and isn't a file"))
+  }
+
+  found = io.read(path) catch error { return :other(failure_from(error)) }
+  if found == make() { :same(found.size) } else { :other(other_contents(path)) }
+}
+
+fn other_contents(path: Path) -> Failure {
+  failure_in(path, "it already exists, with other contents")
 }
 
 fn save_library(archive: Path, file: [u8]) {
@@ -208,9 +252,16 @@ fn pack_page(
 
   claim if succeeds { save_unless_there returned _ }
 
-  file = with_scan(scans, source, (take scan) => plan.page_file(kit, number, scan))
+  file = code_page(plan, kit, number, scans, source)
   save_unless_there(page_path, file)
   file.size
+}
+
+// The scan was good when the plan was made, so if it's bad now, it has changed.
+fn code_page(plan: Plan, kit: Kit, number: Int, scans: Path, source: Original) -> List<u8> {
+  with_scan(scans, source, (take scan) => plan.page_file(kit, number, scan)) catch BadScan(_) {
+    fail failure_of(scans, source, "{packing.Trouble.changed}")
+  }
 }
 
 fn tally_scans(plan: Plan, scans: Path, originals: [Original], numbers: [Int]) -> Tally {
@@ -699,12 +750,13 @@ fn save_unless_there(path: Path, bytes: [u8]) {
   }
 
   io.save_new(path, bytes) catch io.Error { reason: :exists, .. } {
-    if io.read(path) != bytes {
-      fail failure_in(path, "it already exists, with other contents")
-    }
-
-    // The run that wrote it may have been killed before it was durable.
-    io.sync(path)
-    io.sync_parent(path)
+    if io.read(path) != bytes { fail other_contents(path) }
+    make_durable(path)
   }
+}
+
+// The run that wrote a file may have been killed before it was durable.
+fn make_durable(path: Path) {
+  io.sync(path)
+  io.sync_parent(path)
 }

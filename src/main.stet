@@ -2,7 +2,7 @@
 import cli
 import io
 import system
-import ./archive { BadScan, Failure }
+import ./archive { BadScan, Failure, Occupied }
 
 // Codes scans of typed pages without loss, as a library of letter shapes and a file for each page.
 type Command =
@@ -34,6 +34,7 @@ claim never uses files except [
   io.make_folders,
   io.save_new,
   io.stat,
+  io.stat_no_follow,
   io.sync,
   io.sync_parent,
 ]
@@ -165,6 +166,7 @@ fn main() -> u8 {
     match e {
       Failure(failure) => warn(failure.message)
       BadScan(bad) => warn(bad.failure.message)
+      Occupied(folder) => for failure in folder.failures { warn(failure.message) }
       io.Error(error) => warn(error.unquoted())
     }
 

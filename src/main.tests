@@ -161,14 +161,20 @@ test "it's accepted if it has just one of those" with scenarios {
   })
 }
 
+// What pack says of the files in `box` that are in its way.
+fn refusal_of(strays: [Str] = [], unlike: [Str] = []) -> CommandResult {
+  lines = strays.map(name => "box/{name}: it already exists, and isn't a page of these scans")
+    + unlike.map(name => "box/{name}: it already exists, with other contents")
+  refusal(lines.join("\nglyphs: "))
+}
+
 test "packing over another archive leaves it as it was" with scenarios {
   with_archive(() => {
     before = read_file_bytes("box/library")
     expect run_command("pack other box")
-      == refusal("box/a.pbm.page: it already exists, and isn't a page of these scans")
+      == refusal_of(strays: archive_names[1..], unlike: ["library"])
     for name in ["a.pbm", "b.PBM"] { write_file("other/{name}", first_scan) }
-    expect run_command("pack other box")
-      == refusal("box/library: it already exists, with other contents")
+    expect run_command("pack other box") == refusal_of(unlike: archive_names)
     expect read_file_bytes("box/library") == before and read_file_bytes("box/c.pbm.page") is none
     expect run_command("pack scans box").exit_code == 0
   })
@@ -179,7 +185,7 @@ test "so it does if the scans are the same, under other names" with scenarios {
     write_file("renamed/c.pbm", first_scan)
     write_file("renamed/d.pbm", second_scan)
     expect run_command("pack renamed box")
-      == refusal("box/a.pbm.page: it already exists, and isn't a page of these scans")
+      == refusal_of(strays: archive_names[1..], unlike: ["library"])
     expect read_file_bytes("box/c.pbm.page") is none
   })
 }
@@ -954,7 +960,7 @@ test "a scan that's mended later can't join the archive" with scenarios {
     expect run_command("pack --skip-bad shelf box").stdout == two_page_summary
     write_file("shelf/b.pbm", first_scan)
     expect run_command("pack --skip-bad shelf box")
-      == refusal("box/library: it already exists, with other contents")
+      == refusal_of(unlike: ["library", "a.pbm.page", "c.pbm.page"])
     expect run_command("unpack box out") == CommandResult {}
   })
 }
@@ -1319,8 +1325,7 @@ test "a lost library can be made again, even after other scans were refused" wit
     expect run_command("pack one box").exit_code == 0
     whole = whole_folder("box")
     remove_file("box/library")
-    expect run_command("pack two box")
-      == refusal("box/50.pbm.page: it already exists, with other contents")
+    expect run_command("pack two box") == refusal_of(unlike: ["50.pbm.page"])
     expect run_command("pack one box").exit_code == 0 and whole_folder("box") == whole
   })
 }
@@ -1328,8 +1333,7 @@ test "a lost library can be made again, even after other scans were refused" wit
 test "no library is written if a page's file isn't a page at all" with scenarios {
   with_shelf(() => {
     write_file("box/c.pbm.page", "not a page")
-    expect run_command("pack shelf box")
-      == refusal("box/c.pbm.page: it already exists, with other contents")
+    expect run_command("pack shelf box") == refusal_of(unlike: ["c.pbm.page"])
     expect run_command("extract box/library box/c.pbm.page")
       == refusal("box/library: no such file or folder")
   })

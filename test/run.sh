@@ -74,3 +74,15 @@ code=0
 test "$code" = 1
 test ! -s out
 test ! -e bin
+
+# A link that leads nowhere or outside, or a pipe, is in a page's way too.
+mkdir few blocked
+for name in a b c d; do echo 'P1 1 1 1' > few/$name.pbm; done
+ln -s gone blocked/b.pbm.page
+ln -s ../one.tif blocked/c.pbm.page
+mkfifo blocked/d.pbm.page
+code=0
+"$PROGRAM" pack few blocked > out 2> err || code=$?
+test "$code" = 1
+test "$(ls -A blocked | tr '\n' ' ')" = 'b.pbm.page c.pbm.page d.pbm.page '
+test "$(grep -c '^glyphs: blocked/[bcd].pbm.page: ' err)" = 3
