@@ -1381,3 +1381,9 @@ test "whatever a folder holds, pack finishes the archive, or names what's in the
     }
   })
 }
+
+const long_name_reason = "its name is too long, since a page's file name would be over 255 bytes"
+
+test "a scan with a name of 251 bytes is bad" with scenarios {
+  expect_bad_scan("x".repeat(247) + ".pbm", "P1 1 1 1", long_name_reason)
+}
