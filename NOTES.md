@@ -26,10 +26,9 @@
 - A mark joins a close group that its page has already used, if the likeliest of those is close, and otherwise the nearest close group.
 - At most 96 groups of each size are open to new marks. A letter that returns after its group has closed starts a new one. Pages are matched in batches of up to 64, against the groups and shapes as they were when the batch began. A mark that's close to none of those is tried again against the latest.
 - `pack` takes the files directly in its folder whose names end in .pbm, .tif or .tiff, in either case. The ending says which format a file has to be in. It names anything else on standard error, skips it, and still exits with 0. A folder with no scans is an error.
-- A scan is bad if it's refused for what it holds, can't be opened, or is a link to somewhere outside its folder. It can't be opened if access is denied, or if it has gone or is a link that leads nowhere. Without `--skip-bad`, nothing is written if any scan is bad.
+- A scan is bad if it's refused for what it holds or for its name's length, can't be opened, or is a link to somewhere outside its folder. It can't be opened if access is denied, or if it has gone or is a link that leads nowhere. Without `--skip-bad`, nothing is written if any scan is bad.
 - `pack --skip-bad` names the bad scans before it writes anything, each in the line that would have stopped `pack`. A TIFF with several bad pages gets one line. After the summary, a last line says how many bad scans and how many late ones were left out.
 - If a bad scan can't be named, `pack --skip-bad` stops before it writes anything. A lost message about a file that isn't a scan doesn't stop it.
-- A scan whose name is too long to have .page, or a page's number and .page, added is an error, even with `--skip-bad`.
 - A PBM scan may be raw (P4) or plain (P1), and one with a second picture in it is refused. Spaces and comments after a plain scan's last dot are ignored, and README.md says what may follow a raw one's.
 - A TIFF's pages are its directories, in the order that they link, so a thumbnail counts as one.
 - A TIFF page is bad if it doesn't say whether 0 is white or black, states a tag that's needed twice, or lists more or fewer strips than its rows need. A file is cut short even if it has only lost spare bytes, or the value of a tag that isn't kept.

@@ -32,7 +32,7 @@ Only open archives that you trust. The checksums and the 64-bit digests catch ac
 
 ### Bad scans
 
-A scan is bad if it's damaged or of a kind that `pack` doesn't read, if it can't be opened, or if it's a link to somewhere outside its folder. `pack` stops at the first that it finds, before it writes anything. `pack --skip-bad` leaves out each bad scan, and packs the rest.
+A scan is bad if it's damaged or of a kind that `pack` doesn't read, if it can't be opened, if any of its pages' file names would be over 255 bytes, or if it's a link to somewhere outside its folder. `pack` stops at the first that it finds, before it writes anything. `pack --skip-bad` leaves out each bad scan, and packs the rest.
 - It names each one on standard error, with its reason, in the order of their names. A TIFF with a bad page is left out whole.
 - It prints the summary as usual. The exit code is 1 if any scan was left out, and otherwise 0.
 - The archive is the one that the good scans would make by themselves. It doesn't list what was left out, so `unpack` doesn't miss it, and **the messages are the only record.** If a scan can't be named, as when standard error is on a full disk, there's no summary, and the exit code is 1. A scan that's mended later goes into a new archive.

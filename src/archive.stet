@@ -2,6 +2,7 @@
 // is the only module that touches files.
 import cores
 import io
+import system
 import tasks
 import ./damage
 import ./library { Library }
@@ -22,6 +23,7 @@ import ./tiff/tags { Geometry }
 
 const library_name = "library"
 const page_suffix = ".page"
+const max_file_name_bytes = 255
 
 // How many pages a core may have on their way to the disk. Restored ones are far larger, so they
 // take longer to sync.
@@ -364,8 +366,25 @@ fn originals_in(scans: Path, name: Str) -> List<Original> {
     }
   }
 
-  if original.format_of(name) != :tiff { return [original.of_pbm(name)] }
-  original.of_tiff(name, read_directories(scan_in(scans, name)))
+  path = scan_in(scans, name)
+  pages = if original.format_of(name) == :tiff {
+    original.of_tiff(name, read_directories(path))
+  } else {
+    [original.of_pbm(name)]
+  }
+
+  if pages.any(source => is_too_long(source.name)) {
+    reason =
+      "its name is too long, since a page's file name would be over {max_file_name_bytes} bytes"
+    fail BadScan { failure: failure_in(path, reason) }
+  }
+
+  pages
+}
+
+// A byte that isn't UTF-8 takes more room in a Text than it does on the disk.
+fn is_too_long(page_name: Str) -> Bool {
+  system.raw_name_bytes(page_name).size + page_suffix.size > max_file_name_bytes
 }
 
 fn read_directories(path: Path) -> List<Directory> {
