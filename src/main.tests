@@ -1387,3 +1387,16 @@ const long_name_reason = "its name is too long, since a page's file name would b
 test "a scan with a name of 251 bytes is bad" with scenarios {
   expect_bad_scan("x".repeat(247) + ".pbm", "P1 1 1 1", long_name_reason)
 }
+
+test "an archive's folder can be spelled in any way, whether or not it's there" with scenarios {
+  path = each("box/.", "box/", "box/./", "box//.", "./box/./.", "shelf/../box/.")
+  with_shelf(() => {
+    if each(false, true) { write_file("box/notes.txt", "mine") }
+    for _ in 0..2 {
+      expect run_command("pack shelf/. {path}") == CommandResult { stdout: two_page_summary }
+    }
+
+    expect run_command("extract box/library box/c.pbm.page")
+      == CommandResult { stdout: "P4\n8 3\npQq" }
+  })
+}
