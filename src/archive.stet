@@ -170,7 +170,7 @@ fn entries_of(scans: Path, name: Str) -> List<Entry> {
 
 // Keeps any other pack out of the folder until the result is dropped, if the disk has locks.
 fn wait_for_turn(archive: Path) -> io.Lock? {
-  some(io.lock("{archive}/")) catch io.Error { reason: :unsupported, .. } { none }
+  some(io.Folder.open_to_edit(archive).lock()) catch io.Error { reason: :unsupported, .. } { none }
 }
 
 // What a folder already has under the name of one of a new archive's files.

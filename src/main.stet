@@ -29,8 +29,9 @@ claim never uses files except [
   io.open,
   io.File.size,
   io.File.read_exact,
+  io.Folder.open_to_edit,
+  io.Folder.lock,
   io.list_names,
-  io.lock,
   io.make_folders,
   io.save_new,
   io.stat,
