@@ -88,6 +88,13 @@ pub fn pack(scans: Path, names: [Text], archive: Path) -> Summary {
     }
   }
 
+  // If it's refused for a bad scan or a file that's in the way, it has written nothing.
+  claim if fails BadScan(_) { io.make_folders never called }
+  claim if fails BadScan(_) or fails Occupied(_) { io.save_new never called }
+  claim before save_library(to, file) {
+    any check_folder(_, kit, _, _, checked) returned _ { checked == to and kit.file == file }
+  }
+
   stats = names.map(name => look_up(scan_in(scans, name)))
   originals = list_originals(scans, names)
   var survey = Survey()
@@ -195,6 +202,14 @@ fn check_folder(
   }
 
   pages = cores.map(List.filled_by(originals.size, number => number), number => {
+    // A file only counts as the page if it has the bytes that would have been saved.
+    claim if succeeds and result is :same(_) {
+      any io.read(from, _) returned file {
+        from == page_in(archive, originals[number].name)
+          and any code_page(_, _, coded, _, _) returned made { coded == number and made == file }
+      }
+    }
+
     source = originals[number]
     presence_of(page_in(archive, source.name), () => code_page(plan, kit, number, scans, source))
   })
@@ -288,9 +303,22 @@ pub fn list_scans(folder: Path) -> (List<Text>, List<Text>) {
 // Returns the names of the scans that have come since `known` were listed. Only they are looked up,
 // so that the answer is as fresh as it can be.
 pub fn list_late_scans(folder: Path, known: [Text]) -> List<Text> {
+  claim if succeeds {
+    any io.list_names(listed) returned names {
+      listed == folder and every name in names {
+        known.has(name) or result.has(name) or is_scan(folder, name) returned false
+      }
+    }
+  }
+
   earlier = Set.of(known)
   var late = List<Text>()
-  for name in io.list_names(folder) {
+  listing = io.list_names(folder)
+  for i, name in listing {
+    invariant every seen in listing[..i] {
+      known.has(seen) or late.has(seen) or is_scan(folder, seen) returned false
+    }
+
     if not earlier.has(name) and is_scan(folder, name) { late.push(name) }
   }
 

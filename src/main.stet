@@ -52,8 +52,24 @@ fn pack(scans: Path, folder: Path, options: Pack) {
     }
   }
 
+  // So has each that came later, until the archive was finished.
+  claim before io.write_stdout(_) {
+    any archive.list_scans(listed) returned found {
+      listed == scans and after archive.pack(_, _, _) returned _ {
+        any archive.list_late_scans(from, known) returned late {
+          from == scans
+            and known == found.0
+            and every name in late { is_printed(late_message(scans, name)) }
+        }
+      }
+    }
+  }
+
   // It only succeeds if it has packed them all.
   claim if succeeds { is_all_packed(scans, folder) }
+  claim if succeeds {
+    every archive.list_late_scans(_, _) returned late { late.is_empty() }
+  }
 
   (names, others) = archive.list_scans(scans)
   for name in others {
@@ -71,7 +87,7 @@ fn pack(scans: Path, folder: Path, options: Pack) {
 
   done = archive.pack(scans, kept, folder)
   late = archive.list_late_scans(scans, names)
-  for name in late { name_left_out(late_message(scans, name)) }
+  name_late_scans(scans, late)
   io.write_stdout(
     "pages: {done.page_count.with_commas()}, in {done.page_bytes.with_commas()} bytes\n"
       + "shapes: {done.shape_count.with_commas()}, in a library of {done.library_bytes.with_commas()} bytes\n"
@@ -85,6 +101,14 @@ fn pack(scans: Path, folder: Path, options: Pack) {
 
   if not late.is_empty() { counts.push(late.size.with_noun("late scan", "late scans")) }
   if not counts.is_empty() { fail Failure { message: "left out {counts.join(" and ")}" } }
+}
+
+fn name_late_scans(scans: Path, names: [Text]) {
+  claim if succeeds {
+    every name in names { is_printed(late_message(scans, name)) }
+  }
+
+  for name in names { name_left_out(late_message(scans, name)) }
 }
 
 fn late_message(scans: Path, name: Str) -> Text {
