@@ -69,6 +69,8 @@ pub fn list<E>(
     }
 
     pages.push(page)
+
+    // So there can't be more pages than offsets.
     proof pigeonhole_in_range(pages, listed => Int(listed.at), 0, 1 << 32)
     at = page.next
   }
