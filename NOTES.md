@@ -1,7 +1,8 @@
 # Notes
 
 ## Open questions
-1. Should `pack --skip-bad` leave out a scan that can't be opened because the disk is failing or busy, or too many files are open? For now that stops the run, like a failed read. The scan itself may be good, and once it had been left out, a second run couldn't finish the archive.
+1. Should a scan that arrives over one that's already packed be named as left out, with a summary? For now it stops the run, like any scan that changes, since the archive has other dots under its name.
+2. Should a directory that a tag only points to, such as Exif's, count as part of its page? For now it doesn't, so a TIFF that ends with over 512 bytes of that is bad.
 
 ## Rules that must always hold
 1. Every dot of every page comes back exactly, however much one mark looks like another.
@@ -26,12 +27,12 @@
 - A mark joins a close group that its page has already used, if the likeliest of those is close, and otherwise the nearest close group.
 - At most 96 groups of each size are open to new marks. A letter that returns after its group has closed starts a new one. Pages are matched in batches of up to 64, against the groups and shapes as they were when the batch began. A mark that's close to none of those is tried again against the latest.
 - `pack` takes the files directly in its folder whose names end in .pbm, .tif or .tiff, in either case. The ending says which format a file has to be in. It names anything else on standard error, skips it, and still exits with 0. A folder with no scans is an error.
-- A scan is bad if it's refused for what it holds or for its name's length, can't be opened, or is a link to somewhere outside its folder. It can't be opened if access is denied, or if it has gone or is a link that leads nowhere. Without `--skip-bad`, nothing is written if any scan is bad.
+- A scan is bad if it's refused for what it holds or for its name's length, can't be opened, or is a link to somewhere outside its folder. It can't be opened if access is denied, or if it has gone or is a link that leads nowhere. A failing or busy disk, or too many open files, stops the run instead. Without `--skip-bad`, nothing is written if any scan is bad.
 - `pack --skip-bad` names the bad scans before it writes anything, each in the line that would have stopped `pack`. A TIFF with several bad pages gets one line. After the summary, a last line says how many bad scans and how many late ones were left out.
 - If a bad scan can't be named, `pack --skip-bad` stops before it writes anything. A lost message about a file that isn't a scan doesn't stop it.
 - A PBM scan may be raw (P4) or plain (P1), and one with a second picture in it is refused. Spaces and comments after a plain scan's last dot are ignored, and README.md says what may follow a raw one's.
 - A TIFF's pages are its directories, in the order that they link, so a thumbnail counts as one.
-- A TIFF page is bad if it doesn't say whether 0 is white or black, states a tag that's needed twice, or lists more or fewer strips than its rows need. A file is cut short even if it has only lost spare bytes, or the value of a tag that isn't kept.
+- A TIFF page is bad if it doesn't say whether 0 is white or black, states a tag that's needed twice, or lists more or fewer strips than its rows need. A file is cut short even if it has only lost a strip's spare bytes, or the value of a tag that isn't kept.
 - A TIFF page is also bad if it uses Group 4's extension for uncompressed dots, or has an orientation outside 1 to 8 or a unit outside 1 to 3.
 - A resolution is kept as the two numbers that were written, even if one is 0.
 - A Group 4 code that doesn't move along its row, or goes beyond its end, is invalid. A strip needn't have the code that ends a block.

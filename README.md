@@ -60,6 +60,13 @@ A scan with one page is stored as a.tif.page, and one with more as a.tif.1.page,
 
 An archive with a TIFF scan is in the fourth version of the format, which earlier builds can't open. One of only PBM scans is still in the third.
 
+### Limits
+
+- TIFF has no checksums. Other damage that leaves a valid TIFF isn't seen, so **success doesn't show that a shelf is sound.**
+- Only `unpack` checks the limit of 4 GB. So `pack` can accept a TIFF whose pages will only come back one at a time, by `extract`.
+- Dense pages can take gigabytes of memory.
+- A link that leaves its folder isn't followed, even if it comes back in, or is the library for `unpack`.
+
 ## Size and speed
 
 These are for 1,000 made-up A4 certificates at 300 dots to the inch, from 36 typewriters, of which half are ruled forms. They were measured on four cores with AVX-512, and `pack` takes a fifth longer without it. It hasn't been measured on real scans. To make the same scans, run `stet build slow/certificates.stet -o tmp/certificates && tmp/certificates FOLDER`.
@@ -125,14 +132,15 @@ The list of pages costs 17 bytes for each, besides its name. A page from TIFF ad
 | Every dot comes back | The PBM reader takes a file just if it's one whole picture, with nothing after a raw one but the white space that's allowed above. Each page that `pack` saves decodes to its scan's size and dots. For a PBM scan, `unpack` saves just what the page decodes to. | That the right dots are read from a TIFF. |
 | A name gives only its own dots | The library lists each saved page's name with the digest of its dots. From the third version on, `unpack` only saves dots whose digest is listed under that name. `extract` only gives such dots, if it takes the file's name for a page's. | That different dots have different digests, which fails by chance about once in 2^64. |
 | A TIFF comes back whole or not at all | The TIFF reader follows a file's links from its first page to its last. Each TIFF that `unpack` saves reads back as just the pages that the library lists for that scan, in order, with their digests. The one from `extract --tiff` reads back as a listed page, where the library has a list, and as the one with the file's name if that's a page's. | That each page's resolution, unit and orientation get from the scan to the library, and from there to the new file. Also that every page that's found is listed, and that other programs read a TIFF as this one does. The reader and the writer are compared with libtiff, where that's installed. |
-| No damaged TIFF crashes or hangs `pack` | Listing a file's pages and reading their dots never crash, whatever its bytes, if there's enough memory. Both always end, if the file is in memory. | That damage is refused, that packing the dots that were read doesn't crash or hang, and the time and memory that it all takes. |
-| No scan is left out unnoticed | By the time of the summary, each scan that `pack` found at the start has either been handed to the packer, which reported success, or been judged bad and had a message printed. `pack` only exits with 0 if all of them were handed to the packer. | Finding the folder's scans, that just the bad ones are judged bad, and that each message names its own scan. |
+| No damaged TIFF crashes or hangs `pack` | Listing a file's pages and reading their dots never crash, whatever its bytes, if there's enough memory. Both always end, if the file is in memory. | That damage is refused, including extra rows and pages outside the links, that packing the dots that were read doesn't crash or hang, and the time and memory that it all takes. |
+| No scan is left out unnoticed | By the time of the summary, each scan that `pack` found at the start has either been handed to the packer, which reported success, or been judged bad and had its message accepted by standard error. The folder has been listed again since the packer finished, and each new scan has had its message accepted too. `pack` only exits with 0 if all of the first were handed to the packer, and there was no new one. | Telling scans from other files, that just the bad ones are judged bad, and that each message names its own scan. Also noticing a scan that was replaced under the same name. |
+| A refused `pack` writes nothing | If the packer refuses a bad scan, it has made no folder and saved no file. If it refuses files that are in the archive's way, it has saved none. It only saves the library after checking the folder, where a file only counts as a page if it has the bytes that would have been saved. | That this check finds every file that's in the way. It can't find one that another program puts there afterward. |
 | `unpack` exits with 0 only if every page is restored | From the third version on, it finds a failure if any listed page has no file. Each scan that it tries, and whose pages all have files, is either restored or gives a failure. | That each failure is printed, and makes the exit code 1. |
 | A page needs only the library | `extract` reads only the library and the page's file. `pack`'s check uses the library as it's saved, so neither `unpack` nor `extract` finds other dots in those two files, or takes them for damaged. | That a later build still reads them. Samples of all four versions of the format are kept. |
 | Two marks use each shape | Each shape in the library has at least two placements among all of the pages' files. | That each placement lies on a real mark. |
 | A mark with no close match is on its own | A mark only joins a group whose shape is close to it at the time, and any other starts a group of its own. Each mark is judged again against its group's final shape, and only keeps that if it's close, within a dot of its center. A mark that stays in a group has no shape just if it's alone there. | Finding the marks, measuring how close they are, choosing a group's shape, and finding a close group whenever there is one. Also that the second judging's results are the ones used, that a close mark stays in its group, and that its shape is laid where it was close. |
 | A damaged archive gives an error | A page or a library is only decoded if its checksum matches, and changing any one byte breaks that. A page is only decoded with a library that has the fingerprint that the page names. | Wider damage, and that a forged file with a correct checksum doesn't cause a crash. |
-| No file is replaced | The program only reads, lists, looks up, locks and syncs files, makes folders, and saves under names that are free. | That a kill, a power cut, a full or failing disk or a second `pack` leaves no partial page. Also that `pack` adds nothing to another archive's folder, if that still has its library. **If the library is lost, it can,** as REVIEWS.md shows. |
+| No file is replaced | The program only reads, lists, looks up, locks and syncs files, makes folders, and saves under names that are free. | That a kill, a power cut, a full or failing disk or a second `pack` leaves no partial page. |
 
 It's also proved that some parts of a file read back as they were written: its bits, its lists of numbers, a page's placements, and the wrapping with the checksum. For the dots themselves, the shapes, the model and the rest, that's only tested, on generated pages, bad matches, a million typed marks and pages of noise. A slip there would stop `pack`.
 
@@ -144,4 +152,6 @@ It's also proved that some parts of a file read back as they were written: its b
 - That Group 4 runs of every length up to 5,400 are coded as libtiff codes them, and that every length up to 65,535 comes back.
 - That a TIFF with lost, swapped or copied pages isn't restored, and that each such page is named.
 - That `--skip-bad` gives the archive, the summary and the reasons that moving the bad scans aside would, and that a second run finishes it after a kill, a power cut or a full or failing disk.
+- That a scan is packed or named, whichever of `pack`'s file operations it arrives before, until the last page is saved.
+- That scans with names of each length near 255 bytes come back or are bad, even if those aren't UTF-8.
 - That the archive is the same on one core as on several.

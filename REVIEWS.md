@@ -1,5 +1,7 @@
 # Reviews
 
+Each describes the commit that it names. Bugs 1, 3 and 4 have since been fixed, and the owner has answered all nine questions. README.md gives the limits that stay, which include bug 2.
+
 ## 2027-01-07, of fe81b56
 
 Two bugs were found. Both give an error, and neither gives a wrong page or loses a dot.
