@@ -1,9 +1,5 @@
 # Notes
 
-## Open questions
-1. Should a scan that arrives over one that's already packed be named as left out, with a summary? For now it stops the run, like any scan that changes, since the archive has other dots under its name.
-2. Should a directory that a tag only points to, such as Exif's, count as part of its page? For now it doesn't, so a TIFF that ends with over 512 bytes of that is bad.
-
 ## Rules that must always hold
 1. Every dot of every page comes back exactly, however much one mark looks like another.
 2. A page can be restored from its own file and the library, with no other page at hand.

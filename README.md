@@ -43,7 +43,7 @@ A scan is bad if it's damaged or of a kind that `pack` doesn't read, if it can't
 
 Just before its summary, with or without `--skip-bad`, `pack` lists the folder again, and names each scan that has arrived meanwhile as left out. If there's any, it exits with 1, with the summary and the archive of the others. A late scan goes into a new archive.
 
-One that arrives under the name of a scan that's already been read stops the run, with no summary. `pack` notices that by the file's size, time or identity, even after its pages are saved.
+One that arrives under the name of a scan that's already been read stops the run, with no summary, unless all that it holds was packed. `pack` notices that by the file's size, time or identity, even after its pages are saved.
 
 ### TIFF
 
@@ -63,6 +63,7 @@ An archive with a TIFF scan is in the fourth version of the format, which earlie
 ### Limits
 
 - TIFF has no checksums. Other damage that leaves a valid TIFF isn't seen, so **success doesn't show that a shelf is sound.**
+- A directory that a tag only points to, such as Exif's, isn't part of its page. So a TIFF that ends with more than 512 bytes of one is a bad scan.
 - Only `unpack` checks the limit of 4 GB. So `pack` can accept a TIFF whose pages will only come back one at a time, by `extract`.
 - Dense pages can take gigabytes of memory.
 - A link that leaves its folder isn't followed, even if it comes back in, or is the library for `unpack`.
