@@ -18,6 +18,7 @@ import ./tiff/directory { Directory }
 import ./tiff/fields
 import ./tiff/flaw { Flaw, Problem }
 import ./tiff/output { CodedPage, Essence, Writer }
+import ./tiff/source { Source }
 import ./tiff/strips
 import ./tiff/tags { Geometry }
 
@@ -415,13 +416,22 @@ fn is_too_long(page_name: Str) -> Bool {
   system.raw_name_bytes(page_name).size + page_suffix.size > max_file_name_bytes
 }
 
-fn read_directories(path: Path) -> List<Directory> {
+// A TIFF scan that's open, with the size that it had then.
+type TiffFile { file: io.File, first_size: Size }
+
+fn TiffFile.open(path: Path) -> TiffFile {
   file = io.open(path)
-  directory.list(
-    file.size(),
-    directory.max_scan_side,
-    (at, size) => file.read_exact(at, size),
-  ) catch Problem(problem) {
+  TiffFile { first_size: file.size(), file }
+}
+
+TiffFile is Source {
+  fn size(self) -> Size { @first_size }
+
+  fn part(self, at: Int, size: Int) -> List<u8>? fails io.Error { @file.read_exact(at, size) }
+}
+
+fn read_directories(path: Path) -> List<Directory> {
+  directory.list(TiffFile.open(path), directory.max_scan_side) catch Problem(problem) {
     fail BadScan { failure: failure_in(path, "{problem}") }
   }
 }
@@ -451,14 +461,13 @@ fn read_scan(scans: Path, source: Original) -> List<u8> {
 
 // Only this page's bytes are read. The passes notice if its dots change, and this if its tags do.
 fn read_tiff_page(path: Path, listed: Directory) -> List<u8> {
-  file = io.open(path)
-  header = fields.read_header(file.size(), (at, size) => file.read_exact(at, size))
-  if header != listed.header
-      or directory.read_at(header, listed.at, (at, size) => file.read_exact(at, size)) != listed {
+  file = TiffFile.open(path)
+  header = fields.read_header(file)
+  if header != listed.header or directory.read_at(header, listed.at, file) != listed {
     fail packing.Trouble.changed
   }
 
-  strips.read_page(listed, (at, size) => file.read_exact(at, size)).into_file()
+  strips.read_page(listed, file).into_file()
 }
 
 // Passes a page to `use` as a PBM file, and names it if there's something wrong with it.

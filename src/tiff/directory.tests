@@ -1,9 +1,8 @@
 import cursor { ByteOrder }
-import ./scanner { Sheet, file_of, line_of, part_of }
+import ./scanner { Sheet, file_of, line_of }
+import ./source { InMemory }
 
-fn listed(file: [u8]) -> List<Directory> {
-  list(file.size, max_scan_side, (at, size) => part_of(file, at, size))
-}
+fn listed(file: [u8]) -> List<Directory> { list(InMemory(file), max_scan_side) }
 
 fn problem_of(file: [u8]) -> Text {
   _ = listed(file) catch e { return "{e}" }

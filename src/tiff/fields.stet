@@ -1,10 +1,8 @@
 // The outer structure of a TIFF file. Its header links to the first page's directory, which lists
 // that page's fields and links to the next. A field is a tag and its values.
-//
-// A file may be too large to hold, so these functions ask `read` for just the bytes that they need.
-// It takes an offset and a size, and returns none if the file ends first.
 import cursor { ByteOrder }
 import ./flaw { Flaw }
+import ./source { Source }
 import ./tags { Fraction, Tag }
 
 pub const header_size = 8
@@ -12,8 +10,9 @@ pub const field_size = 12
 
 pub data Header { file_size: Size, order: ByteOrder, first: u32 }
 
-pub fn read_header<E>(file_size: Size, read: fn(Int, Int) -> List<u8>? fails E) -> Header {
-  bytes = read(0, min(file_size, header_size)) else fail Flaw.cut_short
+pub fn read_header(file: any Source) -> Header {
+  file_size = file.size()
+  bytes = file.part(0, min(file_size, header_size)) else fail Flaw.cut_short
   order = match bytes {
     ['I', 'I', 42, 0, ..] => ByteOrder.little
     ['M', 'M', 0, 42, ..] => ByteOrder.big
@@ -37,15 +36,10 @@ pub fn Header.expect_inside(self, at: Size, size: Size) {
   if at + size > @file_size { fail Flaw.cut_short }
 }
 
-pub fn Header.bytes<E>(
-  self,
-  at: Size,
-  size: Size,
-  read: fn(Int, Int) -> List<u8>? fails E,
-) -> List<u8> {
+pub fn Header.bytes(self, at: Size, size: Size, file: any Source) -> List<u8> {
   @expect_inside(at, size)
   if at < header_size and size > 0 { fail Flaw.bad_offset }
-  read(at, size) else fail Flaw.cut_short
+  file.part(at, size) else fail Flaw.cut_short
 }
 
 // `at` is where its values are in the file.
@@ -57,10 +51,10 @@ fn Field.size(self) -> Size { Int(@count) * tags.size_of(@kind) }
 // where the directory and the values of all of its fields, known or not, have ended.
 pub data Fields { header: Header, known: List<Field>, next: u32, end: Size }
 
-pub fn Header.fields<E>(self, at: u32, read: fn(Int, Int) -> List<u8>? fails E) -> Fields {
-  size = field_size * Int(short_at(@order, @bytes(at, 2, read), 0))
+pub fn Header.fields(self, at: u32, file: any Source) -> Fields {
+  size = field_size * Int(short_at(@order, @bytes(at, 2, file), 0))
   first = Int(at) + 2
-  bytes = @bytes(first, size + 4, read)
+  bytes = @bytes(first, size + 4, file)
   var known = List<Field>(), end = first + size + 4
   for start in 0..size by field_size {
     (kind, count) = (short_at(@order, bytes, start + 2), long_at(@order, bytes, start + 4))
@@ -86,19 +80,14 @@ pub fn Header.fields<E>(self, at: u32, read: fn(Int, Int) -> List<u8>? fails E) 
 pub fn Fields.find(self, tag: Tag) -> Field? { @known.first_where(field => field.tag == tag) }
 
 // Returns a field's whole numbers, of which there have to be just `count`.
-pub fn Header.numbers<E>(
-  self,
-  field: Field,
-  count: Size,
-  read: fn(Int, Int) -> List<u8>? fails E,
-) -> List<u32> {
+pub fn Header.numbers(self, field: Field, count: Size, file: any Source) -> List<u32> {
   claim if succeeds { result.size == count }
 
   if field.count != count or not [tags.byte, tags.short, tags.long].has(field.kind) {
     fail Flaw.invalid(field.tag)
   }
 
-  bytes = @bytes(field.at, field.size(), read)
+  bytes = @bytes(field.at, field.size(), file)
   List.filled_by(count, i => {
     if field.kind == tags.long { return long_at(@order, bytes, 4 * i) }
     if field.kind == tags.short { return u32(short_at(@order, bytes, 2 * i)) }
@@ -106,13 +95,13 @@ pub fn Header.numbers<E>(
   })
 }
 
-pub fn Fields.number<E>(self, tag: Tag, read: fn(Int, Int) -> List<u8>? fails E) -> Int? {
-  Int(@header.numbers(try @find(tag), 1, read)[0])
+pub fn Fields.number(self, tag: Tag, file: any Source) -> Int? {
+  Int(@header.numbers(try @find(tag), 1, file)[0])
 }
 
-pub fn Fields.fraction<E>(self, tag: Tag, read: fn(Int, Int) -> List<u8>? fails E) -> Fraction? {
+pub fn Fields.fraction(self, tag: Tag, file: any Source) -> Fraction? {
   field = try @find(tag)
   if field.kind != tags.rational or field.count != 1 { fail Flaw.invalid(tag) }
-  (order, bytes) = (@header.order, @header.bytes(field.at, field.size(), read))
+  (order, bytes) = (@header.order, @header.bytes(field.at, field.size(), file))
   Fraction { numerator: long_at(order, bytes, 0), denominator: long_at(order, bytes, 4) }
 }

@@ -1,14 +1,15 @@
-import ./scanner { Sheet, file_of, part_of }
+import ./scanner { Sheet, file_of }
+import ./source { InMemory }
 
 fn first_fields(file: [u8]) -> Fields {
-  header = read_header(file.size, (at, size) => part_of(file, at, size))
-  header.fields(header.first, (at, size) => part_of(file, at, size))
+  header = read_header(InMemory(file))
+  header.fields(header.first, InMemory(file))
 }
 
 fn sizes_in(file: [u8], count: Size) -> List<u32> {
   found = first_fields(file)
   field = found.find(:strip_sizes) else panic("it has that tag")
-  found.header.numbers(field, count, (at, size) => part_of(file, at, size))
+  found.header.numbers(field, count, InMemory(file))
 }
 
 test "numbers are read in either byte order and any size, in their field or beyond it" {
@@ -23,11 +24,10 @@ test "numbers are read in either byte order and any size, in their field or beyo
 test "a fraction is read as it was written, and only from a fraction" {
   file = file_of([Sheet {}.having(282, 5, [600, 2]).having(283, 4, [300])], each(ByteOrder.all))
   found = first_fields(file)
-  expect found.fraction(:across, (at, size) => part_of(file, at, size))
-    == Fraction { numerator: 600, denominator: 2 }
-  expect found.fraction(:down, (at, size) => part_of(file, at, size)) fails Flaw.invalid(:down)
-  expect found.number(:across, (at, size) => part_of(file, at, size)) fails Flaw.invalid(:across)
-  expect found.number(:unit, (at, size) => part_of(file, at, size)) is none
+  expect found.fraction(:across, InMemory(file)) == Fraction { numerator: 600, denominator: 2 }
+  expect found.fraction(:down, InMemory(file)) fails Flaw.invalid(:down)
+  expect found.number(:across, InMemory(file)) fails Flaw.invalid(:across)
+  expect found.number(:unit, InMemory(file)) is none
 }
 
 test "a file is cut short if it loses even a value that isn't needed" {

@@ -7,6 +7,7 @@ import ../picture { Picture }
 import ../roster
 import ./directory { Coding, Directory }
 import ./group4
+import ./source { InMemory }
 import ./strips
 import ./tags { Geometry, Tag, long, rational, short }
 
@@ -92,23 +93,14 @@ pub fn pages_in(file: [u8]) -> List<Essence>? {
   // No file can hang the reader. This is claimed here, since `pack`'s reads wait for the disk.
   claim terminates
 
-  pages = directory.list(
-    file.size,
-    bitmap.max_side,
-    (at, size) => part_of(file, at, size),
-  ) catch _ {
-    return none
-  }
-
+  pages = directory.list(InMemory(file), bitmap.max_side) catch _ { return none }
   some(parallel.map(pages, page => essence_of(file, page))) catch _ { none }
 }
 
 fn essence_of(file: [u8], page: Directory) -> Essence {
-  dots = strips.read_page(page, (at, size) => part_of(file, at, size))
+  dots = strips.read_page(page, InMemory(file))
   Essence { digest: roster.digest_of(dots), geometry: page.geometry }
 }
-
-fn part_of(file: [u8], at: Int, size: Int) -> List<u8>? { copy (try file.slice(at, at + size)) }
 
 // Returns a file of one page.
 pub fn file_of(page: Picture, geometry: Geometry) -> List<u8> {

@@ -16,13 +16,12 @@ test "any pages are written in order, in Group 4 with 0 as white" (
   }
 
   file = writer.finish(wanted)
-  found = directory.list(file.size, 140, (at, size) => part_of(file, at, size))
+  found = directory.list(InMemory(file), 140)
   expect found.size == 3
   for i, page in found {
     expect page.coding == :group4 and not page.is_zero_black and page.at % 2 == 0
     expect page.geometry == pages[i].1
-    expect strips.read_page(page, (at, size) => part_of(file, at, size)).bitmap()
-      == pages[i].0.bitmap()
+    expect strips.read_page(page, InMemory(file)).bitmap() == pages[i].0.bitmap()
   }
 }
 

@@ -56,8 +56,6 @@ fn spelled(number: Int, size: Int, order: ByteOrder) -> List<u8> {
   List.filled_by(size, i => u8.wrap(number >> (8 * if order == :big { size - 1 - i } else { i })))
 }
 
-pub fn part_of(file: [u8], at: Int, size: Int) -> List<u8>? { copy (try file.slice(at, at + size)) }
-
 pub fn Sheet.lacking(take self, tag: Int) -> Sheet {
   _ = @fields.swap_remove(tag)
   self

@@ -1,11 +1,11 @@
 import cursor { ByteOrder }
 import ../drawing { Speckle, bitmap_by, drawn }
-import ./scanner { Method, Style, file_of, line_of, part_of, sheet_of }
+import ./scanner { Method, Style, file_of, line_of, sheet_of }
+import ./source { InMemory }
 
 fn pages_of(file: [u8]) -> List<Picture> {
-  directory
-    .list(file.size, directory.max_scan_side, (at, size) => part_of(file, at, size))
-    .map(page => read_page(page, (at, size) => part_of(file, at, size)))
+  directory.list(InMemory(file), directory.max_scan_side)
+    .map(page => read_page(page, InMemory(file)))
 }
 
 test "each page's dots are read, however it's stored" (
@@ -28,14 +28,23 @@ test "a strip that's much larger than its dots is read to its end" {
   expect pages_of(file_of([sheet_of(dots)])) == [Picture.of(dots)]
 }
 
+// A file that fails the test if 100 bytes are asked for at once.
+data ReadSparingly { file: InMemory }
+
+ReadSparingly is Source {
+  fn size(self) -> Size { @file.size() }
+
+  fn part(self, at: Int, size: Int) -> List<u8>? {
+    expect size < 100
+    @file.part(at, size)
+  }
+}
+
 test "Group 4's spare bytes aren't read, however many there are" {
   coded = sheet_of(drawn(".......#")).strips + List.filled(5000, each(u8(0), 1, 255))
   file = file_of([line_of(coded).having(256, 3, [8]).having(259, 3, [4])])
-  page = directory.list(file.size, 8, (at, size) => part_of(file, at, size))[0]
-  _ = read_page(page, (at, size) => {
-    expect size < 100
-    part_of(file, at, size)
-  })
+  page = directory.list(InMemory(file), 8)[0]
+  _ = read_page(page, ReadSparingly { file: InMemory(file) })
 }
 
 test "a page is refused if its strips don't have all of its rows" {
