@@ -17,6 +17,7 @@ import ./roster { Entry, TiffScan }
 import ./tiff/directory { Directory }
 import ./tiff/fields
 import ./tiff/flaw { Flaw, Problem }
+import ./tiff/limits { max_scan_side }
 import ./tiff/output { CodedPage, Essence, Writer }
 import ./tiff/source { Source }
 import ./tiff/strips
@@ -431,7 +432,7 @@ TiffFile is Source {
 }
 
 fn read_directories(path: Path) -> List<Directory> {
-  directory.list(TiffFile.open(path), directory.max_scan_side) catch Problem(problem) {
+  directory.list(TiffFile.open(path), max_scan_side) catch Problem(problem) {
     fail BadScan { failure: failure_in(path, "{problem}") }
   }
 }

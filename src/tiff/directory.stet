@@ -2,11 +2,10 @@
 import ../area { Area }
 import ../bitmap { Side }
 import ./fields { Field, Fields, Header }
-import ./flaw { Flaw, Problem, max_tail_bytes }
+import ./flaw { Flaw, Problem }
+import ./limits { max_tail_bytes }
 import ./source { Source }
 import ./tags { Geometry, Orientation, Tag, Unit }
-
-pub const max_scan_side = 65_535
 
 // How much of a file's tail is held at once.
 const tail_chunk_size = 1 << 16

@@ -1,4 +1,5 @@
 import cursor { ByteOrder }
+import ./limits { max_scan_side }
 import ./scanner { Sheet, file_of, line_of }
 import ./source { InMemory }
 

@@ -1,11 +1,7 @@
 // The reasons why a TIFF file, or one of its pages, can't be read.
+import system
+import ./limits { max_scan_side, max_tail_bytes }
 import ./tags { Tag }
-
-// How many bytes may follow a strip's rows, unless it's in Group 4.
-pub const max_spare_bytes = 3
-
-// How many bytes may follow a file's pages, unless they're all zero.
-pub const max_tail_bytes = 512
 
 pub type Flaw =
   | not_tiff
@@ -34,8 +30,7 @@ Flaw is Shown {
       :no_pages => "it has no pages"
       :looped => "its pages link in a loop"
       :cut_short => "the file is cut short"
-      :long_tail =>
-        "it goes on for over 512 bytes after its pages, as if another file were joined to it"
+      :long_tail => "it goes on for over {max_tail_bytes} bytes after its pages, as if another file were joined to it"
       :sub_pages => "it has a SubIFDs tag, whose pages wouldn't be kept"
       :bad_offset => "it has an offset that points into the file's header"
       :missing(tag) => "it has no {tag.title} tag"
@@ -44,7 +39,7 @@ Flaw is Shown {
       :color => "it's in color, and not black and white"
       :tiled => "it's in tiles, and not in strips"
       :compression(number) => "it has compression {number}, which isn't PackBits or Group 4"
-      :too_large => "it has a side of over 65,535 dots"
+      :too_large => "it has a side of over {system.unquoted_line(max_scan_side.with_commas())} dots"
       :bad_rows => "its coded rows are invalid"
       :too_few_rows => "it has too few coded rows"
       :too_many_rows => "it has a strip that goes on past its stated rows"

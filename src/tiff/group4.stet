@@ -101,18 +101,33 @@ fn put_row(edit writer: Writer, above: Row, row: Row) {
   }
 }
 
-// Whether the rows ended at something that isn't a row, or more bytes might have made another.
-pub type Ending = closed | open
-
-// Fills `rows`, which have to be white. They may be followed by exactly `filler` more or by none,
-// and then by anything but a whole, valid row.
-pub fn decode(coded: [u8], area: Area, filler: Size, edit rows: [u8]) -> Ending {
+// Fills `rows`, which have to be white. Returns how many more whole, valid rows follow them, up to
+// `max_extra`.
+pub fn decode(coded: [u8], area: Area, max_extra: Size, edit rows: [u8]) -> Size {
   require rows.size == area.size()
 
   claim never panics
   claim terminates
 
   var reader = bits.reader(coded)
+  get_rows(edit reader, area, max_extra, edit rows)
+}
+
+// Does the same with only the first of a strip's bytes. Returns none if the rest might matter.
+pub fn decode_start(start: [u8], area: Area, max_extra: Size, edit rows: [u8]) -> Size? {
+  require rows.size == area.size()
+
+  claim never panics
+  claim terminates
+
+  var reader = bits.reader(start)
+  extra = get_rows(edit reader, area, max_extra, edit rows) catch _ { return none }
+
+  // What stopped the count may have been a code that was cut off.
+  if reader.remaining() < runs.max_code_size { none } else { extra }
+}
+
+fn get_rows(edit reader: Reader, area: Area, max_extra: Size, edit rows: [u8]) -> Size {
   var above = Row { width: area.width }, row = Row { width: area.width }
   for y in 0..area.height {
     get_row(edit reader, above, edit row)
@@ -120,16 +135,12 @@ pub fn decode(coded: [u8], area: Area, filler: Size, edit rows: [u8]) -> Ending 
     swap(edit above, edit row)
   }
 
-  for extra in 0..=filler {
-    get_row(edit reader, above, edit row) catch _ {
-      if extra != 0 and extra != filler { break }
-      return if reader.remaining() < runs.max_code_size { :open } else { :closed }
-    }
-
+  for extra in 0..max_extra {
+    get_row(edit reader, above, edit row) catch _ { return extra }
     swap(edit above, edit row)
   }
 
-  fail Flaw.too_many_rows
+  max_extra
 }
 
 type Mode = pass | horizontal | vertical(Int)

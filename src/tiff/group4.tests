@@ -9,7 +9,7 @@ fn encoded(page: Picture) -> List<u8> { encode(page.area(), page.rows()) }
 fn decoded(coded: [u8], width: Int, height: Int) -> Picture {
   var page = Picture.blank(width, height)
   area = page.area()
-  _ = decode(coded, area, 0, edit page.rows())
+  if decode(coded, area, 1, edit page.rows()) > 0 { fail Flaw.too_many_rows }
   page
 }
 

@@ -3,12 +3,11 @@
 import cursor { Cursor }
 import ../area { Area }
 import ../bitmap
-import ./flaw { Flaw, max_spare_bytes }
+import ./flaw { Flaw }
 
-// Fills `rows`. They may be followed by exactly `filler` more or by none, and then by a few spare
-// bytes.
-pub fn decode(coded: [u8], area: Area, filler: Size, edit rows: [u8]) {
-  require rows.size == area.size(), filler <= bitmap.max_side
+// Fills `rows`, and returns how many bytes are left over.
+pub fn decode(coded: [u8], area: Area, edit rows: [u8]) -> Size {
+  require rows.size == area.size()
 
   claim never panics
   claim terminates
@@ -19,11 +18,19 @@ pub fn decode(coded: [u8], area: Area, filler: Size, edit rows: [u8]) {
   // TIFF packs each row by itself, though some writers don't. A damaged length also runs on into
   // the next row, but then it leaves bytes over.
   if spans_rows and not reader.is_at_end() { fail Flaw.bad_rows }
-  if reader.remaining() <= max_spare_bytes { return }
+  reader.remaining()
+}
 
-  var ignored = List.filled(filler * area.row_size(), u8(0))
-  _ = get_rows(edit reader, area.row_size(), edit ignored) catch _ { fail Flaw.too_many_rows }
-  if reader.remaining() > max_spare_bytes { fail Flaw.too_many_rows }
+// Returns how many bytes follow this many rows of the area's width, or none if it hasn't that many.
+pub fn bytes_after(coded: [u8], area: Area, row_count: Size) -> Size? {
+  require row_count <= bitmap.max_side
+
+  claim never panics
+  claim terminates
+
+  var reader = cursor.new(coded), ignored = List.filled(row_count * area.row_size(), u8(0))
+  _ = get_rows(edit reader, area.row_size(), edit ignored) catch _ { return none }
+  reader.remaining()
 }
 
 // Returns whether any run went on into the next row.

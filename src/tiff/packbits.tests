@@ -1,6 +1,9 @@
+import ./limits
+
 fn decoded(coded: [u8], row_size: Int, height: Int) -> List<u8> {
   var rows = List.filled(row_size * height, u8(0))
-  decode(coded, Area { width: 8 * row_size, height }, 0, edit rows)
+  left = decode(coded, Area { width: 8 * row_size, height }, edit rows)
+  expect left <= limits.max_spare_bytes
   rows
 }
 

@@ -4,8 +4,7 @@ import ./scanner { Method, Style, file_of, line_of, sheet_of }
 import ./source { InMemory }
 
 fn pages_of(file: [u8]) -> List<Picture> {
-  directory.list(InMemory(file), directory.max_scan_side)
-    .map(page => read_page(page, InMemory(file)))
+  directory.list(InMemory(file), limits.max_scan_side).map(page => read_page(page, InMemory(file)))
 }
 
 test "each page's dots are read, however it's stored" (
