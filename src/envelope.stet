@@ -6,18 +6,16 @@
 //   4 bytes   the CRC-32 of all that comes before, lowest byte first
 import crc
 import ./damage { Damage }
+import ./version { Version }
 
-pub const first_version = 1
-const second_version = 2
-pub const third_version = 3
-pub const fourth_version = 4
-const header_size = 5
+pub const header_size = 5
 
-// The fourth version only changed the library, so its pages are in the third.
-pub table Kind | signature: Str | mismatch: Damage | latest_version: u8 {
-  library      | "GLYL"         | :not_library     | fourth_version
-  page         | "GLYP"         | :not_page        | third_version
+pub table Kind | signature: Str | mismatch: Damage | latest: Version {
+  library      | "GLYL"         | :not_library     | version.latest_for_libraries
+  page         | "GLYP"         | :not_page        | version.latest_for_pages
 }
+
+pub data Opened { version: Version, contents: [u8] }
 
 pub spec fn is_intact(file: [u8]) -> Bool {
   file.size >= 4 and file.le32(file.size - 4) == crc.crc32_of(0, file[..file.size - 4])
@@ -33,36 +31,29 @@ pub proof fn a_changed_byte_shows(file: [u8], at: Int, byte: u8) {
   if at < end { crc.crc32_shows_change(0, file[..end], at, byte) }
 }
 
-pub proof fn contents_come_back(kind: Kind, contents: [u8]) {
-  claim open(kind, seal(kind, contents)) == contents
+pub proof fn contents_come_back(kind: Kind, version: Version, contents: [u8]) {
+  require version.number <= kind.latest.number
+
+  claim open(kind, seal(kind, version, contents)) == Opened { version, contents }
 }
 
-pub fn seal(kind: Kind, contents: [u8], version: u8 = third_version) -> List<u8> {
-  var file = concat([kind.signature, [version], contents])
+pub fn seal(kind: Kind, version: Version, contents: [u8]) -> List<u8> {
+  var file = concat([kind.signature, [version.number], contents])
   file.put_le32(crc.crc32(0, file))
   file
 }
 
-// Returns the contents.
-pub fn open(kind: Kind, file: [u8]) -> [u8] {
+pub fn open(kind: Kind, file: [u8]) -> Opened {
   claim never panics
   claim if succeeds {
-    is_intact(file) and result == file[header_size..file.size - 4]
+    is_intact(file) and result.contents == file[header_size..file.size - 4]
   }
 
   if not file.starts_with(kind.signature) { fail kind.mismatch }
   end = file.size - 4
   if end < header_size { fail Damage.corrupt }
-  if not (first_version <= file[header_size - 1] <= kind.latest_version) {
-    fail Damage.other_version
-  }
-
+  stated = version.numbered(file[header_size - 1]) else fail Damage.other_version
+  if stated.number > kind.latest.number { fail Damage.other_version }
   if crc.crc32(0, file[..end]) != file.load_le32(end) { fail Damage.corrupt }
-  file[header_size..end]
+  Opened { version: stated, contents: file[header_size..end] }
 }
-
-pub fn is_first_version(file: [u8]) -> Bool { file.get(header_size - 1) == first_version }
-
-pub fn is_second_version(file: [u8]) -> Bool { file.get(header_size - 1) == second_version }
-
-pub fn is_fourth_version(file: [u8]) -> Bool { file.get(header_size - 1) == fourth_version }

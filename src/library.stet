@@ -1,13 +1,13 @@
 // The file that all of an archive's pages share. Inside its envelope, it has:
 //
 //   varint          how many pages were coded with it
-//   …               the roster of those pages, which the second version lacks
+//   …               the roster of those pages, if its version has one
 //   varint, bytes   a stack with the model, and then a series of where each shape's bytes start
 //   the rest        each shape's bytes
 //
 // Each page repeats the library's fingerprint, which is the start of the SHA-256 of all that
-// follows the roster, since that's what the page is coded with. In earlier versions it's the whole
-// file's.
+// follows the roster, since that's what the page is coded with. version.stet says how the earlier
+// versions differ.
 import cursor
 import leb128
 import parallel
@@ -23,17 +23,20 @@ import ./roster { Entry }
 import ./series
 import ./shape_code
 import ./v1/library as v1
+import ./version { Version }
 
 // Only `decode` makes one, so pages are coded with just what a later reader will find in the file.
 pub type Library {
+  pub readonly version: Version,
   pub readonly page_count: Size,
   pub readonly fingerprint: u64,
-  pub readonly roster: List<Entry>?,  // none before the third version
+  pub readonly roster: List<Entry>?,
   pub readonly contents: Contents,
 }
+  claim (@roster is not none) == @version.has_roster
+  claim (@contents is :stock(_)) == @version.has_stock
 
-// The stock has been the same since the second version.
-pub type Contents = first_version(v1.Library) | current(Stock)
+pub type Contents = v1(v1.Library) | stock(Stock)
 
 // A shape stays coded until a page asks for it, unless they've all been loaded.
 pub type Stock { pub readonly coded: CodedShapes, pub readonly loaded: List<Bitmap> = [] }
@@ -54,44 +57,38 @@ pub fn encode(pages: [Entry], shapes: [Bitmap], odds: Model) -> List<u8> {
   var writer = Writer(), contents = List<u8>()
   series.put_rising(edit writer, shape_starts)
   model.put(edit writer, odds)
+  version = roster.version_for(pages)
   leb128.put(edit contents, u64(pages.size))
-  roster.put(edit contents, pages)
+  roster.put(edit contents, pages, version)
   cursor.put_length_prefixed(edit contents, writer.finish())
   contents.append(shape_bytes)
-  version: u8 = if roster.needs_sources(pages) {
-    envelope.fourth_version
-  } else {
-    envelope.third_version
-  }
-
-  envelope.seal(:library, contents, version)
+  envelope.seal(:library, version, contents)
 }
 
 pub fn decode(file: [u8]) -> Library {
   claim if succeeds { envelope.is_intact(file) }
 
-  var header = cursor.new(envelope.open(:library, file))
+  envelope.Opened { version, contents } = envelope.open(:library, file)
+  var header = cursor.new(contents)
   page_count = header.varint_size() catch _ { fail Damage.corrupt }
-  is_old = envelope.is_first_version(file) or envelope.is_second_version(file)
-  has_sources = envelope.is_fourth_version(file)
-  pages = if is_old { none } else { some(roster.get(edit header, page_count, has_sources)) }
-  fingerprint = sha256.sha256(if is_old { file } else { header.rest }).load_le64(0)
-  if envelope.is_first_version(file) {
-    return Library {
-      page_count,
-      fingerprint,
-      roster: none,
-      contents: :first_version(v1.decode(file)),
-    }
+  pages = if version.has_roster { some(roster.get(edit header, page_count, version)) } else { none }
+  fingerprint = sha256.sha256(if version.has_roster { header.rest } else { file }).load_le64(0)
+  Library {
+    version,
+    page_count,
+    fingerprint,
+    roster: pages,
+    contents: if version.has_stock { :stock(get_stock(header)) } else { :v1(v1.decode(file)) },
   }
+}
 
+fn get_stock(take header: cursor.Cursor) -> Stock {
   stack = header.length_prefixed() catch _ { fail Damage.corrupt }
   var reader = Reader(stack)
   decoder = Decoder(model.get(edit reader))
   shape_starts = series.get_rising(edit reader, header.remaining())
   reader.finish()
-  stock = Stock { coded: CodedShapes { decoder, starts: shape_starts, bytes: copy header.rest } }
-  Library { page_count, fingerprint, roster: pages, contents: :current(stock) }
+  Stock { coded: CodedShapes { decoder, starts: shape_starts, bytes: copy header.rest } }
 }
 
 // Also decodes every shape, which pays if there are many pages to read.
@@ -99,7 +96,7 @@ pub fn decode_whole(file: [u8]) -> Library {
   claim if succeeds { decode(file) returns lazy and result.is_loaded_copy_of(lazy) }
 
   var library = decode(file)
-  if edit library.contents is :current(stock) {
+  if edit library.contents is :stock(stock) {
     loaded = stock.coded.shapes(List.filled_by(stock.shape_count(), number => number))
     stock.loaded = loaded
   }
@@ -109,8 +106,9 @@ pub fn decode_whole(file: [u8]) -> Library {
 
 // Whether the two differ only in which shapes have been loaded.
 pub spec fn Library.is_loaded_copy_of(self, other: Library) -> Bool {
-  if @contents is :current(stock) and other.contents is :current(lazy) {
-    @fingerprint == other.fingerprint
+  if @contents is :stock(stock) and other.contents is :stock(lazy) {
+    @version == other.version
+      and @fingerprint == other.fingerprint
       and @roster == other.roster
       and identical(stock.coded, lazy.coded)
   } else {

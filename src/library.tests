@@ -6,7 +6,7 @@ test "a library comes back" (speckles: List<Speckle>, pages: List<Entry>, is_who
   shapes = speckles.first_items(4).map(speckle => speckle.bitmap())
   file = encode(pages, shapes, Tally().model())
   library = if is_whole { decode_whole(file) } else { decode(file) }
-  :current(stock) = library.contents else panic("it's new")
+  :stock(stock) = library.contents else panic("it's new")
   expect library.page_count == pages.size and library.roster == pages
   expect stock.shapes(List.filled_by(stock.shape_count(), number => number)) == shapes
 }
@@ -25,21 +25,23 @@ test "libraries that differ by a dot have different fingerprints" {
 test "a forged library is read or refused" (position: u16, byte: u8, tiff: TiffPart?) {
   pages = [Entry { name: "a.pbm", digest: 1 }, Entry { name: "é.pbm", digest: 2, tiff }]
   file = encode(pages, [drawn("###. #..# ###."), drawn("#")], Tally().model())
-  var contents = copy envelope.open(:library, file)
+  var contents = copy envelope.open(:library, file).contents
   contents[Int(position) % contents.size] = byte
-  _ = all_shapes(envelope.seal(:library, contents, file[4])) catch e { expect e == :corrupt }
+  _ = all_shapes(envelope.seal(:library, roster.version_for(pages), contents)) catch e {
+    expect e == :corrupt
+  }
 }
 
 test "a shape that's damaged is refused, whether it's loaded early or late" {
   file = encode([], [drawn("###. #..# ###."), drawn("##")], Tally().model())
-  contents = envelope.open(:library, file)
-  cut = envelope.seal(:library, contents[..contents.size - 1])
+  contents = envelope.open(:library, file).contents
+  cut = envelope.seal(:library, :third, contents[..contents.size - 1])
   expect decode(cut) succeeds
   expect all_shapes(cut) fails :corrupt
   expect decode_whole(cut) fails :corrupt
 }
 
 fn all_shapes(file: [u8]) -> List<Bitmap> {
-  :current(stock) = decode(file).contents else panic("it's new")
+  :stock(stock) = decode(file).contents else panic("it's new")
   stock.shapes(List.filled_by(stock.shape_count(), number => number))
 }

@@ -402,7 +402,7 @@ pub type Kit { pub readonly file: List<u8>, pub readonly shelf: Library, encoder
   claim library.decode(@file) returns lazy and @shelf.is_loaded_copy_of(lazy)
 
 pub fn Kit.shape_count(self) -> Size {
-  if @shelf.contents is :current(stock) { stock.shape_count() } else { 0 }
+  if @shelf.contents is :stock(stock) { stock.shape_count() } else { 0 }
 }
 
 // `originals` says where each page came from.
@@ -423,7 +423,7 @@ pub fn Plan.kit(self, originals: [Original], take tally: Tally) -> Kit {
 
   file = library.encode(entries, @shapes, odds)
   shelf = library.decode_whole(file) catch _ { panic("a new library is readable") }
-  if not (shelf.contents is :current(stock) and stock.loaded == @shapes) {
+  if not (shelf.contents is :stock(stock) and stock.loaded == @shapes) {
     panic("a new library has the shapes that it was given")
   }
 

@@ -99,7 +99,7 @@ test "the files have a shape and placements for just the letters that recur" (li
   letters = lines.flatten()
   recurring = Letter.all.filter(letter => letters.count(other => other == letter) >= 2)
   shelf = library.decode(result.kit.file)
-  :current(stock) = shelf.contents else panic("it's new")
+  :stock(stock) = shelf.contents else panic("it's new")
   expect stock.shape_count() == recurring.size
   for number, line in lines {
     typing = page.typing_in(shelf, result.pages[number]) else panic("it's readable")
@@ -144,7 +144,7 @@ test "a mark that the votes have left behind is coded on its own" {
 fn expect_close_shapes(pages: [Bitmap]) {
   result = packed(pages)
   shelf = library.decode(result.kit.file)
-  :current(stock) = shelf.contents else panic("it's new")
+  :stock(stock) = shelf.contents else panic("it's new")
   var uses = List.filled(stock.shape_count(), 0)
   for number, file in result.pages {
     typing = page.typing_in(shelf, file) else panic("it's readable")

@@ -1,7 +1,7 @@
 // The file for one page. Inside its envelope, it has:
 //
 //   8 bytes         its library's fingerprint
-//   8 bytes         its number in the library's roster, which the second version lacks
+//   8 bytes         its number in the library's roster, if that has one
 //   varints         its width and height
 //   varint, bytes   a stack about the whole page
 //   the rest        a stack for each band's dots, and any zeros that it takes to reach `least_size`
@@ -30,6 +30,13 @@ import ./raster { Decoder, Encoder }
 import ./roster { Entry }
 import ./series
 import ./v1/page as v1
+import ./version
+
+// Where the first two fields are in the file.
+const fingerprint_at = envelope.header_size
+const fingerprint_size = 8
+const number_at = fingerprint_at + fingerprint_size
+const number_size = 8
 
 // `shapes` has the library's numbers for the page's shapes, in order. Each mark is placed by its
 // shape's foot.
@@ -64,9 +71,9 @@ pub fn encode(
   page: Picture,
   typing: Typing,
 ) -> List<u8> {
-  claim if succeeds { result.le64(13) == u64(number) }
+  claim if succeeds { result.le64(number_at) == u64(number) }
 
-  :current(stock) = shelf.contents else panic("pages are only coded with a new library")
+  :stock(stock) = shelf.contents else panic("pages are only coded with a new library")
   var dots = with_best_model(encoder, page, stock.shapes(typing.shapes), typing.lines)
   placements.put(edit dots.writer, typing.lines)
   series.put_rising(edit dots.writer, typing.shapes)
@@ -79,13 +86,13 @@ pub fn encode(
   leb128.put(edit contents, u64(page.height))
   cursor.put_length_prefixed(edit contents, (take dots.writer).finish())
   contents.extend(dots.bands)
-  envelope.seal(:page, contents)
+  envelope.seal(:page, version.latest_for_pages, contents)
 }
 
 pub fn decode(shelf: Library, file: [u8]) -> Picture {
   // A page is only ever decoded with the library that it names, and with its checksum intact.
   claim if succeeds {
-    file.le64(5) == shelf.fingerprint and envelope.is_intact(file)
+    file.le64(fingerprint_at) == shelf.fingerprint and envelope.is_intact(file)
   }
 
   // Its dots are those that the library lists under its number.
@@ -93,15 +100,13 @@ pub fn decode(shelf: Library, file: [u8]) -> Picture {
     entry_for(shelf, file) is some(entry) and entry.digest == roster.digest_of(result)
   }
 
-  contents = envelope.open(:page, file)
-  fingerprint = contents.le64(0) else fail Damage.corrupt
+  opened = envelope.open(:page, file)
+  fingerprint = opened.contents.le64(0) else fail Damage.corrupt
   if fingerprint != shelf.fingerprint { fail Damage.wrong_library }
+  if opened.version.has_stock != shelf.version.has_stock { fail Damage.corrupt }
   page = match shelf.contents {
-    :first_version(old) if envelope.is_first_version(file) => Picture.of(v1.decode(old, file))
-    :current(stock) if not envelope.is_first_version(file) => {
-      get_page(stock, body_of(shelf, contents) else fail Damage.corrupt)
-    }
-    else => fail Damage.corrupt
+    :v1(old) => Picture.of(v1.decode(old, file))
+    :stock(stock) => get_page(stock, body_of(shelf, opened.contents) else fail Damage.corrupt)
   }
 
   // Other archives can have the same fingerprint, as all those of blank pages do.
@@ -116,12 +121,13 @@ pub fn decode(shelf: Library, file: [u8]) -> Picture {
 // the file does hold that page.
 pub fn entry_for(shelf: Library, file: [u8]) -> read Entry? {
   some(entries) = shelf.roster else return none
-  entries.get(try Int.of(try file.le64(13)))
+  entries.get(try Int.of(try file.le64(number_at)))
 }
 
 // Returns a page's contents from its width on.
 fn body_of(shelf: Library, contents: [u8]) -> [u8]? {
-  contents.slice(if shelf.roster is none { 8 } else { 16 }, contents.size)
+  start = fingerprint_size + if shelf.version.has_roster { number_size } else { 0 }
+  contents.slice(start, contents.size)
 }
 
 // `extract` decodes just the shapes that its page uses, where `unpack` and pack's check load them
@@ -133,10 +139,10 @@ pub proof fn loading_keeps_pages(whole: Library, lazy: Library, file: [u8]) {
   claim if decode(whole, file) returns page and decode(lazy, file) returns same { same == page }
 
   unfold decode
-  if whole.contents is :current(a)
-      and lazy.contents is :current(b)
-      and envelope.open(:page, file) returns contents
-      and body_of(whole, contents) is some(body) {
+  if whole.contents is :stock(a)
+      and lazy.contents is :stock(b)
+      and envelope.open(:page, file) returns opened
+      and body_of(whole, opened.contents) is some(body) {
     loading_keeps_dots(a, b, body)
   }
 }
@@ -178,9 +184,9 @@ fn get_head(shape_count: Size, contents: [u8]) -> Head {
 // Returns the placements that `decode` reads from a file, or none if it's damaged or in the first
 // version.
 pub fn typing_in(shelf: Library, file: [u8]) -> Typing? {
-  :current(stock) = shelf.contents else return none
-  contents = envelope.open(:page, file) catch _ { return none }
-  head = get_head(stock.shape_count(), try body_of(shelf, contents)) catch _ { return none }
+  :stock(stock) = shelf.contents else return none
+  opened = envelope.open(:page, file) catch _ { return none }
+  head = get_head(stock.shape_count(), try body_of(shelf, opened.contents)) catch _ { return none }
   take head.typing
 }
 

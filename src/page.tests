@@ -102,7 +102,7 @@ test "a size that the file couldn't hold is refused before any memory is taken" 
   contents.put_le64(0)
   for _ in 0..2 { leb128.put(edit contents, bitmap.max_side) }
   contents.grow_by(100, 255)
-  expect decode(shelf, envelope.seal(:page, contents)) fails :corrupt
+  expect decode(shelf, envelope.seal(:page, :third, contents)) fails :corrupt
 }
 
 // The checksum is made again, so the damage reaches the code behind it.
@@ -111,9 +111,9 @@ test "a forged page gives its own dots or is refused" (position: u16, byte: u8) 
   shelf = library_of([drawn(three)], [dots])
   marks = List.filled_by(4, i => Placement { shape: 0, x: 3 * i, y: 4 + i % 2 })
   file = encoded(shelf, dots, marks)
-  var contents = copy envelope.open(:page, file)
+  var contents = copy envelope.open(:page, file).contents
   contents[8 + Int(position) % (contents.size - 8)] = byte
-  page = decode(shelf, envelope.seal(:page, contents)) catch e {
+  page = decode(shelf, envelope.seal(:page, :third, contents)) catch e {
     expect e is :corrupt | :not_listed
     return
   }

@@ -3,7 +3,7 @@
 //   varint, bytes   its name in UTF-8, which is its scan's, with a number if that has several pages
 //   8 bytes         the digest of its size and dots
 //
-// In the fourth version, each entry goes on to say where its page came from:
+// In a version that has sources, each entry goes on to say where its page came from:
 //
 //   1 byte          0 for PBM, and then nothing follows, or 1 for TIFF
 //   varint, bytes   the TIFF file's name
@@ -14,6 +14,7 @@ import xxh
 import ./damage { Damage }
 import ./picture { Picture }
 import ./tiff/tags { Fraction, Geometry, Orientation, Unit }
+import ./version { Version }
 
 pub data Entry { name: Text, digest: u64, tiff: TiffPart? = none }
 
@@ -46,15 +47,16 @@ pub fn tiff_scans(entries: [Entry]) -> List<TiffScan> {
 // times as long, which is a third of the time that it takes to restore a page.
 pub fn digest_of(page: Picture) -> u64 { xxh.xxh64(page.file) }
 
-// An archive of only PBM scans stays in the third version.
-pub fn needs_sources(entries: [Entry]) -> Bool { entries.any(entry => entry.tiff is not none) }
+// An archive of only PBM scans stays in the third version, which more builds can open.
+pub fn version_for(entries: [Entry]) -> Version {
+  if entries.any(entry => entry.tiff is not none) { :fourth } else { :third }
+}
 
-pub fn put(edit bytes: List<u8>, entries: [Entry]) {
-  has_sources = needs_sources(entries)
+pub fn put(edit bytes: List<u8>, entries: [Entry], version: Version) {
   for entry in entries {
     cursor.put_length_prefixed(edit bytes, entry.name)
     bytes.put_le64(entry.digest)
-    if has_sources { bytes.push(u8(Int(entry.tiff is not none))) }
+    if version.has_sources { bytes.push(u8(Int(entry.tiff is not none))) }
     if entry.tiff is some(part) { put_part(edit bytes, part) }
   }
 }
@@ -73,19 +75,19 @@ fn put_part(edit bytes: List<u8>, part: TiffPart) {
   bytes.push(u8(part.geometry.orientation else 0))
 }
 
-pub fn get(edit reader: Cursor, page_count: Size, has_sources: Bool) -> List<Entry> {
+pub fn get(edit reader: Cursor, page_count: Size, version: Version) -> List<Entry> {
   var entries = List<Entry>()
   for _ in 0..page_count {
-    entries.push(get_entry(edit reader, has_sources) catch _ { fail Damage.corrupt })
+    entries.push(get_entry(edit reader, version) catch _ { fail Damage.corrupt })
   }
 
   entries
 }
 
-fn get_entry(edit reader: Cursor, has_source: Bool) -> Entry {
+fn get_entry(edit reader: Cursor, version: Version) -> Entry {
   name = get_name(edit reader)
   digest = reader.le64()
-  is_tiff = has_source and get_flag(edit reader)
+  is_tiff = version.has_sources and get_flag(edit reader)
   Entry { name, digest, tiff: if is_tiff { some(get_part(edit reader)) } else { none } }
 }
 

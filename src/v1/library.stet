@@ -35,13 +35,13 @@ pub fn encode(page_count: Size, shapes: [Bitmap], start: Priors) -> List<u8> {
   leb128.put(edit contents, u64(shapes.size))
   cursor.put_length_prefixed(edit contents, prior_encoder.finish())
   contents.append(shape_encoder.finish())
-  envelope.seal(:library, contents, envelope.first_version)
+  envelope.seal(:library, :first, contents)
 }
 
 pub fn decode(file: [u8]) -> Library {
   claim if succeeds { envelope.is_intact(file) }
 
-  var header = cursor.new(envelope.open(:library, file))
+  var header = cursor.new(envelope.open(:library, file).contents)
   page_count = header.varint_size() catch _ { fail Damage.corrupt }
   shape_count = header.varint_size() catch _ { fail Damage.corrupt }
   coded_priors = header.length_prefixed() catch _ { fail Damage.corrupt }

@@ -19,7 +19,7 @@ test "libraries that differ by a dot have different fingerprints" {
 // The checksum is made again, so the damage reaches the code behind it.
 test "a forged library is read or refused" (position: u16, byte: u8) {
   file = encode(3, [drawn("###. #..# ###."), drawn("#")], Tally().priors())
-  var contents = copy envelope.open(:library, file)
+  var contents = copy envelope.open(:library, file).contents
   contents[Int(position) % contents.size] = byte
-  _ = decode(envelope.seal(:library, contents)) catch e { expect e == :corrupt }
+  _ = decode(envelope.seal(:library, :first, contents)) catch e { expect e == :corrupt }
 }

@@ -35,16 +35,16 @@ pub fn encode(library: Library, layout: Layout, matches: [Match?]) -> List<u8> {
   leb128.put(edit contents, u64(layout.backdrop.width))
   leb128.put(edit contents, u64(layout.backdrop.height))
   contents.append(encoder.finish())
-  envelope.seal(:page, contents, envelope.first_version)
+  envelope.seal(:page, :first, contents)
 }
 
 pub fn decode(library: Library, file: [u8]) -> Bitmap {
   // A page is only ever decoded with the library that it names, and with its checksum intact.
   claim if succeeds {
-    file.le64(5) == library.fingerprint and envelope.is_intact(file)
+    file.le64(envelope.header_size) == library.fingerprint and envelope.is_intact(file)
   }
 
-  var header = cursor.new(envelope.open(:page, file))
+  var header = cursor.new(envelope.open(:page, file).contents)
   fingerprint = header.le64() catch _ { fail Damage.corrupt }
   if fingerprint != library.fingerprint { fail Damage.wrong_library }
   width = get_side(edit header)

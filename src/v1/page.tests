@@ -51,7 +51,7 @@ test "a size that the file couldn't hold is refused before any memory is taken" 
   contents.put_le64(shelf.fingerprint)
   for _ in 0..2 { leb128.put(edit contents, bitmap.max_side) }
   contents.grow_by(100, 0)
-  expect decode(shelf, envelope.seal(:page, contents)) fails :corrupt
+  expect decode(shelf, envelope.seal(:page, :first, contents)) fails :corrupt
 }
 
 // The checksum is made again, so the damage reaches the code behind it.
@@ -63,7 +63,7 @@ test "a forged page is read or refused" (position: u16, byte: u8) {
   })
 
   file = encode(shelf, ink, matches)
-  var contents = copy envelope.open(:page, file)
+  var contents = copy envelope.open(:page, file).contents
   contents[8 + Int(position) % (contents.size - 8)] = byte
-  _ = decode(shelf, envelope.seal(:page, contents)) catch e { expect e == :corrupt }
+  _ = decode(shelf, envelope.seal(:page, :first, contents)) catch e { expect e == :corrupt }
 }
