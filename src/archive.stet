@@ -1,10 +1,11 @@
-// An archive is a folder with a library, and a file for each page that's named after its scan. This
-// is the only module that touches files.
+// An archive is a folder with a library, and a file for each page that's named after its scan.
 import cores
 import io
 import system
 import tasks
+import ./archive/disk { look_up, make_durable, may_be_file, other_contents, save_unless_there }
 import ./damage
+import ./failure { Failure }
 import ./library { Library }
 import ./model { Tally }
 import ./original { Original }
@@ -19,7 +20,6 @@ import ./tiff/fields
 import ./tiff/flaw { Flaw, Problem }
 import ./tiff/limits { max_scan_side }
 import ./tiff/output { CodedPage, Essence, Writer }
-import ./tiff/source { Source }
 import ./tiff/strips
 import ./tiff/tags { Geometry }
 
@@ -35,19 +35,6 @@ const restored_pages_per_core = 6
 // A TIFF with more pages than this is checked or restored by all of the cores, and any other by
 // one.
 const max_pages_for_one_core = 32
-
-// Why a command couldn't do its work, in words for the user.
-pub data Failure { message: Text }
-
-// A failure that's the fault of one scan, so that the others could be packed without it.
-pub data BadScan { failure: Failure }
-
-// A failure for each file that's in the way of a new archive.
-pub data Occupied { failures: List<Failure> }
-
-fn failure_in(path: Path, reason: Str) -> Failure { Failure { message: "{path}: {reason}" } }
-
-fn failure_from(error: io.Error) -> Failure { Failure { message: error.unquoted() } }
 
 pub fn scan_in(folder: Path, name: Str) -> Path { "{folder}/{name}" }
 
@@ -91,8 +78,8 @@ pub fn pack(scans: Path, names: [Text], archive: Path) -> Summary {
   }
 
   // If it's refused for a bad scan or a file that's in the way, it has written nothing.
-  claim if fails BadScan(_) { io.make_folders never called }
-  claim if fails BadScan(_) or fails Occupied(_) { io.save_new never called }
+  claim if fails :bad_scan(_, _) { io.make_folders never called }
+  claim if fails :bad_scan(_, _) or check_folder failed _ { io.save_new never called }
   claim before save_library(to, file) {
     any check_folder(_, kit, _, _, checked) returned _ { checked == to and kit.file == file }
   }
@@ -126,8 +113,8 @@ pub fn pack(scans: Path, names: [Text], archive: Path) -> Summary {
   )
 
   kit = plan.kit(originals, tally)
-  io.make_folders(archive)
-  _lock = wait_for_turn(archive)
+  disk.make_folders(archive)
+  _lock = disk.wait_for_turn(archive)
   present = check_folder(plan, kit, scans, originals, archive)
   save_library(archive, kit.file)
   sizes = map_saving(originals.size, coded_pages_per_core, number => {
@@ -154,7 +141,7 @@ pub fn pack(scans: Path, names: [Text], archive: Path) -> Summary {
 fn refuse_replaced_scans(scans: Path, names: [Text], stats: [io.Stat?], shelf: Library) {
   var touched = List<Text>()
   for i, name in names {
-    now = io.stat(scan_in(scans, name)) else continue
+    now = disk.stat(scan_in(scans, name)) else continue
     if now.kind == :file and now != stats[i] { touched.push(name) }
   }
 
@@ -162,10 +149,11 @@ fn refuse_replaced_scans(scans: Path, names: [Text], stats: [io.Stat?], shelf: L
   some(entries) = shelf.roster else panic("a new library has a roster")
   packed = Set.of(entries)
   for name in touched {
-    is_packed = entries_of(scans, name).all(entry => packed.has(entry)) catch BadScan(_) { false }
-    if not is_packed {
-      fail failure_in(scan_in(scans, name), "{packing.Trouble.changed}")
+    is_packed = entries_of(scans, name).all(entry => packed.has(entry)) catch :bad_scan(_, _) {
+      false
     }
+
+    if not is_packed { fail Failure.changed(scan_in(scans, name)) }
   }
 }
 
@@ -175,11 +163,6 @@ fn entries_of(scans: Path, name: Str) -> List<Entry> {
     digest = with_scan(scans, source, (take scan) => roster.digest_of(pbm.parse(scan)))
     Entry { name: source.name, digest, tiff: source.part() }
   })
-}
-
-// Keeps any other pack out of the folder until the result is dropped, if the disk has locks.
-fn wait_for_turn(archive: Path) -> io.Lock? {
-  some(io.Folder.open_to_edit(archive).lock()) catch io.Error { reason: :unsupported, .. } { none }
 }
 
 // What a folder already has under the name of one of a new archive's files.
@@ -196,7 +179,7 @@ fn check_folder(
 ) -> List<Presence> {
   own = Set.of(originals.map(source => source.name))
   var failures = list_pages(archive).filter(name => not own.has(name)).map(name => {
-    failure_in(page_in(archive, name), "it already exists, and isn't a page of these scans")
+    Failure.at(page_in(archive, name), "it already exists, and isn't a page of these scans")
   })
 
   if presence_of("{archive}/{library_name}", () => copy kit.file) is :other(failure) {
@@ -220,23 +203,20 @@ fn check_folder(
     if presence is :other(failure) { failures.push(failure) }
   }
 
-  if not failures.is_empty() { fail Occupied { failures } }
+  if not failures.is_empty() { fail Failure.several(failures) }
+
   pages
 }
 
 // `make` gives the bytes that belong at the path. It's only called if there's a file to compare.
 fn presence_of<E>(path: Path, make: fn() -> List<u8> fails E) -> Presence {
-  if io.stat_no_follow(path) is none { return :absent }
+  if not disk.is_taken(path) { return :absent }
   if not may_be_file(path) {
-    return :other(failure_in(path, "it already exists, and isn't a file"))
+    return :other(Failure.at(path, "it already exists, and isn't a file"))
   }
 
-  found = io.read(path) catch error { return :other(failure_from(error)) }
+  found = disk.read(path) catch failure { return :other(failure) }
   if found == make() { :same(found.size) } else { :other(other_contents(path)) }
-}
-
-fn other_contents(path: Path) -> Failure {
-  failure_in(path, "it already exists, with other contents")
 }
 
 fn save_library(archive: Path, file: [u8]) {
@@ -278,8 +258,8 @@ fn pack_page(
 
 // The scan was good when the plan was made, so if it's bad now, it has changed.
 fn code_page(plan: Plan, kit: Kit, number: Int, scans: Path, source: Original) -> List<u8> {
-  with_scan(scans, source, (take scan) => plan.page_file(kit, number, scan)) catch BadScan(_) {
-    fail failure_of(scans, source, "{packing.Trouble.changed}")
+  with_scan(scans, source, (take scan) => plan.page_file(kit, number, scan)) catch :bad_scan(_, _) {
+    fail Failure.changed(place_of(scans, source))
   }
 }
 
@@ -295,7 +275,7 @@ fn tally_scans(plan: Plan, scans: Path, originals: [Original], numbers: [Int]) -
 // Returns the names of a folder's scans, and the names of everything else in it.
 pub fn list_scans(folder: Path) -> (List<Text>, List<Text>) {
   var scans = List<Text>(), others = List<Text>()
-  for name in io.list_names(folder) {
+  for name in disk.list_names(folder) {
     if is_scan(folder, name) { scans.push(name) } else { others.push(name) }
   }
 
@@ -315,7 +295,7 @@ pub fn list_late_scans(folder: Path, known: [Text]) -> List<Text> {
 
   earlier = Set.of(known)
   var late = List<Text>()
-  listing = io.list_names(folder)
+  listing = disk.list_names(folder)
   for i, name in listing {
     invariant every seen in listing[..i] {
       known.has(seen) or late.has(seen) or is_scan(folder, seen) returned false
@@ -333,7 +313,7 @@ fn is_scan(folder: Path, name: Str) -> Bool {
 
 // Returns why each of these scans is bad, or none for a good one. Every page is read as `pack` will
 // read it, since a scan's marks can't be taken out of the shapes again if a later page is bad.
-pub fn check_scans(scans: Path, names: [Text]) -> List<Failure?> {
+pub fn check_scans(scans: Path, names: [Text]) -> List<Text?> {
   claim if succeeds { result.size == names.size }
 
   cores.map(names, name => begin_check(scans, name)).map(check => match check {
@@ -343,42 +323,28 @@ pub fn check_scans(scans: Path, names: [Text]) -> List<Failure?> {
 }
 
 // A long scan's pages are left until all of the cores are free.
-type Check = done(Failure?) | long(List<Original>)
+type Check = done(Text?) | long(List<Original>)
 
 fn begin_check(scans: Path, name: Str) -> Check {
-  pages = originals_in(scans, name) catch e {
-    return match e {
-      BadScan(bad) => :done(bad.failure)
-      io.Error(error) => :done(blame_file(error))
-    }
-  }
+  pages = originals_in(scans, name) catch failure { return :done(blame_scan(failure)) }
 
   if pages.size > max_pages_for_one_core { :long(pages) } else { :done(check_pages(scans, pages)) }
 }
 
 // Stops at the first bad page. This uses all of the cores, unless it's called from a map.
-fn check_pages(scans: Path, pages: [Original]) -> Failure? {
+fn check_pages(scans: Path, pages: [Original]) -> Text? {
   _ = cores.map(
     pages,
     source => with_scan(scans, source, (take scan) => pbm.parse(scan).area()),
-  ) catch e {
-    return match e {
-      BadScan(bad) => some(bad.failure)
-      io.Error(error) => some(blame_file(error))
-      Failure(failure) => fail failure
-    }
+  ) catch failure {
+    return blame_scan(failure)
   }
 
   none
 }
 
-// Fails again unless the error is the file's own. A failing disk or too many open files say nothing
-// about a scan, and if it were left out for those, a second run couldn't finish the archive.
-fn blame_file(error: io.Error) -> Failure {
-  // A link that leaves its folder is denied, and one that leads back to itself is invalid.
-  if error.reason is not :denied | :missing | :not_folder | :invalid { fail error }
-  failure_from(error)
-}
+// If a scan were left out for the machine's trouble, a second run couldn't finish the archive.
+fn blame_scan(failure: Failure) -> Text { failure.against_scan() else fail failure }
 
 // Returns all of the pages of the scans that have these names, in order.
 fn list_originals(scans: Path, names: [Text]) -> List<Original> {
@@ -406,7 +372,7 @@ fn originals_in(scans: Path, name: Str) -> List<Original> {
   if pages.any(source => is_too_long(source.name)) {
     reason =
       "its name is too long, since a page's file name would be over {max_file_name_bytes} bytes"
-    fail BadScan { failure: failure_in(path, reason) }
+    fail Failure.bad_scan("{path}", reason)
   }
 
   pages
@@ -417,23 +383,9 @@ fn is_too_long(page_name: Str) -> Bool {
   system.raw_name_bytes(page_name).size + page_suffix.size > max_file_name_bytes
 }
 
-// A TIFF scan that's open, with the size that it had then.
-type TiffFile { file: io.File, first_size: Size }
-
-fn TiffFile.open(path: Path) -> TiffFile {
-  file = io.open(path)
-  TiffFile { first_size: file.size(), file }
-}
-
-TiffFile is Source {
-  fn size(self) -> Size { @first_size }
-
-  fn part(self, at: Int, size: Int) -> List<u8>? fails io.Error { @file.read_exact(at, size) }
-}
-
 fn read_directories(path: Path) -> List<Directory> {
-  directory.list(TiffFile.open(path), max_scan_side) catch Problem(problem) {
-    fail BadScan { failure: failure_in(path, "{problem}") }
+  directory.list(disk.open(path), max_scan_side) catch Problem(problem) {
+    fail Failure.bad_scan("{path}", "{problem}")
   }
 }
 
@@ -450,23 +402,20 @@ fn read_scan(scans: Path, source: Original) -> List<u8> {
   }
 
   path = scan_in(scans, source.scan)
-  page = source.tiff else return io.read(path)
-  read_tiff_page(path, page.directory) catch e {
-    match e {
-      io.Error(error) => fail error
-      Flaw(reason) => fail BadScan { failure: failure_of(scans, source, "{reason}") }
-      packing.Trouble(reason) => fail failure_of(scans, source, "{reason}")
-    }
+  page = source.tiff else return disk.read(path)
+  dots = read_tiff_page(path, page.directory) catch Flaw(flaw) {
+    fail Failure.bad_scan(place_of(scans, source), "{flaw}")
   }
+
+  dots else fail Failure.changed(place_of(scans, source))
 }
 
-// Only this page's bytes are read. The passes notice if its dots change, and this if its tags do.
-fn read_tiff_page(path: Path, listed: Directory) -> List<u8> {
-  file = TiffFile.open(path)
+// Only this page's bytes are read. Returns none if its tags have changed since they were listed,
+// and the passes notice if its dots have.
+fn read_tiff_page(path: Path, listed: Directory) -> List<u8>? {
+  file = disk.open(path)
   header = fields.read_header(file)
-  if header != listed.header or directory.read_at(header, listed.at, file) != listed {
-    fail packing.Trouble.changed
-  }
+  if header != listed.header or directory.read_at(header, listed.at, file) != listed { return none }
 
   strips.read_page(listed, file).into_file()
 }
@@ -475,36 +424,32 @@ fn read_tiff_page(path: Path, listed: Directory) -> List<u8> {
 fn with_scan<T: Owned>(
   scans: Path,
   source: Original,
-  use: fn(take List<u8>) -> T fails pbm.Problem | damage.Damage | packing.Trouble,
+  use: fn(
+    take List<u8>,
+  ) -> T fails pbm.Problem | damage.Damage | packing.Changed | packing.NotRestored,
 ) -> T {
   scan = read_scan(scans, source)
   use(scan) catch e {
-    failure = failure_of(scans, source, "{e}")
-    if e is pbm.Problem(_) { fail BadScan { failure } }
-    fail failure
+    place = place_of(scans, source)
+    fail match e {
+      pbm.Problem(problem) => Failure.bad_scan(place, "{problem}")
+      packing.Changed(_) => Failure.changed(place)
+      else => Failure.at(place, "{e}")
+    }
   }
 }
 
-fn failure_of(scans: Path, source: Original, reason: Str) -> Failure {
-  place = if source.tiff is some(page) { "page {page.number}: " } else { "" }
-  failure_in(scan_in(scans, source.scan), place + reason)
+// How a message names a page.
+fn place_of(scans: Path, source: Original) -> Text {
+  path = scan_in(scans, source.scan)
+  if source.tiff is some(page) { "{path}: page {page.number}" } else { "{path}" }
 }
 
 // Returns the names of the pages that an archive has files for.
 fn list_pages(archive: Path) -> List<Text> {
-  io.list_names(archive)
+  disk.list_names(archive)
     .filter(name => name.ends_with(page_suffix) and may_be_file("{archive}/{name}"))
     .map(name => copy name.trim_suffix(page_suffix))
-}
-
-// What can't be looked up isn't passed over, so that reading it will say what's wrong.
-fn may_be_file(path: Path) -> Bool {
-  if look_up(path) is some(stat) { stat.kind == :file } else { true }
-}
-
-// Returns none if nothing can be learned, for whatever reason.
-fn look_up(path: Path) -> io.Stat? {
-  io.stat(path) catch _ { none }
 }
 
 // Restores every scan that it can, under its own name. Returns what went wrong with the others.
@@ -542,7 +487,7 @@ pub fn unpack(archive: Path, folder: Path) -> List<Failure> {
 
   shelf = with_file("{archive}/{library_name}", (take file) => library.decode_whole(file))
   names = list_pages(archive)
-  io.make_folders(folder)
+  disk.make_folders(folder)
   tiffs = if shelf.roster is some(entries) { roster.tiff_scans(entries) } else { [] }
   in_tiffs = Set.of(tiffs.flat_map(scan => scan.pages.map(entry => entry.name)))
   others = names.filter(name => not in_tiffs.has(name))
@@ -550,13 +495,7 @@ pub fn unpack(archive: Path, folder: Path) -> List<Failure> {
     // Each file is either restored or reported.
     claim result is not none or unpack_page(name: others[number]) returned _
 
-    unpack_page(shelf, archive, others[number], folder) catch e {
-      return match e {
-        Failure(failure) => some(failure)
-        io.Error(error) => some(failure_from(error))
-      }
-    }
-
+    unpack_page(shelf, archive, others[number], folder) catch failure { return some(failure) }
     none
   })
 
@@ -573,13 +512,13 @@ fn report_missing(shelf: Library, archive: Path, names: [Text]) -> List<Failure>
 
   some(entries) = shelf.roster else {
     if names.size >= shelf.page_count { return [] }
-    return [failure_in(archive, "it has only {names.size} of its {shelf.page_count} pages")]
+    return [Failure.at(archive, "it has only {names.size} of its {shelf.page_count} pages")]
   }
 
   present = Set.of(names)
   entries
     .filter(entry => not present.has(entry.name))
-    .map(entry => failure_in(page_in(archive, entry.name), "it's missing"))
+    .map(entry => Failure.at(page_in(archive, entry.name), "it's missing"))
 }
 
 fn unpack_page(shelf: Library, archive: Path, name: Str, folder: Path) {
@@ -598,7 +537,7 @@ fn unpack_page(shelf: Library, archive: Path, name: Str, folder: Path) {
   claim if succeeds { save_unless_there returned _ }
 
   path = page_in(archive, name)
-  save_unless_there(scan_in(folder, name), restore(shelf, path, io.read(path), name).into_file())
+  save_unless_there(scan_in(folder, name), restore(shelf, path, disk.read(path), name).into_file())
 }
 
 // `names` are those that the archive has files for.
@@ -651,21 +590,15 @@ fn unpack_tiff(
   path = scan_in(folder, scan.name)
   found = scan.pages.filter(entry => present.has(entry.name))
   Assembly { writer, failures } = assemble(shelf, archive, found) catch e {
-    return [failure_in(path, "{e}")]
+    return [Failure.at(path, "{e}")]
   }
 
   if not failures.is_empty() or found.size < scan.pages.size { return failures }
   file = writer.finish(scan.pages.map(entry => essence_of(entry))) catch e {
-    return [failure_in(path, "{e}")]
+    return [Failure.at(path, "{e}")]
   }
 
-  save_unless_there(path, file) catch e {
-    return match e {
-      Failure(failure) => [failure]
-      io.Error(error) => [failure_from(error)]
-    }
-  }
-
+  save_unless_there(path, file) catch failure { return [failure] }
   []
 }
 
@@ -695,11 +628,8 @@ fn assemble(shelf: Library, archive: Path, pages: [Entry]) -> Assembly {
 
 fn recode(shelf: Library, archive: Path, entry: Entry) -> Recoded {
   path = page_in(archive, entry.name)
-  picture = restore(shelf, path, io.read(path), entry.name) catch e {
-    return match e {
-      Failure(failure) => :refused(failure)
-      io.Error(error) => :refused(failure_from(error))
-    }
+  picture = restore(shelf, path, disk.read(path), entry.name) catch failure {
+    return :refused(failure)
   }
 
   :coded(output.code(picture, entry.geometry()))
@@ -729,7 +659,7 @@ pub fn extract(library_path: Path, page_path: Path) -> List<u8> {
     }
   }
 
-  file = io.read(page_path)
+  file = disk.read(page_path)
   shelf = with_file(library_path, (take bytes) => library.decode(bytes))
   restore(shelf, page_path, file, scan_named_by(page_path)).into_file()
 }
@@ -753,11 +683,11 @@ pub fn extract_tiff(library_path: Path, page_path: Path) -> List<u8> {
     }
   }
 
-  file = io.read(page_path)
+  file = disk.read(page_path)
   shelf = with_file(library_path, (take bytes) => library.decode(bytes))
   picture = restore(shelf, page_path, file, scan_named_by(page_path))
   geometry = page.entry_for(shelf, file)?.geometry() else Geometry {}
-  output.file_of(picture, geometry) catch e { fail failure_in(page_path, "{e}") }
+  output.file_of(picture, geometry) catch e { fail Failure.at(page_path, "{e}") }
 }
 
 // Returns none if the path doesn't end as a page's does.
@@ -768,9 +698,9 @@ fn scan_named_by(page_path: Path) -> Text? {
 
 // With no `name`, any of the archive's pages will do.
 fn restore(shelf: Library, path: Path, file: [u8], name: Str?) -> Picture {
-  picture = page.decode(shelf, file) catch e { fail failure_in(path, "{e}") }
+  picture = page.decode(shelf, file) catch e { fail Failure.at(path, "{e}") }
   if name is some(wanted) and page.entry_for(shelf, file) is some(held) and held.name != wanted {
-    fail failure_in(path, "it holds another page, which was packed as {held.name}{page_suffix}")
+    fail Failure.at(path, "it holds another page, which was packed as {held.name}{page_suffix}")
   }
 
   picture
@@ -794,26 +724,6 @@ fn map_saving<R: Copy + Owned, E: Copy>(
 
 // Passes a file's bytes to `use`, and names the file if there's something wrong with them.
 fn with_file<T: Owned>(path: Path, use: fn(take List<u8>) -> T fails damage.Damage) -> T {
-  bytes = io.read(path)
-  use(bytes) catch e { fail failure_in(path, "{e}") }
-}
-
-// Saves a new file. One that already has just these bytes will do, but no other is replaced.
-fn save_unless_there(path: Path, bytes: [u8]) {
-  claim before io.save_new(to, saved) { to == path and saved == bytes }
-  claim if succeeds {
-    io.save_new returned _
-      or any io.read(from, _) returned found { from == path and found == bytes }
-  }
-
-  io.save_new(path, bytes) catch io.Error { reason: :exists, .. } {
-    if io.read(path) != bytes { fail other_contents(path) }
-    make_durable(path)
-  }
-}
-
-// The run that wrote a file may have been killed before it was durable.
-fn make_durable(path: Path) {
-  io.sync(path)
-  io.sync_parent(path)
+  bytes = disk.read(path)
+  use(bytes) catch e { fail Failure.at(path, "{e}") }
 }

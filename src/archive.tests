@@ -17,9 +17,9 @@ test "a TIFF is refused if it changes after its pages were listed" {
   expect read_scan("scans", source) == "P4\n8 1\nA".bytes
 
   io.save("scans/a.tif", each(file_of([sheet.having(274, 3, [3])]), file_of([sheet, sheet])))
-  expect read_scan("scans", source) fails Failure {
-    message: "scans/a.tif: page 1: it changed while it was being packed",
-  }
+  expect read_scan("scans", source) fails Failure.other(
+    "scans/a.tif: page 1: it changed while it was being packed"
+  )
 }
 
 test "a change isn't taken for a bad scan" {
@@ -30,9 +30,9 @@ test "a change isn't taken for a bad scan" {
   expect check_pages("scans", pages) is none
 
   io.save("scans/a.tif", file_of([sheet, sheet]))
-  expect check_pages("scans", pages) fails Failure {
-    message: "scans/a.tif: page 1: it changed while it was being packed",
-  }
+  expect check_pages("scans", pages) fails Failure.other(
+    "scans/a.tif: page 1: it changed while it was being packed"
+  )
 }
 
 test "nor is the machine's trouble" {
@@ -40,6 +40,6 @@ test "nor is the machine's trouble" {
   io.save("scans/a.pbm", "P1 1 1 0")
   failure = each(system.FsError.too_many, :busy, :other, :changed)
   Fs.read.answer_next(:failed(failure))
-  expect check_scans("scans", ["a.pbm"]) fails io.Error { .. }
+  expect check_scans("scans", ["a.pbm"]) fails Failure.other(_)
   expect check_scans("scans", ["a.pbm"]) == [none]
 }

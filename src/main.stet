@@ -2,7 +2,8 @@
 import cli
 import io
 import system
-import ./archive { BadScan, Failure, Occupied }
+import ./archive
+import ./failure { Failure }
 
 // Codes scans of typed pages without loss, as a library of letter shapes and a file for each page.
 type Command =
@@ -77,18 +78,18 @@ fn pack(scans: Path, folder: Path, options: Pack) {
   }
 
   if names.is_empty() {
-    fail Failure { message: "{scans}: it has no .pbm, .tif or .tiff files" }
+    fail Failure.at(scans, "it has no .pbm, .tif or .tiff files")
   }
 
   kept = if options.skip_bad { leave_out_bad(scans, names) } else { copy names }
   if kept.is_empty() {
-    fail Failure { message: "{scans}: every scan is bad, so nothing was packed" }
+    fail Failure.at(scans, "every scan is bad, so nothing was packed")
   }
 
   done = archive.pack(scans, kept, folder)
   late = archive.list_late_scans(scans, names)
   name_late_scans(scans, late)
-  io.write_stdout(
+  print(
     "pages: {done.page_count.with_commas()}, in {done.page_bytes.with_commas()} bytes\n"
       + "shapes: {done.shape_count.with_commas()}, in a library of {done.library_bytes.with_commas()} bytes\n"
       + "marks: {done.mark_count.with_commas()}, with {done.lone_count.with_commas()} coded on their own\n"
@@ -100,7 +101,7 @@ fn pack(scans: Path, folder: Path, options: Pack) {
   }
 
   if not late.is_empty() { counts.push(late.size.with_noun("late scan", "late scans")) }
-  if not counts.is_empty() { fail Failure { message: "left out {counts.join(" and ")}" } }
+  if not counts.is_empty() { fail Failure.other("left out {counts.join(" and ")}") }
 }
 
 fn name_late_scans(scans: Path, names: [Text]) {
@@ -128,8 +129,8 @@ spec fn is_reported(scans: Path, names: [Text], position: Int) -> Bool {
   any archive.check_scans(from, checked) returned verdicts {
     from == scans
       and checked == names
-      and verdicts.get(position) is some(some(failure))
-      and is_printed(failure.message)
+      and verdicts.get(position) is some(some(message))
+      and is_printed(message)
   }
 }
 
@@ -148,7 +149,7 @@ fn leave_out_bad(scans: Path, names: [Text]) -> List<Text> {
 
   var kept = List<Text>()
   for i, verdict in archive.check_scans(scans, names) {
-    if verdict is some(failure) { name_left_out(failure.message) } else { kept.push(names[i]) }
+    if verdict is some(message) { name_left_out(message) } else { kept.push(names[i]) }
   }
 
   kept
@@ -156,8 +157,8 @@ fn leave_out_bad(scans: Path, names: [Text]) -> List<Text> {
 
 fn unpack(folder: Path, to: Path) {
   failures = archive.unpack(folder, to)
-  for failure in failures { warn(failure.message) }
-  if not failures.is_empty() { fail Failure { message: "not every page was restored" } }
+  if failures.is_empty() { return }
+  fail Failure.several(failures + [Failure.other("not every page was restored")])
 }
 
 fn run(command: Command) {
@@ -165,10 +166,14 @@ fn run(command: Command) {
     :pack(scans, folder, options) => pack(scans.path(), folder.path(), options)
     :unpack(folder, to) => unpack(folder.path(), to.path())
     :extract(library, page, options) if options.tiff => {
-      io.write_stdout(archive.extract_tiff(library.path(), page.path()))
+      print(archive.extract_tiff(library.path(), page.path()))
     }
-    :extract(library, page, _) => io.write_stdout(archive.extract(library.path(), page.path()))
+    :extract(library, page, _) => print(archive.extract(library.path(), page.path()))
   }
+}
+
+fn print(output: [u8]) {
+  io.write_stdout(output) catch e { fail Failure.from_io(e) }
 }
 
 fn line_for(message: Str) -> Text { "glyphs: {system.unquoted_line(message)}\n" }
@@ -178,7 +183,7 @@ fn warn(message: Str) { _ = Stderr.write(line_for(message)) }
 // This line is the only record that a scan has to be kept, so the run can't go on without it.
 fn name_left_out(message: Str) {
   if Stderr.write(line_for(message)) is :failed(_) {
-    fail Failure { message: "a scan was left out, and couldn't be named on standard error" }
+    fail Failure.other("a scan was left out, and couldn't be named on standard error")
   }
 }
 
@@ -187,14 +192,8 @@ fn main() -> u8 {
   claim if result == 0 { pack never failed }
 
   command = cli.read<Command>("glyphs") catch e { return cli.report(e) }
-  run(command) catch e {
-    match e {
-      Failure(failure) => warn(failure.message)
-      BadScan(bad) => warn(bad.failure.message)
-      Occupied(folder) => for failure in folder.failures { warn(failure.message) }
-      io.Error(error) => warn(error.unquoted())
-    }
-
+  run(command) catch failure {
+    for message in failure.messages() { warn(message) }
     return 1
   }
 

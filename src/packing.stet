@@ -39,13 +39,15 @@ const max_sample_size = 32
 
 const no_group = -1
 
-pub table Trouble | message: LogLine {
-  changed         | "it changed while it was being packed"
-  not_restored    | "its coded page didn't decode to the same dots and marks, which is a bug in this program"
-}
+// A page isn't what it was in the first pass.
+pub data Changed {}
 
-Trouble is Shown {
-  fn text(self) -> LogLine { @message }
+pub data NotRestored {}
+
+NotRestored is Shown {
+  fn text(self) -> LogLine {
+    "its coded page didn't decode to the same dots and marks, which is a bug in this program"
+  }
 }
 
 // What the survey needs from a scan. `lines` is coded, and has each mark's center of ink and the
@@ -155,7 +157,7 @@ spec fn keeps_all_but(kept: [Placement], joined: [Placement], misfits: [Misfit])
 inline fn PageEntry.parse_again(self, take scan: List<u8>) -> Picture {
   checksum = crc.crc32(0, scan)
   original = pbm.parse(scan)
-  if checksum != @checksum { fail Trouble.changed }
+  if checksum != @checksum { fail Changed {} }
   original
 }
 
@@ -282,7 +284,7 @@ pub simd fn Draft.find_misfits(self, number: Int, take scan: List<u8>) -> List<M
   entry = @pages[number]
   found = read_lines(entry.lines, entry.area) else panic("a survey can read its own placements")
   laid = layout.of(entry.parse_again(scan))
-  if laid.marks.size != found.marks.size { fail Trouble.changed }
+  if laid.marks.size != found.marks.size { fail Changed {} }
 
   var misfits = List<Misfit>()
   for i, mark in laid.marks {
@@ -464,8 +466,8 @@ pub fn Plan.page_file(self, kit: Kit, number: Int, take scan: List<u8>) -> List<
   original = @pages[number].parse_again(scan)
   typing = @typing(number)
   file = page.encode(kit.shelf, kit.encoder, number, original, typing)
-  restored = page.decode(kit.shelf, file) catch _ { fail Trouble.not_restored }
-  if restored != original or page.typing_in(kit.shelf, file) != typing { fail Trouble.not_restored }
+  restored = page.decode(kit.shelf, file) catch _ { fail NotRestored {} }
+  if restored != original or page.typing_in(kit.shelf, file) != typing { fail NotRestored {} }
   proof if library.decode(kit.file) returns lazy { page.loading_keeps_pages(kit.shelf, lazy, file) }
   file
 }

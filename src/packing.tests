@@ -218,9 +218,9 @@ test "a scan that changes between the passes is refused" {
   result = packed([drawn("#.#")])
   changed = pbm.format(each(drawn("#.."), drawn("#.##")))
   var tally = Tally()
-  expect draft_of([pbm.format(drawn("#.#"))]).find_misfits(0, changed) fails Trouble.changed
-  expect result.plan.tally(0, changed, edit tally) fails Trouble.changed
-  expect result.plan.page_file(result.kit, 0, changed) fails Trouble.changed
+  expect draft_of([pbm.format(drawn("#.#"))]).find_misfits(0, changed) fails Changed {}
+  expect result.plan.tally(0, changed, edit tally) fails Changed {}
+  expect result.plan.page_file(result.kit, 0, changed) fails Changed {}
 }
 
 // This has a backdrop, two lines, marks with and without a shape, and a mark of two strips.
