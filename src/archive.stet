@@ -6,7 +6,7 @@ import tasks
 import ./archive/disk { look_up, make_durable, may_be_file, other_contents, save_unless_there }
 import ./damage
 import ./failure { Failure }
-import ./library { Library }
+import ./library { Library, decode_whole }
 import ./model { Tally }
 import ./original { Original }
 import ./packing { Kit, Plan, Survey }
@@ -68,7 +68,7 @@ pub fn pack(scans: Path, names: [Text], archive: Path) -> Summary {
       folder == scans
         and listed == names
         and all.get(number) == source
-        and kit.shelf.roster is some(entries)
+        and kit.library.roster is some(entries)
         and entries.size == all.size
         and entries[number].name == source.name
         and entries[number].tiff == source.part()
@@ -92,14 +92,14 @@ pub fn pack(scans: Path, names: [Text], archive: Path) -> Summary {
       originals[batch.first..batch.end],
       :in_order,
       take survey,
-      source => with_scan(scans, source, (take scan) => packing.examine(batch.open_groups, scan)),
+      source => with_page(scans, source, (take file) => packing.examine(batch.open_groups, file)),
       (edit so_far, take found) => so_far.add(found),
     )
   }
 
   draft = survey.finish()
   misfits = cores.map(List.filled_by(originals.size, number => number), number => {
-    with_scan(scans, originals[number], (take scan) => draft.find_misfits(number, scan))
+    with_page(scans, originals[number], (take file) => draft.find_misfits(number, file))
   })
 
   plan = draft.finish(misfits)
@@ -108,7 +108,7 @@ pub fn pack(scans: Path, names: [Text], archive: Path) -> Summary {
     sample.chunks(sample.size.ceil_div(cores.count())).map(numbers => copy numbers),
     :in_order,
     Tally(),
-    numbers => tally_scans(plan, scans, originals, numbers),
+    numbers => tally_pages(plan, scans, originals, numbers),
     (edit total, take counted) => total.add(counted),
   )
 
@@ -125,7 +125,7 @@ pub fn pack(scans: Path, names: [Text], archive: Path) -> Summary {
     size
   })
 
-  refuse_replaced_scans(scans, names, stats, kit.shelf)
+  refuse_replaced_scans(scans, names, stats, kit.library)
   Summary {
     page_count: originals.size,
     mark_count: plan.mark_count,
@@ -138,7 +138,7 @@ pub fn pack(scans: Path, names: [Text], archive: Path) -> Summary {
 
 // A scan can be replaced or added to after its last page was read. `stats` are from before the
 // first, so any that's been written to since then is read again, to see that its pages were packed.
-fn refuse_replaced_scans(scans: Path, names: [Text], stats: [io.Stat?], shelf: Library) {
+fn refuse_replaced_scans(scans: Path, names: [Text], stats: [io.Stat?], library: Library) {
   var touched = List<Text>()
   for i, name in names {
     now = disk.stat(scan_in(scans, name)) else continue
@@ -146,7 +146,7 @@ fn refuse_replaced_scans(scans: Path, names: [Text], stats: [io.Stat?], shelf: L
   }
 
   if touched.is_empty() { return }
-  some(entries) = shelf.roster else panic("a new library has a roster")
+  some(entries) = library.roster else panic("a new library has a roster")
   packed = Set.of(entries)
   for name in touched {
     is_packed = entries_of(scans, name).all(entry => packed.has(entry)) catch :bad_scan(_, _) {
@@ -160,7 +160,7 @@ fn refuse_replaced_scans(scans: Path, names: [Text], stats: [io.Stat?], shelf: L
 // Returns what a library would list for a scan.
 fn entries_of(scans: Path, name: Str) -> List<Entry> {
   cores.map(originals_in(scans, name), source => {
-    digest = with_scan(scans, source, (take scan) => roster.digest_of(pbm.parse(scan)))
+    digest = with_page(scans, source, (take file) => roster.digest_of(pbm.parse(file)))
     Entry { name: source.name, digest, tiff: source.part() }
   })
 }
@@ -240,13 +240,15 @@ fn pack_page(
   claim before save_unless_there(to, file) {
     to == page_path
       and plan.is_stored_in(kit, number, file)
-      and any read_scan(from, read) returned scan {
-        from == scans and read == source and packing.restores(kit.file, file, scan)
+      and any read_page(from, read) returned pbm_file {
+        from == scans and read == source and packing.restores(kit.file, file, pbm_file)
       }
   }
 
   claim before save_unless_there(_, file) {
-    if kit.shelf.roster is some(entries) { page.entry_for(kit.shelf, file) == entries.get(number) }
+    if kit.library.roster is some(entries) {
+      page.entry_for(kit.library, file) == entries.get(number)
+    }
   }
 
   claim if succeeds { save_unless_there returned _ }
@@ -258,15 +260,15 @@ fn pack_page(
 
 // The scan was good when the plan was made, so if it's bad now, it has changed.
 fn code_page(plan: Plan, kit: Kit, number: Int, scans: Path, source: Original) -> List<u8> {
-  with_scan(scans, source, (take scan) => plan.page_file(kit, number, scan)) catch :bad_scan(_, _) {
+  with_page(scans, source, (take file) => plan.page_file(kit, number, file)) catch :bad_scan(_, _) {
     fail Failure.changed(place_of(scans, source))
   }
 }
 
-fn tally_scans(plan: Plan, scans: Path, originals: [Original], numbers: [Int]) -> Tally {
+fn tally_pages(plan: Plan, scans: Path, originals: [Original], numbers: [Int]) -> Tally {
   var tally = Tally()
   for number in numbers {
-    with_scan(scans, originals[number], (take scan) => plan.tally(number, scan, edit tally))
+    with_page(scans, originals[number], (take file) => plan.tally(number, file, edit tally))
   }
 
   tally
@@ -335,7 +337,7 @@ fn begin_check(scans: Path, name: Str) -> Check {
 fn check_pages(scans: Path, pages: [Original]) -> Text? {
   _ = cores.map(
     pages,
-    source => with_scan(scans, source, (take scan) => pbm.parse(scan).area()),
+    source => with_page(scans, source, (take file) => pbm.parse(file).area()),
   ) catch failure {
     return blame_scan(failure)
   }
@@ -390,7 +392,7 @@ fn read_directories(path: Path) -> List<Directory> {
 }
 
 // Returns a page as a PBM file.
-fn read_scan(scans: Path, source: Original) -> List<u8> {
+fn read_page(scans: Path, source: Original) -> List<u8> {
   claim if succeeds {
     if source.tiff is some(page) {
       any read_tiff_page(from, listed) returned dots {
@@ -421,15 +423,15 @@ fn read_tiff_page(path: Path, listed: Directory) -> List<u8>? {
 }
 
 // Passes a page to `use` as a PBM file, and names it if there's something wrong with it.
-fn with_scan<T: Owned>(
+fn with_page<T: Owned>(
   scans: Path,
   source: Original,
   use: fn(
     take List<u8>,
   ) -> T fails pbm.Problem | damage.Damage | packing.Changed | packing.NotRestored,
 ) -> T {
-  scan = read_scan(scans, source)
-  use(scan) catch e {
+  file = read_page(scans, source)
+  use(file) catch e {
     place = place_of(scans, source)
     fail match e {
       pbm.Problem(problem) => Failure.bad_scan(place, "{problem}")
@@ -457,62 +459,62 @@ pub fn unpack(archive: Path, folder: Path) -> List<Failure> {
   // A page is only saved by `unpack_page` or `unpack_tiff`, with a library that was read from a
   // file.
   claim never uses io.save_new except [unpack_page, unpack_tiff]
-  claim before library.decode_whole(bytes) {
+  claim before decode_whole(bytes) {
     any io.read(_, _) returned file { file == bytes }
   }
 
-  claim before unpack_page(shelf, _, _, _) {
-    any library.decode_whole(_) returned whole { identical(whole, shelf) }
+  claim before unpack_page(library, _, _, _) {
+    any decode_whole(_) returned whole { identical(whole, library) }
   }
 
   // A TIFF is only restored with all of the pages that this library lists for it.
-  claim before unpack_tiff(shelf, _, _, scan, to) {
-    any library.decode_whole(_) returned whole { identical(whole, shelf) }
+  claim before unpack_tiff(library, _, _, scan, to) {
+    any decode_whole(_) returned whole { identical(whole, library) }
       and to == folder
-      and shelf.roster is some(entries)
+      and library.roster is some(entries)
       and scan.pages == entries.filter(entry => entry.tiff?.scan == scan.name)
   }
 
   // If nothing is reported, each page in the roster has a file.
   claim if succeeds and result.is_empty() {
-    any library.decode_whole(_) returned shelf {
+    any decode_whole(_) returned library {
       any list_pages(from) returned names {
         from == archive
-          and if shelf.roster is some(entries) {
+          and if library.roster is some(entries) {
             every entry in entries { names.has(entry.name) }
           }
       }
     }
   }
 
-  shelf = with_file("{archive}/{library_name}", (take file) => library.decode_whole(file))
+  library = with_file("{archive}/{library_name}", (take file) => decode_whole(file))
   names = list_pages(archive)
   disk.make_folders(folder)
-  tiffs = if shelf.roster is some(entries) { roster.tiff_scans(entries) } else { [] }
+  tiffs = if library.roster is some(entries) { roster.tiff_scans(entries) } else { [] }
   in_tiffs = Set.of(tiffs.flat_map(scan => scan.pages.map(entry => entry.name)))
   others = names.filter(name => not in_tiffs.has(name))
   outcomes = map_saving(others.size, restored_pages_per_core, number => {
     // Each file is either restored or reported.
     claim result is not none or unpack_page(name: others[number]) returned _
 
-    unpack_page(shelf, archive, others[number], folder) catch failure { return some(failure) }
+    unpack_page(library, archive, others[number], folder) catch failure { return some(failure) }
     none
   })
 
   outcomes.filter_map(outcome => outcome)
-    + unpack_tiffs(shelf, archive, names, tiffs, folder)
-    + report_missing(shelf, archive, names)
+    + unpack_tiffs(library, archive, names, tiffs, folder)
+    + report_missing(library, archive, names)
 }
 
 // `names` are those that the archive has files for. A library with no roster can only count them.
-fn report_missing(shelf: Library, archive: Path, names: [Text]) -> List<Failure> {
-  claim if shelf.roster is some(entries) {
+fn report_missing(library: Library, archive: Path, names: [Text]) -> List<Failure> {
+  claim if library.roster is some(entries) {
     result.is_empty() == every entry in entries { names.has(entry.name) }
   }
 
-  some(entries) = shelf.roster else {
-    if names.size >= shelf.page_count { return [] }
-    return [Failure.at(archive, "it has only {names.size} of its {shelf.page_count} pages")]
+  some(entries) = library.roster else {
+    if names.size >= library.page_count { return [] }
+    return [Failure.at(archive, "it has only {names.size} of its {library.page_count} pages")]
   }
 
   present = Set.of(names)
@@ -521,28 +523,31 @@ fn report_missing(shelf: Library, archive: Path, names: [Text]) -> List<Failure>
     .map(entry => Failure.at(page_in(archive, entry.name), "it's missing"))
 }
 
-fn unpack_page(shelf: Library, archive: Path, name: Str, folder: Path) {
+fn unpack_page(library: Library, archive: Path, name: Str, folder: Path) {
   // What's saved is just what the page's file decodes to, and what the library lists under its
   // name.
   claim never uses io.save_new except [save_unless_there]
   claim before save_unless_there(to, restored) {
     to == scan_in(folder, name) and any io.read(from, _) returned file {
       from == page_in(archive, name)
-        and page.decode(shelf, file) returns picture
+        and page.decode(library, file) returns picture
         and picture.file == restored
-        and shelf.allows(name, picture)
+        and library.allows(name, picture)
     }
   }
 
   claim if succeeds { save_unless_there returned _ }
 
   path = page_in(archive, name)
-  save_unless_there(scan_in(folder, name), restore(shelf, path, disk.read(path), name).into_file())
+  save_unless_there(
+    scan_in(folder, name),
+    restore(library, path, disk.read(path), name).into_file(),
+  )
 }
 
 // `names` are those that the archive has files for.
 fn unpack_tiffs(
-  shelf: Library,
+  library: Library,
   archive: Path,
   names: [Text],
   scans: [TiffScan],
@@ -551,12 +556,12 @@ fn unpack_tiffs(
   present = Set.of(names)
   short = scans.filter(scan => scan.pages.size <= max_pages_for_one_core)
   var failures = map_saving(short.size, restored_pages_per_core, number => {
-    unpack_tiff(shelf, archive, present, short[number], folder)
+    unpack_tiff(library, archive, present, short[number], folder)
   }).flatten()
 
   for scan in scans {
     if scan.pages.size <= max_pages_for_one_core { continue }
-    failures.append(unpack_tiff(shelf, archive, present, scan, folder))
+    failures.append(unpack_tiff(library, archive, present, scan, folder))
   }
 
   failures
@@ -565,7 +570,7 @@ fn unpack_tiffs(
 // Saves the scan if all of its pages are good. Returns what's wrong with those that have files, or
 // else with saving it.
 fn unpack_tiff(
-  shelf: Library,
+  library: Library,
   archive: Path,
   present: Set<Text>,
   scan: TiffScan,
@@ -589,7 +594,7 @@ fn unpack_tiff(
 
   path = scan_in(folder, scan.name)
   found = scan.pages.filter(entry => present.has(entry.name))
-  Assembly { writer, failures } = assemble(shelf, archive, found) catch e {
+  Assembly { writer, failures } = assemble(library, archive, found) catch e {
     return [Failure.at(path, "{e}")]
   }
 
@@ -613,12 +618,12 @@ type Recoded = coded(CodedPage) | refused(Failure)
 
 // A page's dots are only held until they're in Group 4. This uses all of the cores, unless it's
 // called from a map.
-fn assemble(shelf: Library, archive: Path, pages: [Entry]) -> Assembly {
+fn assemble(library: Library, archive: Path, pages: [Entry]) -> Assembly {
   cores.fold(
     pages,
     :in_order,
     Assembly {},
-    entry => recode(shelf, archive, entry),
+    entry => recode(library, archive, entry),
     (edit so_far, take recoded) => match take recoded {
       :coded(page) => so_far.writer.add(page)
       :refused(failure) => so_far.failures.push(failure)
@@ -626,9 +631,9 @@ fn assemble(shelf: Library, archive: Path, pages: [Entry]) -> Assembly {
   )
 }
 
-fn recode(shelf: Library, archive: Path, entry: Entry) -> Recoded {
+fn recode(library: Library, archive: Path, entry: Entry) -> Recoded {
   path = page_in(archive, entry.name)
-  picture = restore(shelf, path, disk.read(path), entry.name) catch failure {
+  picture = restore(library, path, disk.read(path), entry.name) catch failure {
     return :refused(failure)
   }
 
@@ -637,31 +642,31 @@ fn recode(shelf: Library, archive: Path, entry: Entry) -> Recoded {
 
 // Returns one page as a PBM file.
 pub fn extract(library_path: Path, page_path: Path) -> List<u8> {
-  // It reads just two files, and if pack made those of some scan, it returns that scan's dots.
+  // It reads just two files, and if pack made those of some page, it returns that page's dots.
   claim never uses files except [io.read]
   claim before io.read(from, _) { from == library_path or from == page_path }
   claim if succeeds {
     any io.read(first, _) returned library_file {
       any io.read(second, _) returned page_file {
-        first == library_path and second == page_path and every scan: List<u8> {
-          if packing.restores(library_file, page_file, scan) { is_exact_copy(result, scan) }
+        first == library_path and second == page_path and every pbm_file: List<u8> {
+          if packing.restores(library_file, page_file, pbm_file) { is_exact_copy(result, pbm_file) }
         }
       }
     }
   }
 
-  // From a file that's named as a scan's page, it only returns what's listed under that name.
-  claim if succeeds and scan_named_by(page_path) is some(name) {
+  // From a file that's named as a page, it only returns what's listed under that name.
+  claim if succeeds and page_named_by(page_path) is some(name) {
     any io.read(from, _) returned library_file {
       from == library_path
-        and library.decode(library_file) returns shelf
-        and any dots: Picture { dots.file == result and shelf.allows(name, dots) }
+        and library.decode(library_file) returns library
+        and any dots: Picture { dots.file == result and library.allows(name, dots) }
     }
   }
 
   file = disk.read(page_path)
-  shelf = with_file(library_path, (take bytes) => library.decode(bytes))
-  restore(shelf, page_path, file, scan_named_by(page_path)).into_file()
+  library = with_file(library_path, (take bytes) => library.decode(bytes))
+  restore(library, page_path, file, page_named_by(page_path)).into_file()
 }
 
 // Returns one page as a TIFF file.
@@ -673,33 +678,33 @@ pub fn extract_tiff(library_path: Path, page_path: Path) -> List<u8> {
   claim if succeeds {
     any io.read(from, _) returned library_file {
       from == library_path
-        and library.decode(library_file) returns shelf
-        and if shelf.roster is some(entries) {
+        and library.decode(library_file) returns library
+        and if library.roster is some(entries) {
           any entry in entries {
             output.pages_in(result) == [essence_of(entry)]
-              and if scan_named_by(page_path) is some(name) { entry.name == name }
+              and if page_named_by(page_path) is some(name) { entry.name == name }
           }
         }
     }
   }
 
   file = disk.read(page_path)
-  shelf = with_file(library_path, (take bytes) => library.decode(bytes))
-  picture = restore(shelf, page_path, file, scan_named_by(page_path))
-  geometry = page.entry_for(shelf, file)?.geometry() else Geometry {}
+  library = with_file(library_path, (take bytes) => library.decode(bytes))
+  picture = restore(library, page_path, file, page_named_by(page_path))
+  geometry = page.entry_for(library, file)?.geometry() else Geometry {}
   output.file_of(picture, geometry) catch e { fail Failure.at(page_path, "{e}") }
 }
 
 // Returns none if the path doesn't end as a page's does.
-fn scan_named_by(page_path: Path) -> Text? {
+fn page_named_by(page_path: Path) -> Text? {
   (path, file_name) = "{page_path}".cut_last('/')
   (file_name else path).strip_suffix(page_suffix)
 }
 
 // With no `name`, any of the archive's pages will do.
-fn restore(shelf: Library, path: Path, file: [u8], name: Str?) -> Picture {
-  picture = page.decode(shelf, file) catch e { fail Failure.at(path, "{e}") }
-  if name is some(wanted) and page.entry_for(shelf, file) is some(held) and held.name != wanted {
+fn restore(library: Library, path: Path, file: [u8], name: Str?) -> Picture {
+  picture = page.decode(library, file) catch e { fail Failure.at(path, "{e}") }
+  if name is some(wanted) and page.entry_for(library, file) is some(held) and held.name != wanted {
     fail Failure.at(path, "it holds another page, which was packed as {held.name}{page_suffix}")
   }
 

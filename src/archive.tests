@@ -14,10 +14,10 @@ test "a TIFF is refused if it changes after its pages were listed" {
   io.make_folders("scans")
   io.save("scans/a.tif", file_of([sheet]))
   source = originals_in("scans", "a.tif")[0]
-  expect read_scan("scans", source) == "P4\n8 1\nA".bytes
+  expect read_page("scans", source) == "P4\n8 1\nA".bytes
 
   io.save("scans/a.tif", each(file_of([sheet.having(274, 3, [3])]), file_of([sheet, sheet])))
-  expect read_scan("scans", source) fails Failure.other(
+  expect read_page("scans", source) fails Failure.other(
     "scans/a.tif: page 1: it changed while it was being packed"
   )
 }

@@ -1,5 +1,5 @@
-// A rectangle of black and white dots, packed 64 to a word. Pages, marks and shapes are all
-// bitmaps.
+// A rectangle of black and white dots, packed 64 to a word. Marks and shapes are bitmaps. A whole
+// page is a Picture, which picture.stet describes.
 
 // Netpbm's own programs hold a width or a height in a C int.
 pub const max_side = (1 << 31) - 1

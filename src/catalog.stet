@@ -1,5 +1,5 @@
-// The shapes of the groups that are open to new marks. They're shelved by the size of their first
-// mark, and a mark is only compared with those of about its own size.
+// The shapes of the groups that are open to new marks. They're kept in bins by the size of their
+// first mark, and a mark is only compared with those of about its own size.
 import ./bitmap { Bitmap }
 import ./keys { Keys, key_of }
 import ./likeness { Sketch }
@@ -24,24 +24,24 @@ pub fn Entry.new(take shape: Bitmap, sketch: Sketch, group: Int, wants_votes: Bo
 }
 
 // A copy of the catalog shares its entries.
-type Shelf { keys: Keys = Keys(), entries: List<Frozen<Entry>> = [] }
+type Bin { keys: Keys = Keys(), entries: List<Frozen<Entry>> = [] }
 
-// A shelf's size, and a position on it.
+// A bin's size, and a position in it.
 pub data Place { width: Int, height: Int, slot: Int }
 
-// `shelves` is by height and then width. Each list is only as long as it has to be.
-pub type Catalog { shelves: List<List<Shelf>> = [] }
+// `bins` is by height and then width. Each list is only as long as it has to be.
+pub type Catalog { bins: List<List<Bin>> = [] }
 
 pub fn Catalog.new() -> Catalog { Catalog {} }
 
 pub inline fn Catalog.entry(self, place: Place) -> read Entry {
-  @shelves[place.height][place.width].entries[place.slot]
+  @bins[place.height][place.width].entries[place.slot]
 }
 
 pub spec fn Catalog.find(self, place: Place) -> Entry? {
-  row = try @shelves.get(place.height)
-  shelf = try row.get(place.width)
-  entry = try shelf.entries.get(place.slot)
+  row = try @bins.get(place.height)
+  bin = try row.get(place.width)
+  entry = try bin.entries.get(place.slot)
   entry.value
 }
 
@@ -58,36 +58,32 @@ pub spec fn Catalog.has_match(self, group: Int, dots: Bitmap) -> Bool {
   any place: Place { @matches(place, group, dots) }
 }
 
-pub fn Catalog.shelf(self, width: Int, height: Int) -> [Frozen<Entry>] {
-  if @shelves.get(height) is some(row) and row.get(width) is some(shelf) {
-    shelf.entries
-  } else {
-    []
-  }
+pub fn Catalog.bin(self, width: Int, height: Int) -> [Frozen<Entry>] {
+  if @bins.get(height) is some(row) and row.get(width) is some(bin) { bin.entries } else { [] }
 }
 
 pub fn Catalog.each_entry(self, visit: fn(Entry)) {
-  for row in @shelves {
-    for shelf in row {
-      for entry in shelf.entries { visit(entry) }
+  for row in @bins {
+    for bin in row {
+      for entry in bin.entries { visit(entry) }
     }
   }
 }
 
-// Replaces an entry, or adds one at the end of a shelf.
+// Replaces an entry, or adds one at the end of a bin.
 pub fn Catalog.set(edit self, place: Place, take entry: Entry) {
   require place.width <= max_mark_side, place.height <= max_mark_side
 
   claim @find(place) == entry
 
-  @shelves.grow_to(place.height + 1, [])
-  @shelves[place.height].grow_to(place.width + 1, Shelf {})
-  edit shelf = @shelves[place.height][place.width]
-  shelf.keys.set(place.slot, key_of(entry.sketch))
-  if place.slot == shelf.entries.size {
-    shelf.entries.push(Frozen.of(entry))
+  @bins.grow_to(place.height + 1, [])
+  @bins[place.height].grow_to(place.width + 1, Bin {})
+  edit bin = @bins[place.height][place.width]
+  bin.keys.set(place.slot, key_of(entry.sketch))
+  if place.slot == bin.entries.size {
+    bin.entries.push(Frozen.of(entry))
   } else {
-    shelf.entries[place.slot] = Frozen.of(entry)
+    bin.entries[place.slot] = Frozen.of(entry)
   }
 }
 
@@ -111,19 +107,19 @@ pub simd fn Catalog.nearest(self, dots: Bitmap, sketch: Sketch) -> Place? {
   var best: Place? = none, to_beat = sketch.tolerance() + 1
   for taller in size_differences {
     height = dots.height + taller
-    row = @shelves.get(height) else continue
+    row = @bins.get(height) else continue
     for wider in size_differences {
       width = dots.width + wider
-      shelf = row.get(width) else continue
-      for first in 0..shelf.keys.size by 64 {
-        var hopeful = shelf.keys.nearer_than(key, to_beat, first)
+      bin = row.get(width) else continue
+      for first in 0..bin.keys.size by 64 {
+        var hopeful = bin.keys.nearer_than(key, to_beat, first)
         while hopeful != 0 {
           // Only a close match can beat the best so far.
           invariant @is_match_or_none(best, dots) and to_beat <= sketch.tolerance() + 1
 
           slot = first + hopeful.trailing_zeros()
           hopeful &= hopeful - 1
-          entry = shelf.entries[slot]
+          entry = bin.entries[slot]
           if likeness.least_distance(sketch.folded, entry.sketch.folded) >= to_beat { continue }
           distance = likeness.distance(dots, sketch, entry.shape, entry.sketch)
           if distance >= to_beat { continue }

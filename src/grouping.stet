@@ -1,7 +1,7 @@
 // Sorts a stream of marks into groups of similar ones. A mark joins a group whose shape is a close
 // match, and otherwise starts a group of its own.
 //
-// A full shelf closes the group that has waited longest for a member. That bounds the time for each
+// A full bin closes the group that has waited longest for a member. That bounds the time for each
 // mark, and frees the dots of marks that never recur.
 import ./ballot { Ballot }
 import ./bitmap { Bitmap }
@@ -9,7 +9,7 @@ import ./catalog { Catalog, Entry, Place }
 import ./likeness { Center, Sketch }
 import ./matching { Outcome }
 
-const shelf_capacity = 96
+const bin_capacity = 96
 
 // A group has a ballot from its second mark until it's closed or has had all of its voters.
 // `shape` is only set once it's closed.
@@ -28,7 +28,7 @@ pub type Grouper {
   clock: Int = 0,
 }
 
-pub fn Grouper.new(capacity: Int = shelf_capacity) -> Grouper {
+pub fn Grouper.new(capacity: Int = bin_capacity) -> Grouper {
   require capacity >= 1
 
   Grouper { capacity }
@@ -159,14 +159,14 @@ fn Grouper.start_group(edit self, dots: Bitmap, sketch: Sketch) -> Int {
     @catalog.find(place) is some(entry) and entry.group == result and entry.shape == dots
   }
 
-  shelf = @catalog.shelf(dots.width, dots.height)
-  var slot = shelf.size
+  bin = @catalog.bin(dots.width, dots.height)
+  var slot = bin.size
   if slot == @capacity {
-    slot = shelf.find_min_by(entry => @groups[entry.group].last_joined) else panic("it's full")
-    edit closed = @groups[shelf[slot].group]
+    slot = bin.find_min_by(entry => @groups[entry.group].last_joined) else panic("it's full")
+    edit closed = @groups[bin[slot].group]
     closed.ballot = none
-    closed.shape = Box.of(shelf[slot].shape)
-    @closed_since_copy.push(shelf[slot].group)
+    closed.shape = Box.of(bin[slot].shape)
+    @closed_since_copy.push(bin[slot].group)
   }
 
   group = @groups.size

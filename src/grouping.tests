@@ -28,7 +28,7 @@ test "similar marks share a group and a cleaned shape, and an odd one has neithe
   expect grouper.finish().shapes == [ring(21), none]
 }
 
-test "a full shelf closes the group that has waited longest, and keeps its shape" {
+test "a full bin closes the group that has waited longest, and keeps its shape" {
   var grouper = Grouper(capacity: 2)
   solid = bitmap_by(21, 21, (_, _) => true)
   expect grouper.add_all([ring(21), cross(21), cross(21), ring(21), solid, ring(21), cross(21)])
@@ -43,7 +43,7 @@ test "a mark joins the nearest close shape that a plain search finds" (speckle: 
     var close = List<(Int, Int)>()
     for height in max(mark.dots.height - 2, 1)..=mark.dots.height + 2 {
       for width in max(mark.dots.width - 2, 1)..=mark.dots.width + 2 {
-        for entry in grouper.catalog.shelf(width, height) {
+        for entry in grouper.catalog.bin(width, height) {
           distance = likeness.distance(mark.dots, own, entry.shape, sketch(entry.shape))
           if distance <= own.tolerance() { close.push((distance, entry.group)) }
         }

@@ -4,13 +4,13 @@ import ./marks
 import ./picture { Picture }
 import /test/typist { Typewriter }
 
-// The plain version measures the distance to every shape on every shelf that's near enough.
+// The plain version measures the distance to every shape in every bin that's near enough.
 fn close_groups(open_groups: Catalog, dots: Bitmap) -> List<Int> {
   var groups = List<Int>()
   own = likeness.sketch(dots)
   for height in dots.height - 2..=dots.height + 2 {
     for width in dots.width - 2..=dots.width + 2 {
-      for entry in open_groups.shelf(width, height) {
+      for entry in open_groups.bin(width, height) {
         distance = likeness.distance(dots, own, entry.shape, likeness.sketch(entry.shape))
         if 100 * distance <= 35 * own.outline { groups.push(entry.group) }
       }

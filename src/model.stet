@@ -36,12 +36,6 @@ pub type Tally { rows: Box<[u32; context_count]>, counts: List<[u32; outcome_cou
 
 pub fn Tally.new() -> Tally { Tally { rows: Box.of([0; context_count]) } }
 
-pub fn Tally.of(dots: Nibbles) -> Tally {
-  var tally = Tally()
-  tally.count(dots)
-  tally
-}
-
 pub fn Tally.count(edit self, dots: Nibbles) {
   for i, context in dots.contexts {
     row = @row_for(context)

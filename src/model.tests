@@ -1,6 +1,8 @@
+import ./tallying
+
 // Each of `seen` is a context, an outcome, and how often they came together.
 fn tally_of(seen: [(Int, Int, Int)]) -> Tally {
-  Tally.of(Nibbles {
+  tallying.tally_of(Nibbles {
     contexts: seen.flat_map(((context, _, count)) => List.filled(count, u16(context))),
     outcomes: seen.flat_map(
       ((_, outcome, count)) => List.filled(count, nibbles.Outcome(u8(outcome)))

@@ -1,6 +1,5 @@
-// The four passes that pack some scans. Each takes a scan at a time, so that only a couple of
-// bytes for each mark have to stay in memory. Here a scan is a PBM file, and each page of a TIFF
-// file is passed as one.
+// The four passes that pack some pages. Each takes a page at a time, as the bytes of a PBM file, so
+// that only a couple of bytes for each mark have to stay in memory.
 //
 // 1. A Survey finds and groups every page's marks, and ends as a Draft.
 // 2. The draft compares each mark with its group's final shape, and ends as a Plan.
@@ -50,22 +49,24 @@ NotRestored is Shown {
   }
 }
 
-// What the survey needs from a scan. `lines` is coded, and has each mark's center of ink and the
+// What the survey needs from a page. `lines` is coded, and has each mark's center of ink and the
 // position of its joining.
 pub type Findings { checksum: u32, digest: u64, area: Area, lines: List<u8>, outcome: Outcome }
 
-// Any number of scans can be examined at once.
-pub fn examine(open_groups: Catalog, take scan: List<u8>) -> Findings {
+// Any number of pages can be examined at once.
+pub fn examine(open_groups: Catalog, take pbm_file: List<u8>) -> Findings {
   // Each mark's placement names a group whose shape was close to it, or else a joining that no
   // other mark has.
-  claim if succeeds and pbm.parse(old scan) returns picture and layout.of(picture) returns laid {
+  claim if succeeds
+      and pbm.parse(old pbm_file) returns picture
+      and layout.of(picture) returns laid {
     if read_lines(result.lines, result.area) is some(found) {
       result.outcome.settles(open_groups, laid.marks, found.marks)
     }
   }
 
-  checksum = crc.crc32(0, scan)
-  picture = pbm.parse(scan)
+  checksum = crc.crc32(0, pbm_file)
+  picture = pbm.parse(pbm_file)
   (digest, area) = (roster.digest_of(picture), picture.area())
   layout.Layout { marks, line_sizes } = layout.of(picture)
   spec sizes = line_sizes
@@ -108,7 +109,7 @@ spec fn spells_lines(bytes: [u8], lines: Lines) -> Bool {
   bit_list.stack_in(bytes) is some(stack) and placements.is_on_top(stack, lines, [])
 }
 
-// What a scan was when its marks were found. `groups` has the group behind each of the shapes that
+// What a page was when its marks were found. `groups` has the group behind each of the shapes that
 // `lines` names.
 data PageEntry {
   checksum: u32,
@@ -154,9 +155,9 @@ spec fn keeps_all_but(kept: [Placement], joined: [Placement], misfits: [Misfit])
   }
 }
 
-inline fn PageEntry.parse_again(self, take scan: List<u8>) -> Picture {
-  checksum = crc.crc32(0, scan)
-  original = pbm.parse(scan)
+inline fn PageEntry.parse_again(self, take pbm_file: List<u8>) -> Picture {
+  checksum = crc.crc32(0, pbm_file)
+  original = pbm.parse(pbm_file)
   if checksum != @checksum { fail Changed {} }
   original
 }
@@ -275,15 +276,17 @@ pub fn Survey.finish(take self) -> Draft {
 }
 
 // Each mark was close to its group's shape when it joined, but later votes can move a shape. Any
-// number of scans can be searched at once.
-pub simd fn Draft.find_misfits(self, number: Int, take scan: List<u8>) -> List<Misfit> {
-  claim if succeeds and pbm.parse(old scan) returns picture and layout.of(picture) returns laid {
+// number of pages can be searched at once.
+pub simd fn Draft.find_misfits(self, number: Int, take pbm_file: List<u8>) -> List<Misfit> {
+  claim if succeeds
+      and pbm.parse(old pbm_file) returns picture
+      and layout.of(picture) returns laid {
     @is_settled_by(result, number, laid.marks)
   }
 
   entry = @pages[number]
   found = read_lines(entry.lines, entry.area) else panic("a survey can read its own placements")
-  laid = layout.of(entry.parse_again(scan))
+  laid = layout.of(entry.parse_again(pbm_file))
   if laid.marks.size != found.marks.size { fail Changed {} }
 
   var misfits = List<Misfit>()
@@ -389,29 +392,29 @@ pub fn Plan.sample(self) -> List<Int> {
   List.filled_by(size, i => i * @pages.size / size)
 }
 
-pub fn Plan.tally(self, number: Int, take scan: List<u8>, edit tally: Tally) {
-  original = @pages[number].parse_again(scan)
+pub fn Plan.tally(self, number: Int, take pbm_file: List<u8>, edit tally: Tally) {
+  original = @pages[number].parse_again(pbm_file)
   typing = @typing(number)
   shapes = typing.shapes.map(shape => @shapes[shape])
   page.each_band(original, shapes, typing.lines, band => tally.count(band))
 }
 
 // The library's file, and what's needed to code pages with it.
-pub type Kit { pub readonly file: List<u8>, pub readonly shelf: Library, encoder: Encoder }
-  // `shelf` is what `unpack` will read from the file, and differs from what `extract` will only in
-  // having its shapes loaded.
-  claim library.decode_whole(@file) returns whole and identical(whole, @shelf)
-  claim library.decode(@file) returns lazy and @shelf.is_loaded_copy_of(lazy)
+pub type Kit { pub readonly file: List<u8>, pub readonly library: Library, encoder: Encoder }
+  // `library` is what `unpack` will read from the file, and differs from what `extract` will only
+  // in having its shapes loaded.
+  claim library.decode_whole(@file) returns whole and identical(whole, @library)
+  claim library.decode(@file) returns lazy and @library.is_loaded_copy_of(lazy)
 
 pub fn Kit.shape_count(self) -> Size {
-  if @shelf.contents is :stock(stock) { stock.shape_count() } else { 0 }
+  if @library.contents is :stock(stock) { stock.shape_count() } else { 0 }
 }
 
 // `originals` says where each page came from.
 pub fn Plan.kit(self, originals: [Original], take tally: Tally) -> Kit {
   require originals.size == @pages.size
 
-  claim result.shelf.roster is some(entries)
+  claim result.library.roster is some(entries)
     and entries.size == originals.size
     and every number, entry in entries {
       entry.name == originals[number].name and entry.tiff == originals[number].part()
@@ -424,38 +427,38 @@ pub fn Plan.kit(self, originals: [Original], take tally: Tally) -> Kit {
   })
 
   file = library.encode(entries, @shapes, odds)
-  shelf = library.decode_whole(file) catch _ { panic("a new library is readable") }
-  if not (shelf.contents is :stock(stock) and stock.loaded == @shapes) {
+  library = library.decode_whole(file) catch _ { panic("a new library is readable") }
+  if not (library.contents is :stock(stock) and stock.loaded == @shapes) {
     panic("a new library has the shapes that it was given")
   }
 
-  if shelf.roster != entries { panic("a new library lists the pages that it was given") }
-  Kit { file, shelf, encoder: Encoder(odds) }
+  if library.roster != entries { panic("a new library lists the pages that it was given") }
+  Kit { file, library, encoder: Encoder(odds) }
 }
 
-// Whether these two files give back just the dots of `scan` as `unpack` reads them, and no others
-// as `extract` does.
-pub spec fn restores(library_file: [u8], page_file: [u8], scan: [u8]) -> Bool {
+// Whether these two files give back just the dots of `pbm_file` as `unpack` reads them, and no
+// others as `extract` does.
+pub spec fn restores(library_file: [u8], page_file: [u8], pbm_file: [u8]) -> Bool {
   library.decode_whole(library_file) returns whole
     and page.decode(whole, page_file) returns picture
-    and is_exact_copy(picture.file, scan)
+    and is_exact_copy(picture.file, pbm_file)
     and library.decode(library_file) returns lazy
     and if page.decode(lazy, page_file) returns same { same == picture }
 }
 
 // Returns a page's file, but only after it has decoded that and compared every dot and placement.
-pub fn Plan.page_file(self, kit: Kit, number: Int, take scan: List<u8>) -> List<u8> {
+pub fn Plan.page_file(self, kit: Kit, number: Int, take pbm_file: List<u8>) -> List<u8> {
   require kit.shape_count() == @shapes.size
 
-  claim if succeeds { page.decode(kit.shelf, result) == pbm.parse(old scan) }
-  claim if succeeds { restores(kit.file, result, old scan) }
+  claim if succeeds { page.decode(kit.library, result) == pbm.parse(old pbm_file) }
+  claim if succeeds { restores(kit.file, result, old pbm_file) }
   claim if succeeds { @is_stored_in(kit, number, result) }
 
-  // It has this page's number, under which the library lists the scan's dots.
-  claim if succeeds and kit.shelf.roster is some(entries) {
+  // It has this page's number, under which the library lists the page's dots.
+  claim if succeeds and kit.library.roster is some(entries) {
     entries.get(number) is some(entry)
-      and page.entry_for(kit.shelf, result) == entry
-      and entry.digest == roster.digest_of(pbm.parse(old scan))
+      and page.entry_for(kit.library, result) == entry
+      and entry.digest == roster.digest_of(pbm.parse(old pbm_file))
   }
 
   // Nor does `extract` refuse it.
@@ -463,18 +466,21 @@ pub fn Plan.page_file(self, kit: Kit, number: Int, take scan: List<u8>) -> List<
     page.decode(lazy, result) never fails _
   }
 
-  original = @pages[number].parse_again(scan)
+  original = @pages[number].parse_again(pbm_file)
   typing = @typing(number)
-  file = page.encode(kit.shelf, kit.encoder, number, original, typing)
-  restored = page.decode(kit.shelf, file) catch _ { fail NotRestored {} }
-  if restored != original or page.typing_in(kit.shelf, file) != typing { fail NotRestored {} }
-  proof if library.decode(kit.file) returns lazy { page.loading_keeps_pages(kit.shelf, lazy, file) }
+  file = page.encode(kit.library, kit.encoder, number, original, typing)
+  restored = page.decode(kit.library, file) catch _ { fail NotRestored {} }
+  if restored != original or page.typing_in(kit.library, file) != typing { fail NotRestored {} }
+  proof if library.decode(kit.file) returns lazy {
+    page.loading_keeps_pages(kit.library, lazy, file)
+  }
+
   file
 }
 
 // The library's number for the shape of each placement in a page's file.
 pub spec fn stored_shapes(kit: Kit, file: [u8]) -> [Int] {
-  typing = page.typing_in(kit.shelf, file) else return []
+  typing = page.typing_in(kit.library, file) else return []
   page.shapes_used(typing.shapes, typing.lines.marks)
 }
 

@@ -6,24 +6,28 @@ import /test/typist { Typewriter }
 
 data Packed { plan: Plan, kit: Kit, pages: List<List<u8>> }
 
-fn draft_of(scans: [List<u8>]) -> Draft {
+fn draft_of(pbm_files: [List<u8>]) -> Draft {
   var survey = Survey()
-  while survey.next_batch(scans.size) is some(batch) {
-    for scan in scans[batch.first..batch.end] { survey.add(examine(batch.open_groups, scan)) }
+  while survey.next_batch(pbm_files.size) is some(batch) {
+    for file in pbm_files[batch.first..batch.end] { survey.add(examine(batch.open_groups, file)) }
   }
 
   survey.finish()
 }
 
 fn packed(pages: [Bitmap]) -> Packed {
-  scans = pages.map(dots => pbm.format(dots))
-  draft = draft_of(scans)
-  misfits = List.filled_by(scans.size, number => draft.find_misfits(number, scans[number]))
+  pbm_files = pages.map(dots => pbm.format(dots))
+  draft = draft_of(pbm_files)
+  misfits = List.filled_by(pbm_files.size, number => draft.find_misfits(number, pbm_files[number]))
   plan = draft.finish(misfits)
   var tally = Tally()
-  for number in plan.sample() { plan.tally(number, scans[number], edit tally) }
-  kit = plan.kit(List.filled_by(scans.size, number => original.of_pbm("{number}.pbm")), tally)
-  Packed { pages: List.filled_by(scans.size, i => plan.page_file(kit, i, scans[i])), kit, plan }
+  for number in plan.sample() { plan.tally(number, pbm_files[number], edit tally) }
+  kit = plan.kit(List.filled_by(pbm_files.size, number => original.of_pbm("{number}.pbm")), tally)
+  Packed {
+    pages: List.filled_by(pbm_files.size, i => plan.page_file(kit, i, pbm_files[i])),
+    kit,
+    plan,
+  }
 }
 
 // The library's number for the shape of each mark that has one.
@@ -36,13 +40,13 @@ fn Plan.shapes_used(self, number: Int) -> List<Int> {
 test "any pages come back, and each shape has two marks" (speckles: [Speckle; 5]) {
   pages = speckles.map(speckle => speckle.bitmap())
   result = packed(pages)
-  shelf = library.decode(result.kit.file)
+  library = library.decode(result.kit.file)
   for i in reverse 0..pages.size {
-    expect page.decode(shelf, result.pages[i]).bitmap() == pages[i]
+    expect page.decode(library, result.pages[i]).bitmap() == pages[i]
   }
 
   used = result.pages.flat_map(file => {
-    typing = page.typing_in(shelf, file) else panic("it's readable")
+    typing = page.typing_in(library, file) else panic("it's readable")
     typing.lines.marks.map(mark => typing.shapes[mark.shape])
   })
 
@@ -81,7 +85,7 @@ table Letter | picture: Str {
 }
 
 type Line = List<Letter> where it.size <= 3
-type Shelf = List<Line> where 1 <= it.size <= 10  // That's up to four batches.
+type TypedPages = List<Line> where 1 <= it.size <= 10  // That's up to four batches.
 
 fn typed(line: [Letter]) -> Bitmap {
   var dots = Bitmap.blank(30, 7)
@@ -94,15 +98,15 @@ fn typed(line: [Letter]) -> Bitmap {
 }
 
 // The model counts the letters that were typed, and the answer is read from the files alone.
-test "the files have a shape and placements for just the letters that recur" (lines: Shelf) {
+test "the files have a shape and placements for just the letters that recur" (lines: TypedPages) {
   result = packed(lines.map(line => typed(line)))
   letters = lines.flatten()
   recurring = Letter.all.filter(letter => letters.count(other => other == letter) >= 2)
-  shelf = library.decode(result.kit.file)
-  :stock(stock) = shelf.contents else panic("it's new")
+  library = library.decode(result.kit.file)
+  :stock(stock) = library.contents else panic("it's new")
   expect stock.shape_count() == recurring.size
   for number, line in lines {
-    typing = page.typing_in(shelf, result.pages[number]) else panic("it's readable")
+    typing = page.typing_in(library, result.pages[number]) else panic("it's readable")
     shapes = stock.shapes(typing.shapes)
     expect typing.lines.marks.map(mark => shapes[mark.shape])
       == line.filter(letter => recurring.has(letter)).map(letter => drawn(letter.picture))
@@ -143,11 +147,11 @@ test "a mark that the votes have left behind is coded on its own" {
 // its center of ink within a dot of the shape's.
 fn expect_close_shapes(pages: [Bitmap]) {
   result = packed(pages)
-  shelf = library.decode(result.kit.file)
-  :stock(stock) = shelf.contents else panic("it's new")
+  library = library.decode(result.kit.file)
+  :stock(stock) = library.contents else panic("it's new")
   var uses = List.filled(stock.shape_count(), 0)
   for number, file in result.pages {
-    typing = page.typing_in(shelf, file) else panic("it's readable")
+    typing = page.typing_in(library, file) else panic("it's readable")
     (shapes, found) = (stock.shapes(typing.shapes), marks.find(Picture.of(pages[number])))
     for placed in typing.lines.marks {
       shape = shapes[placed.shape]
@@ -214,7 +218,7 @@ test "typed pages mostly use shapes, and shrink to a fraction" {
   expect result.pages.sum(file => file.size) < 25 * mark_count
 }
 
-test "a scan that changes between the passes is refused" {
+test "a page that changes between the passes is refused" {
   result = packed([drawn("#.#")])
   changed = pbm.format(each(drawn("#.."), drawn("#.##")))
   var tally = Tally()
@@ -292,10 +296,10 @@ test "an archive from the second version still decodes" {
       + "89ed7c3e"
   )
 
-  shelf = library.decode(library_file)
-  expect page.decode(shelf, small_file) == Picture.of(sample_page())
-  expect page.decode(shelf, large_file) == Picture.of(large_sample_page())
-  expect page.decode(shelf, odd_file) == Picture.of(odd_sample_page())
+  library = library.decode(library_file)
+  expect page.decode(library, small_file) == Picture.of(sample_page())
+  expect page.decode(library, large_file) == Picture.of(large_sample_page())
+  expect page.decode(library, odd_file) == Picture.of(odd_sample_page())
 }
 
 fn from_hex(digits: Str) -> List<u8> { codec.from_hex(digits) else panic("that isn't hex") }

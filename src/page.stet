@@ -20,7 +20,7 @@ import ./bit_stack { Reader, Writer }
 import ./bitmap { Bitmap, Side }
 import ./damage { Damage }
 import ./envelope
-import ./library { Library }
+import ./library { Library, Stock }
 import ./marks { max_mark_side }
 import ./model { Tally }
 import ./nibbles { Nibbles }
@@ -65,7 +65,7 @@ pub fn each_band(page: Picture, shapes: [Bitmap], lines: Lines, visit: fn(Nibble
 
 // `encoder` has to be made from the library's model.
 pub fn encode(
-  shelf: Library,
+  library: Library,
   encoder: Encoder,
   number: Size,
   page: Picture,
@@ -73,14 +73,14 @@ pub fn encode(
 ) -> List<u8> {
   claim if succeeds { result.le64(number_at) == u64(number) }
 
-  :stock(stock) = shelf.contents else panic("pages are only coded with a new library")
+  :stock(stock) = library.contents else panic("pages are only coded with a new library")
   var dots = with_best_model(encoder, page, stock.shapes(typing.shapes), typing.lines)
   placements.put(edit dots.writer, typing.lines)
   series.put_rising(edit dots.writer, typing.shapes)
   dots.bands.grow_to(least_size(page.area()), 0)
 
   var contents = List<u8>()
-  contents.put_le64(shelf.fingerprint)
+  contents.put_le64(library.fingerprint)
   contents.put_le64(u64(number))
   leb128.put(edit contents, u64(page.width))
   leb128.put(edit contents, u64(page.height))
@@ -89,28 +89,28 @@ pub fn encode(
   envelope.seal(:page, version.latest_for_pages, contents)
 }
 
-pub fn decode(shelf: Library, file: [u8]) -> Picture {
+pub fn decode(library: Library, file: [u8]) -> Picture {
   // A page is only ever decoded with the library that it names, and with its checksum intact.
   claim if succeeds {
-    file.le64(fingerprint_at) == shelf.fingerprint and envelope.is_intact(file)
+    file.le64(fingerprint_at) == library.fingerprint and envelope.is_intact(file)
   }
 
   // Its dots are those that the library lists under its number.
-  claim if succeeds and shelf.roster is not none {
-    entry_for(shelf, file) is some(entry) and entry.digest == roster.digest_of(result)
+  claim if succeeds and library.roster is not none {
+    entry_for(library, file) is some(entry) and entry.digest == roster.digest_of(result)
   }
 
   opened = envelope.open(:page, file)
   fingerprint = opened.contents.le64(0) else fail Damage.corrupt
-  if fingerprint != shelf.fingerprint { fail Damage.wrong_library }
-  if opened.version.has_stock != shelf.version.has_stock { fail Damage.corrupt }
-  page = match shelf.contents {
+  if fingerprint != library.fingerprint { fail Damage.wrong_library }
+  if opened.version.has_stock != library.version.has_stock { fail Damage.corrupt }
+  page = match library.contents {
     :v1(old) => Picture.of(v1.decode(old, file))
-    :stock(stock) => get_page(stock, body_of(shelf, opened.contents) else fail Damage.corrupt)
+    :stock(stock) => get_page(stock, body_of(library, opened.contents) else fail Damage.corrupt)
   }
 
   // Other archives can have the same fingerprint, as all those of blank pages do.
-  if shelf.roster is not none and entry_for(shelf, file)?.digest != roster.digest_of(page) {
+  if library.roster is not none and entry_for(library, file)?.digest != roster.digest_of(page) {
     fail Damage.not_listed
   }
 
@@ -119,14 +119,14 @@ pub fn decode(shelf: Library, file: [u8]) -> Picture {
 
 // Returns what the library lists under the number that's in a page's file. Only `decode` shows that
 // the file does hold that page.
-pub fn entry_for(shelf: Library, file: [u8]) -> read Entry? {
-  some(entries) = shelf.roster else return none
+pub fn entry_for(library: Library, file: [u8]) -> read Entry? {
+  some(entries) = library.roster else return none
   entries.get(try Int.of(try file.le64(number_at)))
 }
 
 // Returns a page's contents from its width on.
-fn body_of(shelf: Library, contents: [u8]) -> [u8]? {
-  start = fingerprint_size + if shelf.version.has_roster { number_size } else { 0 }
+fn body_of(library: Library, contents: [u8]) -> [u8]? {
+  start = fingerprint_size + if library.version.has_roster { number_size } else { 0 }
   contents.slice(start, contents.size)
 }
 
@@ -147,7 +147,7 @@ pub proof fn loading_keeps_pages(whole: Library, lazy: Library, file: [u8]) {
   }
 }
 
-proof fn loading_keeps_dots(whole: library.Stock, lazy: library.Stock, contents: [u8]) {
+proof fn loading_keeps_dots(whole: Stock, lazy: Stock, contents: [u8]) {
   require identical(whole.coded, lazy.coded)
 
   claim if get_page(whole, contents) returns _ { not (get_page(lazy, contents) fails _) }
@@ -183,14 +183,17 @@ fn get_head(shape_count: Size, contents: [u8]) -> Head {
 
 // Returns the placements that `decode` reads from a file, or none if it's damaged or in the first
 // version.
-pub fn typing_in(shelf: Library, file: [u8]) -> Typing? {
-  :stock(stock) = shelf.contents else return none
+pub fn typing_in(library: Library, file: [u8]) -> Typing? {
+  :stock(stock) = library.contents else return none
   opened = envelope.open(:page, file) catch _ { return none }
-  head = get_head(stock.shape_count(), try body_of(shelf, opened.contents)) catch _ { return none }
+  head = get_head(stock.shape_count(), try body_of(library, opened.contents)) catch _ {
+    return none
+  }
+
   take head.typing
 }
 
-fn get_page(stock: library.Stock, contents: [u8]) -> Picture {
+fn get_page(stock: Stock, contents: [u8]) -> Picture {
   claim if succeeds {
     get_head(stock.shape_count(), contents) returns head
       and stock.shapes(head.typing.shapes) returns shapes

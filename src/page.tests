@@ -13,34 +13,34 @@ fn library_of(shapes: [Bitmap], pages: [Bitmap] = []) -> Library {
   library.decode(library.encode(entries, shapes, Tally().model()))
 }
 
-fn encoded(shelf: Library, dots: Bitmap, take marks: List<Placement>) -> List<u8> {
+fn encoded(library: Library, dots: Bitmap, take marks: List<Placement>) -> List<u8> {
   shapes = List.filled_by(marks.map(mark => mark.shape + 1).max() else 0, number => number)
   lines = Lines { sizes: marks.chunks(3).map(line => line.size), marks }
-  encode(shelf, Encoder(Tally().model()), 0, Picture.of(dots), Typing { shapes, lines })
+  encode(library, Encoder(Tally().model()), 0, Picture.of(dots), Typing { shapes, lines })
 }
 
 test "a page comes back, however badly its marks are matched" (speckle: Speckle, seed: u16) {
   page = speckle.bitmap()
-  shelf = library_of([drawn(three), drawn("#"), bitmap_by(70, 9, (x, y) => x % 9 == y)], [page])
+  library = library_of([drawn(three), drawn("#"), bitmap_by(70, 9, (x, y) => x % 9 == y)], [page])
   var rng = random.new(seed)
   marks = List.filled_by(rng.below(30), _ => {
     Placement { shape: rng.below(3), x: rng.between(-80, 220), y: rng.between(-9, 33) }
   })
 
-  expect decode(shelf, encoded(shelf, page, marks)).bitmap() == page
+  expect decode(library, encoded(library, page, marks)).bitmap() == page
 }
 
 test "an 8 that's matched with a 3 is still an 8" {
-  shelf = library_of([drawn(three)], [drawn(eight)])
+  library = library_of([drawn(three)], [drawn(eight)])
   marks: List<Placement> = [Placement { shape: 0, x: 2, y: 5 }]
-  expect decode(shelf, encoded(shelf, drawn(eight), marks)).bitmap() == drawn(eight)
+  expect decode(library, encoded(library, drawn(eight), marks)).bitmap() == drawn(eight)
 }
 
 test "a page that's unlike the library's sample brings a model of its own" {
   page = bitmap_by(400, 200, (x, y) => (x + y) % 3 == 0)
-  shelf = library_of([], [page])
-  file = encoded(shelf, page, [])
-  expect decode(shelf, file).bitmap() == page and file.size < 400
+  library = library_of([], [page])
+  file = encoded(library, page, [])
+  expect decode(library, file).bitmap() == page and file.size < 400
 }
 
 test "a shape is laid by its foot, in each band that it reaches" {
@@ -59,15 +59,15 @@ test "a shape is laid by its foot, in each band that it reaches" {
 
   expect rows == expected.rows()
 
-  shelf = library_of(shapes, [expected.bitmap()])
-  file = encode(shelf, Encoder(Tally().model()), 0, expected, Typing { shapes: [0], lines })
-  expect decode(shelf, file) == expected
+  library = library_of(shapes, [expected.bitmap()])
+  file = encode(library, Encoder(Tally().model()), 0, expected, Typing { shapes: [0], lines })
+  expect decode(library, file) == expected
 }
 
 test "a large blank page comes back" {
   page = Bitmap.blank(60, 50_000)
-  shelf = library_of([], [page])
-  expect decode(shelf, encoded(shelf, page, [])) == Picture.of(page)
+  library = library_of([], [page])
+  expect decode(library, encoded(library, page, [])) == Picture.of(page)
 }
 
 test "the first version's pages are still read" (speckle: Speckle) {
@@ -96,24 +96,24 @@ test "a library with the same shapes is refused unless it lists those dots under
 }
 
 test "a size that the file couldn't hold is refused before any memory is taken" {
-  shelf = library_of([])
+  library = library_of([])
   var contents = List<u8>()
-  contents.put_le64(shelf.fingerprint)
+  contents.put_le64(library.fingerprint)
   contents.put_le64(0)
   for _ in 0..2 { leb128.put(edit contents, bitmap.max_side) }
   contents.grow_by(100, 255)
-  expect decode(shelf, envelope.seal(:page, :third, contents)) fails :corrupt
+  expect decode(library, envelope.seal(:page, :third, contents)) fails :corrupt
 }
 
 // The checksum is made again, so the damage reaches the code behind it.
 test "a forged page gives its own dots or is refused" (position: u16, byte: u8) {
   dots = drawn("###..##.. ..#..##.# ###...... ......... #.#.#....")
-  shelf = library_of([drawn(three)], [dots])
+  library = library_of([drawn(three)], [dots])
   marks = List.filled_by(4, i => Placement { shape: 0, x: 3 * i, y: 4 + i % 2 })
-  file = encoded(shelf, dots, marks)
+  file = encoded(library, dots, marks)
   var contents = copy envelope.open(:page, file).contents
   contents[8 + Int(position) % (contents.size - 8)] = byte
-  page = decode(shelf, envelope.seal(:page, :third, contents)) catch e {
+  page = decode(library, envelope.seal(:page, :third, contents)) catch e {
     expect e is :corrupt | :not_listed
     return
   }

@@ -115,12 +115,14 @@ pub spec fn raw_header(width: Int, height: Int) -> [u8] {
   "P4\n".bytes + signed_decimal(width) + " ".bytes + signed_decimal(height) + "\n".bytes
 }
 
-// Whether `restored` is a raw PBM file with just the size and the dots of `scan`.
-pub spec fn is_exact_copy(restored: [u8], scan: [u8]) -> Bool {
-  (across, down) = (width(scan), height(scan))
+// Whether `restored` is a raw PBM file with just the size and the dots of `source`.
+pub spec fn is_exact_copy(restored: [u8], source: [u8]) -> Bool {
+  (across, down) = (width(source), height(source))
   header = raw_header(across, down)
   rows = after_first(restored, header.size)
   restored == header + rows and rows.size == row_size(across) * down and every y in 0..down {
-    every x in 0..across { is_raw_dot_black(rows, across, x, y) == is_black(scan, x, y) }
+    every x in 0..across {
+      is_raw_dot_black(rows, across, x, y) == is_black(source, x, y)
+    }
   }
 }

@@ -3,6 +3,7 @@ import ./drawing { Speckle, bitmap_by }
 import ./model { Tally }
 import ./picture { Picture }
 import /test/typist { Typewriter }
+import ./tallying
 
 fn guide_for(page: Picture, shape: Bitmap) -> Picture {
   var guide = Picture.blank(page.width, page.height)
@@ -14,7 +15,9 @@ fn listed(page: Picture, guide: Picture) -> Nibbles {
   nibbles.list(page.area(), page.rows(), guide.rows())
 }
 
-fn learned(page: Picture, guide: Picture) -> Model { Tally.of(listed(page, guide)).model() }
+fn learned(page: Picture, guide: Picture) -> Model {
+  tallying.tally_of(listed(page, guide)).model()
+}
 
 fn encoded(odds: Model, dots: Nibbles) -> List<u8> {
   var writer = Writer()

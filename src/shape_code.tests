@@ -1,7 +1,8 @@
 import ./drawing { Speckle, bitmap_by }
 import ./model { Model, Tally }
+import ./tallying
 
-fn odds_for(shape: Bitmap) -> Model { Tally.of(list(shape)).model() }
+fn odds_for(shape: Bitmap) -> Model { tallying.tally_of(list(shape)).model() }
 
 test "any shape comes back, whatever follows it" (
   speckle: Speckle,

@@ -12,7 +12,7 @@ fn library_of(shapes: [Bitmap]) -> Library {
 
 test "a page comes back, however badly its marks are matched" (speckle: Speckle, seed: u16) {
   page = speckle.bitmap()
-  shelf = library_of([drawn(three), drawn("#"), bitmap_by(70, 9, (x, y) => x % 9 == y)])
+  library = library_of([drawn(three), drawn("#"), bitmap_by(70, 9, (x, y) => x % 9 == y)])
   ink = layout_of(page)
   var rng = random.new(seed)
   matches = ink.marks.map(_ => {
@@ -20,13 +20,13 @@ test "a page comes back, however badly its marks are matched" (speckle: Speckle,
     if shape < 3 { some(Match { shape: u32(shape), x: i16(x), y: i16(y) }) } else { none }
   })
 
-  expect decode(shelf, encode(shelf, ink, matches)) == page
+  expect decode(library, encode(library, ink, matches)) == page
 }
 
 test "an 8 that's matched with a 3 is still an 8" {
-  shelf = library_of([drawn(three)])
-  file = encode(shelf, layout_of(drawn(eight)), [Match { shape: 0, x: 0, y: 0 }])
-  expect decode(shelf, file) == drawn(eight)
+  library = library_of([drawn(three)])
+  file = encode(library, layout_of(drawn(eight)), [Match { shape: 0, x: 0, y: 0 }])
+  expect decode(library, file) == drawn(eight)
 }
 
 test "marks of the largest size, and a frame around them, come back" {
@@ -34,9 +34,9 @@ test "marks of the largest size, and a frame around them, come back" {
     x is 0 | 261 or y is 0 | 259 or (2 <= x < 258 and 2 <= y < 258 and (x == 2 or y % 2 == 0))
   })
 
-  shelf = library_of([drawn(three)])
+  library = library_of([drawn(three)])
   found: Match? = each(none, Match { shape: 0, x: -100, y: -100 })
-  expect decode(shelf, encode(shelf, layout_of(page), [found])) == page
+  expect decode(library, encode(library, layout_of(page), [found])) == page
 }
 
 test "another library is refused" {
@@ -46,24 +46,24 @@ test "another library is refused" {
 }
 
 test "a size that the file couldn't hold is refused before any memory is taken" {
-  shelf = library_of([])
+  library = library_of([])
   var contents = List<u8>()
-  contents.put_le64(shelf.fingerprint)
+  contents.put_le64(library.fingerprint)
   for _ in 0..2 { leb128.put(edit contents, bitmap.max_side) }
   contents.grow_by(100, 0)
-  expect decode(shelf, envelope.seal(:page, :first, contents)) fails :corrupt
+  expect decode(library, envelope.seal(:page, :first, contents)) fails :corrupt
 }
 
 // The checksum is made again, so the damage reaches the code behind it.
 test "a forged page is read or refused" (position: u16, byte: u8) {
-  shelf = library_of([drawn(three)])
+  library = library_of([drawn(three)])
   ink = layout_of(drawn("###..##.. ..#..##.# ###...... ......... #.#.#...."))
   matches = List.filled_by(ink.marks.size, i => {
     if i % 2 == 0 { some(Match { shape: 0, x: 0, y: 1 }) } else { none }
   })
 
-  file = encode(shelf, ink, matches)
+  file = encode(library, ink, matches)
   var contents = copy envelope.open(:page, file).contents
   contents[8 + Int(position) % (contents.size - 8)] = byte
-  _ = decode(shelf, envelope.seal(:page, :first, contents)) catch e { expect e == :corrupt }
+  _ = decode(library, envelope.seal(:page, :first, contents)) catch e { expect e == :corrupt }
 }
