@@ -2,8 +2,8 @@
 import cores
 import io
 import system
-import tasks
 import ./archive/disk { look_up, make_durable, may_be_file, other_contents, save_unless_there }
+import ./archive/schedule
 import ./damage
 import ./failure { Failure }
 import ./library { Library, decode_whole }
@@ -31,10 +31,6 @@ const max_file_name_bytes = 255
 // take longer to sync.
 const coded_pages_per_core = 2
 const restored_pages_per_core = 6
-
-// A TIFF with more pages than this is checked or restored by all of the cores, and any other by
-// one.
-const max_pages_for_one_core = 32
 
 pub fn scan_in(folder: Path, name: Str) -> Path { "{folder}/{name}" }
 
@@ -117,7 +113,7 @@ pub fn pack(scans: Path, names: [Text], archive: Path) -> Summary {
   _lock = disk.wait_for_turn(archive)
   present = check_folder(plan, kit, scans, originals, archive)
   save_library(archive, kit.file)
-  sizes = map_saving(originals.size, coded_pages_per_core, number => {
+  sizes = schedule.map_numbers(originals.size, coded_pages_per_core, number => {
     source = originals[number]
     path = page_in(archive, source.name)
     :same(size) = present[number] else return pack_page(plan, kit, number, scans, source, path)
@@ -318,19 +314,25 @@ fn is_scan(folder: Path, name: Str) -> Bool {
 pub fn check_scans(scans: Path, names: [Text]) -> List<Text?> {
   claim if succeeds { result.size == names.size }
 
-  cores.map(names, name => begin_check(scans, name)).map(check => match check {
-    :done(verdict) => verdict
-    :long(pages) => check_pages(scans, pages)
-  })
+  checked = schedule.map_scans(
+    names.size,
+    per_core: 1,
+    find: number => try_listing(scans, names[number]),
+    page_count: listed => listed.pages.size,
+    work: listed => listed.refusal else check_pages(scans, listed.pages),
+  )
+
+  var verdicts: List<Text?> = List.filled(names.size, none)
+  for (number, verdict) in checked { verdicts[number] = verdict }
+  verdicts
 }
 
-// A long scan's pages are left until all of the cores are free.
-type Check = done(Text?) | long(List<Original>)
+// A scan's pages, or why they can't be listed.
+data Listed { pages: List<Original> = [], refusal: Text? = none }
 
-fn begin_check(scans: Path, name: Str) -> Check {
-  pages = originals_in(scans, name) catch failure { return :done(blame_scan(failure)) }
-
-  if pages.size > max_pages_for_one_core { :long(pages) } else { :done(check_pages(scans, pages)) }
+fn try_listing(scans: Path, name: Str) -> Listed {
+  pages = originals_in(scans, name) catch failure { return Listed { refusal: blame_scan(failure) } }
+  Listed { pages }
 }
 
 // Stops at the first bad page. This uses all of the cores, unless it's called from a map.
@@ -493,7 +495,7 @@ pub fn unpack(archive: Path, folder: Path) -> List<Failure> {
   tiffs = if library.roster is some(entries) { roster.tiff_scans(entries) } else { [] }
   in_tiffs = Set.of(tiffs.flat_map(scan => scan.pages.map(entry => entry.name)))
   others = names.filter(name => not in_tiffs.has(name))
-  outcomes = map_saving(others.size, restored_pages_per_core, number => {
+  outcomes = schedule.map_numbers(others.size, restored_pages_per_core, number => {
     // Each file is either restored or reported.
     claim result is not none or unpack_page(name: others[number]) returned _
 
@@ -554,17 +556,15 @@ fn unpack_tiffs(
   folder: Path,
 ) -> List<Failure> {
   present = Set.of(names)
-  short = scans.filter(scan => scan.pages.size <= max_pages_for_one_core)
-  var failures = map_saving(short.size, restored_pages_per_core, number => {
-    unpack_tiff(library, archive, present, short[number], folder)
-  }).flatten()
+  outcomes = schedule.map_scans(
+    scans.size,
+    restored_pages_per_core,
+    find: number => number,
+    page_count: number => scans[number].pages.size,
+    work: number => unpack_tiff(library, archive, present, scans[number], folder),
+  )
 
-  for scan in scans {
-    if scan.pages.size <= max_pages_for_one_core { continue }
-    failures.append(unpack_tiff(library, archive, present, scan, folder))
-  }
-
-  failures
+  outcomes.flat_map(((_, failures)) => failures)
 }
 
 // Saves the scan if all of its pages are good. Returns what's wrong with those that have files, or
@@ -709,22 +709,6 @@ fn restore(library: Library, path: Path, file: [u8], name: Str?) -> Picture {
   }
 
   picture
-}
-
-// Maps the numbers below `count` on all cores. Each core has up to `per_core` of them under way, so
-// that it works on one page while the disk syncs others.
-fn map_saving<R: Copy + Owned, E: Copy>(
-  count: Size,
-  per_core: Int,
-  f: concurrent fn(Int) -> R fails E,
-) -> List<R> fails E {
-  size = (count / (16 * cores.count())).clamp(1, 16)
-  firsts = List.filled_by(count.ceil_div(size), i => i * size)
-  cores
-    .map(firsts, first => {
-      tasks.map_index(min(size, count - first), max_tasks: per_core, i => f(first + i))
-    })
-    .flatten()
 }
 
 // Passes a file's bytes to `use`, and names the file if there's something wrong with them.

@@ -3,12 +3,6 @@ import ./tiff/scanner { file_of, line_of }
 
 with Fs, Disk, FileInfo, FileControl = FakeDisk.new()
 
-// The numbers are shared out in runs of up to 16, whose length depends on the count and the cores.
-test "every page is worked on once, in its place" {
-  count = each(0, 1, 2, 31, 32, 33, 127, 128, 129, 255, 1023, 1025, 1039)
-  expect map_saving(count, each(1, 6), number => number) == List.filled_by(count, number => number)
-}
-
 test "a TIFF is refused if it changes after its pages were listed" {
   sheet = line_of("A").having(274, 3, [1])
   io.make_folders("scans")
