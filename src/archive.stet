@@ -1,10 +1,12 @@
 // An archive is a folder with a library, and a file for each page that's named after its scan.
 import cores
 import io
-import system
 import ./archive/disk { look_up, make_durable, may_be_file, other_contents, save_unless_there }
+import ./archive/listing
+import ./archive/paths { library_in, page_in, page_named_by, page_suffix, scan_in }
+import ./archive/reading { with_page }
 import ./archive/schedule
-import ./damage
+import ./damage { Damage }
 import ./failure { Failure }
 import ./library { Library, decode_whole }
 import ./model { Tally }
@@ -15,26 +17,13 @@ import ./pbm
 import ./pbm_format { is_exact_copy }
 import ./picture { Picture }
 import ./roster { Entry, TiffScan }
-import ./tiff/directory { Directory }
-import ./tiff/fields
-import ./tiff/flaw { Flaw, Problem }
-import ./tiff/limits { max_scan_side }
 import ./tiff/output { CodedPage, Essence, Writer }
-import ./tiff/strips
 import ./tiff/tags { Geometry }
-
-const library_name = "library"
-const page_suffix = ".page"
-const max_file_name_bytes = 255
 
 // How many pages a core may have on their way to the disk. Restored ones are far larger, so they
 // take longer to sync.
 const coded_pages_per_core = 2
 const restored_pages_per_core = 6
-
-pub fn scan_in(folder: Path, name: Str) -> Path { "{folder}/{name}" }
-
-fn page_in(archive: Path, name: Str) -> Path { "{archive}/{name}{page_suffix}" }
 
 pub data Summary {
   page_count: Int,
@@ -60,7 +49,7 @@ pub fn pack(scans: Path, names: [Text], archive: Path) -> Summary {
   }
 
   claim before pack_page(_, kit, number, from, source, to) {
-    any list_originals(folder, listed) returned all {
+    any reading.list_originals(folder, listed) returned all {
       folder == scans
         and listed == names
         and all.get(number) == source
@@ -81,7 +70,7 @@ pub fn pack(scans: Path, names: [Text], archive: Path) -> Summary {
   }
 
   stats = names.map(name => look_up(scan_in(scans, name)))
-  originals = list_originals(scans, names)
+  originals = reading.list_originals(scans, names)
   var survey = Survey()
   while survey.next_batch(originals.size) is some(batch) {
     survey = cores.fold(
@@ -155,7 +144,7 @@ fn refuse_replaced_scans(scans: Path, names: [Text], stats: [io.Stat?], library:
 
 // Returns what a library would list for a scan.
 fn entries_of(scans: Path, name: Str) -> List<Entry> {
-  cores.map(originals_in(scans, name), source => {
+  cores.map(reading.originals_in(scans, name), source => {
     digest = with_page(scans, source, (take file) => roster.digest_of(pbm.parse(file)))
     Entry { name: source.name, digest, tiff: source.part() }
   })
@@ -174,11 +163,11 @@ fn check_folder(
   archive: Path,
 ) -> List<Presence> {
   own = Set.of(originals.map(source => source.name))
-  var failures = list_pages(archive).filter(name => not own.has(name)).map(name => {
+  var failures = listing.list_pages(archive).filter(name => not own.has(name)).map(name => {
     Failure.at(page_in(archive, name), "it already exists, and isn't a page of these scans")
   })
 
-  if presence_of("{archive}/{library_name}", () => copy kit.file) is :other(failure) {
+  if presence_of(library_in(archive), () => copy kit.file) is :other(failure) {
     failures.push(failure)
   }
 
@@ -219,7 +208,7 @@ fn save_library(archive: Path, file: [u8]) {
   claim before save_unless_there(_, bytes) { bytes == file }
   claim if succeeds { save_unless_there returned _ }
 
-  save_unless_there("{archive}/{library_name}", file)
+  save_unless_there(library_in(archive), file)
 }
 
 // Returns the size of the page's file.
@@ -236,7 +225,7 @@ fn pack_page(
   claim before save_unless_there(to, file) {
     to == page_path
       and plan.is_stored_in(kit, number, file)
-      and any read_page(from, read) returned pbm_file {
+      and any reading.read_page(from, read) returned pbm_file {
         from == scans and read == source and packing.restores(kit.file, file, pbm_file)
       }
   }
@@ -257,7 +246,7 @@ fn pack_page(
 // The scan was good when the plan was made, so if it's bad now, it has changed.
 fn code_page(plan: Plan, kit: Kit, number: Int, scans: Path, source: Original) -> List<u8> {
   with_page(scans, source, (take file) => plan.page_file(kit, number, file)) catch :bad_scan(_, _) {
-    fail Failure.changed(place_of(scans, source))
+    fail Failure.changed(reading.place_of(scans, source))
   }
 }
 
@@ -268,192 +257,6 @@ fn tally_pages(plan: Plan, scans: Path, originals: [Original], numbers: [Int]) -
   }
 
   tally
-}
-
-// Returns the names of a folder's scans, and the names of everything else in it.
-pub fn list_scans(folder: Path) -> (List<Text>, List<Text>) {
-  var scans = List<Text>(), others = List<Text>()
-  for name in disk.list_names(folder) {
-    if is_scan(folder, name) { scans.push(name) } else { others.push(name) }
-  }
-
-  (scans, others)
-}
-
-// Returns the names of the scans that have come since `known` were listed. Only they are looked up,
-// so that the answer is as fresh as it can be.
-pub fn list_late_scans(folder: Path, known: [Text]) -> List<Text> {
-  claim if succeeds {
-    any io.list_names(listed) returned names {
-      listed == folder and every name in names {
-        known.has(name) or result.has(name) or is_scan(folder, name) returned false
-      }
-    }
-  }
-
-  earlier = Set.of(known)
-  var late = List<Text>()
-  listing = disk.list_names(folder)
-  for i, name in listing {
-    invariant every seen in listing[..i] {
-      known.has(seen) or late.has(seen) or is_scan(folder, seen) returned false
-    }
-
-    if not earlier.has(name) and is_scan(folder, name) { late.push(name) }
-  }
-
-  late
-}
-
-fn is_scan(folder: Path, name: Str) -> Bool {
-  original.format_of(name) is not none and may_be_file(scan_in(folder, name))
-}
-
-// Returns why each of these scans is bad, or none for a good one. Every page is read as `pack` will
-// read it, since a scan's marks can't be taken out of the shapes again if a later page is bad.
-pub fn check_scans(scans: Path, names: [Text]) -> List<Text?> {
-  claim if succeeds { result.size == names.size }
-
-  checked = schedule.map_scans(
-    names.size,
-    per_core: 1,
-    find: number => try_listing(scans, names[number]),
-    page_count: listed => listed.pages.size,
-    work: listed => listed.refusal else check_pages(scans, listed.pages),
-  )
-
-  var verdicts: List<Text?> = List.filled(names.size, none)
-  for (number, verdict) in checked { verdicts[number] = verdict }
-  verdicts
-}
-
-// A scan's pages, or why they can't be listed.
-data Listed { pages: List<Original> = [], refusal: Text? = none }
-
-fn try_listing(scans: Path, name: Str) -> Listed {
-  pages = originals_in(scans, name) catch failure { return Listed { refusal: blame_scan(failure) } }
-  Listed { pages }
-}
-
-// Stops at the first bad page. This uses all of the cores, unless it's called from a map.
-fn check_pages(scans: Path, pages: [Original]) -> Text? {
-  _ = cores.map(
-    pages,
-    source => with_page(scans, source, (take file) => pbm.parse(file).area()),
-  ) catch failure {
-    return blame_scan(failure)
-  }
-
-  none
-}
-
-// If a scan were left out for the machine's trouble, a second run couldn't finish the archive.
-fn blame_scan(failure: Failure) -> Text { failure.against_scan() else fail failure }
-
-// Returns all of the pages of the scans that have these names, in order.
-fn list_originals(scans: Path, names: [Text]) -> List<Original> {
-  cores.map(names, name => originals_in(scans, name)).flatten()
-}
-
-fn originals_in(scans: Path, name: Str) -> List<Original> {
-  claim if succeeds {
-    if original.format_of(name) == :tiff {
-      any read_directories(from) returned pages {
-        from == scan_in(scans, name) and result == original.of_tiff(name, pages)
-      }
-    } else {
-      result == [original.of_pbm(name)]
-    }
-  }
-
-  path = scan_in(scans, name)
-  pages = if original.format_of(name) == :tiff {
-    original.of_tiff(name, read_directories(path))
-  } else {
-    [original.of_pbm(name)]
-  }
-
-  if pages.any(source => is_too_long(source.name)) {
-    reason =
-      "its name is too long, since a page's file name would be over {max_file_name_bytes} bytes"
-    fail Failure.bad_scan("{path}", reason)
-  }
-
-  pages
-}
-
-// A byte that isn't UTF-8 takes more room in a Text than it does on the disk.
-fn is_too_long(page_name: Str) -> Bool {
-  system.raw_name_bytes(page_name).size + page_suffix.size > max_file_name_bytes
-}
-
-fn read_directories(path: Path) -> List<Directory> {
-  directory.list(disk.open(path), max_scan_side) catch Problem(problem) {
-    fail Failure.bad_scan("{path}", "{problem}")
-  }
-}
-
-// Returns a page as a PBM file.
-fn read_page(scans: Path, source: Original) -> List<u8> {
-  claim if succeeds {
-    if source.tiff is some(page) {
-      any read_tiff_page(from, listed) returned dots {
-        from == scan_in(scans, source.scan) and listed == page.directory and dots == result
-      }
-    } else {
-      any io.read(from, _) returned file { from == scan_in(scans, source.scan) and file == result }
-    }
-  }
-
-  path = scan_in(scans, source.scan)
-  page = source.tiff else return disk.read(path)
-  dots = read_tiff_page(path, page.directory) catch Flaw(flaw) {
-    fail Failure.bad_scan(place_of(scans, source), "{flaw}")
-  }
-
-  dots else fail Failure.changed(place_of(scans, source))
-}
-
-// Only this page's bytes are read. Returns none if its tags have changed since they were listed,
-// and the passes notice if its dots have.
-fn read_tiff_page(path: Path, listed: Directory) -> List<u8>? {
-  file = disk.open(path)
-  header = fields.read_header(file)
-  if header != listed.header or directory.read_at(header, listed.at, file) != listed { return none }
-
-  strips.read_page(listed, file).into_file()
-}
-
-// Passes a page to `use` as a PBM file, and names it if there's something wrong with it.
-fn with_page<T: Owned>(
-  scans: Path,
-  source: Original,
-  use: fn(
-    take List<u8>,
-  ) -> T fails pbm.Problem | damage.Damage | packing.Changed | packing.NotRestored,
-) -> T {
-  file = read_page(scans, source)
-  use(file) catch e {
-    place = place_of(scans, source)
-    fail match e {
-      pbm.Problem(problem) => Failure.bad_scan(place, "{problem}")
-      packing.Changed(_) => Failure.changed(place)
-      else => Failure.at(place, "{e}")
-    }
-  }
-}
-
-// How a message names a page.
-fn place_of(scans: Path, source: Original) -> Text {
-  path = scan_in(scans, source.scan)
-  if source.tiff is some(page) { "{path}: page {page.number}" } else { "{path}" }
-}
-
-// Returns the names of the pages that an archive has files for.
-fn list_pages(archive: Path) -> List<Text> {
-  disk.list_names(archive)
-    .filter(name => name.ends_with(page_suffix) and may_be_file("{archive}/{name}"))
-    .map(name => copy name.trim_suffix(page_suffix))
 }
 
 // Restores every scan that it can, under its own name. Returns what went wrong with the others.
@@ -480,7 +283,7 @@ pub fn unpack(archive: Path, folder: Path) -> List<Failure> {
   // If nothing is reported, each page in the roster has a file.
   claim if succeeds and result.is_empty() {
     any decode_whole(_) returned library {
-      any list_pages(from) returned names {
+      any listing.list_pages(from) returned names {
         from == archive
           and if library.roster is some(entries) {
             every entry in entries { names.has(entry.name) }
@@ -489,8 +292,8 @@ pub fn unpack(archive: Path, folder: Path) -> List<Failure> {
     }
   }
 
-  library = with_file("{archive}/{library_name}", (take file) => decode_whole(file))
-  names = list_pages(archive)
+  library = with_file(library_in(archive), (take file) => decode_whole(file))
+  names = listing.list_pages(archive)
   disk.make_folders(folder)
   tiffs = if library.roster is some(entries) { roster.tiff_scans(entries) } else { [] }
   in_tiffs = Set.of(tiffs.flat_map(scan => scan.pages.map(entry => entry.name)))
@@ -695,12 +498,6 @@ pub fn extract_tiff(library_path: Path, page_path: Path) -> List<u8> {
   output.file_of(picture, geometry) catch e { fail Failure.at(page_path, "{e}") }
 }
 
-// Returns none if the path doesn't end as a page's does.
-fn page_named_by(page_path: Path) -> Text? {
-  (path, file_name) = "{page_path}".cut_last('/')
-  (file_name else path).strip_suffix(page_suffix)
-}
-
 // With no `name`, any of the archive's pages will do.
 fn restore(library: Library, path: Path, file: [u8], name: Str?) -> Picture {
   picture = page.decode(library, file) catch e { fail Failure.at(path, "{e}") }
@@ -712,7 +509,7 @@ fn restore(library: Library, path: Path, file: [u8], name: Str?) -> Picture {
 }
 
 // Passes a file's bytes to `use`, and names the file if there's something wrong with them.
-fn with_file<T: Owned>(path: Path, use: fn(take List<u8>) -> T fails damage.Damage) -> T {
+fn with_file<T: Owned>(path: Path, use: fn(take List<u8>) -> T fails Damage) -> T {
   bytes = disk.read(path)
   use(bytes) catch e { fail Failure.at(path, "{e}") }
 }

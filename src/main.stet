@@ -3,6 +3,9 @@ import cli
 import io
 import system
 import ./archive
+import ./archive/judging
+import ./archive/listing
+import ./archive/paths { scan_in }
 import ./failure { Failure }
 
 // Codes scans of typed pages without loss, as a library of letter shapes and a file for each page.
@@ -44,7 +47,7 @@ claim never uses files except [
 fn pack(scans: Path, folder: Path, options: Pack) {
   // By the time of the summary, each of the folder's scans has been packed or reported.
   claim before io.write_stdout(_) {
-    any archive.list_scans(listed) returned found {
+    any listing.list_scans(listed) returned found {
       listed == scans and any archive.pack(from, packed, to) returned _ {
         from == scans
           and to == folder
@@ -55,9 +58,9 @@ fn pack(scans: Path, folder: Path, options: Pack) {
 
   // So has each that came later, until the archive was finished.
   claim before io.write_stdout(_) {
-    any archive.list_scans(listed) returned found {
+    any listing.list_scans(listed) returned found {
       listed == scans and after archive.pack(_, _, _) returned _ {
-        any archive.list_late_scans(from, known) returned late {
+        any listing.list_late_scans(from, known) returned late {
           from == scans
             and known == found.0
             and every name in late { is_printed(late_message(scans, name)) }
@@ -69,10 +72,10 @@ fn pack(scans: Path, folder: Path, options: Pack) {
   // It only succeeds if it has packed them all.
   claim if succeeds { is_all_packed(scans, folder) }
   claim if succeeds {
-    every archive.list_late_scans(_, _) returned late { late.is_empty() }
+    every listing.list_late_scans(_, _) returned late { late.is_empty() }
   }
 
-  (names, others) = archive.list_scans(scans)
+  (names, others) = listing.list_scans(scans)
   for name in others {
     warn("skipped {name}, which isn't a .pbm, .tif or .tiff file")
   }
@@ -87,7 +90,7 @@ fn pack(scans: Path, folder: Path, options: Pack) {
   }
 
   done = archive.pack(scans, kept, folder)
-  late = archive.list_late_scans(scans, names)
+  late = listing.list_late_scans(scans, names)
   name_late_scans(scans, late)
   print(
     "pages: {done.page_count.with_commas()}, in {done.page_bytes.with_commas()} bytes\n"
@@ -113,11 +116,11 @@ fn name_late_scans(scans: Path, names: [Text]) {
 }
 
 fn late_message(scans: Path, name: Str) -> Text {
-  "{archive.scan_in(scans, name)}: it arrived while the others were being packed, so it was left out"
+  "{scan_in(scans, name)}: it arrived while the others were being packed, so it was left out"
 }
 
 spec fn is_all_packed(scans: Path, folder: Path) -> Bool {
-  any archive.list_scans(listed) returned found {
+  any listing.list_scans(listed) returned found {
     listed == scans and any archive.pack(from, packed, to) returned _ {
       from == scans and to == folder and packed == found.0
     }
@@ -126,7 +129,7 @@ spec fn is_all_packed(scans: Path, folder: Path) -> Bool {
 
 // Whether the scan at this position was found to be bad, and the reason was printed.
 spec fn is_reported(scans: Path, names: [Text], position: Int) -> Bool {
-  any archive.check_scans(from, checked) returned verdicts {
+  any judging.check_scans(from, checked) returned verdicts {
     from == scans
       and checked == names
       and verdicts.get(position) is some(some(message))
@@ -148,7 +151,7 @@ fn leave_out_bad(scans: Path, names: [Text]) -> List<Text> {
   claim if succeeds { result.size < names.size or result == names }
 
   var kept = List<Text>()
-  for i, verdict in archive.check_scans(scans, names) {
+  for i, verdict in judging.check_scans(scans, names) {
     if verdict is some(message) { name_left_out(message) } else { kept.push(names[i]) }
   }
 

@@ -1,26 +1,14 @@
+import io
 import system { FakeDisk }
-import ./tiff/scanner { file_of, line_of }
+import ../tiff/scanner { file_of, line_of }
 
 with Fs, Disk, FileInfo, FileControl = FakeDisk.new()
-
-test "a TIFF is refused if it changes after its pages were listed" {
-  sheet = line_of("A").having(274, 3, [1])
-  io.make_folders("scans")
-  io.save("scans/a.tif", file_of([sheet]))
-  source = originals_in("scans", "a.tif")[0]
-  expect read_page("scans", source) == "P4\n8 1\nA".bytes
-
-  io.save("scans/a.tif", each(file_of([sheet.having(274, 3, [3])]), file_of([sheet, sheet])))
-  expect read_page("scans", source) fails Failure.other(
-    "scans/a.tif: page 1: it changed while it was being packed"
-  )
-}
 
 test "a change isn't taken for a bad scan" {
   sheet = line_of("A")
   io.make_folders("scans")
   io.save("scans/a.tif", file_of([sheet]))
-  pages = originals_in("scans", "a.tif")
+  pages = reading.originals_in("scans", "a.tif")
   expect check_pages("scans", pages) is none
 
   io.save("scans/a.tif", file_of([sheet, sheet]))
@@ -29,7 +17,7 @@ test "a change isn't taken for a bad scan" {
   )
 }
 
-test "nor is the machine's trouble" {
+test "the machine's trouble isn't taken for a bad scan" {
   io.make_folders("scans")
   io.save("scans/a.pbm", "P1 1 1 0")
   failure = each(system.FsError.too_many, :busy, :other, :changed)
