@@ -3,9 +3,11 @@ import cli
 import io
 import system
 import ./archive
+import ./archive/extractor
 import ./archive/judging
 import ./archive/listing
 import ./archive/paths { scan_in }
+import ./archive/unpacker
 import ./failure { Failure }
 
 // Codes scans of typed pages without loss, as a library of letter shapes and a file for each page.
@@ -159,7 +161,7 @@ fn leave_out_bad(scans: Path, names: [Text]) -> List<Text> {
 }
 
 fn unpack(folder: Path, to: Path) {
-  failures = archive.unpack(folder, to)
+  failures = unpacker.unpack(folder, to)
   if failures.is_empty() { return }
   fail Failure.several(failures + [Failure.other("not every page was restored")])
 }
@@ -169,9 +171,9 @@ fn run(command: Command) {
     :pack(scans, folder, options) => pack(scans.path(), folder.path(), options)
     :unpack(folder, to) => unpack(folder.path(), to.path())
     :extract(library, page, options) if options.tiff => {
-      print(archive.extract_tiff(library.path(), page.path()))
+      print(extractor.extract_tiff(library.path(), page.path()))
     }
-    :extract(library, page, _) => print(archive.extract(library.path(), page.path()))
+    :extract(library, page, _) => print(extractor.extract(library.path(), page.path()))
   }
 }
 
