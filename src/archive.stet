@@ -3,14 +3,13 @@ import cores
 import io
 import ./archive/disk { look_up, make_durable, may_be_file, other_contents, save_unless_there }
 import ./archive/listing
+import ./archive/passes { Prepared }
 import ./archive/paths { library_in, page_in, scan_in }
 import ./archive/reading { with_page }
 import ./archive/schedule
 import ./failure { Failure }
 import ./library { Library }
-import ./model { Tally }
-import ./original { Original }
-import ./packing { Kit, Plan, Survey }
+import ./packing { Plan }
 import ./page
 import ./pbm
 import ./roster { Entry }
@@ -32,25 +31,28 @@ pub data Summary {
 pub fn pack(scans: Path, names: [Text], archive: Path) -> Summary {
   // A page is only saved by `pack_page`, and after the library that it's checked with.
   claim never uses io.save_new except [save_library, pack_page]
-  claim before pack_page(_, kit, _, _, _, _) {
-    any save_library(to, saved) returned _ { to == archive and saved == kit.file }
+  claim before pack_page(prepared, _, _) {
+    any save_library(to, saved) returned _ { to == archive and saved == prepared.kit.file }
   }
 
   // Each page is coded with the plan that the library was made from, and named after its scan.
-  claim before pack_page(used, kit, _, _, _, _) {
-    any Plan.kit(source, _, _) returned made { identical(source, used) and identical(made, kit) }
+  claim before pack_page(prepared, _, _) {
+    any Plan.kit(plan, _, _) returned kit {
+      identical(plan, prepared.plan) and identical(kit, prepared.kit)
+    }
   }
 
-  claim before pack_page(_, kit, number, from, source, to) {
+  claim before pack_page(prepared, number, to) {
     any reading.list_originals(folder, listed) returned all {
       folder == scans
         and listed == names
-        and all.get(number) == source
-        and kit.library.roster is some(entries)
+        and prepared.scans == scans
+        and prepared.originals == all
+        and all.get(number) is some(source)
+        and prepared.kit.library.roster is some(entries)
         and entries.size == all.size
         and entries[number].name == source.name
         and entries[number].tiff == source.part()
-        and from == scans
         and to == page_in(archive, source.name)
     }
   }
@@ -59,59 +61,39 @@ pub fn pack(scans: Path, names: [Text], archive: Path) -> Summary {
   claim if fails :bad_scan(_, _) { io.make_folders never called }
   claim if fails :bad_scan(_, _) or check_folder failed _ { io.save_new never called }
   claim before save_library(to, file) {
-    any check_folder(_, kit, _, _, checked) returned _ { checked == to and kit.file == file }
+    any check_folder(prepared, checked) returned _ { checked == to and prepared.kit.file == file }
   }
 
   stats = names.map(name => look_up(scan_in(scans, name)))
-  originals = reading.list_originals(scans, names)
-  var survey = Survey()
-  while survey.next_batch(originals.size) is some(batch) {
-    survey = cores.fold(
-      originals[batch.first..batch.end],
-      :in_order,
-      take survey,
-      source => with_page(scans, source, (take file) => packing.examine(batch.open_groups, file)),
-      (edit so_far, take found) => so_far.add(found),
-    )
+  prepared = passes.prepare(scans, reading.list_originals(scans, names))
+
+  // Every scan was good in the passes so far, so one that's bad now has changed.
+  page_bytes = store(prepared, archive) catch :bad_scan(place, _) { fail Failure.changed(place) }
+  refuse_replaced_scans(scans, names, stats, prepared.kit.library)
+  Summary {
+    page_count: prepared.originals.size,
+    mark_count: prepared.plan.mark_count,
+    lone_count: prepared.plan.lone_count(),
+    shape_count: prepared.plan.shapes.size,
+    library_bytes: prepared.kit.file.size,
+    page_bytes,
   }
+}
 
-  draft = survey.finish()
-  misfits = cores.map(List.filled_by(originals.size, number => number), number => {
-    with_page(scans, originals[number], (take file) => draft.find_misfits(number, file))
-  })
-
-  plan = draft.finish(misfits)
-  sample = plan.sample()
-  tally = cores.fold(
-    sample.chunks(sample.size.ceil_div(cores.count())).map(numbers => copy numbers),
-    :in_order,
-    Tally(),
-    numbers => tally_pages(plan, scans, originals, numbers),
-    (edit total, take counted) => total.add(counted),
-  )
-
-  kit = plan.kit(originals, tally)
+// Saves those of the archive's files that the folder lacks. Returns the size of all of its pages.
+fn store(prepared: Prepared, archive: Path) -> Int {
   disk.make_folders(archive)
   _lock = disk.wait_for_turn(archive)
-  present = check_folder(plan, kit, scans, originals, archive)
-  save_library(archive, kit.file)
-  sizes = schedule.map_numbers(originals.size, pages_per_core, number => {
-    source = originals[number]
-    path = page_in(archive, source.name)
-    :same(size) = present[number] else return pack_page(plan, kit, number, scans, source, path)
+  present = check_folder(prepared, archive)
+  save_library(archive, prepared.kit.file)
+  sizes = schedule.map_numbers(prepared.originals.size, pages_per_core, number => {
+    path = page_in(archive, prepared.originals[number].name)
+    :same(size) = present[number] else return pack_page(prepared, number, path)
     make_durable(path)
     size
   })
 
-  refuse_replaced_scans(scans, names, stats, kit.library)
-  Summary {
-    page_count: originals.size,
-    mark_count: plan.mark_count,
-    lone_count: plan.lone_count(),
-    shape_count: plan.shapes.size,
-    library_bytes: kit.file.size,
-    page_bytes: sizes.sum(),
-  }
+  sizes.sum()
 }
 
 // A scan can be replaced or added to after its last page was read. `stats` are from before the
@@ -148,19 +130,14 @@ type Presence = absent | same(size: Size) | other(Failure)
 
 // Fails if any file is in the archive's way, and otherwise returns what's there for each page.
 // Other archives can have the same names and fingerprint, so only a page's very bytes will do.
-fn check_folder(
-  plan: Plan,
-  kit: Kit,
-  scans: Path,
-  originals: [Original],
-  archive: Path,
-) -> List<Presence> {
+fn check_folder(prepared: Prepared, archive: Path) -> List<Presence> {
+  originals = prepared.originals
   own = Set.of(originals.map(source => source.name))
   var failures = listing.list_pages(archive).filter(name => not own.has(name)).map(name => {
     Failure.at(page_in(archive, name), "it already exists, and isn't a page of these scans")
   })
 
-  if presence_of(library_in(archive), () => copy kit.file) is :other(failure) {
+  if presence_of(library_in(archive), () => copy prepared.kit.file) is :other(failure) {
     failures.push(failure)
   }
 
@@ -169,12 +146,11 @@ fn check_folder(
     claim if succeeds and result is :same(_) {
       any io.read(from, _) returned file {
         from == page_in(archive, originals[number].name)
-          and any code_page(_, _, coded, _, _) returned made { coded == number and made == file }
+          and any Prepared.code_page(_, coded) returned made { coded == number and made == file }
       }
     }
 
-    source = originals[number]
-    presence_of(page_in(archive, source.name), () => code_page(plan, kit, number, scans, source))
+    presence_of(page_in(archive, originals[number].name), () => prepared.code_page(number))
   })
 
   for presence in pages {
@@ -182,7 +158,6 @@ fn check_folder(
   }
 
   if not failures.is_empty() { fail Failure.several(failures) }
-
   pages
 }
 
@@ -205,49 +180,28 @@ fn save_library(archive: Path, file: [u8]) {
 }
 
 // Returns the size of the page's file.
-fn pack_page(
-  plan: Plan,
-  kit: Kit,
-  number: Int,
-  scans: Path,
-  source: Original,
-  page_path: Path,
-) -> Size {
+fn pack_page(prepared: Prepared, number: Int, page_path: Path) -> Size {
   // What's saved has the page's placements, and gives back the dots of the file that was read.
   claim never uses io.save_new except [save_unless_there]
   claim before save_unless_there(to, file) {
     to == page_path
-      and plan.is_stored_in(kit, number, file)
+      and prepared.plan.is_stored_in(prepared.kit, number, file)
       and any reading.read_page(from, read) returned pbm_file {
-        from == scans and read == source and packing.restores(kit.file, file, pbm_file)
+        from == prepared.scans
+          and prepared.originals.get(number) == read
+          and packing.restores(prepared.kit.file, file, pbm_file)
       }
   }
 
   claim before save_unless_there(_, file) {
-    if kit.library.roster is some(entries) {
-      page.entry_for(kit.library, file) == entries.get(number)
+    if prepared.kit.library.roster is some(entries) {
+      page.entry_for(prepared.kit.library, file) == entries.get(number)
     }
   }
 
   claim if succeeds { save_unless_there returned _ }
 
-  file = code_page(plan, kit, number, scans, source)
+  file = prepared.code_page(number)
   save_unless_there(page_path, file)
   file.size
-}
-
-// The scan was good when the plan was made, so if it's bad now, it has changed.
-fn code_page(plan: Plan, kit: Kit, number: Int, scans: Path, source: Original) -> List<u8> {
-  with_page(scans, source, (take file) => plan.page_file(kit, number, file)) catch :bad_scan(_, _) {
-    fail Failure.changed(reading.place_of(scans, source))
-  }
-}
-
-fn tally_pages(plan: Plan, scans: Path, originals: [Original], numbers: [Int]) -> Tally {
-  var tally = Tally()
-  for number in numbers {
-    with_page(scans, originals[number], (take file) => plan.tally(number, file, edit tally))
-  }
-
-  tally
 }

@@ -100,7 +100,7 @@ pub fn with_page<T: Owned>(
 }
 
 // How a message names a page.
-pub fn place_of(scans: Path, source: Original) -> Text {
+fn place_of(scans: Path, source: Original) -> Text {
   path = scan_in(scans, source.scan)
   if source.tiff is some(page) { "{path}: page {page.number}" } else { "{path}" }
 }
