@@ -2,10 +2,10 @@
 import cli
 import io
 import system
-import ./archive
 import ./archive/extractor
 import ./archive/judging
 import ./archive/listing
+import ./archive/packer
 import ./archive/paths { scan_in }
 import ./archive/unpacker
 import ./failure { Failure }
@@ -50,7 +50,7 @@ fn pack(scans: Path, folder: Path, options: Pack) {
   // By the time of the summary, each of the folder's scans has been packed or reported.
   claim before io.write_stdout(_) {
     any listing.list_scans(listed) returned found {
-      listed == scans and any archive.pack(from, packed, to) returned _ {
+      listed == scans and any packer.pack(from, packed, to) returned _ {
         from == scans
           and to == folder
           and every i, name in found.0 { packed.has(name) or is_reported(scans, found.0, i) }
@@ -61,7 +61,7 @@ fn pack(scans: Path, folder: Path, options: Pack) {
   // So has each that came later, until the archive was finished.
   claim before io.write_stdout(_) {
     any listing.list_scans(listed) returned found {
-      listed == scans and after archive.pack(_, _, _) returned _ {
+      listed == scans and after packer.pack(_, _, _) returned _ {
         any listing.list_late_scans(from, known) returned late {
           from == scans
             and known == found.0
@@ -91,7 +91,7 @@ fn pack(scans: Path, folder: Path, options: Pack) {
     fail Failure.at(scans, "every scan is bad, so nothing was packed")
   }
 
-  done = archive.pack(scans, kept, folder)
+  done = packer.pack(scans, kept, folder)
   late = listing.list_late_scans(scans, names)
   name_late_scans(scans, late)
   print(
@@ -123,7 +123,7 @@ fn late_message(scans: Path, name: Str) -> Text {
 
 spec fn is_all_packed(scans: Path, folder: Path) -> Bool {
   any listing.list_scans(listed) returned found {
-    listed == scans and any archive.pack(from, packed, to) returned _ {
+    listed == scans and any packer.pack(from, packed, to) returned _ {
       from == scans and to == folder and packed == found.0
     }
   }

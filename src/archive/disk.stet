@@ -3,41 +3,41 @@ import io
 import ../failure { Failure }
 import ../tiff/source { Source }
 
-pub fn read(path: Path) -> List<u8> {
+internal fn read(path: Path) -> List<u8> {
   io.read(path) catch e { fail Failure.from_io(e) }
 }
 
-pub fn list_names(folder: Path) -> List<Text> {
+internal fn list_names(folder: Path) -> List<Text> {
   io.list_names(folder) catch e { fail Failure.from_io(e) }
 }
 
-pub fn make_folders(path: Path) {
+internal fn make_folders(path: Path) {
   io.make_folders(path) catch e { fail Failure.from_io(e) }
 }
 
 // Returns none if the file is missing.
-pub fn stat(path: Path) -> io.Stat? {
+internal fn stat(path: Path) -> io.Stat? {
   io.stat(path) catch e { fail Failure.from_io(e) }
 }
 
 // Returns none if nothing can be learned, for whatever reason.
-pub fn look_up(path: Path) -> io.Stat? {
+internal fn look_up(path: Path) -> io.Stat? {
   io.stat(path) catch _ { none }
 }
 
 // What can't be looked up isn't passed over, so that reading it will say what's wrong.
-pub fn may_be_file(path: Path) -> Bool {
+internal fn may_be_file(path: Path) -> Bool {
   if look_up(path) is some(found) { found.kind == :file } else { true }
 }
 
 // Even a link that leads nowhere takes up its name.
-pub fn is_taken(path: Path) -> Bool {
+internal fn is_taken(path: Path) -> Bool {
   found = io.stat_no_follow(path) catch e { fail Failure.from_io(e) }
   found is not none
 }
 
 // Keeps any other pack out of the folder until the result is dropped, if the disk has locks.
-pub fn wait_for_turn(folder: Path) -> io.Lock? {
+internal fn wait_for_turn(folder: Path) -> io.Lock? {
   some(io.Folder.open_to_edit(folder).lock()) catch e {
     if e.reason != :unsupported { fail Failure.from_io(e) }
     none
@@ -45,9 +45,9 @@ pub fn wait_for_turn(folder: Path) -> io.Lock? {
 }
 
 // A file that's read a part at a time, with the size that it had when it was opened.
-pub type OpenFile { file: io.File, first_size: Size }
+internal type OpenFile { file: io.File, first_size: Size }
 
-pub fn open(path: Path) -> OpenFile {
+internal fn open(path: Path) -> OpenFile {
   file = io.open(path) catch e { fail Failure.from_io(e) }
   first_size = file.size() catch e { fail Failure.from_io(e) }
   OpenFile { file, first_size }
@@ -62,7 +62,7 @@ pub OpenFile is Source {
 }
 
 // Saves a new file. One that already has just these bytes will do, but no other is replaced.
-pub fn save_unless_there(path: Path, bytes: [u8]) {
+internal fn save_unless_there(path: Path, bytes: [u8]) {
   claim before io.save_new(to, saved) { to == path and saved == bytes }
   claim if succeeds {
     io.save_new returned _
@@ -76,12 +76,12 @@ pub fn save_unless_there(path: Path, bytes: [u8]) {
   }
 }
 
-pub fn other_contents(path: Path) -> Failure {
+internal fn other_contents(path: Path) -> Failure {
   Failure.at(path, "it already exists, with other contents")
 }
 
 // The run that wrote a file may have been killed before it was durable.
-pub fn make_durable(path: Path) {
+internal fn make_durable(path: Path) {
   io.sync(path) catch e { fail Failure.from_io(e) }
   io.sync_parent(path) catch e { fail Failure.from_io(e) }
 }

@@ -44,7 +44,7 @@ fn is_scan(folder: Path, name: Str) -> Bool {
 }
 
 // Returns the names of the pages that an archive has files for.
-pub fn list_pages(archive: Path) -> List<Text> {
+internal fn list_pages(archive: Path) -> List<Text> {
   disk.list_names(archive)
     .filter(name => name.ends_with(page_suffix) and disk.may_be_file("{archive}/{name}"))
     .map(name => copy name.trim_suffix(page_suffix))

@@ -7,14 +7,14 @@ import ../packing { Draft, Kit, Plan, Survey }
 import ./reading { with_page }
 
 // An archive after the first three passes. It has its library, and can code any of its pages.
-pub type Prepared {
+internal type Prepared {
   pub readonly scans: Path,
   pub readonly originals: List<Original>,
   pub readonly plan: Plan,
   pub readonly kit: Kit,
 }
 
-pub fn prepare(scans: Path, take originals: List<Original>) -> Prepared {
+internal fn prepare(scans: Path, take originals: List<Original>) -> Prepared {
   claim if succeeds { result.scans == scans and result.originals == old originals }
 
   // The library was made from this plan, and lists these pages.
@@ -82,6 +82,6 @@ fn tally_pages(plan: Plan, scans: Path, originals: [Original], numbers: [Int]) -
 }
 
 // The fourth pass, for one page. Returns its file.
-pub fn Prepared.code_page(self, number: Int) -> List<u8> {
+internal fn Prepared.code_page(self, number: Int) -> List<u8> {
   with_page(@scans, @originals[number], (take file) => @plan.page_file(@kit, number, file))
 }

@@ -2,22 +2,22 @@
 // after its scan.
 import system
 
-pub const page_suffix = ".page"
-pub const max_file_name_bytes = 255
+internal const page_suffix = ".page"
+internal const max_file_name_bytes = 255
 
 pub fn scan_in(folder: Path, name: Str) -> Path { "{folder}/{name}" }
 
-pub fn library_in(archive: Path) -> Path { "{archive}/library" }
+internal fn library_in(archive: Path) -> Path { "{archive}/library" }
 
-pub fn page_in(archive: Path, name: Str) -> Path { "{archive}/{name}{page_suffix}" }
+internal fn page_in(archive: Path, name: Str) -> Path { "{archive}/{name}{page_suffix}" }
 
 // A byte that isn't UTF-8 takes more room in a Text than it does on the disk.
-pub fn is_too_long(page_name: Str) -> Bool {
+internal fn is_too_long(page_name: Str) -> Bool {
   system.raw_name_bytes(page_name).size + page_suffix.size > max_file_name_bytes
 }
 
 // Returns none if the path doesn't end as a page's does.
-pub fn page_named_by(page_path: Path) -> Text? {
+internal fn page_named_by(page_path: Path) -> Text? {
   (path, file_name) = "{page_path}".cut_last('/')
   (file_name else path).strip_suffix(page_suffix)
 }

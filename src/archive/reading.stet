@@ -15,11 +15,11 @@ import ./disk
 import ./paths { max_file_name_bytes, scan_in }
 
 // Returns all of the pages of the scans that have these names, in order.
-pub fn list_originals(scans: Path, names: [Text]) -> List<Original> {
+internal fn list_originals(scans: Path, names: [Text]) -> List<Original> {
   cores.map(names, name => originals_in(scans, name)).flatten()
 }
 
-pub fn originals_in(scans: Path, name: Str) -> List<Original> {
+internal fn originals_in(scans: Path, name: Str) -> List<Original> {
   claim if succeeds {
     if original.format_of(name) == :tiff {
       any read_directories(from) returned pages {
@@ -83,7 +83,7 @@ fn read_tiff_page(path: Path, listed: Directory) -> List<u8>? {
 }
 
 // Passes a page to `use` as a PBM file, and names it if there's something wrong with it.
-pub fn with_page<T: Owned>(
+internal fn with_page<T: Owned>(
   scans: Path,
   source: Original,
   use: fn(take List<u8>) -> T fails pbm.Problem | Damage | Changed | NotRestored,

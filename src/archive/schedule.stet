@@ -14,7 +14,7 @@ const max_pages_for_one_core = 32
 
 // Maps the numbers below `count` on all cores. Each core has up to `per_core` of them under way, so
 // that it works on one page while the disk syncs others.
-pub fn map_numbers<R: Copy + Owned, E: Copy>(
+internal fn map_numbers<R: Copy + Owned, E: Copy>(
   count: Size,
   per_core: Int,
   f: concurrent fn(Int) -> R fails E,
@@ -34,7 +34,7 @@ type Turn<S, R> = done(R) | later(S)
 // Finds each of `count` scans, and does the work on it. Short scans go side by side, as in
 // `map_numbers`. Then the long ones go in turn, so that the work can spread each over all of the
 // cores. Returns the results in that order, each with its scan's number.
-pub fn map_scans<S: Copy + Owned, R: Copy + Owned, E: Copy>(
+internal fn map_scans<S: Copy + Owned, R: Copy + Owned, E: Copy>(
   count: Size,
   per_core: Int,
   find: concurrent fn(Int) -> S fails E,

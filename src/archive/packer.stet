@@ -1,18 +1,15 @@
-// An archive is a folder with a library, and a file for each page that's named after its scan.
-import cores
+// Packs some scans into an archive, and saves its files in an order that's safe to cut short.
 import io
-import ./archive/disk { look_up, make_durable, may_be_file, other_contents, save_unless_there }
-import ./archive/listing
-import ./archive/passes { Prepared }
-import ./archive/paths { library_in, page_in, scan_in }
-import ./archive/reading { with_page }
-import ./archive/schedule
-import ./failure { Failure }
-import ./library { Library }
-import ./packing { Plan }
-import ./page
-import ./pbm
-import ./roster { Entry }
+import ../failure { Failure }
+import ../packing { Plan }
+import ../page
+import ./disk { make_durable, save_unless_there }
+import ./obstacles { check_folder }
+import ./passes { Prepared }
+import ./paths { library_in, page_in }
+import ./reading
+import ./replacements
+import ./schedule
 
 // How many pages a core may have on their way to the disk.
 const pages_per_core = 2
@@ -64,12 +61,12 @@ pub fn pack(scans: Path, names: [Text], archive: Path) -> Summary {
     any check_folder(prepared, checked) returned _ { checked == to and prepared.kit.file == file }
   }
 
-  stats = names.map(name => look_up(scan_in(scans, name)))
+  stats = replacements.look_up_scans(scans, names)
   prepared = passes.prepare(scans, reading.list_originals(scans, names))
 
   // Every scan was good in the passes so far, so one that's bad now has changed.
   page_bytes = store(prepared, archive) catch :bad_scan(place, _) { fail Failure.changed(place) }
-  refuse_replaced_scans(scans, names, stats, prepared.kit.library)
+  replacements.refuse_replaced_scans(scans, names, stats, prepared.kit.library)
   Summary {
     page_count: prepared.originals.size,
     mark_count: prepared.plan.mark_count,
@@ -94,82 +91,6 @@ fn store(prepared: Prepared, archive: Path) -> Int {
   })
 
   sizes.sum()
-}
-
-// A scan can be replaced or added to after its last page was read. `stats` are from before the
-// first, so any that's been written to since then is read again, to see that its pages were packed.
-fn refuse_replaced_scans(scans: Path, names: [Text], stats: [io.Stat?], library: Library) {
-  var touched = List<Text>()
-  for i, name in names {
-    now = disk.stat(scan_in(scans, name)) else continue
-    if now.kind == :file and now != stats[i] { touched.push(name) }
-  }
-
-  if touched.is_empty() { return }
-  some(entries) = library.roster else panic("a new library has a roster")
-  packed = Set.of(entries)
-  for name in touched {
-    is_packed = entries_of(scans, name).all(entry => packed.has(entry)) catch :bad_scan(_, _) {
-      false
-    }
-
-    if not is_packed { fail Failure.changed(scan_in(scans, name)) }
-  }
-}
-
-// Returns what a library would list for a scan.
-fn entries_of(scans: Path, name: Str) -> List<Entry> {
-  cores.map(reading.originals_in(scans, name), source => {
-    digest = with_page(scans, source, (take file) => roster.digest_of(pbm.parse(file)))
-    Entry { name: source.name, digest, tiff: source.part() }
-  })
-}
-
-// What a folder already has under the name of one of a new archive's files.
-type Presence = absent | same(size: Size) | other(Failure)
-
-// Fails if any file is in the archive's way, and otherwise returns what's there for each page.
-// Other archives can have the same names and fingerprint, so only a page's very bytes will do.
-fn check_folder(prepared: Prepared, archive: Path) -> List<Presence> {
-  originals = prepared.originals
-  own = Set.of(originals.map(source => source.name))
-  var failures = listing.list_pages(archive).filter(name => not own.has(name)).map(name => {
-    Failure.at(page_in(archive, name), "it already exists, and isn't a page of these scans")
-  })
-
-  if presence_of(library_in(archive), () => copy prepared.kit.file) is :other(failure) {
-    failures.push(failure)
-  }
-
-  pages = cores.map(List.filled_by(originals.size, number => number), number => {
-    // A file only counts as the page if it has the bytes that would have been saved.
-    claim if succeeds and result is :same(_) {
-      any io.read(from, _) returned file {
-        from == page_in(archive, originals[number].name)
-          and any Prepared.code_page(_, coded) returned made { coded == number and made == file }
-      }
-    }
-
-    presence_of(page_in(archive, originals[number].name), () => prepared.code_page(number))
-  })
-
-  for presence in pages {
-    if presence is :other(failure) { failures.push(failure) }
-  }
-
-  if not failures.is_empty() { fail Failure.several(failures) }
-  pages
-}
-
-// `make` gives the bytes that belong at the path. It's only called if there's a file to compare.
-fn presence_of<E>(path: Path, make: fn() -> List<u8> fails E) -> Presence {
-  if not disk.is_taken(path) { return :absent }
-  if not may_be_file(path) {
-    return :other(Failure.at(path, "it already exists, and isn't a file"))
-  }
-
-  found = disk.read(path) catch failure { return :other(failure) }
-  if found == make() { :same(found.size) } else { :other(other_contents(path)) }
 }
 
 fn save_library(archive: Path, file: [u8]) {
