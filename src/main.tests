@@ -12,7 +12,7 @@ import ./picture { Picture }
 import ./roster
 import ./tiff/output { Essence }
 import ./tiff/samples
-import ./tiff/scanner { Style, file_of, line_of, sheet_of }
+import ./tiff/scanner { Method, Style, file_of, line_of, sheet_of }
 import ./tiff/tags { Fraction, Geometry }
 
 // The scans read OL and TO, and the L is close enough to share the O's shape. No dot is in the
@@ -797,7 +797,10 @@ test "whichever files a TIFF's pages are given, it comes back only if each has i
   given = [each(0..4), each(0..4), each(0..4)]
   paths = [1, 2, 3].map(number => "box/c.tif.{number}.page")
   with_scans(() => {
-    write_file("scans/c.tif", file_of([1, 2, 3].map(turn => line_of("A").having(274, 3, [turn]))))
+    write_file(
+      "scans/c.tif",
+      file_of([1, 2, 3].map(turn => line_of("A").having(:orientation, :short, [turn]))),
+    )
     expect run_command("pack scans box").exit_code == 0
     packed = paths.map(path => bytes_of(path))
     for i, path in paths {
@@ -976,7 +979,7 @@ test "the help describes --skip-bad" with scenarios {
 test "a long TIFF is left out whole, and named for its first bad page" with scenarios {
   page_count = each(32, 33)
   first_bad = each(1, 20, page_count)
-  (good, bad) = (line_of("A"), line_of("A").having(257, 3, [2]))
+  (good, bad) = (line_of("A"), line_of("A").having(:image_length, :short, [2]))
   with_shelf(() => {
     pages = List.filled_by(page_count, i => if i + 1 < first_bad { good } else { bad })
     write_file("shelf/b.tif", file_of(pages))
@@ -1245,12 +1248,14 @@ test "there's no summary unless every scan that's left out can be named" with sc
 
 // An uncompressed page in one strip.
 fn plain_page(strip: Str, width: Int, height: Int) -> scanner.Sheet {
-  line_of(strip).having(256, 4, [width]).having(257, 4, [height])
+  line_of(strip).having(:image_width, :long, [width]).having(:image_length, :long, [height])
 }
 
 // Its strip has three rows in Group 4.
 fn fax_page(height: Int) -> scanner.Sheet {
-  plain_page("d]\u{7}-\u{5}@\u{0}\u{4}", 8, height).having(259, 3, [4]).having(266, 3, [2])
+  plain_page("d]\u{7}-\u{5}@\u{0}\u{4}", 8, height)
+    .having(:compression, :short, [Method.fax.compression])
+    .having(:fill_order, :short, [2])
 }
 
 // Checks that both kinds of pack treat a scan as bad, for this reason.
@@ -1279,23 +1284,23 @@ test "so are two TIFF files that were joined end to end" with scenarios {
 }
 
 test "and a TIFF with a page under the SubIFDs tag" with scenarios {
-  file = file_of([plain_page("ppPPpp", 16, 3).having(330, 4, [258])])
+  file = file_of([plain_page("ppPPpp", 16, 3).having(:sub_ifds, :long, [258])])
   expect_bad_scan("b.tif", file, "page 1: it has a SubIFDs tag, whose pages wouldn't be kept")
 }
 
 test "the owner's shelf of scans at each limit is sorted into good and bad" with scenarios {
   page = plain_page("ppPPpp", 16, 3)
   filled = plain_page("ppPPpp<fxxxx", 16, 4)
-    .having(273, 4, [0, 6])
-    .having(278, 4, [3])
-    .having(279, 4, [6, 6])
+    .having(:strip_offsets, :long, [0, 6])
+    .having(:rows_per_strip, :long, [3])
+    .having(:strip_byte_counts, :long, [6, 6])
   scans = [
-    ("described", true, file_of([page.having(270, 2, List.filled(600, 120))])),
+    ("described", true, file_of([page.having(:description, :ascii, List.filled(600, 120))])),
     ("filled", true, file_of([filled])),
     ("narrow", false, file_of([plain_page("ppPPpp<f", 8, 4)])),
     ("spare-3", true, file_of([plain_page("ppPPppxyz", 16, 3)])),
     ("spare-4", false, file_of([plain_page("ppPPpp" + "\u{0}".repeat(4), 16, 3)])),
-    ("sub", false, file_of([page.having(330, 4, [258])])),
+    ("sub", false, file_of([page.having(:sub_ifds, :long, [258])])),
     ("tail-512", true, file_of([page]) + List.filled(512, u8(120))),
     ("tail-513", false, file_of([page]) + List.filled(513, u8(120))),
     ("tail-zero", true, file_of([page]) + List.filled(600, u8(0))),

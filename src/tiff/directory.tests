@@ -1,6 +1,6 @@
 import cursor { ByteOrder }
 import ./limits { max_scan_side }
-import ./scanner { Sheet, file_of, line_of }
+import ./scanner { Kind, Name, Sheet, file_of, line_of }
 import ./source { InMemory }
 
 fn listed(file: [u8]) -> List<Directory> { list(InMemory(file), max_scan_side) }
@@ -13,49 +13,58 @@ fn problem_of(file: [u8]) -> Text {
 type Geometries = List<Geometry> where it.size > 0
 
 test "pages are listed in order, with just what each stated" (all: Geometries, order: ByteOrder) {
-  sheets = List.filled_by(all.size, i => line_of("A").having(256, 3, [i + 1]).stating(all[i]))
+  sheets = List.filled_by(
+    all.size,
+    i => line_of("A").having(:image_width, :short, [i + 1]).stating(all[i]),
+  )
   pages = listed(file_of(sheets, order))
   expect pages.map(page => page.geometry) == all
   for i, page in pages { expect page.area == Area { width: i + 1, height: 1 } }
 }
 
 test "a page may have sides of 65,535 dots" {
-  sheet = line_of("A").having(256, 3, [65_535]).having(257, 4, [65_535])
+  sheet = line_of("A").having(:image_width, :short, [65_535]).having(:image_length, :long, [65_535])
   expect listed(file_of([sheet]))[0].area == Area { width: 65_535, height: 65_535 }
 }
 
 test "any other kind of page is refused, by its number" {
   (tag, value, reason) = each(
-    (258, 8, "it's gray, and not black and white"),
-    (258, 0, "its BitsPerSample tag is invalid"),
-    (262, 2, "it's in color, and not black and white"),
-    (262, 3, "it's in color, and not black and white"),
-    (262, 4, "its PhotometricInterpretation tag is invalid"),
-    (277, 2, "its SamplesPerPixel tag is invalid"),
-    (322, 16, "it's in tiles, and not in strips"),
-    (324, 8, "it's in tiles, and not in strips"),
-    (259, 3, "it has compression 3, which isn't PackBits or Group 4"),
-    (259, 5, "it has compression 5, which isn't PackBits or Group 4"),
-    (256, 65_536, "it has a side of over 65,535 dots"),
-    (257, 65_536, "it has a side of over 65,535 dots"),
-    (257, 0xffff_ffff, "it has a side of over 65,535 dots"),
-    (256, 0, "its ImageWidth tag is invalid"),
-    (278, 0, "its RowsPerStrip tag is invalid"),
-    (266, 3, "its FillOrder tag is invalid"),
-    (274, 0, "its Orientation tag is invalid"),
-    (274, 9, "its Orientation tag is invalid"),
-    (296, 4, "its ResolutionUnit tag is invalid"),
-    (282, 300, "its XResolution tag is invalid"),
+    (Name.bits_per_sample, 8, "it's gray, and not black and white"),
+    (Name.bits_per_sample, 0, "its BitsPerSample tag is invalid"),
+    (Name.photometric, 2, "it's in color, and not black and white"),
+    (Name.photometric, 3, "it's in color, and not black and white"),
+    (Name.photometric, 4, "its PhotometricInterpretation tag is invalid"),
+    (Name.samples_per_pixel, 2, "its SamplesPerPixel tag is invalid"),
+    (Name.tile_width, 16, "it's in tiles, and not in strips"),
+    (Name.tile_offsets, 8, "it's in tiles, and not in strips"),
+    (Name.compression, 3, "it has compression 3, which isn't PackBits or Group 4"),
+    (Name.compression, 5, "it has compression 5, which isn't PackBits or Group 4"),
+    (Name.image_width, 65_536, "it has a side of over 65,535 dots"),
+    (Name.image_length, 65_536, "it has a side of over 65,535 dots"),
+    (Name.image_length, 0xffff_ffff, "it has a side of over 65,535 dots"),
+    (Name.image_width, 0, "its ImageWidth tag is invalid"),
+    (Name.rows_per_strip, 0, "its RowsPerStrip tag is invalid"),
+    (Name.fill_order, 3, "its FillOrder tag is invalid"),
+    (Name.orientation, 0, "its Orientation tag is invalid"),
+    (Name.orientation, 9, "its Orientation tag is invalid"),
+    (Name.resolution_unit, 4, "its ResolutionUnit tag is invalid"),
+    (Name.x_resolution, 300, "its XResolution tag is invalid"),
   )
 
-  sheets = [line_of("A"), line_of("B").having(tag, 4, [value]), line_of("C")]
+  sheets = [line_of("A"), line_of("B").having(tag, :long, [value]), line_of("C")]
   expect problem_of(file_of(sheets)) == "page 2: {reason}"
 }
 
 test "nothing is guessed for a tag that has no default" {
-  tag = each(Tag.width, Tag.height, Tag.photometric, Tag.strip_starts, Tag.strip_sizes)
-  expect problem_of(file_of([line_of("A").lacking(tag.number)]))
-    == "page 1: it has no {tag.title} tag"
+  (tag, title) = each(
+    (Name.image_width, "ImageWidth"),
+    (Name.image_length, "ImageLength"),
+    (Name.photometric, "PhotometricInterpretation"),
+    (Name.strip_offsets, "StripOffsets"),
+    (Name.strip_byte_counts, "StripByteCounts"),
+  )
+
+  expect problem_of(file_of([line_of("A").lacking(tag)])) == "page 1: it has no {title} tag"
 }
 
 test "pages that link in a loop are refused, wherever it closes" {
@@ -72,7 +81,11 @@ test "a file with no pages, or with a link beyond its end, is refused" {
 test "no page may have the SubIFDs tag, whatever that holds" {
   var sheets = [line_of("A"), line_of("B"), line_of("C")]
   at = each(0..3)
-  sheets[at] = sheets[at].having(330, each(3, 4, 99), List.filled(each(0..=2), each(0, 8)))
+  sheets[at] = sheets[at].having(
+    :sub_ifds,
+    each(Kind.short, Kind.long, Kind.unknown),
+    List.filled(each(0..=2), each(0, 8)),
+  )
   expect problem_of(file_of(sheets, each(ByteOrder.all)))
     == "page {at + 1}: it has a SubIFDs tag, whose pages wouldn't be kept"
 }
@@ -82,13 +95,13 @@ type Part = directory | first_strip | second_strip | kept_value | other_value
 // A file of three pages that ends with this part of one of them, after a gap that nothing uses.
 fn file_ending_in(part: Part, number: Int) -> List<u8> {
   sheet = line_of("AB".repeat(600))
-    .having(256, 4, [4800])
-    .having(257, 3, [2])
-    .having(273, 4, [0, 600])
-    .having(278, 3, [1])
-    .having(279, 4, [600, 600])
-    .having(282, 5, [300, 1])
-    .having(270, 2, List.filled(600, 120))
+    .having(:image_width, :long, [4800])
+    .having(:image_length, :short, [2])
+    .having(:strip_offsets, :long, [0, 600])
+    .having(:rows_per_strip, :short, [1])
+    .having(:strip_byte_counts, :long, [600, 600])
+    .having(:x_resolution, :rational, [300, 1])
+    .having(:description, :ascii, List.filled(600, 120))
 
   var file = file_of([sheet, sheet, sheet])
   pages = listed(file)

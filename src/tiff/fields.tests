@@ -1,4 +1,4 @@
-import ./scanner { Sheet, file_of }
+import ./scanner { Kind, Sheet, file_of }
 import ./source { InMemory }
 
 fn first_fields(file: [u8]) -> Fields {
@@ -14,15 +14,21 @@ fn sizes_in(file: [u8], count: Size) -> List<u32> {
 
 test "numbers are read in either byte order and any size, in their field or beyond it" {
   (order, count) = (each(ByteOrder.all), each(1..=5))
-  (kind, largest) = each((1, 0xfe), (3, 0xfedc), (4, 0xfedc_ba98))
+  (kind, largest) = each((Kind.byte, 0xfe), (Kind.short, 0xfedc), (Kind.long, 0xfedc_ba98))
   values = List.filled_by(count, i => largest - i)
-  file = file_of([Sheet {}.having(305, 2, [1, 2, 3, 4, 0]).having(279, kind, values)], order)
+  file = file_of(
+    [Sheet {}.having(:software, :ascii, [1, 2, 3, 4, 0]).having(:strip_byte_counts, kind, values)],
+    order,
+  )
   expect sizes_in(file, count).map(size => Int(size)) == values
   expect sizes_in(file, count + 1) fails Flaw.invalid(:strip_sizes)
 }
 
 test "a fraction is read as it was written, and only from a fraction" {
-  file = file_of([Sheet {}.having(282, 5, [600, 2]).having(283, 4, [300])], each(ByteOrder.all))
+  file = file_of(
+    [Sheet {}.having(:x_resolution, :rational, [600, 2]).having(:y_resolution, :long, [300])],
+    each(ByteOrder.all),
+  )
   found = first_fields(file)
   expect found.fraction(:across, InMemory(file)) == Fraction { numerator: 600, denominator: 2 }
   expect found.fraction(:down, InMemory(file)) fails Flaw.invalid(:down)
@@ -31,14 +37,17 @@ test "a fraction is read as it was written, and only from a fraction" {
 }
 
 test "a file is cut short if it loses even a value that isn't needed" {
-  file = file_of([Sheet {}.having(305, 2, [1, 2, 3, 4, 0]).having(40_000, 99, [7])])
+  file = file_of([
+    Sheet {}.having(:software, :ascii, [1, 2, 3, 4, 0]).having(:unregistered, :unknown, [7]),
+  ])
   expect first_fields(file).known.is_empty()
   for size in 4..file.size { expect first_fields(file[..size]) fails Flaw.cut_short }
 }
 
 test "a tag can't be stated twice" {
-  var file = file_of([Sheet {}.having(256, 3, [8]).having(257, 3, [9])])
-  file[22] = 0
+  var file =
+    file_of([Sheet {}.having(:image_width, :short, [8]).having(:image_length, :short, [9])])
+  file[22] = 0  // This makes the second field's tag the same as the first's.
   expect first_fields(file) fails Flaw.invalid(:width)
 }
 

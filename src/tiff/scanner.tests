@@ -7,10 +7,44 @@ import ../picture { Picture }
 import ./group4
 import ./tags { Geometry }
 
-// `fields` has each tag's type and values. Those of tag 273 count from the start of `strips`.
-pub data Sheet { fields: Map<Int, (Int, List<Int>)> = Map(), strips: List<u8> = [] }
+// These are from TIFF 6.0 itself, so that a slip in tags.stet would show.
+pub table Name      | number: Int {
+  image_width       | 256
+  image_length      | 257
+  bits_per_sample   | 258
+  compression       | 259
+  photometric       | 262
+  fill_order        | 266
+  description       | 270
+  strip_offsets     | 273
+  orientation       | 274
+  samples_per_pixel | 277
+  rows_per_strip    | 278
+  strip_byte_counts | 279
+  x_resolution      | 282
+  y_resolution      | 283
+  resolution_unit   | 296
+  software          | 305
+  tile_width        | 322
+  tile_offsets      | 324
+  sub_ifds          | 330
+  unregistered      | 40_000
+}
 
-pub fn Sheet.having(take self, tag: Int, kind: Int, take values: List<Int>) -> Sheet {
+// `size` is that of each number, and a rational has two.
+pub table Kind | number: Int | size: Int {
+  byte         | 1           | 1
+  ascii        | 2           | 1
+  short        | 3           | 2
+  long         | 4           | 4
+  rational     | 5           | 4
+  unknown      | 99          | 1
+}
+
+// One page of a TIFF file. Its `strip_offsets` count from the start of `strips`.
+pub data Sheet { fields: Map<Name, (Kind, List<Int>)> = Map(), strips: List<u8> = [] }
+
+pub fn Sheet.having(take self, tag: Name, kind: Kind, take values: List<Int>) -> Sheet {
   @fields[tag] = (kind, values)
   self
 }
@@ -28,15 +62,11 @@ pub fn file_of(sheets: [Sheet], order: ByteOrder = :little, last_link: Int = 0) 
 
     var beyond = List<u8>()
     for tag, (kind, values) in sheet.fields {
-      size = match kind {
-        3 => 2
-        4 | 5 => 4
-        else => 1
-      }
-
-      var bytes = values.flat_map(n => spelled(if tag == 273 { start + n } else { n }, size, order))
-      count = if kind == 5 { values.size / 2 } else { values.size }
-      file.extend(spelled(tag, 2, order) + spelled(kind, 2, order) + spelled(count, 4, order))
+      base = if tag == :strip_offsets { start } else { 0 }
+      var bytes = values.flat_map(n => spelled(base + n, kind.size, order))
+      count = if kind == :rational { values.size / 2 } else { values.size }
+      file.extend(spelled(tag.number, 2, order) + spelled(kind.number, 2, order))
+      file.extend(spelled(count, 4, order))
       if bytes.size > 4 {
         file.extend(spelled(link_at + 4 + beyond.size, 4, order))
         beyond.extend(bytes)
@@ -56,7 +86,7 @@ fn spelled(number: Int, size: Int, order: ByteOrder) -> List<u8> {
   List.filled_by(size, i => u8.wrap(number >> (8 * if order == :big { size - 1 - i } else { i })))
 }
 
-pub fn Sheet.lacking(take self, tag: Int) -> Sheet {
+pub fn Sheet.lacking(take self, tag: Name) -> Sheet {
   _ = @fields.swap_remove(tag)
   self
 }
@@ -64,24 +94,31 @@ pub fn Sheet.lacking(take self, tag: Int) -> Sheet {
 // An uncompressed page of one row, with only the fields that have no defaults.
 pub fn line_of(dots: [u8]) -> Sheet {
   Sheet { strips: copy dots }
-    .having(256, 4, [8 * dots.size])
-    .having(257, 3, [1])
-    .having(262, 3, [0])
-    .having(273, 4, [0])
-    .having(279, 4, [dots.size])
+    .having(:image_width, :long, [8 * dots.size])
+    .having(:image_length, :short, [1])
+    .having(:photometric, :short, [0])
+    .having(:strip_offsets, :long, [0])
+    .having(:strip_byte_counts, :long, [dots.size])
 }
 
 pub fn Sheet.stating(take self, geometry: Geometry) -> Sheet {
-  for (tag, stated) in [(282, geometry.across), (283, geometry.down)] {
-    if stated is some(it) { @fields[tag] = (5, [Int(it.numerator), Int(it.denominator)]) }
+  for (tag, stated) in [(Name.x_resolution, geometry.across), (Name.y_resolution, geometry.down)] {
+    if stated is some(it) {
+      @fields[tag] = (:rational, [Int(it.numerator), Int(it.denominator)])
+    }
   }
 
-  if geometry.unit is some(unit) { @fields[296] = (3, [unit]) }
-  if geometry.orientation is some(orientation) { @fields[274] = (3, [orientation]) }
+  if geometry.unit is some(unit) { @fields[:resolution_unit] = (:short, [unit]) }
+  if geometry.orientation is some(orientation) { @fields[:orientation] = (:short, [orientation]) }
   self
 }
 
-pub type Method = plain | packed | fax
+pub table Method | compression: Int {
+  plain          | 1
+  packed         | 32_773
+  fax            | 4
+}
+
 type StripHeight = Int where 1 <= it <= 30
 type Spare = List<u8> where it.size <= 3
 
@@ -110,14 +147,14 @@ pub fn sheet_of(dots: Bitmap, style: Style = Style {}, extra_rows: [Int] = []) -
   }
 
   Sheet { strips }
-    .having(256, 3, [dots.width])
-    .having(257, 4, [dots.height])
-    .having(259, 3, [[1, 32_773, 4][Int(style.method)]])
-    .having(262, 3, [Int(style.is_zero_black)])
-    .having(266, 3, [1 + Int(style.is_reversed)])
-    .having(273, 4, starts)
-    .having(278, 3, [style.strip_height])
-    .having(279, 3, sizes)
+    .having(:image_width, :short, [dots.width])
+    .having(:image_length, :long, [dots.height])
+    .having(:compression, :short, [style.method.compression])
+    .having(:photometric, :short, [Int(style.is_zero_black)])
+    .having(:fill_order, :short, [1 + Int(style.is_reversed)])
+    .having(:strip_offsets, :long, starts)
+    .having(:rows_per_strip, :short, [style.strip_height])
+    .having(:strip_byte_counts, :short, sizes)
 }
 
 fn strip_of(ones: Picture, method: Method) -> List<u8> {

@@ -1,11 +1,13 @@
 import cursor { ByteOrder }
 import ../drawing { Speckle, bitmap_by, drawn }
-import ./scanner { Method, Style, file_of, line_of, sheet_of }
+import ./scanner { Method, Sheet, Style, file_of, line_of, sheet_of }
 import ./source { InMemory }
 
 fn pages_of(file: [u8]) -> List<Picture> {
   directory.list(InMemory(file), limits.max_scan_side).map(page => read_page(page, InMemory(file)))
 }
+
+fn read_sheet(sheet: Sheet) -> List<Picture> { pages_of(file_of([sheet])) }
 
 test "each page's dots are read, however it's stored" (
   pages: [(Speckle, Style); 3],
@@ -16,15 +18,15 @@ test "each page's dots are read, however it's stored" (
 }
 
 test "a page that doesn't say otherwise is one uncompressed strip, with the highest bit first" {
-  sheet = line_of("AB").having(256, 3, [8]).having(257, 3, [2])
-  for stated in [sheet, sheet.having(278, 4, [0xffff_ffff])] {
-    expect pages_of(file_of([stated])) == [Picture.of(drawn(".#.....# .#....#."))]
+  sheet = line_of("AB").having(:image_width, :short, [8]).having(:image_length, :short, [2])
+  for stated in [sheet, sheet.having(:rows_per_strip, :long, [0xffff_ffff])] {
+    expect read_sheet(stated) == [Picture.of(drawn(".#.....# .#....#."))]
   }
 }
 
 test "a strip that's much larger than its dots is read to its end" {
   dots = bitmap_by(800, 2, (x, y) => y == 0 and x % 2 == 0)
-  expect pages_of(file_of([sheet_of(dots)])) == [Picture.of(dots)]
+  expect read_sheet(sheet_of(dots)) == [Picture.of(dots)]
 }
 
 // A file that fails the test if 100 bytes are asked for at once.
@@ -41,29 +43,32 @@ ReadSparingly is Source {
 
 test "Group 4's spare bytes aren't read, however many there are" {
   coded = sheet_of(drawn(".......#")).strips + List.filled(5000, each(u8(0), 1, 255))
-  file = file_of([line_of(coded).having(256, 3, [8]).having(259, 3, [4])])
+  sheet = line_of(coded).having(:image_width, :short, [8])
+  file = file_of([sheet.having(:compression, :short, [Method.fax.compression])])
   page = directory.list(InMemory(file), 8)[0]
   _ = read_page(page, ReadSparingly { file: InMemory(file) })
 }
 
 test "a page is refused if its strips don't have all of its rows" {
   sheet = sheet_of(drawn("#.# .#. ##."), Style { method: each(Method.all), strip_height: 2 })
-  expect pages_of(file_of([sheet.having(257, 3, [4])])) fails Flaw.too_few_rows
-  expect pages_of(file_of([sheet.having(279, 3, [0, 0])])) fails Flaw.too_few_rows
-  expect pages_of(file_of([sheet.having(257, 3, [each(2, 5)])])) fails Flaw.invalid(:strip_starts)
-  expect pages_of(file_of([sheet.having(279, 3, [9])])) fails Flaw.invalid(:strip_sizes)
+  expect read_sheet(sheet.having(:image_length, :short, [4])) fails Flaw.too_few_rows
+  expect read_sheet(sheet.having(:strip_byte_counts, :short, [0, 0])) fails Flaw.too_few_rows
+  expect read_sheet(sheet.having(:image_length, :short, [each(2, 5)])) fails Flaw.invalid(
+    :strip_starts
+  )
+  expect read_sheet(sheet.having(:strip_byte_counts, :short, [9])) fails Flaw.invalid(:strip_sizes)
 }
 
 test "a strip has to be inside the file, even its spare bytes" {
-  expect pages_of(file_of([line_of("A").having(279, 4, [9999])])) fails Flaw.cut_short
-  expect pages_of(file_of([line_of("A").having(273, 4, [9999])])) fails Flaw.cut_short
-  expect pages_of(file_of([line_of("A").having(273, 4, [-8])])) fails Flaw.bad_offset
+  expect read_sheet(line_of("A").having(:strip_byte_counts, :long, [9999])) fails Flaw.cut_short
+  expect read_sheet(line_of("A").having(:strip_offsets, :long, [9999])) fails Flaw.cut_short
+  expect read_sheet(line_of("A").having(:strip_offsets, :long, [-8])) fails Flaw.bad_offset
 }
 
 fn sample() -> List<u8> {
   dots = drawn("###..##.. ..#..##.# ###...... ......... #.#.#....")
   file_of(Method.all.map(method => {
-    sheet_of(dots, Style { method, strip_height: 3 }).having(282, 5, [300, 1])
+    sheet_of(dots, Style { method, strip_height: 3 }).having(:x_resolution, :rational, [300, 1])
   }))
 }
 
@@ -105,9 +110,9 @@ test "a page is read just if that drops nothing but filler or three bytes" (
           and allowed.any(rows => { 0 <= sheet.strips.size - sheets[rows].strips.size <= 3 })
 
       if is_good {
-        expect pages_of(file_of([sheet])) == [Picture.of(dots)]
+        expect read_sheet(sheet) == [Picture.of(dots)]
       } else {
-        expect pages_of(file_of([sheet])) fails Flaw.too_many_rows
+        expect read_sheet(sheet) fails Flaw.too_many_rows
       }
     }
   }
@@ -118,12 +123,12 @@ test "only Group 4 may have over three spare bytes, after its rows or its filler
   dots = bitmap_by(48, 5, (x, y) => x % 7 == y)
   var sheet = sheet_of(dots, Style { method, strip_height: 4 }, [0, filler])
   sheet.strips.grow_by(spare, each(0, 128, 255))
-  edit sizes = sheet.fields.get(279) else panic("it has that tag")
+  edit sizes = sheet.fields.get(:strip_byte_counts) else panic("it has that tag")
   sizes.1[1] += spare
   if method == :fax or spare <= 3 {
-    expect pages_of(file_of([sheet])) == [Picture.of(dots)]
+    expect read_sheet(sheet) == [Picture.of(dots)]
   } else {
-    expect pages_of(file_of([sheet])) fails Flaw.too_many_rows
+    expect read_sheet(sheet) fails Flaw.too_many_rows
   }
 }
 
@@ -131,10 +136,10 @@ test "only Group 4 may have over three spare bytes, after its rows or its filler
 test "a row too many is found, however long its code is" {
   stripes = each(0..=400)
   dots = bitmap_by(800, 2, (x, y) => y == 1 and x % 2 == 0 and x < 2 * stripes)
-  expect pages_of(file_of([sheet_of(dots).having(257, 3, [1])])) fails Flaw.too_many_rows
+  expect read_sheet(sheet_of(dots).having(:image_length, :short, [1])) fails Flaw.too_many_rows
 }
 
 test "a page's only strip can't be filled out" {
   sheet = sheet_of(drawn("#.#"), Style { method: each(Method.all), strip_height: 8 }, [7])
-  expect pages_of(file_of([sheet])) fails Flaw.too_many_rows
+  expect read_sheet(sheet) fails Flaw.too_many_rows
 }
