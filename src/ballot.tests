@@ -1,4 +1,4 @@
-import ./drawing { Speckle, bitmap_by, drawn }
+import ./drawing { Speckle, bitmap_by, drawn, with_ink }
 import ./likeness { sketch }
 
 fn winner_of(voters: [Bitmap]) -> Bitmap? {
@@ -28,11 +28,8 @@ test "identical marks elect themselves, up to the largest size and the most vote
 
 // The plain version counts each dot's votes by itself.
 test "the winner has just the dots that most marks have" (speckles: [Speckle; 7], is_few: Bool) {
-  voters = speckles.first_items(if is_few { 3 } else { 7 }).map(speckle => {
-    dots = speckle.bitmap()
-    bitmap_by(dots.width, dots.height, (x, y) => x + y == 0 or dots.is_black(x, y))
-  })
-
+  voters =
+    speckles.first_items(if is_few { 3 } else { 7 }).map(speckle => with_ink(speckle.bitmap()))
   centers = voters.map(dots => sketch(dots).center)
   var elected = List<(Int, Int)>()
   for y in -border..voters[0].height + border {

@@ -30,3 +30,9 @@ pub fn Speckle.bitmap(self) -> Bitmap {
   var rng = random.new(@seed)
   bitmap_by(@width, @height, (_, _) => rng.below(10) < @darkness)
 }
+
+// Blackens the first dot, since a mark has to have some ink.
+pub fn with_ink(take dots: Bitmap) -> Bitmap {
+  dots.paint_run(0, 1, 0)
+  dots
+}

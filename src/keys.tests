@@ -1,5 +1,5 @@
 import random
-import ./drawing { Speckle, bitmap_by }
+import ./drawing { Speckle, with_ink }
 
 fn plain_distance(a: Key, b: Key) -> Int { [0, 1, 2, 3].sum(i => (a[i] ^ b[i]).count_ones()) }
 
@@ -23,11 +23,7 @@ test "searches agree with comparing each key in turn" (count: u8, limit: u8, see
 }
 
 test "keys never overstate a distance" (speckles: [Speckle; 2]) {
-  marks = speckles.map(speckle => {
-    dots = speckle.bitmap()
-    bitmap_by(dots.width, dots.height, (x, y) => x + y == 0 or dots.is_black(x, y))
-  })
-
+  marks = speckles.map(speckle => with_ink(speckle.bitmap()))
   (a, b) = (likeness.sketch(marks[0]), likeness.sketch(marks[1]))
   expect plain_distance(key_of(a), key_of(b)) <= likeness.distance(marks[0], a, marks[1], b)
 }

@@ -1,10 +1,9 @@
-import ./drawing { Speckle, bitmap_by, drawn }
+import ./drawing { Speckle, bitmap_by, drawn, with_ink }
 
-// Stretches a speckle downward, so that it wraps both ways when it's folded, and makes sure of some
-// ink.
+// Stretches a speckle downward, so that it wraps both ways when it's folded.
 fn tall(speckle: Speckle) -> Bitmap {
   dots = speckle.bitmap()
-  bitmap_by(dots.width, 2 * dots.height, (x, y) => x + y == 0 or dots.is_black(x, y / 2))
+  with_ink(bitmap_by(dots.width, 2 * dots.height, (x, y) => dots.is_black(x, y / 2)))
 }
 
 fn black_dots(dots: Bitmap) -> List<(Int, Int)> {
@@ -50,10 +49,8 @@ test "an outline counts every side between black and white" (speckle: Speckle) {
 
 test "a letter's sketch is the plain one, up to the largest letter" (speckle: Speckle, height: u8) {
   dots = speckle.bitmap()
-  letter = bitmap_by(min(dots.width, 64), Int(height) % 64 + 1, (x, y) => {
-    x + y == 0 or dots.is_black(x, y % dots.height)
-  })
-
+  (across, down) = (min(dots.width, 64), Int(height) % 64 + 1)
+  letter = with_ink(bitmap_by(across, down, (x, y) => dots.is_black(x, y % dots.height)))
   for mark in [
     letter,
     bitmap_by(64, 64, (_, _) => true),

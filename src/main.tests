@@ -1,5 +1,4 @@
 // These tests run the real main on a simulated machine.
-import codec
 import cursor { ByteOrder }
 import server/scenarios {
   CommandResult, check_all_or_nothing, check_concurrent, read_file, main_host, power_loss,
@@ -7,6 +6,7 @@ import server/scenarios {
 }
 import sim
 import ./drawing { Speckle }
+import ./hex { from_hex }
 import ./pbm
 import ./picture { Picture }
 import ./roster
@@ -375,7 +375,7 @@ const letter_archives: List<List<Text>> = [
 
 fn write_letter_archive(version: Int, folder: Str) {
   for i, name in ["library", "a.pbm.page", "b.pbm.page"] {
-    bytes = codec.from_hex(letter_archives[version - 1][i]) else panic("that isn't hex")
+    bytes = from_hex(letter_archives[version - 1][i])
     write_file("{folder}/{name}", bytes)
   }
 }
@@ -856,7 +856,7 @@ const tiff_archive: List<Text> = [
 test "an archive from the fourth version opens" with scenarios {
   with_scans(() => {
     for i, name in ["library"] + tiff_pages.map(((page, _, _)) => "{page}.page") {
-      write_file("box/{name}", codec.from_hex(tiff_archive[i]) else panic("that isn't hex"))
+      write_file("box/{name}", from_hex(tiff_archive[i]))
     }
 
     expect_tiff_pages("box")

@@ -1,6 +1,6 @@
-import codec
 import random
 import ./drawing { Speckle, bitmap_by, drawn }
+import ./hex { from_hex }
 import ./marks
 import /test/typist { Typewriter }
 
@@ -301,5 +301,3 @@ test "an archive from the second version still decodes" {
   expect page.decode(library, large_file) == Picture.of(large_sample_page())
   expect page.decode(library, odd_file) == Picture.of(odd_sample_page())
 }
-
-fn from_hex(digits: Str) -> List<u8> { codec.from_hex(digits) else panic("that isn't hex") }

@@ -1,5 +1,5 @@
 // TIFF files from the owner, which this program had no part in making.
-import codec
+import ../hex { from_hex }
 
 // Three pages. The second has 0 as black, the reverse fill order, 300 by 600 dots to the inch and
 // orientation 3.
@@ -69,7 +69,3 @@ pub const lzw: List<u8> = from_hex("""
   010000000301030001000000050000000601030001000000000000001101040001000000080000001601040001000000
   0300000017010400010000000600000000000000
   """)
-
-fn from_hex(lines: Str) -> List<u8> {
-  codec.from_hex(lines.replace("\n", "")) else panic("that isn't hex")
-}
