@@ -149,7 +149,7 @@ test "a raw scan is refused if it has white space both at the start of its dots 
   })
 }
 
-test "it's accepted if it has just one of those" with scenarios {
+test "a raw scan may have white space at the start of its dots, or after them" with scenarios {
   with_scans(() => {
     write_file("scans/exact.pbm", "P4\n8 2\n\nA")
     write_file("scans/newline.pbm", "P4\n8 1\nA\n")
@@ -180,7 +180,7 @@ test "packing over another archive leaves it as it was" with scenarios {
   })
 }
 
-test "so it does if the scans are the same, under other names" with scenarios {
+test "packing the same scans under other names leaves an archive as it was" with scenarios {
   with_archive(() => {
     write_file("renamed/c.pbm", first_scan)
     write_file("renamed/d.pbm", second_scan)
@@ -503,7 +503,8 @@ test "whatever fails, a page is there whole or not at all, and a second pack fin
   })
 }
 
-test "so it is if the disk fills at any of pack's three writes" with scenarios {
+test "if the disk fills at any of pack's three writes, a page is there whole or not at all"
+    with scenarios {
   fault = "disk_full(write, {each(1..=3)})"
   with_scans(() => {
     check_all_or_nothing(
@@ -551,7 +552,8 @@ test "with a full disk among the faults, no file is partial, and a pack with roo
 
 // A search seldom tries two faults together. Here the disk is short of room from the start, so
 // every other fault is tried with that.
-test "so it is if the disk fills partway through a file, whatever else fails" with scenarios {
+test "if the disk fills partway through a file, none is left partial, whatever else fails"
+    with scenarios {
   whole_count = each(0..3)
   with_archive(() => {
     set_room(archive_names[..whole_count].sum(name => size_of("box/{name}")) + 9)
@@ -599,7 +601,7 @@ test "extract gives a page from PBM as a TIFF that states nothing, in each versi
   })
 }
 
-test "it judges the page's file as it does for PBM" with scenarios {
+test "extract --tiff refuses a page under another's name, but not a mailed copy" with scenarios {
   with_letters(() => {
     for name in ["box/b.pbm.page", "mailed"] { copy_file("box/a.pbm.page", name) }
     expect run_command("extract --tiff box/library mailed") == printed_tiff("P4 8 1 A")
@@ -720,7 +722,7 @@ test "a TIFF that has lost a middle page isn't restored, but its others can be e
   })
 }
 
-test "nor is one with two pages swapped, until they're put back" with scenarios {
+test "a TIFF with two pages swapped isn't restored until they're put back" with scenarios {
   with_tiff_archive(() => {
     swap_files("box/book.TIFF.1.page", "box/book.TIFF.3.page")
     expect_all_but_the_book([
@@ -898,7 +900,7 @@ test "--skip-bad names a bad scan and packs the rest, and unpack doesn't miss it
   })
 }
 
-test "it names each bad scan once, in order, whichever step finds it" with scenarios {
+test "--skip-bad names each bad scan once, in order, whichever step finds it" with scenarios {
   with_scans(() => {
     write_file("shelf/a.tif", "")
     write_file("shelf/few.tif", samples.few)
@@ -1104,7 +1106,7 @@ test "whatever cuts --skip-bad short, a second run finishes" with scenarios {
   })
 }
 
-test "a full disk still stops it" with scenarios {
+test "a full disk stops --skip-bad" with scenarios {
   with_mixed_shelf(undisturbed => {
     set_room(9)
     first_run = run_command("pack --skip-bad shelf crate")
@@ -1203,7 +1205,7 @@ test "whenever a scan arrives, a summary means that it's packed or named" with s
   })
 }
 
-test "the last line counts bad scans and late ones apart" with scenarios {
+test "pack's last line counts bad scans and late ones apart" with scenarios {
   with_shelf(() => {
     write_file("shelf/b.pbm", cut_scan)
     packed =
@@ -1277,13 +1279,13 @@ test "a page whose height or width has shrunk is a bad scan" with scenarios {
   expect_bad_scan("b.tif", file, "page 1: it has a strip that goes on past its stated rows")
 }
 
-test "so are two TIFF files that were joined end to end" with scenarios {
+test "two TIFF files that were joined end to end are a bad scan" with scenarios {
   second = file_of([plain_page("pP".repeat(300), 16, 300)])
   reason = "it goes on for over 512 bytes after its pages, as if another file were joined to it"
   expect_bad_scan("b.tif", samples.good + second, reason)
 }
 
-test "and a TIFF with a page under the SubIFDs tag" with scenarios {
+test "a TIFF with a page under the SubIFDs tag is a bad scan" with scenarios {
   file = file_of([plain_page("ppPPpp", 16, 3).having(:sub_ifds, :long, [258])])
   expect_bad_scan("b.tif", file, "page 1: it has a SubIFDs tag, whose pages wouldn't be kept")
 }

@@ -43,7 +43,7 @@ test "the marks are those that a flood fill finds" (speckle: Speckle) {
   expect marks_of(page) == in_order(flooded_marks(page))
 }
 
-test "so they are for typing" {
+test "a typed page's marks are those that a flood fill finds" {
   page = Typewriter(2).page(400, 200, 1)
   expect marks_of(page) == in_order(flooded_marks(page).filter(mark => mark.dots.width <= 256))
 }

@@ -47,7 +47,7 @@ test "a mark joins a close group, unless a plain search finds none" (a: Speckle,
   expect_close_matches(a.bitmap(), b.bitmap())
 }
 
-test "so it is for typing" {
+test "a typed mark joins a close group, unless a plain search finds none" {
   typewriter = Typewriter(3)
   expect_close_matches(typewriter.page(900, 400, 1), typewriter.page(900, 400, 2))
 }

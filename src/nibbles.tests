@@ -78,12 +78,12 @@ test "each nibble's context is the neighbors in the diagram" (page: Speckle, gui
   expect_plain_answer(page.bitmap(), guide.bitmap())
 }
 
-test "so it is at the ends of blocks and strips" {
+test "a nibble's context is its neighbors at the ends of blocks and strips" {
   width = each(255, 256, 257, 4096, 4097, 4400)
   page = bitmap_by(width, 5, (x, y) => (x * x + 3 * y) % 7 < 2 or (x + y) % 256 < 2)
   expect_plain_answer(page, bitmap_by(width, 5, (x, y) => (x + y) % 23 == 4))
 }
 
-test "so it is for typing" {
+test "a nibble's context is its neighbors on a typed page" {
   expect_plain_answer(Typewriter(1).page(400, 200, 1), Typewriter(1).page(400, 200, 2))
 }

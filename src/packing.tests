@@ -203,7 +203,7 @@ test "a mark is only coded with a shape that's close to it, and each shape has t
   }))
 }
 
-test "so it is for typing" {
+test "a typed mark is only coded with a shape that's close to it" {
   typewriter = Typewriter(2)
   expect_close_shapes(List.filled_by(4, seed => typewriter.page(900, 400, seed)))
 }

@@ -2,7 +2,7 @@ import ./drawing { Speckle, drawn }
 
 fn dots_in(file: [u8]) -> Bitmap { parse(copy file).bitmap() }
 
-test "both forms, worked by hand" {
+test "a plain file and a raw one, worked by hand, are read" {
   page = drawn("#........# .#......#.")
   raw = concat(["P4\n10 2\n", [0x80, 0x40, 0x40, 0x80]])
   expect format(page) == raw
@@ -86,8 +86,7 @@ test "a raw file has just the dots that were written, or is refused" {
 
 const white_space = " \t\r\n\u{b}\u{c}"
 
-// Only a file that could be read in two ways is refused.
-test "so it is with any white space before and after the dots" {
+test "white space around a raw file's dots is refused just if it could be read in two ways" {
   before = concat([[each(white_space.bytes)], each("", " ", "\t", "\r", "\n", "\r\n")])
   dots: [u8; 2] = [each(white_space.bytes + [0, '#', 'A']), each(' ', '\n', 'A')]
   after = each("", "\n", " \t")

@@ -79,7 +79,7 @@ test "a sample is coded as libtiff codes it" {
 
 // Under a white row, a row has to spell out both of its runs. The size and the checksum are those
 // of libtiff's coding.
-test "so are white and black runs of every length up to a wide page's, and they come back" {
+test "runs of every length up to a wide page's are coded as libtiff codes them, and come back" {
   width = 5400
   var dots = Bitmap.blank(width, 2 * (width + 1))
   for white in 0..=width { dots.paint_run(white, width, 2 * white) }
