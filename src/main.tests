@@ -10,28 +10,32 @@ import ./hex { from_hex }
 import ./pbm
 import ./picture { Picture }
 import ./roster
+import ./scenes/folders {
+  cut_line, cut_scan, first_raw, first_scan, rings_summary, second_raw, second_scan, tiff_pages,
+}
 import ./tiff/output { Essence }
 import ./tiff/samples
-import ./tiff/scanner { Method, Style, file_of, line_of, sheet_of }
+import ./tiff/scanner { Method, Sheet, Style, file_of, line_of, sheet_of }
 import ./tiff/tags { Fraction, Geometry }
 
-// The scans read OL and TO, and the L is close enough to share the O's shape. No dot is in the
-// first column, so as raw PBM they're also text.
-const first_scan = "P1 8 3 01110100 01010100 01110111"
-const first_raw = "P4\n8 3\ntTw"
-const second_scan = "P1 8 3 01110111 00100101 00100111"
-const second_raw = "P4\n8 3\nw%'"
-
-fn with_scans(scene: fn()) {
-  files = [("scans/a.pbm", first_scan), ("scans/b.PBM", second_scan), ("other/c.pbm", second_scan)]
-  scenarios.run(main, autostart: false, files: files.map(file => (file.0, file.1.bytes)), scene)
+pub fn with_files(files: [(Text, List<u8>)], scene: fn()) {
+  scenarios.run(main, autostart: false, files: files.map(file => (file.0[..], file.1[..])), scene)
 }
 
-fn with_archive(scene: fn()) {
-  with_scans(() => {
+// The scene starts after the folder `scans` has been packed into `box`.
+pub fn with_archive(files: [(Text, List<u8>)], scene: fn()) {
+  with_files(files, () => {
     expect run_command("pack scans box").exit_code == 0
     scene()
   })
+}
+
+// Returns every file in or below a folder, by its path from there.
+fn files_in(folder: Str) -> List<(Text, List<u8>)> {
+  main_host()
+    .edit_disk((edit disk) => disk.files.keys())
+    .filter_map(path => some((copy try path.strip_prefix("{folder}/"), bytes_of(path))))
+    .sorted()
 }
 
 fn refusal(message: Str) -> CommandResult {
@@ -49,7 +53,7 @@ fn flip_a_bit(path: Str) {
 }
 
 test "pack says what it made, and what it skipped" with scenarios {
-  with_scans(() => {
+  with_files(folders.words, () => {
     write_file("scans/c.png", "PNG")
     result = run_command("pack scans box")
     expect result == CommandResult {
@@ -63,7 +67,7 @@ test "pack says what it made, and what it skipped" with scenarios {
 
 // The first mark starts a group, and the other two then elect a shape that isn't close to it.
 test "a mark that leaves its group is counted as on its own" with scenarios {
-  with_scans(() => {
+  with_files([], () => {
     write_file("drift/a.pbm", "P1 1 1 0")
     write_file("drift/b.pbm", "P1 10 2 1001110101 1101110111")
     expect run_command("pack drift box").stdout.ends_with("marks: 3, with 1 coded on their own\n")
@@ -71,7 +75,7 @@ test "a mark that leaves its group is counted as on its own" with scenarios {
 }
 
 test "a folder that's named like a scan is skipped" with scenarios {
-  with_scans(() => {
+  with_files(folders.words, () => {
     write_file("scans/old.pbm/c.pbm", first_scan)
     result = run_command("pack scans box")
     expect result.stderr == "glyphs: skipped old.pbm, which isn't a .pbm, .tif or .tiff file\n"
@@ -83,7 +87,7 @@ test "only files are scans or pages, whatever else is beside them" with scenario
   name = "c" + each("", ".pbm", ".PBM", ".page", ".pbm.page", ".pbm.txt")
   is_folder = each(false, true)
   is_scan = not is_folder and name.lower_ascii() == "c.pbm"
-  with_scans(() => {
+  with_files(folders.words, () => {
     write_file(if is_folder { "scans/{name}/d.pbm" } else { "scans/{name}" }, first_scan)
     write_file("box/folder-{name}/d.pbm.page", "mine")
     packed = run_command("pack scans box")
@@ -96,14 +100,14 @@ test "only files are scans or pages, whatever else is beside them" with scenario
 }
 
 test "a scan that can't be looked up isn't skipped" with scenarios {
-  with_scans(() => {
+  with_files(folders.words, () => {
     main_host().edit_disk((edit disk) => disk.denied = ["scans/a.pbm"])
     expect run_command("pack scans box") == refusal("scans/a.pbm: access is denied")
   })
 }
 
 test "a page needs only its own file and the library" with scenarios {
-  with_archive(() => {
+  with_archive(folders.words, () => {
     expect run_command("extract box/library box/a.pbm.page") == CommandResult { stdout: first_raw }
     for path in ["box/a.pbm.page", "scans/a.pbm", "scans/b.PBM"] { remove_file(path) }
     expect run_command("extract box/library box/b.PBM.page") == CommandResult { stdout: second_raw }
@@ -111,7 +115,7 @@ test "a page needs only its own file and the library" with scenarios {
 }
 
 test "damage and mix-ups are refused, with no output" with scenarios {
-  with_archive(() => {
+  with_archive(folders.words, () => {
     expect run_command("pack other crate").exit_code == 0
     expect run_command("extract crate/library box/a.pbm.page")
       == refusal("box/a.pbm.page: it was coded with a different library")
@@ -129,7 +133,7 @@ test "damage and mix-ups are refused, with no output" with scenarios {
 }
 
 test "nothing is written if a scan is bad, or there are none" with scenarios {
-  with_scans(() => {
+  with_files(folders.words, () => {
     write_file("scans/c.pbm", "P4 8 3 ab")
     expect run_command("pack scans box") == refusal("scans/c.pbm: it ends before its last dot")
     remove_file("other/c.pbm")
@@ -141,7 +145,7 @@ test "nothing is written if a scan is bad, or there are none" with scenarios {
 
 test "a raw scan is refused if it has white space both at the start of its dots and after them"
     with scenarios {
-  with_scans(() => {
+  with_files(folders.words, () => {
     write_file("scans/c.pbm", each("P4\n8 2\n\nA ", "P4 8 2  A "))
     expect run_command("pack scans box")
       == refusal("scans/c.pbm: it goes on after its last dot, and a file may hold only one page")
@@ -150,7 +154,7 @@ test "a raw scan is refused if it has white space both at the start of its dots 
 }
 
 test "a raw scan may have white space at the start of its dots, or after them" with scenarios {
-  with_scans(() => {
+  with_files(folders.words, () => {
     write_file("scans/exact.pbm", "P4\n8 2\n\nA")
     write_file("scans/newline.pbm", "P4\n8 1\nA\n")
     expect run_command("pack scans box").exit_code == 0
@@ -162,14 +166,14 @@ test "a raw scan may have white space at the start of its dots, or after them" w
 }
 
 // What pack says of the files in `box` that are in its way.
-fn refusal_of(strays: [Str] = [], unlike: [Str] = []) -> CommandResult {
+fn refusal_of(strays: [Text] = [], unlike: [Text] = []) -> CommandResult {
   lines = strays.map(name => "box/{name}: it already exists, and isn't a page of these scans")
     + unlike.map(name => "box/{name}: it already exists, with other contents")
   refusal(lines.join("\nglyphs: "))
 }
 
 test "packing over another archive leaves it as it was" with scenarios {
-  with_archive(() => {
+  with_archive(folders.words, () => {
     before = read_file_bytes("box/library")
     expect run_command("pack other box")
       == refusal_of(strays: archive_names[1..], unlike: ["library"])
@@ -181,7 +185,7 @@ test "packing over another archive leaves it as it was" with scenarios {
 }
 
 test "packing the same scans under other names leaves an archive as it was" with scenarios {
-  with_archive(() => {
+  with_archive(folders.words, () => {
     write_file("renamed/c.pbm", first_scan)
     write_file("renamed/d.pbm", second_scan)
     expect run_command("pack renamed box")
@@ -191,7 +195,7 @@ test "packing the same scans under other names leaves an archive as it was" with
 }
 
 // What a folder may have under a name. Scans with no marks all give the same shapes.
-const sheets: List<Text?> = [none, first_scan, "P1 1 1 0", "P1 2 1 00"]
+const possible_scans: List<Text?> = [none, first_scan, "P1 1 1 0", "P1 2 1 00"]
 
 fn write_scans(folder: Str, choices: [Text?]) {
   for number, choice in choices {
@@ -200,9 +204,12 @@ fn write_scans(folder: Str, choices: [Text?]) {
 }
 
 test "an archive accepts just the scans that it was made from, and never changes" with scenarios {
-  (first, second) = ([each(sheets[1..]), each(sheets)], [each(sheets), each(sheets)])
+  (first, second) = (
+    [each(possible_scans[1..]), each(possible_scans)],
+    [each(possible_scans), each(possible_scans)],
+  )
   paths = ["box/library", "box/0.pbm.page", "box/1.pbm.page"]
-  with_scans(() => {
+  with_files([], () => {
     write_scans("first", first)
     write_scans("second", second)
     expect run_command("pack first box").exit_code == 0
@@ -213,7 +220,7 @@ test "an archive accepts just the scans that it was made from, and never changes
 }
 
 test "unpack restores each scan under its own name, and can be run again" with scenarios {
-  with_archive(() => {
+  with_archive(folders.words, () => {
     for _ in 0..2 { expect run_command("unpack box out") == CommandResult {} }
     expect read_file("out/a.pbm") == first_raw and read_file("out/b.PBM") == second_raw
   })
@@ -221,7 +228,7 @@ test "unpack restores each scan under its own name, and can be run again" with s
 
 // That's enough for a core to have several pages under way at once.
 test "a page that's refused doesn't disturb those that are being saved beside it" with scenarios {
-  with_scans(() => {
+  with_files([], () => {
     for number in 0..150 { write_file("many/{number}.pbm", first_scan) }
     expect run_command("pack many box").exit_code == 0
     write_file("out/0.pbm", "mine")
@@ -234,7 +241,7 @@ test "a page that's refused doesn't disturb those that are being saved beside it
 }
 
 test "one bad page doesn't cost the others" with scenarios {
-  with_archive(() => {
+  with_archive(folders.words, () => {
     match each(0..3) {
       0 => {
         flip_a_bit("box/a.pbm.page")
@@ -261,23 +268,13 @@ fn expect_only_second_page(problem: Str) {
 
 fn copy_file(from: Str, to: Str) { write_file(to, bytes_of(from)) }
 
-// Each page is one byte of dots, which is its own letter.
-fn with_letters(scene: fn()) {
-  with_scans(() => {
-    write_file("letters/a.pbm", "P1 8 1 01000001")
-    write_file("letters/b.pbm", "P1 8 1 01000010")
-    expect run_command("pack letters box").exit_code == 0
-    scene()
-  })
-}
-
 fn unpack_refusal(problems: [Text]) -> CommandResult {
   refusal((problems + ["not every page was restored"]).join("\nglyphs: "))
 }
 
 test "a page that's copied over another doesn't come back under that name" with scenarios {
   problem = "box/b.pbm.page: it holds another page, which was packed as a.pbm.page"
-  with_letters(() => {
+  with_archive(folders.letters, () => {
     copy_file("box/a.pbm.page", "box/b.pbm.page")
     expect run_command("unpack box out") == unpack_refusal([problem])
     expect read_file("out/a.pbm") == "P4\n8 1\nA" and read_file("out/b.pbm") is none
@@ -286,7 +283,7 @@ test "a page that's copied over another doesn't come back under that name" with 
 }
 
 test "a copy of one page doesn't hide the loss of another" with scenarios {
-  with_letters(() => {
+  with_archive(folders.letters, () => {
     remove_file("box/b.pbm.page")
     copy_file("box/a.pbm.page", "box/a copy.pbm.page")
     expect run_command("unpack box out") == unpack_refusal([
@@ -299,7 +296,7 @@ test "a copy of one page doesn't hide the loss of another" with scenarios {
 }
 
 test "two pages whose names were swapped are refused until they're put back" with scenarios {
-  with_letters(() => {
+  with_archive(folders.letters, () => {
     swap_files("box/a.pbm.page", "box/b.pbm.page")
     expect run_command("unpack box out") == unpack_refusal([
       "box/a.pbm.page: it holds another page, which was packed as b.pbm.page",
@@ -321,7 +318,7 @@ fn swap_files(first: Str, second: Str) {
 
 test "another archive's page is refused, even if the name and the shapes are the same"
     with scenarios {
-  with_scans(() => {
+  with_files([], () => {
     write_file("x/a.pbm", "P1 8 1 00000000")
     write_file("y/a.pbm", "P1 16 1 0000000000000000")
     expect run_command("pack x bx").exit_code == 0 and run_command("pack y by").exit_code == 0
@@ -334,7 +331,7 @@ test "another archive's page is refused, even if the name and the shapes are the
 
 test "extract judges a file by its own name, wherever it and the library are" with scenarios {
   folder = each("", "moved/", "b.pbm.page/")
-  with_letters(() => {
+  with_archive(folders.letters, () => {
     copy_file("box/library", "shapes")
     for name in ["a.pbm.page", "b.pbm", "b.pbm.page.eml", "b.pbm.PAGE", "page"] {
       copy_file("box/a.pbm.page", folder + name)
@@ -383,7 +380,7 @@ fn write_letter_archive(version: Int, folder: Str) {
 // If this fails, the format has changed, and archives that people already have can't be read.
 test "each version's archive opens, and takes no other version's pages" with scenarios {
   (version, other) = (each(1..=3), each(1..=3))
-  with_scans(() => {
+  with_files([], () => {
     write_letter_archive(version, "box")
     write_letter_archive(other, "crate")
     expect run_command("unpack box out") == CommandResult {}
@@ -398,7 +395,7 @@ test "each version's archive opens, and takes no other version's pages" with sce
 }
 
 test "the first two versions take a page under any name, and only count them" with scenarios {
-  with_scans(() => {
+  with_files([], () => {
     write_letter_archive(each(1, 2), "box")
     remove_file("box/b.pbm.page")
     expect run_command("unpack box out") == unpack_refusal(["box: it has only 1 of its 2 pages"])
@@ -411,10 +408,10 @@ test "the first two versions take a page under any name, and only count them" wi
 }
 
 // The first two have no marks, so archives of them have the same shapes.
-table Sheet | raw: Str {
-  narrow    | "P4\n8 1\n\u{0}"
-  wide      | "P4\n16 1\n\u{0}\u{0}"
-  lettered  | "P4\n8 1\nA"
+table TinyScan | raw: Str {
+  narrow       | "P4\n8 1\n\u{0}"
+  wide         | "P4\n16 1\n\u{0}\u{0}"
+  lettered     | "P4\n8 1\nA"
 }
 
 table Slot | scan: Str {
@@ -426,11 +423,11 @@ table Slot | scan: Str {
 
 fn Slot.file_in(self, folder: Str) -> Text { "{folder}/{@scan}.page" }
 
-type Sheets = List<Sheet> where 1 <= it.size <= 3
+type TinyScans = List<TinyScan> where 1 <= it.size <= 3
 type Mishap = lose(Slot) | duplicate(Slot, Slot) | rename(Slot, Slot) | bring_in(Slot, Slot)
 
-fn pack_sheets(chosen: Sheets, folder: Str) {
-  for i, sheet in chosen { write_file("{folder}-scans/{Slot.all[i].scan}", sheet.raw) }
+fn pack_tiny_scans(chosen: TinyScans, folder: Str) {
+  for i, scan in chosen { write_file("{folder}-scans/{Slot.all[i].scan}", scan.raw) }
   expect run_command("pack {folder}-scans {folder}").exit_code == 0
 }
 
@@ -455,13 +452,13 @@ fn put_in(slot: Slot, file: List<u8>?) {
 
 // This knows nothing of the format. A file is good if it has the bytes that pack gave that name.
 test "whatever befalls an archive's files, each name gives its own dots or is reported" (
-  own: Sheets,
-  other: Sheets,
+  own: TinyScans,
+  other: TinyScans,
   mishaps: [Mishap; 3],
 ) with scenarios {
-  with_scans(() => {
-    pack_sheets(own, "box")
-    pack_sheets(other, "crate")
+  with_files([], () => {
+    pack_tiny_scans(own, "box")
+    pack_tiny_scans(other, "crate")
     packed = Slot.all.map(slot => read_file_bytes(slot.file_in("box")))
     for mishap in mishaps { befall(mishap) }
 
@@ -470,7 +467,7 @@ test "whatever befalls an archive's files, each name gives its own dots or is re
     expect unpacked.exit_code == Int(found != packed)
     for i, slot in Slot.all {
       path = slot.file_in("box")
-      dots = if found[i] == packed[i] { own.get(i).map(sheet => sheet.raw) } else { none }
+      dots = if found[i] == packed[i] { own.get(i).map(scan => scan.raw) } else { none }
       expect read_file("out/{slot.scan}") == dots
       expect unpacked.stderr.contains("{path}: ") == (found[i] != packed[i])
       extracted = run_command("extract box/library {path}")
@@ -496,7 +493,7 @@ test "whatever befalls an archive's files, each name gives its own dots or is re
 // pack while the disk is still full, and then no program could finish.
 test "whatever fails, a page is there whole or not at all, and a second pack finishes"
     with scenarios {
-  with_scans(() => {
+  with_files(folders.words, () => {
     check_all_or_nothing("pack scans box", reads: ["extract box/library box/b.PBM.page"], except: [
       :disk_full,
     ])
@@ -506,7 +503,7 @@ test "whatever fails, a page is there whole or not at all, and a second pack fin
 test "if the disk fills at any of pack's three writes, a page is there whole or not at all"
     with scenarios {
   fault = "disk_full(write, {each(1..=3)})"
-  with_scans(() => {
+  with_files(folders.words, () => {
     check_all_or_nothing(
       "pack scans box",
       reads: ["extract box/library box/b.PBM.page"],
@@ -515,11 +512,7 @@ test "if the disk fills at any of pack's three writes, a page is there whole or 
   })
 }
 
-const archive_names = ["library", "a.pbm.page", "b.PBM.page"]
-
-fn files_in(folder: Str) -> List<List<u8>?> {
-  archive_names.map(name => read_file_bytes("{folder}/{name}"))
-}
+const archive_names: List<Text> = ["library", "a.pbm.page", "b.PBM.page"]
 
 fn set_room(bytes: Int) {
   main_host().edit_disk((edit disk) => disk.free_bytes = bytes)
@@ -528,11 +521,11 @@ fn set_room(bytes: Int) {
 // Checks what a pack into `crate` left, against the archive that an undisturbed one made in `box`.
 fn expect_safe_ending(first_run: CommandResult) {
   whole = files_in("box")
-  expect whole.all(file => file is not none)
+  expect whole.map(file => file.0) == archive_names.sorted()
   for _ in 0..2 {
-    left = files_in("crate")
-    for i, file in left { expect file is none or file == whole[i] }
-    if left.any(file => file is not none) { expect left[0] == whole[0] }
+    left = files_in("crate").filter(file => archive_names.has(file.0))
+    expect left.all(file => whole.has(file))
+    if not left.is_empty() { expect left.any(file => file.0 == "library") }
     if first_run.exit_code == 0 { expect left == whole }
     expect read_file("scans/a.pbm") == first_scan and read_file("scans/b.PBM") == second_scan
     power_loss()
@@ -547,7 +540,10 @@ fn expect_safe_ending(first_run: CommandResult) {
 
 test "with a full disk among the faults, no file is partial, and a pack with room finishes"
     with scenarios {
-  with_archive(() => expect_safe_ending(simulate(() => run_command("pack scans crate"))))
+  with_archive(
+    folders.words,
+    () => expect_safe_ending(simulate(() => run_command("pack scans crate"))),
+  )
 }
 
 // A search seldom tries two faults together. Here the disk is short of room from the start, so
@@ -555,7 +551,7 @@ test "with a full disk among the faults, no file is partial, and a pack with roo
 test "if the disk fills partway through a file, none is left partial, whatever else fails"
     with scenarios {
   whole_count = each(0..3)
-  with_archive(() => {
+  with_archive(folders.words, () => {
     set_room(archive_names[..whole_count].sum(name => size_of("box/{name}")) + 9)
     first_run = simulate(() => run_command("pack scans crate"))
     expect first_run.exit_code != 0
@@ -564,7 +560,7 @@ test "if the disk fills partway through a file, none is left partial, whatever e
 }
 
 test "whatever fails, a restored page is there whole or not at all" with scenarios {
-  with_scans(() => {
+  with_files(folders.words, () => {
     expect run_command("pack other box").exit_code == 0
     check_all_or_nothing("unpack box out")
   })
@@ -573,7 +569,7 @@ test "whatever fails, a restored page is there whole or not at all" with scenari
 test "two packs into one folder don't mix their archives" with scenarios {
   set_time_limit(120s)
   second = each("scans", "other", "renamed")
-  with_scans(() => {
+  with_files(folders.words, () => {
     write_file("renamed/c.pbm", first_scan)
     write_file("renamed/d.pbm", second_scan)
     check_concurrent("pack scans box", "pack {second} box")
@@ -581,7 +577,7 @@ test "two packs into one folder don't mix their archives" with scenarios {
 }
 
 test "a disk that has no locks can still be packed to" with scenarios {
-  with_scans(() => {
+  with_files(folders.words, () => {
     main_host().edit_disk((edit disk) => disk.has_flock = false)
     expect run_command("pack scans box").exit_code == 0
   })
@@ -594,7 +590,7 @@ fn printed_tiff(scan: Str, geometry: Geometry = Geometry {}) -> CommandResult {
 }
 
 test "extract gives a page from PBM as a TIFF that states nothing, in each version" with scenarios {
-  with_scans(() => {
+  with_files([], () => {
     write_letter_archive(each(1..=3), "box")
     remove_file("box/a.pbm.page")
     expect run_command("extract --tiff box/library box/b.pbm.page") == printed_tiff("P4 8 1 B")
@@ -602,39 +598,13 @@ test "extract gives a page from PBM as a TIFF that states nothing, in each versi
 }
 
 test "extract --tiff refuses a page under another's name, but not a mailed copy" with scenarios {
-  with_letters(() => {
+  with_archive(folders.letters, () => {
     for name in ["box/b.pbm.page", "mailed"] { copy_file("box/a.pbm.page", name) }
     expect run_command("extract --tiff box/library mailed") == printed_tiff("P4 8 1 A")
     expect run_command("extract --tiff box/library box/b.pbm.page")
       == refusal("box/b.pbm.page: it holds another page, which was packed as a.pbm.page")
   })
 }
-
-fn with_tiffs(scene: fn()) {
-  with_scans(() => {
-    write_file("tiffs/book.TIFF", samples.book)
-    write_file("tiffs/one.tif", samples.one)
-    write_file("tiffs/old.pbm", "P1 8 1 01000001")
-    scene()
-  })
-}
-
-fn resolution(across: u32, down: u32, unit: Int) -> Geometry {
-  Geometry {
-    across: Fraction { numerator: across, denominator: 1 },
-    down: Fraction { numerator: down, denominator: 1 },
-    unit,
-  }
-}
-
-// The name, the dots and the geometry of each page in those scans.
-const tiff_pages: List<(Text, Text, Geometry)> = [
-  ("book.TIFF.1", "P4\n8 4\n808<", resolution(300, 300, 2)),
-  ("book.TIFF.2", "P4\n8 3\n>0`", Geometry { ..resolution(300, 600, 2), orientation: 3 }),
-  ("book.TIFF.3", "P4\n16 2\nABCD", Geometry {}),
-  ("old.pbm", "P4\n8 1\nA", Geometry {}),
-  ("one.tif", "P4\n16 1\n<f", resolution(118, 118, 3)),
-]
 
 fn expect_tiff_pages(folder: Str) {
   for (name, dots, geometry) in tiff_pages {
@@ -645,9 +615,9 @@ fn expect_tiff_pages(folder: Str) {
 }
 
 test "each page of a TIFF is packed under its own name, beside PBM scans" with scenarios {
-  with_tiffs(() => {
+  with_files(folders.tiffs, () => {
     for _ in 0..2 {
-      packed = run_command("pack tiffs box")
+      packed = run_command("pack scans box")
       expect packed.exit_code == 0 and packed.stdout.starts_with("pages: 5,")
       expect packed.stderr.is_empty()
     }
@@ -665,17 +635,10 @@ test "nothing is written if a TIFF is bad, and the message says where and why" w
     (copy first_scan.bytes, "it isn't a TIFF 6.0 file"),
   )
 
-  with_tiffs(() => {
-    write_file("tiffs/bad.tif", file)
-    expect run_command("pack tiffs box") == refusal("tiffs/bad.tif: {reason}")
+  with_files(folders.tiffs, () => {
+    write_file("scans/bad.tif", file)
+    expect run_command("pack scans box") == refusal("scans/bad.tif: {reason}")
     expect read_file_bytes("box/library") is none and read_file_bytes("box/old.pbm.page") is none
-  })
-}
-
-fn with_tiff_archive(scene: fn()) {
-  with_tiffs(() => {
-    expect run_command("pack tiffs box").exit_code == 0
-    scene()
   })
 }
 
@@ -684,7 +647,7 @@ fn essence(dots: Str, geometry: Geometry) -> Essence {
 }
 
 test "unpack gives each TIFF back as one file, which packs to the same pages" with scenarios {
-  with_tiff_archive(() => {
+  with_archive(folders.tiffs, () => {
     for _ in 0..2 {
       expect run_command("unpack box restored") == CommandResult {}
     }
@@ -708,7 +671,7 @@ fn expect_all_but_the_book(problems: [Text]) {
 
 test "a TIFF that has lost a middle page isn't restored, but its others can be extracted"
     with scenarios {
-  with_tiff_archive(() => {
+  with_archive(folders.tiffs, () => {
     remove_file("box/book.TIFF.2.page")
     expect_all_but_the_book(["box/book.TIFF.2.page: it's missing"])
     expect run_command("extract box/library box/book.TIFF.3.page")
@@ -723,7 +686,7 @@ test "a TIFF that has lost a middle page isn't restored, but its others can be e
 }
 
 test "a TIFF with two pages swapped isn't restored until they're put back" with scenarios {
-  with_tiff_archive(() => {
+  with_archive(folders.tiffs, () => {
     swap_files("box/book.TIFF.1.page", "box/book.TIFF.3.page")
     expect_all_but_the_book([
       "box/book.TIFF.1.page: it holds another page, which was packed as book.TIFF.3.page",
@@ -737,7 +700,7 @@ test "a TIFF with two pages swapped isn't restored until they're put back" with 
 
 test "a stray page is reported, and isn't added to a TIFF or saved in its place" with scenarios {
   name = each("book.TIFF", "book.TIFF.4", "book.TIFF.01")
-  with_tiff_archive(() => {
+  with_archive(folders.tiffs, () => {
     copy_file("box/book.TIFF.1.page", "box/{name}.page")
     expect run_command("unpack box out") == unpack_refusal([
       "box/{name}.page: it holds another page, which was packed as book.TIFF.1.page",
@@ -748,7 +711,7 @@ test "a stray page is reported, and isn't added to a TIFF or saved in its place"
 }
 
 test "a TIFF doesn't replace the scan that it came from" with scenarios {
-  with_tiff_archive(() => {
+  with_archive(folders.tiffs, () => {
     write_file("out/book.TIFF", samples.book)
     expect run_command("unpack box out")
       == unpack_refusal(["out/book.TIFF: it already exists, with other contents"])
@@ -759,7 +722,7 @@ test "a TIFF doesn't replace the scan that it came from" with scenarios {
 // Page 10's name sorts before page 2's, and the longest takes all of the cores.
 test "a long TIFF's pages come back in order, or not at all" with scenarios {
   rows = List.filled_by(each(12, 32, 33), number => number.zero_pad(2))
-  with_scans(() => {
+  with_files(folders.words, () => {
     write_file("scans/long.tif", file_of(rows.map(row => line_of(row))))
     expect run_command("pack scans box").exit_code == 0
     expect run_command("unpack box whole") == CommandResult {}
@@ -779,7 +742,7 @@ type Leaves = List<Leaf> where 1 <= it.size <= 3
 test "any TIFF comes back with the same dots and geometry" (leaves: Leaves, order: ByteOrder)
     with scenarios {
   stored = leaves.map(leaf => sheet_of(leaf.speckle.bitmap(), leaf.style).stating(leaf.geometry))
-  with_scans(() => {
+  with_files(folders.words, () => {
     write_file("scans/c.tiff", file_of(stored, order))
     expect run_command("pack scans box").stdout.starts_with("pages: {2 + leaves.size},")
     expect run_command("unpack box out") == CommandResult {}
@@ -798,7 +761,7 @@ test "whichever files a TIFF's pages are given, it comes back only if each has i
   set_time_limit(120s)
   given = [each(0..4), each(0..4), each(0..4)]
   paths = [1, 2, 3].map(number => "box/c.tif.{number}.page")
-  with_scans(() => {
+  with_files(folders.words, () => {
     write_file(
       "scans/c.tif",
       file_of([1, 2, 3].map(turn => line_of("A").having(:orientation, :short, [turn]))),
@@ -824,7 +787,7 @@ test "whichever files a TIFF's pages are given, it comes back only if each has i
 // out.
 test "whatever fails, a TIFF is packed and restored whole or not at all" with scenarios {
   set_time_limit(120s)
-  with_scans(() => {
+  with_files([], () => {
     write_file("register/a.tif", file_of([line_of("A"), line_of("B")]))
     if each(false, true) {
       reads: List<Text> = ["extract box/library box/a.tif.2.page"]
@@ -836,7 +799,7 @@ test "whatever fails, a TIFF is packed and restored whole or not at all" with sc
   })
 }
 
-// The library that the fourth version made of `with_tiffs`, and then each of `tiff_pages`.
+// The library that the fourth version made of `folders.tiffs`, and then each of `tiff_pages`.
 const tiff_archive: List<Text> = [
   "474c594c04050b626f6f6b2e544946462e311ad1f991c214aa700109626f6f6b2e54494646012c0100000100"
     + "0000012c0100000100000002000b626f6f6b2e544946462e322c6484a781267e7f0109626f6f6b2e54494646"
@@ -856,7 +819,7 @@ const tiff_archive: List<Text> = [
 
 // If this fails, the format has changed, and archives that people already have can't be read.
 test "an archive from the fourth version opens" with scenarios {
-  with_scans(() => {
+  with_files([], () => {
     for i, name in ["library"] + tiff_pages.map(((page, _, _)) => "{page}.page") {
       write_file("box/{name}", from_hex(tiff_archive[i]))
     }
@@ -867,28 +830,14 @@ test "an archive from the fourth version opens" with scenarios {
   })
 }
 
-const two_page_summary = "pages: 2, in 109 bytes\nshapes: 1, in a library of 79 bytes\n"
-  + "marks: 4, with 1 coded on their own\n"
-
-const cut_scan = "P1 7 3  1110111 101"
-const cut_line = "glyphs: shelf/b.pbm: it ends before its last dot\n"
-
-fn with_shelf(scene: fn()) {
-  with_scans(() => {
-    write_file("shelf/a.pbm", "P1 7 3  1110111 1010101 1110111")
-    write_file("shelf/c.pbm", "P1 8 3\n01110000\n01010001\n01110001\n")
-    scene()
-  })
-}
-
 test "--skip-bad names a bad scan and packs the rest, and unpack doesn't miss it" with scenarios {
-  with_shelf(() => {
-    write_file("shelf/b.pbm", cut_scan)
-    expect run_command("pack shelf box") == CommandResult { exit_code: 1, stderr: cut_line }
+  with_files(folders.rings, () => {
+    write_file("scans/b.pbm", cut_scan)
+    expect run_command("pack scans box") == CommandResult { exit_code: 1, stderr: cut_line }
     for _ in 0..2 {
-      expect run_command("pack --skip-bad shelf box") == CommandResult {
+      expect run_command("pack --skip-bad scans box") == CommandResult {
         exit_code: 1,
-        stdout: two_page_summary,
+        stdout: rings_summary,
         stderr: cut_line + "glyphs: left out 1 bad scan\n",
       }
     }
@@ -901,19 +850,19 @@ test "--skip-bad names a bad scan and packs the rest, and unpack doesn't miss it
 }
 
 test "--skip-bad names each bad scan once, in order, whichever step finds it" with scenarios {
-  with_scans(() => {
-    write_file("shelf/a.tif", "")
-    write_file("shelf/few.tif", samples.few)
-    write_file("shelf/good.tif", samples.good)
-    write_file("shelf/lzw.tif", samples.lzw)
-    write_file("shelf/z.pbm", "P1 2 2 1 0 x 1")
-    packed = run_command("pack --skip-bad shelf box")
+  with_files([], () => {
+    write_file("scans/a.tif", "")
+    write_file("scans/few.tif", samples.few)
+    write_file("scans/good.tif", samples.good)
+    write_file("scans/lzw.tif", samples.lzw)
+    write_file("scans/z.pbm", "P1 2 2 1 0 x 1")
+    packed = run_command("pack --skip-bad scans box")
     expect packed.exit_code == 1 and packed.stdout.starts_with("pages: 1,")
     expect packed.stderr.lines() == [
-      "glyphs: shelf/a.tif: it isn't a TIFF 6.0 file",
-      "glyphs: shelf/few.tif: page 1: it has too few coded rows",
-      "glyphs: shelf/lzw.tif: page 1: it has compression 5, which isn't PackBits or Group 4",
-      "glyphs: shelf/z.pbm: it has a dot that's neither 0 nor 1",
+      "glyphs: scans/a.tif: it isn't a TIFF 6.0 file",
+      "glyphs: scans/few.tif: page 1: it has too few coded rows",
+      "glyphs: scans/lzw.tif: page 1: it has compression 5, which isn't PackBits or Group 4",
+      "glyphs: scans/z.pbm: it has a dot that's neither 0 nor 1",
       "glyphs: left out 4 bad scans",
     ]
 
@@ -923,13 +872,13 @@ test "--skip-bad names each bad scan once, in order, whichever step finds it" wi
 }
 
 test "if every scan is bad, all are named and nothing is written" with scenarios {
-  with_scans(() => {
-    write_file("shelf/a.pbm", "P1 7 3")
-    write_file("shelf/lzw.tif", samples.lzw)
-    expect run_command("pack --skip-bad shelf box") == refusal(
-      "shelf/a.pbm: it ends before its last dot\n"
-        + "glyphs: shelf/lzw.tif: page 1: it has compression 5, which isn't PackBits or Group 4\n"
-        + "glyphs: shelf: every scan is bad, so nothing was packed"
+  with_files([], () => {
+    write_file("scans/a.pbm", "P1 7 3")
+    write_file("scans/lzw.tif", samples.lzw)
+    expect run_command("pack --skip-bad scans box") == refusal(
+      "scans/a.pbm: it ends before its last dot\n"
+        + "glyphs: scans/lzw.tif: page 1: it has compression 5, which isn't PackBits or Group 4\n"
+        + "glyphs: scans: every scan is bad, so nothing was packed"
     )
 
     expect not main_host().edit_disk((edit disk) => disk.is_folder("box"))
@@ -937,41 +886,41 @@ test "if every scan is bad, all are named and nothing is written" with scenarios
 }
 
 test "a file that isn't a scan isn't a bad one" with scenarios {
-  with_shelf(() => {
-    write_file("shelf/notes.txt", "shelf 4")
-    expect run_command("pack --skip-bad shelf box") == CommandResult {
-      stdout: two_page_summary,
+  with_files(folders.rings, () => {
+    write_file("scans/notes.txt", "scans 4")
+    expect run_command("pack --skip-bad scans box") == CommandResult {
+      stdout: rings_summary,
       stderr: "glyphs: skipped notes.txt, which isn't a .pbm, .tif or .tiff file\n",
     }
   })
 }
 
 test "a scan that can't be opened is left out" with scenarios {
-  (path, file) = each(("shelf/b.pbm", copy first_scan.bytes), ("shelf/b.tif", samples.good))
-  with_shelf(() => {
+  (path, file) = each(("scans/b.pbm", copy first_scan.bytes), ("scans/b.tif", samples.good))
+  with_files(folders.rings, () => {
     write_file(path, file)
     main_host().edit_disk((edit disk) => disk.denied = [path])
-    expect run_command("pack --skip-bad shelf box") == CommandResult {
+    expect run_command("pack --skip-bad scans box") == CommandResult {
       exit_code: 1,
-      stdout: two_page_summary,
+      stdout: rings_summary,
       stderr: "glyphs: {path}: access is denied\nglyphs: left out 1 bad scan\n",
     }
   })
 }
 
 test "a scan that's mended later can't join the archive" with scenarios {
-  with_shelf(() => {
-    write_file("shelf/b.pbm", cut_scan)
-    expect run_command("pack --skip-bad shelf box").stdout == two_page_summary
-    write_file("shelf/b.pbm", first_scan)
-    expect run_command("pack --skip-bad shelf box")
+  with_files(folders.rings, () => {
+    write_file("scans/b.pbm", cut_scan)
+    expect run_command("pack --skip-bad scans box").stdout == rings_summary
+    write_file("scans/b.pbm", first_scan)
+    expect run_command("pack --skip-bad scans box")
       == refusal_of(unlike: ["library", "a.pbm.page", "c.pbm.page"])
     expect run_command("unpack box out") == CommandResult {}
   })
 }
 
 test "the help describes --skip-bad" with scenarios {
-  with_scans(() => {
+  with_files([], () => {
     expect run_command("--help").stdout.contains("--skip-bad")
     expect run_command("pack --help").stdout.contains("--skip-bad  name each bad scan")
   })
@@ -982,15 +931,15 @@ test "a long TIFF is left out whole, and named for its first bad page" with scen
   page_count = each(32, 33)
   first_bad = each(1, 20, page_count)
   (good, bad) = (line_of("A"), line_of("A").having(:image_length, :short, [2]))
-  with_shelf(() => {
+  with_files(folders.rings, () => {
     pages = List.filled_by(page_count, i => if i + 1 < first_bad { good } else { bad })
-    write_file("shelf/b.tif", file_of(pages))
-    write_file("shelf/d.pbm", cut_scan)
-    expect run_command("pack --skip-bad shelf box") == CommandResult {
+    write_file("scans/b.tif", file_of(pages))
+    write_file("scans/d.pbm", cut_scan)
+    expect run_command("pack --skip-bad scans box") == CommandResult {
       exit_code: 1,
-      stdout: two_page_summary,
-      stderr: "glyphs: shelf/b.tif: page {first_bad}: it has too few coded rows\n"
-        + "glyphs: shelf/d.pbm: it ends before its last dot\nglyphs: left out 2 bad scans\n",
+      stdout: rings_summary,
+      stderr: "glyphs: scans/b.tif: page {first_bad}: it has too few coded rows\n"
+        + "glyphs: scans/d.pbm: it ends before its last dot\nglyphs: left out 2 bad scans\n",
     }
   })
 }
@@ -1023,59 +972,41 @@ fn Candidate.file(self) -> List<u8> {
   file
 }
 
-fn whole_folder(folder: Str) -> List<(Text, List<u8>)> {
-  main_host()
-    .edit_disk((edit disk) => disk.files.keys())
-    .filter_map(path => {
-      some((copy try path.strip_prefix("{folder}/"), bytes_of(path)))
-    })
-    .sorted()
-}
-
 // The model is what the owner did by hand: move aside each scan that pack refuses, and pack the
 // rest.
-test "--skip-bad does what moving the bad scans aside would" (shelf: Candidates) with scenarios {
-  with_scans(() => {
+test "--skip-bad does what moving the bad scans aside would" (candidates: Candidates)
+    with scenarios {
+  with_files([], () => {
     var reasons = "", bad_count = 0
-    for i, candidate in shelf {
+    for i, candidate in candidates {
       name = "{i}.{candidate.ending()}"
-      for folder in ["shelf", "alone-{i}", "rest"] {
+      for folder in ["scans", "alone-{i}", "rest"] {
         write_file("{folder}/{name}", candidate.file())
       }
 
       alone = run_command("pack alone-{i} box-{i}")
       if alone.exit_code == 0 { continue }
-      reasons.add(alone.stderr.replace("alone-{i}/", "shelf/"))
+      reasons.add(alone.stderr.replace("alone-{i}/", "scans/"))
       bad_count += 1
       remove_file("rest/{name}")
     }
 
-    ending = if bad_count == shelf.size {
-      "glyphs: shelf: every scan is bad, so nothing was packed\n"
+    ending = if bad_count == candidates.size {
+      "glyphs: scans: every scan is bad, so nothing was packed\n"
     } else if bad_count > 0 {
       "glyphs: left out {bad_count.with_noun("bad scan", "bad scans")}\n"
     } else {
       ""
     }
 
-    expect run_command("pack --skip-bad shelf box") == CommandResult {
+    expect run_command("pack --skip-bad scans box") == CommandResult {
       exit_code: Int(bad_count > 0),
       stdout: run_command("pack rest crate").stdout,
       stderr: reasons + ending,
     }
 
-    expect whole_folder("box") == whole_folder("crate")
-    expect whole_folder("box").is_empty() == (bad_count == shelf.size)
-  })
-}
-
-// The scene gets what an undisturbed run gave, which has packed into `box`.
-fn with_mixed_shelf(scene: fn(CommandResult)) {
-  with_scans(() => {
-    write_file("shelf/a.pbm", first_scan)
-    write_file("shelf/b.pbm", cut_scan)
-    write_file("shelf/c.tif", file_of([line_of("A")]))
-    scene(run_command("pack --skip-bad shelf box"))
+    expect files_in("box") == files_in("crate")
+    expect files_in("box").is_empty() == (bad_count == candidates.size)
   })
 }
 
@@ -1084,22 +1015,19 @@ fn expect_same_in_the_end(first_run: CommandResult, undisturbed: CommandResult) 
   expect undisturbed.stdout.starts_with("pages: 2,") and first_run.exit_code != 0
   if not first_run.stdout.is_empty() {
     expect first_run.stdout == undisturbed.stdout and first_run.stderr.starts_with(cut_line)
-    expect files_of_shelf("crate") == files_of_shelf("box")
+    expect files_in("crate") == files_in("box")
   }
 
-  expect run_command("pack --skip-bad shelf crate") == undisturbed
+  expect run_command("pack --skip-bad scans crate") == undisturbed
   power_loss()
-  expect files_of_shelf("crate") == files_of_shelf("box")
-}
-
-fn files_of_shelf(folder: Str) -> List<List<u8>> {
-  ["library", "a.pbm.page", "c.tif.page"].map(name => bytes_of("{folder}/{name}"))
+  expect files_in("crate") == files_in("box")
 }
 
 test "whatever cuts --skip-bad short, a second run finishes" with scenarios {
   set_time_limit(120s)
-  with_mixed_shelf(undisturbed => {
-    first_run = simulate(() => run_command("pack --skip-bad shelf crate"))
+  with_files(folders.mixed, () => {
+    undisturbed = run_command("pack --skip-bad scans box")
+    first_run = simulate(() => run_command("pack --skip-bad scans crate"))
     set_disk_fault(:ok)
     set_room(1_000_000)
     expect_same_in_the_end(first_run, undisturbed)
@@ -1107,9 +1035,10 @@ test "whatever cuts --skip-bad short, a second run finishes" with scenarios {
 }
 
 test "a full disk stops --skip-bad" with scenarios {
-  with_mixed_shelf(undisturbed => {
+  with_files(folders.mixed, () => {
+    undisturbed = run_command("pack --skip-bad scans box")
     set_room(9)
-    first_run = run_command("pack --skip-bad shelf crate")
+    first_run = run_command("pack --skip-bad scans crate")
     expect first_run == CommandResult {
       exit_code: 1,
       stderr: cut_line + "glyphs: crate/library: the disk is full\n",
@@ -1124,9 +1053,10 @@ test "a full disk stops --skip-bad" with scenarios {
 test "a failing disk doesn't make a good scan bad" with scenarios {
   set_time_limit(120s)
   call = each(0..=250)
-  with_mixed_shelf(undisturbed => {
+  with_files(folders.mixed, () => {
+    undisturbed = run_command("pack --skip-bad scans box")
     main_host().edit_disk((edit disk) => disk.failing_calls = [call])
-    first_run = run_command("pack --skip-bad shelf crate")
+    first_run = run_command("pack --skip-bad scans crate")
     is_unused =
       main_host().edit_disk((edit disk) => not replace(edit disk.failing_calls, []).is_empty())
     if call == 250 { expect is_unused }  // So no call was left out.
@@ -1136,7 +1066,7 @@ test "a failing disk doesn't make a good scan bad" with scenarios {
 
 test "two runs with --skip-bad into one folder don't mix their archives" with scenarios {
   set_time_limit(120s)
-  with_scans(() => {
+  with_files(folders.words, () => {
     write_file("scans/c.pbm", cut_scan)
     check_concurrent("pack --skip-bad scans box", "pack --skip-bad other box")
   })
@@ -1154,16 +1084,16 @@ fn late_line(path: Str) -> Text {
 }
 
 test "scans that arrive during a run are named, beside the summary of the others" with scenarios {
-  with_shelf(() => {
-    packed = run_disturbed("pack --skip-bad shelf box", 20, () => {
-      for name in ["b.pbm", "d.TIF", "e.txt", "f.pbm/g.pbm"] { write_file("shelf/{name}", "") }
+  with_files(folders.rings, () => {
+    packed = run_disturbed("pack --skip-bad scans box", 20, () => {
+      for name in ["b.pbm", "d.TIF", "e.txt", "f.pbm/g.pbm"] { write_file("scans/{name}", "") }
     })
 
     expect packed == CommandResult {
       exit_code: 1,
-      stdout: two_page_summary,
-      stderr: late_line("shelf/b.pbm")
-        + late_line("shelf/d.TIF")
+      stdout: rings_summary,
+      stderr: late_line("scans/b.pbm")
+        + late_line("scans/d.TIF")
         + "glyphs: left out 2 late scans\n",
     }
 
@@ -1186,34 +1116,34 @@ test "whenever a scan arrives, a summary means that it's packed or named" with s
     ("b.tif", file_of([line_of("B"), line_of("XY")]), "b.tif.2"),
   )
 
-  with_scans(() => {
-    write_file("shelf/a.pbm", "P4 8 1 A")
-    write_file("shelf/b.tif", file_of([line_of("B")]))
-    packed = run_disturbed("pack {option}shelf box", operation, () => {
+  with_files([], () => {
+    write_file("scans/a.pbm", "P4 8 1 A")
+    write_file("scans/b.tif", file_of([line_of("B")]))
+    packed = run_disturbed("pack {option}scans box", operation, () => {
       if ["a.pbm", "b.tif"].any(page => read_file_bytes("box/{page}.page") is none) {
-        write_file("shelf/{name}", file)
+        write_file("scans/{name}", file)
       }
     }) else return
 
     expect operation < 250  // So no operation was left out.
-    if read_file_bytes("shelf/{name}") != file or is_packed_in_box(last_page, "P4\n16 1\nXY") {
+    if read_file_bytes("scans/{name}") != file or is_packed_in_box(last_page, "P4\n16 1\nXY") {
       expect packed.exit_code == 0 and packed.stderr.is_empty()
     } else {
-      expect packed.exit_code == 1 and packed.stderr.starts_with("glyphs: shelf/{name}: ")
+      expect packed.exit_code == 1 and packed.stderr.starts_with("glyphs: scans/{name}: ")
       expect packed.stdout.starts_with("pages: 2,") == (name == "0.pbm")
     }
   })
 }
 
 test "pack's last line counts bad scans and late ones apart" with scenarios {
-  with_shelf(() => {
-    write_file("shelf/b.pbm", cut_scan)
+  with_files(folders.rings, () => {
+    write_file("scans/b.pbm", cut_scan)
     packed =
-      run_disturbed("pack --skip-bad shelf box", 20, () => write_file("shelf/d.pbm", first_scan))
+      run_disturbed("pack --skip-bad scans box", 20, () => write_file("scans/d.pbm", first_scan))
     expect packed == CommandResult {
       exit_code: 1,
-      stdout: two_page_summary,
-      stderr: cut_line + late_line("shelf/d.pbm") + "glyphs: left out 1 bad scan and 1 late scan\n",
+      stdout: rings_summary,
+      stderr: cut_line + late_line("scans/d.pbm") + "glyphs: left out 1 bad scan and 1 late scan\n",
     }
   })
 }
@@ -1221,40 +1151,40 @@ test "pack's last line counts bad scans and late ones apart" with scenarios {
 test "nothing is lost if a packed scan is removed, or written again with the same dots"
     with scenarios {
   (is_removed, operation) = (each(false, true), each(1..=150))
-  with_shelf(() => {
-    packed = run_disturbed("pack shelf box", operation, () => {
+  with_files(folders.rings, () => {
+    packed = run_disturbed("pack scans box", operation, () => {
       if read_file_bytes("box/a.pbm.page") is none { return }
-      if is_removed { return remove_file("shelf/a.pbm") }
-      write_file("shelf/a.pbm", bytes_of("shelf/a.pbm") + ['\n'])
+      if is_removed { return remove_file("scans/a.pbm") }
+      write_file("scans/a.pbm", bytes_of("scans/a.pbm") + ['\n'])
     }) else return
 
-    expect operation < 150 and packed == CommandResult { stdout: two_page_summary }
+    expect operation < 150 and packed == CommandResult { stdout: rings_summary }
   })
 }
 
 test "there's no summary unless every scan that's left out can be named" with scenarios {
   lost_line = each(0..5)
-  with_shelf(() => {
-    for name in ["notes.txt", "b.pbm", "d.pbm"] { write_file("shelf/{name}", cut_scan) }
+  with_files(folders.rings, () => {
+    for name in ["notes.txt", "b.pbm", "d.pbm"] { write_file("scans/{name}", cut_scan) }
     for _ in 0..lost_line { Stderr.write.answer_next(:done) }
     Stderr.write.answer_next(:failed(:full))
-    packed = run_disturbed("pack --skip-bad shelf box", 3, () => {
-      for name in ["e.pbm", "f.pbm"] { write_file("shelf/{name}", first_scan) }
+    packed = run_disturbed("pack --skip-bad scans box", 3, () => {
+      for name in ["e.pbm", "f.pbm"] { write_file("scans/{name}", first_scan) }
     })
 
     // The first line is about notes.txt, which isn't a scan.
     expect packed?.exit_code == 1
-      and packed?.stdout == if lost_line == 0 { two_page_summary } else { "" }
+      and packed?.stdout == if lost_line == 0 { rings_summary } else { "" }
   })
 }
 
 // An uncompressed page in one strip.
-fn plain_page(strip: Str, width: Int, height: Int) -> scanner.Sheet {
+fn plain_page(strip: Str, width: Int, height: Int) -> Sheet {
   line_of(strip).having(:image_width, :long, [width]).having(:image_length, :long, [height])
 }
 
 // Its strip has three rows in Group 4.
-fn fax_page(height: Int) -> scanner.Sheet {
+fn fax_page(height: Int) -> Sheet {
   plain_page("d]\u{7}-\u{5}@\u{0}\u{4}", 8, height)
     .having(:compression, :short, [Method.fax.compression])
     .having(:fill_order, :short, [2])
@@ -1262,14 +1192,14 @@ fn fax_page(height: Int) -> scanner.Sheet {
 
 // Checks that both kinds of pack treat a scan as bad, for this reason.
 fn expect_bad_scan(name: Str, file: [u8], reason: Str) {
-  with_shelf(() => {
-    write_file("shelf/{name}", file)
-    expect run_command("pack shelf box") == refusal("shelf/{name}: {reason}")
+  with_files(folders.rings, () => {
+    write_file("scans/{name}", file)
+    expect run_command("pack scans box") == refusal("scans/{name}: {reason}")
     expect not main_host().edit_disk((edit disk) => disk.is_folder("box"))
-    expect run_command("pack --skip-bad shelf box") == CommandResult {
+    expect run_command("pack --skip-bad scans box") == CommandResult {
       exit_code: 1,
-      stdout: two_page_summary,
-      stderr: "glyphs: shelf/{name}: {reason}\nglyphs: left out 1 bad scan\n",
+      stdout: rings_summary,
+      stderr: "glyphs: scans/{name}: {reason}\nglyphs: left out 1 bad scan\n",
     }
   })
 }
@@ -1290,7 +1220,7 @@ test "a TIFF with a page under the SubIFDs tag is a bad scan" with scenarios {
   expect_bad_scan("b.tif", file, "page 1: it has a SubIFDs tag, whose pages wouldn't be kept")
 }
 
-test "the owner's shelf of scans at each limit is sorted into good and bad" with scenarios {
+test "scans at each of TIFF's limits are sorted into good and bad" with scenarios {
   page = plain_page("ppPPpp", 16, 3)
   filled = plain_page("ppPPpp<fxxxx", 16, 4)
     .having(:strip_offsets, :long, [0, 6])
@@ -1309,15 +1239,15 @@ test "the owner's shelf of scans at each limit is sorted into good and bad" with
     ("whole", true, file_of([fax_page(3)])),
   ]
 
-  with_scans(() => {
-    for (name, _, file) in scans { write_file("shelf/{name}.tif", file) }
-    packed = run_command("pack --skip-bad shelf box")
+  with_files([], () => {
+    for (name, _, file) in scans { write_file("scans/{name}.tif", file) }
+    packed = run_command("pack --skip-bad scans box")
     expect packed.exit_code == 1
     expect packed.stdout
       == "pages: 6, in 339 bytes\nshapes: 1, in a library of 287 bytes\n"
         + "marks: 13, with 4 coded on their own\n"
     for (name, is_good, _) in scans {
-      expect packed.stderr.contains("shelf/{name}.tif: ") != is_good
+      expect packed.stderr.contains("scans/{name}.tif: ") != is_good
     }
 
     expect run_command("extract box/library box/filled.tif.page")
@@ -1326,21 +1256,21 @@ test "the owner's shelf of scans at each limit is sorted into good and bad" with
 }
 
 test "a lost library can be made again, even after other scans were refused" with scenarios {
-  with_scans(() => {
+  with_files([], () => {
     write_file("one/50.pbm", "P1 8 1 01000001")
     for number in 10..=50 { write_file("two/{number}.pbm", "P1 8 1 01110111") }
     expect run_command("pack one box").exit_code == 0
-    whole = whole_folder("box")
+    whole = files_in("box")
     remove_file("box/library")
     expect run_command("pack two box") == refusal_of(unlike: ["50.pbm.page"])
-    expect run_command("pack one box").exit_code == 0 and whole_folder("box") == whole
+    expect run_command("pack one box").exit_code == 0 and files_in("box") == whole
   })
 }
 
 test "no library is written if a page's file isn't a page at all" with scenarios {
-  with_shelf(() => {
+  with_files(folders.rings, () => {
     write_file("box/c.pbm.page", "not a page")
-    expect run_command("pack shelf box") == refusal_of(unlike: ["c.pbm.page"])
+    expect run_command("pack scans box") == refusal_of(unlike: ["c.pbm.page"])
     expect run_command("extract box/library box/c.pbm.page")
       == refusal("box/library: no such file or folder")
   })
@@ -1363,17 +1293,17 @@ fn leave(leftover: Leftover, name: Str) {
 
 // This knows nothing of the format. A file is in the way unless a pack into a new folder makes it.
 test "whatever a folder holds, pack finishes the archive, or names what's in the way and writes nothing" (
-  own: Sheets,
-  other: Sheets,
+  own: TinyScans,
+  other: TinyScans,
   leftovers: [Leftover; 4],
 ) with scenarios {
   names = ["library", "a.pbm.page", "b.pbm.page", "c.pbm.page"]
-  with_scans(() => {
-    pack_sheets(own, "own")
-    pack_sheets(other, "crate")
+  with_files([], () => {
+    pack_tiny_scans(own, "own")
+    pack_tiny_scans(other, "crate")
     for i, name in names { leave(leftovers[i], name) }
 
-    (wanted, before) = (whole_folder("own"), whole_folder("box"))
+    (wanted, before) = (files_in("own"), files_in("box"))
     in_the_way =
       before.filter(file => not wanted.has(file)).map(file => copy file.0.trim_suffix("/x"))
     packed = run_command("pack own-scans box")
@@ -1382,9 +1312,9 @@ test "whatever a folder holds, pack finishes the archive, or names what's in the
     }
 
     if in_the_way.is_empty() {
-      expect packed.exit_code == 0 and whole_folder("box") == wanted
+      expect packed.exit_code == 0 and files_in("box") == wanted
     } else {
-      expect packed.exit_code == 1 and packed.stdout.is_empty() and whole_folder("box") == before
+      expect packed.exit_code == 1 and packed.stdout.is_empty() and files_in("box") == before
     }
   })
 }
@@ -1396,11 +1326,11 @@ test "a scan with a name of 251 bytes is bad" with scenarios {
 }
 
 test "an archive's folder can be spelled in any way, whether or not it's there" with scenarios {
-  path = each("box/.", "box/", "box/./", "box//.", "./box/./.", "shelf/../box/.")
-  with_shelf(() => {
+  path = each("box/.", "box/", "box/./", "box//.", "./box/./.", "scans/../box/.")
+  with_files(folders.rings, () => {
     if each(false, true) { write_file("box/notes.txt", "mine") }
     for _ in 0..2 {
-      expect run_command("pack shelf/. {path}") == CommandResult { stdout: two_page_summary }
+      expect run_command("pack scans/. {path}") == CommandResult { stdout: rings_summary }
     }
 
     expect run_command("extract box/library box/c.pbm.page")
