@@ -1,22 +1,21 @@
-// These tests run the real main on a simulated machine.
-import cursor { ByteOrder }
+// A scene runs the real main on a simulated machine. Those here are about the command line and the
+// summary, and scenes/ has a file of them for each of the other rules.
+import sim
 import server/scenarios {
-  CommandResult, check_all_or_nothing, check_concurrent, read_file, main_host, power_loss,
+  CommandResult, check_all_or_nothing, check_concurrent, main_host, power_loss, read_file,
   read_file_bytes, remove_file, run_command, set_disk_fault, write_file,
 }
-import sim
-import ./drawing { Speckle }
-import ./hex { from_hex }
-import ./pbm
-import ./picture { Picture }
-import ./roster
 import ./scenes/folders {
-  cut_line, cut_scan, first_raw, first_scan, rings_summary, second_raw, second_scan, tiff_pages,
+  archive_names, cut_line, cut_scan, first_raw, first_scan, rings_summary, second_raw, second_scan,
 }
-import ./tiff/output { Essence }
+import ./scenes/helpers {
+  bytes_of, copy_file, files_in, flip_a_bit, printed_tiff, refusal, size_of, swap_files,
+  unpack_refusal,
+}
+import ./scenes/tiny_scans { Slot, TinyScans, pack_tiny_scans }
+import ./tiff/output
 import ./tiff/samples
-import ./tiff/scanner { Method, Sheet, Style, file_of, line_of, sheet_of }
-import ./tiff/tags { Fraction, Geometry }
+import ./tiff/scanner { Method, Sheet, file_of, line_of }
 
 pub fn with_files(files: [(Text, List<u8>)], scene: fn()) {
   scenarios.run(main, autostart: false, files: files.map(file => (file.0[..], file.1[..])), scene)
@@ -28,28 +27,6 @@ pub fn with_archive(files: [(Text, List<u8>)], scene: fn()) {
     expect run_command("pack scans box").exit_code == 0
     scene()
   })
-}
-
-// Returns every file in or below a folder, by its path from there.
-fn files_in(folder: Str) -> List<(Text, List<u8>)> {
-  main_host()
-    .edit_disk((edit disk) => disk.files.keys())
-    .filter_map(path => some((copy try path.strip_prefix("{folder}/"), bytes_of(path))))
-    .sorted()
-}
-
-fn refusal(message: Str) -> CommandResult {
-  CommandResult { exit_code: 1, stderr: "glyphs: {message}\n" }
-}
-
-fn bytes_of(path: Str) -> List<u8> { read_file_bytes(path) else panic("there's no {path}") }
-
-fn size_of(path: Str) -> Int { bytes_of(path).size }
-
-fn flip_a_bit(path: Str) {
-  var bytes = bytes_of(path)
-  bytes[bytes.size - 6] ^= 4
-  write_file(path, bytes)
 }
 
 test "pack says what it made, and what it skipped" with scenarios {
@@ -71,46 +48,6 @@ test "a mark that leaves its group is counted as on its own" with scenarios {
     write_file("drift/a.pbm", "P1 1 1 0")
     write_file("drift/b.pbm", "P1 10 2 1001110101 1101110111")
     expect run_command("pack drift box").stdout.ends_with("marks: 3, with 1 coded on their own\n")
-  })
-}
-
-test "a folder that's named like a scan is skipped" with scenarios {
-  with_files(folders.words, () => {
-    write_file("scans/old.pbm/c.pbm", first_scan)
-    result = run_command("pack scans box")
-    expect result.stderr == "glyphs: skipped old.pbm, which isn't a .pbm, .tif or .tiff file\n"
-    expect result.exit_code == 0 and result.stdout.starts_with("pages: 2,")
-  })
-}
-
-test "only files are scans or pages, whatever else is beside them" with scenarios {
-  name = "c" + each("", ".pbm", ".PBM", ".page", ".pbm.page", ".pbm.txt")
-  is_folder = each(false, true)
-  is_scan = not is_folder and name.lower_ascii() == "c.pbm"
-  with_files(folders.words, () => {
-    write_file(if is_folder { "scans/{name}/d.pbm" } else { "scans/{name}" }, first_scan)
-    write_file("box/folder-{name}/d.pbm.page", "mine")
-    packed = run_command("pack scans box")
-    expect packed.exit_code == 0 and packed.stdout.starts_with("pages: {2 + Int(is_scan)},")
-    expect packed.stderr.contains("skipped {name},") == not is_scan
-    expect run_command("unpack box out") == CommandResult {}
-    expect read_file("out/a.pbm") == first_raw and read_file("out/b.PBM") == second_raw
-    expect read_file("out/{name}") == if is_scan { some(first_raw) } else { none }
-  })
-}
-
-test "a scan that can't be looked up isn't skipped" with scenarios {
-  with_files(folders.words, () => {
-    main_host().edit_disk((edit disk) => disk.denied = ["scans/a.pbm"])
-    expect run_command("pack scans box") == refusal("scans/a.pbm: access is denied")
-  })
-}
-
-test "a page needs only its own file and the library" with scenarios {
-  with_archive(folders.words, () => {
-    expect run_command("extract box/library box/a.pbm.page") == CommandResult { stdout: first_raw }
-    for path in ["box/a.pbm.page", "scans/a.pbm", "scans/b.PBM"] { remove_file(path) }
-    expect run_command("extract box/library box/b.PBM.page") == CommandResult { stdout: second_raw }
   })
 }
 
@@ -150,18 +87,6 @@ test "a raw scan is refused if it has white space both at the start of its dots 
     expect run_command("pack scans box")
       == refusal("scans/c.pbm: it goes on after its last dot, and a file may hold only one page")
     expect read_file_bytes("box/library") is none
-  })
-}
-
-test "a raw scan may have white space at the start of its dots, or after them" with scenarios {
-  with_files(folders.words, () => {
-    write_file("scans/exact.pbm", "P4\n8 2\n\nA")
-    write_file("scans/newline.pbm", "P4\n8 1\nA\n")
-    expect run_command("pack scans box").exit_code == 0
-    expect run_command("extract box/library box/exact.pbm.page")
-      == CommandResult { stdout: "P4\n8 2\n\nA" }
-    expect run_command("extract box/library box/newline.pbm.page")
-      == CommandResult { stdout: "P4\n8 1\nA" }
   })
 }
 
@@ -219,13 +144,6 @@ test "an archive accepts just the scans that it was made from, and never changes
   })
 }
 
-test "unpack restores each scan under its own name, and can be run again" with scenarios {
-  with_archive(folders.words, () => {
-    for _ in 0..2 { expect run_command("unpack box out") == CommandResult {} }
-    expect read_file("out/a.pbm") == first_raw and read_file("out/b.PBM") == second_raw
-  })
-}
-
 // That's enough for a core to have several pages under way at once.
 test "a page that's refused doesn't disturb those that are being saved beside it" with scenarios {
   with_files([], () => {
@@ -266,12 +184,6 @@ fn expect_only_second_page(problem: Str) {
   expect read_file("out/b.PBM") == second_raw
 }
 
-fn copy_file(from: Str, to: Str) { write_file(to, bytes_of(from)) }
-
-fn unpack_refusal(problems: [Text]) -> CommandResult {
-  refusal((problems + ["not every page was restored"]).join("\nglyphs: "))
-}
-
 test "a page that's copied over another doesn't come back under that name" with scenarios {
   problem = "box/b.pbm.page: it holds another page, which was packed as a.pbm.page"
   with_archive(folders.letters, () => {
@@ -310,12 +222,6 @@ test "two pages whose names were swapped are refused until they're put back" wit
   })
 }
 
-fn swap_files(first: Str, second: Str) {
-  held = bytes_of(first)
-  copy_file(second, first)
-  write_file(second, held)
-}
-
 test "another archive's page is refused, even if the name and the shapes are the same"
     with scenarios {
   with_files([], () => {
@@ -346,90 +252,7 @@ test "extract judges a file by its own name, wherever it and the library are" wi
   })
 }
 
-// The library and the two pages that each version of the program made of those letters.
-const letter_archives: List<List<Text>> = [
-  [
-    "474c594c010201070001def5ca13b8c0000000000000620841e9",
-    "474c595001d6fccc0b04e9e0f9080136d2f31ac2f6e42b400000d70dfd5a",
-    "474c595001d6fccc0b04e9e0f9080136d2f31ef387a72f40000061c6ec80",
-  ],
-  [
-    "474c594c02021f8201deff6ff8ffe7ffffffefffffffffffff7fab7d0008000cb9b8593060001000a005d50eed72",
-    "474c59500274b030e178fa204f0801160a060c804442c3181ab2108cffc31804030640306000805348363600"
-      + "772bc0fd",
-    "474c59500274b030e178fa204f0801162818300012090d6368c84230fec3180403064030600080534c363600"
-      + "33b6c61b",
-  ],
-  [
-    "474c594c030205612e70626d5f808388e4a1886f05622e70626d1ae32c265e85b6db1f8201deff6ff8ffe7ff"
-      + "ffffefffffffffffff7fab7d0008000cb9b8593060001000a0053b061c08",
-    "474c5950033a6622a7fdff4ab300000000000000000801160a060c804442c3181ab2108cffc3180403064030"
-      + "6000805348363600342a03ed",
-    "474c5950033a6622a7fdff4ab301000000000000000801162818300012090d6368c84230fec3180403064030"
-      + "600080534c363600d9bc8c45",
-  ],
-]
-
-fn write_letter_archive(version: Int, folder: Str) {
-  for i, name in ["library", "a.pbm.page", "b.pbm.page"] {
-    bytes = from_hex(letter_archives[version - 1][i])
-    write_file("{folder}/{name}", bytes)
-  }
-}
-
-// If this fails, the format has changed, and archives that people already have can't be read.
-test "each version's archive opens, and takes no other version's pages" with scenarios {
-  (version, other) = (each(1..=3), each(1..=3))
-  with_files([], () => {
-    write_letter_archive(version, "box")
-    write_letter_archive(other, "crate")
-    expect run_command("unpack box out") == CommandResult {}
-    expect read_file("out/a.pbm") == "P4\n8 1\nA" and read_file("out/b.pbm") == "P4\n8 1\nB"
-    expect run_command("extract box/library crate/b.pbm.page")
-      == if other == version {
-        CommandResult { stdout: "P4\n8 1\nB" }
-      } else {
-        refusal("crate/b.pbm.page: it was coded with a different library")
-      }
-  })
-}
-
-test "the first two versions take a page under any name, and only count them" with scenarios {
-  with_files([], () => {
-    write_letter_archive(each(1, 2), "box")
-    remove_file("box/b.pbm.page")
-    expect run_command("unpack box out") == unpack_refusal(["box: it has only 1 of its 2 pages"])
-    copy_file("box/a.pbm.page", "box/c.pbm.page")
-    expect run_command("unpack box out") == CommandResult {}
-    expect read_file("out/c.pbm") == "P4\n8 1\nA"
-    expect run_command("extract box/library box/c.pbm.page")
-      == CommandResult { stdout: "P4\n8 1\nA" }
-  })
-}
-
-// The first two have no marks, so archives of them have the same shapes.
-table TinyScan | raw: Str {
-  narrow       | "P4\n8 1\n\u{0}"
-  wide         | "P4\n16 1\n\u{0}\u{0}"
-  lettered     | "P4\n8 1\nA"
-}
-
-table Slot | scan: Str {
-  a        | "a.pbm"
-  b        | "b.pbm"
-  c        | "c.pbm"
-  stray    | "a.pbm.page"  // No scan has this name.
-}
-
-fn Slot.file_in(self, folder: Str) -> Text { "{folder}/{@scan}.page" }
-
-type TinyScans = List<TinyScan> where 1 <= it.size <= 3
 type Mishap = lose(Slot) | duplicate(Slot, Slot) | rename(Slot, Slot) | bring_in(Slot, Slot)
-
-fn pack_tiny_scans(chosen: TinyScans, folder: Str) {
-  for i, scan in chosen { write_file("{folder}-scans/{Slot.all[i].scan}", scan.raw) }
-  expect run_command("pack {folder}-scans {folder}").exit_code == 0
-}
 
 fn befall(mishap: Mishap) {
   match mishap {
@@ -512,8 +335,6 @@ test "if the disk fills at any of pack's three writes, a page is there whole or 
   })
 }
 
-const archive_names: List<Text> = ["library", "a.pbm.page", "b.PBM.page"]
-
 fn set_room(bytes: Int) {
   main_host().edit_disk((edit disk) => disk.free_bytes = bytes)
 }
@@ -583,46 +404,12 @@ test "a disk that has no locks can still be packed to" with scenarios {
   })
 }
 
-// What a command prints is read as text, which loses some bytes. The scripts in test/ look at
-// those.
-fn printed_tiff(scan: Str, geometry: Geometry = Geometry {}) -> CommandResult {
-  CommandResult { stdout: output.file_of(pbm.parse(copy scan.bytes), geometry).utf8_lossy() }
-}
-
-test "extract gives a page from PBM as a TIFF that states nothing, in each version" with scenarios {
-  with_files([], () => {
-    write_letter_archive(each(1..=3), "box")
-    remove_file("box/a.pbm.page")
-    expect run_command("extract --tiff box/library box/b.pbm.page") == printed_tiff("P4 8 1 B")
-  })
-}
-
 test "extract --tiff refuses a page under another's name, but not a mailed copy" with scenarios {
   with_archive(folders.letters, () => {
     for name in ["box/b.pbm.page", "mailed"] { copy_file("box/a.pbm.page", name) }
     expect run_command("extract --tiff box/library mailed") == printed_tiff("P4 8 1 A")
     expect run_command("extract --tiff box/library box/b.pbm.page")
       == refusal("box/b.pbm.page: it holds another page, which was packed as a.pbm.page")
-  })
-}
-
-fn expect_tiff_pages(folder: Str) {
-  for (name, dots, geometry) in tiff_pages {
-    files = "{folder}/library {folder}/{name}.page"
-    expect run_command("extract {files}") == CommandResult { stdout: dots }
-    expect run_command("extract --tiff {files}") == printed_tiff(dots, geometry)
-  }
-}
-
-test "each page of a TIFF is packed under its own name, beside PBM scans" with scenarios {
-  with_files(folders.tiffs, () => {
-    for _ in 0..2 {
-      packed = run_command("pack scans box")
-      expect packed.exit_code == 0 and packed.stdout.starts_with("pages: 5,")
-      expect packed.stderr.is_empty()
-    }
-
-    expect_tiff_pages("box")
   })
 }
 
@@ -639,27 +426,6 @@ test "nothing is written if a TIFF is bad, and the message says where and why" w
     write_file("scans/bad.tif", file)
     expect run_command("pack scans box") == refusal("scans/bad.tif: {reason}")
     expect read_file_bytes("box/library") is none and read_file_bytes("box/old.pbm.page") is none
-  })
-}
-
-fn essence(dots: Str, geometry: Geometry) -> Essence {
-  Essence { digest: roster.digest_of(pbm.parse(copy dots.bytes)), geometry }
-}
-
-test "unpack gives each TIFF back as one file, which packs to the same pages" with scenarios {
-  with_archive(folders.tiffs, () => {
-    for _ in 0..2 {
-      expect run_command("unpack box restored") == CommandResult {}
-    }
-
-    wanted = tiff_pages.map(((_, dots, geometry)) => essence(dots, geometry))
-    expect output.pages_in(bytes_of("restored/book.TIFF")) == copy wanted[..3]
-    expect output.pages_in(bytes_of("restored/one.tif")) == copy wanted[4..]
-    expect read_file("restored/old.pbm") == "P4\n8 1\nA"
-
-    packed = run_command("pack restored again")
-    expect packed.exit_code == 0 and packed.stderr.is_empty()
-    expect_tiff_pages("again")
   })
 }
 
@@ -719,42 +485,6 @@ test "a TIFF doesn't replace the scan that it came from" with scenarios {
   })
 }
 
-// Page 10's name sorts before page 2's, and the longest takes all of the cores.
-test "a long TIFF's pages come back in order, or not at all" with scenarios {
-  rows = List.filled_by(each(12, 32, 33), number => number.zero_pad(2))
-  with_files(folders.words, () => {
-    write_file("scans/long.tif", file_of(rows.map(row => line_of(row))))
-    expect run_command("pack scans box").exit_code == 0
-    expect run_command("unpack box whole") == CommandResult {}
-    expect output.pages_in(bytes_of("whole/long.tif"))
-      == rows.map(row => essence("P4 16 1 {row}", Geometry {}))
-
-    flip_a_bit("box/long.tif.12.page")
-    expect run_command("unpack box out") == unpack_refusal(["box/long.tif.12.page: it's damaged"])
-    expect read_file_bytes("out/long.tif") is none and read_file("out/a.pbm") == first_raw
-  })
-}
-
-data Leaf { speckle: Speckle, style: Style, geometry: Geometry }
-
-type Leaves = List<Leaf> where 1 <= it.size <= 3
-
-test "any TIFF comes back with the same dots and geometry" (leaves: Leaves, order: ByteOrder)
-    with scenarios {
-  stored = leaves.map(leaf => sheet_of(leaf.speckle.bitmap(), leaf.style).stating(leaf.geometry))
-  with_files(folders.words, () => {
-    write_file("scans/c.tiff", file_of(stored, order))
-    expect run_command("pack scans box").stdout.starts_with("pages: {2 + leaves.size},")
-    expect run_command("unpack box out") == CommandResult {}
-    expect output.pages_in(bytes_of("out/c.tiff")) == leaves.map(leaf => {
-      Essence {
-        digest: roster.digest_of(Picture.of(leaf.speckle.bitmap())),
-        geometry: leaf.geometry,
-      }
-    })
-  })
-}
-
 // Each page of the TIFF has the same dots, and is told from the others by its orientation.
 test "whichever files a TIFF's pages are given, it comes back only if each has its own"
     with scenarios {
@@ -796,37 +526,6 @@ test "whatever fails, a TIFF is packed and restored whole or not at all" with sc
       expect run_command("pack register box").exit_code == 0
       check_all_or_nothing("unpack box out")
     }
-  })
-}
-
-// The library that the fourth version made of `folders.tiffs`, and then each of `tiff_pages`.
-const tiff_archive: List<Text> = [
-  "474c594c04050b626f6f6b2e544946462e311ad1f991c214aa700109626f6f6b2e54494646012c0100000100"
-    + "0000012c0100000100000002000b626f6f6b2e544946462e322c6484a781267e7f0109626f6f6b2e54494646"
-    + "012c0100000100000001580200000100000002030b626f6f6b2e544946462e333f6d6cd454b471500109626f"
-    + "6f6b2e5449464600000000076f6c642e70626d5f808388e4a1886f00076f6e652e74696675a131ee71b4da3d"
-    + "01076f6e652e746966017600000001000000017600000001000000030029100c60ba67f7effffcffffffd9ff"
-    + "fffffdffffffffffffffffffffff5bcdc8a12a2c798c43583060002040009d03545195e3",
-  "474c59500312165effba287ad20000000000000000080405c04f3060008082010390984743c311b900d029f1" + "22",
-  "474c59500312165effba287ad20100000000000000080305c04f306000140c1840d006008021290185c68bd0",
-  "474c59500312165effba287ad20200000000000000100218140c1800198744d6617079411ef7919136084c4c"
-    + "493060008041dd28f47fc10300806ab209",
-  "474c59500312165effba287ad203000000000000000801160a060c804442c3181ab2108cffc3180403064030"
-    + "6000c0cf3f686800c6796538",
-  "474c59500312165effba287ad20400000000000000100119a060c000481cf2ff3f1283a1210bc1f8c3180403"
-    + "0640306000050306d009000000a400ad7ba830",
-]
-
-// If this fails, the format has changed, and archives that people already have can't be read.
-test "an archive from the fourth version opens" with scenarios {
-  with_files([], () => {
-    for i, name in ["library"] + tiff_pages.map(((page, _, _)) => "{page}.page") {
-      write_file("box/{name}", from_hex(tiff_archive[i]))
-    }
-
-    expect_tiff_pages("box")
-    expect run_command("unpack box out") == CommandResult {}
-    expect output.pages_in(bytes_of("out/book.TIFF")).map(pages => pages.size) == 3
   })
 }
 
@@ -882,16 +581,6 @@ test "if every scan is bad, all are named and nothing is written" with scenarios
     )
 
     expect not main_host().edit_disk((edit disk) => disk.is_folder("box"))
-  })
-}
-
-test "a file that isn't a scan isn't a bad one" with scenarios {
-  with_files(folders.rings, () => {
-    write_file("scans/notes.txt", "scans 4")
-    expect run_command("pack --skip-bad scans box") == CommandResult {
-      stdout: rings_summary,
-      stderr: "glyphs: skipped notes.txt, which isn't a .pbm, .tif or .tiff file\n",
-    }
   })
 }
 

@@ -1,6 +1,5 @@
 import random
 import ./drawing { Speckle, bitmap_by, drawn }
-import ./hex { from_hex }
 import ./marks
 import /test/typist { Typewriter }
 
@@ -225,79 +224,4 @@ test "a page that changes between the passes is refused" {
   expect draft_of([pbm.format(drawn("#.#"))]).find_misfits(0, changed) fails Changed {}
   expect result.plan.tally(0, changed, edit tally) fails Changed {}
   expect result.plan.page_file(result.kit, 0, changed) fails Changed {}
-}
-
-// This has a backdrop, two lines, marks with and without a shape, and a mark of two strips.
-fn sample_page() -> Bitmap {
-  var dots = Bitmap.blank(260, 24)
-  dots.paint_run(1, 259, 0)
-  dots.paint_run(100, 170, 22)
-  for i in 0..12 {
-    letter = ["#### ...# .### ...# ####", "#### #..# #### #..# ####", ".#. ##. .#. .#. ###"][i % 3]
-    dots.stamp(drawn(letter), 3 + i % 6 * 8, 3 + i / 6 * 9 + i % 2)
-  }
-
-  dots
-}
-
-// If this fails, the format has changed, and archives that people already have can't be read.
-test "an archive from the first version still decodes" {
-  library_file = from_hex(
-    "474c594c0101021b005fc080001b274f215fe34f1cae21b781675ccdf833e92edf0faa398741615a8bad07f7"
-      + "0afcd5e2bad3"
-  )
-
-  page_file = from_hex(
-    "474c595001e0ce90dedc77f79f840218fb3105b489f40b5bf2bb12069ebc5ff550d1afd0e87231e5037ad71a"
-      + "f77e60bc61db76d7a217dd3a591e7274909cef5cc8490223eadcf2ff12016aedd7d1b733716e82e358802b"
-  )
-
-  expect page.decode(library.decode(library_file), page_file).bitmap() == sample_page()
-}
-
-// This has two bands and two strips, with a shape across both of their borders.
-fn large_sample_page() -> Bitmap {
-  var dots = Bitmap.blank(4400, 500)
-  dots.stamp(sample_page(), 4090, 244)
-  dots
-}
-
-// This isn't in the sample, and is so unlike it that it brings its own model.
-fn odd_sample_page() -> Bitmap { bitmap_by(300, 60, (x, y) => y == 0 or (x + y) % 3 == 0) }
-
-test "an archive from the second version still decodes" {
-  library_file = from_hex(
-    "474c594c0202794060006c70dc6cfb67dbbfdbfffffff7fff7f7ffffffffffffffbfffffffffffffb37082b7"
-      + "cf24d41704371962b165d348bbbbcd05c68e037968f4fdffffffffffffffffffffffffffffdfffffffffffff"
-      + "ffffbcb94d5c9e7ef8f3f9fd87bfffe50f87cc04d720f9fcf0a7ffb70f0060004d205808ee91482e07082c80"
-      + "4d0005081445df800358047051011266a4ce"
-  )
-
-  small_file = from_hex(
-    "474c5950024c79c7014c05568d8402183c2081892951fcf9b3ec2cfbffffffffffffffffffffffffffffffff"
-      + "ffffffffff199ec2e30440c3c2d9b515e0fe7f74748e480138ce614559493060009042a6664bae45f4842881"
-      + "d8cd6d6dd85aa0624a8cc9d9e054ff250f52f2ccd6d364305fafcafd6a6ad4f1c9f854e692779a52ccd6cba7"
-      + "34e713dcb9f3abf2301d10e5816489"
-  )
-
-  large_file = from_hex(
-    "474c5950024c79c7014c05568db022f4034690c0c49428fe889f7df6ffffffffffffffffffffffffffffffff"
-      + "ffffffffff23ce5ef57ff1e99100685838bbb602dcff8f8ece112900c739ac282b19c6ffffffffffffff3042"
-      + "8014d6ffffffffffffffffffffffffffffffffffffffffffffffff7cbef9e91108194fd5c64a25d19934547e"
-      + "bbf1db09c22bc061b1ed186cff470000c0f239a0048d04a311529993394bccdec1507580b4a916ce70146183"
-      + "61218b796464d3d87e9f718f573d282a0057aace32"
-  )
-
-  odd_file = from_hex(
-    "474c5950024c79c7014c05568dac023c7bf80386009527e4bf61feff7fffffffffefffdffdffbffffffff7ff"
-      + "ffffffffff1f496440c2ff8009bf59cbfe61fdd7fc87f2fcb0f8fcb058e76fd87f5676ed1f057bb4fdffffff"
-      + "ffff7fffffffffdffffffdfffffffffffffffffffff648dae01a8971f840d012b846a07fa16463fe011d8743"
-      + "d0742c7147306000400a999a17a12c160b7ecf217cb951b951b951b95521a5efc761980d36c36cc01d1f01e4"
-      + "89ed7c3e"
-  )
-
-  library = library.decode(library_file)
-  expect page.decode(library, small_file) == Picture.of(sample_page())
-  expect page.decode(library, large_file) == Picture.of(large_sample_page())
-  expect page.decode(library, odd_file) == Picture.of(odd_sample_page())
 }

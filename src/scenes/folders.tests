@@ -16,6 +16,9 @@ pub const words: List<(Text, List<u8>)> = [
   ("other/c.pbm", second_scan.bytes),
 ]
 
+// The files in an archive of those scans.
+pub const archive_names: List<Text> = ["library", "a.pbm.page", "b.PBM.page"]
+
 // Each page is one byte of dots, which is its own letter.
 pub const letters: List<(Text, List<u8>)> = [
   ("scans/a.pbm", "P1 8 1 01000001".bytes),
