@@ -1,6 +1,5 @@
 // A scene runs the real main on a simulated machine. Those here are about the command line and the
 // summary, and scenes/ has a file of them for each of the other rules.
-import sim
 import server/scenarios {
   CommandResult, check_all_or_nothing, check_concurrent, main_host, power_loss, read_file,
   read_file_bytes, remove_file, run_command, set_disk_fault, write_file,
@@ -15,7 +14,7 @@ import ./scenes/helpers {
 import ./scenes/tiny_scans { Slot, TinyScans, pack_tiny_scans }
 import ./tiff/output
 import ./tiff/samples
-import ./tiff/scanner { Method, Sheet, file_of, line_of }
+import ./tiff/scanner { file_of, line_of }
 
 pub fn with_files(files: [(Text, List<u8>)], scene: fn()) {
   scenarios.run(main, autostart: false, files: files.map(file => (file.0[..], file.1[..])), scene)
@@ -66,27 +65,6 @@ test "damage and mix-ups are refused, with no output" with scenarios {
       == refusal("box/a.pbm.page: it's damaged")
     flip_a_bit("box/library")
     expect run_command("extract box/library box/b.PBM.page") == refusal("box/library: it's damaged")
-  })
-}
-
-test "nothing is written if a scan is bad, or there are none" with scenarios {
-  with_files(folders.words, () => {
-    write_file("scans/c.pbm", "P4 8 3 ab")
-    expect run_command("pack scans box") == refusal("scans/c.pbm: it ends before its last dot")
-    remove_file("other/c.pbm")
-    expect run_command("pack other box") == refusal("other: it has no .pbm, .tif or .tiff files")
-    expect read_file_bytes("box/library") is none
-    expect run_command("pack scans").exit_code == 2
-  })
-}
-
-test "a raw scan is refused if it has white space both at the start of its dots and after them"
-    with scenarios {
-  with_files(folders.words, () => {
-    write_file("scans/c.pbm", each("P4\n8 2\n\nA ", "P4 8 2  A "))
-    expect run_command("pack scans box")
-      == refusal("scans/c.pbm: it goes on after its last dot, and a file may hold only one page")
-    expect read_file_bytes("box/library") is none
   })
 }
 
@@ -413,22 +391,6 @@ test "extract --tiff refuses a page under another's name, but not a mailed copy"
   })
 }
 
-test "nothing is written if a TIFF is bad, and the message says where and why" with scenarios {
-  (file, reason) = each(
-    (samples.gray, "page 1: it's gray, and not black and white"),
-    (samples.short, "page 2: it has too few coded rows"),
-    (copy samples.book[..samples.book.size - 1], "page 3: the file is cut short"),
-    (file_of([line_of("A"), line_of("B")], last_link: 9), "its pages link in a loop"),
-    (copy first_scan.bytes, "it isn't a TIFF 6.0 file"),
-  )
-
-  with_files(folders.tiffs, () => {
-    write_file("scans/bad.tif", file)
-    expect run_command("pack scans box") == refusal("scans/bad.tif: {reason}")
-    expect read_file_bytes("box/library") is none and read_file_bytes("box/old.pbm.page") is none
-  })
-}
-
 fn expect_all_but_the_book(problems: [Text]) {
   expect run_command("unpack box out") == unpack_refusal(problems)
   expect read_file_bytes("out/book.TIFF") is none
@@ -529,74 +491,6 @@ test "whatever fails, a TIFF is packed and restored whole or not at all" with sc
   })
 }
 
-test "--skip-bad names a bad scan and packs the rest, and unpack doesn't miss it" with scenarios {
-  with_files(folders.rings, () => {
-    write_file("scans/b.pbm", cut_scan)
-    expect run_command("pack scans box") == CommandResult { exit_code: 1, stderr: cut_line }
-    for _ in 0..2 {
-      expect run_command("pack --skip-bad scans box") == CommandResult {
-        exit_code: 1,
-        stdout: rings_summary,
-        stderr: cut_line + "glyphs: left out 1 bad scan\n",
-      }
-    }
-
-    expect run_command("unpack box out") == CommandResult {}
-    expect read_file_bytes("out/a.pbm") is not none and read_file_bytes("out/b.pbm") is none
-    expect run_command("extract box/library box/c.pbm.page")
-      == CommandResult { stdout: "P4\n8 3\npQq" }
-  })
-}
-
-test "--skip-bad names each bad scan once, in order, whichever step finds it" with scenarios {
-  with_files([], () => {
-    write_file("scans/a.tif", "")
-    write_file("scans/few.tif", samples.few)
-    write_file("scans/good.tif", samples.good)
-    write_file("scans/lzw.tif", samples.lzw)
-    write_file("scans/z.pbm", "P1 2 2 1 0 x 1")
-    packed = run_command("pack --skip-bad scans box")
-    expect packed.exit_code == 1 and packed.stdout.starts_with("pages: 1,")
-    expect packed.stderr.lines() == [
-      "glyphs: scans/a.tif: it isn't a TIFF 6.0 file",
-      "glyphs: scans/few.tif: page 1: it has too few coded rows",
-      "glyphs: scans/lzw.tif: page 1: it has compression 5, which isn't PackBits or Group 4",
-      "glyphs: scans/z.pbm: it has a dot that's neither 0 nor 1",
-      "glyphs: left out 4 bad scans",
-    ]
-
-    expect run_command("extract box/library box/good.tif.page")
-      == CommandResult { stdout: "P4\n16 3\nppPPpp" }
-  })
-}
-
-test "if every scan is bad, all are named and nothing is written" with scenarios {
-  with_files([], () => {
-    write_file("scans/a.pbm", "P1 7 3")
-    write_file("scans/lzw.tif", samples.lzw)
-    expect run_command("pack --skip-bad scans box") == refusal(
-      "scans/a.pbm: it ends before its last dot\n"
-        + "glyphs: scans/lzw.tif: page 1: it has compression 5, which isn't PackBits or Group 4\n"
-        + "glyphs: scans: every scan is bad, so nothing was packed"
-    )
-
-    expect not main_host().edit_disk((edit disk) => disk.is_folder("box"))
-  })
-}
-
-test "a scan that can't be opened is left out" with scenarios {
-  (path, file) = each(("scans/b.pbm", copy first_scan.bytes), ("scans/b.tif", samples.good))
-  with_files(folders.rings, () => {
-    write_file(path, file)
-    main_host().edit_disk((edit disk) => disk.denied = [path])
-    expect run_command("pack --skip-bad scans box") == CommandResult {
-      exit_code: 1,
-      stdout: rings_summary,
-      stderr: "glyphs: {path}: access is denied\nglyphs: left out 1 bad scan\n",
-    }
-  })
-}
-
 test "a scan that's mended later can't join the archive" with scenarios {
   with_files(folders.rings, () => {
     write_file("scans/b.pbm", cut_scan)
@@ -612,90 +506,6 @@ test "the help describes --skip-bad" with scenarios {
   with_files([], () => {
     expect run_command("--help").stdout.contains("--skip-bad")
     expect run_command("pack --help").stdout.contains("--skip-bad  name each bad scan")
-  })
-}
-
-// The longest takes all of the cores.
-test "a long TIFF is left out whole, and named for its first bad page" with scenarios {
-  page_count = each(32, 33)
-  first_bad = each(1, 20, page_count)
-  (good, bad) = (line_of("A"), line_of("A").having(:image_length, :short, [2]))
-  with_files(folders.rings, () => {
-    pages = List.filled_by(page_count, i => if i + 1 < first_bad { good } else { bad })
-    write_file("scans/b.tif", file_of(pages))
-    write_file("scans/d.pbm", cut_scan)
-    expect run_command("pack --skip-bad scans box") == CommandResult {
-      exit_code: 1,
-      stdout: rings_summary,
-      stderr: "glyphs: scans/b.tif: page {first_bad}: it has too few coded rows\n"
-        + "glyphs: scans/d.pbm: it ends before its last dot\nglyphs: left out 2 bad scans\n",
-    }
-  })
-}
-
-// A scan, or one with a byte changed or its end cut off, which may or may not be bad.
-data Candidate { kind: Kind, harm: Harm }
-
-type Kind = plain | raw | one_page | three_pages
-type Harm = unharmed | changed(u16, u8) | cut(u16)
-type Candidates = List<Candidate> where 1 <= it.size <= 4
-
-fn Candidate.ending(self) -> Str {
-  if @kind is :plain | :raw { "pbm" } else { "tif" }
-}
-
-fn Candidate.file(self) -> List<u8> {
-  var file = match @kind {
-    :plain => copy first_scan.bytes
-    :raw => copy second_raw.bytes
-    :one_page => copy samples.good
-    :three_pages => copy samples.book
-  }
-
-  match @harm {
-    :unharmed => {}
-    :changed(at, byte) => file[Int(at) % file.size] = byte
-    :cut(at) => file.truncate(Int(at) % file.size)
-  }
-
-  file
-}
-
-// The model is what the owner did by hand: move aside each scan that pack refuses, and pack the
-// rest.
-test "--skip-bad does what moving the bad scans aside would" (candidates: Candidates)
-    with scenarios {
-  with_files([], () => {
-    var reasons = "", bad_count = 0
-    for i, candidate in candidates {
-      name = "{i}.{candidate.ending()}"
-      for folder in ["scans", "alone-{i}", "rest"] {
-        write_file("{folder}/{name}", candidate.file())
-      }
-
-      alone = run_command("pack alone-{i} box-{i}")
-      if alone.exit_code == 0 { continue }
-      reasons.add(alone.stderr.replace("alone-{i}/", "scans/"))
-      bad_count += 1
-      remove_file("rest/{name}")
-    }
-
-    ending = if bad_count == candidates.size {
-      "glyphs: scans: every scan is bad, so nothing was packed\n"
-    } else if bad_count > 0 {
-      "glyphs: left out {bad_count.with_noun("bad scan", "bad scans")}\n"
-    } else {
-      ""
-    }
-
-    expect run_command("pack --skip-bad scans box") == CommandResult {
-      exit_code: Int(bad_count > 0),
-      stdout: run_command("pack rest crate").stdout,
-      stderr: reasons + ending,
-    }
-
-    expect files_in("box") == files_in("crate")
-    expect files_in("box").is_empty() == (bad_count == candidates.size)
   })
 }
 
@@ -761,189 +571,6 @@ test "two runs with --skip-bad into one folder don't mix their archives" with sc
   })
 }
 
-// Calls `meanwhile` just before one of a command's file operations. Returns none if it has fewer.
-fn run_disturbed(command: Str, operation: Int, meanwhile: concurrent fn()) -> CommandResult? {
-  (result, disturbance) =
-    sim.pause_at_file_operation(operation, 1m, () => run_command(command), _ => meanwhile())
-  disturbance.map(_ => result)
-}
-
-fn late_line(path: Str) -> Text {
-  "glyphs: {path}: it arrived while the others were being packed, so it was left out\n"
-}
-
-test "scans that arrive during a run are named, beside the summary of the others" with scenarios {
-  with_files(folders.rings, () => {
-    packed = run_disturbed("pack --skip-bad scans box", 20, () => {
-      for name in ["b.pbm", "d.TIF", "e.txt", "f.pbm/g.pbm"] { write_file("scans/{name}", "") }
-    })
-
-    expect packed == CommandResult {
-      exit_code: 1,
-      stdout: rings_summary,
-      stderr: late_line("scans/b.pbm")
-        + late_line("scans/d.TIF")
-        + "glyphs: left out 2 late scans\n",
-    }
-
-    expect run_command("unpack box out") == CommandResult {}
-  })
-}
-
-// The scan's last page is enough, since every change below alters that.
-fn is_packed_in_box(last_page: Str, dots: Str) -> Bool {
-  run_command("extract box/library box/{last_page}.page").stdout == dots
-}
-
-// It may come under a new name or over an old one, at any time until the last page is saved.
-test "whenever a scan arrives, a summary means that it's packed or named" with scenarios {
-  set_time_limit(120s)
-  (option, operation) = (each("", "--skip-bad "), each(1..=250))
-  (name, file, last_page) = each(
-    ("0.pbm", copy "P4 16 1 XY".bytes, "0.pbm"),
-    ("a.pbm", copy "P4 16 1 XY".bytes, "a.pbm"),
-    ("b.tif", file_of([line_of("B"), line_of("XY")]), "b.tif.2"),
-  )
-
-  with_files([], () => {
-    write_file("scans/a.pbm", "P4 8 1 A")
-    write_file("scans/b.tif", file_of([line_of("B")]))
-    packed = run_disturbed("pack {option}scans box", operation, () => {
-      if ["a.pbm", "b.tif"].any(page => read_file_bytes("box/{page}.page") is none) {
-        write_file("scans/{name}", file)
-      }
-    }) else return
-
-    expect operation < 250  // So no operation was left out.
-    if read_file_bytes("scans/{name}") != file or is_packed_in_box(last_page, "P4\n16 1\nXY") {
-      expect packed.exit_code == 0 and packed.stderr.is_empty()
-    } else {
-      expect packed.exit_code == 1 and packed.stderr.starts_with("glyphs: scans/{name}: ")
-      expect packed.stdout.starts_with("pages: 2,") == (name == "0.pbm")
-    }
-  })
-}
-
-test "pack's last line counts bad scans and late ones apart" with scenarios {
-  with_files(folders.rings, () => {
-    write_file("scans/b.pbm", cut_scan)
-    packed =
-      run_disturbed("pack --skip-bad scans box", 20, () => write_file("scans/d.pbm", first_scan))
-    expect packed == CommandResult {
-      exit_code: 1,
-      stdout: rings_summary,
-      stderr: cut_line + late_line("scans/d.pbm") + "glyphs: left out 1 bad scan and 1 late scan\n",
-    }
-  })
-}
-
-test "nothing is lost if a packed scan is removed, or written again with the same dots"
-    with scenarios {
-  (is_removed, operation) = (each(false, true), each(1..=150))
-  with_files(folders.rings, () => {
-    packed = run_disturbed("pack scans box", operation, () => {
-      if read_file_bytes("box/a.pbm.page") is none { return }
-      if is_removed { return remove_file("scans/a.pbm") }
-      write_file("scans/a.pbm", bytes_of("scans/a.pbm") + ['\n'])
-    }) else return
-
-    expect operation < 150 and packed == CommandResult { stdout: rings_summary }
-  })
-}
-
-test "there's no summary unless every scan that's left out can be named" with scenarios {
-  lost_line = each(0..5)
-  with_files(folders.rings, () => {
-    for name in ["notes.txt", "b.pbm", "d.pbm"] { write_file("scans/{name}", cut_scan) }
-    for _ in 0..lost_line { Stderr.write.answer_next(:done) }
-    Stderr.write.answer_next(:failed(:full))
-    packed = run_disturbed("pack --skip-bad scans box", 3, () => {
-      for name in ["e.pbm", "f.pbm"] { write_file("scans/{name}", first_scan) }
-    })
-
-    // The first line is about notes.txt, which isn't a scan.
-    expect packed?.exit_code == 1
-      and packed?.stdout == if lost_line == 0 { rings_summary } else { "" }
-  })
-}
-
-// An uncompressed page in one strip.
-fn plain_page(strip: Str, width: Int, height: Int) -> Sheet {
-  line_of(strip).having(:image_width, :long, [width]).having(:image_length, :long, [height])
-}
-
-// Its strip has three rows in Group 4.
-fn fax_page(height: Int) -> Sheet {
-  plain_page("d]\u{7}-\u{5}@\u{0}\u{4}", 8, height)
-    .having(:compression, :short, [Method.fax.compression])
-    .having(:fill_order, :short, [2])
-}
-
-// Checks that both kinds of pack treat a scan as bad, for this reason.
-fn expect_bad_scan(name: Str, file: [u8], reason: Str) {
-  with_files(folders.rings, () => {
-    write_file("scans/{name}", file)
-    expect run_command("pack scans box") == refusal("scans/{name}: {reason}")
-    expect not main_host().edit_disk((edit disk) => disk.is_folder("box"))
-    expect run_command("pack --skip-bad scans box") == CommandResult {
-      exit_code: 1,
-      stdout: rings_summary,
-      stderr: "glyphs: scans/{name}: {reason}\nglyphs: left out 1 bad scan\n",
-    }
-  })
-}
-
-test "a page whose height or width has shrunk is a bad scan" with scenarios {
-  file = file_of([each(fax_page(2), plain_page("ppPPpp<f", 8, 4))])
-  expect_bad_scan("b.tif", file, "page 1: it has a strip that goes on past its stated rows")
-}
-
-test "two TIFF files that were joined end to end are a bad scan" with scenarios {
-  second = file_of([plain_page("pP".repeat(300), 16, 300)])
-  reason = "it goes on for over 512 bytes after its pages, as if another file were joined to it"
-  expect_bad_scan("b.tif", samples.good + second, reason)
-}
-
-test "a TIFF with a page under the SubIFDs tag is a bad scan" with scenarios {
-  file = file_of([plain_page("ppPPpp", 16, 3).having(:sub_ifds, :long, [258])])
-  expect_bad_scan("b.tif", file, "page 1: it has a SubIFDs tag, whose pages wouldn't be kept")
-}
-
-test "scans at each of TIFF's limits are sorted into good and bad" with scenarios {
-  page = plain_page("ppPPpp", 16, 3)
-  filled = plain_page("ppPPpp<fxxxx", 16, 4)
-    .having(:strip_offsets, :long, [0, 6])
-    .having(:rows_per_strip, :long, [3])
-    .having(:strip_byte_counts, :long, [6, 6])
-  scans = [
-    ("described", true, file_of([page.having(:description, :ascii, List.filled(600, 120))])),
-    ("filled", true, file_of([filled])),
-    ("narrow", false, file_of([plain_page("ppPPpp<f", 8, 4)])),
-    ("spare-3", true, file_of([plain_page("ppPPppxyz", 16, 3)])),
-    ("spare-4", false, file_of([plain_page("ppPPpp" + "\u{0}".repeat(4), 16, 3)])),
-    ("sub", false, file_of([page.having(:sub_ifds, :long, [258])])),
-    ("tail-512", true, file_of([page]) + List.filled(512, u8(120))),
-    ("tail-513", false, file_of([page]) + List.filled(513, u8(120))),
-    ("tail-zero", true, file_of([page]) + List.filled(600, u8(0))),
-    ("whole", true, file_of([fax_page(3)])),
-  ]
-
-  with_files([], () => {
-    for (name, _, file) in scans { write_file("scans/{name}.tif", file) }
-    packed = run_command("pack --skip-bad scans box")
-    expect packed.exit_code == 1
-    expect packed.stdout
-      == "pages: 6, in 339 bytes\nshapes: 1, in a library of 287 bytes\n"
-        + "marks: 13, with 4 coded on their own\n"
-    for (name, is_good, _) in scans {
-      expect packed.stderr.contains("scans/{name}.tif: ") != is_good
-    }
-
-    expect run_command("extract box/library box/filled.tif.page")
-      == CommandResult { stdout: "P4\n16 4\nppPPpp<f" }
-  })
-}
-
 test "a lost library can be made again, even after other scans were refused" with scenarios {
   with_files([], () => {
     write_file("one/50.pbm", "P1 8 1 01000001")
@@ -1006,12 +633,6 @@ test "whatever a folder holds, pack finishes the archive, or names what's in the
       expect packed.exit_code == 1 and packed.stdout.is_empty() and files_in("box") == before
     }
   })
-}
-
-const long_name_reason = "its name is too long, since a page's file name would be over 255 bytes"
-
-test "a scan with a name of 251 bytes is bad" with scenarios {
-  expect_bad_scan("x".repeat(247) + ".pbm", "P1 1 1 1", long_name_reason)
 }
 
 test "an archive's folder can be spelled in any way, whether or not it's there" with scenarios {
