@@ -38,6 +38,13 @@ test "a mark that leaves its group is counted as on its own" with scenarios {
   })
 }
 
+test "a wrong command line exits with 2" with scenarios {
+  with_files(folders.words, () => {
+    result = run_command("pack scans")
+    expect result.exit_code == 2 and result.stdout.is_empty()
+  })
+}
+
 test "the help describes --skip-bad" with scenarios {
   with_files([], () => {
     expect run_command("--help").stdout.contains("--skip-bad")

@@ -15,7 +15,6 @@ test "nothing is written if a scan is bad, or there are none" with scenarios {
     remove_file("other/c.pbm")
     expect run_command("pack other box") == refusal("other: it has no .pbm, .tif or .tiff files")
     expect read_file_bytes("box/library") is none
-    expect run_command("pack scans").exit_code == 2
   })
 }
 
@@ -35,6 +34,7 @@ test "nothing is written if a TIFF is bad, and the message says where and why" w
     (samples.short, "page 2: it has too few coded rows"),
     (copy samples.book[..samples.book.size - 1], "page 3: the file is cut short"),
     (file_of([line_of("A"), line_of("B")], last_link: 9), "its pages link in a loop"),
+    (samples.ring, "its pages link in a loop"),
     (copy first_scan.bytes, "it isn't a TIFF 6.0 file"),
   )
 

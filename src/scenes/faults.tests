@@ -102,6 +102,7 @@ test "whatever fails, a TIFF is packed and restored whole or not at all" with sc
 // A run into `crate` either did the same, or stopped with no summary. A second one finishes.
 fn expect_same_in_the_end(first_run: CommandResult, undisturbed: CommandResult) {
   expect undisturbed.stdout.starts_with("pages: 2,") and first_run.exit_code != 0
+  expect files_in("box").map(file => file.0) == ["a.pbm.page", "c.tif.page", "library"]
   if not first_run.stdout.is_empty() {
     expect first_run.stdout == undisturbed.stdout and first_run.stderr.starts_with(cut_line)
     expect files_in("crate") == files_in("box")

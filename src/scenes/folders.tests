@@ -25,6 +25,12 @@ pub const letters: List<(Text, List<u8>)> = [
   ("scans/b.pbm", "P1 8 1 01000010".bytes),
 ]
 
+// Both have comments, and the first has ink in the bits that pad its rows.
+pub const commented: List<(Text, List<u8>)> = [
+  ("scans/a.PBM", "P4\n# shelf 4\n4 2\nOo".bytes),
+  ("scans/b.pbm", "P1\n8 2\n00111000 # first row\n00110000\n# the end\n".bytes),
+]
+
 // Two good scans, with room for a bad or late one between their names.
 pub const rings: List<(Text, List<u8>)> = [
   ("scans/a.pbm", "P1 7 3  1110111 1010101 1110111".bytes),

@@ -1,10 +1,12 @@
 // A scan that arrives during a run is packed or named, or else there's no summary.
 import sim
-import server/scenarios { CommandResult, read_file_bytes, remove_file, run_command, write_file }
+import server/scenarios {
+  CommandResult, main_host, read_file_bytes, remove_file, run_command, write_file,
+}
 import ../main { with_files }
 import ../tiff/scanner { file_of, line_of }
 import ./folders { cut_line, cut_scan, first_scan, rings_summary }
-import ./helpers { bytes_of }
+import ./helpers { bytes_of, refusal }
 
 // Calls `meanwhile` just before one of a command's file operations. Returns none if it has fewer.
 fn run_disturbed(command: Str, operation: Int, meanwhile: concurrent fn()) -> CommandResult? {
@@ -79,6 +81,27 @@ test "pack's last line counts bad scans and late ones apart" with scenarios {
       stdout: rings_summary,
       stderr: cut_line + late_line("scans/d.pbm") + "glyphs: left out 1 bad scan and 1 late scan\n",
     }
+  })
+}
+
+test "a scan that goes bad once the archive's folder is made is said to have changed"
+    with scenarios {
+  operation = each(1..=150)
+  with_files(folders.rings, () => {
+    packed = run_disturbed("pack scans box", operation, () => {
+      has_begun = main_host().edit_disk((edit disk) => disk.is_folder("box"))
+      if has_begun and read_file_bytes("box/a.pbm.page") is none {
+        write_file("scans/a.pbm", cut_scan)
+      }
+    }) else return
+
+    expect operation < 150  // So no operation was left out.
+    expect packed
+      == if read_file_bytes("scans/a.pbm") == cut_scan.bytes {
+        refusal("scans/a.pbm: it changed while it was being packed")
+      } else {
+        CommandResult { stdout: rings_summary }
+      }
   })
 }
 

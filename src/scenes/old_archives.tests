@@ -12,7 +12,7 @@ import ../tiff/output
 import ./folders { tiff_pages }
 import ./helpers { bytes_of, copy_file, expect_tiff_pages, printed_tiff, refusal, unpack_refusal }
 
-// The library and the two pages that each version of the program made of those letters.
+// The library and the two pages that each version of the program made of `folders.letters`.
 const letter_archives: List<List<Text>> = [
   [
     "474c594c010201070001def5ca13b8c0000000000000620841e9",

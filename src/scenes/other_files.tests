@@ -45,3 +45,18 @@ test "a scan that can't be looked up isn't skipped" with scenarios {
     expect run_command("pack scans box") == refusal("scans/a.pbm: access is denied")
   })
 }
+
+test "scans in an inner folder aren't packed, and nothing is written without others"
+    with scenarios {
+  with_files([], () => {
+    write_file("scans/notes.txt", "shelf 4")
+    write_file("scans/inner/a.pbm", "P1 1 1 1")
+    expect run_command("pack scans box") == refusal(
+      "skipped inner, which isn't a .pbm, .tif or .tiff file\n"
+        + "glyphs: skipped notes.txt, which isn't a .pbm, .tif or .tiff file\n"
+        + "glyphs: scans: it has no .pbm, .tif or .tiff files"
+    )
+
+    expect not main_host().edit_disk((edit disk) => disk.is_folder("box"))
+  })
+}

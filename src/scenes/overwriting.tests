@@ -137,6 +137,21 @@ test "whatever a folder holds, pack finishes the archive, or names what's in the
   })
 }
 
+test "a user's file outlasts unpack, and the archive outlasts another pack" with scenarios {
+  with_archive(folders.commented, () => {
+    archive = files_in("box")
+    write_file("out/b.pbm", "mine")
+    expect run_command("unpack box out")
+      == unpack_refusal(["out/b.pbm: it already exists, with other contents"])
+    expect read_file("out/b.pbm") == "mine" and read_file("out/a.PBM") == "P4\n4 2\n@`"
+
+    write_file("other/c.pbm", "P1 1 1 1")
+    expect run_command("pack other box")
+      == refusal_of(strays: ["a.PBM.page", "b.pbm.page"], unlike: ["library"])
+    expect files_in("box") == archive
+  })
+}
+
 // That's enough for a core to have several pages under way at once.
 test "a page that's refused doesn't disturb those that are being saved beside it" with scenarios {
   with_files([], () => {

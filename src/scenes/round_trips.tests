@@ -4,6 +4,7 @@ import server/scenarios {
   CommandResult, read_file, read_file_bytes, remove_file, run_command, write_file,
 }
 import ../drawing { Speckle }
+import ../hex { from_hex }
 import ../main { with_archive, with_files }
 import ../pbm
 import ../picture { Picture }
@@ -38,6 +39,20 @@ test "a raw scan may have white space at the start of its dots, or after them" w
       == CommandResult { stdout: "P4\n8 2\n\nA" }
     expect run_command("extract box/library box/newline.pbm.page")
       == CommandResult { stdout: "P4\n8 1\nA" }
+  })
+}
+
+const second_as_tiff: List<u8> = from_hex("""
+  49492a000e0000002f6a0020020009000001040001000000080000000101040001000000020000000201030001000000
+  010000000301030001000000040000000601030001000000000000001101040001000000080000001501030001000000
+  0100000016010400010000000200000017010400010000000500000000000000
+  """)
+
+test "a PBM scan comes back with just its dots, as PBM or as TIFF" with scenarios {
+  with_archive(folders.commented, () => {
+    expect run_command("extract box/library box/a.PBM.page")
+      == CommandResult { stdout: "P4\n4 2\n@`" }
+    expect run_command("extract --tiff box/library box/b.pbm.page").stdout == second_as_tiff.utf8()
   })
 }
 

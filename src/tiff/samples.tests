@@ -69,3 +69,10 @@ pub const lzw: List<u8> = from_hex("""
   010000000301030001000000050000000601030001000000000000001101040001000000080000001601040001000000
   0300000017010400010000000600000000000000
   """)
+
+// The same dots, in a page that links to itself.
+pub const ring: List<u8> = from_hex("""
+  49492a000e00000070705050707008000001040001000000100000000101040001000000030000000201030001000000
+  010000000301030001000000010000000601030001000000000000001101040001000000080000001601040001000000
+  030000001701040001000000060000000e000000
+  """)
