@@ -69,13 +69,13 @@ assert not Path("hollow-box").exists()
 # In the next scan, the first page takes far longer to refuse than the rest, since each of its rows ends
 # in a black dot. It's still the one that --skip-bad has to name.
 write_scan("slow", b"\x5f" + white_rows(2 * MAX_SIDE), [(MAX_SIDE, MAX_SIDE, 1, 8, 16000)] + [(8, 100, 1, 8, 4)] * 99)
-os.mkdir("shelf")
+os.mkdir("mixed")
 for folder in ["hollow", "largest", "register", "slow"]:
-    os.link(f"{folder}/a.tif", f"shelf/{folder}.tif")
-skipping = run("pack", "--skip-bad", "shelf", "shelf-box")
+    os.link(f"{folder}/a.tif", f"mixed/{folder}.tif")
+skipping = run("pack", "--skip-bad", "mixed", "mixed-box")
 assert skipping.returncode == 1 and skipping.stdout.startswith("pages: 501,")
 assert skipping.stderr.splitlines() == [
-    "glyphs: shelf/hollow.tif: page 1: it has too few coded rows",
-    "glyphs: shelf/slow.tif: page 1: it has too few coded rows",
+    "glyphs: mixed/hollow.tif: page 1: it has too few coded rows",
+    "glyphs: mixed/slow.tif: page 1: it has too few coded rows",
     "glyphs: left out 2 bad scans",
 ]

@@ -42,26 +42,26 @@ test "$(tail -c 4 one.tif | od -An -tx1)" = ' 00 00 00 00'
 
 # --skip-bad leaves out a link that leads outside or nowhere, in either format, but not one that
 # stays inside. The runtime adds a line of its own about the first kind.
-mkdir shelf
-cp scans/one.pbm shelf/one.pbm
-ln -s one.pbm shelf/inside.pbm
-ln -s ../scans/one.pbm shelf/a.pbm
-ln -s "$PWD/one.tif" shelf/b.tif
-ln -s gone shelf/c.tif
-ln -s d.pbm shelf/d.pbm
-ln -s one.pbm/below shelf/e.pbm
+mkdir links
+cp scans/one.pbm links/one.pbm
+ln -s one.pbm links/inside.pbm
+ln -s ../scans/one.pbm links/a.pbm
+ln -s "$PWD/one.tif" links/b.tif
+ln -s gone links/c.tif
+ln -s d.pbm links/d.pbm
+ln -s one.pbm/below links/e.pbm
 code=0
-"$PROGRAM" pack --skip-bad shelf chest > out 2> err || code=$?
+"$PROGRAM" pack --skip-bad links chest > out 2> err || code=$?
 test "$code" = 1
 grep -q '^pages: 2,' out
 test "$(ls chest | tr '\n' ' ')" = 'inside.pbm.page library one.pbm.page '
 grep '^glyphs: ' err > named
 diff named - <<'END'
-glyphs: shelf/a.pbm: access is denied
-glyphs: shelf/b.tif: access is denied
-glyphs: shelf/c.tif: no such file or folder
-glyphs: shelf/d.pbm: the path or the operation is invalid
-glyphs: shelf/e.pbm: it isn't a folder
+glyphs: links/a.pbm: access is denied
+glyphs: links/b.tif: access is denied
+glyphs: links/c.tif: no such file or folder
+glyphs: links/d.pbm: the path or the operation is invalid
+glyphs: links/e.pbm: it isn't a folder
 glyphs: left out 5 bad scans
 END
 
